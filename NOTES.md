@@ -1,0 +1,49 @@
+# Notes
+
+## Open questions
+1. **How large a fall is a decline?** The brief doesn't say. In a test of 25 seeds each seed is 4 points, so counting every dip would halve intervals on luck, and use seed up. We took 10 percentage points.
+2. **When must a batch be collected again?** We took: it sprouts at under three quarters of its best, or it has seed for fewer than three more tests. These figures and the one above are in share/thresholds.stet.
+3. **How is regrowing recorded?** Seeds received have to equal those stored plus those tested, which leaves no place for seed that's taken out to regrow. So there's no such withdrawal. The curator retires the batch, whose counts stay as they were, and enters the harvest as a new one.
+4. **May volunteers know where seed was collected?** We assumed not, since some of these plants are rare enough to be poached.
+
+## Rules that always hold
+### Seeds
+- The seeds that a batch received always equal those stored plus those tested.
+- A batch's seeds tested are the sum of what its tests sowed, leaving out tests that were struck out.
+- No test dips into the reserve, even when two volunteers draw from a batch at once.
+- No more seeds sprout than were sown.
+
+### Declines
+- Tests with different pretreatments are never compared as evidence of decline.
+- A decline halves the batch's interval.
+
+### The record
+- No batch or test is ever deleted, and what a test sowed is never rewritten.
+- Nobody records a test or a result in someone else's name.
+- A batch's history is only ever added to.
+
+### People
+- A visitor sees nothing but the sign-in form. Nobody joins without a curator's invitation.
+- A volunteer sees every batch, test and history, and the names of those who made them. They record tests, and enter the result of any test that's still growing.
+- A volunteer can correct only a result that they entered. They can strike out only a test that they sowed, and not once someone else has entered its result.
+- Only a curator enters, edits, recounts or retires a batch, adds a pretreatment, or invites and disables people. A curator can also correct or strike out any test.
+- Only a curator sees where a batch was collected, or anyone's email address.
+
+## Other rules
+- Days are Perth's. Nothing is collected or sown in the future, or sown before it was collected.
+- Results are compared as the whole percentages that are shown, in the order that they were sown, whenever they were entered.
+- Tests that are sown on one day with one pretreatment are replicates, and are added together into one result.
+- A decline is a result that's 10 points or more below the best since that pretreatment's last decline, counting that decline itself. So a slow slide is caught, and one fall isn't counted twice.
+- Halving rounds down to whole months, and stops at one month. Declines that were sown on the same day halve the interval once.
+- The interval is worked out from the curator's interval and the results as they stand. So correcting a result can undo a halving, and halvings still apply after the curator changes the interval.
+- A test is due one interval after the latest sowing that's growing or counted. A batch with no such sowing is due from the day that it was entered.
+- A batch with nothing above its reserve isn't listed as due, since it can't be tested. It's listed to be collected again.
+- A test is ready to count four weeks after it's sown, though its result can be entered at any time.
+- A batch is fading if, for any pretreatment, the latest result is under three quarters of the best, and 10 points or more below it.
+- A batch barely sprouts if it has results, and the latest for every pretreatment is under 10%. That isn't a decline, since the seed may only be dormant.
+- A batch is running out if it has seed above its reserve for fewer than three tests of its usual size.
+- A spoiled test used its seeds, but is no evidence. A test that's struck out never happened, so its seeds go back, and that's final.
+- The reserve may be more than what's stored, as after a recount. The batch then can't be tested.
+- A recount changes the seeds stored and the seeds received by the same amount.
+- A retired batch takes no new tests and gives no warnings, but its growing tests can still be counted. Entering a fresh collection for a batch retires it, and a curator can bring it back.
+- No two batches have the same number, and no two pretreatments the same name, whatever their capitals. A pretreatment is never renamed or removed.
