@@ -1,0 +1,10 @@
+// The garden's calendar.
+import time
+
+// Western Australia has no daylight saving.
+const utc_offset = 8h
+
+pub fn date(at: Moment) -> time.Date { time.date(at + utc_offset) }
+
+expect date(Moment.epoch() + 15h + 59m).day == 1
+expect date(Moment.epoch() + 16h).day == 2

@@ -1,0 +1,31 @@
+// The rows that the server saves. A form shows the message that follows each `where`.
+import time
+import ../share/stock { SeedCount, SomeSeeds, Stock }
+
+pub type UserName = Text
+  where not it.is_blank() and it.char_count() <= 100, "Enter a name of up to 100 characters."
+
+pub type BatchNumber = Text
+  where not it.is_blank() and it.char_count() <= 30, "Enter a number of up to 30 characters."
+
+pub type Species = Text
+  where not it.is_blank() and it.char_count() <= 150, "Enter a species of up to 150 characters."
+
+pub type Label = Text where it.char_count() <= 100, "Keep this to 100 characters."
+pub type Note = Text where it.char_count() <= 2_000, "Keep this to 2,000 characters."
+pub type Months = Int where 1 <= it <= 240, "Enter a whole number of months, from 1 to 240."
+
+// What the curator says about a batch, and may change later.
+pub data Details {
+  number: BatchNumber,  // This is what's written on the packet.
+  species: Species,
+  common_name: Label = "",
+  collected_on: time.Date,
+  shelf: Label = "",
+  notes: Note = "",
+  interval_months: Months = 12,  // This is the interval before any halving.
+  test_size: SomeSeeds = 25,
+  reserve: SeedCount,
+}
+
+pub data Batch { details: Details, stock: Stock, entered_on: time.Date }
