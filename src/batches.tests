@@ -1,8 +1,9 @@
 import test_tabs { css }
 import server/scenarios { anonymous, kill, start }
-import ./account { joined, signed_in }
+import ./account { signed_in }
 import ./garden { day, kangaroo_paw }
 import ./main { play }
+import ./people { invited }
 
 with scenarios
 
@@ -33,7 +34,7 @@ test "a batch needs a number of its own, and a day that has come" {
 
 test "a volunteer can't enter a batch, and a visitor can't list them" {
   play(() => {
-    expect joined("ann").send(Server.batches.add(kangaroo_paw, 200)) fails e
+    expect invited("ann").0.send(Server.batches.add(kangaroo_paw, 200)) fails e
       and e.kind is :forbidden
     expect anonymous().send(Server.batches.list()) fails e and e.kind is :signed_out
   })
