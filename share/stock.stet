@@ -11,3 +11,17 @@ pub data Stock { received: SeedCount, stored: SeedCount, tested: SeedCount }
   where received == stored + tested
 
 pub fn Stock.new(received: SeedCount) -> Stock { Stock { received, stored: received, tested: 0 } }
+
+// The seeds that tests may use. The reserve can be more than what's stored, as after a recount.
+pub fn Stock.spare(self, reserve: SeedCount) -> SeedCount { max(0, @stored - reserve) }
+
+// The stock after a test has taken its seeds, or none if that would dip into the reserve.
+pub fn Stock.after_sowing(self, sown: SomeSeeds, reserve: SeedCount) -> Stock? {
+  claim (result is not none) == (@stored - sown >= reserve)
+  claim if result is some(left) {
+    left.received == @received and left.tested == @tested + sown and left.stored >= reserve
+  }
+
+  if sown > @spare(reserve) { return none }
+  Stock { received: @received, stored: @stored - sown, tested: @tested + sown }
+}

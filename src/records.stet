@@ -29,3 +29,20 @@ pub data Details {
 }
 
 pub data Batch { details: Details, stock: Stock, entered_on: time.Date }
+
+pub type Pretreatment = Text
+  where not it.is_blank() and it.char_count() <= 40, "Enter a name of up to 40 characters."
+
+// What went into the dish.
+pub data Sowing {
+  seeds: SomeSeeds,
+  pretreatment: Pretreatment,
+  sown_on: time.Date,
+  note: Note = "",
+}
+
+// A sprouting test. The code calls it a trial, to tell it from the program's own tests.
+pub data Trial { batch_id: Text, sowing: Sowing, sown_by: Text }
+
+// How many of its batch's seeds this accounts for.
+pub fn Trial.seeds_used(self) -> SeedCount { @sowing.seeds }

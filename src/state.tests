@@ -1,30 +1,99 @@
-// These tests break each rule in `State.rules` on purpose. The mutations never do, so nothing else
-// would notice if a rule were weakened or removed.
-import ../share/stock { Stock }
-import ./garden { day, kangaroo_paw }
+// These tests break each rule on purpose. The mutations never do, so nothing else would notice if a
+// rule were weakened or removed.
+import ../share/stock { SeedCount, SomeSeeds, Stock }
+import ./garden { day, kangaroo_paw, sowing_of }
 
-// Returns whether the rules let `user_id` make this edit, starting from a State that has one
-// batch.
-fn is_allowed(user_id: Str, role: Int = 0, make_edit: fn(edit State)) -> Bool {
-  var before = State {}
-  before.batches.insert("paw", Batch {
-    details: kangaroo_paw,
-    stock: Stock(200),
-    entered_on: day("2027-01-01"),
+// One batch of 200 seeds has a reserve of 100, and Ann has sown 20 of them.
+fn sample_state() -> State {
+  var sample = State {}
+  sample.batches.insert("paw", new_batch("KP-1"))
+  force_sowing(edit sample, "first", "ann", 20)
+  sample
+}
+
+fn new_batch(number: records.BatchNumber) -> Batch {
+  details = records.Details { ..kangaroo_paw, number }
+  Batch { details, stock: Stock(200), entered_on: day("2027-01-01") }
+}
+
+// Sows with none of the mutation's checks.
+fn force_sowing(edit current: State, id: Str, sown_by: Str, seeds: SomeSeeds) {
+  current.trials.insert(id, Trial { batch_id: "paw", sowing: sowing_of(seeds), sown_by })
+  move_to_tested(edit current, seeds)
+}
+
+fn move_to_tested(edit current: State, seeds: Int) {
+  _ = current.batches.update("paw", batch => {
+    Stock { received, stored, tested } = copy batch.stock
+    batch.stock = Stock { received, stored: stored - seeds, tested: tested + seeds }
   })
+}
 
-  var after = copy before, tx = saved_state.fake_tx(user_id, Moment.epoch(), role)
+fn set_reserve(edit current: State, reserve: SeedCount) {
+  _ = current.batches.update("paw", batch => { batch.details.reserve = reserve })
+}
+
+// The rule that this edit breaks, or "". Cleo is a curator, and anyone else is a volunteer.
+fn broken_by(user_id: Str, make_edit: fn(edit State)) -> Text {
+  role = if user_id == "cleo" { Role.curator } else { Role.volunteer }
+  before = sample_state()
+  var after = copy before, tx = saved_state.fake_tx(user_id, Moment.epoch(), role.rank())
   make_edit(edit after)
   saved_state.run_rules(before, after, edit tx)
-  tx.broken_rule is none  // It's an Error, whose text() is the rule's message, or else its name.
+  if tx.broken_rule is some(rule) { "{rule.text()}" } else { "" }
 }
 
 test "only a curator can set someone else's name" {
-  expect is_allowed("ann", current => current.names.put("ann", "Ann"))
-  expect not is_allowed("bo", current => current.names.put("ann", "Ann"))
-  expect is_allowed("bo", Role.curator.rank(), current => current.names.put("ann", "Ann"))
+  expect broken_by(each("ann", "cleo"), db => db.names.put("ann", "Ann")) == ""
+  expect broken_by("bo", db => db.names.put("ann", "Ann")).contains("someone else's name")
+}
+
+test "no test dips into the reserve, even a curator's that lowers it" {
+  expect broken_by("bo", db => force_sowing(edit db, "next", "bo", 80)) == ""
+  expect broken_by("bo", db => force_sowing(edit db, "next", "bo", 81)).contains("reserve")
+  lowering = broken_by("cleo", db => {
+    set_reserve(edit db, 0)
+    force_sowing(edit db, "next", "cleo", 81)
+  })
+
+  expect lowering.contains("reserve")
+}
+
+test "a batch's seeds tested are the sum of its tests" {
+  expect broken_by("cleo", db => move_to_tested(edit db, each(-1, 1))).contains("sum of its tests")
 }
 
 test "no batch is ever deleted" {
-  expect not is_allowed("cleo", Role.curator.rank(), current => current.batches.remove("paw"))
+  expect broken_by("cleo", db => db.batches.remove("paw")).contains("deleted")
+}
+
+test "what a test sowed is never rewritten" {
+  rewriting = broken_by("cleo", db => {
+    _ = db.trials.update("first", trial => { trial.sowing.pretreatment = "Heat" })
+  })
+
+  removing = broken_by("cleo", db => {
+    db.trials.remove("first")
+    move_to_tested(edit db, -20)
+  })
+
+  expect rewriting.contains("rewritten") and removing.contains("rewritten")
+}
+
+test "nobody records a test in someone else's name" {
+  forging = broken_by(each("bo", "cleo"), db => force_sowing(edit db, "next", "ann", 5))
+  expect forging.contains("someone else's name")
+}
+
+test "only a curator enters or edits a batch" {
+  expect broken_by("cleo", db => set_reserve(edit db, 500)) == ""
+  expect broken_by("ann", db => set_reserve(edit db, 0)).contains("only a curator")
+  expect broken_by("ann", db => db.batches.put("new", new_batch("KP-2"))).contains("only a curator")
+  recounting = broken_by("ann", db => {
+    _ = db.batches.update("paw", batch => {
+      batch.stock = Stock { received: 220, stored: 200, tested: 20 }
+    })
+  })
+
+  expect recounting.contains("only a curator")
 }
