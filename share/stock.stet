@@ -25,3 +25,10 @@ pub fn Stock.after_sowing(self, sown: SomeSeeds, reserve: SeedCount) -> Stock? {
   if sown > @spare(reserve) { return none }
   Stock { received: @received, stored: @stored - sown, tested: @tested + sown }
 }
+
+// The stock after a test that never happened has given its seeds back.
+pub fn Stock.after_returning(self, seeds: SeedCount) -> Stock {
+  require seeds <= @tested
+
+  Stock { received: @received, stored: @stored + seeds, tested: @tested - seeds }
+}

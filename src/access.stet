@@ -2,7 +2,8 @@
 // user themselves.
 import calls
 import server/backend { User }
-import ./records { Batch }
+import ./records { Batch, Trial }
+import ./roles
 import ./state { State }
 
 // Everyone who is signed in works on the same batches.
@@ -10,4 +11,38 @@ pub fn batches(db: State, _user: User) -> List<(Text, Batch)> { db.batches.all()
 
 pub fn batch(db: State, _user: User, id: Str) -> Batch {
   db.batches.get(id) else fail calls.not_found("There's no such batch.")
+}
+
+pub fn trials_of(db: State, _user: User, batch_id: Str) -> List<(Text, Trial)> {
+  db.trials.all_with_key(it => it.batch, batch_id).to_list()
+}
+
+pub type TrialAction = set_result | strike_out
+
+// Returns why `user` may not do `action` to this test, or none if they may. A batch's screen asks
+// this too, so it offers only what the server would allow.
+pub fn trial_refusal(user: User, saved: Trial, action: TrialAction) -> Str? {
+  // A volunteer can never wipe out a result that someone else entered.
+  claim if saved.outcome is not :growing and saved.outcome_by != user.id and result is none {
+    user.role >= roles.Role.curator.rank()
+  }
+
+  if saved.outcome is :struck_out(_) { return "That test has been struck out." }
+  if roles.is_curator(user.role) { return none }
+  if saved.outcome is not :growing and saved.outcome_by != user.id {
+    return "Someone else has entered this test's result, so only they or a curator can change it."
+  }
+
+  if action is :strike_out and saved.sown_by != user.id {
+    return "Only a curator or the person who sowed a test can strike it out."
+  }
+
+  none
+}
+
+// Returns the test if `user` may do `action` to it. Otherwise the page shows why they may not.
+pub fn trial(db: State, user: User, id: Str, action: TrialAction) -> Trial {
+  saved = db.trials.get(id) else fail calls.not_found("There's no such test.")
+  if trial_refusal(user, saved, action) is some(reason) { fail calls.forbidden(reason) }
+  saved
 }

@@ -15,7 +15,7 @@ test "each route keeps users apart" with scenarios {
   access_test.run(play, set_up_users, [
     :shared("/_calls/reset/*"),
     :shared("/_calls/batches/list"),
-    :shared("/_calls/trials/sow"),
+    :shared("/_calls/trials/*"),
   ])
 }
 

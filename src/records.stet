@@ -41,8 +41,24 @@ pub data Sowing {
   note: Note = "",
 }
 
+pub type Reason = Text
+  where not it.is_blank() and it.char_count() <= 300, "Say what happened, in up to 300 characters."
+
+pub type Outcome =
+  | growing
+  | counted(sprouted: SeedCount)
+  | spoiled(reason: Reason)     // The seeds are gone, as to mould, and show nothing.
+  | struck_out(reason: Reason)  // It was entered by mistake, so the seeds are still in the packet.
+
+pub fn Outcome.sprouted(self) -> SeedCount {
+  if self is :counted(seeds) { seeds } else { 0 }
+}
+
 // A sprouting test. The code calls it a trial, to tell it from the program's own tests.
-pub data Trial { batch_id: Text, sowing: Sowing, sown_by: Text }
+pub data Trial { batch_id: Text, sowing: Sowing, sown_by: Text, outcome: Outcome, outcome_by: Text }
+  where outcome.sprouted() <= sowing.seeds
 
 // How many of its batch's seeds this accounts for.
-pub fn Trial.seeds_used(self) -> SeedCount { @sowing.seeds }
+pub fn Trial.seeds_used(self) -> SeedCount {
+  if @outcome is :struck_out(_) { 0 } else { @sowing.seeds }
+}

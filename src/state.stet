@@ -69,8 +69,25 @@ pub State is saved_state.Stored {
     proved require kept_sowings
 
     in_own_name = trials.all_new_values(before.trials, it => it.sown_by, id => id == tx.user_id)
-    kept_own_name = tx.keeps_rule("nobody records a test in someone else's name", in_own_name)
+      and trials.all_new_values(
+        before.trials,
+        it => (it.outcome, it.outcome_by),
+        it => it.1 == tx.user_id,
+      )
+    kept_own_name =
+      tx.keeps_rule("nobody records a test or a result in someone else's name", in_own_name)
     proved require kept_own_name
+
+    stays_struck_out = trials.all_old_rows(before.trials, it => it.outcome is not :struck_out(_))
+    kept_struck_out = tx.keeps_rule("a test that's struck out stays so", stays_struck_out)
+    proved require kept_struck_out
+
+    // A growing test's `outcome_by` is whoever sowed it, and anyone may count that.
+    only_own_results = trials.all_old_rows(
+      before.trials,
+      it => it.outcome is :growing or it.outcome_by == tx.user_id,
+    )
+    tx.guard_rule("only a curator changes someone else's result", only_own_results or is_curator)
 
     kept_batches_for_curators = tx.keeps_rule(
       "only a curator enters or edits a batch",

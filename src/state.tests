@@ -18,7 +18,14 @@ fn new_batch(number: records.BatchNumber) -> Batch {
 
 // Sows with none of the mutation's checks.
 fn force_sowing(edit current: State, id: Str, sown_by: Str, seeds: SomeSeeds) {
-  current.trials.insert(id, Trial { batch_id: "paw", sowing: sowing_of(seeds), sown_by })
+  current.trials.insert(id, Trial {
+    batch_id: "paw",
+    sowing: sowing_of(seeds),
+    sown_by,
+    outcome: :counted(0),
+    outcome_by: sown_by,
+  })
+
   move_to_tested(edit current, seeds)
 }
 
@@ -27,6 +34,11 @@ fn move_to_tested(edit current: State, seeds: Int) {
     Stock { received, stored, tested } = copy batch.stock
     batch.stock = Stock { received, stored: stored - seeds, tested: tested + seeds }
   })
+}
+
+fn force_outcome(edit current: State, outcome: records.Outcome, outcome_by: Str) {
+  trial = current.trials.get("first") else panic("the sample has it")
+  current.trials.put("first", Trial { ..trial, outcome, outcome_by })
 }
 
 fn set_reserve(edit current: State, reserve: SeedCount) {
@@ -80,9 +92,28 @@ test "what a test sowed is never rewritten" {
   expect rewriting.contains("rewritten") and removing.contains("rewritten")
 }
 
-test "nobody records a test in someone else's name" {
+test "nobody records a test or a result in someone else's name" {
   forging = broken_by(each("bo", "cleo"), db => force_sowing(edit db, "next", "ann", 5))
   expect forging.contains("someone else's name")
+  expect broken_by("cleo", db => force_outcome(edit db, :counted(3), "ann"))
+    .contains("someone else's name")
+}
+
+test "only a curator changes someone else's result" {
+  expect broken_by("ann", db => force_outcome(edit db, :counted(3), "ann")) == ""
+  expect broken_by("cleo", db => force_outcome(edit db, :counted(3), "cleo")) == ""
+  expect broken_by("bo", db => force_outcome(edit db, :counted(3), "bo")).contains("else's result")
+}
+
+test "a test that's struck out gives its seeds back, and stays so" {
+  striking_out = broken_by("ann", db => force_outcome(edit db, :struck_out("Oops"), "ann"))
+  expect striking_out.contains("sum of its tests")
+
+  var before = sample_state(), tx = saved_state.fake_tx("ann", Moment.epoch())
+  force_outcome(edit before, :struck_out("Oops"), "ann")
+  move_to_tested(edit before, -20)
+  saved_state.run_rules(before, sample_state(), edit tx)
+  expect tx.broken_rule is some(rule) and "{rule.text()}".contains("stays so")
 }
 
 test "only a curator enters or edits a batch" {

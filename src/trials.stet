@@ -1,32 +1,105 @@
 // Recording sprouting tests.
-import calls
+import calls { Seen }
 import time
 import server/backend { Tx, User }
+import ../share/stock { SeedCount }
 import ./access
 import ./perth
 import ./pretreatments
-import ./records { Batch, Sowing, Trial }
+import ./records { Batch, Outcome, Reason, Sowing, Trial }
 import ./state { State }
 
-// Takes seeds from a batch for a test, and returns the test's id. Changes take effect one at a
-// time, so of two volunteers who draw at once, the second is checked against what the first has
-// left.
+// A test as someone saw it when they chose to change it. If it has changed since, they're refused.
+pub data Progress { key id: Text, outcome: Outcome }
+
+// Takes seeds from a batch for a test, and returns the test's id. `sprouted` is for one that's
+// already over. Changes take effect one at a time, so of two volunteers who draw at once, the
+// second is checked against what the first has left.
 export mutation sow(
   user: User,
   edit db: State,
   edit tx: Tx,
   batch_id: Text,
   sowing: Sowing,
+  sprouted: SeedCount? = none,
 ) -> Text {
   batch = access.batch(db, user, batch_id)
   check_sowing(batch, sowing, perth.date(tx.now))
   stock = batch.stock.after_sowing(sowing.seeds, batch.details.reserve)
     else fail calls.invalid(why_too_many(batch), field: "seeds")
+  outcome = if sprouted is some(seeds) { counted(sowing, seeds) } else { Outcome.growing }
 
   id = tx.new_id()
   db.batches.put(batch_id, Batch { ..batch, stock })
-  db.trials.insert(id, Trial { batch_id, sowing, sown_by: tx.user_id })
+  db.trials.insert(id, Trial {
+    batch_id,
+    sowing,
+    sown_by: tx.user_id,
+    outcome,
+    outcome_by: tx.user_id,
+  })
+
   id
+}
+
+// Enters how many sprouted, or corrects that.
+export mutation count(
+  user: User,
+  edit db: State,
+  edit tx: Tx,
+  seen: Seen<Progress>,
+  sprouted: SeedCount,
+) {
+  trial = unchanged_trial(db, user, seen, :set_result)
+  set_outcome(edit db, edit tx, seen.value.id, trial, counted(trial.sowing, sprouted))
+}
+
+export mutation spoil(
+  user: User,
+  edit db: State,
+  edit tx: Tx,
+  seen: Seen<Progress>,
+  reason: Reason,
+) {
+  trial = unchanged_trial(db, user, seen, :set_result)
+  set_outcome(edit db, edit tx, seen.value.id, trial, :spoiled(reason))
+}
+
+export mutation strike_out(
+  user: User,
+  edit db: State,
+  edit tx: Tx,
+  seen: Seen<Progress>,
+  reason: Reason,
+) {
+  trial = unchanged_trial(db, user, seen, :strike_out)
+  batch = access.batch(db, user, trial.batch_id)
+  stock = batch.stock.after_returning(trial.seeds_used())
+  db.batches.put(trial.batch_id, Batch { ..batch, stock })
+  set_outcome(edit db, edit tx, seen.value.id, trial, :struck_out(reason))
+}
+
+fn unchanged_trial(
+  db: State,
+  user: User,
+  seen: Seen<Progress>,
+  action: access.TrialAction,
+) -> Trial {
+  trial = access.trial(db, user, seen.value.id, action)
+  seen.check_unchanged(Progress { id: seen.value.id, outcome: trial.outcome })
+  trial
+}
+
+fn set_outcome(edit db: State, edit tx: Tx, id: Str, trial: Trial, outcome: Outcome) {
+  db.trials.put(id, Trial { ..trial, outcome, outcome_by: tx.user_id })
+}
+
+fn counted(sowing: Sowing, sprouted: SeedCount) -> Outcome {
+  if sprouted > sowing.seeds {
+    fail calls.invalid("That's more than the {sowing.seeds} sown.", field: "sprouted")
+  }
+
+  :counted(sprouted)
 }
 
 fn check_sowing(batch: Batch, sowing: Sowing, today: time.Date) {

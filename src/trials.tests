@@ -1,5 +1,7 @@
+import calls { Seen }
 import tasks
 import server/scenarios { anonymous, wait }
+import ./account { signed_in }
 import ./garden { counts, enter, sowing_of }
 import ./main { play }
 import ./people { invited }
@@ -71,6 +73,73 @@ test "a test needs a volunteer, a batch, some seeds and a listed pretreatment" {
     sowing = `"pretreatment":"Smoke","sown_on":"2027-03-01","seeds":`
     forged = "\{\"batch_id\":\"{paw}\",\"sowing\":\{{sowing}{each(0, -5)}\}\}"
     expect ann.post("/_calls/trials/sow", forged).contains("Enter a whole number of seeds")
+    expect counts(ann, paw) == (200, 200, 0)
+  })
+}
+
+// ## Results
+
+fn seen_as(id: Str, outcome: Outcome) -> Seen<Progress> { Seen.of(Progress { id, outcome }) }
+
+test "no more seeds sprout than were sown" {
+  play(() => {
+    (paw, (ann, _)) = (enter(), invited("ann"))
+    expect ann.send(Server.trials.sow(paw, sowing_of(20), 21)) fails e
+      and e.message == "That's more than the 20 sown."
+    expect counts(ann, paw) == (200, 200, 0)
+
+    dish = ann.send(Server.trials.sow(paw, sowing_of(20)))
+    expect ann.send(Server.trials.count(seen_as(dish, :growing), 21)) fails e
+      and e.message == "That's more than the 20 sown."
+    ann.send(Server.trials.count(seen_as(dish, :growing), 20))
+  })
+}
+
+test "anyone counts a growing test, and then only they or a curator can change it" {
+  play(() => {
+    (paw, (ann, _), (bo, _)) = (enter(), invited("ann"), invited("bo"))
+    dish = ann.send(Server.trials.sow(paw, sowing_of(20)))
+    expect bo.send(Server.trials.strike_out(seen_as(dish, :growing), "Mine now")) fails e
+      and e.message.starts_with("Only a curator or the person who sowed")
+    bo.send(Server.trials.count(seen_as(dish, :growing), 15))
+
+    counted_by_bo = seen_as(dish, :counted(15))
+    for call in [
+      Server.trials.count(counted_by_bo, 3),
+      Server.trials.spoil(counted_by_bo, "Mould"),
+      Server.trials.strike_out(counted_by_bo, "Oops"),
+    ] {
+      expect ann.send(call) fails e and e.message.starts_with("Someone else has entered")
+    }
+
+    bo.send(Server.trials.count(counted_by_bo, 16))
+    signed_in("admin").send(Server.trials.count(seen_as(dish, :counted(16)), 17))
+  })
+}
+
+test "a curator whose screen is behind doesn't overwrite a result unseen" {
+  play(() => {
+    (paw, (ann, _)) = (enter(), invited("ann"))
+    dish = ann.send(Server.trials.sow(paw, sowing_of(20)))
+    ann.send(Server.trials.count(seen_as(dish, :growing), 15))
+    expect signed_in("admin").send(Server.trials.count(seen_as(dish, :growing), 2)) fails e
+      and e.code == "changed_elsewhere"
+  })
+}
+
+test "a spoiled test has used its seeds, and one that's struck out gives them back once" {
+  play(() => {
+    (paw, (ann, _)) = (enter(), invited("ann"))
+    dish = ann.send(Server.trials.sow(paw, sowing_of(20)))
+    ann.send(Server.trials.spoil(seen_as(dish, :growing), "Mould"))
+    expect counts(ann, paw) == (200, 180, 20)
+
+    ann.send(Server.trials.strike_out(seen_as(dish, :spoiled("Mould")), "Wrong batch"))
+    struck = seen_as(dish, :struck_out("Wrong batch"))
+    for call in [Server.trials.strike_out(struck, "Again"), Server.trials.count(struck, 5)] {
+      expect signed_in("admin").send(call) fails e and e.message == "That test has been struck out."
+    }
+
     expect counts(ann, paw) == (200, 200, 0)
   })
 }
