@@ -9,3 +9,12 @@ pub const fading_percent_of_best = 75
 
 // A result under this shows next to no life.
 pub const poor_percent = 10
+
+// A batch is running out once it can't spare the seed for this many more tests.
+pub const comfortable_test_count = 3
+
+// Most dishes have done sprouting after this many weeks.
+pub const weeks_to_sprout = 4
+
+// A test that's due within this many days is shown as coming up.
+pub const days_of_notice = 90

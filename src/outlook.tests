@@ -1,0 +1,80 @@
+import ../share/stock { SeedCount, Stock }
+import ./garden { day, kangaroo_paw, sowing_of }
+import ./records { Outcome, Pretreatment }
+
+// It's tested every 12 months, 20 seeds at a time, and keeps 100.
+fn batch_storing(stored: SeedCount) -> Batch {
+  Batch { details: kangaroo_paw, stock: Stock(stored), entered_on: day("2026-11-05") }
+}
+
+fn dish(on: Str, outcome: Outcome, pretreatment: Pretreatment = "Smoke") -> Trial {
+  Trial {
+    batch_id: "paw",
+    sowing: sowing_of(20, pretreatment, on),
+    sown_by: "ann",
+    outcome,
+    outcome_by: "ann",
+  }
+}
+
+fn outlook_after(trials: [Trial]) -> Outlook { of(batch_storing(500), trials) }
+
+test "a batch that has never been tested is due from the day that it was entered" {
+  expect outlook_after([]).due_on == day("2026-11-05")
+  expect outlook_after([]).warnings.is_empty()
+}
+
+test "a test is due one interval after the latest sowing, whenever that was entered" {
+  trials = [dish("2026-03-10", :counted(18)), dish("2025-03-10", :counted(18))]
+  expect outlook_after(trials).due_on == day("2027-03-10")
+  expect outlook_after([dish("2024-02-29", :counted(18))]).due_on == day("2025-02-28")
+}
+
+test "a growing test puts off the next, and one that's spoiled or struck out doesn't" {
+  first = dish("2025-03-10", :counted(18))
+  growing = outlook_after([first, dish("2026-04-01", :growing)])
+  expect growing.due_on == day("2027-04-01") and growing.interval_months == 12
+  lost = outlook_after([first, dish("2026-04-01", each(:spoiled("Mould"), :struck_out("Oops")))])
+  expect lost.due_on == day("2026-03-10") and lost.warnings.is_empty()
+}
+
+test "each decline halves the interval, down to a month" {
+  var trials = List<Trial>(), intervals = List<Int>()
+  for i, sprouted in [20, 18, 18, 16, 14, 12] {
+    trials.push(dish("{2020 + i}-08-31", :counted(sprouted)))
+    intervals.push(outlook_after(trials).interval_months)
+  }
+
+  expect intervals == [12, 6, 6, 3, 1, 1]
+  expect outlook_after(trials[..2]).due_on == day("2022-02-28")
+}
+
+test "a lower result with another pretreatment changes nothing but the date" {
+  outlook =
+    outlook_after([dish("2025-03-10", :counted(18)), dish("2026-03-10", :counted(0), "Heat")])
+  expect outlook.interval_months == 12 and outlook.warnings.is_empty()
+  expect outlook.due_on == day("2027-03-10")
+}
+
+test "two pretreatments that decline on one day halve the interval once" {
+  firsts = [dish("2025-03-10", :counted(18)), dish("2025-03-10", :counted(18), "Heat")]
+  smoke = dish("2026-03-10", :counted(15))
+  expect outlook_after(firsts + [smoke, dish("2026-03-10", :counted(15), "Heat")]).interval_months
+    == 6
+  expect outlook_after(firsts + [smoke, dish("2026-09-10", :counted(15), "Heat")]).interval_months
+    == 3
+}
+
+test "a batch is running out with seed for under three tests, and isn't due with none" {
+  expect of(batch_storing(160), []).warnings.is_empty()
+  expect of(batch_storing(159), []).warnings == [:running_out(2)]
+  expect of(batch_storing(101), []).due_on is not none
+
+  empty = of(batch_storing(each(100, 40)), [])
+  expect empty.warnings == [:running_out(0)] and empty.spare == 0 and empty.due_on is none
+}
+
+test "a batch whose seed has died is to be collected again" {
+  outlook = outlook_after([dish("2025-03-10", :counted(18)), dish("2026-03-10", :counted(0))])
+  expect outlook.warnings[..] is [:fading(_), :barely_sprouts]
+}
