@@ -19,13 +19,17 @@ pub fn Reading.percent(self) -> Percent {
   (200 * @sprouted + @sown) / (2 * @sown)
 }
 
-// The evidence of a decline. There's no other kind, and the prover checks each one that's made.
-pub type Fall { pub readonly from: Reading, pub readonly to: Reading }
-  claim @from.pretreatment == @to.pretreatment
-  claim @from.sown_on < @to.sown_on
-  claim @from.percent() - @to.percent() >= decline_points
+// The evidence of a decline. There's no other kind, and one that crosses pretreatments can't be
+// made.
+pub data Fall { from: Reading, to: Reading }
+  where from.pretreatment == to.pretreatment and from.sown_on < to.sown_on
 
 fn fall(from: Reading, to: Reading) -> Fall? {
+  claim never panics
+  claim if result is not none {
+    from.pretreatment == to.pretreatment and from.percent() - to.percent() >= decline_points
+  }
+
   is_comparable = from.pretreatment == to.pretreatment and from.sown_on < to.sown_on
   if is_comparable and from.percent() - to.percent() >= decline_points {
     Fall { from, to }

@@ -17,3 +17,13 @@
 .sign-in-again[open] { display: grid; gap: 1rem }
 .sign-in-again > .row { order: -1 }
 .sign-in-again::backdrop { background: var(--background) }
+
+.species { font-style: italic }
+.two-lines { display: inline-grid; line-height: 1.35 }
+
+.batch-form { max-width: 46rem }
+.fields { display: grid; gap: 1rem }
+@media (width >= 40rem) {
+  .fields { grid-template-columns: 1fr 1fr }
+  .fields.three { grid-template-columns: 1fr 1fr 1fr }
+}

@@ -14,7 +14,8 @@ test "each route keeps users apart" with scenarios {
   set_time_limit(5m)
   access_test.run(play, set_up_users, [
     :shared("/_calls/reset/*"),
-    :shared("/_calls/batches/list"),
+    :shared("/_calls/catalogue/all"),
+    :shared("/_calls/batch_record/get"),
     :shared("/_calls/trials/*"),
   ])
 }
@@ -37,7 +38,7 @@ test "only a curator can tell what someone's email address is" with scenarios {
 // This lists what a volunteer may use, so that a route that's added later has to be refused.
 const only_for_curators = """
   /_calls/* except /_calls/account/* /_calls/reset/* /_calls/session /_calls/sign_out
-  /_calls/batches/list /_calls/trials/*
+  /_calls/batch_record/* /_calls/catalogue/all /_calls/trials/*
   """
 
 // This is called for each of two volunteers, on one server.
@@ -49,7 +50,7 @@ fn set_up_users(name: Str) -> Customer {
   Customer {
     people: [copy volunteer],
     staff: [copy curator],
-    staff_only: ["/_calls/people/*"],
+    staff_only: ["/_calls/people/*", "/_calls/batches/*"],
     refused: [(signed_out, "/_calls/account/me"), (volunteer, only_for_curators)],
     leavers: [(leaver, curator.new_call(Server.people.set_disabled(leaver_id, true)))],
   }

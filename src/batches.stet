@@ -1,18 +1,28 @@
 // What a curator does to batches.
 import calls
 import unicode
-import server/backend { Staff, Tx, User }
+import server/backend { Now, Staff, Tx }
 import ../share/stock { SomeSeeds, Stock }
-import ./access
 import ./perth
-import ./records { Batch, Details }
+import ./records { Batch, BatchNumber, Details }
 import ./state { State }
 
-pub data Listed { key id: Text, details: Details, stock: Stock }
+// What the form for a new batch starts with.
+pub data NewForm { number: BatchNumber }
 
-export query list(user: User, db: State) -> List<Listed> {
-  access.batches(db, user)
-    .map(((id, batch)) => Listed { id, details: batch.details, stock: batch.stock })
+export query new_form(_: Staff, db: State, now: Now) -> NewForm {
+  NewForm { number: free_number(db, perth.date(now).year) }
+}
+
+// The first of 2027-001, 2027-002 and so on that no batch has.
+fn free_number(db: State, year: Int) -> BatchNumber {
+  var serial = 1
+  while db.batches.find(it => it.number, unicode.name_key("{year}-{serial.zero_pad(3)}"))
+      is not none {
+    serial += 1
+  }
+
+  BatchNumber.of("{year}-{serial.zero_pad(3)}") else panic("that's short enough")
 }
 
 // Returns the new batch's id.

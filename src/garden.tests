@@ -1,10 +1,14 @@
 // What the scenes share. A scene starts on Monday 1 March 2027, just after 5 pm in Perth.
+import test_tabs { BrowserTab, css }
 import time
 import server/scenarios { TestClient }
-import ../share/stock { SomeSeeds }
+import ../share/stock { SeedCount, SomeSeeds }
 import ./account { signed_in }
+import ./batch_record
 import ./batches
-import ./records { Details, Pretreatment, Sowing }
+import ./people { invited }
+import ./records { BatchNumber, Details, Label, Months, Pretreatment, Sowing, Species }
+import ./trials
 
 pub fn day(text: Str) -> time.Date { time.Date.parse(text) else panic("that isn't a date") }
 
@@ -13,6 +17,7 @@ pub const kangaroo_paw = Details {
   species: "Anigozanthos manglesii",
   common_name: "Red and green kangaroo paw",
   collected_on: day("2020-01-15"),
+  shelf: "Fridge A",
   interval_months: 12,
   test_size: 20,
   reserve: 100,
@@ -33,7 +38,61 @@ pub fn enter(details: Details = kangaroo_paw, received: SomeSeeds = 200) -> Text
 
 // The seeds received, stored and tested.
 pub fn counts(client: TestClient, batch_id: Str) -> (Int, Int, Int) {
-  batch =
-    client.send(Server.batches.list()).first_where(it => it.id == batch_id) else panic("not listed")
-  (batch.stock.received, batch.stock.stored, batch.stock.tested)
+  stock = client.send(Server.batch_record.get(batch_id)).stock
+  (stock.received, stock.stored, stock.tested)
+}
+
+// The cells of each row of the screen's table.
+pub fn rows(tab: BrowserTab) -> List<Text> {
+  List.filled_by(
+    tab.count(css("tbody tr")),
+    i => tab.texts(css("tbody tr:nth-child({i + 1}) td")).join(" | "),
+  )
+}
+
+// The ids of a garden's batches, each of which is in a different state.
+pub data Garden { paw: Text, banksia: Text, grevillea: Text, wattle: Text, everlasting: Text }
+
+pub fn plant_garden() -> Garden {
+  garden = Garden {
+    paw: enter(kangaroo_paw, 400),
+    banksia: enter(named("BM-4", "Banksia menziesii", "Firewood banksia", 24), 1_250),
+    grevillea: enter(named("GT-2", "Grevillea thelemanniana", "Spider net grevillea", 12), 170),
+    wattle: enter(named("AP-7", "Acacia pulchella", "Prickly Moses", 36), 900),
+    everlasting: enter(named("RC-3", "Rhodanthe chlorocephala", "Pink everlasting", 12), 5_000),
+  }
+
+  (ann, _) = invited("ann")
+  tests: List<(Text, Text, Pretreatment, SeedCount?)> = [
+    // The kangaroo paw has declined twice, and is fading and overdue.
+    (garden.paw, "2022-03-10", "Smoke", 18),
+    (garden.paw, "2022-03-10", "Untreated", 4),
+    (garden.paw, "2023-03-12", "Smoke", 17),
+    (garden.paw, "2024-04-02", "Smoke", 15),
+    (garden.paw, "2025-05-20", "Untreated", 3),
+    (garden.paw, "2026-10-15", "Smoke", 12),
+    // The banksia has declined once, and is due next month.
+    (garden.banksia, "2024-04-01", "Untreated", 19),
+    (garden.banksia, "2026-04-01", "Untreated", 17),
+    // The grevillea is running out, and has a dish that's ready to count.
+    (garden.grevillea, "2026-01-20", "Heat and smoke", 14),
+    (garden.grevillea, "2027-01-25", "Heat and smoke", none),
+    // The wattle is sound, though it did worse untreated. The everlasting has never been tested.
+    (garden.wattle, "2023-06-01", "Hot water", 19),
+    (garden.wattle, "2026-06-01", "Untreated", 2),
+  ]
+  for (batch_id, on, pretreatment, sprouted) in tests {
+    _ = ann.send(Server.trials.sow(batch_id, sowing_of(20, pretreatment, on), sprouted))
+  }
+
+  garden
+}
+
+fn named(
+  number: BatchNumber,
+  species: Species,
+  common_name: Label,
+  interval_months: Months,
+) -> Details {
+  Details { ..kangaroo_paw, number, species, common_name, interval_months }
 }

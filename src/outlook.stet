@@ -18,6 +18,11 @@ pub data Outlook {
   warnings: List<Warning>,
 }
 
+// The newest result. Of several pretreatments on that day, it's the one that did best.
+pub fn Outlook.latest(self) -> Reading? {
+  @series.filter_map(it => it.readings.last()).max_by(it => (it.sown_on, it.percent()))
+}
+
 pub fn of(batch: Batch, trials: [Trial]) -> Outlook {
   series = viability.all_series(trials.filter_map(reading))
   interval_months = halved(batch.details.interval_months, decline_days(series))

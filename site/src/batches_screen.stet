@@ -1,13 +1,91 @@
-// Every batch in the store.
-import ../../src/batches
+// Every batch in the store, to search, sort and filter.
+import icons { Icon }
+import time
+import extra/data_table { DataTable, FilterOption, Query }
+import ../../src/account
+import ../../src/catalogue { Condition, Listing }
 import ./layout { Shell }
+import ./wording { ConditionBadge, DueDate }
 
-view BatchesScreen() at "/" in Shell {
-  live all = await Server.batches.list()
+fn columns() -> List<data_table.Column> {
+  conditions =
+    Condition.all.map(it => FilterOption { value: it.name, label: wording.condition_label(it) })
+  [
+    data_table.column("species", "Species", also_shows: ["common_name"]),
+    data_table.column("number", "Batch", also_shows: ["shelf"]),
+    data_table.column("condition", "Condition", options: conditions),
+    data_table.column("latest_percent", "Last result", searchable: false),
+    data_table.column("stored", "Stored", searchable: false),
+    data_table.column("spare", "Spare", searchable: false),
+    data_table.column("interval_months", "Interval", cell_class: "wide-only", searchable: false),
+    data_table.column("due_on", "Next test", searchable: false),
+  ]
+}
 
-  <ul class="list">
-    for batch in @all {
-      <li>"{batch.details.number}: {batch.stock.stored} seeds"</li>
+view BatchesScreen(
+  edit search: Text = "",
+  edit filter: Text = "",
+  edit sort: Text = "",
+  edit page: Int = 1,
+  edit page_size: Int = 25,
+) at "/" in Shell {
+  live me = await Server.account.me()
+  live all = await Server.catalogue.all()
+  live query = Query {
+    search: @search,
+    filter: @filter,
+    sort: @sort,
+    page: @page,
+    page_size: @page_size,
+  }
+
+  live table = data_table.table(
+    @all.batches,
+    batch => batch.id,
+    columns(),
+    @query,
+    default_sort: "species",
+    on.query: (@search, @filter, @sort, @page, @page_size) = value.parts(),
+  )
+
+  <title>"Batches"</title>
+  <header>
+    <hgroup>
+      <h1>"Batches"</h1><p>"Spare seeds are those above the reserve, which tests may use."</p>
+    </hgroup>
+    if @me.role is :curator {
+      <a class="button primary" href="/new-batch"><Icon name={icons.plus}/>"Enter a batch"</a>
     }
-  </ul>
+  </header>
+  <DataTable table={@table} label="Batches" empty="No batches have been entered yet.">
+    view cell(batch, field) { <Cell batch={batch} field={field} today={@all.today}/> }
+  </DataTable>
+}
+
+view Cell(batch: Listing, field: Str, today: time.Date) {
+  match field {
+    "species" => <span class="two-lines">
+      <a class="row-link species" href="/batches/{batch.id}">{batch.species}</a>
+      <small class="muted">{batch.common_name}</small>
+    </span>
+    "number" => <span class="two-lines">
+      <span>{batch.number}</span><small class="muted">{batch.shelf}</small>
+    </span>
+    "condition" => <ConditionBadge condition={batch.condition}/>
+    "latest_percent" => if batch.latest_percent is some(percent) {
+      <span class="two-lines">
+        <span>"{percent}%"</span><small class="muted">{batch.latest_pretreatment}</small>
+      </span>
+    } else {
+      "–"
+    }
+    "stored" => "{batch.stored.with_commas()}"
+    "spare" => "{batch.spare.with_commas()}"
+    "interval_months" => "{wording.months(batch.interval_months)}"
+    else => if batch.due_on is some(due_on) {
+      <DueDate due_on={due_on} today={today}/>
+    } else {
+      "–"
+    }
+  }
 }

@@ -1,0 +1,59 @@
+// The words and small marks that several screens use, so that they all say things the same way.
+import locale
+import time
+import ../../src/catalogue { Condition }
+
+pub fn seeds(count: Int) -> Text {
+  if count == 1 { "1 seed" } else { "{count.with_commas()} seeds" }
+}
+
+pub fn months(count: Int) -> Text { count.with_noun("month", "months") }
+
+// A stretch of time, in the unit that a person would use.
+pub fn span(days: Int) -> Text {
+  if days < 14 { return days.with_noun("day", "days") }
+  if days < 63 { return "{days / 7} weeks" }
+  if days < 731 { "{days * 12 / 365} months" } else { "{days / 365} years" }
+}
+
+pub fn due(due_on: time.Date, today: time.Date) -> Text {
+  days = time.days_between(today, due_on)
+  if days == 0 {
+    "Due today"
+  } else if days < 0 {
+    "{span(-days)} overdue"
+  } else {
+    "In {span(days)}"
+  }
+}
+
+expect [1, 13, 14, 62, 63, 730, 731].map(span)
+  == ["1 day", "13 days", "2 weeks", "8 weeks", "2 months", "24 months", "2 years"]
+
+pub table condition_label(condition: Condition) -> Str {
+  :collect_again => "Collect again"
+  :declined      => "Has declined"
+  :sound         => "Sound"
+  :untested      => "No result yet"
+}
+
+pub view ConditionBadge(condition: Condition) {
+  <span
+    class="badge"
+    class.danger={condition is :collect_again}
+    class.warning={condition is :declined}
+    class.success={condition is :sound}
+  >
+    {condition_label(condition)}
+  </span>
+}
+
+// A date, and how far off it is.
+pub view DueDate(due_on: time.Date, today: time.Date) {
+  <span class="two-lines">
+    <span>{locale.date(due_on)}</span>
+    <small class={if due_on <= today { "warning" } else { "muted" }}>
+      {due(due_on, today)}
+    </small>
+  </span>
+}

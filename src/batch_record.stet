@@ -1,0 +1,57 @@
+// All that's known about one batch.
+import time
+import server/backend { Now, User }
+import ../share/stock { Stock }
+import ./access
+import ./account
+import ./catalogue { Condition }
+import ./outlook { Outlook }
+import ./perth
+import ./records { Details, Sowing, Trial }
+import ./state { State }
+import ./trials { Progress }
+
+pub data ListedTrial {
+  progress: Progress,
+  sowing: Sowing,
+  sown_by: Text,
+  outcome_by: Text,
+  may_set_result: Bool,
+  may_strike_out: Bool,
+}
+
+pub data BatchRecord {
+  id: Text,
+  today: time.Date,
+  details: Details,
+  stock: Stock,
+  condition: Condition,
+  outlook: Outlook,
+  trials: List<ListedTrial>,  // The last to be sown comes first.
+}
+
+export query get(user: User, db: State, now: Now, id: Text) -> BatchRecord {
+  (batch, saved_trials) = (access.batch(db, user, id), access.trials_of(db, user, id))
+  forecast = outlook.of(batch, saved_trials.map(it => it.1))
+  listed = saved_trials.map(((trial_id, trial)) => listed_trial(db, user, trial_id, trial))
+  BatchRecord {
+    id,
+    today: perth.date(now),
+    details: batch.details,
+    stock: batch.stock,
+    condition: catalogue.condition(forecast),
+    outlook: forecast,
+    trials: listed.sorted_by(it => it.sowing.sown_on).reversed(),
+  }
+}
+
+pub fn listed_trial(db: State, user: User, id: Str, trial: Trial) -> ListedTrial {
+  ListedTrial {
+    progress: Progress { id, outcome: trial.outcome },
+    sowing: trial.sowing,
+    sown_by: account.name_of(db, trial.sown_by),
+    outcome_by: account.name_of(db, trial.outcome_by),
+    may_set_result: access.trial_refusal(user, trial, :set_result) is none,
+    may_strike_out: access.trial_refusal(user, trial, :strike_out) is none,
+  }
+}

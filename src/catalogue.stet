@@ -1,0 +1,62 @@
+// The list of every batch.
+import fields
+import time
+import server/backend { Now, User }
+import ./access
+import ./outlook { Outlook }
+import ./perth
+import ./records { Batch }
+import ./state { State }
+
+pub type Condition = collect_again | declined | sound | untested
+
+pub data Listing {
+  key id: Text,
+  number: Text,
+  species: Text,
+  common_name: Text,
+  shelf: Text,
+  condition: Condition,
+  latest_percent: Int?,
+  latest_pretreatment: Text,
+  stored: Int,
+  spare: Int,
+  interval_months: Int,
+  due_on: time.Date?,
+}
+
+pub Listing is fields.Fields
+
+pub data Catalogue { today: time.Date, batches: List<Listing> }
+
+export query all(user: User, db: State, now: Now) -> Catalogue {
+  batches = access.batches(db, user).map(((id, batch)) => {
+    listing(id, batch, outlook.of(batch, access.trials_of(db, user, id).map(it => it.1)))
+  })
+
+  Catalogue { today: perth.date(now), batches }
+}
+
+fn listing(id: Str, batch: Batch, forecast: Outlook) -> Listing {
+  latest = forecast.latest()
+  Listing {
+    id,
+    number: batch.details.number,
+    species: batch.details.species,
+    common_name: batch.details.common_name,
+    shelf: batch.details.shelf,
+    condition: condition(forecast),
+    latest_percent: latest.map(it => Int(it.percent())),
+    latest_pretreatment: latest?.pretreatment else "",
+    stored: batch.stock.stored,
+    spare: forecast.spare,
+    interval_months: forecast.interval_months,
+    due_on: forecast.due_on,
+  }
+}
+
+pub fn condition(forecast: Outlook) -> Condition {
+  if not forecast.warnings.is_empty() { return :collect_again }
+  if forecast.series.any(it => not it.declines.is_empty()) { return :declined }
+  if forecast.series.is_empty() { :untested } else { :sound }
+}
