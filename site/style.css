@@ -3,11 +3,11 @@
 /* Eucalypt green on the warm greys of a paper seed packet. */
 @palette { color: #3f6b45; gray: warm }
 
-:root { --font-heading: "Iowan Old Style", "Palatino Linotype", Palatino, Georgia, "Liberation Serif", serif }
+:root { --font-size: 15px; --font-heading: "Iowan Old Style", "Palatino Linotype", Palatino, Georgia, "Liberation Serif", serif }
 
 .account-link { --gap: 0.5rem; color: inherit; text-decoration: none }
 .field { display: grid; gap: 0.25rem; align-content: start }
-.columns { align-items: start }
+
 
 .lobby { padding-top: 10vh }
 .emblem { width: 2.5rem; height: 2.5rem; color: var(--primary-text) }
@@ -27,3 +27,17 @@
   .fields { grid-template-columns: 1fr 1fr }
   .fields.three { grid-template-columns: 1fr 1fr 1fr }
 }
+
+.written { white-space: pre-line; overflow-wrap: anywhere }
+.figure { font: 600 1.5rem var(--font-heading) }
+.declines { display: grid; gap: 0.375rem; padding: 0; list-style: none; font-size: 0.875rem }
+.declines li { display: flex; gap: 0.5rem }
+.declines svg { flex: none; margin-top: 0.15em; color: var(--destructive) }
+
+.legend { display: flex; flex-wrap: wrap; gap: 0.25rem 1.25rem; padding: 0; list-style: none; font-size: 0.875rem }
+.swatch { display: inline-block; width: 0.7em; height: 0.7em; margin-inline-end: 0.45em; border-radius: 2px }
+.seed-bar { display: flex; gap: 2px; height: 1.25rem; border-radius: 0.375rem; overflow: hidden }
+.seed-bar span { flex-basis: 0; min-width: 3px }
+.reserve { background: light-dark(#a8642a, #d69556) }
+.spare { background: light-dark(#5d8f5f, #7fb381) }
+.tested { background: light-dark(#d6d1c7, #57534b) }

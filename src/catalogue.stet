@@ -8,7 +8,7 @@ import ./perth
 import ./records { Batch }
 import ./state { State }
 
-pub type Condition = collect_again | declined | sound | untested
+pub type Condition = collect_again | declined | steady | untested
 
 pub data Listing {
   key id: Text,
@@ -58,5 +58,5 @@ fn listing(id: Str, batch: Batch, forecast: Outlook) -> Listing {
 pub fn condition(forecast: Outlook) -> Condition {
   if not forecast.warnings.is_empty() { return :collect_again }
   if forecast.series.any(it => not it.declines.is_empty()) { return :declined }
-  if forecast.series.is_empty() { :untested } else { :sound }
+  if forecast.series.is_empty() { :untested } else { :steady }
 }

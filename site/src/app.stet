@@ -4,6 +4,7 @@ import site
 import ./layout { Lobby }
 import ./account_screen
 import ./batch_forms
+import ./batch_screen
 import ./batches_screen
 import ./people_screen
 import ./reset_screens

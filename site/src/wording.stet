@@ -1,7 +1,10 @@
 // The words and small marks that several screens use, so that they all say things the same way.
 import locale
 import time
+import ../../share/thresholds { poor_percent }
+import ../../share/viability { Fall, Reading }
 import ../../src/catalogue { Condition }
+import ../../src/outlook { Warning }
 
 pub fn seeds(count: Int) -> Text {
   if count == 1 { "1 seed" } else { "{count.with_commas()} seeds" }
@@ -30,10 +33,28 @@ pub fn due(due_on: time.Date, today: time.Date) -> Text {
 expect [1, 13, 14, 62, 63, 730, 731].map(span)
   == ["1 day", "13 days", "2 weeks", "8 weeks", "2 months", "24 months", "2 years"]
 
+pub fn fall(evidence: Fall) -> Text {
+  "{evidence.to.pretreatment}: {result(evidence.from)}, down to {result(evidence.to)}."
+}
+
+fn result(reading: Reading) -> Text {
+  "{reading.percent()}% in {locale.date(reading.sown_on, :month_and_year)}"
+}
+
+pub fn warning(reason: Warning) -> Text {
+  match reason {
+    :fading(evidence) => "It's fading. {fall(evidence)}"
+    :barely_sprouts => "It barely sprouts. Nothing that's been tried reaches {poor_percent}%, so it's dead or needs another pretreatment."
+    :running_out(0) => "It has run out. There isn't enough spare seed for a full test."
+    :running_out(tests) =>
+      "It's running out. There's seed for {tests.with_noun("more test", "more tests")}."
+  }
+}
+
 pub table condition_label(condition: Condition) -> Str {
   :collect_again => "Collect again"
   :declined      => "Has declined"
-  :sound         => "Sound"
+  :steady        => "No decline"
   :untested      => "No result yet"
 }
 
@@ -42,7 +63,7 @@ pub view ConditionBadge(condition: Condition) {
     class="badge"
     class.danger={condition is :collect_again}
     class.warning={condition is :declined}
-    class.success={condition is :sound}
+    class.success={condition is :steady}
   >
     {condition_label(condition)}
   </span>

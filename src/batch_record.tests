@@ -1,0 +1,57 @@
+import test_tabs { css }
+import server/scenarios
+import ./garden { enter, kangaroo_paw, plant_garden, rows }
+import ./main { play }
+import ./people { invited }
+
+with scenarios, test_tabs
+
+test "a fading batch's screen gives its warning, its declines, its seeds and its tests" {
+  play(() => {
+    paw = plant_garden().paw
+    tab = invited("bo").0.open_tab("/batches/{paw}")
+    expect tab.texts(css(".warnings p"))
+      == ["It's fading. Smoke: 90% in March 2022, down to 60% in October 2026."]
+    expect tab.texts(css(".schedule p")) == [
+      "15 Jan 2027 6 weeks overdue",
+      "It's tested every 3 months, down from 12 because it has declined.",
+    ]
+    expect tab.texts(css(".declines li")) == [
+      "Smoke: 90% in March 2022, down to 75% in April 2024.",
+      "Smoke: 75% in April 2024, down to 60% in October 2026.",
+    ]
+    expect tab.texts(css(".seeds p"))
+      == ["280 stored + 120 tested = 400 received", "There's enough for 9 more tests of 20 seeds."]
+    expect tab.texts(css(".seeds li")) == ["In reserve 100", "Spare 180", "Tested 120"]
+    expect tab.count(css("tbody tr")) == 6
+    expect rows(tab)[0].starts_with("15 Oct 2026 ann | Smoke | 20 | 60% 12 sprouted")
+    expect rows(tab)[1].starts_with("20 May 2025 ann | Untreated | 20 | 15% 3 sprouted")
+  })
+}
+
+test "a batch that did worse with another pretreatment shows no decline" {
+  play(() => {
+    wattle = plant_garden().wattle
+    tab = invited("bo").0.open_tab("/batches/{wattle}")
+    expect tab.is_visible("No decline") and tab.is_visible("It's tested every 36 months.")
+    expect tab.count(css(".warnings")) == 0 and tab.count(css(".declines")) == 0
+  })
+}
+
+test "a batch that arrives short of its reserve can't be tested, and says why" {
+  play(() => {
+    tab = invited("bo").0.open_tab("/batches/{enter(kangaroo_paw, 60)}")
+    expect tab.texts(css(".warnings p"))
+      == ["It has run out. There isn't enough spare seed for a full test."]
+    expect tab.is_visible("None can be sown")
+    expect tab.texts(css(".seeds li")) == ["In reserve 60", "Spare 0", "Tested 0"]
+    expect tab.is_visible("That's 40 seeds short of the reserve of 100.")
+    expect tab.is_visible("This batch hasn't been tested yet.")
+  })
+}
+
+test "an address with no batch says so" {
+  play(() => {
+    expect invited("bo").0.open_tab("/batches/nothing").is_visible("There's no such batch.")
+  })
+}
