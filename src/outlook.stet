@@ -23,6 +23,11 @@ pub fn Outlook.latest(self) -> Reading? {
   @series.filter_map(it => it.readings.last()).max_by(it => (it.sown_on, it.percent()))
 }
 
+// The one to repeat, since the pretreatment that has worked best shows a decline soonest.
+pub fn Outlook.best_pretreatment(self) -> Text? {
+  @series.flat_map(it => it.readings).max_by(it => (it.percent(), it.sown_on))?.pretreatment
+}
+
 pub fn of(batch: Batch, trials: [Trial]) -> Outlook {
   series = viability.all_series(trials.filter_map(reading))
   interval_months = halved(batch.details.interval_months, decline_days(series))

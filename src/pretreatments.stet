@@ -6,4 +6,6 @@ const standard: List<Pretreatment> = [
   "Untreated", "Smoke", "Heat", "Heat and smoke", "Hot water", "Scarified", "Gibberellic acid",
 ]
 
+pub fn names() -> List<Text> { standard.map(it => Text(it)) }
+
 pub fn is_known(name: Str) -> Bool { standard.any(it => it == name) }

@@ -1,9 +1,11 @@
 // Recording sprouting tests.
 import calls { Seen }
 import time
-import server/backend { Tx, User }
+import server/backend { Now, Tx, User }
 import ../share/stock { SeedCount }
+import ../share/viability { Reading }
 import ./access
+import ./outlook
 import ./perth
 import ./pretreatments
 import ./records { Batch, Outcome, Reason, Sowing, Trial }
@@ -11,6 +13,33 @@ import ./state { State }
 
 // A test as someone saw it when they chose to change it. If it has changed since, they're refused.
 pub data Progress { key id: Text, outcome: Outcome }
+
+// What a volunteer needs to know as they record a test.
+pub data SowingForm {
+  species: Text,
+  number: Text,
+  today: time.Date,
+  spare: Int,
+  test_size: Int,
+  pretreatments: List<Text>,
+  suggested: Text,
+  latest: List<Reading>,  // The last result of each pretreatment that's been tried.
+}
+
+export query sowing_form(user: User, db: State, now: Now, batch_id: Text) -> SowingForm {
+  batch = access.batch(db, user, batch_id)
+  forecast = outlook.of(batch, access.trials_of(db, user, batch_id).map(it => it.1))
+  SowingForm {
+    species: batch.details.species,
+    number: batch.details.number,
+    today: perth.date(now),
+    spare: forecast.spare,
+    test_size: batch.details.test_size,
+    pretreatments: pretreatments.names(),
+    suggested: forecast.best_pretreatment() else "Untreated",
+    latest: forecast.series.filter_map(it => it.readings.last()),
+  }
+}
 
 // Takes seeds from a batch for a test, and returns the test's id. `sprouted` is for one that's
 // already over. Changes take effect one at a time, so of two volunteers who draw at once, the
@@ -86,7 +115,10 @@ fn unchanged_trial(
   action: access.TrialAction,
 ) -> Trial {
   trial = access.trial(db, user, seen.value.id, action)
-  seen.check_unchanged(Progress { id: seen.value.id, outcome: trial.outcome })
+  seen.check_unchanged(
+    Progress { id: seen.value.id, outcome: trial.outcome },
+    message: "Someone has just changed this test. Press Cancel to see what they entered.",
+  )
   trial
 }
 

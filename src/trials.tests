@@ -1,8 +1,9 @@
 import calls { Seen }
 import tasks
-import server/scenarios { anonymous, wait }
+import test_tabs { BrowserTab, css }
+import server/scenarios { anonymous, becomes_true, wait }
 import ./account { signed_in }
-import ./garden { counts, enter, sowing_of }
+import ./garden { counts, enter, plant_garden, rows, sowing_of }
 import ./main { play }
 import ./people { invited }
 
@@ -141,5 +142,122 @@ test "a spoiled test has used its seeds, and one that's struck out gives them ba
     }
 
     expect counts(ann, paw) == (200, 200, 0)
+  })
+}
+
+// ## Through the page
+
+fn correct_latest(tab: BrowserTab) { tab.click(css("tbody tr:first-child button")) }
+
+test "a volunteer sows a test, another counts it, and a decline halves the interval"
+    with test_tabs {
+  play(() => {
+    (paw, (ann, _), (bo, _)) = (enter(), invited("ann"), invited("bo"))
+    _ = ann.send(Server.trials.sow(paw, sowing_of(20, on: "2026-03-01"), 18))
+    (anns, bos) = (ann.open_tab("/batches/{paw}"), bo.open_tab("/batches/{paw}"))
+    anns.click("Record a test")
+    expect (anns.value("Seeds sown"), anns.value("Sown on")) == ("20", "2027-03-01")
+    anns.click("Save test")
+    expect anns.is_visible("160 stored") and anns.is_visible("Growing")
+
+    expect becomes_true(10s, () => bos.is_visible("Growing"))
+    expect not bos.is_visible("Correct: Smoke, 1 Mar 2026")
+    bos.click("Enter result: Smoke, 1 Mar 2027")
+    expect not bos.is_visible("Entered by mistake")
+    bos.type("Sprouted", "21")
+    bos.click("Save result")
+    expect bos.texts(css(".field-error")) == ["That's more than the 20 sown."]
+    bos.type("Sprouted", "15")
+    bos.click("Save result")
+    expect bos.is_visible("It's tested every 6 months, down from 12 because it has declined.")
+    expect bos.is_visible("1 Sept 2027")
+
+    correct_latest(bos)
+    expect bos.value("Sprouted") == "15"
+    bos.type("Sprouted", "17")
+    bos.click("Save result")
+    expect bos.is_visible("It's tested every 12 months.")
+  })
+}
+
+test "the form offers the pretreatment that worked best, and warns of a new one" with test_tabs {
+  play(() => {
+    wattle = plant_garden().wattle
+    tab = invited("bo").0.open_tab("/batches/{wattle}")
+    tab.click("Record a test")
+    expect tab.value(css("dialog select")) == "Hot water"
+    expect tab.has_text(css(".comparison"), "the last result was 95% in June 2023.")
+    tab.type(css("dialog select"), "Scarified")
+    expect tab.has_text(css(".comparison"), "the test can't show a decline.")
+    tab.type("Sprouted", "9")
+    tab.type("Note", "Nicked with a scalpel")
+    tab.click("Save test")
+    expect rows(tab)[0]
+      == "1 Mar 2027 bo | Scarified | 20 | 45% 9 sprouted | Nicked with a scalpel | Correct"
+  })
+}
+
+test "of two volunteers who both see the last spare seeds, the second is told" with test_tabs {
+  play(() => {
+    paw = enter(received: 130)
+    (anns, bos) =
+      (invited("ann").0.open_tab("/batches/{paw}"), invited("bo").0.open_tab("/batches/{paw}"))
+    anns.click("Record a test")
+    bos.click("Record a test")
+    bos.set_network(:late_request(2s))
+    bos.click("Save test")
+    anns.click("Save test")
+    wait(10s)
+    expect bos.texts(css(".field-error"))
+      == ["Only 10 seeds can be spared. The rest are kept for regrowing."]
+    expect counts(signed_in("admin"), paw) == (130, 110, 20)
+  })
+}
+
+test "of two volunteers who count the same dish, the second is told" with test_tabs {
+  play(() => {
+    (paw, (ann, _)) = (enter(), invited("ann"))
+    dish = ann.send(Server.trials.sow(paw, sowing_of(20)))
+    tab = invited("bo").0.open_tab("/batches/{paw}")
+    tab.click("Enter result: Smoke, 1 Mar 2027")
+    tab.type("Sprouted", "11")
+    ann.send(Server.trials.count(seen_as(dish, :growing), 12))
+    tab.click("Save result")
+    expect tab.has_text(css("dialog"), "Someone else has entered this test's result")
+    tab.click("Cancel")
+    expect tab.is_visible("12 sprouted")
+  })
+}
+
+test "a test is recorded once, whatever the network does" with test_tabs {
+  play(() => {
+    (paw, (ann, _)) = (enter(), invited("ann"))
+    tab = ann.open_tab("/batches/{paw}")
+    tab.click("Record a test")
+    tab.set_network(each(:lost_request(1), :lost_reply(1), :repeat(5s)))
+    tab.click("Save test")
+    wait(45s)
+    expect counts(ann, paw) == (200, 180, 20) and not tab.is_visible("Save test")
+  })
+}
+
+test "a volunteer marks a test as spoiled, and then strikes it out" with test_tabs {
+  play(() => {
+    (paw, (ann, _)) = (enter(), invited("ann"))
+    _ = ann.send(Server.trials.sow(paw, sowing_of(20)))
+    tab = ann.open_tab("/batches/{paw}")
+    correct_latest(tab)
+    tab.click("Spoiled")
+    tab.type("What happened?", "Mould")
+    tab.click("Mark as spoiled")
+    expect rows(tab) == ["1 Mar 2027 ann | Smoke | 20 | Spoiled | ann: Mould | Correct"]
+    expect tab.is_visible("180 stored") and tab.is_visible("Due today")
+
+    correct_latest(tab)
+    tab.click("Entered by mistake")
+    tab.type("What was the mistake?", "Wrong packet")
+    tab.click("Strike out")
+    expect rows(tab) == ["1 Mar 2027 ann | Smoke | 20 | Struck out | ann: Wrong packet | "]
+    expect tab.is_visible("200 stored")
   })
 }

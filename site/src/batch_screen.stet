@@ -1,18 +1,27 @@
 // One batch: how it's doing, what's left of it, and its tests.
+import icons { Icon }
 import locale
 import ../../src/batch_record { BatchRecord }
 import ./batch_cards { ScheduleCard, SeedsCard, Warnings }
 import ./layout { Shell }
+import ./sow_dialog { SowDialog }
 import ./trial_table { TrialTable }
 import ./wording { ConditionBadge }
 
 view BatchScreen(id: Text) at "/batches/{id}" in Shell {
   live batch = await Server.batch_record.get(id)
+  var is_sowing = false
 
   <title>"{@batch.details.number} {@batch.details.species}"</title>
   <header>
     <Heading batch={@batch}/>
+    if @batch.outlook.due_on is not none {
+      <button class="primary" on.click={@is_sowing = true}>
+        <Icon name={icons.sprout}/>"Record a test"
+      </button>
+    }
   </header>
+  if @is_sowing { <SowDialog batch_id={id} on.close={@is_sowing = false}/> }
   <Warnings batch={@batch}/>
   <div class="columns">
     <ScheduleCard batch={@batch}/>

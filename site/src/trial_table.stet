@@ -5,6 +5,7 @@ import time
 import extra/data_table
 import ../../share/viability { Reading }
 import ../../src/batch_record { BatchRecord, ListedTrial }
+import ./result_dialog { ResultDialog }
 
 // The fields that the table sorts by.
 data TrialRow {
@@ -42,12 +43,14 @@ fn percent_of(trial: ListedTrial) -> Int? {
 }
 
 pub view TrialTable(batch: BatchRecord) {
+  var opened: ListedTrial? = none
   live columns = [
     data_table.column("sown_on", "Sown"),
     data_table.column("pretreatment", "Pretreatment"),
     data_table.column("seeds", "Seeds"),
     data_table.column("percent", "Result"),
     data_table.column("note", "Notes", sortable: false, cell_class: "wrap"),
+    data_table.actions_column("Actions", width: 120),
   ]
   live table =
     data_table.table(batch.trials.map(row_of), row => row.id, @columns, default_sort: "-sown_on")
@@ -55,14 +58,17 @@ pub view TrialTable(batch: BatchRecord) {
   <data_table.Table table={@table} label="Tests" empty="This batch hasn't been tested yet.">
     view cell(row, field) {
       if batch.trials.first_where(it => it.progress.id == row.id) is some(trial) {
-        <Cell trial={trial} field={field}/>
+        <Cell trial={trial} field={field} on.open={@opened = trial}/>
       }
     }
   </data_table.Table>
+  if @opened is some(trial) {
+    <ResultDialog species={batch.details.species} trial={trial} on.close={@opened = none}/>
+  }
   if @table.page_count > 1 { <data_table.Footer table={@table}/> }
 }
 
-view Cell(trial: ListedTrial, field: Str) {
+view Cell(trial: ListedTrial, field: Str, on.open) {
   match field {
     "sown_on" => <span class="two-lines">
       <span>{locale.date(trial.sowing.sown_on)}</span>
@@ -75,6 +81,17 @@ view Cell(trial: ListedTrial, field: Str) {
       "{trial.sowing.seeds.with_commas()}"
     }
     "percent" => <Result trial={trial}/>
+    "actions" => if trial.may_set_result {
+      verb = if trial.progress.outcome is :growing { "Enter result" } else { "Correct" }
+      <button
+        class="small"
+        class.ghost={trial.progress.outcome is not :growing}
+        aria-label="{verb}: {trial.sowing.pretreatment}, {locale.date(trial.sowing.sown_on)}"
+        on.click={on.open()}
+      >
+        {verb}
+      </button>
+    }
     else => <span class="two-lines">
       if trial.progress.outcome is :spoiled(reason) | :struck_out(reason) {
         <span>"{trial.outcome_by}: {reason}"</span>

@@ -37,7 +37,7 @@ pub fn fall(evidence: Fall) -> Text {
   "{evidence.to.pretreatment}: {result(evidence.from)}, down to {result(evidence.to)}."
 }
 
-fn result(reading: Reading) -> Text {
+pub fn result(reading: Reading) -> Text {
   "{reading.percent()}% in {locale.date(reading.sown_on, :month_and_year)}"
 }
 

@@ -1,0 +1,84 @@
+// The dialog in which a volunteer records a test.
+import widgets/dialog
+import widgets/toasts
+import ../../src/trials { SowingForm }
+import ./layout { Field }
+import ./wording
+
+pub view SowDialog(batch_id: Text, on.close) {
+  live offer = Server.trials.sowing_form(batch_id)
+
+  if @offer is some(offer) {
+    <dialog.AlertDialog aria-label="Record a test" on.close={on.close()}>
+      <SowForm batch_id={batch_id} offer={offer} on.close={on.close()}/>
+    </dialog.AlertDialog>
+  }
+}
+
+view SowForm(batch_id: Text, offer: SowingForm, on.close) {
+  // These don't follow `offer`, or someone else's test could change a field just before it's sent.
+  var usual_seeds = min(offer.test_size, offer.spare)
+  var opened_on = offer.today
+
+  <form
+    on.submit={
+      _ = await Server.trials.sow(batch_id, form)
+      toasts.show("The test has been recorded.", kind: :success)
+      on.close()
+    }
+  >
+    <hgroup>
+      <h2>"Record a test"</h2>
+      <p><span class="species">{offer.species}</span>" · Batch {offer.number}"</p>
+    </hgroup>
+    <div class="fields">
+      <Field
+        label="Seeds sown"
+        hint="{wording.seeds(offer.spare)} can be spared."
+        name="seeds"
+        inputmode="numeric"
+        value="{@usual_seeds}"
+        required
+        autofocus
+      />
+      <Field label="Sown on" name="sown_on" type="date" value="{@opened_on}" required/>
+    </div>
+    <PretreatmentField offer={offer}/>
+    <Field
+      label="Sprouted"
+      hint="Leave this blank if they're still growing."
+      name="sprouted"
+      inputmode="numeric"
+    />
+    <Field label="Note" name="note" autocomplete="off"/>
+    <footer>
+      <button class="primary">"Save test"</button>
+      <button type="button" on.click={on.close()}>"Cancel"</button>
+    </footer>
+  </form>
+}
+
+// A test with a new pretreatment can't show a decline, so this says so before the seeds are spent.
+view PretreatmentField(offer: SowingForm) {
+  var chosen = offer.suggested
+
+  <div class="field">
+    <label>
+      "Pretreatment"
+      <select name="pretreatment" value={edit @chosen}>
+        for option in offer.pretreatments key option { <option value={option}>{option}</option> }
+      </select>
+    </label>
+    <small class="muted comparison">
+      if offer.latest.first_where(it => it.pretreatment == @chosen) is some(last) {
+        "With this pretreatment, the last result was {wording.result(last)}."
+      } else if offer.latest.is_empty() {
+        "This will be the batch's first result."
+      } else {
+        <span class="warning">
+          "This batch has no result with that pretreatment, so the test can't show a decline."
+        </span>
+      }
+    </small>
+  </div>
+}
