@@ -1,6 +1,6 @@
-import test_tabs { css }
+import test_tabs { BrowserTab, css }
 import server/scenarios
-import ./garden { enter, kangaroo_paw, plant_garden, rows }
+import ./garden { enter, kangaroo_paw, plant_garden, rows, sowing_of }
 import ./main { play }
 import ./people { invited }
 
@@ -53,5 +53,30 @@ test "a batch that arrives short of its reserve can't be tested, and says why" {
 test "an address with no batch says so" {
   play(() => {
     expect invited("bo").0.open_tab("/batches/nothing").is_visible("There's no such batch.")
+  })
+}
+
+fn place_of(tab: BrowserTab, shape: Str, attributes: [Str]) -> Text {
+  attributes.map(name => tab.attribute(css(shape), name) else "missing").join(" ")
+}
+
+// The chart runs from 4% to 96% across, and here covers the 400 days from 25 January 2026 to today.
+test "the chart joins only results with the same pretreatment, and rings a decline" {
+  play(() => {
+    (paw, (ann, _)) = (enter(), invited("ann"))
+    _ = ann.send(Server.trials.sow(paw, sowing_of(20, "Smoke", "2026-01-25"), 18))
+    _ = ann.send(Server.trials.sow(paw, sowing_of(20, "Heat", "2026-05-05"), 5))
+    _ = ann.send(Server.trials.sow(paw, sowing_of(20, "Smoke", "2026-08-13"), 14))
+    tab = ann.open_tab("/batches/{paw}")
+
+    expect place_of(tab, ".series line", ["x1", "y1", "x2", "y2"]) == "4.0% 10% 50.0% 30%"
+    expect place_of(tab, ".series-1 .dot", ["cx", "cy"]) == "27.0% 75%"
+    expect place_of(tab, ".series-1 .dot", ["data-tip"]) == "Heat, 5 May 2026: 5 of 20 sprouted"
+    expect place_of(tab, "circle.ring", ["cx", "cy"]) == "50.0% 30%"
+    expect place_of(tab, "line.due", ["x1"]) == "92.3%"  // 13 February is day 384.
+    expect tab.texts(css(".series text")) == ["90%", "70%", "25%"]
+    expect tab.texts(css(".x-label")) == ["Apr", "Jul", "Oct", "2027"]
+    expect tab.texts(css(".chart li")) == ["Smoke", "Heat", "Decline"]
+    expect tab.texts(css("li.series-1")) == ["Heat"]
   })
 }

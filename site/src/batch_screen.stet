@@ -3,6 +3,7 @@ import icons { Icon }
 import locale
 import ../../src/batch_record { BatchRecord }
 import ./batch_cards { ScheduleCard, SeedsCard, Warnings }
+import ./chart { Chart }
 import ./layout { Shell }
 import ./sow_dialog { SowDialog }
 import ./trial_table { TrialTable }
@@ -23,6 +24,12 @@ view BatchScreen(id: Text) at "/batches/{id}" in Shell {
   </header>
   if @is_sowing { <SowDialog batch_id={id} on.close={@is_sowing = false}/> }
   <Warnings batch={@batch}/>
+  if not @batch.outlook.series.is_empty() {
+    <div class="card stack">
+      <h2>"How well it sprouts"</h2>
+      <Chart all={@batch.outlook.series} today={@batch.today} due_on={@batch.outlook.due_on}/>
+    </div>
+  }
   <div class="columns">
     <ScheduleCard batch={@batch}/>
     <SeedsCard batch={@batch}/>
