@@ -41,3 +41,17 @@
 .reserve { background: light-dark(#a8642a, #d69556) }
 .spare { background: light-dark(#5d8f5f, #7fb381) }
 .tested { background: light-dark(#d6d1c7, #57534b) }
+
+.agenda { --column-width: 22rem; align-items: start; margin-top: 1.75rem }
+.agenda .card { gap: 0.5rem }
+.agenda h2 svg { color: var(--primary-text) }
+.agenda .species { font-weight: 600; text-decoration: none }
+.agenda .species:hover { text-decoration: underline }
+#to-collect h2 svg, .reason { color: var(--destructive) }
+.reason { margin-top: 0.25rem; font-size: 0.875rem }
+
+/* On a phone, a row's buttons go under its words, where they don't squeeze them. */
+.list > li { flex-wrap: wrap }
+.list > li > div { flex: 1 1 14rem }
+.list > li small { white-space: normal }
+.agenda li > button { margin-inline-start: auto }

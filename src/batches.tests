@@ -45,7 +45,7 @@ test "a curator enters a batch, and a mistake is explained beside what was typed
   play(() => {
     _ = enter(Details { ..kangaroo_paw, number: "2027-001" })
     curator = signed_in("admin")
-    tab = curator.open_tab("/")
+    tab = curator.open_tab("/batches")
     tab.click("Enter a batch")
     expect tab.value("Batch number") == "2027-002"
     tab.type("Species", "Hakea laurina")

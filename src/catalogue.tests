@@ -9,7 +9,7 @@ with scenarios, test_tabs
 test "the list shows each batch's condition, last result, seeds and next test" {
   play(() => {
     _ = plant_garden()
-    tab = invited("bo").0.open_tab("/")
+    tab = invited("bo").0.open_tab("/batches")
     expect rows(tab) == [
       "Acacia pulchella Prickly Moses | AP-7 Fridge A | No decline | 10% Untreated | 860 | 760 | 36 months | 1 June 2029 In 2 years",
       "Anigozanthos manglesii Red and green kangaroo paw | KP-1 Fridge A | Collect again | 60% Smoke | 280 | 180 | 3 months | 15 Jan 2027 6 weeks overdue",
@@ -24,15 +24,15 @@ test "the list shows each batch's condition, last result, seeds and next test" {
 test "a volunteer finds a batch by its common name, or by its condition" {
   play(() => {
     _ = plant_garden()
-    tab = invited("bo").0.open_tab("/?search=kangaroo")
+    tab = invited("bo").0.open_tab("/batches?search=kangaroo")
     expect tab.texts(css("tbody .species")) == ["Anigozanthos manglesii"]
-    tab.visit("/?filter=condition:collect_again")
+    tab.visit("/batches?filter=condition:collect_again")
     expect tab.texts(css("tbody .species")) == ["Anigozanthos manglesii", "Grevillea thelemanniana"]
   })
 }
 
 test "an empty store says so" {
   play(() => {
-    expect invited("bo").0.open_tab("/").is_visible("No batches have been entered yet.")
+    expect invited("bo").0.open_tab("/batches").is_visible("No batches have been entered yet.")
   })
 }

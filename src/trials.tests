@@ -161,7 +161,7 @@ test "a volunteer sows a test, another counts it, and a decline halves the inter
     expect anns.is_visible("160 stored") and anns.is_visible("Growing")
 
     expect becomes_true(10s, () => bos.is_visible("Growing"))
-    expect not bos.is_visible("Correct: Smoke, 1 Mar 2026")
+    expect not bos.is_visible("Change: Smoke, 1 Mar 2026")
     bos.click("Enter result: Smoke, 1 Mar 2027")
     expect not bos.is_visible("Entered by mistake")
     bos.type("Sprouted", "21")
@@ -186,14 +186,14 @@ test "the form offers the pretreatment that worked best, and warns of a new one"
     tab = invited("bo").0.open_tab("/batches/{wattle}")
     tab.click("Record a test")
     expect tab.value(css("dialog select")) == "Hot water"
-    expect tab.has_text(css(".comparison"), "the last result was 95% in June 2023.")
+    expect tab.has_text(css(".comparison"), "Its last result was 95% in June 2023.")
     tab.type(css("dialog select"), "Scarified")
     expect tab.has_text(css(".comparison"), "the test can't show a decline.")
     tab.type("Sprouted", "9")
     tab.type("Note", "Nicked with a scalpel")
     tab.click("Save test")
     expect rows(tab)[0]
-      == "1 Mar 2027 bo | Scarified | 20 | 45% 9 sprouted | Nicked with a scalpel | Correct"
+      == "1 Mar 2027 bo | Scarified | 20 | 45% 9 sprouted | Nicked with a scalpel | Change"
   })
 }
 
@@ -250,7 +250,7 @@ test "a volunteer marks a test as spoiled, and then strikes it out" with test_ta
     tab.click("Spoiled")
     tab.type("What happened?", "Mould")
     tab.click("Mark as spoiled")
-    expect rows(tab) == ["1 Mar 2027 ann | Smoke | 20 | Spoiled | ann: Mould | Correct"]
+    expect rows(tab) == ["1 Mar 2027 ann | Smoke | 20 | Spoiled | ann: Mould | Change"]
     expect tab.is_visible("180 stored") and tab.is_visible("Due today")
 
     correct_latest(tab)

@@ -9,6 +9,7 @@ import ./batches_screen
 import ./people_screen
 import ./reset_screens
 import ./sign_in { SignInForm }
+import ./today_screen
 
 const config = site.Config { language: "en-AU" }
 

@@ -26,7 +26,7 @@ view NewBatchScreen() at "/new-batch" in Shell {
     <TestingFields details={edit @draft}/>
     <footer>
       <button class="primary">"Save batch"</button>
-      <button type="button" on.click={router.push("/")}>"Cancel"</button>
+      <button type="button" on.click={router.push("/batches")}>"Cancel"</button>
     </footer>
   </form>
 }

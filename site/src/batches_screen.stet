@@ -28,7 +28,7 @@ view BatchesScreen(
   edit sort: Text = "",
   edit page: Int = 1,
   edit page_size: Int = 25,
-) at "/" in Shell {
+) at "/batches" in Shell {
   live me = await Server.account.me()
   live all = await Server.catalogue.all()
   live query = Query {

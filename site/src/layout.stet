@@ -36,13 +36,14 @@ pub view Shell(children: view()) in Layout {
     <header>
       <a class="brand" href="/"><Icon name={icons.sprout}/>"Seed Store"</a>
       <nav>
-        <a href="/" aria-current={if @section == "" { "page" }}>
+        <NavLink href="/" is_current={@section == ""}><Icon name={icons.sun}/>"Today"</NavLink>
+        <NavLink href="/batches" is_current={@section is "batches" | "new-batch"}>
           <Icon name={icons.archive}/>"Batches"
-        </a>
+        </NavLink>
         if @me.role is :curator {
-          <a href="/people" aria-current={if @section == "people" { "page" }}>
+          <NavLink href="/people" is_current={@section == "people"}>
             <Icon name={icons.users}/>"People"
-          </a>
+          </NavLink>
         }
       </nav>
       <div class="row">
@@ -58,6 +59,12 @@ pub view Shell(children: view()) in Layout {
   <dialog.ConfirmDialog/>
   <toasts.ToastList/>
   <tooltips.Tooltips/>
+}
+
+view NavLink(is_current: Bool, children: view(), ...a) {
+  <a aria-current={if is_current { "page" }} ...>
+    children()
+  </a>
 }
 
 // An input and its label. If what's typed is refused, Stet puts the reason after the label, inside

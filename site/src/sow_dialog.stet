@@ -71,7 +71,7 @@ view PretreatmentField(offer: SowingForm) {
     </label>
     <small class="muted comparison">
       if offer.latest.first_where(it => it.pretreatment == @chosen) is some(last) {
-        "With this pretreatment, the last result was {wording.result(last)}."
+        "Its last result was {wording.result(last)}."
       } else if offer.latest.is_empty() {
         "This will be the batch's first result."
       } else {

@@ -42,6 +42,10 @@ fn percent_of(trial: ListedTrial) -> Int? {
   }.percent()
 }
 
+fn has_notes(trial: ListedTrial) -> Bool {
+  not trial.sowing.note.is_blank() or trial.progress.outcome is :spoiled(_) | :struck_out(_)
+}
+
 pub view TrialTable(batch: BatchRecord) {
   var opened: ListedTrial? = none
   live columns = [
@@ -49,7 +53,13 @@ pub view TrialTable(batch: BatchRecord) {
     data_table.column("pretreatment", "Pretreatment"),
     data_table.column("seeds", "Seeds"),
     data_table.column("percent", "Result"),
-    data_table.column("note", "Notes", sortable: false, cell_class: "wrap"),
+    data_table.column(
+      "note",
+      "Notes",
+      sortable: false,
+      hidden: not batch.trials.any(has_notes),
+      cell_class: "wrap",
+    ),
     data_table.actions_column("Actions", width: 120),
   ]
   live table =
@@ -82,7 +92,7 @@ view Cell(trial: ListedTrial, field: Str, on.open) {
     }
     "percent" => <Result trial={trial}/>
     "actions" => if trial.may_set_result {
-      verb = if trial.progress.outcome is :growing { "Enter result" } else { "Correct" }
+      verb = if trial.progress.outcome is :growing { "Enter result" } else { "Change" }
       <button
         class="small"
         class.ghost={trial.progress.outcome is not :growing}
