@@ -2,7 +2,7 @@
 // user themselves.
 import calls
 import server/backend { User }
-import ./records { Batch, Trial }
+import ./records { Batch, Entry, Trial }
 import ./roles
 import ./state { State }
 
@@ -15,6 +15,10 @@ pub fn batch(db: State, _user: User, id: Str) -> Batch {
 
 pub fn trials_of(db: State, _user: User, batch_id: Str) -> List<(Text, Trial)> {
   db.trials.all_with_key(it => it.batch, batch_id).to_list()
+}
+
+pub fn history_of(db: State, _user: User, batch_id: Str) -> List<((Text, Text), Entry)> {
+  db.history.all().under(batch_id).to_list()
 }
 
 pub type TrialAction = set_result | strike_out

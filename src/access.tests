@@ -17,6 +17,7 @@ test "each route keeps users apart" with scenarios {
     :shared("/_calls/catalogue/all"),
     :shared("/_calls/agenda/get"),
     :shared("/_calls/batch_record/get"),
+    :shared("/_calls/history/of_batch"),
     :shared("/_calls/trials/*"),
   ])
 }
@@ -39,7 +40,8 @@ test "only a curator can tell what someone's email address is" with scenarios {
 // This lists what a volunteer may use, so that a route that's added later has to be refused.
 const only_for_curators = """
   /_calls/* except /_calls/account/* /_calls/reset/* /_calls/session /_calls/sign_out
-  /_calls/agenda/get /_calls/batch_record/* /_calls/catalogue/all /_calls/trials/*
+  /_calls/agenda/get /_calls/batch_record/* /_calls/catalogue/all /_calls/history/*
+  /_calls/trials/*
   """
 
 // This is called for each of two volunteers, on one server.

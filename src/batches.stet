@@ -3,6 +3,7 @@ import calls
 import unicode
 import server/backend { Now, Staff, Tx }
 import ../share/stock { SomeSeeds, Stock }
+import ./history
 import ./perth
 import ./records { Batch, BatchNumber, Details }
 import ./state { State }
@@ -40,6 +41,7 @@ export mutation add(
   }
 
   db.batches.insert(id, Batch { details, stock: Stock(received), entered_on: today })
+  history.record(edit db, edit tx, id, :received)
   id
 }
 

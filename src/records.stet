@@ -62,3 +62,8 @@ pub data Trial { batch_id: Text, sowing: Sowing, sown_by: Text, outcome: Outcome
 pub fn Trial.seeds_used(self) -> SeedCount {
   if @outcome is :struck_out(_) { 0 } else { @sowing.seeds }
 }
+
+pub type Event = received | sown(sowing: Sowing) | ended(sowing: Sowing, outcome: Outcome)
+
+// A line of a batch's history. `stored` is how many seeds it had afterwards.
+pub data Entry { at: Moment, by: Text, event: Event, stored: SeedCount }

@@ -7,6 +7,7 @@ import ./agenda
 import ./batch_record
 import ./batches
 import ./catalogue
+import ./history
 import ./people
 import ./reset
 import ./state { database }
@@ -26,6 +27,7 @@ pub fn add(edit router: backend.Router) {
   batch_record.add_routes(edit router)
   batches.add_routes(edit router)
   catalogue.add_routes(edit router)
+  history.add_routes(edit router)
   people.add_routes(edit router)
   reset.add_routes(edit router)
   trials.add_routes(edit router)

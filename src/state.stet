@@ -4,7 +4,7 @@ import unicode
 import server/members
 import server/saved_state
 import server/store
-import ./records { Batch, Trial, UserName }
+import ./records { Batch, Entry, Trial, UserName }
 import ./roles
 import ./roles { Role }
 
@@ -13,6 +13,8 @@ pub type State {
   pub names: store.Table<Text, UserName> = store.Table(),
   pub batches: store.Table<Text, Batch, store.InMemory, BatchIndexes> = store.Table(),
   pub trials: store.Table<Text, Trial, store.InMemory, TrialIndexes> = store.Table(),
+  // By batch, and then oldest first.
+  pub history: store.Table<(Text, Text), Entry> = store.Table(),
 }
 
 pub State is store.Tables
@@ -51,7 +53,7 @@ pub State is saved_state.Stored {
   // This runs after every change, and if a rule is broken, nothing is saved. Each `proved require`
   // also has the prover show that no mutation can break that rule.
   fn rules(before: State, after: State, edit tx: saved_state.Tx) {
-    State { names, batches, trials } = after
+    State { names, batches, trials, history } = after
     is_curator = roles.is_curator(tx.role)
 
     only_own_name = names.all_changes(before.names, (member_id, _, _) => member_id == tx.user_id)
@@ -88,6 +90,16 @@ pub State is saved_state.Stored {
       it => it.outcome is :growing or it.outcome_by == tx.user_id,
     )
     tx.guard_rule("only a curator changes someone else's result", only_own_results or is_curator)
+
+    history_is_fixed = history.all_old_rows(before.history, _ => false)
+      and history.all_new_values(before.history, it => it.by, id => id == tx.user_id)
+    kept_history = tx.keeps_rule("history is only added to, in one's own name", history_is_fixed)
+    proved require kept_history
+
+    tx.guard_rule(
+      "each change to a batch or a test goes in its history",
+      is_in_history(before, after),
+    )
 
     kept_batches_for_curators = tx.keeps_rule(
       "only a curator enters or edits a batch",
@@ -131,6 +143,17 @@ fn keeps_sowings(before: State, after: State) -> Bool {
       and now.sowing == was.sowing
       and now.sown_by == was.sown_by
   })
+}
+
+fn is_in_history(before: State, after: State) -> Bool {
+  after.batches.all_changes(before.batches, (id, _, _) => history_grew(before, after, id))
+    and after.trials.all_changes(before.trials, (_, _, new_trial) => {
+      new_trial is some(trial) and history_grew(before, after, trial.batch_id)
+    })
+}
+
+fn history_grew(before: State, after: State, batch_id: Text) -> Bool {
+  after.history.count_under(batch_id) > before.history.count_under(batch_id)
 }
 
 // Whether all that happened to the batches is that seeds moved between stored and tested.

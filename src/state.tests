@@ -8,7 +8,12 @@ fn sample_state() -> State {
   var sample = State {}
   sample.batches.insert("paw", new_batch("KP-1"))
   force_sowing(edit sample, "first", "ann", 20)
+  sample.history.insert(("paw", "1"), entry_by("cleo"))
   sample
+}
+
+fn entry_by(by: Str) -> Entry {
+  Entry { at: Moment.epoch(), by, event: :received, stored: 200 }
 }
 
 fn new_batch(number: records.BatchNumber) -> Batch {
@@ -45,11 +50,13 @@ fn set_reserve(edit current: State, reserve: SeedCount) {
   _ = current.batches.update("paw", batch => { batch.details.reserve = reserve })
 }
 
-// The rule that this edit breaks, or "". Cleo is a curator, and anyone else is a volunteer.
+// The rule that this edit breaks, or "". Cleo is a curator, and anyone else is a volunteer. The
+// edit comes with a line of history.
 fn broken_by(user_id: Str, make_edit: fn(edit State)) -> Text {
   role = if user_id == "cleo" { Role.curator } else { Role.volunteer }
   before = sample_state()
   var after = copy before, tx = saved_state.fake_tx(user_id, Moment.epoch(), role.rank())
+  after.history.insert(("paw", "2"), entry_by(user_id))
   make_edit(edit after)
   saved_state.run_rules(before, after, edit tx)
   if tx.broken_rule is some(rule) { "{rule.text()}" } else { "" }
@@ -119,7 +126,12 @@ test "a test that's struck out gives its seeds back, and stays so" {
 test "only a curator enters or edits a batch" {
   expect broken_by("cleo", db => set_reserve(edit db, 500)) == ""
   expect broken_by("ann", db => set_reserve(edit db, 0)).contains("only a curator")
-  expect broken_by("ann", db => db.batches.put("new", new_batch("KP-2"))).contains("only a curator")
+  entering = broken_by("ann", db => {
+    db.batches.put("new", new_batch("KP-2"))
+    db.history.put(("new", "1"), entry_by("ann"))
+  })
+
+  expect entering.contains("only a curator")
   recounting = broken_by("ann", db => {
     _ = db.batches.update("paw", batch => {
       batch.stock = Stock { received: 220, stored: 200, tested: 20 }
@@ -127,4 +139,21 @@ test "only a curator enters or edits a batch" {
   })
 
   expect recounting.contains("only a curator")
+}
+
+test "history is only added to, in one's own name" {
+  expect broken_by("cleo", db => db.history.remove(("paw", "1"))).contains("only added to")
+  expect broken_by("ann", db => db.history.put(("paw", "1"), entry_by("ann")))
+    .contains("only added to")
+  expect broken_by("cleo", db => db.history.put(("paw", "3"), entry_by("ann"))).contains("own name")
+}
+
+test "each change to a batch or a test goes in its history" {
+  is_of_batch = each(true, false)
+  unrecorded = broken_by("cleo", db => {
+    db.history.remove(("paw", "2"))
+    if is_of_batch { set_reserve(edit db, 5) } else { force_outcome(edit db, :counted(3), "cleo") }
+  })
+
+  expect unrecorded.contains("goes in its history")
 }

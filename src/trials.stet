@@ -5,6 +5,7 @@ import server/backend { Now, Tx, User }
 import ../share/stock { SeedCount }
 import ../share/viability { Reading }
 import ./access
+import ./history
 import ./outlook
 import ./perth
 import ./pretreatments
@@ -68,6 +69,11 @@ export mutation sow(
     outcome_by: tx.user_id,
   })
 
+  history.record(edit db, edit tx, batch_id, :sown(sowing))
+  if outcome is not :growing {
+    history.record(edit db, edit tx, batch_id, :ended(sowing, outcome))
+  }
+
   id
 }
 
@@ -124,6 +130,7 @@ fn unchanged_trial(
 
 fn set_outcome(edit db: State, edit tx: Tx, id: Str, trial: Trial, outcome: Outcome) {
   db.trials.put(id, Trial { ..trial, outcome, outcome_by: tx.user_id })
+  history.record(edit db, edit tx, trial.batch_id, :ended(trial.sowing, outcome))
 }
 
 fn counted(sowing: Sowing, sprouted: SeedCount) -> Outcome {

@@ -1,17 +1,27 @@
 // One batch: how it's doing, what's left of it, and its tests.
 import icons { Icon }
 import locale
+import widgets/tabs
 import ../../src/batch_record { BatchRecord }
+import ../../src/history
 import ./batch_cards { ScheduleCard, SeedsCard, Warnings }
 import ./chart { Chart }
+import ./history_list { HistoryList }
 import ./layout { Shell }
 import ./sow_dialog { SowDialog }
 import ./trial_table { TrialTable }
 import ./wording { ConditionBadge }
 
+table Part | label: Str {
+  tests    | "Tests"
+  history  | "History"
+}
+
 view BatchScreen(id: Text) at "/batches/{id}" in Shell {
   live batch = await Server.batch_record.get(id)
+  live lines = await Server.history.of_batch(id)
   var is_sowing = false
+  var part = Part.tests
 
   <title>"{@batch.details.number} {@batch.details.species}"</title>
   <header>
@@ -34,10 +44,21 @@ view BatchScreen(id: Text) at "/batches/{id}" in Shell {
     <ScheduleCard batch={@batch}/>
     <SeedsCard batch={@batch}/>
   </div>
-  <section>
-    <h2>"Tests"</h2>
-    <TrialTable batch={@batch}/>
-  </section>
+  <tabs.Tabs
+    id="parts"
+    aria-label="Records"
+    items={Part.all}
+    selected={@part}
+    on.select={@part = value}
+  >
+    view label(tab) { {tab.label} }
+  </tabs.Tabs>
+  <tabs.Panel id="parts">
+    match @part {
+      :tests => <TrialTable batch={@batch}/>
+      :history => <HistoryList lines={@lines}/>
+    }
+  </tabs.Panel>
 }
 
 view Heading(batch: BatchRecord) {

@@ -1,0 +1,35 @@
+import calls { Seen }
+import test_tabs { BrowserTab, css }
+import server/scenarios
+import ./garden { enter, sowing_of }
+import ./main { play }
+import ./people { invited }
+import ./trials { Progress }
+
+with scenarios, test_tabs
+
+// The lines of the history on a batch's screen, newest first.
+pub fn history_on(tab: BrowserTab) -> List<Text> {
+  tab.click("History")
+  tab.texts(css(".history li"))
+}
+
+test "the history keeps each result that a test has had, and the seeds left after each step" {
+  play(() => {
+    (paw, (ann, _)) = (enter(), invited("ann"))
+    _ = enter(records.Details { ..garden.kangaroo_paw, number: "KP-2" })
+    id = ann.send(Server.trials.sow(paw, sowing_of(20, on: "2027-02-01"), 8))
+    ann.send(Server.trials.count(Seen.of(Progress { id, outcome: :counted(8) }), 18))
+    ann.send(
+      Server.trials.strike_out(Seen.of(Progress { id, outcome: :counted(18) }), "Wrong packet")
+    )
+
+    expect history_on(invited("bo").0.open_tab("/batches/{paw}")) == [
+      "ann struck out the test of 1 Feb 2027 (Smoke): Wrong packet 1 Mar 2027 200 stored",
+      "ann counted 18 of 20 in the test of 1 Feb 2027 (Smoke). 1 Mar 2027 180 stored",
+      "ann counted 8 of 20 in the test of 1 Feb 2027 (Smoke). 1 Mar 2027 180 stored",
+      "ann drew 20 seeds for the test of 1 Feb 2027 (Smoke). 1 Mar 2027 180 stored",
+      "Curator entered the batch. 1 Mar 2027 200 stored",
+    ]
+  })
+}
