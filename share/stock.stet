@@ -32,3 +32,9 @@ pub fn Stock.after_returning(self, seeds: SeedCount) -> Stock {
 
   Stock { received: @received, stored: @stored + seeds, tested: @tested - seeds }
 }
+
+// The stock after the packet has been counted again. The tests are known, so a different number in
+// the packet means that a different number was received. It's none if that's beyond the limit.
+pub fn Stock.after_recount(self, stored: SeedCount) -> Stock? {
+  Stock { received: try SeedCount.of(stored + @tested), stored, tested: @tested }
+}

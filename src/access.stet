@@ -1,7 +1,7 @@
 // Who may do what. Queries and mutations get their rows from these functions, and don't test the
 // user themselves.
 import calls
-import server/backend { User }
+import server/backend { Staff, User }
 import ./records { Batch, Entry, Trial }
 import ./roles
 import ./state { State }
@@ -9,7 +9,11 @@ import ./state { State }
 // Everyone who is signed in works on the same batches.
 pub fn batches(db: State, _user: User) -> List<(Text, Batch)> { db.batches.all().to_list() }
 
-pub fn batch(db: State, _user: User, id: Str) -> Batch {
+pub fn batch(db: State, _user: User, id: Str) -> Batch { found_batch(db, id) }
+
+pub fn batch_to_manage(db: State, _curator: Staff, id: Str) -> Batch { found_batch(db, id) }
+
+fn found_batch(db: State, id: Str) -> Batch {
   db.batches.get(id) else fail calls.not_found("There's no such batch.")
 }
 

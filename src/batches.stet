@@ -1,11 +1,13 @@
 // What a curator does to batches.
-import calls
+import calls { Edit, Seen }
+import time
 import unicode
 import server/backend { Now, Staff, Tx }
-import ../share/stock { SomeSeeds, Stock }
+import ../share/stock { SeedCount, SomeSeeds, Stock }
+import ./access
 import ./history
 import ./perth
-import ./records { Batch, BatchNumber, Details }
+import ./records { Batch, BatchNumber, Details, Reason }
 import ./state { State }
 
 // What the form for a new batch starts with.
@@ -18,12 +20,15 @@ export query new_form(_: Staff, db: State, now: Now) -> NewForm {
 // The first of 2027-001, 2027-002 and so on that no batch has.
 fn free_number(db: State, year: Int) -> BatchNumber {
   var serial = 1
-  while db.batches.find(it => it.number, unicode.name_key("{year}-{serial.zero_pad(3)}"))
-      is not none {
+  loop {
+    number = BatchNumber.of("{year}-{serial.zero_pad(3)}") else panic("that's short enough")
+    if holder_of(db, number) is none { return number }
     serial += 1
   }
+}
 
-  BatchNumber.of("{year}-{serial.zero_pad(3)}") else panic("that's short enough")
+fn holder_of(db: State, number: Str) -> (Text, Batch)? {
+  db.batches.find(it => it.number, unicode.name_key(number))
 }
 
 // Returns the new batch's id.
@@ -35,22 +40,69 @@ export mutation add(
   received: SomeSeeds,
 ) -> Text {
   (id, today) = (tx.new_id(), perth.date(tx.now))
-  check_number_is_free(db, id, details.number)
-  if details.collected_on > today {
-    fail calls.invalid("That day hasn't come yet.", field: "collected_on")
-  }
-
+  check_details(db, id, details, today)
   db.batches.insert(id, Batch { details, stock: Stock(received), entered_on: today })
   history.record(edit db, edit tx, id, :received)
   id
 }
 
-fn check_number_is_free(db: State, id: Str, number: Str) {
-  (holder_id, holder) = db.batches.find(it => it.number, unicode.name_key(number)) else return
-  if holder_id != id {
+export query details(curator: Staff, db: State, id: Text) -> Details {
+  access.batch_to_manage(db, curator, id).details
+}
+
+export mutation update(
+  curator: Staff,
+  edit db: State,
+  edit tx: Tx,
+  id: Text,
+  change: Edit<Details>,
+) -> Details {
+  batch = access.batch_to_manage(db, curator, id)
+  edited = change.over(batch.details)
+  if edited == batch.details { return edited }
+  check_details(db, id, edited, perth.date(tx.now))
+
+  db.batches.put(id, Batch { ..batch, details: edited })
+  history.record(edit db, edit tx, id, :edited(batch.details, edited))
+  edited
+}
+
+// Corrects the seeds stored to what the curator has just counted.
+export mutation recount(
+  curator: Staff,
+  edit db: State,
+  edit tx: Tx,
+  id: Text,
+  seen: Seen<Stock>,
+  stored: SeedCount,
+  reason: Reason,
+) {
+  batch = access.batch_to_manage(db, curator, id)
+  seen.check_unchanged(
+    batch.stock,
+    message: "This batch's seeds have just changed. Press Cancel, and check your count against its history.",
+  )
+  stock = batch.stock.after_recount(stored)
+    else fail calls.invalid("That's more seeds than a batch can have.", field: "stored")
+
+  db.batches.put(id, Batch { ..batch, stock })
+  history.record(edit db, edit tx, id, :recounted(batch.stock.stored, reason))
+}
+
+fn check_details(db: State, id: Str, wanted: Details, today: time.Date) {
+  if holder_of(db, wanted.number) is some((holder_id, holder)) and holder_id != id {
     fail calls.invalid(
       "A batch of {holder.details.species} already has that number.",
       field: "number",
     )
+  }
+
+  if wanted.collected_on > today {
+    fail calls.invalid("That day hasn't come yet.", field: "collected_on")
+  }
+
+  trials = db.trials.all_with_key(it => it.batch, id).values()
+  if trials.any(it => it.seeds_used() > 0 and it.sowing.sown_on < wanted.collected_on) {
+    fail calls.invalid("Some of this seed had been sown before then.", field: "collected_on")
   }
 }

@@ -2,9 +2,11 @@ import test_tabs { css }
 import server/scenarios { anonymous, kill, start }
 import ./account { signed_in }
 import ./catalogue
-import ./garden { day, enter, kangaroo_paw }
+import ./garden { counts, day, enter, kangaroo_paw, sowing_of }
+import ./history { history_on }
 import ./main { play }
 import ./people { invited }
+import ./trials
 
 with scenarios
 
@@ -66,5 +68,86 @@ test "a curator enters a batch, and a mistake is explained beside what was typed
     hakea = curator.send(Server.catalogue.all()).batches[1]
     expect (hakea.species, hakea.stored, hakea.spare) == ("Hakea laurina", 320, 270)
     expect tab.address() == "/batches/{hakea.id}"
+  })
+}
+
+test "a curator raises the reserve, which stops a test from a form that was already open"
+    with test_tabs {
+  play(() => {
+    paw = enter()
+    (office, bench) =
+      (signed_in("admin").open_tab("/batches/{paw}"), invited("ann").0.open_tab("/batches/{paw}"))
+    expect not bench.is_visible("Manage")
+    bench.click("Record a test")
+
+    office.click("Manage")
+    office.click("Edit details")
+    office.type("Reserve", "195")
+    office.type("Shelf", "Freezer")
+    office.click("Save changes")
+    expect history_on(office)[0].starts_with(
+      "Curator changed the shelf from “Fridge A” to “Freezer” and the reserve from 100 to 195."
+    )
+
+    bench.click("Save test")
+    expect bench.has_text(css(".field-error"), "Only 5 seeds can be spared.")
+  })
+}
+
+test "an edit can't take another's number, put the collection after a test, or undo a newer edit" {
+  play(() => {
+    (paw, curator) = (enter(), signed_in("admin"))
+    _ = enter(Details { ..kangaroo_paw, number: "KP-2" })
+    _ = curator.send(Server.trials.sow(paw, sowing_of(20, on: "2024-05-01")))
+    expect curator.send(edit_to(paw, Details { ..kangaroo_paw, number: "kp-2" })) fails e
+      and e.message.contains("already has that number")
+    expect curator.send(edit_to(paw, Details {
+      ..kangaroo_paw,
+      collected_on: day("2024-05-02"),
+    })) fails e and e.message == "Some of this seed had been sown before then."
+
+    _ = curator.send(edit_to(paw, Details { ..kangaroo_paw, reserve: 150 }))
+    expect curator.send(edit_to(paw, Details { ..kangaroo_paw, shelf: "B" })) fails e
+      and e.code == "changed_elsewhere"
+  })
+}
+
+fn edit_to(id: Text, wanted: Details) -> calls.ExportCall<Details> {
+  Server.batches.update(id, Edit.of(kangaroo_paw, wanted))
+}
+
+test "a recount keeps the ledger balanced, and is refused if a test has drawn meanwhile"
+    with test_tabs {
+  play(() => {
+    (paw, (ann, _)) = (enter(), invited("ann"))
+    tab = signed_in("admin").open_tab("/batches/{paw}")
+    tab.click("Manage")
+    tab.click("Recount seeds")
+    tab.type("Seeds in the packet", "190")
+    tab.type("Why does it differ?", "First estimated by weight")
+    _ = ann.send(Server.trials.sow(paw, sowing_of(20)))
+    tab.click("Save count")
+    expect tab.has_text(css("dialog"), "This batch's seeds have just changed.")
+    expect counts(ann, paw) == (200, 180, 20)
+
+    tab.click("Cancel")
+    tab.click("Manage")
+    tab.click("Recount seeds")
+    tab.type("Seeds in the packet", "170")
+    tab.type("Why does it differ?", "First estimated by weight")
+    tab.click("Save count")
+    expect tab.is_visible("170 stored + 20 tested = 190 received")
+    expect history_on(tab)[0]
+      == "Curator recounted the seeds, which had stood at 180: First estimated by weight 1 Mar 2027 170 stored"
+  })
+}
+
+test "a volunteer can't edit or recount a batch" {
+  play(() => {
+    (paw, (ann, _)) = (enter(), invited("ann"))
+    expect ann.send(edit_to(paw, Details { ..kangaroo_paw, reserve: 0 })) fails e
+      and e.kind is :forbidden
+    expect ann.send(Server.batches.recount(paw, Seen.of(Stock(200)), 900, "More")) fails e
+      and e.kind is :forbidden
   })
 }

@@ -63,7 +63,12 @@ pub fn Trial.seeds_used(self) -> SeedCount {
   if @outcome is :struck_out(_) { 0 } else { @sowing.seeds }
 }
 
-pub type Event = received | sown(sowing: Sowing) | ended(sowing: Sowing, outcome: Outcome)
+pub type Event =
+  | received
+  | sown(sowing: Sowing)
+  | ended(sowing: Sowing, outcome: Outcome)
+  | edited(was: Details, now: Details)
+  | recounted(was: SeedCount, reason: Reason)
 
 // A line of a batch's history. `stored` is how many seeds it had afterwards.
 pub data Entry { at: Moment, by: Text, event: Event, stored: SeedCount }

@@ -1,4 +1,4 @@
-// The screens on which a curator enters a batch.
+// The screens on which a curator enters a batch, and edits one.
 import editing { Draft }
 import router
 import ../../src/batches
@@ -31,6 +31,30 @@ view NewBatchScreen() at "/new-batch" in Shell {
   </form>
 }
 
+view EditBatchScreen(id: Text) at "/batches/{id}/edit" in Shell {
+  live saved = await Server.batches.details(id)
+  var draft = Draft.of(@saved)
+
+  <title>"Edit batch {@saved.number}"</title>
+  <header><h1>"Edit batch {@saved.number}"</h1></header>
+  <form
+    class="batch-form"
+    edits={edit @draft}
+    key={id}
+    on.submit={
+      await Server.batches.update(id, form)
+      router.push("/batches/{id}")
+    }
+  >
+    <SeedFields details={edit @draft}></SeedFields>
+    <TestingFields details={edit @draft}/>
+    <footer>
+      <button class="primary">"Save changes"</button>
+      <button type="button" on.click={router.push("/batches/{id}")}>"Cancel"</button>
+    </footer>
+  </form>
+}
+
 view SeedFields(edit details: Draft<Details>, children: view()) {
   <div class="card stack">
     <h2>"The seed"</h2>
@@ -59,7 +83,7 @@ view TestingFields(edit details: Draft<Details>) {
     <div class="fields three">
       <Field
         label="Months between tests"
-        hint="Each decline halves this."
+        hint="Each decline, past or future, halves this."
         inputmode="numeric"
         value={edit @details.interval_months}
         required

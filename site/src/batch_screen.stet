@@ -2,10 +2,12 @@
 import icons { Icon }
 import locale
 import widgets/tabs
+import ../../src/account
 import ../../src/batch_record { BatchRecord }
 import ../../src/history
 import ./batch_cards { ScheduleCard, SeedsCard, Warnings }
 import ./chart { Chart }
+import ./curator_menu { CuratorMenu }
 import ./history_list { HistoryList }
 import ./layout { Shell }
 import ./sow_dialog { SowDialog }
@@ -18,6 +20,7 @@ table Part | label: Str {
 }
 
 view BatchScreen(id: Text) at "/batches/{id}" in Shell {
+  live me = await Server.account.me()
   live batch = await Server.batch_record.get(id)
   live lines = await Server.history.of_batch(id)
   var is_sowing = false
@@ -26,6 +29,7 @@ view BatchScreen(id: Text) at "/batches/{id}" in Shell {
   <title>"{@batch.details.number} {@batch.details.species}"</title>
   <header>
     <Heading batch={@batch}/>
+    if @me.role is :curator { <CuratorMenu batch={@batch}/> }
     if @batch.outlook.due_on is not none {
       <button class="primary" on.click={@is_sowing = true}>
         <Icon name={icons.sprout}/>"Record a test"

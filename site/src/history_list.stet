@@ -1,7 +1,7 @@
 // A batch's history, with the seeds that were stored after each event.
 import locale
 import ../../src/history { Line }
-import ../../src/records { Event, Outcome, Sowing }
+import ../../src/records { Details, Event, Outcome, Sowing }
 import ./wording
 
 pub view HistoryList(lines: List<Line>) {
@@ -20,6 +20,9 @@ fn describe(event: Event) -> Text {
     :received => "entered the batch."
     :sown(sowing) => "drew {wording.seeds(sowing.seeds)} for {test_name(sowing)}."
     :ended(sowing, outcome) => ending(sowing, outcome)
+    :edited(was, now) => "changed {locale.list(changes(was, now))}."
+    :recounted(was, reason) =>
+      "recounted the seeds, which had stood at {was.with_commas()}: {reason}"
   }
 }
 
@@ -35,4 +38,28 @@ fn ending(sowing: Sowing, outcome: Outcome) -> Text {
 
 fn test_name(sowing: Sowing) -> Text {
   "the test of {locale.date(sowing.sown_on)} ({sowing.pretreatment})"
+}
+
+fn changes(was: Details, now: Details) -> List<Text> {
+  (before, after) = (labelled(was), labelled(now))
+  var found = List<Text>()
+  for i, (label, value) in after {
+    if value != before[i].1 { found.push("the {label} from {before[i].1} to {value}") }
+  }
+
+  if was.notes != now.notes { found.push("the notes") }
+  found
+}
+
+fn labelled(details: Details) -> List<(Text, Text)> {
+  [
+    ("number", "“{details.number}”"),
+    ("species", "“{details.species}”"),
+    ("common name", "“{details.common_name}”"),
+    ("shelf", "“{details.shelf}”"),
+    ("collection date", locale.date(details.collected_on)),
+    ("interval", wording.months(details.interval_months)),
+    ("test size", details.test_size.with_commas()),
+    ("reserve", details.reserve.with_commas()),
+  ]
 }
