@@ -16,7 +16,7 @@ pub data DueTest { packet: Packet, due_on: time.Date, pretreatment: Text? }
 pub data Dish { packet: Packet, trial: ListedTrial, ready_on: time.Date }
 pub data ToCollect { packet: Packet, spare: Int, warnings: List<Warning> }
 
-// In each list, the most pressing comes first.
+// In each list, the most pressing comes first. Of a retired batch, only its dishes are here.
 pub data Agenda {
   today: time.Date,
   batch_count: Int = 0,
@@ -53,6 +53,7 @@ export query get(user: User, db: State, now: Now) -> Agenda {
 }
 
 fn Agenda.add_batch(edit self, packet: Packet, batch: Batch, trials: [Trial]) {
+  if batch.standing is not :in_use { return }
   forecast = outlook.of(batch, trials)
   @batch_count += 1
   @seeds_stored += batch.stock.stored

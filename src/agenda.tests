@@ -18,7 +18,7 @@ test "the first screen lists what's due, growing, coming up and to be collected"
       "Tests due 2 1 more coming up",
       "Ready to count 1 of 1 growing",
       "To collect again 2 of 5 batches",
-      "Seeds stored 7,480",
+      "Seeds stored 7,480 in batches in use",
     ]
     expect listed(tab, "due") == [
       "Anigozanthos manglesii KP-1 · Fridge A · Repeat: Smoke 6 weeks overdue Record a test",
@@ -89,7 +89,6 @@ test "an empty store invites only the curator to enter a batch" {
   play(() => {
     expect signed_in("admin").open_tab("/").is_visible("Enter a batch")
     tab = invited("bo").0.open_tab("/")
-    expect tab.has_text(css("main"), "The shelves are empty.")
-      and not tab.is_visible("Enter a batch")
+    expect tab.has_text(css("main"), "No batch is in use.") and not tab.is_visible("Enter a batch")
   })
 }

@@ -7,7 +7,7 @@ import ./account
 import ./catalogue { Condition }
 import ./outlook { Outlook }
 import ./perth
-import ./records { Details, Sowing, Trial }
+import ./records { Details, Sowing, Standing, Trial }
 import ./state { State }
 import ./trials { Progress }
 
@@ -25,6 +25,7 @@ pub data BatchRecord {
   today: time.Date,
   details: Details,
   stock: Stock,
+  standing: Standing,
   condition: Condition,
   outlook: Outlook,
   trials: List<ListedTrial>,  // The last to be sown comes first.
@@ -39,7 +40,8 @@ export query get(user: User, db: State, now: Now, id: Text) -> BatchRecord {
     today: perth.date(now),
     details: batch.details,
     stock: batch.stock,
-    condition: catalogue.condition(forecast),
+    standing: batch.standing,
+    condition: catalogue.condition(batch, forecast),
     outlook: forecast,
     trials: listed.sorted_by(it => it.sowing.sown_on).reversed(),
   }

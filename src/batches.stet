@@ -7,14 +7,17 @@ import ../share/stock { SeedCount, SomeSeeds, Stock }
 import ./access
 import ./history
 import ./perth
-import ./records { Batch, BatchNumber, Details, Reason }
+import ./records { Batch, BatchNumber, Details, Reason, Standing }
 import ./state { State }
 
-// What the form for a new batch starts with.
-pub data NewForm { number: BatchNumber }
+// What the form for a new batch starts with. `earlier` is from the batch that it will replace.
+pub data NewForm { number: BatchNumber, earlier: Details? }
 
-export query new_form(_: Staff, db: State, now: Now) -> NewForm {
-  NewForm { number: free_number(db, perth.date(now).year) }
+export query new_form(curator: Staff, db: State, now: Now, replaces: Text?) -> NewForm {
+  NewForm {
+    number: free_number(db, perth.date(now).year),
+    earlier: replaces.map(id => access.batch_to_manage(db, curator, id).details),
+  }
 }
 
 // The first of 2027-001, 2027-002 and so on that no batch has.
@@ -31,16 +34,27 @@ fn holder_of(db: State, number: Str) -> (Text, Batch)? {
   db.batches.find(it => it.number, unicode.name_key(number))
 }
 
-// Returns the new batch's id.
+// Returns the new batch's id. If it's a fresh collection, the batch that it `replaces` is retired.
 export mutation add(
-  _: Staff,
+  curator: Staff,
   edit db: State,
   edit tx: Tx,
   details: Details,
   received: SomeSeeds,
+  replaces: Text? = none,
 ) -> Text {
   (id, today) = (tx.new_id(), perth.date(tx.now))
   check_details(db, id, details, today)
+  if replaces is some(old_id) {
+    old_batch = access.batch_to_manage(db, curator, old_id)
+    if old_batch.standing is :replaced(_) {
+      fail calls.invalid("A fresh collection has already been entered for that batch.")
+    }
+
+    db.batches.put(old_id, Batch { ..old_batch, standing: :replaced(id) })
+    history.record(edit db, edit tx, old_id, :replaced(details.number))
+  }
+
   db.batches.insert(id, Batch { details, stock: Stock(received), entered_on: today })
   history.record(edit db, edit tx, id, :received)
   id
@@ -87,6 +101,22 @@ export mutation recount(
 
   db.batches.put(id, Batch { ..batch, stock })
   history.record(edit db, edit tx, id, :recounted(batch.stock.stored, reason))
+}
+
+export mutation set_retired(
+  curator: Staff,
+  edit db: State,
+  edit tx: Tx,
+  id: Text,
+  seen: Seen<Standing>,
+  is_retired: Bool,
+) {
+  batch = access.batch_to_manage(db, curator, id)
+  seen.check_unchanged(batch.standing)
+  if is_retired == (batch.standing is not :in_use) { return }
+
+  db.batches.put(id, Batch { ..batch, standing: if is_retired { :retired } else { :in_use } })
+  history.record(edit db, edit tx, id, if is_retired { :retired } else { :restored })
 }
 
 fn check_details(db: State, id: Str, wanted: Details, today: time.Date) {

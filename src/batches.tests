@@ -2,7 +2,7 @@ import test_tabs { css }
 import server/scenarios { anonymous, kill, start }
 import ./account { signed_in }
 import ./catalogue
-import ./garden { counts, day, enter, kangaroo_paw, sowing_of }
+import ./garden { counts, day, enter, kangaroo_paw, plant_garden, sowing_of }
 import ./history { history_on }
 import ./main { play }
 import ./people { invited }
@@ -142,12 +142,65 @@ test "a recount keeps the ledger balanced, and is refused if a test has drawn me
   })
 }
 
-test "a volunteer can't edit or recount a batch" {
+test "a volunteer can't edit, recount or retire a batch" {
   play(() => {
     (paw, (ann, _)) = (enter(), invited("ann"))
     expect ann.send(edit_to(paw, Details { ..kangaroo_paw, reserve: 0 })) fails e
       and e.kind is :forbidden
+    expect ann.send(Server.batches.set_retired(paw, Seen.of(:in_use), true)) fails e
+      and e.kind is :forbidden
     expect ann.send(Server.batches.recount(paw, Seen.of(Stock(200)), 900, "More")) fails e
       and e.kind is :forbidden
+  })
+}
+
+test "a fresh collection retires the batch that it replaces, and ends its warning" with test_tabs {
+  play(() => {
+    (paw, curator) = (plant_garden().paw, signed_in("admin"))
+    tab = curator.open_tab("/batches/{paw}")
+    tab.click("Enter its replacement")
+    expect (tab.value("Species"), tab.value("Reserve")) == ("Anigozanthos manglesii", "100")
+    tab.type("Collected on", "2027-01-20")
+    tab.type("Seeds received", "600")
+    tab.click("Save batch")
+    expect tab.is_visible("600 stored") and tab.is_visible("It's tested every 12 months.")
+    fresh = tab.address()
+
+    tab.visit("/")
+    expect tab.texts(css("#to-collect .species")) == ["Grevillea thelemanniana"]
+    expect not tab.has_text(css("#due"), "KP-1") and tab.has_text(css("#due"), "2027-001")
+    expect tab.is_visible("7,800") and tab.is_visible("of 5 batches")
+    tab.visit("/batches/{paw}")
+    expect tab.is_visible("Retired") and not tab.is_visible("Record a test")
+    tab.click("See the batch that replaced it")
+    expect tab.address() == fresh
+
+    expect curator.send(
+      Server.batches.add(Details { ..kangaroo_paw, number: "KP-3" }, 50, paw)
+    ) fails e and e.message == "A fresh collection has already been entered for that batch."
+  })
+}
+
+test "a retired batch takes no tests until it's brought back, but its dish is counted"
+    with test_tabs {
+  play(() => {
+    (grevillea, (bo, _)) = (plant_garden().grevillea, invited("bo"))
+    office = signed_in("admin").open_tab("/batches/{grevillea}")
+    office.click("Manage")
+    office.click("Retire batch")
+    office.click("Retire")
+    expect bo.send(Server.trials.sow(grevillea, sowing_of(5))) fails e
+      and e.message == "This batch has been retired, so it takes no more tests."
+
+    bench = bo.open_tab("/")
+    bench.click("Enter result for GT-2, Heat and smoke")
+    bench.type("Sprouted", "14")
+    bench.click("Save result")
+    expect bench.is_visible("Nothing is growing.")
+
+    office.click("Manage")
+    office.click("Bring back into use")
+    expect office.is_visible("Collect this seed again")
+    _ = bo.send(Server.trials.sow(grevillea, sowing_of(5)))
   })
 }

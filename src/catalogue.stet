@@ -8,7 +8,7 @@ import ./perth
 import ./records { Batch }
 import ./state { State }
 
-pub type Condition = collect_again | declined | steady | untested
+pub type Condition = collect_again | declined | steady | untested | retired
 
 pub data Listing {
   key id: Text,
@@ -45,7 +45,7 @@ fn listing(id: Str, batch: Batch, forecast: Outlook) -> Listing {
     species: batch.details.species,
     common_name: batch.details.common_name,
     shelf: batch.details.shelf,
-    condition: condition(forecast),
+    condition: condition(batch, forecast),
     latest_percent: latest.map(it => Int(it.percent())),
     latest_pretreatment: latest?.pretreatment else "",
     stored: batch.stock.stored,
@@ -55,7 +55,8 @@ fn listing(id: Str, batch: Batch, forecast: Outlook) -> Listing {
   }
 }
 
-pub fn condition(forecast: Outlook) -> Condition {
+pub fn condition(batch: Batch, forecast: Outlook) -> Condition {
+  if batch.standing is not :in_use { return :retired }
   if not forecast.warnings.is_empty() { return :collect_again }
   if forecast.series.any(it => not it.declines.is_empty()) { return :declined }
   if forecast.series.is_empty() { :untested } else { :steady }

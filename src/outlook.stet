@@ -34,15 +34,20 @@ pub fn of(batch: Batch, trials: [Trial]) -> Outlook {
   last_sown_on = trials.filter(resets_the_clock).map(it => it.sowing.sown_on).max()
   spare = batch.stock.spare(batch.details.reserve)
   tests_left = spare / batch.details.test_size
+  is_in_use = batch.standing is :in_use
 
   Outlook {
     series,
     interval_months,
     last_sown_on,
-    due_on: if spare > 0 { next_test(batch, last_sown_on, interval_months) } else { none },
+    due_on: if is_in_use and spare > 0 {
+      next_test(batch, last_sown_on, interval_months)
+    } else {
+      none
+    },
     spare,
     tests_left,
-    warnings: warnings(series, tests_left),
+    warnings: if is_in_use { warnings(series, tests_left) } else { [] },
   }
 }
 

@@ -28,7 +28,15 @@ pub data Details {
   reserve: SeedCount,
 }
 
-pub data Batch { details: Details, stock: Stock, entered_on: time.Date }
+// A batch that has been replaced by a fresh collection is retired too.
+pub type Standing = in_use | retired | replaced(by_id: Text)
+
+pub data Batch {
+  details: Details,
+  stock: Stock,
+  entered_on: time.Date,
+  standing: Standing = :in_use,
+}
 
 pub type Pretreatment = Text
   where not it.is_blank() and it.char_count() <= 40, "Enter a name of up to 40 characters."
@@ -69,6 +77,9 @@ pub type Event =
   | ended(sowing: Sowing, outcome: Outcome)
   | edited(was: Details, now: Details)
   | recounted(was: SeedCount, reason: Reason)
+  | retired
+  | replaced(by_number: BatchNumber)
+  | restored
 
 // A line of a batch's history. `stored` is how many seeds it had afterwards.
 pub data Entry { at: Moment, by: Text, event: Event, stored: SeedCount }

@@ -62,6 +62,13 @@ pub State is saved_state.Stored {
     kept_reserve = tx.keeps_rule("no test dips into the reserve", spares_reserves(before, after))
     proved require kept_reserve
 
+    only_from_batches_in_use = batches.all_changes(before.batches, (_, was, now) => {
+      now?.standing == :in_use or (now?.stock.tested else 0) <= (was?.stock.tested else 0)
+    })
+
+    kept_retired = tx.keeps_rule("a retired batch takes no new tests", only_from_batches_in_use)
+    proved require kept_retired
+
     none_removed = batches.all_changes(before.batches, (_, _, batch) => batch is not none)
     kept_batches = tx.keeps_rule("no batch is ever deleted", none_removed)
     proved require kept_batches

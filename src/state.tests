@@ -157,3 +157,12 @@ test "each change to a batch or a test goes in its history" {
 
   expect unrecorded.contains("goes in its history")
 }
+
+test "a retired batch takes no new tests" {
+  sowing = broken_by("cleo", db => {
+    _ = db.batches.update("paw", batch => { batch.standing = :retired })
+    force_sowing(edit db, "next", "cleo", 5)
+  })
+
+  expect sowing.contains("retired")
+}

@@ -142,6 +142,10 @@ fn counted(sowing: Sowing, sprouted: SeedCount) -> Outcome {
 }
 
 fn check_sowing(batch: Batch, sowing: Sowing, today: time.Date) {
+  if batch.standing is not :in_use {
+    fail calls.invalid("This batch has been retired, so it takes no more tests.")
+  }
+
   if not pretreatments.is_known(sowing.pretreatment) {
     fail calls.invalid("Choose a pretreatment from the list.", field: "pretreatment")
   }

@@ -5,14 +5,28 @@ import ../../share/viability { Fall }
 import ../../src/batch_record { BatchRecord }
 import ./wording
 
-pub view Warnings(batch: BatchRecord) {
+pub view Warnings(batch: BatchRecord, may_replace: Bool) {
   if not batch.outlook.warnings.is_empty() {
     <div class="alert danger warnings">
       <Icon name={icons.triangle_alert}/>
       <div>
         <strong>"Collect this seed again"</strong>
         for i, warning in batch.outlook.warnings key i { <p>{wording.warning(warning)}</p> }
+        if may_replace {
+          <a href="/new-batch?replaces={batch.id}">"Enter its replacement"</a>
+        }
       </div>
+    </div>
+  }
+  if batch.standing is not :in_use {
+    <div class="alert">
+      <Icon name={icons.archive}/>
+      <p>
+        "This batch is retired, so it takes no more tests. "
+        if batch.standing is :replaced(id) {
+          <a href="/batches/{id}">"See the batch that replaced it"</a>
+        }
+      </p>
     </div>
   }
 }
@@ -33,7 +47,9 @@ pub view ScheduleCard(batch: BatchRecord) {
     } else {
       <p class="figure">"None can be sown"</p>
     }
-    <p>{interval_sentence(batch.details.interval_months, outlook.interval_months)}</p>
+    if batch.standing is :in_use {
+      <p>{interval_sentence(batch.details.interval_months, outlook.interval_months)}</p>
+    }
     if not declines.is_empty() {
       <ul class="declines">
         for i, decline in declines key i {
@@ -77,7 +93,7 @@ pub view SeedsCard(batch: BatchRecord) {
         <li><span class="swatch {part}"></span>"{label} "<strong>{count.with_commas()}</strong></li>
       }
     </ul>
-    <p class="muted">{supply_sentence(batch)}</p>
+    if batch.standing is :in_use { <p class="muted">{supply_sentence(batch)}</p> }
   </div>
 }
 

@@ -5,16 +5,33 @@ import ../../src/batches
 import ../../src/records { Details }
 import ./layout { Field, Shell }
 
-view NewBatchScreen() at "/new-batch" in Shell {
-  live start = await Server.batches.new_form()
-  var draft = Draft<Details>.blank().preset((edit new) => new.number.set(@start.number))
+// A fresh collection starts with what it has in common with the batch that it `replaces`.
+view NewBatchScreen(replaces: Text? = none) at "/new-batch" in Shell {
+  live start = await Server.batches.new_form(replaces)
+  var draft = Draft<Details>.blank().preset((edit new) => {
+    new.number.set(@start.number)
+    if @start.earlier is some(earlier) {
+      new.species.set(earlier.species)
+      new.common_name.set(earlier.common_name)
+      new.interval_months.set(earlier.interval_months)
+      new.test_size.set(earlier.test_size)
+      new.reserve.set(earlier.reserve)
+    }
+  })
 
   <title>"Enter a batch"</title>
-  <header><h1>"Enter a batch"</h1></header>
+  <header>
+    <hgroup>
+      <h1>"Enter a batch"</h1>
+      if @start.earlier is some(earlier) {
+        <p>"This replaces batch {earlier.number}, which is retired when you save."</p>
+      }
+    </hgroup>
+  </header>
   <form
     class="batch-form"
     edits={edit @draft}
-    key={1}
+    key={replaces}
     on.submit={
       id = await Server.batches.add(form)
       router.push("/batches/{id}")
@@ -23,6 +40,7 @@ view NewBatchScreen() at "/new-batch" in Shell {
     <SeedFields details={edit @draft}>
       <Field label="Seeds received" name="received" inputmode="numeric" required/>
     </SeedFields>
+    <input type="hidden" name="replaces" value={replaces else ""}/>
     <TestingFields details={edit @draft}/>
     <footer>
       <button class="primary">"Save batch"</button>

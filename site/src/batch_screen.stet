@@ -37,7 +37,7 @@ view BatchScreen(id: Text) at "/batches/{id}" in Shell {
     }
   </header>
   if @is_sowing { <SowDialog batch_id={id} on.close={@is_sowing = false}/> }
-  <Warnings batch={@batch}/>
+  <Warnings batch={@batch} may_replace={@me.role is :curator}/>
   if not @batch.outlook.series.is_empty() {
     <div class="card stack">
       <h2>"How well it sprouts"</h2>

@@ -1,4 +1,5 @@
 // What a curator can do to a batch.
+import calls
 import calls { Seen }
 import icons { Icon }
 import widgets/dialog
@@ -11,11 +12,41 @@ import ./wording
 
 pub view CuratorMenu(batch: BatchRecord) {
   var recounting: Stock? = none
+  live decision = calls.deciding_on(batch.standing)
+
+  action retire() {
+    skip if running
+
+    detail = "It will take no more tests and give no more warnings. Its records stay, and you can bring it back."
+    if await dialog.confirm(
+      "Retire batch {batch.details.number}?",
+      detail: detail,
+      accept: "Retire",
+    ) {
+      await Server.batches.set_retired(batch.id, @decision.seen, true)
+    }
+  }
+
+  action restore() {
+    skip if running
+
+    await Server.batches.set_retired(batch.id, @decision.seen, false)
+  }
 
   <menus.Menu>
     view label() { "Manage"<Icon name={icons.chevron_down}/> }
     <menus.MenuLink href="/batches/{batch.id}/edit">"Edit details"</menus.MenuLink>
     <menus.MenuItem on.click={@recounting = batch.stock}>"Recount seeds"</menus.MenuItem>
+    if batch.standing is not :replaced(_) {
+      <menus.MenuLink href="/new-batch?replaces={batch.id}">
+        "Enter a fresh collection"
+      </menus.MenuLink>
+    }
+    if batch.standing is :in_use {
+      <menus.MenuItem on.click={retire()}>"Retire batch"</menus.MenuItem>
+    } else {
+      <menus.MenuItem on.click={restore()}>"Bring back into use"</menus.MenuItem>
+    }
   </menus.Menu>
   if @recounting is some(stock) {
     <RecountDialog id={batch.id} stock={stock} on.close={@recounting = none}/>

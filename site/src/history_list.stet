@@ -21,6 +21,9 @@ fn describe(event: Event) -> Text {
     :sown(sowing) => "drew {wording.seeds(sowing.seeds)} for {test_name(sowing)}."
     :ended(sowing, outcome) => ending(sowing, outcome)
     :edited(was, now) => "changed {locale.list(changes(was, now))}."
+    :retired => "retired the batch."
+    :replaced(number) => "replaced the batch with a fresh collection, {number}."
+    :restored => "brought the batch back into use."
     :recounted(was, reason) =>
       "recounted the seeds, which had stood at {was.with_commas()}: {reason}"
   }

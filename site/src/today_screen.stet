@@ -20,7 +20,7 @@ view TodayScreen() at "/" in Shell {
   if @work.batch_count == 0 and @work.dishes.is_empty() {
     <div class="empty">
       <Icon name={icons.sprout}/>
-      <p>"The shelves are empty. Once the curator enters a batch, its tests are scheduled here."</p>
+      <p>"No batch is in use. Once the curator enters one, its tests are scheduled here."</p>
       if @me.role is :curator {
         <a class="button primary" href="/new-batch">"Enter a batch"</a>
       }
@@ -44,7 +44,9 @@ view Totals(work: Agenda) {
       <dd>"{work.to_collect.size}"</dd>
       <dd>"of {work.batch_count.with_noun("batch", "batches")}"</dd>
     </div>
-    <div><dt>"Seeds stored"</dt><dd>{work.seeds_stored.with_commas()}</dd></div>
+    <div>
+      <dt>"Seeds stored"</dt><dd>{work.seeds_stored.with_commas()}</dd><dd>"in batches in use"</dd>
+    </div>
   </dl>
 }
 

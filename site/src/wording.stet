@@ -56,6 +56,7 @@ pub table condition_label(condition: Condition) -> Str {
   :declined      => "Has declined"
   :steady        => "No decline"
   :untested      => "No result yet"
+  :retired       => "Retired"
 }
 
 pub view ConditionBadge(condition: Condition) {
