@@ -59,6 +59,7 @@ view RecountDialog(id: Text, stock: Stock, on.close) {
   <dialog.AlertDialog aria-label="Recount seeds" on.close={on.close()}>
     <form
       on.submit={
+        // allow(unchecked-edit): No refresh changes `stock`.
         await Server.batches.recount(id, Seen.of(stock), form)
         on.close()
       }

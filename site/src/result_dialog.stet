@@ -49,6 +49,7 @@ pub view ResultDialog(species: Str, trial: ListedTrial, on.close) {
 view EndingForm(trial: ListedTrial, ending: Ending, on.close) {
   <form
     on.submit={
+      // allow(unchecked-edit): No refresh changes `trial`.
       seen = Seen.of(trial.progress)
       match ending {
         :counted => await Server.trials.count(seen, form)

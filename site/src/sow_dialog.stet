@@ -20,6 +20,7 @@ view SowForm(batch_id: Text, offer: SowingForm, on.close) {
   var usual_seeds = min(offer.test_size, offer.spare)
   var opened_on = offer.today
 
+  // allow(unchecked-edit): The fields only start with suggestions, and replace nothing.
   <form
     on.submit={
       _ = await Server.trials.sow(batch_id, form)
