@@ -2,7 +2,8 @@
 // user themselves.
 import calls
 import server/backend { Staff, User }
-import ./records { Batch, Entry, Trial }
+import server/private_rows
+import ./records { Batch, Entry, Note, Trial }
 import ./roles
 import ./state { State }
 
@@ -23,6 +24,16 @@ pub fn trials_of(db: State, _user: User, batch_id: Str) -> List<(Text, Trial)> {
 
 pub fn history_of(db: State, _user: User, batch_id: Str) -> List<((Text, Text), Entry)> {
   db.history.all().under(batch_id).to_list()
+}
+
+// The owner of every private row.
+pub const curators = "curators"
+
+// This is the only way to read a site, and the server only supplies a Staff for a curator.
+pub fn site_of(db: State, curator: Staff, batch_id: Str) -> Note {
+  _ = batch_to_manage(db, curator, batch_id)
+  stored = db.sites.get(batch_id) else return ""
+  copy (stored.read(private_rows.read_as(curators)) else panic("the curators own every site"))
 }
 
 pub type TrialAction = set_result | strike_out

@@ -53,7 +53,7 @@ fn set_up_users(name: Str) -> Customer {
   Customer {
     people: [copy volunteer],
     staff: [copy curator],
-    staff_only: ["/_calls/people/*", "/_calls/batches/*"],
+    staff_only: ["/_calls/people/*", "/_calls/batches/*", "/_calls/sites/*"],
     refused: [(signed_out, "/_calls/account/me"), (volunteer, only_for_curators)],
     leavers: [(leaver, curator.new_call(Server.people.set_disabled(leaver_id, true)))],
   }

@@ -10,6 +10,7 @@ import ./catalogue
 import ./history
 import ./people
 import ./reset
+import ./sites
 import ./state { database }
 import ./trials
 
@@ -30,6 +31,7 @@ pub fn add(edit router: backend.Router) {
   history.add_routes(edit router)
   people.add_routes(edit router)
   reset.add_routes(edit router)
+  sites.add_routes(edit router)
   trials.add_routes(edit router)
   backend.add_sign_out(edit router, database)
   router.background(() => account_mail.send_links(database))

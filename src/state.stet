@@ -2,9 +2,10 @@
 // and each change is synced to a log on disk before the reply is sent.
 import unicode
 import server/members
+import server/private_rows { Private }
 import server/saved_state
 import server/store
-import ./records { Batch, Entry, Trial, UserName }
+import ./records { Batch, Entry, Note, Trial, UserName }
 import ./roles
 import ./roles { Role }
 
@@ -14,6 +15,7 @@ pub type State {
   pub batches: store.Table<Text, Batch, store.InMemory, BatchIndexes> = store.Table(),
   pub trials: store.Table<Text, Trial, store.InMemory, TrialIndexes> = store.Table(),
   // By batch, and then oldest first.
+  pub sites: store.Table<Text, Private<Note>> = store.Table(),  // Where each batch was collected.
   pub history: store.Table<(Text, Text), Entry> = store.Table(),
 }
 
@@ -53,7 +55,7 @@ pub State is saved_state.Stored {
   // This runs after every change, and if a rule is broken, nothing is saved. Each `proved require`
   // also has the prover show that no mutation can break that rule.
   fn rules(before: State, after: State, edit tx: saved_state.Tx) {
-    State { names, batches, trials, history } = after
+    State { names, batches, trials, history, sites } = after
     is_curator = roles.is_curator(tx.role)
 
     only_own_name = names.all_changes(before.names, (member_id, _, _) => member_id == tx.user_id)
@@ -97,6 +99,11 @@ pub State is saved_state.Stored {
       it => it.outcome is :growing or it.outcome_by == tx.user_id,
     )
     tx.guard_rule("only a curator changes someone else's result", only_own_results or is_curator)
+
+    sites_untouched = sites.all_changes(before.sites, (_, _, _) => false)
+    kept_sites =
+      tx.keeps_rule("only a curator says where seed was collected", is_curator or sites_untouched)
+    proved require kept_sites
 
     history_is_fixed = history.all_old_rows(before.history, _ => false)
       and history.all_new_values(before.history, it => it.by, id => id == tx.user_id)

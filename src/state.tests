@@ -166,3 +166,9 @@ test "a retired batch takes no new tests" {
 
   expect sowing.contains("retired")
 }
+
+test "only a curator says where seed was collected" {
+  site = Private<Note>("curators", "Quarry")
+  expect broken_by("cleo", db => db.sites.put("paw", site)) == ""
+  expect broken_by("ann", db => db.sites.put("paw", site)).contains("where seed was collected")
+}

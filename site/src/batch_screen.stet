@@ -10,6 +10,7 @@ import ./chart { Chart }
 import ./curator_menu { CuratorMenu }
 import ./history_list { HistoryList }
 import ./layout { Shell }
+import ./site_form { SitePanel }
 import ./sow_dialog { SowDialog }
 import ./trial_table { TrialTable }
 import ./wording { ConditionBadge }
@@ -17,6 +18,7 @@ import ./wording { ConditionBadge }
 table Part | label: Str {
   tests    | "Tests"
   history  | "History"
+  site     | "Collection site"
 }
 
 view BatchScreen(id: Text) at "/batches/{id}" in Shell {
@@ -51,7 +53,7 @@ view BatchScreen(id: Text) at "/batches/{id}" in Shell {
   <tabs.Tabs
     id="parts"
     aria-label="Records"
-    items={Part.all}
+    items={Part.all.filter(it => it is not :site or @me.role is :curator)}
     selected={@part}
     on.select={@part = value}
   >
@@ -61,6 +63,7 @@ view BatchScreen(id: Text) at "/batches/{id}" in Shell {
     match @part {
       :tests => <TrialTable batch={@batch}/>
       :history => <HistoryList lines={@lines}/>
+      :site => <SitePanel batch_id={id}/>
     }
   </tabs.Panel>
 }

@@ -1,0 +1,44 @@
+import test_tabs { css }
+import server/scenarios { anonymous }
+import server/two_worlds
+import ./account { signed_in }
+import ./garden { enter }
+import ./main { play }
+import ./people { invited }
+
+with scenarios
+
+test "a curator notes a site, which another curator sees and a volunteer doesn't" with test_tabs {
+  play(() => {
+    (paw, (ann, _)) = (enter(), invited("ann"))
+    office = signed_in("admin").open_tab("/batches/{paw}")
+    office.click("Collection site")
+    office.type("Where it was collected", "Firebreak behind the quarry")
+    office.click("Save site")
+
+    second = invited("di", :curator).0.open_tab("/batches/{paw}")
+    second.click("Collection site")
+    expect second.value("Where it was collected") == "Firebreak behind the quarry"
+
+    bench = ann.open_tab("/batches/{paw}")
+    expect bench.texts(css("[role=tab]")) == ["Tests", "History"]
+    expect ann.send(Server.sites.of_batch(paw)) fails e and e.kind is :forbidden
+    expect ann.send(Server.sites.update(paw, Edit.of("", "Anywhere"))) fails e
+      and e.kind is :forbidden
+  })
+}
+
+// This plays the scene with each site, and fails if any route then sends an outsider something
+// different.
+test "nothing that a volunteer reads or does tells them where a batch was collected" {
+  set_time_limit(5m)
+  two_worlds.run(play, worlds => {
+    (paw, curator, (ann, _)) = (enter(), signed_in("admin"), invited("ann"))
+    _ = worlds.secretly_either(
+      owner: curator,
+      outsiders: [ann, anonymous()],
+      () => curator.post_call(Server.sites.update(paw, Edit.of("", "Quarry"))),
+      () => curator.post_call(Server.sites.update(paw, Edit.of("", "Swamp"))),
+    )
+  })
+}
