@@ -55,3 +55,7 @@
 .list > li > div { flex: 1 1 14rem }
 .list > li small { white-space: normal }
 .agenda li > button { margin-inline-start: auto }
+
+.guide { align-items: start }
+.guide ol, .guide ul:not(.list) { display: grid; gap: 0.375rem }
+.guide .wide p, .guide .wide li { max-width: 70ch }

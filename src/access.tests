@@ -18,6 +18,7 @@ test "each route keeps users apart" with scenarios {
     :shared("/_calls/agenda/get"),
     :shared("/_calls/batch_record/get"),
     :shared("/_calls/history/of_batch"),
+    :shared("/_calls/pretreatments/list"),
     :shared("/_calls/trials/*"),
   ])
 }
@@ -41,7 +42,7 @@ test "only a curator can tell what someone's email address is" with scenarios {
 const only_for_curators = """
   /_calls/* except /_calls/account/* /_calls/reset/* /_calls/session /_calls/sign_out
   /_calls/agenda/get /_calls/batch_record/* /_calls/catalogue/all /_calls/history/*
-  /_calls/trials/*
+  /_calls/pretreatments/list /_calls/trials/*
   """
 
 // This is called for each of two volunteers, on one server.
@@ -53,7 +54,9 @@ fn set_up_users(name: Str) -> Customer {
   Customer {
     people: [copy volunteer],
     staff: [copy curator],
-    staff_only: ["/_calls/people/*", "/_calls/batches/*", "/_calls/sites/*"],
+    staff_only: [
+      "/_calls/people/*", "/_calls/batches/*", "/_calls/sites/*", "/_calls/pretreatments/add",
+    ],
     refused: [(signed_out, "/_calls/account/me"), (volunteer, only_for_curators)],
     leavers: [(leaver, curator.new_call(Server.people.set_disabled(leaver_id, true)))],
   }

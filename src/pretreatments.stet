@@ -1,11 +1,33 @@
 // The pretreatments that a test can have. They're picked from a list and never typed, since results
 // are only compared when their pretreatments have exactly the same name.
+import calls
+import unicode
+import server/backend { Staff, Tx, User }
 import ./records { Pretreatment }
+import ./state { State }
 
-const standard: List<Pretreatment> = [
-  "Untreated", "Smoke", "Heat", "Heat and smoke", "Hot water", "Scarified", "Gibberellic acid",
+pub const untreated = "Untreated"
+
+const standard: List<Text> = [
+  untreated,
+  "Smoke",
+  "Heat",
+  "Heat and smoke",
+  "Hot water",
+  "Scarified",
+  "Gibberellic acid",
 ]
 
-pub fn names() -> List<Text> { standard.map(it => Text(it)) }
+pub fn names(db: State) -> List<Text> {
+  standard + db.pretreatments.all().values().map(it => Text(it))
+}
 
-pub fn is_known(name: Str) -> Bool { standard.any(it => it == name) }
+export query list(_: User, db: State) -> List<Text> { names(db) }
+
+export mutation add(_: Staff, edit db: State, edit tx: Tx, name: Pretreatment) {
+  if names(db).first_where(it => unicode.name_key(it) == unicode.name_key(name)) is some(twin) {
+    fail calls.invalid("{twin} is already on the list.", field: "name")
+  }
+
+  db.pretreatments.insert(tx.new_id(), name)
+}

@@ -9,6 +9,7 @@ import ./batches
 import ./catalogue
 import ./history
 import ./people
+import ./pretreatments
 import ./reset
 import ./sites
 import ./state { database }
@@ -30,6 +31,7 @@ pub fn add(edit router: backend.Router) {
   catalogue.add_routes(edit router)
   history.add_routes(edit router)
   people.add_routes(edit router)
+  pretreatments.add_routes(edit router)
   reset.add_routes(edit router)
   sites.add_routes(edit router)
   trials.add_routes(edit router)

@@ -5,7 +5,7 @@ import server/members
 import server/private_rows { Private }
 import server/saved_state
 import server/store
-import ./records { Batch, Entry, Note, Trial, UserName }
+import ./records { Batch, Entry, Note, Pretreatment, Trial, UserName }
 import ./roles
 import ./roles { Role }
 
@@ -16,6 +16,7 @@ pub type State {
   pub trials: store.Table<Text, Trial, store.InMemory, TrialIndexes> = store.Table(),
   // By batch, and then oldest first.
   pub sites: store.Table<Text, Private<Note>> = store.Table(),  // Where each batch was collected.
+  pub pretreatments: store.Table<Text, Pretreatment> = store.Table(),  // Those that curators added.
   pub history: store.Table<(Text, Text), Entry> = store.Table(),
 }
 
@@ -55,7 +56,7 @@ pub State is saved_state.Stored {
   // This runs after every change, and if a rule is broken, nothing is saved. Each `proved require`
   // also has the prover show that no mutation can break that rule.
   fn rules(before: State, after: State, edit tx: saved_state.Tx) {
-    State { names, batches, trials, history, sites } = after
+    State { names, batches, trials, history, sites, pretreatments } = after
     is_curator = roles.is_curator(tx.role)
 
     only_own_name = names.all_changes(before.names, (member_id, _, _) => member_id == tx.user_id)
@@ -104,6 +105,11 @@ pub State is saved_state.Stored {
     kept_sites =
       tx.keeps_rule("only a curator says where seed was collected", is_curator or sites_untouched)
     proved require kept_sites
+
+    only_added =
+      pretreatments.all_changes(before.pretreatments, (_, was, _) => is_curator and was is none)
+    kept_pretreatments = tx.keeps_rule("pretreatments are only added, and by a curator", only_added)
+    proved require kept_pretreatments
 
     history_is_fixed = history.all_old_rows(before.history, _ => false)
       and history.all_new_values(before.history, it => it.by, id => id == tx.user_id)

@@ -8,6 +8,7 @@ fn sample_state() -> State {
   var sample = State {}
   sample.batches.insert("paw", new_batch("KP-1"))
   force_sowing(edit sample, "first", "ann", 20)
+  sample.pretreatments.insert("1", "Acid")
   sample.history.insert(("paw", "1"), entry_by("cleo"))
   sample
 }
@@ -171,4 +172,10 @@ test "only a curator says where seed was collected" {
   site = Private<Note>("curators", "Quarry")
   expect broken_by("cleo", db => db.sites.put("paw", site)) == ""
   expect broken_by("ann", db => db.sites.put("paw", site)).contains("where seed was collected")
+}
+
+test "pretreatments are only added, and by a curator" {
+  expect broken_by("cleo", db => db.pretreatments.put("2", "Cold")) == ""
+  expect broken_by("ann", db => db.pretreatments.put("2", "Cold")).contains("pretreatments")
+  expect broken_by("cleo", db => db.pretreatments.put("1", "Cold")).contains("pretreatments")
 }

@@ -36,8 +36,8 @@ export query sowing_form(user: User, db: State, now: Now, batch_id: Text) -> Sow
     today: perth.date(now),
     spare: forecast.spare,
     test_size: batch.details.test_size,
-    pretreatments: pretreatments.names(),
-    suggested: forecast.best_pretreatment() else "Untreated",
+    pretreatments: pretreatments.names(db),
+    suggested: forecast.best_pretreatment() else pretreatments.untreated,
     latest: forecast.series.filter_map(it => it.readings.last()),
   }
 }
@@ -54,7 +54,7 @@ export mutation sow(
   sprouted: SeedCount? = none,
 ) -> Text {
   batch = access.batch(db, user, batch_id)
-  check_sowing(batch, sowing, perth.date(tx.now))
+  check_sowing(db, batch, sowing, perth.date(tx.now))
   stock = batch.stock.after_sowing(sowing.seeds, batch.details.reserve)
     else fail calls.invalid(why_too_many(batch), field: "seeds")
   outcome = if sprouted is some(seeds) { counted(sowing, seeds) } else { Outcome.growing }
@@ -141,12 +141,12 @@ fn counted(sowing: Sowing, sprouted: SeedCount) -> Outcome {
   :counted(sprouted)
 }
 
-fn check_sowing(batch: Batch, sowing: Sowing, today: time.Date) {
+fn check_sowing(db: State, batch: Batch, sowing: Sowing, today: time.Date) {
   if batch.standing is not :in_use {
     fail calls.invalid("This batch has been retired, so it takes no more tests.")
   }
 
-  if not pretreatments.is_known(sowing.pretreatment) {
+  if not pretreatments.names(db).any(it => it == sowing.pretreatment) {
     fail calls.invalid("Choose a pretreatment from the list.", field: "pretreatment")
   }
 

@@ -6,6 +6,7 @@ import ./account_screen
 import ./batch_forms
 import ./batch_screen
 import ./batches_screen
+import ./guide_screen
 import ./people_screen
 import ./reset_screens
 import ./sign_in { SignInForm }

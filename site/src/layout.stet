@@ -40,6 +40,9 @@ pub view Shell(children: view()) in Layout {
         <NavLink href="/batches" is_current={@section is "batches" | "new-batch"}>
           <Icon name={icons.archive}/>"Batches"
         </NavLink>
+        <NavLink href="/guide" is_current={@section == "guide"}>
+          <Icon name={icons.book_open}/>"Guide"
+        </NavLink>
         if @me.role is :curator {
           <NavLink href="/people" is_current={@section == "people"}>
             <Icon name={icons.users}/>"People"

@@ -1,0 +1,93 @@
+// How the store works, for someone who is new to it, and the list of pretreatments.
+import ../../share/thresholds {
+  comfortable_test_count, decline_points, fading_percent_of_best, poor_percent, weeks_to_sprout,
+}
+import ../../src/account
+import ../../src/pretreatments
+import ./layout { Field, Shell }
+
+view GuideScreen() at "/guide" in Shell {
+  live me = await Server.account.me()
+  live names = await Server.pretreatments.list()
+
+  <title>"Guide"</title>
+  <header>
+    <hgroup><h1>"Guide"</h1><p>"How to run a test, and how its result is judged."</p></hgroup>
+  </header>
+  <div class="columns guide">
+    <div class="stack wide">
+      <Steps/>
+      <Judging/>
+    </div>
+    <div class="card stack">
+      <h2>"Pretreatments"</h2>
+      <ul class="list pretreatments">
+        for name in @names key name { <li>{name}</li> }
+      </ul>
+      if @me.role is :curator {
+        <PretreatmentForm/>
+      } else {
+        <p class="muted">"If yours isn't here, ask the curator to add it."</p>
+      }
+    </div>
+  </div>
+}
+
+view Steps() {
+  <div class="card stack">
+    <h2>"Running a test"</h2>
+    <ol>
+      <li>"Pick a batch from "<a href="/">"today's list"</a>"."</li>
+      <li>
+        <strong>"Record the test before you open the packet."</strong>
+        " That sets the seeds aside for you, and keeps anyone from dipping into the reserve."
+      </li>
+      <li>"Repeat the pretreatment that's suggested, unless the curator has asked for another."</li>
+      <li>
+        "After about {weeks_to_sprout} weeks, count what has sprouted and enter the result. Anyone can."
+      </li>
+    </ol>
+  </div>
+}
+
+view Judging() {
+  <div class="card stack">
+    <h2>"What the results mean"</h2>
+    <p>
+      <strong>"Like is only compared with like."</strong>
+      " Seed that sprouts well after smoke may do nothing without it, so each pretreatment has its own line on the chart. Dishes that are sown on one day with one pretreatment are added together."
+    </p>
+    <p>
+      <strong>"A decline halves the interval,"</strong>
+      " down to one month. It's a result that's {decline_points} points or more below the best since the last decline."
+    </p>
+    <p><strong>"A batch has to be collected again"</strong>" when any of these is true."</p>
+    <ul>
+      <li>
+        "It's fading. It has declined, and sprouts at under {fading_percent_of_best}% of its best."
+      </li>
+      <li>
+        "It barely sprouts. With every pretreatment that's been tried, its last result is under {poor_percent}%."
+      </li>
+      <li>"It's running out. It can't spare the seed for {comfortable_test_count} more tests."</li>
+    </ul>
+  </div>
+}
+
+view PretreatmentForm() {
+  <form
+    on.submit={
+      await Server.pretreatments.add(form)
+      form.reset()
+    }
+  >
+    <Field
+      label="Another pretreatment"
+      hint="A different dose or time should have its own name. It can't be renamed later."
+      name="name"
+      autocomplete="off"
+      required
+    />
+    <footer><button>"Add to the list"</button></footer>
+  </form>
+}
