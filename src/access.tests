@@ -19,6 +19,7 @@ test "each route keeps users apart" with scenarios {
     :shared("/_calls/batch_record/get"),
     :shared("/_calls/history/of_batch"),
     :shared("/_calls/pretreatments/list"),
+    :shared("/_calls/spreadsheets/*"),
     :shared("/_calls/trials/*"),
   ])
 }
@@ -42,7 +43,7 @@ test "only a curator can tell what someone's email address is" with scenarios {
 const only_for_curators = """
   /_calls/* except /_calls/account/* /_calls/reset/* /_calls/session /_calls/sign_out
   /_calls/agenda/get /_calls/batch_record/* /_calls/catalogue/all /_calls/history/*
-  /_calls/pretreatments/list /_calls/trials/*
+  /_calls/pretreatments/list /_calls/spreadsheets/* /_calls/trials/*
   """
 
 // This is called for each of two volunteers, on one server.

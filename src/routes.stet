@@ -12,6 +12,7 @@ import ./people
 import ./pretreatments
 import ./reset
 import ./sites
+import ./spreadsheets
 import ./state { database }
 import ./trials
 
@@ -34,6 +35,7 @@ pub fn add(edit router: backend.Router) {
   pretreatments.add_routes(edit router)
   reset.add_routes(edit router)
   sites.add_routes(edit router)
+  spreadsheets.add_routes(edit router)
   trials.add_routes(edit router)
   backend.add_sign_out(edit router, database)
   router.background(() => account_mail.send_links(database))

@@ -15,9 +15,9 @@ pub type State {
   pub batches: store.Table<Text, Batch, store.InMemory, BatchIndexes> = store.Table(),
   pub trials: store.Table<Text, Trial, store.InMemory, TrialIndexes> = store.Table(),
   // By batch, and then oldest first.
+  pub history: store.Table<(Text, Text), Entry> = store.Table(),
   pub sites: store.Table<Text, Private<Note>> = store.Table(),  // Where each batch was collected.
   pub pretreatments: store.Table<Text, Pretreatment> = store.Table(),  // Those that curators added.
-  pub history: store.Table<(Text, Text), Entry> = store.Table(),
 }
 
 pub State is store.Tables

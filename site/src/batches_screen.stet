@@ -1,9 +1,12 @@
 // Every batch in the store, to search, sort and filter.
+import browser
 import icons { Icon }
 import time
 import extra/data_table { DataTable, FilterOption, Query }
+import widgets/menus
 import ../../src/account
 import ../../src/catalogue { Condition, Listing }
+import ../../src/spreadsheets
 import ./layout { Shell }
 import ./wording { ConditionBadge, DueDate }
 
@@ -53,6 +56,7 @@ view BatchesScreen(
     <hgroup>
       <h1>"Batches"</h1><p>"Spare seeds are those above the reserve, which tests may use."</p>
     </hgroup>
+    <DownloadMenu today={@all.today}/>
     if @me.role is :curator {
       <a class="button primary" href="/new-batch"><Icon name={icons.plus}/>"Enter a batch"</a>
     }
@@ -60,6 +64,26 @@ view BatchesScreen(
   <DataTable table={@table} label="Batches" empty="No batches have been entered yet.">
     view cell(batch, field) { <Cell batch={batch} field={field} today={@all.today}/> }
   </DataTable>
+}
+
+view DownloadMenu(today: time.Date) {
+  action download_batches() {
+    skip if running
+
+    Files.download(File([await Server.spreadsheets.batches()], "batches-{today}.csv"))
+  }
+
+  action download_tests() {
+    skip if running
+
+    Files.download(File([await Server.spreadsheets.tests()], "tests-{today}.csv"))
+  }
+
+  <menus.Menu>
+    view label() { <Icon name={icons.download}/>"Download" }
+    <menus.MenuItem on.click={download_batches()}>"All batches, as CSV"</menus.MenuItem>
+    <menus.MenuItem on.click={download_tests()}>"All tests, as CSV"</menus.MenuItem>
+  </menus.Menu>
 }
 
 view Cell(batch: Listing, field: Str, today: time.Date) {

@@ -1,0 +1,64 @@
+// The ledger as CSV, for reports and for sharing with other seed banks. Sites are left out.
+import csv
+import server/backend { User }
+import ./access
+import ./account
+import ./records { Batch, Trial }
+import ./state { State }
+
+// Excel needs this mark to read the file as UTF-8.
+const byte_order_mark = "\u{feff}"
+
+export query batches(user: User, db: State) -> Text {
+  var sheet = csv.Writer.for_people(',', [:words])
+  sheet.write_row([
+    "Batch", "Species", "Common name", "Shelf", "Collected", "Received", "Stored", "Tested",
+    "Reserve", "Standing",
+  ])
+  for (_, batch) in access.batches(db, user) { sheet.write_row(batch_row(batch)) }
+  "{byte_order_mark}{sheet.take_text()}"
+}
+
+fn batch_row(batch: Batch) -> List<Text> {
+  (details, stock) = (batch.details, batch.stock)
+  [
+    details.number,
+    details.species,
+    details.common_name,
+    details.shelf,
+    "{details.collected_on}",
+    "{stock.received}",
+    "{stock.stored}",
+    "{stock.tested}",
+    "{details.reserve}",
+    batch.standing.name.replace("_", " "),
+  ]
+}
+
+export query tests(user: User, db: State) -> Text {
+  var sheet = csv.Writer.for_people(',', [:words])
+  sheet.write_row([
+    "Batch", "Species", "Sown on", "Pretreatment", "Seeds used", "Sprouted", "Outcome", "Sown by",
+    "Note",
+  ])
+  for (id, batch) in access.batches(db, user) {
+    trials = access.trials_of(db, user, id).map(it => it.1).sorted_by(it => it.sowing.sown_on)
+    for trial in trials { sheet.write_row(trial_row(db, batch, trial)) }
+  }
+
+  "{byte_order_mark}{sheet.take_text()}"
+}
+
+fn trial_row(db: State, batch: Batch, trial: Trial) -> List<Text> {
+  [
+    batch.details.number,
+    batch.details.species,
+    "{trial.sowing.sown_on}",
+    trial.sowing.pretreatment,
+    "{trial.seeds_used()}",
+    if trial.outcome is :counted(sprouted) { "{sprouted}" } else { "" },
+    trial.outcome.name.replace("_", " "),
+    account.name_of(db, trial.sown_by),
+    trial.sowing.note,
+  ]
+}

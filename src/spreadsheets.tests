@@ -1,0 +1,36 @@
+import calls { Seen }
+import test_tabs { BrowserTab }
+import server/scenarios
+import ./garden { enter, sowing_of }
+import ./main { play }
+import ./people { invited }
+import ./trials { Progress }
+
+// The rows of the file that this item of the menu gives, without their heading.
+fn downloaded(tab: BrowserTab, item: Str) -> List<Text> {
+  tab.click("Download")
+  tab.click(item)
+  file = tab.downloads().last() else panic("nothing was downloaded")
+  file.text().replace("\"", "").lines()[1..].map(line => Text(line.trim()))
+}
+
+test "the spreadsheets agree with the ledger, and a note can't run as a formula"
+    with scenarios, test_tabs {
+  play(() => {
+    (paw, (ann, _)) = (enter(), invited("ann"))
+    _ = ann.send(Server.trials.sow(paw, records.Sowing { ..sowing_of(25), note: "=SUM(A1)" }))
+    _ = ann.send(Server.trials.sow(paw, sowing_of(20, "Heat", "2025-02-01"), 0))
+    id = ann.send(Server.trials.sow(paw, sowing_of(30, on: "2026-02-01")))
+    ann.send(Server.trials.strike_out(Seen.of(Progress { id, outcome: :growing }), "Oops"))
+
+    tab = ann.open_tab("/batches")
+    expect downloaded(tab, "All batches, as CSV") == [
+      "KP-1,Anigozanthos manglesii,Red and green kangaroo paw,Fridge A,2020-01-15,200,155,45,100,in use",
+    ]
+    expect downloaded(tab, "All tests, as CSV") == [
+      "KP-1,Anigozanthos manglesii,2025-02-01,Heat,20,0,counted,ann,",
+      "KP-1,Anigozanthos manglesii,2026-02-01,Smoke,0,,struck out,ann,",
+      "KP-1,Anigozanthos manglesii,2027-03-01,Smoke,25,,growing,ann,'=SUM(A1)",
+    ]
+  })
+}
