@@ -9,7 +9,7 @@
 .field { display: grid; gap: 0.25rem; align-content: start }
 
 
-.lobby { padding-top: 10vh }
+.lobby { padding-top: 10vh; border: 0 }
 .emblem { width: 2.5rem; height: 2.5rem; color: var(--primary-text) }
 .sign-in { width: 100%; max-width: 24rem; margin-inline: auto }
 .signed-out { visibility: hidden }
@@ -55,7 +55,9 @@
 .list > li > div { flex: 1 1 14rem }
 .list > li small { white-space: normal }
 .agenda li > button { margin-inline-start: auto }
+@media (width < 40rem) { .agenda li > div { flex-basis: 100% } }
 
-.guide { align-items: start }
+.guide, .people { align-items: start }
+.people li { gap: 0.75rem }
 .guide ol, .guide ul:not(.list) { display: grid; gap: 0.375rem }
 .guide .wide p, .guide .wide li { max-width: 70ch }

@@ -22,7 +22,7 @@ test "the first screen lists what's due, growing, coming up and to be collected"
     ]
     expect listed(tab, "due") == [
       "Anigozanthos manglesii KP-1 · Fridge A · Repeat: Smoke 6 weeks overdue Record a test",
-      "Rhodanthe chlorocephala RC-3 · Fridge A · First test Due today Record a test",
+      "Rhodanthe chlorocephala RC-3 · Fridge A · No result yet Due today Record a test",
     ]
     expect listed(tab, "growing") == [
       "Grevillea thelemanniana GT-2 · Fridge A · Heat and smoke ann sowed 20 seeds on 25 Jan 2027 Ready to count Enter result",

@@ -15,6 +15,7 @@ test "a fading batch's screen gives its warning, its declines, its seeds and its
     expect tab.texts(css(".schedule p")) == [
       "15 Jan 2027 6 weeks overdue",
       "It's tested every 3 months, down from 12 because it has declined.",
+      "The last test was sown on 15 Oct 2026.",
     ]
     expect tab.texts(css(".declines li")) == [
       "Smoke: 90% in March 2022, down to 75% in April 2024.",

@@ -159,6 +159,7 @@ test "a volunteer sows a test, another counts it, and a decline halves the inter
     expect (anns.value("Seeds sown"), anns.value("Sown on")) == ("20", "2027-03-01")
     anns.click("Save test")
     expect anns.is_visible("160 stored") and anns.is_visible("Growing")
+    expect anns.is_visible("The last test was sown on 1 Mar 2027, and is still growing.")
 
     expect becomes_true(10s, () => bos.is_visible("Growing"))
     expect not bos.is_visible("Change: Smoke, 1 Mar 2026")

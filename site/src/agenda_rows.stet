@@ -6,7 +6,7 @@ import ./wording
 
 pub view DueRow(due: DueTest, today: time.Date, on.sow) {
   is_due = due.due_on <= today
-  advice = if due.pretreatment is some(name) { "Repeat: {name}" } else { "First test" }
+  advice = if due.pretreatment is some(name) { "Repeat: {name}" } else { "No result yet" }
 
   <li>
     <div><PacketName packet={due.packet} detail={advice}/></div>

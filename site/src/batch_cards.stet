@@ -1,6 +1,7 @@
 // The parts of a batch's screen that sum it up.
 import icons { Icon }
 import locale
+import time
 import ../../share/viability { Fall }
 import ../../src/batch_record { BatchRecord }
 import ./wording
@@ -50,6 +51,7 @@ pub view ScheduleCard(batch: BatchRecord) {
     if batch.standing is :in_use {
       <p>{interval_sentence(batch.details.interval_months, outlook.interval_months)}</p>
     }
+    if outlook.last_sown_on is some(day) { <p class="muted">{last_test_sentence(batch, day)}</p> }
     if not declines.is_empty() {
       <ul class="declines">
         for i, decline in declines key i {
@@ -58,6 +60,13 @@ pub view ScheduleCard(batch: BatchRecord) {
       </ul>
     }
   </div>
+}
+
+fn last_test_sentence(batch: BatchRecord, sown_on: time.Date) -> Text {
+  is_growing =
+    batch.trials.any(it => it.sowing.sown_on == sown_on and it.progress.outcome is :growing)
+  ending = if is_growing { ", and is still growing." } else { "." }
+  "The last test was sown on {locale.date(sown_on)}{ending}"
 }
 
 fn interval_sentence(planned: Int, current: Int) -> Text {

@@ -61,6 +61,9 @@ view BatchScreen(id: Text) at "/batches/{id}" in Shell {
   </tabs.Tabs>
   <tabs.Panel id="parts">
     match @part {
+      :tests if @batch.trials.is_empty() => <p class="empty">
+        "This batch hasn't been tested yet."
+      </p>
       :tests => <TrialTable batch={@batch}/>
       :history => <HistoryList lines={@lines}/>
       :site => <SitePanel batch_id={id}/>

@@ -15,17 +15,17 @@ view PeopleScreen() at "/people" in Shell {
       <h1>"People"</h1><p>"Volunteers record tests. Curators also look after the batches."</p>
     </hgroup>
   </header>
-  <div class="columns">
-    <section class="wide">
+  <div class="columns people">
+    <div class="card stack wide">
       <h2>"Everyone"</h2>
       <ul class="list">
         for person in @everyone { <PersonRow person={person}/> }
       </ul>
-    </section>
-    <section>
+    </div>
+    <div class="card stack">
       <h2>"Invite someone"</h2>
       <InviteForm/>
-    </section>
+    </div>
   </div>
 }
 

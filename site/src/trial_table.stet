@@ -65,7 +65,7 @@ pub view TrialTable(batch: BatchRecord) {
   live table =
     data_table.table(batch.trials.map(row_of), row => row.id, @columns, default_sort: "-sown_on")
 
-  <data_table.Table table={@table} label="Tests" empty="This batch hasn't been tested yet.">
+  <data_table.Table table={@table} label="Tests">
     view cell(row, field) {
       if batch.trials.first_where(it => it.progress.id == row.id) is some(trial) {
         <Cell trial={trial} field={field} on.open={@opened = trial}/>
