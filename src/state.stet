@@ -8,6 +8,7 @@ import server/store
 import ./records { Batch, Entry, Note, Pretreatment, Trial, UserName }
 import ./roles
 import ./roles { Role }
+import ./store_rules
 
 pub type State {
   // By user id. Show these to others, and not email addresses.
@@ -56,132 +57,86 @@ pub State is saved_state.Stored {
   // This runs after every change, and if a rule is broken, nothing is saved. Each `proved require`
   // also has the prover show that no mutation can break that rule.
   fn rules(before: State, after: State, edit tx: saved_state.Tx) {
-    State { names, batches, trials, history, sites, pretreatments } = after
+    // A new table won't compile until it's listed here, as a reminder to give it rules.
+    State { names: _, batches: _, trials: _, history: _, sites: _, pretreatments: _ } = after
     is_curator = roles.is_curator(tx.role)
 
-    only_own_name = names.all_changes(before.names, (member_id, _, _) => member_id == tx.user_id)
-    tx.guard_rule("only a curator can set someone else's name", only_own_name or is_curator)
-
-    kept_reserve = tx.keeps_rule("no test dips into the reserve", spares_reserves(before, after))
+    kept_reserve =
+      tx.keeps_rule("no test dips into the reserve", store_rules.spares_reserves(before, after))
     proved require kept_reserve
 
-    only_from_batches_in_use = batches.all_changes(before.batches, (_, was, now) => {
-      now?.standing == :in_use or (now?.stock.tested else 0) <= (was?.stock.tested else 0)
-    })
-
-    kept_retired = tx.keeps_rule("a retired batch takes no new tests", only_from_batches_in_use)
+    kept_retired = tx.keeps_rule(
+      "a retired batch takes no new tests",
+      store_rules.spares_retired_batches(before, after),
+    )
     proved require kept_retired
 
-    none_removed = batches.all_changes(before.batches, (_, _, batch) => batch is not none)
-    kept_batches = tx.keeps_rule("no batch is ever deleted", none_removed)
+    kept_batches =
+      tx.keeps_rule("no batch is ever deleted", store_rules.keeps_batches(before, after))
     proved require kept_batches
 
-    kept_sowings =
-      tx.keeps_rule("what a test sowed is never rewritten", keeps_sowings(before, after))
+    kept_sowings = tx.keeps_rule(
+      "what a test sowed is never rewritten",
+      store_rules.keeps_sowings(before, after),
+    )
     proved require kept_sowings
 
-    in_own_name = trials.all_new_values(before.trials, it => it.sown_by, id => id == tx.user_id)
-      and trials.all_new_values(
-        before.trials,
-        it => (it.outcome, it.outcome_by),
-        it => it.1 == tx.user_id,
-      )
-    kept_own_name =
-      tx.keeps_rule("nobody records a test or a result in someone else's name", in_own_name)
-    proved require kept_own_name
-
-    stays_struck_out = trials.all_old_rows(before.trials, it => it.outcome is not :struck_out(_))
-    kept_struck_out = tx.keeps_rule("a test that's struck out stays so", stays_struck_out)
+    kept_struck_out = tx.keeps_rule(
+      "a test that's struck out stays so",
+      store_rules.leaves_struck_out(before, after),
+    )
     proved require kept_struck_out
 
-    // A growing test's `outcome_by` is whoever sowed it, and anyone may count that.
-    only_own_results = trials.all_old_rows(
-      before.trials,
-      it => it.outcome is :growing or it.outcome_by == tx.user_id,
+    kept_history = tx.keeps_rule(
+      "history is only added to, in one's own name",
+      store_rules.only_adds_history(before, after, tx.user_id),
     )
-    tx.guard_rule("only a curator changes someone else's result", only_own_results or is_curator)
-
-    sites_untouched = sites.all_changes(before.sites, (_, _, _) => false)
-    kept_sites =
-      tx.keeps_rule("only a curator says where seed was collected", is_curator or sites_untouched)
-    proved require kept_sites
-
-    only_added =
-      pretreatments.all_changes(before.pretreatments, (_, was, _) => is_curator and was is none)
-    kept_pretreatments = tx.keeps_rule("pretreatments are only added, and by a curator", only_added)
-    proved require kept_pretreatments
-
-    history_is_fixed = history.all_old_rows(before.history, _ => false)
-      and history.all_new_values(before.history, it => it.by, id => id == tx.user_id)
-    kept_history = tx.keeps_rule("history is only added to, in one's own name", history_is_fixed)
     proved require kept_history
 
+    kept_own_name = tx.keeps_rule(
+      "nobody records a test or a result in someone else's name",
+      store_rules.tests_are_in_own_name(before, after, tx.user_id),
+    )
+    proved require kept_own_name
+
+    kept_details = tx.keeps_rule(
+      "only a curator enters or edits a batch",
+      is_curator or store_rules.only_moves_seeds(before, after),
+    )
+    proved require kept_details
+
+    kept_sites = tx.keeps_rule(
+      "only a curator says where seed was collected",
+      is_curator or store_rules.leaves_sites(before, after),
+    )
+    proved require kept_sites
+
+    kept_pretreatments = tx.keeps_rule(
+      "pretreatments are only added, and by a curator",
+      store_rules.only_adds_pretreatments(before, after, is_curator),
+    )
+    proved require kept_pretreatments
+
+    tx.guard_rule(
+      "only a curator can set someone else's name",
+      is_curator or store_rules.only_sets_own_name(before, after, tx.user_id),
+    )
+    tx.guard_rule(
+      "only a curator changes someone else's result",
+      is_curator or store_rules.only_changes_own_results(before, after, tx.user_id),
+    )
     tx.guard_rule(
       "each change to a batch or a test goes in its history",
-      is_in_history(before, after),
+      store_rules.is_in_history(before, after),
     )
-
-    kept_batches_for_curators = tx.keeps_rule(
-      "only a curator enters or edits a batch",
-      is_curator or only_moves_seeds(before, after),
-    )
-    proved require kept_batches_for_curators
   }
 
-  // With the `where` on Stock, this makes the seeds received equal those stored plus those that the
-  // tests sowed. A new release also tests it on the rows that it starts with.
+  // This runs after every change too, and a new release tests it on the rows that it starts with.
   fn invariants(before: State, after: State, edit checks: saved_state.Checks) {
-    tested_adds_up = after.trials.totals_match(
-      before.trials,
-      key: trial => trial.batch_id,
-      amount: trial => trial.seeds_used(),
-      totals: after.batches,
-      totals_before: before.batches,
-      total: batch => batch.stock.tested,
+    kept_tested = checks.keeps_rule(
+      "a batch's seeds tested are the sum of its tests",
+      store_rules.tested_adds_up(before, after),
     )
-    kept_tested =
-      checks.keeps_rule("a batch's seeds tested are the sum of its tests", tested_adds_up)
     proved require kept_tested
   }
-}
-
-// Whenever seeds go to a test, what's left covers the reserve. That's the reserve as it was too, so
-// one change can't both lower it and sow.
-fn spares_reserves(before: State, after: State) -> Bool {
-  after.batches.all_changes(before.batches, (_, old_batch, new_batch) => {
-    batch = new_batch else return true
-    batch.stock.tested <= (old_batch?.stock.tested else 0)
-      or batch.stock.stored >= max(batch.details.reserve, old_batch?.details.reserve else 0)
-  })
-}
-
-fn keeps_sowings(before: State, after: State) -> Bool {
-  after.trials.all_changes(before.trials, (_, old_trial, new_trial) => {
-    was = old_trial else return true
-    new_trial is some(now)
-      and now.batch_id == was.batch_id
-      and now.sowing == was.sowing
-      and now.sown_by == was.sown_by
-  })
-}
-
-fn is_in_history(before: State, after: State) -> Bool {
-  after.batches.all_changes(before.batches, (id, _, _) => history_grew(before, after, id))
-    and after.trials.all_changes(before.trials, (_, _, new_trial) => {
-      new_trial is some(trial) and history_grew(before, after, trial.batch_id)
-    })
-}
-
-fn history_grew(before: State, after: State, batch_id: Text) -> Bool {
-  after.history.count_under(batch_id) > before.history.count_under(batch_id)
-}
-
-// Whether all that happened to the batches is that seeds moved between stored and tested.
-fn only_moves_seeds(before: State, after: State) -> Bool {
-  after.batches.all_changes(before.batches, (_, old_batch, new_batch) => {
-    old_batch is some(was)
-      and new_batch is some(now)
-      and now.stock.received == was.stock.received
-      and now == Batch { ..was, stock: now.stock }
-  })
 }

@@ -1,0 +1,108 @@
+// What each of the store's rules means. Every function here says whether a change, from `before` to
+// `after`, follows one rule. state.stet names them, and applies them to every change.
+import ./records { Batch }
+import ./state { State }
+
+// ## Seeds
+
+// With the `where` on Stock, this makes the seeds received equal those stored plus those that the
+// tests sowed.
+pub fn tested_adds_up(before: State, after: State) -> Bool {
+  after.trials.totals_match(
+    before.trials,
+    key: trial => trial.batch_id,
+    amount: trial => trial.seeds_used(),
+    totals: after.batches,
+    totals_before: before.batches,
+    total: batch => batch.stock.tested,
+  )
+}
+
+// Whenever seeds go to a test, what's left covers the reserve. That's the reserve as it was too, so
+// one change can't both lower it and sow.
+pub fn spares_reserves(before: State, after: State) -> Bool {
+  after.batches.all_changes(before.batches, (_, old_batch, new_batch) => {
+    batch = new_batch else return true
+    batch.stock.tested <= (old_batch?.stock.tested else 0)
+      or batch.stock.stored >= max(batch.details.reserve, old_batch?.details.reserve else 0)
+  })
+}
+
+pub fn spares_retired_batches(before: State, after: State) -> Bool {
+  after.batches.all_changes(before.batches, (_, was, now) => {
+    now?.standing == :in_use or (now?.stock.tested else 0) <= (was?.stock.tested else 0)
+  })
+}
+
+// ## The record
+
+pub fn keeps_batches(before: State, after: State) -> Bool {
+  after.batches.all_changes(before.batches, (_, _, batch) => batch is not none)
+}
+
+pub fn keeps_sowings(before: State, after: State) -> Bool {
+  after.trials.all_changes(before.trials, (_, old_trial, new_trial) => {
+    was = old_trial else return true
+    new_trial is some(now)
+      and now.batch_id == was.batch_id
+      and now.sowing == was.sowing
+      and now.sown_by == was.sown_by
+  })
+}
+
+pub fn leaves_struck_out(before: State, after: State) -> Bool {
+  after.trials.all_old_rows(before.trials, it => it.outcome is not :struck_out(_))
+}
+
+pub fn only_adds_history(before: State, after: State, user_id: Str) -> Bool {
+  after.history.all_old_rows(before.history, _ => false)
+    and after.history.all_new_values(before.history, it => it.by, id => id == user_id)
+}
+
+pub fn is_in_history(before: State, after: State) -> Bool {
+  after.batches.all_changes(before.batches, (id, _, _) => history_grew(before, after, id))
+    and after.trials.all_changes(before.trials, (_, _, new_trial) => {
+      new_trial is some(trial) and history_grew(before, after, trial.batch_id)
+    })
+}
+
+fn history_grew(before: State, after: State, batch_id: Text) -> Bool {
+  after.history.count_under(batch_id) > before.history.count_under(batch_id)
+}
+
+// ## Who may do what
+
+pub fn only_sets_own_name(before: State, after: State, user_id: Str) -> Bool {
+  after.names.all_changes(before.names, (id, _, _) => id == user_id)
+}
+
+pub fn tests_are_in_own_name(before: State, after: State, user_id: Str) -> Bool {
+  after.trials.all_new_values(before.trials, it => it.sown_by, id => id == user_id)
+    and after.trials.all_new_values(
+      before.trials,
+      it => (it.outcome, it.outcome_by),
+      it => it.1 == user_id,
+    )
+}
+
+pub fn only_changes_own_results(before: State, after: State, user_id: Str) -> Bool {
+  after.trials.all_old_rows(before.trials, it => it.outcome is :growing or it.outcome_by == user_id)
+}
+
+// All that happened to the batches is that seeds moved between stored and tested.
+pub fn only_moves_seeds(before: State, after: State) -> Bool {
+  after.batches.all_changes(before.batches, (_, old_batch, new_batch) => {
+    old_batch is some(was)
+      and new_batch is some(now)
+      and now.stock.received == was.stock.received
+      and now == Batch { ..was, stock: now.stock }
+  })
+}
+
+pub fn leaves_sites(before: State, after: State) -> Bool {
+  after.sites.all_changes(before.sites, (_, _, _) => false)
+}
+
+pub fn only_adds_pretreatments(before: State, after: State, is_curator: Bool) -> Bool {
+  after.pretreatments.all_changes(before.pretreatments, (_, was, _) => is_curator and was is none)
+}
