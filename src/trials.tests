@@ -262,3 +262,19 @@ test "a volunteer marks a test as spoiled, and then strikes it out" with test_ta
     expect tab.is_visible("200 stored")
   })
 }
+
+test "a volunteer with no signal is told why the form won't open, and can try again"
+    with test_tabs {
+  play(() => {
+    tab = invited("ann").0.open_tab("/batches/{enter()}")
+    tab.set_network(:offline)
+    tab.click("Record a test")
+    wait(1m)
+    expect tab.has_text(css("dialog"), "The server can't be reached")
+    tab.click("Close")
+    tab.set_network(:ok)
+    tab.click("Record a test")
+    tab.click("Save test")
+    expect tab.is_visible("180 stored")
+  })
+}

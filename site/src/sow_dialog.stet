@@ -12,6 +12,13 @@ pub view SowDialog(batch_id: Text, on.close) {
     <dialog.AlertDialog aria-label="Record a test" on.close={on.close()}>
       <SowForm batch_id={batch_id} offer={offer} on.close={on.close()}/>
     </dialog.AlertDialog>
+  } else if @offer.failure is some(error) {
+    <dialog.Dialog aria-label="Record a test" on.close={on.close()}>
+      <div class="stack">
+        <p>{error.message}</p>
+        <button on.click={on.close()}>"Close"</button>
+      </div>
+    </dialog.Dialog>
   }
 }
 
