@@ -92,3 +92,22 @@ test "an empty store invites only the curator to enter a batch" {
     expect tab.has_text(css("main"), "No batch is in use.") and not tab.is_visible("Enter a batch")
   })
 }
+
+test "each list has the most pressing first, and looks 90 days ahead" {
+  play(() => {
+    (ann, _) = invited("ann")
+
+    // Each is due a year after it's sown, and 30 May is the ninetieth day from now.
+    for on in ["2026-05-31", "2026-05-30", "2026-04-10", "2026-02-20", "2025-07-01"] {
+      batch_id =
+        enter(records.Details { ..kangaroo_paw, number: records.BatchNumber.of(on) else never })
+      _ = ann.send(Server.trials.sow(batch_id, sowing_of(20, on: on)))
+    }
+
+    work = ann.send(Server.agenda.get())
+    expect work.due.map(it => "{it.due_on}") == ["2026-07-01", "2027-02-20"]
+    expect work.coming_up.map(it => "{it.due_on}") == ["2027-04-10", "2027-05-30"]
+    expect work.dishes.map(it => it.packet.number)
+      == ["2025-07-01", "2026-02-20", "2026-04-10", "2026-05-30", "2026-05-31"]
+  })
+}

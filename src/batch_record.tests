@@ -24,6 +24,10 @@ test "a fading batch's screen gives its warning, its declines, its seeds and its
     expect tab.texts(css(".seeds p"))
       == ["280 stored + 120 tested = 400 received", "There's enough for 9 more tests of 20 seeds."]
     expect tab.texts(css(".seeds li")) == ["In reserve 100", "Spare 180", "Tested 120"]
+    for (part, seeds) in [("reserve", 100), ("spare", 180), ("tested", 120)] {
+      expect place_of(tab, ".seed-bar .{part}", ["style"]).contains("{seeds}")
+    }
+
     expect tab.count(css("tbody tr")) == 6
     expect rows(tab)[0].starts_with("15 Oct 2026 ann | Smoke | 20 | 60% 12 sprouted")
     expect rows(tab)[1].starts_with("20 May 2025 ann | Untreated | 20 | 15% 3 sprouted")

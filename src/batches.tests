@@ -204,3 +204,14 @@ test "a retired batch takes no tests until it's brought back, but its dish is co
     _ = bo.send(Server.trials.sow(grevillea, sowing_of(5)))
   })
 }
+
+test "a test that's struck out doesn't hold back the day of collection" {
+  play(() => {
+    (paw, curator) = (enter(), signed_in("admin"))
+    id = curator.send(Server.trials.sow(paw, sowing_of(20, on: "2021-05-01")))
+    curator.send(
+      Server.trials.strike_out(Seen.of(trials.Progress { id, outcome: :growing }), "Wrong year")
+    )
+    _ = curator.send(edit_to(paw, Details { ..kangaroo_paw, collected_on: day("2024-01-15") }))
+  })
+}

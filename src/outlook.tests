@@ -78,3 +78,8 @@ test "a batch whose seed has died is to be collected again" {
   outlook = outlook_after([dish("2025-03-10", :counted(18)), dish("2026-03-10", :counted(0))])
   expect outlook.warnings[..] is [:fading(_), :barely_sprouts]
 }
+
+test "a retired batch is never due, and gives no warning" {
+  retired = of(Batch { ..batch_storing(110), standing: each(:retired, :replaced("new")) }, [])
+  expect retired.due_on is none and retired.warnings.is_empty()
+}
