@@ -24,7 +24,7 @@
 
 ### People
 - A visitor sees nothing but the sign-in form. Nobody joins without a curator's invitation.
-- A volunteer sees every batch, test and history, and the names of those who made them. They record tests, and enter the result of any test that's still growing.
+- A volunteer sees every batch, test and history, can download the batches and tests, and sees the names of those who made them. They record tests, and enter the result of any test that's still growing.
 - A volunteer can correct only a result that they entered. They can strike out only a test that they sowed, and not once someone else has entered its result.
 - Only a curator enters, edits, recounts or retires a batch, adds a pretreatment, or invites and disables people. A curator can also correct or strike out any test.
 - Only a curator sees where a batch was collected, or anyone's email address.
@@ -45,5 +45,6 @@
 - A spoiled test used its seeds, but is no evidence. A test that's struck out never happened, so its seeds go back, and that's final.
 - The reserve may be more than what's stored, as after a recount. The batch then can't be tested.
 - A recount changes the seeds stored and the seeds received by the same amount.
-- A retired batch takes no new tests and gives no warnings, but its growing tests can still be counted. Entering a fresh collection for a batch retires it, and a curator can bring it back.
+- The pretreatment that's suggested for a test is the one with the batch's best result, or else Untreated.
+- A retired batch takes no new tests and gives no warnings, and its seeds are left out of the total stored. But its growing tests can still be counted. Entering a fresh collection for a batch retires it, and a curator can bring it back.
 - No two batches have the same number, and no two pretreatments the same name, whatever their capitals. A pretreatment is never renamed or removed.

@@ -213,5 +213,6 @@ test "a test that's struck out doesn't hold back the day of collection" {
       Server.trials.strike_out(Seen.of(trials.Progress { id, outcome: :growing }), "Wrong year")
     )
     _ = curator.send(edit_to(paw, Details { ..kangaroo_paw, collected_on: day("2024-01-15") }))
+    expect curator.send(Server.batches.details(paw)).collected_on == day("2024-01-15")
   })
 }
