@@ -60,8 +60,16 @@ pub fn all_series(results: [Reading]) -> List<Series> {
 fn series(pretreatment: Str, results: [Reading]) -> Series {
   proved require results.all(it => it.pretreatment == pretreatment)
 
+  claim every decline in result.declines { is_evidence(decline) }
+  claim if result.fading is some(evidence) { is_evidence(evidence) }
+
   readings = by_day(results)
   Series { pretreatment, readings, declines: declines(readings), fading: fading(readings) }
+}
+
+spec fn is_evidence(found: Fall) -> Bool {
+  found.from.pretreatment == found.to.pretreatment
+    and found.from.percent() - found.to.percent() >= decline_points
 }
 
 fn distinct(names: [Text]) -> List<Text> {
@@ -116,6 +124,8 @@ spec fn is_one_series(readings: [Reading]) -> Bool {
 fn declines(readings: [Reading]) -> List<Fall> {
   proved require is_one_series(readings)
 
+  claim every decline in result { is_evidence(decline) }
+
   // No large fall goes unnoticed, however slowly it came.
   claim if result.is_empty() {
     every j in 0..readings.size {
@@ -127,6 +137,7 @@ fn declines(readings: [Reading]) -> List<Fall> {
 
   var found = List<Fall>(), benchmark = readings.first() else return []
   for done, reading in readings {
+    invariant every decline in found { is_evidence(decline) }
     invariant any i in 0..max(done, 1) { benchmark == readings[i] }
     invariant if found.is_empty() {
       every j in 0..done {

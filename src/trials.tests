@@ -38,6 +38,18 @@ test "five volunteers draw 30 of 100 spare seeds at once, and exactly three get 
   })
 }
 
+test "of two volunteers who draw the last spare seeds at once, exactly one gets them" {
+  play(() => {
+    (paw, pair) = (enter(received: 120), [invited("ann").0, invited("bo").0])
+    replies = simulate(
+      only: [],
+      () => tasks.map_index(2, i => pair[i].post_call(Server.trials.sow(paw, sowing_of(20)))),
+    )
+    expect replies.count(reply => reply.status() == 200) == 1
+    expect counts(pair[0], paw) == (120, 100, 20)
+  })
+}
+
 test "seeds are drawn once, even if the server crashes or its disk fails" {
   set_time_limit(2m)
   play(() => {
