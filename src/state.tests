@@ -51,11 +51,25 @@ fn set_reserve(edit current: State, reserve: SeedCount) {
   _ = current.batches.update("paw", batch => { batch.details.reserve = reserve })
 }
 
+fn set_standing(edit current: State, standing: records.Standing) {
+  _ = current.batches.update("paw", batch => { batch.standing = standing })
+}
+
+// Strikes out Ann's test of 20 seeds, and sows another in the same change.
+fn swap_test(edit current: State, by: Str, seeds: SomeSeeds) {
+  force_outcome(edit current, :struck_out("Oops"), by)
+  move_to_tested(edit current, -20)
+  force_sowing(edit current, "next", by, seeds)
+}
+
 // The rule that this edit breaks, or "". Cleo is a curator, and anyone else is a volunteer. The
 // edit comes with a line of history.
 fn broken_by(user_id: Str, make_edit: fn(edit State)) -> Text {
+  broken_from(sample_state(), user_id, make_edit)
+}
+
+fn broken_from(before: State, user_id: Str, make_edit: fn(edit State)) -> Text {
   role = if user_id == "cleo" { Role.curator } else { Role.volunteer }
-  before = sample_state()
   var after = copy before, tx = saved_state.fake_tx(user_id, Moment.epoch(), role.rank())
   after.history.insert(("paw", "2"), entry_by(user_id))
   make_edit(edit after)
@@ -77,6 +91,13 @@ test "no test dips into the reserve, even a curator's that lowers it" {
   })
 
   expect lowering.contains("reserve")
+}
+
+test "striking out one test doesn't let another dip into the reserve" {
+  var low = sample_state()
+  set_reserve(edit low, 190)  // It stores 180, and would store 200 without Ann's test.
+  expect broken_from(low, "ann", db => swap_test(edit db, "ann", 10)) == ""
+  expect broken_from(low, "ann", db => swap_test(edit db, "ann", each(11, 20))).contains("reserve")
 }
 
 test "a batch's seeds tested are the sum of its tests" {
@@ -161,11 +182,24 @@ test "each change to a batch or a test goes in its history" {
 
 test "a retired batch takes no new tests" {
   sowing = broken_by("cleo", db => {
-    _ = db.batches.update("paw", batch => { batch.standing = :retired })
+    set_standing(edit db, :retired)
     force_sowing(edit db, "next", "cleo", 5)
   })
 
   expect sowing.contains("retired")
+}
+
+test "a retired batch takes no test in place of another, or as it's brought back" {
+  var retired = sample_state()
+  set_standing(edit retired, each(:retired, :replaced("new")))
+  swapping = broken_from(retired, "ann", db => swap_test(edit db, "ann", 20))
+  restoring = broken_from(retired, "cleo", db => {
+    set_standing(edit db, :in_use)
+    force_sowing(edit db, "next", "cleo", 5)
+  })
+
+  expect swapping.contains("retired") and restoring.contains("retired")
+  expect broken_from(retired, "ann", db => force_outcome(edit db, :counted(3), "ann")) == ""
 }
 
 test "only a curator says where seed was collected" {

@@ -21,16 +21,28 @@ pub fn tested_adds_up(before: State, after: State) -> Bool {
 // Whenever seeds go to a test, what's left covers the reserve. That's the reserve as it was too, so
 // one change can't both lower it and sow.
 pub fn spares_reserves(before: State, after: State) -> Bool {
-  after.batches.all_changes(before.batches, (_, old_batch, new_batch) => {
-    batch = new_batch else return true
-    batch.stock.tested <= (old_batch?.stock.tested else 0)
-      or batch.stock.stored >= max(batch.details.reserve, old_batch?.details.reserve else 0)
+  all_draws(before, after, (was, now) => {
+    now.stock.stored >= max(now.details.reserve, was?.details.reserve else 0)
   })
 }
 
 pub fn spares_retired_batches(before: State, after: State) -> Bool {
-  after.batches.all_changes(before.batches, (_, was, now) => {
-    now?.standing == :in_use or (now?.stock.tested else 0) <= (was?.stock.tested else 0)
+  all_draws(before, after, (was, now) => {
+    now.standing is :in_use and (was is none or was?.standing == :in_use)
+  })
+}
+
+// Whether `rule` holds of each batch that seeds were drawn from, as it was and as it is now. The
+// count of seeds tested doesn't show every draw, since a test that's struck out in the same change
+// could make up for it. So this also looks at each new test.
+fn all_draws(before: State, after: State, rule: fn(Batch?, Batch) -> Bool) -> Bool {
+  after.batches.all_changes(before.batches, (_, was, new_batch) => {
+    now = new_batch else return true
+    now.stock.tested <= (was?.stock.tested else 0) or rule(was, now)
+  }) and after.trials.all_changes(before.trials, (_, old_trial, new_trial) => {
+    if old_trial is not none { return true }
+    batch_id = new_trial?.batch_id else return true
+    after.batches.get(batch_id) is some(now) and rule(before.batches.get(batch_id), now)
   })
 }
 
