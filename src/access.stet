@@ -46,6 +46,14 @@ pub fn trial_refusal(user: User, saved: Trial, action: TrialAction) -> Str? {
     user.role >= roles.Role.curator.rank()
   }
 
+  // `State.rules` says what's never allowed. These say what always is.
+  spec is_open = saved.outcome is :growing
+    or (saved.outcome is :counted(_) | :spoiled(_) and saved.outcome_by == user.id)
+  claim if is_open and (action is :set_result or saved.sown_by == user.id) { result is none }
+  claim if user.role >= roles.Role.curator.rank() and saved.outcome is not :struck_out(_) {
+    result is none
+  }
+
   if saved.outcome is :struck_out(_) { return "That test has been struck out." }
   if roles.is_curator(user.role) { return none }
   if saved.outcome is not :growing and saved.outcome_by != user.id {

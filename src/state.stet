@@ -99,6 +99,18 @@ pub State is saved_state.Stored {
     )
     proved require kept_own_name
 
+    kept_results = tx.keeps_rule(
+      "only a curator changes someone else's result",
+      is_curator or store_rules.only_changes_own_results(before, after, tx.user_id),
+    )
+    proved require kept_results
+
+    kept_own_tests = tx.keeps_rule(
+      "only a curator strikes out someone else's test",
+      is_curator or store_rules.only_strikes_out_own_tests(before, after, tx.user_id),
+    )
+    proved require kept_own_tests
+
     kept_details = tx.keeps_rule(
       "only a curator enters or edits a batch",
       is_curator or store_rules.only_moves_seeds(before, after),
@@ -117,18 +129,17 @@ pub State is saved_state.Stored {
     )
     proved require kept_pretreatments
 
-    tx.guard_rule(
+    kept_names = tx.keeps_rule(
       "only a curator can set someone else's name",
       is_curator or store_rules.only_sets_own_name(before, after, tx.user_id),
     )
-    tx.guard_rule(
-      "only a curator changes someone else's result",
-      is_curator or store_rules.only_changes_own_results(before, after, tx.user_id),
-    )
-    tx.guard_rule(
+    proved require kept_names
+
+    kept_recorded = tx.keeps_rule(
       "each change to a batch or a test goes in its history",
       store_rules.is_in_history(before, after),
     )
+    proved require kept_recorded
   }
 
   // This runs after every change too, and a new release tests it on the rows that it starts with.

@@ -55,10 +55,15 @@ fn set_standing(edit current: State, standing: records.Standing) {
   _ = current.batches.update("paw", batch => { batch.standing = standing })
 }
 
-// Strikes out Ann's test of 20 seeds, and sows another in the same change.
-fn swap_test(edit current: State, by: Str, seeds: SomeSeeds) {
+// Strikes out Ann's test of 20 seeds.
+fn force_strike_out(edit current: State, by: Str) {
   force_outcome(edit current, :struck_out("Oops"), by)
   move_to_tested(edit current, -20)
+}
+
+// Strikes out Ann's test, and sows another in the same change.
+fn swap_test(edit current: State, by: Str, seeds: SomeSeeds) {
+  force_strike_out(edit current, by)
   force_sowing(edit current, "next", by, seeds)
 }
 
@@ -134,13 +139,28 @@ test "only a curator changes someone else's result" {
   expect broken_by("bo", db => force_outcome(edit db, :counted(3), "bo")).contains("else's result")
 }
 
+test "only a curator strikes out someone else's test, even one that the volunteer counted" {
+  var before = sample_state()
+  force_outcome(edit before, each(:growing, :counted(3), :spoiled("Mould")), "bo")
+  expect broken_from(before, "bo", db => force_strike_out(edit db, "bo")).contains("else's test")
+  expect broken_from(before, "cleo", db => force_strike_out(edit db, "cleo")) == ""
+}
+
+test "a volunteer strikes out their own test, until someone else has entered its result" {
+  expect broken_by("ann", db => force_strike_out(edit db, "ann")) == ""
+
+  var counted = sample_state()
+  force_outcome(edit counted, each(:counted(3), :spoiled("Mould")), "bo")
+  expect broken_from(counted, "ann", db => force_strike_out(edit db, "ann"))
+    .contains("else's result")
+}
+
 test "a test that's struck out gives its seeds back, and stays so" {
   striking_out = broken_by("ann", db => force_outcome(edit db, :struck_out("Oops"), "ann"))
   expect striking_out.contains("sum of its tests")
 
   var before = sample_state(), tx = saved_state.fake_tx("ann", Moment.epoch())
-  force_outcome(edit before, :struck_out("Oops"), "ann")
-  move_to_tested(edit before, -20)
+  force_strike_out(edit before, "ann")
   saved_state.run_rules(before, sample_state(), edit tx)
   expect tx.broken_rule is some(rule) and "{rule.text()}".contains("stays so")
 }

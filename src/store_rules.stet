@@ -36,14 +36,18 @@ pub fn spares_retired_batches(before: State, after: State) -> Bool {
 // count of seeds tested doesn't show every draw, since a test that's struck out in the same change
 // could make up for it. So this also looks at each new test.
 fn all_draws(before: State, after: State, rule: fn(Batch?, Batch) -> Bool) -> Bool {
-  after.batches.all_changes(before.batches, (_, was, new_batch) => {
+  of_counts = after.batches.all_changes(before.batches, (_, was, new_batch) => {
     now = new_batch else return true
     now.stock.tested <= (was?.stock.tested else 0) or rule(was, now)
-  }) and after.trials.all_changes(before.trials, (_, old_trial, new_trial) => {
+  })
+
+  of_new_tests = after.trials.all_changes(before.trials, (_, old_trial, new_trial) => {
     if old_trial is not none { return true }
     batch_id = new_trial?.batch_id else return true
     after.batches.get(batch_id) is some(now) and rule(before.batches.get(batch_id), now)
   })
+
+  of_counts and of_new_tests
 }
 
 // ## The record
@@ -99,6 +103,13 @@ pub fn tests_are_in_own_name(before: State, after: State, user_id: Str) -> Bool 
 
 pub fn only_changes_own_results(before: State, after: State, user_id: Str) -> Bool {
   after.trials.all_old_rows(before.trials, it => it.outcome is :growing or it.outcome_by == user_id)
+}
+
+pub fn only_strikes_out_own_tests(before: State, after: State, user_id: Str) -> Bool {
+  after.trials.all_changes(before.trials, (_, _, new_trial) => {
+    now = new_trial else return true
+    now.outcome is not :struck_out(_) or now.sown_by == user_id
+  })
 }
 
 // All that happened to the batches is that seeds moved between stored and tested.
