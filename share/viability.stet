@@ -14,7 +14,8 @@ pub data Reading { pretreatment: Text, sown_on: time.Date, sown: SomeSeeds, spro
 
 // Results are compared as the whole numbers that people are shown, so they can check the sums.
 pub fn Reading.percent(self) -> Percent {
-  claim 2 * (result * @sown - 100 * @sprouted).abs() <= @sown
+  // It's the nearest, and a half rounds up.
+  claim -@sown < 2 * (result * @sown - 100 * @sprouted) <= @sown
 
   (200 * @sprouted + @sown) / (2 * @sown)
 }
@@ -86,6 +87,12 @@ fn distinct(names: [Text]) -> List<Text> {
 fn by_day(results: [Reading]) -> List<Reading> {
   claim if results.all(it => it.pretreatment == results[0].pretreatment) { is_one_series(result) }
 
+  // No dish is dropped or counted twice, and no day is made up.
+  claim every day in result { adds_up(day, results) }
+  claim every dish in results {
+    any day in result { day.sown_on == dish.sown_on }
+  }
+
   var days = List<Reading>()
   in_order = results.sorted_by(it => it.sown_on)
   for done, next in in_order {
@@ -96,6 +103,16 @@ fn by_day(results: [Reading]) -> List<Reading> {
       is_one_series(days) and days.all(it => it.pretreatment == results[0].pretreatment)
     }
 
+    invariant every j in 0..days.size {
+      every i in 0..j { days[i].sown_on < days[j].sown_on }
+    }
+
+    invariant every i in 0..done {
+      any day in days { day.sown_on == in_order[i].sown_on }
+    }
+
+    invariant every day in days { adds_up(day, in_order[..done]) }
+
     if days.last() is some(last) and last.sown_on == next.sown_on {
       days[days.size - 1] = Reading {
         ..next,
@@ -103,11 +120,27 @@ fn by_day(results: [Reading]) -> List<Reading> {
         sprouted: last.sprouted + next.sprouted,
       }
     } else {
+      prove every dish in in_order[..done] { dish.sown_on < next.sown_on }
+      prove sown_that_day(in_order[..done], next.sown_on) == 0
+      prove sprouted_that_day(in_order[..done], next.sown_on) == 0
       days.push(next)
     }
   }
 
   days
+}
+
+spec fn adds_up(day: Reading, dishes: [Reading]) -> Bool {
+  day.sown == sown_that_day(dishes, day.sown_on)
+    and day.sprouted == sprouted_that_day(dishes, day.sown_on)
+}
+
+spec fn sown_that_day(dishes: [Reading], day: time.Date) -> Int {
+  dishes.sum(it => if it.sown_on == day { it.sown } else { 0 })
+}
+
+spec fn sprouted_that_day(dishes: [Reading], day: time.Date) -> Int {
+  dishes.sum(it => if it.sown_on == day { it.sprouted } else { 0 })
 }
 
 spec fn is_one_series(readings: [Reading]) -> Bool {

@@ -23,6 +23,7 @@ fn is_fading(results: [Reading]) -> Bool { all_series(results).any(it => it.fadi
 test "a percentage is rounded to the nearest" {
   expect result_in(2020, "Smoke", 1, of: 3).percent() == 33
   expect result_in(2020, "Smoke", 2, of: 3).percent() == 67
+  expect result_in(2020, "Smoke", 1, of: 8).percent() == 13
 }
 
 test "ten points is a decline, and nine isn't" {
