@@ -54,8 +54,34 @@ pub fn all_series(results: [Reading]) -> List<Series> {
     found == series(found.pretreatment, results.filter(it => it.pretreatment == found.pretreatment))
   }
 
+  claim every found in result { is_judged(found) }
+
+  // Each pretreatment that was tried has one series, with all of its results and no others.
+  claim result.all_distinct(it => it.pretreatment)
+  claim every dish in results {
+    any found in result { has_day(found, dish.pretreatment, dish.sown_on) }
+  }
+
+  claim every found in result {
+    every day in found.readings {
+      adds_up(day, results.filter(it => it.pretreatment == found.pretreatment))
+    }
+  }
+
   names = distinct(results.sorted_by(it => it.sown_on).map(it => it.pretreatment))
-  names.map(name => series(name, results.filter(it => it.pretreatment == name)))
+  prove every dish in results { names.has(dish.pretreatment) }
+  prove every name in names {
+    any dish in results { dish.pretreatment == name }
+  }
+
+  all = names.map(name => series(name, results.filter(it => it.pretreatment == name)))
+  prove every i in 0..names.size {
+    every dish in results {
+      if dish.pretreatment == names[i] { has_day(all[i], dish.pretreatment, dish.sown_on) }
+    }
+  }
+
+  all
 }
 
 fn series(pretreatment: Str, results: [Reading]) -> Series {
@@ -63,17 +89,19 @@ fn series(pretreatment: Str, results: [Reading]) -> Series {
 
   claim every decline in result.declines { is_evidence(decline) }
   claim if result.fading is some(evidence) { is_evidence(evidence) }
+  claim result.pretreatment == pretreatment
+  claim if not results.is_empty() { is_judged(result) }
+  claim every day in result.readings { adds_up(day, results) }
+  claim every dish in results { has_day(result, pretreatment, dish.sown_on) }
 
   readings = by_day(results)
   Series { pretreatment, readings, declines: declines(readings), fading: fading(readings) }
 }
 
-spec fn is_evidence(found: Fall) -> Bool {
-  found.from.pretreatment == found.to.pretreatment
-    and found.from.percent() - found.to.percent() >= decline_points
-}
-
 fn distinct(names: [Text]) -> List<Text> {
+  claim result.all_distinct(it => it)
+  claim every name: Text { result.has(name) == names.has(name) }
+
   var seen = List<Text>()
   for name in names {
     if not seen.has(name) { seen.push(name) }
@@ -85,7 +113,9 @@ fn distinct(names: [Text]) -> List<Text> {
 // Dishes that were sown on the same day are replicates, so a gap between them isn't a decline.
 // They're added together, and the sum fits, since it's no more than their batch received.
 fn by_day(results: [Reading]) -> List<Reading> {
-  claim if results.all(it => it.pretreatment == results[0].pretreatment) { is_one_series(result) }
+  claim if results.all(it => it.pretreatment == results[0].pretreatment) {
+    is_one_series(result) and result.all(it => it.pretreatment == results[0].pretreatment)
+  }
 
   // No dish is dropped or counted twice, and no day is made up.
   claim every day in result { adds_up(day, results) }
@@ -130,34 +160,13 @@ fn by_day(results: [Reading]) -> List<Reading> {
   days
 }
 
-spec fn adds_up(day: Reading, dishes: [Reading]) -> Bool {
-  day.sown == sown_that_day(dishes, day.sown_on)
-    and day.sprouted == sprouted_that_day(dishes, day.sown_on)
-}
-
-spec fn sown_that_day(dishes: [Reading], day: time.Date) -> Int {
-  dishes.sum(it => if it.sown_on == day { it.sown } else { 0 })
-}
-
-spec fn sprouted_that_day(dishes: [Reading], day: time.Date) -> Int {
-  dishes.sum(it => if it.sown_on == day { it.sprouted } else { 0 })
-}
-
-spec fn is_one_series(readings: [Reading]) -> Bool {
-  every j in 0..readings.size {
-    every i in 0..j {
-      readings[i].pretreatment == readings[j].pretreatment
-        and readings[i].sown_on < readings[j].sown_on
-    }
-  }
-}
-
 // Each result is held against the best since the last decline. Going by just the one before would
 // miss a slow slide, and going by the best of all would count the same fall at every later test.
 fn declines(readings: [Reading]) -> List<Fall> {
   proved require is_one_series(readings)
 
   claim every decline in result { is_evidence(decline) }
+  claim are_the_declines(result, readings)
 
   // No large fall goes unnoticed, however slowly it came.
   claim if result.is_empty() {
@@ -180,6 +189,21 @@ fn declines(readings: [Reading]) -> List<Fall> {
       }
     }
 
+    invariant every decline in found {
+      readings[..done].has(decline.from) and readings[..done].has(decline.to)
+    }
+
+    invariant every j in 0..done {
+      ends_a_fall(found, readings[j]) == has_fallen(readings[j], readings, found)
+    }
+
+    invariant every decline in found { decline.to.sown_on <= benchmark.sown_on }
+    invariant every i in 0..done {
+      if every decline in found { decline.to.sown_on <= readings[i].sown_on } {
+        readings[i].percent() <= benchmark.percent()
+      }
+    }
+
     if fall(benchmark, reading) is some(decline) {
       found.push(decline)
       benchmark = reading
@@ -193,6 +217,10 @@ fn declines(readings: [Reading]) -> List<Fall> {
 
 // The fall from the best result to the latest, if that's far enough to collect the batch again.
 fn fading(readings: [Reading]) -> Fall? {
+  proved require is_one_series(readings)
+
+  claim is_the_fading(result, readings)
+
   (best, latest) = (try readings.max_by(it => it.percent()), try readings.last())
   if 100 * latest.percent() >= fading_percent_of_best * best.percent() { return none }
   fall(best, latest)
@@ -202,4 +230,82 @@ fn fading(readings: [Reading]) -> Fall? {
 pub fn barely_sprouts(all: [Series]) -> Bool {
   not all.is_empty()
     and all.all(it => it.readings.last() is some(last) and last.percent() < poor_percent)
+}
+
+// ## What the claims mean
+// These put NOTES.md's rules in another way than the code above does, so keep the two apart.
+
+// Its results all have its pretreatment, and it shows just what they do.
+pub spec fn is_judged(found: Series) -> Bool {
+  not found.readings.is_empty()
+    and found.readings.all(it => it.pretreatment == found.pretreatment)
+    and is_one_series(found.readings)
+    and are_the_declines(found.declines, found.readings)
+    and is_the_fading(found.fading, found.readings)
+}
+
+spec fn is_one_series(readings: [Reading]) -> Bool {
+  every j in 0..readings.size {
+    every i in 0..j {
+      readings[i].pretreatment == readings[j].pretreatment
+        and readings[i].sown_on < readings[j].sown_on
+    }
+  }
+}
+
+spec fn is_evidence(found: Fall) -> Bool {
+  found.from.pretreatment == found.to.pretreatment
+    and found.from.percent() - found.to.percent() >= decline_points
+}
+
+// A result is a decline just when it's far enough below an earlier one, with no decline between.
+spec fn are_the_declines(found: [Fall], readings: [Reading]) -> Bool {
+  found.all(it => is_evidence(it) and readings.has(it.from) and readings.has(it.to))
+    and every reading in readings {
+      ends_a_fall(found, reading) == has_fallen(reading, readings, found)
+    }
+}
+
+spec fn ends_a_fall(found: [Fall], reading: Reading) -> Bool {
+  any decline in found { decline.to == reading }
+}
+
+spec fn has_fallen(to: Reading, readings: [Reading], found: [Fall]) -> Bool {
+  any from in readings {
+    from.sown_on < to.sown_on
+      and from.percent() - to.percent() >= decline_points
+      and every decline in found { not (from.sown_on < decline.to.sown_on < to.sown_on) }
+  }
+}
+
+// There's a fall just when the latest result has faded from an earlier one, and it's from the best.
+spec fn is_the_fading(found: Fall?, readings: [Reading]) -> Bool {
+  latest = readings.last() else return found is none
+  evidence = found else return every earlier in readings { not has_faded(earlier, latest) }
+  evidence.to == latest
+    and readings.has(evidence.from)
+    and has_faded(evidence.from, latest)
+    and every other in readings { other.percent() <= evidence.from.percent() }
+}
+
+spec fn has_faded(from: Reading, to: Reading) -> Bool {
+  100 * to.percent() < fading_percent_of_best * from.percent()
+    and from.percent() - to.percent() >= decline_points
+}
+
+pub spec fn has_day(found: Series, pretreatment: Str, day: time.Date) -> Bool {
+  found.pretreatment == pretreatment and any reading in found.readings { reading.sown_on == day }
+}
+
+spec fn adds_up(day: Reading, dishes: [Reading]) -> Bool {
+  day.sown == sown_that_day(dishes, day.sown_on)
+    and day.sprouted == sprouted_that_day(dishes, day.sown_on)
+}
+
+spec fn sown_that_day(dishes: [Reading], day: time.Date) -> Int {
+  dishes.sum(it => if it.sown_on == day { it.sown } else { 0 })
+}
+
+spec fn sprouted_that_day(dishes: [Reading], day: time.Date) -> Int {
+  dishes.sum(it => if it.sown_on == day { it.sprouted } else { 0 })
 }
