@@ -66,6 +66,7 @@ fn decline_days(series: [Series]) -> Size {
 }
 
 fn halved(planned: Months, declines: Size) -> Months {
+  claim result == max(1, planned / pow2(declines))
   claim if declines == 0 { result == planned }
   claim if declines == 1 { result == max(1, planned / 2) }
 
@@ -73,7 +74,12 @@ fn halved(planned: Months, declines: Size) -> Months {
   claim if declines > 0 { result <= max(1, planned / 2) }
 
   var months = planned
-  for _ in 0..declines { months = max(1, months / 2) }
+  for done in 0..declines {
+    invariant months == max(1, planned / pow2(done))
+
+    months = max(1, months / 2)
+  }
+
   months
 }
 
