@@ -302,10 +302,10 @@ spec fn adds_up(day: Reading, dishes: [Reading]) -> Bool {
     and day.sprouted == sprouted_that_day(dishes, day.sown_on)
 }
 
-spec fn sown_that_day(dishes: [Reading], day: time.Date) -> Int {
+pub spec fn sown_that_day(dishes: [Reading], day: time.Date) -> Int {
   dishes.sum(it => if it.sown_on == day { it.sown } else { 0 })
 }
 
-spec fn sprouted_that_day(dishes: [Reading], day: time.Date) -> Int {
+pub spec fn sprouted_that_day(dishes: [Reading], day: time.Date) -> Int {
   dishes.sum(it => if it.sown_on == day { it.sprouted } else { 0 })
 }

@@ -1,7 +1,9 @@
 // When a batch is next due for a test, and whether it has to be collected again. None of this is
 // saved. It's worked out from the tests each time, so a corrected result corrects it too.
+part proofs/outlook
+
 import time
-import ../share/thresholds { comfortable_test_count }
+import ../share/thresholds { comfortable_test_count, decline_points }
 import ../share/viability { Fall, Reading, Series }
 import ./records { Batch, Months, Trial }
 
@@ -29,8 +31,27 @@ pub fn Outlook.best_pretreatment(self) -> Text? {
 }
 
 pub fn of(batch: Batch, trials: [Trial]) -> Outlook {
-  series = viability.all_series(trials.filter_map(reading))
-  interval_months = halved(batch.details.interval_months, decline_days(series))
+  spec planned = batch.details.interval_months
+
+  // The series hold the counted tests and nothing else, each under its own pretreatment.
+  claim are_series_of(result.series, trials)
+  claim result.interval_months == max(1, planned / pow2(decline_days(result.series).size))
+
+  // Only one pretreatment's counted tests can shorten the interval, or have a batch called fading.
+  claim result.interval_months == planned or any found in result.series {
+    any decline in found.declines { is_borne_out(decline, trials) }
+  }
+
+  claim every warning in result.warnings {
+    if warning is :fading(fall) { is_borne_out(fall, trials) }
+  }
+
+  series = series_of(trials)
+  prove every found in series { has_real_falls(found, trials) } by { falls_are_real(found, trials) }
+  days = decline_days(series)
+  prove if days.size > 0 { days.has(days.items()[0].key) }
+  prove days.size == 0 or any found in series { not found.declines.is_empty() }
+  interval_months = halved(batch.details.interval_months, days.size)
   last_sown_on = trials.filter(resets_the_clock).map(it => it.sowing.sown_on).max()
   spare = batch.stock.spare(batch.details.reserve)
   tests_left = spare / batch.details.test_size
@@ -51,6 +72,20 @@ pub fn of(batch: Batch, trials: [Trial]) -> Outlook {
   }
 }
 
+fn series_of(trials: [Trial]) -> List<Series> {
+  claim are_series_of(result, trials)
+
+  results = trials.filter_map(reading)
+  all = viability.all_series(results)
+  prove every found in all {
+    every day in found.readings { is_result_of(day, trials) }
+  } by {
+    keeps_each_test(trials, found.pretreatment, day.sown_on)
+  }
+
+  all
+}
+
 fn reading(trial: Trial) -> Reading? {
   :counted(sprouted) = trial.outcome else return none
   records.Sowing { seeds, pretreatment, sown_on, .. } = trial.sowing
@@ -61,8 +96,12 @@ fn reading(trial: Trial) -> Reading? {
 fn resets_the_clock(trial: Trial) -> Bool { trial.outcome is :growing | :counted(_) }
 
 // Two pretreatments that fall on the same day show one loss of life, so they count once.
-fn decline_days(series: [Series]) -> Size {
-  Set.of(series.flat_map(it => it.declines).map(it => it.to.sown_on)).size
+fn decline_days(series: [Series]) -> Set<time.Date> {
+  claim every day: time.Date {
+    result.has(day) == series.any(found => found.declines.any(it => it.to.sown_on == day))
+  }
+
+  Set.of(series.flat_map(it => it.declines).map(it => it.to.sown_on))
 }
 
 fn halved(planned: Months, declines: Size) -> Months {
@@ -89,8 +128,51 @@ fn next_test(batch: Batch, last_sown_on: time.Date?, interval_months: Months) ->
 }
 
 fn warnings(series: [Series], tests_left: Int) -> List<Warning> {
+  claim every warning in result {
+    if warning is :fading(fall) {
+      any found in series { found.fading == some(fall) }
+    }
+  }
+
   var found = series.filter_map(it => it.fading).map(it => Warning.fading(it))
   if viability.barely_sprouts(series) { found.push(:barely_sprouts) }
   if tests_left < comfortable_test_count { found.push(:running_out(tests_left)) }
   found
+}
+
+// ## What the claims mean
+// These start from the saved tests, and share nothing with the code above.
+
+spec fn are_series_of(series: [Series], trials: [Trial]) -> Bool {
+  series.all_distinct(it => it.pretreatment)
+    and series.all(found => viability.is_judged(found))
+    and series.all(found => found.readings.all(day => is_result_of(day, trials)))
+    and every trial in trials {
+      if trial.outcome is :counted(_) {
+        any found in series {
+          viability.has_day(found, trial.sowing.pretreatment, trial.sowing.sown_on)
+        }
+      }
+    }
+}
+
+// Both ends of the fall are what the tests with one pretreatment gave, and the later is far lower.
+spec fn is_borne_out(fall: Fall, trials: [Trial]) -> Bool {
+  is_result_of(fall.from, trials)
+    and is_result_of(fall.to, trials)
+    and fall.from.pretreatment == fall.to.pretreatment
+    and fall.from.sown_on < fall.to.sown_on
+    and fall.from.percent() - fall.to.percent() >= decline_points
+}
+
+spec fn is_result_of(day: Reading, trials: [Trial]) -> Bool {
+  day.sown == trials.sum(it => counted(it, day.pretreatment, day.sown_on).0)
+    and day.sprouted == trials.sum(it => counted(it, day.pretreatment, day.sown_on).1)
+}
+
+// The seeds sown and sprouted that a test adds to one pretreatment's result for one day.
+spec fn counted(trial: Trial, pretreatment: Str, day: time.Date) -> (Int, Int) {
+  :counted(sprouted) = trial.outcome else return (0, 0)
+  is_same = trial.sowing.pretreatment == pretreatment and trial.sowing.sown_on == day
+  if is_same { (trial.sowing.seeds, sprouted) } else { (0, 0) }
 }
