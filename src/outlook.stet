@@ -3,7 +3,7 @@
 part proofs/outlook
 
 import time
-import ../share/thresholds { comfortable_test_count, decline_points }
+import ../share/thresholds { comfortable_test_count, decline_points, poor_percent }
 import ../share/viability { Fall, Reading, Series }
 import ./records { Batch, Months, Trial }
 
@@ -45,6 +45,17 @@ pub fn of(batch: Batch, trials: [Trial]) -> Outlook {
   claim every warning in result.warnings {
     if warning is :fading(fall) { is_borne_out(fall, trials) }
   }
+
+  // A batch in use gets every warning that it should, and no other.
+  claim every warning: Warning {
+    result.warnings.has(warning)
+      == (batch.standing is :in_use and is_warranted(warning, batch, result.series))
+  }
+
+  claim result.spare == max(0, batch.stock.stored - batch.details.reserve)
+  claim result.tests_left == result.spare / batch.details.test_size
+  claim is_last_sowing(result.last_sown_on, trials)
+  claim is_scheduled(batch, result)
 
   series = series_of(trials)
   prove every found in series { has_real_falls(found, trials) } by { falls_are_real(found, trials) }
@@ -128,10 +139,13 @@ fn next_test(batch: Batch, last_sown_on: time.Date?, interval_months: Months) ->
 }
 
 fn warnings(series: [Series], tests_left: Int) -> List<Warning> {
-  claim every warning in result {
-    if warning is :fading(fall) {
-      any found in series { found.fading == some(fall) }
-    }
+  claim every fall: Fall {
+    result.has(:fading(fall)) == series.any(it => it.fading == some(fall))
+  }
+
+  claim result.has(:barely_sprouts) == viability.barely_sprouts(series)
+  claim every left: Int {
+    result.has(:running_out(left)) == (left == tests_left and left < comfortable_test_count)
   }
 
   var found = series.filter_map(it => it.fading).map(it => Warning.fading(it))
@@ -175,4 +189,32 @@ spec fn counted(trial: Trial, pretreatment: Str, day: time.Date) -> (Int, Int) {
   :counted(sprouted) = trial.outcome else return (0, 0)
   is_same = trial.sowing.pretreatment == pretreatment and trial.sowing.sown_on == day
   if is_same { (trial.sowing.seeds, sprouted) } else { (0, 0) }
+}
+
+spec fn is_warranted(warning: Warning, batch: Batch, series: [Series]) -> Bool {
+  spare = max(0, batch.stock.stored - batch.details.reserve)
+  match warning {
+    :fading(fall) => any found in series { found.fading == some(fall) }
+    :barely_sprouts => series.size > 0 and every found in series {
+      found.readings.last() is some(latest) and latest.percent() < poor_percent
+    }
+    :running_out(tests_left) => spare < comfortable_test_count * batch.details.test_size
+      and tests_left == spare / batch.details.test_size
+  }
+}
+
+spec fn is_last_sowing(day: time.Date?, trials: [Trial]) -> Bool {
+  last = day else return every trial in trials { is_lost(trial) }
+  trials.any(it => not is_lost(it) and it.sowing.sown_on == last)
+    and trials.all(it => is_lost(it) or it.sowing.sown_on <= last)
+}
+
+spec fn is_lost(trial: Trial) -> Bool { trial.outcome is :spoiled(_) | :struck_out(_) }
+
+// Every batch that can be tested has a day for it, which is one interval after its last sowing.
+spec fn is_scheduled(batch: Batch, forecast: Outlook) -> Bool {
+  can_be_tested = batch.standing is :in_use and batch.stock.stored > batch.details.reserve
+  due_on = forecast.due_on else return not can_be_tested
+  last = forecast.last_sown_on else return can_be_tested and due_on == batch.entered_on
+  can_be_tested and last.plus_months(forecast.interval_months) == some(due_on)
 }
