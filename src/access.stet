@@ -19,6 +19,13 @@ fn found_batch(db: State, id: Str) -> Batch {
 }
 
 pub fn trials_of(db: State, _user: User, batch_id: Str) -> List<(Text, Trial)> {
+  // These are all of the batch's tests, each once, and none of another's.
+  claim result.all_distinct(it => it.0)
+  claim every (id, found) in result { found.batch_id == batch_id and db.trials.row(id) == found }
+  claim every id: Text {
+    if db.trials.row(id) is some(saved) and saved.batch_id == batch_id { result.has((id, saved)) }
+  }
+
   db.trials.all_with_key(it => it.batch, batch_id).to_list()
 }
 

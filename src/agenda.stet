@@ -4,7 +4,7 @@ import server/backend { Now, User }
 import ../share/thresholds { days_of_notice, weeks_to_sprout }
 import ./access
 import ./batch_record { ListedTrial }
-import ./outlook { Warning }
+import ./outlook { Outlook, Warning }
 import ./perth
 import ./records { Batch, Trial }
 import ./state { State }
@@ -28,8 +28,23 @@ pub data Agenda {
 }
 
 export query get(user: User, db: State, now: Now) -> Agenda {
+  claim succeeds and result.today == perth.date(now)
+  claim succeeds and every (id, batch) in db.batches.entries() {
+    if outlook.of(batch, access.trials_of(db, user, id).map(it => it.1)) returns forecast {
+      lists(result, id, forecast)
+    }
+  }
+
   var agenda = Agenda { today: perth.date(now) }
-  for (id, batch) in access.batches(db, user) {
+  batches = access.batches(db, user)
+  for done, (id, batch) in batches {
+    invariant agenda.today == perth.date(now)
+    invariant every (seen_id, seen) in batches[..done] {
+      if outlook.of(seen, access.trials_of(db, user, seen_id).map(it => it.1)) returns forecast {
+        lists(agenda, seen_id, forecast)
+      }
+    }
+
     packet = Packet {
       id,
       number: batch.details.number,
@@ -39,20 +54,26 @@ export query get(user: User, db: State, now: Now) -> Agenda {
 
     trials = access.trials_of(db, user, id)
     agenda.add_batch(packet, batch, trials.map(it => it.1))
-    for (trial_id, trial) in trials.filter(it => it.1.outcome is :growing) {
-      listed = batch_record.listed_trial(db, user, trial_id, trial)
-      agenda.dishes.push(Dish { packet, trial: listed, ready_on: ready_on(trial) })
-    }
+    agenda.add_dishes(db, user, packet, trials)
   }
 
-  agenda.due.sort_by(it => it.due_on)
-  agenda.coming_up.sort_by(it => it.due_on)
-  agenda.dishes.sort_by(it => it.ready_on)
-  agenda.to_collect.sort_by(it => it.spare)
+  agenda.put_in_order()
   agenda
 }
 
+fn Agenda.put_in_order(edit self) {
+  claim keeps_work(old self, self)
+
+  @due.sort_by(it => it.due_on)
+  @coming_up.sort_by(it => it.due_on)
+  @dishes.sort_by(it => it.ready_on)
+  @to_collect.sort_by(it => it.spare)
+}
+
 fn Agenda.add_batch(edit self, packet: Packet, batch: Batch, trials: [Trial]) {
+  claim if outlook.of(batch, trials) returns forecast { lists(self, packet.id, forecast) }
+  claim keeps_work(old self, self)
+
   if batch.standing is not :in_use { return }
   forecast = outlook.of(batch, trials)
   @batch_count += 1
@@ -70,6 +91,38 @@ fn Agenda.add_batch(edit self, packet: Packet, batch: Batch, trials: [Trial]) {
   }
 }
 
+fn Agenda.add_dishes(edit self, db: State, user: User, packet: Packet, trials: [(Text, Trial)]) {
+  claim keeps_work(old self, self)
+
+  for (id, trial) in trials.filter(it => it.1.outcome is :growing) {
+    listed = batch_record.listed_trial(db, user, id, trial)
+    @dishes.push(Dish { packet, trial: listed, ready_on: ready_on(trial) })
+  }
+}
+
 fn ready_on(trial: Trial) -> time.Date {
   trial.sowing.sown_on.plus_days(7 * weeks_to_sprout) else panic("nothing is sown in the future")
+}
+
+// ## What the claims mean
+
+// The agenda has all of the work that's waiting for this batch.
+spec fn lists(agenda: Agenda, id: Str, forecast: Outlook) -> Bool {
+  opaque
+
+  is_warned_of = forecast.warnings.is_empty()
+    or agenda.to_collect.any(it => it.packet.id == id and it.warnings == forecast.warnings)
+  due_on = forecast.due_on else return is_warned_of
+  is_warned_of
+    and if due_on <= agenda.today {
+      agenda.due.any(it => it.packet.id == id and it.due_on == due_on)
+    } else if time.days_between(agenda.today, due_on) <= days_of_notice {
+      agenda.coming_up.any(it => it.packet.id == id and it.due_on == due_on)
+    }
+}
+
+spec fn keeps_work(before: Agenda, after: Agenda) -> Bool {
+  after.today == before.today and every id: Text, forecast: Outlook {
+    if lists(before, id, forecast) { lists(after, id, forecast) }
+  }
 }
