@@ -14,11 +14,14 @@ import server/private_rows
 import server/saved_state
 import ./access
 import ./people
+import ./privacy
 import ./routes
+import ./sites
 import ./state { database }
 
 // No other code can look at where a batch was collected.
 claim never uses private_rows.read_as except [access.site_of]
+claim never uses access.site_of except [sites.of_batch, sites.update]
 
 fn main() {
   system.private_file_modes()  // so that this machine's other users can't read what it saves
