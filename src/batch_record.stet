@@ -32,6 +32,12 @@ pub data BatchRecord {
 }
 
 export query get(user: User, db: State, now: Now, id: Text) -> BatchRecord {
+  claim succeeds == (db.batches.row(id) is not none)
+  claim if succeeds and db.batches.row(id) is some(saved) {
+    result.stock == saved.stock
+      and result.outlook == outlook.of(saved, access.trials_of(db, user, id).map(it => it.1))
+  }
+
   (batch, saved_trials) = (access.batch(db, user, id), access.trials_of(db, user, id))
   forecast = outlook.of(batch, saved_trials.map(it => it.1))
   listed = saved_trials.map(((trial_id, trial)) => listed_trial(db, user, trial_id, trial))

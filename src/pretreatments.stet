@@ -18,7 +18,13 @@ const standard: List<Text> = [
   "Gibberellic acid",
 ]
 
+pub spec fn is_listed(db: State, name: Str) -> Bool {
+  standard.any(it => it == name) or db.pretreatments.entries().any(it => it.1 == name)
+}
+
 pub fn names(db: State) -> List<Text> {
+  claim every name: Text { result.has(name) == is_listed(db, name) }
+
   standard + db.pretreatments.all().values().map(it => Text(it))
 }
 

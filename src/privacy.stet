@@ -117,8 +117,10 @@ fn writes_alike<T: Owned, E>(
 ) -> ProofOnly<Bool> {
   var one = copy db, one_tx = copy tx
   var other = with_sites(db, sites), other_tx = copy tx
+
   // allow(lost-edit): the two copies are only compared.
   first = answer(() => call(edit one, edit one_tx))
+
   // allow(lost-edit): the two copies are only compared.
   second = answer(() => call(edit other, edit other_tx))
   proof_only(identical(first, second) and identical(State { ..one, sites }, other))

@@ -53,6 +53,20 @@ export mutation sow(
   sowing: Sowing,
   sprouted: SeedCount? = none,
 ) -> Text {
+  claim succeeds == may_sow(old db, batch_id, sowing, sprouted, perth.date(old tx.now))
+
+  // It's saved as it was entered, with its own pretreatment and result.
+  claim if succeeds {
+    db.trials.row(result) is some(saved)
+      and saved.batch_id == batch_id
+      and saved.sowing == sowing
+      and if sprouted is some(seeds) {
+        saved.outcome == :counted(seeds)
+      } else {
+        saved.outcome is :growing
+      }
+  }
+
   batch = access.batch(db, user, batch_id)
   check_sowing(db, batch, sowing, perth.date(tx.now))
   stock = batch.stock.after_sowing(sowing.seeds, batch.details.reserve)
@@ -85,6 +99,8 @@ export mutation count(
   seen: Seen<Progress>,
   sprouted: SeedCount,
 ) {
+  claim if succeeds { db.trials.row(seen.value.id)?.outcome == :counted(sprouted) }
+
   trial = unchanged_trial(db, user, seen, :set_result)
   set_outcome(edit db, edit tx, seen.value.id, trial, counted(trial.sowing, sprouted))
 }
@@ -165,4 +181,20 @@ fn why_too_many(batch: Batch) -> Text {
     spare =>
       "Only {spare.with_noun("seed", "seeds")} can be spared. The rest are kept for regrowing."
   }
+}
+
+// NOTES.md's rules for a new test, written apart from the checks above.
+spec fn may_sow(
+  db: State,
+  batch_id: Text,
+  sowing: Sowing,
+  sprouted: SeedCount?,
+  today: time.Date,
+) -> Bool {
+  batch = db.batches.row(batch_id) else return false
+  batch.standing is :in_use
+    and batch.stock.stored - sowing.seeds >= batch.details.reserve
+    and batch.details.collected_on <= sowing.sown_on <= today
+    and (sprouted else 0) <= sowing.seeds
+    and pretreatments.is_listed(db, sowing.pretreatment)
 }
