@@ -1,0 +1,249 @@
+// Runs a long, random day's work on the real server and on a plain ledger, and compares the two
+// after each step. The ledger is written from NOTES.md, with its figures spelled out, and calls
+// none of the server's code. So it also covers what lies between the proofs, such as which lists a
+// batch is left off.
+import calls { Edit, Seen }
+import random
+import time
+import server/scenarios { TestClient, kill, start }
+import ../share/stock { Stock }
+import ./account { signed_in }
+import ./agenda
+import ./batches
+import ./catalogue
+import ./garden { day, enter, kangaroo_paw }
+import ./main { play }
+import ./outlook { Warning }
+import ./people { invited }
+import ./records { Details, Outcome, Sowing, Standing }
+import ./trials { Progress }
+
+type Person = ann | bo | curator
+
+data Dish { id: Text, sowing: Sowing, sown_by: Person, outcome: Outcome, outcome_by: Person }
+
+data Packet {
+  id: Text,
+  details: Details,
+  received: Int,
+  is_retired: Bool = false,
+  dishes: List<Dish> = [],
+}
+
+const today = day("2027-03-01")
+const treatments: List<records.Pretreatment> = ["Smoke", "Heat"]
+
+// These are few, so that tests are often replicates, and they're in order.
+const days: List<time.Date> =
+  ["2024-02-29", "2025-08-31", "2026-03-01", "2026-05-30", "2026-11-30"].map(it => day(it))
+
+// ## The plain ledger
+
+fn Packet.tested(self) -> Int {
+  @dishes.filter(it => it.outcome is not :struck_out(_)).sum(it => it.sowing.seeds)
+}
+
+fn Packet.spare(self) -> Int { max(0, @received - @tested() - @details.reserve) }
+
+// One pretreatment's percentage for each day that it has a result.
+fn Packet.results(self, treatment: Str) -> List<(time.Date, Int)> {
+  days.filter_map(on => {
+    var sown = 0, sprouted = 0
+    for dish in @dishes {
+      :counted(seeds) = dish.outcome else continue
+      if dish.sowing.pretreatment != treatment or dish.sowing.sown_on != on { continue }
+      sown += dish.sowing.seeds
+      sprouted += seeds
+    }
+
+    if sown == 0 { return none }
+    (copy on, (F64(100 * sprouted) / F64(sown)).round().to_int() else never)
+  })
+}
+
+fn Packet.interval(self) -> Int {
+  var bad_days = Set<time.Date>()
+  for treatment in treatments {
+    var since_decline = List<Int>()
+    for (on, percent) in @results(treatment) {
+      if since_decline.any(it => it - percent >= 10) {
+        bad_days.add(on)
+        since_decline.clear()
+      }
+
+      since_decline.push(percent)
+    }
+  }
+
+  max(1, @details.interval_months >> bad_days.size)
+}
+
+fn Packet.due_on(self) -> time.Date? {
+  if @is_retired or @spare() == 0 { return none }
+  live = @dishes.filter(it => it.outcome is :growing | :counted(_))
+  last = live.map(it => it.sowing.sown_on).max() else return today
+  last.plus_months(@interval())
+}
+
+fn Packet.warnings(self) -> List<Text> {
+  if @is_retired { return [] }
+  var found = List<Text>(), latests = List<Int>()
+  for treatment in treatments {
+    percents = @results(treatment).map(it => it.1)
+    (some(best), some(latest)) = (percents.max(), percents.last()) else continue
+    latests.push(latest)
+    if 4 * latest < 3 * best and best - latest >= 10 {
+      found.push("{treatment} {best} to {latest}")
+    }
+  }
+
+  if latests.max() is some(most) and most < 10 { found.push("barely sprouts") }
+  tests_left = @spare() / @details.test_size
+  if tests_left < 3 { found.push("{tests_left} left") }
+  found.sorted()
+}
+
+fn Dish.is_open_to(self, person: Person) -> Bool {
+  if @outcome is :struck_out(_) { return false }
+  person is :curator or @outcome is :growing or @outcome_by == person
+}
+
+// ## Steps, which each expect the server to accept just what the ledger allows
+
+fn accepts<T: Owned>(client: TestClient, call: calls.ExportCall<T>) -> Bool {
+  status = client.post_call(call).status()
+  expect status < 500
+  status < 300
+}
+
+fn pick<T: Copy>(edit dice: random.Rng, choices: [T]) -> T { choices[dice.below(choices.size)] }
+
+fn Packet.sow(edit self, client: TestClient, person: Person, edit dice: random.Rng) {
+  sowing = Sowing {
+    seeds: pick(edit dice, [8, 10, 20]),
+    pretreatment: pick(edit dice, treatments),
+    sown_on: pick(edit dice, days),
+  }
+
+  sprouted = if dice.below(4) > 0 { some(dice.below(sowing.seeds + 1)) } else { none }
+  call = Server.trials.sow(@id, sowing, sprouted)
+  if @is_retired or sowing.seeds > @spare() {
+    expect not accepts(client, call)
+    return
+  }
+
+  outcome = if sprouted is some(seeds) { Outcome.counted(seeds) } else { Outcome.growing }
+  @dishes.push(Dish { id: client.send(call), sowing, sown_by: person, outcome, outcome_by: person })
+}
+
+fn Dish.change(edit self, client: TestClient, person: Person, edit dice: random.Rng) {
+  seen = Seen.of(Progress { id: @id, outcome: @outcome })
+  sprouted = dice.below(@sowing.seeds + 2)
+  (outcome, call, is_valid) = match dice.below(4) {
+    0 => (Outcome.spoiled("Mould"), Server.trials.spoil(seen, "Mould"), true)
+    1 => (
+      Outcome.struck_out("Oops"),
+      Server.trials.strike_out(seen, "Oops"),
+      person is :curator or person == @sown_by,
+    )
+    else =>
+      (Outcome.counted(sprouted), Server.trials.count(seen, sprouted), sprouted <= @sowing.seeds)
+  }
+
+  is_allowed = is_valid and @is_open_to(person)
+  expect accepts(client, call) == is_allowed
+  if is_allowed {
+    @outcome = outcome
+    @outcome_by = person
+  }
+}
+
+fn Packet.manage(edit self, curator: TestClient, edit dice: random.Rng) {
+  if @is_retired or dice.below(5) == 0 {
+    seen = Seen.of(if @is_retired { Standing.retired } else { Standing.in_use })
+    @is_retired = not @is_retired
+    curator.send(Server.batches.set_retired(@id, seen, @is_retired))
+  } else if dice.below(2) == 0 {
+    seen = Seen.of(Stock { received: @received, stored: @received - @tested(), tested: @tested() })
+    stored = pick(edit dice, [90, 159, 160, 300])
+    curator.send(Server.batches.recount(@id, seen, stored, "Counted again"))
+    @received = stored + @tested()
+  } else {
+    wanted = Details {
+      ..@details,
+      reserve: pick(edit dice, [0, 100, 150]),
+      interval_months: pick(edit dice, [3, 12, 60]),
+    }
+
+    @details = curator.send(Server.batches.update(@id, Edit.of(@details, wanted)))
+    expect @details == wanted
+  }
+}
+
+// ## Comparing
+
+fn described(warning: Warning) -> Text {
+  match warning {
+    :fading(fall) => "{fall.to.pretreatment} {fall.from.percent()} to {fall.to.percent()}"
+    :barely_sprouts => "barely sprouts"
+    :running_out(tests_left) => "{tests_left} left"
+  }
+}
+
+fn expect_agreement(client: TestClient, packets: [Packet]) {
+  (listings, work) = (client.send(Server.catalogue.all()).batches, client.send(Server.agenda.get()))
+  expect listings.map(it => it.id) == packets.map(it => it.id)
+  for i, packet in packets {
+    (listing, id, due_on) = (listings[i], packet.id, packet.due_on())
+    expect (listing.stored, listing.spare) == (packet.received - packet.tested(), packet.spare())
+    expect (listing.interval_months, listing.due_on) == (packet.interval(), due_on)
+    expect (listing.condition is :collect_again) == not packet.warnings().is_empty()
+
+    // 30 May is the ninetieth day from today.
+    dates: List<time.Date> = if due_on is some(on) { [on] } else { [] }
+    expect work.due.filter(it => it.packet.id == id).map(it => it.due_on)
+      == dates.filter(it => it <= today)
+    expect work.coming_up.filter(it => it.packet.id == id).map(it => it.due_on)
+      == dates.filter(it => today < it <= day("2027-05-30"))
+    warned = work.to_collect.filter(it => it.packet.id == id)
+    expect warned.size == min(1, packet.warnings().size)
+    expect warned.flat_map(it => it.warnings).map(described).sorted() == packet.warnings()
+    expect work.dishes.filter(it => it.packet.id == id).map(it => it.trial.progress.id).sorted()
+      == packet.dishes.filter(it => it.outcome is :growing).map(it => it.id)
+  }
+
+  expect work.seeds_stored
+    == packets.filter(it => not it.is_retired).sum(it => it.received - it.tested())
+}
+
+test "the server agrees with a plain ledger" (seed: u64) with scenarios {
+  set_time_limit(2m)
+  play(() => {
+    clients = [invited("ann").0, invited("bo").0, signed_in("admin")]
+    var packets = [kangaroo_paw, Details { ..kangaroo_paw, number: "KP-2" }].map(details => Packet {
+      id: enter(details, 300),
+      details,
+      received: 300,
+    })
+
+    var dice = random.new(seed)
+    for _ in 0..60 {
+      person = pick(edit dice, Person.all)
+      edit packet = packets[dice.below(2)]
+      match dice.below(20) {
+        0 => {
+          kill()
+          start([])
+        }
+        1..=3 => packet.manage(clients[Int(Person.curator)], edit dice)
+        4..=9 if not packet.dishes.is_empty() => {
+          at = dice.below(packet.dishes.size)
+          packet.dishes[at].change(clients[Int(person)], person, edit dice)
+        }
+        else => packet.sow(clients[Int(person)], person, edit dice)
+      }
+
+      expect_agreement(clients[Int(person)], packets)
+    }
+  })
+}
