@@ -42,3 +42,16 @@ test "nothing that a volunteer reads or does tells them where a batch was collec
     )
   })
 }
+
+// A site's row can be counted without being read, and that would show which plants are rare.
+test "a volunteer can't tell whether a batch has a site" {
+  set_time_limit(5m)
+  two_worlds.run(play, worlds => {
+    (paw, curator, (ann, _)) = (enter(), signed_in("admin"), invited("ann"))
+    _ = worlds.secretly(
+      owner: curator,
+      outsiders: [ann, anonymous()],
+      () => curator.post_call(Server.sites.update(paw, Edit.of("", "Quarry"))),
+    )
+  })
+}

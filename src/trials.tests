@@ -157,6 +157,27 @@ test "a spoiled test has used its seeds, and one that's struck out gives them ba
   })
 }
 
+test "a test that two people strike out at once gives its seeds back once, whoever is drawing" {
+  set_time_limit(2m)
+  play(() => {
+    (paw, (ann, _), (bo, _)) = (enter(received: 120), invited("ann"), invited("bo"))
+    seen = seen_as(ann.send(Server.trials.sow(paw, sowing_of(20))), :growing)
+    curator = signed_in("admin")
+    replies = simulate(only: [], () => tasks.map_index(3, i => match i {
+      0 => ann.post_call(Server.trials.strike_out(seen, "Oops"))
+      1 => curator.post_call(Server.trials.strike_out(seen, "Oops"))
+      else => bo.post_call(Server.trials.sow(paw, sowing_of(20)))
+    }))
+
+    expect replies[..2].map(it => it.status()).sorted() == [200, 403]
+
+    // Bo gets the seeds only if they were back in the packet by then.
+    was_too_soon = replies[2].contains("No seeds can be spared.")
+    expect replies[2].status() == if was_too_soon { 400 } else { 200 }
+    expect counts(ann, paw) == if was_too_soon { (120, 120, 0) } else { (120, 100, 20) }
+  })
+}
+
 // ## Through the page
 
 fn correct_latest(tab: BrowserTab) { tab.click(css("tbody tr:first-child button")) }
