@@ -23,6 +23,7 @@ pub spec fn is_listed(db: State, name: Str) -> Bool {
 }
 
 pub fn names(db: State) -> List<Text> {
+  claim identical(result, standard + db.pretreatments.entries().map(it => Text(it.1)))
   claim every name: Text { result.has(name) == is_listed(db, name) }
 
   standard + db.pretreatments.all().values().map(it => Text(it))
