@@ -14,32 +14,54 @@ Open http://127.0.0.1:8081 and sign in with those, as the first curator. Invite 
 ## What's proved
 Of every change that the server can make, including any that's added later:
 - A batch's seeds received equal those stored plus those that its tests sowed, leaving out tests that were struck out.
-- No test dips into the reserve, or draws on a retired batch. The store makes changes one at a time, so that holds when two volunteers draw at once.
-- No batch or test is deleted, what a test sowed is never rewritten, and history is only added to.
+- No test dips into the reserve, or draws on a retired batch, even if the same change strikes out another. The store makes changes one at a time, so that holds when two volunteers draw at once.
+- No batch or test is deleted, what a test sowed is never rewritten, and one that's struck out stays so.
+- Every change to a batch or a test adds to its history, which is only ever added to. What the new line says is only tested.
 - Nobody records a test or a result in someone else's name.
-- Only a curator enters, edits, recounts or retires a batch, sets its collection site, or adds a pretreatment.
+- A volunteer never changes a result that someone else entered, or strikes out a test that someone else sowed.
+- Only a curator enters, edits, recounts or retires a batch, sets its collection site, adds a pretreatment, or sets someone else's name.
 
-Of the functions that judge results:
-- A pretreatment's declines are worked out from its own results alone. Two results are only evidence of decline if they have the same pretreatment, and the second is at least 10 points lower.
-- If a pretreatment's results ever fall by 10 points, however slowly, at least one decline is found.
-- The first decline halves the interval, down to a month, and with more it's never longer than that.
+Of recording a test:
+- It's accepted just when its batch is in use and can spare the seeds, its pretreatment is listed, it's sown between the collection and today, and no more sprouted than were sown.
+- It's saved with the seeds, pretreatment, day and result that were entered. So is a count that's accepted later.
 
-Turning saved tests into those results, adding up replicates and counting the declines are only tested. The proofs take Stet's store on trust, and say nothing of a call that panics.
+Of what's worked out from a batch's saved tests:
+- Each result adds up all the counted tests with one pretreatment on one day, and no others. Every counted test is in a result.
+- A result is a decline just when it's 10 points or more below an earlier one with the same pretreatment, with no decline between them. Nothing else shortens an interval, so different pretreatments are never compared.
+- The interval is halved once for each day that has a decline, down to a month.
+- A batch in use is called fading, barely sprouting or running out just when NOTES.md says. Fading goes by one pretreatment's results. A retired batch gets no warning.
+- A batch that can be tested is due one interval after its last growing or counted test, or else from the day that it was entered. No other batch is due.
+- The server sends all of that to the batch's screen. What it sends to the first screen has every test that's due or coming up, and every batch's warnings.
+
+Of collection sites:
+- Each query and mutation that a volunteer can call on the ledger gives the same reply or refusal, and saves the same rows, whatever the sites are and whichever batches have one. That covers the fourteen that src/privacy.stet lists, and says nothing of timing.
+- Saving a site changes no other table. The compiler checks that only the curators' two calls can read one, even in code that's added later.
+
+### Where the proofs stop
+- They take Stet's store on trust, and its sign-in for who is calling and whether they're a curator. They say nothing of a call that panics.
+- They end at the server's reply. Nothing about the page is proved.
+- They share the code's figures in share/thresholds.stet, and its idea of today in Perth. Tests check those against figures that are written out.
+- The rules about changes don't cover rows that another release saved. A new release checks only that the seeds in those add up.
 
 ## What's checked on every change
-No more seeds sprout than were sown, only a curator changes someone else's result, and every change to a batch or a test adds to its history. The server refuses to save anything else.
+No more seeds sprout than were sown, and no two batches have the same number. The server refuses to save anything else.
 
 ## What's only tested
-- Due dates, later halvings, warnings, the spreadsheets, and all that the page shows, including the chart.
-- That an allowed test is accepted, and saved once through races, lost replies and crashes.
-- Who may strike out a test, and that visitors see nothing.
-- That volunteers can't learn collection sites or email addresses. The compiler also checks that only one function reads a site.
+- That the first screen lists nothing that it shouldn't, its dishes, its totals and its order.
+- The table of batches, the suggested pretreatment, the spreadsheets, and all that the page shows, including the chart.
+- That an allowed correction, strike-out or curator's change is accepted and saved as it was asked for, and the checks on a batch's day of collection and a new pretreatment's name.
+- That a test is saved once through races, lost replies and crashes. The simulated races try only about ten orders each, and one real race runs on the built server.
+- That visitors see nothing, that only a curator invites or disables people, and that volunteers can't learn email addresses or use the curators' calls.
 - A store of 1,000 batches and 8,000 tests, on the built server.
 
+src/ledger.tests also compares the server with a plain ledger, after each step of long random runs.
+
 ## Finding your way
-- src/ is the server. Start with records.stet for the data, state.stet and store_rules.stet for its rules, and access.stet for who may do what. outlook.stet has the schedule and the warnings.
+- src/ is the server. Start with records.stet for the data, state.stet and store_rules.stet for its rules, and access.stet for who may do what. outlook.stet has the schedule and the warnings, and privacy.stet the proofs about sites.
 - share/ is used by both sides. viability.stet finds declines, and thresholds.stet has the figures that a curator might want changed.
 - site/ is the page. It uses Stet's look, data table, dialogs, menus, tabs, toasts and tooltips. Stet has no chart, so that's drawn here. Pretreatments are in a plain select and not a combobox, since the list is short and nothing else may be typed.
+
+proofs/found/ has the proofs that took a long search. `stet prove` writes it, and it's committed.
 
 ## Putting it online
 Stet's pages are experimental, and `stet doc KNOWN.pages` lists their known bugs.
