@@ -35,7 +35,7 @@ Of what's worked out from a batch's saved tests:
 
 Of collection sites:
 - Each query and mutation that a volunteer can call on the ledger gives the same reply or refusal, and saves the same rows, whatever the sites are and whichever batches have one. That covers the fourteen that src/privacy.stet lists, and says nothing of timing.
-- Saving a site changes no other table. The compiler checks that only the curators' two calls can read one, even in code that's added later.
+- Saving a site changes no other table. The compiler checks that a site can be read only through the two calls in src/sites.stet, which take a curator. That covers code that's added later.
 
 ### Where the proofs stop
 - They take Stet's store on trust, and its sign-in for who is calling and whether they're a curator. They say nothing of a call that panics.
