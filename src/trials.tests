@@ -2,7 +2,9 @@ import calls { Seen }
 import tasks
 import test_tabs { BrowserTab, css }
 import server/scenarios { anonymous, becomes_true, wait }
+import ../share/stock { Stock }
 import ./account { signed_in }
+import ./batches
 import ./garden { counts, enter, plant_garden, rows, sowing_of }
 import ./main { play }
 import ./people { invited }
@@ -154,6 +156,21 @@ test "a spoiled test has used its seeds, and one that's struck out gives them ba
     }
 
     expect counts(ann, paw) == (200, 200, 0)
+  })
+}
+
+// Ann records a test against the wrong batch, so the curator finds its 20 seeds in the packet.
+test "seeds that a recount has found don't come back again when their test is struck out" {
+  play(() => {
+    (paw, (ann, _), curator) = (enter(received: 120), invited("ann"), signed_in("admin"))
+    seen = seen_as(ann.send(Server.trials.sow(paw, sowing_of(20))), :growing)
+    ledger = Seen.of(Stock { received: 120, stored: 100, tested: 20 })
+    curator.send(Server.batches.recount(paw, ledger, 120, "Stocktake"))
+
+    curator.send(Server.trials.strike_out(seen, "Wrong batch"))
+    expect counts(ann, paw) == (120, 120, 0)
+    expect ann.send(Server.trials.sow(paw, sowing_of(21))) fails e
+      and e.message.starts_with("Only 20 seeds can be spared.")
   })
 }
 
