@@ -12,6 +12,7 @@
 - A batch's seeds tested are the sum of what its tests sowed, leaving out tests that were struck out.
 - No test dips into the reserve, even when two volunteers draw from a batch at once.
 - No more seeds sprout than were sown.
+- A strike-out never adds seeds that a recount has already counted.
 
 ### Declines
 - Tests with different pretreatments are never compared as evidence of decline.
@@ -25,7 +26,7 @@
 ### People
 - A visitor sees nothing but the sign-in form. Nobody joins without a curator's invitation.
 - A volunteer sees every batch, test and history, can download the batches and tests, and sees the names of those who made them. They record tests, and enter the result of any test that's still growing.
-- A volunteer can correct only a result that they entered. They can strike out only a test that they sowed, and not once someone else has entered its result.
+- A volunteer can correct only a result that they entered. They can strike out only a test that they sowed, and not once someone else has entered its result or the batch has been recounted.
 - Only a curator enters, edits, recounts or retires a batch, adds a pretreatment, or invites and disables people. A curator can also correct or strike out any test.
 - Only a curator sees where a batch was collected, or anyone's email address.
 
@@ -42,7 +43,7 @@
 - A batch is fading if, for any pretreatment, the latest result is under three quarters of the best, and 10 points or more below it.
 - A batch barely sprouts if it has results, and the latest for every pretreatment is under 10%. That isn't a decline, since the seed may only be dormant.
 - A batch is running out if it has seed above its reserve for fewer than three tests of its usual size.
-- A spoiled test used its seeds, but is no evidence. A test that's struck out never happened, so its seeds go back, and that's final.
+- A spoiled test used its seeds, but is no evidence. A test that's struck out never happened, so its seeds go back, and that's final. But if the batch has been recounted since the test was recorded, the count already has those seeds. The seeds stored then stay as they are, and the seeds received fall.
 - The reserve may be more than what's stored, as after a recount. The batch then can't be tested.
 - A recount changes the seeds stored and the seeds received by the same amount.
 - The pretreatment that's suggested for a test is the one with the batch's best result, or else Untreated.

@@ -33,6 +33,14 @@ pub fn Stock.after_returning(self, seeds: SeedCount) -> Stock {
   Stock { received: @received, stored: @stored + seeds, tested: @tested - seeds }
 }
 
+// The same, for a test whose seeds a recount has already found in the packet. That took them for
+// extra seeds received, so they come off that figure instead.
+pub fn Stock.after_reducing_received(self, seeds: SeedCount) -> Stock {
+  require seeds <= @tested
+
+  Stock { received: @received - seeds, stored: @stored, tested: @tested - seeds }
+}
+
 // The stock after the packet has been counted again. The tests are known, so a different number in
 // the packet means that a different number was received. It's none if that's beyond the limit.
 pub fn Stock.after_recount(self, stored: SeedCount) -> Stock? {

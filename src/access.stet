@@ -47,7 +47,7 @@ pub type TrialAction = set_result | strike_out
 
 // Returns why `user` may not do `action` to this test, or none if they may. A batch's screen asks
 // this too, so it offers only what the server would allow.
-pub fn trial_refusal(user: User, saved: Trial, action: TrialAction) -> Str? {
+pub fn trial_refusal(user: User, saved: Trial, action: TrialAction, is_recounted: Bool) -> Str? {
   // A volunteer can never wipe out a result that someone else entered.
   claim if saved.outcome is not :growing and saved.outcome_by != user.id and result is none {
     user.role >= roles.Role.curator.rank()
@@ -56,7 +56,10 @@ pub fn trial_refusal(user: User, saved: Trial, action: TrialAction) -> Str? {
   // `State.rules` says what's never allowed. These say what always is.
   spec is_open = saved.outcome is :growing
     or (saved.outcome is :counted(_) | :spoiled(_) and saved.outcome_by == user.id)
-  claim if is_open and (action is :set_result or saved.sown_by == user.id) { result is none }
+  claim if is_open and (action is :set_result or (saved.sown_by == user.id and not is_recounted)) {
+    result is none
+  }
+
   claim if user.role >= roles.Role.curator.rank() and saved.outcome is not :struck_out(_) {
     result is none
   }
@@ -71,12 +74,21 @@ pub fn trial_refusal(user: User, saved: Trial, action: TrialAction) -> Str? {
     return "Only a curator or the person who sowed a test can strike it out."
   }
 
+  // This would change the seeds received, which are the curator's to correct.
+  if action is :strike_out and is_recounted {
+    return "This batch has been recounted since, so only a curator can strike the test out."
+  }
+
   none
 }
 
 // Returns the test if `user` may do `action` to it. Otherwise the page shows why they may not.
 pub fn trial(db: State, user: User, id: Str, action: TrialAction) -> Trial {
   saved = db.trials.get(id) else fail calls.not_found("There's no such test.")
-  if trial_refusal(user, saved, action) is some(reason) { fail calls.forbidden(reason) }
+  is_recounted = db.has_recounted_since(saved.batch_id, id)
+  if trial_refusal(user, saved, action, is_recounted) is some(reason) {
+    fail calls.forbidden(reason)
+  }
+
   saved
 }

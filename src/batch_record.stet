@@ -16,6 +16,7 @@ pub data ListedTrial {
   sowing: Sowing,
   sown_by: Text,
   outcome_by: Text,
+  is_recounted: Bool,  // Its batch has been recounted since it was recorded.
   may_set_result: Bool,
   may_strike_out: Bool,
 }
@@ -54,12 +55,14 @@ export query get(user: User, db: State, now: Now, id: Text) -> BatchRecord {
 }
 
 pub fn listed_trial(db: State, user: User, id: Str, trial: Trial) -> ListedTrial {
+  is_recounted = db.has_recounted_since(trial.batch_id, id)
   ListedTrial {
     progress: Progress { id, outcome: trial.outcome },
     sowing: trial.sowing,
     sown_by: account.name_of(db, trial.sown_by),
     outcome_by: account.name_of(db, trial.outcome_by),
-    may_set_result: access.trial_refusal(user, trial, :set_result) is none,
-    may_strike_out: access.trial_refusal(user, trial, :strike_out) is none,
+    is_recounted,
+    may_set_result: access.trial_refusal(user, trial, :set_result, is_recounted) is none,
+    may_strike_out: access.trial_refusal(user, trial, :strike_out, is_recounted) is none,
   }
 }

@@ -20,7 +20,14 @@ import ./trials { Progress }
 
 type Person = ann | bo | curator
 
-data Dish { id: Text, sowing: Sowing, sown_by: Person, outcome: Outcome, outcome_by: Person }
+data Dish {
+  id: Text,
+  sowing: Sowing,
+  sown_by: Person,
+  outcome: Outcome,
+  outcome_by: Person,
+  is_recounted: Bool = false,
+}
 
 data Packet {
   id: Text,
@@ -136,6 +143,12 @@ fn Packet.sow(edit self, client: TestClient, person: Person, edit dice: random.R
   @dishes.push(Dish { id: client.send(call), sowing, sown_by: person, outcome, outcome_by: person })
 }
 
+fn Packet.change_dish(edit self, client: TestClient, person: Person, edit dice: random.Rng) {
+  (at, tested) = (dice.below(@dishes.size), @tested())
+  @dishes[at].change(client, person, edit dice)
+  if @dishes[at].is_recounted { @received -= tested - @tested() }
+}
+
 fn Dish.change(edit self, client: TestClient, person: Person, edit dice: random.Rng) {
   seen = Seen.of(Progress { id: @id, outcome: @outcome })
   sprouted = dice.below(@sowing.seeds + 2)
@@ -144,7 +157,7 @@ fn Dish.change(edit self, client: TestClient, person: Person, edit dice: random.
     1 => (
       Outcome.struck_out("Oops"),
       Server.trials.strike_out(seen, "Oops"),
-      person is :curator or person == @sown_by,
+      person is :curator or (person == @sown_by and not @is_recounted),
     )
     else =>
       (Outcome.counted(sprouted), Server.trials.count(seen, sprouted), sprouted <= @sowing.seeds)
@@ -168,6 +181,7 @@ fn Packet.manage(edit self, curator: TestClient, edit dice: random.Rng) {
     stored = pick(edit dice, [90, 159, 160, 300])
     curator.send(Server.batches.recount(@id, seen, stored, "Counted again"))
     @received = stored + @tested()
+    for edit dish in @dishes { dish.is_recounted = true }
   } else {
     wanted = Details {
       ..@details,
@@ -236,10 +250,8 @@ test "the server agrees with a plain ledger" (seed: u64) with scenarios {
           start([])
         }
         1..=3 => packet.manage(clients[Int(Person.curator)], edit dice)
-        4..=9 if not packet.dishes.is_empty() => {
-          at = dice.below(packet.dishes.size)
-          packet.dishes[at].change(clients[Int(person)], person, edit dice)
-        }
+        4..=9 if not packet.dishes.is_empty() =>
+          packet.change_dish(clients[Int(person)], person, edit dice)
         else => packet.sow(clients[Int(person)], person, edit dice)
       }
 

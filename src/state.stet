@@ -16,7 +16,7 @@ pub type State {
   pub batches: store.Table<Text, Batch, store.InMemory, BatchIndexes> = store.Table(),
   pub trials: store.Table<Text, Trial, store.InMemory, TrialIndexes> = store.Table(),
   // By batch, and then oldest first.
-  pub history: store.Table<(Text, Text), Entry> = store.Table(),
+  pub history: store.Table<(Text, Text), Entry, store.InMemory, HistoryIndexes> = store.Table(),
   pub sites: store.Table<Text, Private<Note>> = store.Table(),  // Where each batch was collected.
   pub pretreatments: store.Table<Text, Pretreatment> = store.Table(),  // Those that curators added.
 }
@@ -35,6 +35,19 @@ pub data TrialIndexes { batch: store.Index<Text> }
 
 pub TrialIndexes is store.Indexes<Text, Trial> {
   fn add_keys(edit self, _id: Text, trial: Trial) { @batch.add(trial.batch_id) }
+}
+
+pub data HistoryIndexes { recounted_batch: store.Index<Text> }
+
+pub HistoryIndexes is store.Indexes<(Text, Text), Entry> {
+  fn add_keys(edit self, key: (Text, Text), entry: Entry) {
+    if entry.event is :recounted(_, _) { @recounted_batch.add(key.0) }
+  }
+}
+
+// Whether the batch has been recounted since this test was recorded. Ids sort by age.
+pub fn State.has_recounted_since(self, batch_id: Str, trial_id: Str) -> Bool {
+  @history.all_with_key(it => it.recounted_batch, batch_id).keys().any(it => it.1 > trial_id)
 }
 
 pub const database = saved_state.Database<State>.new()

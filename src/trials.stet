@@ -125,7 +125,12 @@ export mutation strike_out(
 ) {
   trial = unchanged_trial(db, user, seen, :strike_out)
   batch = access.batch(db, user, trial.batch_id)
-  stock = batch.stock.after_returning(trial.seeds_used())
+  stock = if db.has_recounted_since(trial.batch_id, seen.value.id) {
+    batch.stock.after_reducing_received(trial.seeds_used())
+  } else {
+    batch.stock.after_returning(trial.seeds_used())
+  }
+
   db.batches.put(trial.batch_id, Batch { ..batch, stock })
   set_outcome(edit db, edit tx, seen.value.id, trial, :struck_out(reason))
 }

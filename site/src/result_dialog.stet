@@ -79,7 +79,7 @@ view EndingForm(trial: ListedTrial, ending: Ending, on.close) {
       />
       :mistaken => <Field
         label="What was the mistake?"
-        hint="Its seeds go back to the batch, and this can't be undone. To correct what was sown, record the test again."
+        hint={striking_hint(trial)}
         name="reason"
         required
       />
@@ -91,4 +91,12 @@ view EndingForm(trial: ListedTrial, ending: Ending, on.close) {
       <button type="button" on.click={on.close()}>"Cancel"</button>
     </footer>
   </form>
+}
+
+fn striking_hint(trial: ListedTrial) -> Str {
+  if trial.is_recounted {
+    "The packet has been recounted since, so no seeds go back, and this can't be undone. If you record the test again, recount the packet afterwards."
+  } else {
+    "Its seeds go back to the batch, and this can't be undone. To correct what was sown, record the test again."
+  }
 }
