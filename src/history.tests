@@ -1,9 +1,12 @@
-import calls { Seen }
+import calls { Edit, Seen }
 import test_tabs { BrowserTab, css }
 import server/scenarios
-import ./garden { enter, sowing_of }
+import ./account { signed_in }
+import ./batches
+import ./garden { enter, kangaroo_paw, sowing_of }
 import ./main { play }
 import ./people { invited }
+import ./records { Details }
 import ./trials { Progress }
 
 with scenarios, test_tabs
@@ -17,7 +20,7 @@ pub fn history_on(tab: BrowserTab) -> List<Text> {
 test "the history keeps each result that a test has had, and the seeds left after each step" {
   play(() => {
     (paw, (ann, _)) = (enter(), invited("ann"))
-    _ = enter(records.Details { ..garden.kangaroo_paw, number: "KP-2" })
+    _ = enter(Details { ..kangaroo_paw, number: "KP-2" })
     id = ann.send(Server.trials.sow(paw, sowing_of(20, on: "2027-02-01"), 8))
     ann.send(Server.trials.count(Seen.of(Progress { id, outcome: :counted(8) }), 18))
     ann.send(
@@ -31,5 +34,16 @@ test "the history keeps each result that a test has had, and the seeds left afte
       "ann drew 20 seeds for the test of 1 Feb 2027 (Smoke). 1 Mar 2027 180 stored",
       "Curator entered the batch. 1 Mar 2027 200 stored",
     ]
+  })
+}
+
+test "a volunteer learns that the notes were changed, but not what a curator took out of them" {
+  play(() => {
+    careless = Details { ..kangaroo_paw, notes: "From behind the quarry" }
+    (paw, (ann, _)) = (enter(careless), invited("ann"))
+    _ = signed_in("admin").send(Server.batches.update(paw, Edit.of(careless, kangaroo_paw)))
+
+    expect history_on(ann.open_tab("/batches/{paw}"))[0].starts_with("Curator changed the notes.")
+    expect not ann.post_call(Server.history.of_batch(paw)).contains("quarry")
   })
 }
