@@ -1,10 +1,12 @@
 import test_tabs { css }
-import server/scenarios { anonymous }
+import server/scenarios { Reply, TestClient, anonymous }
 import server/two_worlds
 import ./account { signed_in }
-import ./garden { enter }
+import ./batches
+import ./garden { enter, kangaroo_paw }
 import ./main { play }
 import ./people { invited }
+import ./records { Details }
 
 with scenarios
 
@@ -54,4 +56,23 @@ test "a volunteer can't tell whether a batch has a site" {
       () => curator.post_call(Server.sites.update(paw, Edit.of("", "Quarry"))),
     )
   })
+}
+
+test "no route tells a volunteer of a site that a curator has taken out of a batch's notes" {
+  set_time_limit(5m)
+  two_worlds.run(play, worlds => {
+    (paw, curator, (ann, _)) = (enter(), signed_in("admin"), invited("ann"))
+    _ = worlds.secretly_either(
+      owner: curator,
+      outsiders: [ann, anonymous()],
+      () => note_and_take_out(curator, paw, "Quarry"),
+      () => note_and_take_out(curator, paw, "Swamp"),
+    )
+  })
+}
+
+fn note_and_take_out(curator: TestClient, id: Text, notes: Note) -> Reply {
+  careless = Details { ..kangaroo_paw, notes }
+  _ = curator.send(Server.batches.update(id, Edit.of(kangaroo_paw, careless)))
+  curator.post_call(Server.batches.update(id, Edit.of(careless, kangaroo_paw)))
 }
