@@ -29,6 +29,7 @@
 - A volunteer can correct only a result that they entered. They can strike out only a test that they sowed, and not once someone else has entered its result or the batch has been recounted.
 - Only a curator enters, edits, recounts or retires a batch, adds a pretreatment, or invites and disables people. A curator can also correct or strike out any test.
 - Only a curator sees where a batch was collected, or anyone's email address.
+- Nobody is sent what a curator has taken out of a batch's notes. The history shows the old values of its other details.
 
 ## Other rules
 - Days are Perth's. Nothing is collected or sown in the future, or sown before it was collected.

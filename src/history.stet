@@ -4,7 +4,7 @@ import server/backend { Tx, User }
 import ./access
 import ./account
 import ./perth
-import ./records { Entry, Event }
+import ./records { Details, Entry, Event }
 import ./state { State }
 
 // Call this once the batch has been saved. `State.rules` refuses a change that leaves it out.
@@ -14,7 +14,14 @@ pub fn record(edit db: State, edit tx: Tx, batch_id: Str, event: Event) {
   db.history.insert((batch_id, tx.new_id()), entry)
 }
 
-pub data Line { key id: Text, day: time.Date, name: Text, event: Event, stored: Int }
+pub data Line {
+  key id: Text,
+  day: time.Date,
+  name: Text,
+  event: Event,  // An edit's notes are left blank.
+  has_changed_notes: Bool,
+  stored: Int,
+}
 
 // The newest comes first.
 export query of_batch(user: User, db: State, id: Text) -> List<Line> {
@@ -22,7 +29,14 @@ export query of_batch(user: User, db: State, id: Text) -> List<Line> {
     id: entry_id,
     day: perth.date(entry.at),
     name: account.name_of(db, entry.by),
-    event: entry.event,
+    event: without_notes(entry.event),
+    has_changed_notes: entry.event is :edited(was, now) and was.notes != now.notes,
     stored: entry.stored,
   })
+}
+
+// A curator may have taken something out of the notes because volunteers mustn't know it.
+fn without_notes(event: Event) -> Event {
+  :edited(was, now) = event else return event
+  :edited(Details { ..was, notes: "" }, Details { ..now, notes: "" })
 }

@@ -65,14 +65,15 @@ test "no route tells a volunteer of a site that a curator has taken out of a bat
     _ = worlds.secretly_either(
       owner: curator,
       outsiders: [ann, anonymous()],
-      () => note_and_take_out(curator, paw, "Quarry"),
-      () => note_and_take_out(curator, paw, "Swamp"),
+      () => note_and_then_move(curator, paw, "Quarry"),
+      () => note_and_then_move(curator, paw, "Swamp"),
     )
   })
 }
 
-fn note_and_take_out(curator: TestClient, id: Text, notes: Note) -> Reply {
+fn note_and_then_move(curator: TestClient, id: Text, notes: Note) -> Reply {
   careless = Details { ..kangaroo_paw, notes }
   _ = curator.send(Server.batches.update(id, Edit.of(kangaroo_paw, careless)))
-  curator.post_call(Server.batches.update(id, Edit.of(careless, kangaroo_paw)))
+  _ = curator.send(Server.batches.update(id, Edit.of(careless, kangaroo_paw)))
+  curator.post_call(Server.sites.update(id, Edit.of("", notes)))
 }

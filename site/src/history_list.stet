@@ -1,26 +1,26 @@
 // A batch's history, with the seeds that were stored after each event.
 import locale
 import ../../src/history { Line }
-import ../../src/records { Details, Event, Outcome, Sowing }
+import ../../src/records { Details, Outcome, Sowing }
 import ./wording
 
 pub view HistoryList(lines: List<Line>) {
   <ul class="list history">
     for line in lines {
       <li>
-        <div>"{line.name} {describe(line.event)}" <small>{locale.date(line.day)}</small></div>
+        <div>"{line.name} {describe(line)}" <small>{locale.date(line.day)}</small></div>
         <span class="number muted">"{line.stored.with_commas()} stored"</span>
       </li>
     }
   </ul>
 }
 
-fn describe(event: Event) -> Text {
-  match event {
+fn describe(line: Line) -> Text {
+  match line.event {
     :received => "entered the batch."
     :sown(sowing) => "drew {wording.seeds(sowing.seeds)} for {test_name(sowing)}."
     :ended(sowing, outcome) => ending(sowing, outcome)
-    :edited(was, now) => "changed {locale.list(changes(was, now))}."
+    :edited(was, now) => "changed {locale.list(changes(was, now, line.has_changed_notes))}."
     :retired => "retired the batch."
     :replaced(number) => "replaced the batch with a fresh collection, {number}."
     :restored => "brought the batch back into use."
@@ -43,14 +43,14 @@ fn test_name(sowing: Sowing) -> Text {
   "the test of {locale.date(sowing.sown_on)} ({sowing.pretreatment})"
 }
 
-fn changes(was: Details, now: Details) -> List<Text> {
+fn changes(was: Details, now: Details, has_changed_notes: Bool) -> List<Text> {
   (before, after) = (labelled(was), labelled(now))
   var found = List<Text>()
   for i, (label, value) in after {
     if value != before[i].1 { found.push("the {label} from {before[i].1} to {value}") }
   }
 
-  if was.notes != now.notes { found.push("the notes") }
+  if has_changed_notes { found.push("the notes") }
   found
 }
 
