@@ -27,6 +27,13 @@ test "a curator adds a pretreatment, once, and a volunteer can then choose it" {
   })
 }
 
+test "a second space doesn't make another pretreatment" {
+  play(() => {
+    expect signed_in("admin").send(Server.pretreatments.add("Hot  water")) fails e
+      and e.message == "Hot water is already on the list."
+  })
+}
+
 test "a volunteer reads the guide, but can't add a pretreatment" {
   play(() => {
     (ann, _) = invited("ann")
