@@ -49,4 +49,4 @@
 - A recount changes the seeds stored and the seeds received by the same amount.
 - The pretreatment that's suggested for a test is the one with the batch's best result, or else Untreated.
 - A retired batch takes no new tests and gives no warnings, and its seeds are left out of the total stored. But its growing tests can still be counted. Entering a fresh collection for a batch retires it, and a curator can bring it back.
-- No two batches have the same number, and no two pretreatments the same name, whatever their capitals. A pretreatment is never renamed or removed.
+- No two batches have the same number, and no two pretreatments the same name, whatever their capitals, extra spaces or invisible characters. A pretreatment is never renamed or removed.

@@ -1,11 +1,11 @@
 // What a curator does to batches.
 import calls { Edit, Seen }
 import time
-import unicode
 import server/backend { Now, Staff, Tx }
 import ../share/stock { SeedCount, SomeSeeds, Stock }
 import ./access
 import ./history
+import ./lookalikes
 import ./perth
 import ./records { Batch, BatchNumber, Details, Reason, Standing }
 import ./state { State }
@@ -25,13 +25,13 @@ fn free_number(db: State, year: Int) -> BatchNumber {
   var serial = 1
   loop {
     number = BatchNumber.of("{year}-{serial.zero_pad(3)}") else panic("that's short enough")
-    if holder_of(db, number) is none { return number }
+    if holders_of(db, number).is_empty() { return number }
     serial += 1
   }
 }
 
-fn holder_of(db: State, number: Str) -> (Text, Batch)? {
-  db.batches.find(it => it.number, unicode.name_key(number))
+fn holders_of(db: State, number: Str) -> List<(Text, Batch)> {
+  db.batches.all_with_key(it => it.look, lookalikes.key_of(number)).to_list()
 }
 
 // Returns the new batch's id. If it's a fresh collection, the batch that it `replaces` is retired.
@@ -120,7 +120,7 @@ export mutation set_retired(
 }
 
 fn check_details(db: State, id: Str, wanted: Details, today: time.Date) {
-  if holder_of(db, wanted.number) is some((holder_id, holder)) and holder_id != id {
+  if holders_of(db, wanted.number).first_where(it => it.0 != id) is some((_, holder)) {
     fail calls.invalid(
       "A batch of {holder.details.species} already has that number.",
       field: "number",

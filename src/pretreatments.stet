@@ -1,8 +1,8 @@
 // The pretreatments that a test can have. They're picked from a list and never typed, since results
 // are only compared when their pretreatments have exactly the same name.
 import calls
-import unicode
 import server/backend { Staff, Tx, User }
+import ./lookalikes
 import ./records { Pretreatment }
 import ./state { State }
 
@@ -32,7 +32,8 @@ pub fn names(db: State) -> List<Text> {
 export query list(_: User, db: State) -> List<Text> { names(db) }
 
 export mutation add(_: Staff, edit db: State, edit tx: Tx, name: Pretreatment) {
-  if names(db).first_where(it => unicode.name_key(it) == unicode.name_key(name)) is some(twin) {
+  wanted = lookalikes.key_of(name)
+  if names(db).first_where(it => lookalikes.key_of(it) == wanted) is some(twin) {
     fail calls.invalid("{twin} is already on the list.", field: "name")
   }
 

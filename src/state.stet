@@ -5,6 +5,7 @@ import server/members
 import server/private_rows { Private }
 import server/saved_state
 import server/store
+import ./lookalikes
 import ./records { Batch, Entry, Note, Pretreatment, Trial, UserName }
 import ./roles
 import ./roles { Role }
@@ -23,11 +24,13 @@ pub type State {
 
 pub State is store.Tables
 
-pub data BatchIndexes { number: store.Index<Text> }
+// `look` isn't unique, so that a store that already has two numbers that look alike still opens.
+pub data BatchIndexes { number: store.Index<Text>, look: store.Index<Text> }
 
 pub BatchIndexes is store.Indexes<Text, Batch> {
   fn add_keys(edit self, _id: Text, batch: Batch) {
     @number.add_unique(unicode.name_key(batch.details.number))
+    @look.add(lookalikes.key_of(batch.details.number))
   }
 }
 
