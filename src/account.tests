@@ -49,6 +49,15 @@ test "a curator changes the name that others see" with scenarios, test_tabs {
   })
 }
 
+test "a volunteer can't take the curator's name" with scenarios {
+  play(() => {
+    (ann, _) = invited("ann")
+    expect ann.send(Server.account.rename(Edit.of("ann", "Curator"))) fails e
+      and e.message == "Someone else has that name. Add a surname or an initial."
+    expect ann.send(Server.account.rename(Edit.of("ann", "Ann"))) == "Ann"
+  })
+}
+
 test "nobody can join by themselves" with scenarios, test_tabs {
   play(() => {
     expect open_tab("/").is_visible("New here? Ask the curator to invite you.")
