@@ -151,6 +151,12 @@ pub State is saved_state.Stored {
     )
     proved require kept_names
 
+    kept_names_apart = tx.keeps_rule(
+      "nobody is given a name that someone else has",
+      store_rules.keeps_names_apart(before, after),
+    )
+    proved require kept_names_apart
+
     kept_recorded = tx.keeps_rule(
       "each change to a batch or a test goes in its history",
       store_rules.is_in_history(before, after),

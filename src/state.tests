@@ -87,6 +87,17 @@ test "only a curator can set someone else's name" {
   expect broken_by("bo", db => db.names.put("ann", "Ann")).contains("someone else's name")
 }
 
+test "nobody is given a name that someone else has, though two who share one can still work" {
+  var before = sample_state()
+  before.names.put("bo", "Bo Lee")
+  taking = broken_from(before, each("ann", "cleo"), db => db.names.put("ann", "bo  lee"))
+  expect taking.contains("that someone else has")
+  expect broken_from(before, "bo", db => db.names.put("bo", "BO LEE")) == ""
+
+  before.names.put("ann", "Bo Lee")
+  expect broken_from(before, "ann", db => force_sowing(edit db, "next", "ann", 5)) == ""
+}
+
 test "no test dips into the reserve, even a curator's that lowers it" {
   expect broken_by("bo", db => force_sowing(edit db, "next", "bo", 80)) == ""
   expect broken_by("bo", db => force_sowing(edit db, "next", "bo", 81)).contains("reserve")

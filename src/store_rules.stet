@@ -1,5 +1,6 @@
 // What each of the store's rules means. Every function here says whether a change, from `before` to
 // `after`, follows one rule. state.stet names them, and applies them to every change.
+import ./lookalikes
 import ./records { Batch }
 import ./state { State }
 
@@ -90,6 +91,16 @@ fn history_grew(before: State, after: State, batch_id: Text) -> Bool {
 
 pub fn only_sets_own_name(before: State, after: State, user_id: Str) -> Bool {
   after.names.all_changes(before.names, (id, _, _) => id == user_id)
+}
+
+// People are shown by name alone, so the rules about ids mean nothing to a reader without this.
+pub fn keeps_names_apart(before: State, after: State) -> Bool {
+  after.names.all_changes(before.names, (id, _, new_name) => {
+    name = new_name else return true
+    after.names.all().to_list().all(((other_id, other)) => {
+      other_id == id or lookalikes.key_of(other) != lookalikes.key_of(name)
+    })
+  })
 }
 
 pub fn tests_are_in_own_name(before: State, after: State, user_id: Str) -> Bool {
