@@ -20,7 +20,7 @@
 
 ### The record
 - No batch or test is ever deleted, and what a test sowed is never rewritten.
-- Nobody records a test or a result in someone else's name.
+- Nobody records a test or a result in someone else's name, and nobody is given a name that someone else has.
 - A batch's history is only ever added to.
 
 ### People
@@ -49,4 +49,5 @@
 - A recount changes the seeds stored and the seeds received by the same amount.
 - The pretreatment that's suggested for a test is the one with the batch's best result, or else Untreated.
 - A retired batch takes no new tests and gives no warnings, and its seeds are left out of the total stored. But its growing tests can still be counted. Entering a fresh collection for a batch retires it, and a curator can bring it back.
-- No two batches have the same number, and no two pretreatments the same name, whatever their capitals, extra spaces or invisible characters. A pretreatment is never renamed or removed.
+- No two batches have the same number, and no two pretreatments or people the same name, whatever their capitals, extra spaces or invisible characters. A pretreatment is never renamed or removed, and someone who has left keeps their name.
+- Tests and history are shown under the names that people have now.

@@ -17,7 +17,7 @@ Of every change that the server can make, including any that's added later:
 - No test dips into the reserve, or draws on a retired batch, even if the same change strikes out another. The store makes changes one at a time, so that holds when two volunteers draw at once.
 - No batch or test is deleted, what a test sowed is never rewritten, and one that's struck out stays so.
 - Every change to a batch or a test adds to its history, which is only ever added to. What the new line says is only tested.
-- Nobody records a test or a result in someone else's name.
+- Nobody records a test or a result under someone else's account, or is given a name that someone else has. Which names count as the same is only tested. A near miss, such as a Cyrillic a for a Latin one, is a different name, and two people who already shared a name keep it.
 - A volunteer never changes a result that someone else entered, or strikes out a test that someone else sowed.
 - Only a curator enters, edits, recounts or retires a batch, sets its collection site, adds a pretreatment, or sets someone else's name.
 

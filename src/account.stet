@@ -1,6 +1,7 @@
 // Signing in, and a user's own account.
 import calls { Edit }
 import server/backend { Password, Session, User }
+import ./lookalikes
 import ./records
 import ./roles
 import ./roles { Role }
@@ -14,6 +15,20 @@ fn own_name(db: State, user: User) -> UserName {
   db.names.get(user.id) else panic("every account is given a name")
 }
 
+// Everyone's name is shown beside what they record, so it's theirs even after they've left.
+pub fn is_name_free(db: State, user_id: Str, name: Str) -> Bool {
+  wanted = lookalikes.key_of(name)
+  db.names.all().to_list().all(((id, held)) => id == user_id or lookalikes.key_of(held) != wanted)
+}
+
+pub fn set_name(edit db: State, user_id: Str, name: UserName) {
+  if not is_name_free(db, user_id, name) {
+    fail calls.invalid("Someone else has that name. Add a surname or an initial.", field: "name")
+  }
+
+  db.names.put(user_id, name)
+}
+
 pub data Me { name: UserName, role: Role }
 
 export query me(user: User, db: State) -> Me {
@@ -22,7 +37,7 @@ export query me(user: User, db: State) -> Me {
 
 export mutation rename(user: User, edit db: State, name: Edit<UserName>) -> UserName {
   new_name = name.over(own_name(db, user))
-  db.names.put(user.id, new_name)
+  set_name(edit db, user.id, new_name)
   new_name
 }
 

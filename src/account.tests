@@ -1,5 +1,5 @@
 // Scenes get their users from `signed_in` here, and from `invited` in people.tests.
-import test_tabs { BrowserTab, open_tab }
+import test_tabs { BrowserTab, css, open_tab }
 import server/scenarios { Checkpoint, TestClient, anonymous, as_user, becomes_true, last_as_reply }
 import ./main { play }
 import ./people { invited }
@@ -55,6 +55,15 @@ test "a volunteer can't take the curator's name" with scenarios {
     expect ann.send(Server.account.rename(Edit.of("ann", "Curator"))) fails e
       and e.message == "Someone else has that name. Add a surname or an initial."
     expect ann.send(Server.account.rename(Edit.of("ann", "Ann"))) == "Ann"
+  })
+}
+
+test "a name that's taken is explained in the form" with scenarios, test_tabs {
+  play(() => {
+    tab = invited("ann").0.open_tab("/account")
+    tab.type("Your name", "curator")
+    tab.click("Save name")
+    expect tab.has_text(css("form:first-child"), "Someone else has that name.")
   })
 }
 

@@ -21,8 +21,23 @@ pub fn add_first_curator() {
     "ADMIN_PASSWORD",
     database,
     Role.curator.rank(),
-    (draft, curator) => { draft.state.names.insert(curator.id, "Curator") },
+    (draft, curator) => {
+      draft.state.names.insert(curator.id, starting_name(draft.state, curator.id))
+    },
   )
+}
+
+// The first of Curator, Curator 2 and so on that nobody has.
+fn starting_name(db: State, user_id: Str) -> UserName {
+  claim account.is_name_free(db, user_id, result)
+
+  var name: UserName = "Curator", serial = 1
+  while not account.is_name_free(db, user_id, name) {
+    serial += 1
+    name = UserName.of("Curator {serial}") else panic("that's short enough")
+  }
+
+  name
 }
 
 pub data Person {
@@ -61,7 +76,7 @@ Invitation is backend.Change {
   fn save(self, staff: Staff, edit db: State, edit tx: Tx) {
     member = password_reset.invite(edit tx, @email, members.as_staff(staff), database)
     members.set_role(edit tx, member.id, @role.rank(), members.as_staff(staff), database)
-    db.names.put(member.id, @name)
+    account.set_name(edit db, member.id, @name)
   }
 }
 

@@ -1,5 +1,5 @@
-import test_tabs { open_tab }
-import server/scenarios { TestClient, anonymous, checkpoint }
+import test_tabs { css, open_tab }
+import server/scenarios { TestClient, anonymous, checkpoint, kill, start }
 import ./account { mailed_code, signed_in }
 import ./main { play }
 import ./people
@@ -54,5 +54,34 @@ test "a curator can disable another, even the first, but not themselves" with sc
     ann.send(Server.people.set_disabled(id_of(ann, "admin"), true))
     expect first.send(Server.people.list()) fails e and e.kind is :signed_out
     expect ann.send(Server.people.set_disabled(ann_id, true)) fails e and e.kind is :forbidden
+  })
+}
+
+test "nobody is invited under the name of someone who has left, but an invitation can be sent again"
+    with scenarios, test_tabs {
+  play(() => {
+    ((_, ann_id), curator) = (invited("ann"), signed_in("admin"))
+    curator.send(Server.people.set_disabled(ann_id, true))
+    office = curator.open_tab("/people")
+    office.type("Their name", "Ann")
+    office.type("Their email", "lee@example.com")
+    office.click("Invite")
+    expect office.texts(css(".field-error"))
+      == ["Someone else has that name. Add a surname or an initial."]
+
+    for _ in 0..2 {
+      curator.send(Server.people.invite("Ann Lee", "lee@example.com", :volunteer))
+    }
+
+    expect curator.send(Server.people.list()).map(it => it.name) == ["Curator", "ann", "Ann Lee"]
+  })
+}
+
+test "a curator who is added by a new ADMIN_EMAIL has a name of their own" with scenarios {
+  play(() => {
+    kill()
+    start(["ADMIN_EMAIL=rescuer@example.com"])
+    expect signed_in("rescuer").send(Server.people.list()).map(it => it.name)
+      == ["Curator", "Curator 2"]
   })
 }
