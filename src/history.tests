@@ -1,12 +1,12 @@
 import calls { Edit, Seen }
 import test_tabs { BrowserTab, css }
-import server/scenarios
+import server/scenarios { wait }
 import ./account { signed_in }
 import ./batches
 import ./garden { enter, kangaroo_paw, sowing_of }
 import ./main { play }
 import ./people { invited }
-import ./records { Details }
+import ./records { Details, Sowing }
 import ./trials { Progress }
 
 with scenarios, test_tabs
@@ -45,5 +45,30 @@ test "a volunteer learns that the notes were changed, but not what a curator too
 
     expect history_on(ann.open_tab("/batches/{paw}"))[0].starts_with("Curator changed the notes.")
     expect not ann.post_call(Server.history.of_batch(paw)).contains("quarry")
+  })
+}
+
+test "a test's note isn't copied into the history, however often its result is corrected" {
+  play(() => {
+    (paw, (ann, _)) = (enter(), invited("ann"))
+    id = ann.send(Server.trials.sow(paw, Sowing { ..sowing_of(20), note: "A long story" }, 8))
+    ann.send(Server.trials.count(Seen.of(Progress { id, outcome: :counted(8) }), 9))
+    expect not ann.post_call(Server.history.of_batch(paw)).contains("A long story")
+  })
+}
+
+test "a volunteer can type in a thousand old tests in a day, and then has to wait for the next" {
+  set_time_limit(5m)
+  play(() => {
+    (paw, (ann, _), (bo, _)) = (enter(received: 50_000), invited("ann"), invited("bo"))
+    with_result = Server.trials.sow(paw, sowing_of(20), 18)
+    for _ in 1..1_000 { _ = ann.send(with_result) }
+    seen = Seen.of(Progress { id: ann.send(with_result), outcome: :counted(18) })
+
+    expect ann.send(Server.trials.count(seen, 18)) fails e
+      and e.message == "You've made as many entries as a volunteer can in one day."
+    _ = bo.send(with_result)
+    wait(7h)  // It's past midnight in Perth.
+    ann.send(Server.trials.count(seen, 17))
   })
 }
