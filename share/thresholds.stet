@@ -18,3 +18,6 @@ pub const weeks_to_sprout = 4
 
 // A test that's due within this many days is shown as coming up.
 pub const days_of_notice = 90
+
+// A volunteer may add this many lines of history in a day. A test with its result takes two.
+pub const daily_entries = 2_000

@@ -1,11 +1,13 @@
 // What the server saves, and the rules that every change has to follow. Rows are held in memory,
 // and each change is synced to a log on disk before the reply is sent.
+import time
 import unicode
 import server/members
 import server/private_rows { Private }
 import server/saved_state
 import server/store
 import ./lookalikes
+import ./perth
 import ./records { Batch, Entry, Note, Pretreatment, Trial, UserName }
 import ./roles
 import ./roles { Role }
@@ -40,17 +42,26 @@ pub TrialIndexes is store.Indexes<Text, Trial> {
   fn add_keys(edit self, _id: Text, trial: Trial) { @batch.add(trial.batch_id) }
 }
 
-pub data HistoryIndexes { recounted_batch: store.Index<Text> }
+pub data HistoryIndexes {
+  recounted_batch: store.Index<Text>,
+  author_and_day: store.Index<(Text, time.Date)>,
+}
 
 pub HistoryIndexes is store.Indexes<(Text, Text), Entry> {
   fn add_keys(edit self, key: (Text, Text), entry: Entry) {
     if entry.event is :recounted(_, _) { @recounted_batch.add(key.0) }
+    @author_and_day.add((entry.by, perth.date(entry.at)))
   }
 }
 
 // Whether the batch has been recounted since this test was recorded. Ids sort by age.
 pub fn State.has_recounted_since(self, batch_id: Str, trial_id: Str) -> Bool {
   @history.all_with_key(it => it.recounted_batch, batch_id).keys().any(it => it.1 > trial_id)
+}
+
+// How many lines of history this user added on that day.
+pub fn State.entries_by(self, user_id: Str, day: time.Date) -> Int {
+  @history.count_by(it => it.author_and_day, (user_id, day))
 }
 
 pub const database = saved_state.Database<State>.new()
@@ -162,6 +173,12 @@ pub State is saved_state.Stored {
       store_rules.is_in_history(before, after),
     )
     proved require kept_recorded
+
+    kept_allowance = tx.keeps_rule(
+      "a volunteer adds only so much in a day",
+      is_curator or store_rules.is_within_allowance(before, after, tx.now),
+    )
+    proved require kept_allowance
   }
 
   // This runs after every change too, and a new release tests it on the rows that it starts with.

@@ -244,3 +244,15 @@ test "pretreatments are only added, and by a curator" {
   expect broken_by("ann", db => db.pretreatments.put("2", "Cold")).contains("pretreatments")
   expect broken_by("cleo", db => db.pretreatments.put("1", "Cold")).contains("pretreatments")
 }
+
+test "a volunteer adds only so much in a day, and can't date it to another" {
+  var busy = sample_state()
+  for serial in 1..2_000 { busy.history.insert(("paw", "1-{serial}"), entry_by("ann")) }
+  expect broken_from(busy, "ann", _ => {}) == ""
+  expect broken_from(busy, "ann", db => db.history.put(("paw", "3"), entry_by("ann")))
+    .contains("only so much")
+  expect broken_from(busy, "bo", db => db.history.put(("paw", "3"), entry_by("bo"))) == ""
+
+  postdated = Entry { ..entry_by("ann"), at: Moment.epoch() + 24h }
+  expect broken_by("ann", db => db.history.put(("paw", "3"), postdated)).contains("only so much")
+}

@@ -1,6 +1,8 @@
 // What each of the store's rules means. Every function here says whether a change, from `before` to
 // `after`, follows one rule. state.stet names them, and applies them to every change.
+import ../share/thresholds { daily_entries }
 import ./lookalikes
+import ./perth
 import ./records { Batch }
 import ./state { State }
 
@@ -85,6 +87,15 @@ pub fn is_in_history(before: State, after: State) -> Bool {
 
 fn history_grew(before: State, after: State, batch_id: Text) -> Bool {
   after.history.count_under(batch_id) > before.history.count_under(batch_id)
+}
+
+// Nothing is ever deleted, and every change to the ledger adds to its history. So this bounds all
+// that one account can leave behind.
+pub fn is_within_allowance(before: State, after: State, now: Moment) -> Bool {
+  after.history.all_changes(before.history, (_, _, new_entry) => {
+    entry = new_entry else return true
+    entry.at == now and after.entries_by(entry.by, perth.date(now)) <= daily_entries
+  })
 }
 
 // ## Who may do what
