@@ -27,6 +27,7 @@
 - A visitor sees nothing but the sign-in form. Nobody joins without a curator's invitation.
 - A volunteer sees every batch, test and history, can download the batches and tests, and sees the names of those who made them. They record tests, and enter the result of any test that's still growing.
 - A volunteer can correct only a result that they entered. They can strike out only a test that they sowed, and not once someone else has entered its result or the batch has been recounted.
+- A volunteer adds at most 2,000 lines of history in a day, so that one account can't quickly fill the store. A test with its result takes two. A curator has no limit.
 - Only a curator enters, edits, recounts or retires a batch, adds a pretreatment, or invites and disables people. A curator can also correct or strike out any test.
 - Only a curator sees where a batch was collected, or anyone's email address.
 - Nobody is sent what a curator has taken out of a batch's notes. The history shows the old values of its other details.

@@ -19,10 +19,11 @@ Of every change that the server can make, including any that's added later:
 - Every change to a batch or a test adds to its history, which is only ever added to. What the new line says is only tested.
 - Nobody records a test or a result under someone else's account, or is given a name that someone else has. Which names count as the same is only tested. A near miss, such as a Cyrillic a for a Latin one, is a different name, and two people who already shared a name keep it.
 - A volunteer never changes a result that someone else entered, or strikes out a test that someone else sowed.
+- A volunteer adds at most 2,000 lines of history in a day.
 - Only a curator enters, edits, recounts or retires a batch, sets its collection site, adds a pretreatment, or sets someone else's name.
 
 Of recording a test:
-- It's accepted just when its batch is in use and can spare the seeds, its pretreatment is listed, it's sown between the collection and today, and no more sprouted than were sown.
+- It's accepted just when its batch is in use and can spare the seeds, its pretreatment is listed, it's sown between the collection and today, no more sprouted than were sown, and a volunteer is within the day's limit.
 - It's saved with the seeds, pretreatment, day and result that were entered. So is a count that's accepted later.
 
 Of what's worked out from a batch's saved tests:

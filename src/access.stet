@@ -1,8 +1,10 @@
 // Who may do what. Queries and mutations get their rows from these functions, and don't test the
 // user themselves.
 import calls
-import server/backend { Staff, User }
+import server/backend { Staff, Tx, User }
 import server/private_rows
+import ../share/thresholds { daily_entries }
+import ./perth
 import ./records { Batch, Entry, Note, Trial }
 import ./roles
 import ./state { State }
@@ -31,6 +33,14 @@ pub fn trials_of(db: State, _user: User, batch_id: Str) -> List<(Text, Trial)> {
 
 pub fn history_of(db: State, _user: User, batch_id: Str) -> List<((Text, Text), Entry)> {
   db.history.all().under(batch_id).to_list()
+}
+
+// Refuses the change if whoever is making it may add no more history today.
+pub fn check_allowance(db: State, tx: Tx) {
+  if roles.is_curator(tx.role) { return }
+  if db.entries_by(tx.user_id, perth.date(tx.now)) >= daily_entries {
+    fail calls.forbidden("You've made as many entries as a volunteer can in one day.")
+  }
 }
 
 // The owner of every private row.

@@ -16,7 +16,7 @@ import ./spreadsheets
 import ./state { database }
 import ./trials
 
-// To keep one user from filling the server, add `calls_per_tenant` (`stet doc OVERLOAD`).
+// `State.rules` limits what a volunteer can save. To limit their reads, add `calls_per_tenant`.
 pub fn config() -> http.Config {
   http.Config {
     logged_params: ["id"],  // The log shows each mutation's id, so it mustn't be a secret.

@@ -3,6 +3,7 @@ import calls { Seen }
 import time
 import server/backend { Now, Tx, User }
 import ../share/stock { SeedCount }
+import ../share/thresholds { daily_entries }
 import ../share/viability { Reading }
 import ./access
 import ./history
@@ -10,6 +11,7 @@ import ./outlook
 import ./perth
 import ./pretreatments
 import ./records { Batch, Outcome, Reason, Sowing, Trial }
+import ./roles
 import ./state { State }
 
 // A test as someone saw it when they chose to change it. If it has changed since, they're refused.
@@ -53,7 +55,9 @@ export mutation sow(
   sowing: Sowing,
   sprouted: SeedCount? = none,
 ) -> Text {
-  claim succeeds == may_sow(old db, batch_id, sowing, sprouted, perth.date(old tx.now))
+  claim succeeds
+    == (may_sow(old db, batch_id, sowing, sprouted, perth.date(old tx.now))
+      and has_allowance(old db, old tx, if sprouted is none { 1 } else { 2 }))
 
   // It's saved as it was entered, with its own pretreatment and result.
   claim if succeeds {
@@ -202,4 +206,9 @@ spec fn may_sow(
     and batch.details.collected_on <= sowing.sown_on <= today
     and (sprouted else 0) <= sowing.seeds
     and pretreatments.is_listed(db, sowing.pretreatment)
+}
+
+spec fn has_allowance(db: State, tx: Tx, entries: Int) -> Bool {
+  roles.is_curator(tx.role)
+    or db.entries_by(tx.user_id, perth.date(tx.now)) + entries <= daily_entries
 }
