@@ -30,6 +30,18 @@ test "a curator notes a site, which another curator sees and a volunteer doesn't
   })
 }
 
+test "a site that's half typed is still there after a look at the history" with test_tabs {
+  play(() => {
+    office = signed_in("admin").open_tab("/batches/{enter()}")
+    office.click("Collection site")
+    office.type("Where it was collected", "Firebreak behind the")
+    office.click("History")
+    expect not office.is_visible("Save site")
+    office.click("Collection site")
+    expect office.value("Where it was collected") == "Firebreak behind the"
+  })
+}
+
 // This plays the scene with each site, and fails if any route then sends an outsider something
 // different.
 test "nothing that a volunteer reads or does tells them where a batch was collected" {
