@@ -1,12 +1,13 @@
 import test_tabs { css }
-import server/scenarios { Reply, TestClient, anonymous }
+import server/scenarios { Reply, TestClient, anonymous, wait }
 import server/two_worlds
 import ./account { signed_in }
 import ./batches
-import ./garden { enter, kangaroo_paw }
+import ./garden { enter, kangaroo_paw, sowing_of }
 import ./main { play }
 import ./people { invited }
 import ./records { Details }
+import ./trials
 
 with scenarios
 
@@ -39,6 +40,44 @@ test "a site that's half typed is still there after a look at the history" with 
     expect not office.is_visible("Save site")
     office.click("Collection site")
     expect office.value("Where it was collected") == "Firebreak behind the"
+  })
+}
+
+type Interruption = tests | history | sowing | someone_else_sows | no_signal | another_window
+
+type Interruptions = List<Interruption> where it.size <= 4
+
+test "a site is saved as it was typed, whatever happens on the batch's screen meanwhile" (
+  interruptions: Interruptions,
+) with test_tabs {
+  set_time_limit(2m)
+  play(() => {
+    (paw, curator) = (enter(), signed_in("admin"))
+    office = curator.open_tab("/batches/{paw}")
+    office.click("Collection site")
+    office.type("Where it was collected", "Quarry")
+    for interruption in interruptions {
+      match interruption {
+        :tests => office.click("Tests")
+        :history => office.click("History")
+        :sowing => {
+          office.click("Record a test")
+          office.click("Save test")
+        }
+        :someone_else_sows => _ = curator.send(Server.trials.sow(paw, sowing_of(20)))
+        :no_signal => office.set_network(:offline)
+        :another_window => office.hide()
+      }
+
+      wait(45s)
+      office.set_network(:ok)
+      office.show()
+      wait(45s)
+    }
+
+    office.click("Collection site")
+    office.click("Save site")
+    expect curator.send(Server.sites.of_batch(paw)) == "Quarry"
   })
 }
 
