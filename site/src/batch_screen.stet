@@ -66,7 +66,12 @@ view BatchScreen(id: Text) at "/batches/{id}" in Shell {
       </p>
       :tests => <TrialTable batch={@batch}/>
       :history => <HistoryList lines={@lines}/>
-      :site => <SitePanel batch_id={id}/>
+      :site => {}
+    }
+
+    // This is hidden and not removed, since nothing else keeps what's typed in it.
+    if @me.role is :curator {
+      <div hidden={@part is not :site}><SitePanel batch_id={id}/></div>
     }
   </tabs.Panel>
 }
