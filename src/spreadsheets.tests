@@ -1,7 +1,7 @@
 import calls { Seen }
 import test_tabs { BrowserTab }
 import server/scenarios
-import ./garden { enter, sowing_of }
+import ./garden { enter, kangaroo_paw, sowing_of }
 import ./main { play }
 import ./people { invited }
 import ./trials { Progress }
@@ -32,5 +32,21 @@ test "the spreadsheets agree with the ledger, and a note can't run as a formula"
       "KP-1,Anigozanthos manglesii,2026-02-01,Smoke,0,,struck out,ann,",
       "KP-1,Anigozanthos manglesii,2027-03-01,Smoke,25,,growing,ann,'=SUM(A1)",
     ]
+  })
+}
+
+// A spreadsheet would take the first two for dates, and drop the zeros of the third.
+test "a batch's number, its shelf and a note are marked as text" with scenarios, test_tabs {
+  play(() => {
+    rush = enter(records.Details { ..kangaroo_paw, number: "JUN-2", shelf: "3-4" })
+    (ann, _) = invited("ann")
+    _ = ann.send(Server.trials.sow(rush, records.Sowing { ..sowing_of(25), note: "007" }))
+
+    tab = ann.open_tab("/batches")
+    expect downloaded(tab, "All batches, as CSV") == [
+      "'JUN-2,Anigozanthos manglesii,Red and green kangaroo paw,'3-4,2020-01-15,200,175,25,100,in use",
+    ]
+    expect downloaded(tab, "All tests, as CSV")
+      == ["'JUN-2,Anigozanthos manglesii,2027-03-01,Smoke,25,,growing,ann,'007"]
   })
 }
