@@ -52,3 +52,4 @@
 - A retired batch takes no new tests and gives no warnings, and its seeds are left out of the total stored. But its growing tests can still be counted. Entering a fresh collection for a batch retires it, and a curator can bring it back.
 - No two batches have the same number, and no two pretreatments or people the same name, whatever their capitals, extra spaces or invisible characters. A pretreatment is never renamed or removed, and someone who has left keeps their name.
 - Tests and history are shown under the names that people have now.
+- In a spreadsheet, a ' goes before a batch number that has a digit, and before other text that would be read as a number or a formula.

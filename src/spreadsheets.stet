@@ -10,7 +10,7 @@ import ./state { State }
 const byte_order_mark = "\u{feff}"
 
 export query batches(user: User, db: State) -> Text {
-  var sheet = csv.Writer.for_people(',', [:words])
+  var sheet = csv.Writer.for_people(',', [:codes, :words, :words, :words])
   sheet.write_row([
     "Batch", "Species", "Common name", "Shelf", "Collected", "Received", "Stored", "Tested",
     "Reserve", "Standing",
@@ -36,7 +36,9 @@ fn batch_row(batch: Batch) -> List<Text> {
 }
 
 export query tests(user: User, db: State) -> Text {
-  var sheet = csv.Writer.for_people(',', [:words])
+  var sheet = csv.Writer.for_people(',', [
+    :codes, :words, :general, :words, :general, :general, :words, :words, :words,
+  ])
   sheet.write_row([
     "Batch", "Species", "Sown on", "Pretreatment", "Seeds used", "Sprouted", "Outcome", "Sown by",
     "Note",

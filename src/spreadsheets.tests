@@ -25,12 +25,12 @@ test "the spreadsheets agree with the ledger, and a note can't run as a formula"
 
     tab = ann.open_tab("/batches")
     expect downloaded(tab, "All batches, as CSV") == [
-      "KP-1,Anigozanthos manglesii,Red and green kangaroo paw,Fridge A,2020-01-15,200,155,45,100,in use",
+      "'KP-1,Anigozanthos manglesii,Red and green kangaroo paw,Fridge A,2020-01-15,200,155,45,100,in use",
     ]
     expect downloaded(tab, "All tests, as CSV") == [
-      "KP-1,Anigozanthos manglesii,2025-02-01,Heat,20,0,counted,ann,",
-      "KP-1,Anigozanthos manglesii,2026-02-01,Smoke,0,,struck out,ann,",
-      "KP-1,Anigozanthos manglesii,2027-03-01,Smoke,25,,growing,ann,'=SUM(A1)",
+      "'KP-1,Anigozanthos manglesii,2025-02-01,Heat,20,0,counted,ann,",
+      "'KP-1,Anigozanthos manglesii,2026-02-01,Smoke,0,,struck out,ann,",
+      "'KP-1,Anigozanthos manglesii,2027-03-01,Smoke,25,,growing,ann,'=SUM(A1)",
     ]
   })
 }
