@@ -1,10 +1,15 @@
 # Notes
 
 ## Open questions
-1. **How large a fall is a decline?** The brief doesn't say. In a test of 25 seeds each seed is 4 points, so counting every dip would halve intervals on luck, and use seed up. We took 10 percentage points.
+1. **How large a fall is a decline?** The brief doesn't say. In a test of 25 seeds each seed is 4 points, so counting every dip would halve intervals on luck, and use seed up. We took 10 percentage points. So a poor batch that falls from 19% to 10% has lost half its life, and shows no decline and no warning.
 2. **When must a batch be collected again?** We took: it sprouts at under three quarters of its best, or it has seed for fewer than three more tests. These figures and the one above are in share/thresholds.stet.
 3. **How is regrowing recorded?** Seeds received have to equal those stored plus those tested, which leaves no place for seed that's taken out to regrow. So there's no such withdrawal. The curator retires the batch, whose counts stay as they were, and enters the harvest as a new one.
 4. **May volunteers know where seed was collected?** We assumed not, since some of these plants are rare enough to be poached.
+5. **How should a wrongly entered sowing be corrected?** Today it's struck out and recorded again. In between, the ledger counts seeds that are really in a dish, and another volunteer may draw them. The real packet then dips into the reserve, and the first test can't be recorded again. Nor can it on a retired batch. The alternative is one step that does both.
+6. **What does a recount mean?** Today any difference changes the seeds received, so 600 seeds lost to weevils read as 600 that never came, and only the history says otherwise. The alternative is a count of seeds lost, which the brief's sum has no place for. Also, a test that was sown before a recount and is recorded after it takes its seeds twice, until the next recount.
+7. **Should every result count as evidence?** Today it does. One seed that sprouts is a best of 100%, so a later 70 of 100 has the batch collected again. A 0 that's typed on the day of sowing halves the interval. The alternative is a least number of seeds and days.
+8. **Should a new pretreatment put off the next test?** Today it does, though it can't show a decline. A batch that was last smoked six years ago, and gives 0% with heat today, reads "No decline" and isn't due for a year. The alternative is to count only a test that can be compared.
+9. **Is 2,000 lines of history a day enough for a volunteer?** The brief has no limit. A misused account can still add 16 MB of notes a day until it's disabled, and those are never deleted.
 
 ## Rules that always hold
 ### Seeds

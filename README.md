@@ -40,6 +40,7 @@ Of collection sites:
 
 ### Where the proofs stop
 - They take Stet's store on trust, and its sign-in for who is calling and whether they're a curator. They say nothing of a call that panics.
+- They're about the ledger's figures, and not the seeds in the packet. A recount changes the seeds received, and a strike-out is taken at its word. NOTES.md's questions 5 and 6 say what that allows.
 - They end at the server's reply. Nothing about the page is proved.
 - They share the code's figures in share/thresholds.stet, and its idea of today in Perth. Tests check those against figures that are written out.
 - The rules about changes don't cover rows that another release saved. A new release checks only that the seeds in those add up.

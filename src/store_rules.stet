@@ -90,7 +90,7 @@ fn history_grew(before: State, after: State, batch_id: Text) -> Bool {
 }
 
 // Nothing is ever deleted, and every change to the ledger adds to its history. So this bounds all
-// that one account can leave behind.
+// that one account can leave behind in a day.
 pub fn is_within_allowance(before: State, after: State, now: Moment) -> Bool {
   after.history.all_changes(before.history, (_, _, new_entry) => {
     entry = new_entry else return true
