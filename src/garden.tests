@@ -23,6 +23,8 @@ pub const kangaroo_paw = Details {
   reserve: 100,
 }
 
+pub const tested_by_25 = Details { ..kangaroo_paw, test_size: 25 }
+
 pub fn sowing_of(
   seeds: SomeSeeds,
   pretreatment: Pretreatment = "Smoke",
