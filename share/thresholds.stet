@@ -1,6 +1,9 @@
 // The judgements that the brief leaves to us. NOTES.md gives the reasons, and the guide screen
 // quotes these figures to volunteers.
 
+// A result needs this many seeds to be judged, or else its batch's usual test size.
+pub const seeds_to_judge = 10
+
 // A fall of this many percentage points is a decline.
 pub const decline_points = 10
 

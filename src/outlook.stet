@@ -3,7 +3,7 @@
 part proofs/outlook
 
 import time
-import ../share/thresholds { comfortable_test_count, decline_points, poor_percent }
+import ../share/thresholds { comfortable_test_count, decline_points, poor_percent, seeds_to_judge }
 import ../share/viability { Fall, Reading, Series }
 import ./records { Batch, Months, Trial }
 
@@ -33,17 +33,19 @@ pub fn Outlook.best_pretreatment(self) -> Text? {
 pub fn of(batch: Batch, trials: [Trial]) -> Outlook {
   spec planned = batch.details.interval_months
 
-  // The series hold the counted tests and nothing else, each under its own pretreatment.
-  claim are_series_of(result.series, trials)
+  // The series hold the results that have enough seeds and nothing else, each under its own
+  // pretreatment.
+  claim are_series_of(result.series, batch, trials)
   claim result.interval_months == max(1, planned / pow2(decline_days(result.series).size))
 
-  // Only one pretreatment's counted tests can shorten the interval, or have a batch called fading.
+  // It takes two results with one pretreatment, and enough seeds in each, to shorten the interval
+  // or have a batch called fading.
   claim result.interval_months == planned or any found in result.series {
-    any decline in found.declines { is_borne_out(decline, trials) }
+    any decline in found.declines { is_borne_out(decline, batch, trials) }
   }
 
   claim every warning in result.warnings {
-    if warning is :fading(fall) { is_borne_out(fall, trials) }
+    if warning is :fading(fall) { is_borne_out(fall, batch, trials) }
   }
 
   // A batch in use gets every warning that it should, and no other.
@@ -57,8 +59,11 @@ pub fn of(batch: Batch, trials: [Trial]) -> Outlook {
   claim is_last_sowing(result.last_sown_on, trials)
   claim is_scheduled(batch, result)
 
-  series = series_of(trials)
-  prove every found in series { has_real_falls(found, trials) } by { falls_are_real(found, trials) }
+  series = series_of(batch, trials)
+  prove every found in series { has_real_falls(found, batch, trials) } by {
+    falls_are_real(found, batch, trials)
+  }
+
   days = decline_days(series)
   prove if days.size > 0 { days.has(days.items()[0].key) }
   prove days.size == 0 or any found in series { not found.declines.is_empty() }
@@ -83,8 +88,8 @@ pub fn of(batch: Batch, trials: [Trial]) -> Outlook {
   }
 }
 
-fn series_of(trials: [Trial]) -> List<Series> {
-  claim are_series_of(result, trials)
+fn series_of(batch: Batch, trials: [Trial]) -> List<Series> {
+  claim are_series_of(result, batch, trials)
 
   results = trials.filter_map(reading)
   all = viability.all_series(results)
@@ -157,12 +162,13 @@ fn warnings(series: [Series], tests_left: Int) -> List<Warning> {
 // ## What the claims mean
 // These start from the saved tests, and share nothing with the code above.
 
-spec fn are_series_of(series: [Series], trials: [Trial]) -> Bool {
+spec fn are_series_of(series: [Series], batch: Batch, trials: [Trial]) -> Bool {
   series.all_distinct(it => it.pretreatment)
     and series.all(found => viability.is_judged(found))
     and series.all(found => found.readings.all(day => is_result_of(day, trials)))
+    and series.all(found => found.readings.all(day => is_enough(day.sown, batch)))
     and every trial in trials {
-      if trial.outcome is :counted(_) {
+      if trial.outcome is :counted(_) and is_enough(counted_with(trial, trials), batch) {
         any found in series {
           viability.has_day(found, trial.sowing.pretreatment, trial.sowing.sown_on)
         }
@@ -171,9 +177,11 @@ spec fn are_series_of(series: [Series], trials: [Trial]) -> Bool {
 }
 
 // Both ends of the fall are what the tests with one pretreatment gave, and the later is far lower.
-spec fn is_borne_out(fall: Fall, trials: [Trial]) -> Bool {
+spec fn is_borne_out(fall: Fall, batch: Batch, trials: [Trial]) -> Bool {
   is_result_of(fall.from, trials)
     and is_result_of(fall.to, trials)
+    and is_enough(fall.from.sown, batch)
+    and is_enough(fall.to.sown, batch)
     and fall.from.pretreatment == fall.to.pretreatment
     and fall.from.sown_on < fall.to.sown_on
     and fall.from.percent() - fall.to.percent() >= decline_points
@@ -182,6 +190,15 @@ spec fn is_borne_out(fall: Fall, trials: [Trial]) -> Bool {
 spec fn is_result_of(day: Reading, trials: [Trial]) -> Bool {
   day.sown == trials.sum(it => counted(it, day.pretreatment, day.sown_on).0)
     and day.sprouted == trials.sum(it => counted(it, day.pretreatment, day.sown_on).1)
+}
+
+spec fn is_enough(seeds: Int, batch: Batch) -> Bool {
+  seeds >= seeds_to_judge or seeds >= batch.details.test_size
+}
+
+// The seeds in all of the counted tests with this one's pretreatment and day.
+spec fn counted_with(trial: Trial, trials: [Trial]) -> Int {
+  trials.sum(it => counted(it, trial.sowing.pretreatment, trial.sowing.sown_on).0)
 }
 
 // The seeds sown and sprouted that a test adds to one pretreatment's result for one day.

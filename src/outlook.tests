@@ -1,4 +1,4 @@
-import ../share/stock { SeedCount, Stock }
+import ../share/stock { SeedCount, SomeSeeds, Stock }
 import ./garden { day, kangaroo_paw, sowing_of }
 import ./records { Outcome, Pretreatment }
 
@@ -7,10 +7,15 @@ fn batch_storing(stored: SeedCount) -> Batch {
   Batch { details: kangaroo_paw, stock: Stock(stored), entered_on: day("2026-11-05") }
 }
 
-fn dish(on: Str, outcome: Outcome, pretreatment: Pretreatment = "Smoke") -> Trial {
+fn dish(
+  on: Str,
+  outcome: Outcome,
+  pretreatment: Pretreatment = "Smoke",
+  of: SomeSeeds = 20,
+) -> Trial {
   Trial {
     batch_id: "paw",
-    sowing: sowing_of(20, pretreatment, on),
+    sowing: sowing_of(of, pretreatment, on),
     sown_by: "ann",
     outcome,
     outcome_by: "ann",
@@ -82,4 +87,47 @@ test "a batch whose seed has died is to be collected again" {
 test "a retired batch is never due, and gives no warning" {
   retired = of(Batch { ..batch_storing(110), standing: each(:retired, :replaced("new")) }, [])
   expect retired.due_on is none and retired.warnings.is_empty()
+}
+
+// ## Tests that show nothing
+
+test "a result needs ten counted seeds, or the batch's usual test if that's fewer" {
+  (usual, needed) = each((25, 10), (11, 10), (10, 10), (9, 9), (4, 4))
+  var batch = batch_storing(500)
+  batch.details.test_size = usual
+  short = [
+    dish("2025-03-10", :counted(1), of: 1),
+    dish("2025-03-10", :counted(0), of: needed - 2),
+    dish("2025-03-10", each(:growing, :spoiled("Mould"), :struck_out("Oops"))),
+    dish("2025-03-10", :counted(0), "Heat", of: 1),
+    dish("2025-03-11", :counted(0), of: 1),
+  ]
+  expect of(batch, short).series.is_empty() and of(batch, short).warnings.is_empty()
+  expect of(batch, short + [dish("2025-03-10", :counted(0), of: 1)]).latest()?.sown == needed
+}
+
+// These are few, so that tests are often replicates, and results often tie.
+type Treatment = smoke | heat | untreated
+type Year = Int where 2020 <= it <= 2023
+type Share = Int where 0 <= it <= 2  // How many halves of the seeds sprout.
+type FewSeeds = Int where 1 <= it <= 9
+type Drawn = (Treatment, Year, Share)
+
+fn drawn_dish(drawn: Drawn, seeds: SomeSeeds) -> Trial {
+  (treatment, year, halves) = drawn
+  pretreatment = Pretreatment.of(treatment.name) else never
+  dish("{year}-06-01", :counted(seeds * halves / 2), pretreatment, of: seeds)
+}
+
+test "a result that's too small changes no chart, decline, warning, last result or suggestion" (
+  large: List<Drawn>,
+  small: Drawn,
+  seeds: FewSeeds,
+) {
+  others = large.filter(it => (it.0, it.1) != (small.0, small.1)).map(it => drawn_dish(it, 20))
+  (before, after) = (outlook_after(others), outlook_after([drawn_dish(small, seeds)] + others))
+  expect after.series == before.series and after.warnings == before.warnings
+  expect after.interval_months == before.interval_months
+  expect (after.latest(), after.best_pretreatment())
+    == (before.latest(), before.best_pretreatment())
 }

@@ -12,13 +12,14 @@ proof fn keeps_each_test(trials: [Trial], pretreatment: Str, day: time.Date) {
   }
 }
 
-spec fn has_real_falls(found: Series, trials: [Trial]) -> Bool {
-  found.declines.all(it => is_borne_out(it, trials))
-    and if found.fading is some(fall) { is_borne_out(fall, trials) }
+spec fn has_real_falls(found: Series, batch: Batch, trials: [Trial]) -> Bool {
+  found.declines.all(it => is_borne_out(it, batch, trials))
+    and if found.fading is some(fall) { is_borne_out(fall, batch, trials) }
 }
 
-proof fn falls_are_real(found: Series, trials: [Trial]) {
+proof fn falls_are_real(found: Series, batch: Batch, trials: [Trial]) {
   require viability.is_judged(found), found.readings.all(day => is_result_of(day, trials))
+  require found.readings.all(day => is_enough(day.sown, batch))
 
-  claim has_real_falls(found, trials)
+  claim has_real_falls(found, batch, trials)
 }
