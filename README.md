@@ -27,7 +27,7 @@ Of recording a test:
 - It's saved with the seeds, pretreatment, day and result that were entered. So is a count that's accepted later.
 
 Of what's worked out from a batch's saved tests:
-- Each result adds up all the counted tests with one pretreatment on one day, and no others. Every counted test is in a result.
+- Each result adds up all the counted tests with one pretreatment on one day, and no others. A result is judged just when it has 10 seeds, or the batch's usual test size if that's less. The declines and the warnings about sprouting go by those results alone.
 - A result is a decline just when it's 10 points or more below an earlier one with the same pretreatment, with no decline between them. Nothing else shortens an interval, so different pretreatments are never compared.
 - The interval is halved once for each day that has a decline, down to a month.
 - A batch in use is called fading, barely sprouting or running out just when NOTES.md says. Fading goes by one pretreatment's results. A retired batch gets no warning.

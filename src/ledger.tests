@@ -52,7 +52,7 @@ fn Packet.tested(self) -> Int {
 
 fn Packet.spare(self) -> Int { max(0, @received - @tested() - @details.reserve) }
 
-// One pretreatment's percentage for each day that it has a result.
+// One pretreatment's percentage for each day that it has a result with enough seeds.
 fn Packet.results(self, treatment: Str) -> List<(time.Date, Int)> {
   days.filter_map(on => {
     var sown = 0, sprouted = 0
@@ -63,7 +63,7 @@ fn Packet.results(self, treatment: Str) -> List<(time.Date, Int)> {
       sprouted += seeds
     }
 
-    if sown == 0 { return none }
+    if sown < min(10, @details.test_size) { return none }
     (copy on, (F64(100 * sprouted) / F64(sown)).round().to_int() else never)
   })
 }
@@ -127,7 +127,7 @@ fn pick<T: Copy>(edit dice: random.Rng, choices: [T]) -> T { choices[dice.below(
 
 fn Packet.sow(edit self, client: TestClient, person: Person, edit dice: random.Rng) {
   sowing = Sowing {
-    seeds: pick(edit dice, [8, 10, 20]),
+    seeds: pick(edit dice, [4, 6, 9, 10, 20]),
     pretreatment: pick(edit dice, treatments),
     sown_on: pick(edit dice, days),
   }
@@ -187,6 +187,7 @@ fn Packet.manage(edit self, curator: TestClient, edit dice: random.Rng) {
       ..@details,
       reserve: pick(edit dice, [0, 100, 150]),
       interval_months: pick(edit dice, [3, 12, 60]),
+      test_size: pick(edit dice, [6, 20]),
     }
 
     @details = curator.send(Server.batches.update(@id, Edit.of(@details, wanted)))

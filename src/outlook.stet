@@ -91,15 +91,47 @@ pub fn of(batch: Batch, trials: [Trial]) -> Outlook {
 fn series_of(batch: Batch, trials: [Trial]) -> List<Series> {
   claim are_series_of(result, batch, trials)
 
-  results = trials.filter_map(reading)
-  all = viability.all_series(results)
+  judged = with_enough_seeds(batch, trials.filter(is_counted))
+  all = viability.all_series(judged.filter_map(reading))
   prove every found in all {
-    every day in found.readings { is_result_of(day, trials) }
+    every day in found.readings { is_result_of(day, trials) and is_enough(day.sown, batch) }
   } by {
-    keeps_each_test(trials, found.pretreatment, day.sown_on)
+    keeps_each_test(judged, found.pretreatment, day.sown_on)
+    keeps_replicates_together(
+      batch,
+      trials.filter(is_counted),
+      trials,
+      found.pretreatment,
+      day.sown_on,
+    )
   }
 
   all
+}
+
+fn is_counted(trial: Trial) -> Bool { trial.outcome is :counted(_) }
+
+// The tests that have enough seeds to be judged, together with their replicates among `trials`.
+fn with_enough_seeds(batch: Batch, trials: [Trial]) -> List<Trial> {
+  claim result == trials.filter(
+    it => is_enough(seeds_in(trials, it.sowing.pretreatment, it.sowing.sown_on), batch)
+  )
+
+  var seeds = Map<(Text, time.Date), Int>()
+  for done, trial in trials {
+    invariant every pretreatment: Text, day: time.Date {
+      (seeds.get((pretreatment, day)) else 0) == seeds_in(trials[..done], pretreatment, day)
+    }
+
+    seeds.get_or_insert(replicate_key(trial), 0) += trial.sowing.seeds
+  }
+
+  needed = min(seeds_to_judge, batch.details.test_size)
+  trials.filter(it => seeds[replicate_key(it)] >= needed)
+}
+
+fn replicate_key(trial: Trial) -> (Text, time.Date) {
+  (trial.sowing.pretreatment, trial.sowing.sown_on)
 }
 
 fn reading(trial: Trial) -> Reading? {
@@ -194,6 +226,14 @@ spec fn is_result_of(day: Reading, trials: [Trial]) -> Bool {
 
 spec fn is_enough(seeds: Int, batch: Batch) -> Bool {
   seeds >= seeds_to_judge or seeds >= batch.details.test_size
+}
+
+spec fn seeds_in(trials: [Trial], pretreatment: Str, day: time.Date) -> Int {
+  trials.sum(it => if it.sowing.pretreatment == pretreatment and it.sowing.sown_on == day {
+    it.sowing.seeds
+  } else {
+    0
+  })
 }
 
 // The seeds in all of the counted tests with this one's pretreatment and day.

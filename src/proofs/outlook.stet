@@ -12,6 +12,29 @@ proof fn keeps_each_test(trials: [Trial], pretreatment: Str, day: time.Date) {
   }
 }
 
+// A day's counted tests are either all judged or all left out.
+proof fn keeps_replicates_together(
+  batch: Batch,
+  all: [Trial],
+  trials: [Trial],
+  pretreatment: Str,
+  day: time.Date,
+) {
+  spec own = trials.filter(is_counted)
+  spec judged =
+    own.filter(it => is_enough(seeds_in(all, it.sowing.pretreatment, it.sowing.sown_on), batch))
+  spec is_kept = is_enough(seeds_in(all, pretreatment, day), batch)
+  claim seeds_in(own, pretreatment, day) == trials.sum(it => counted(it, pretreatment, day).0)
+  claim judged.sum(it => counted(it, pretreatment, day).0)
+    == if is_kept { trials.sum(it => counted(it, pretreatment, day).0) } else { 0 }
+  claim judged.sum(it => counted(it, pretreatment, day).1)
+    == if is_kept { trials.sum(it => counted(it, pretreatment, day).1) } else { 0 }
+
+  if trials.size > 0 {
+    keeps_replicates_together(batch, all, trials[..trials.size - 1], pretreatment, day)
+  }
+}
+
 spec fn has_real_falls(found: Series, batch: Batch, trials: [Trial]) -> Bool {
   found.declines.all(it => is_borne_out(it, batch, trials))
     and if found.fading is some(fall) { is_borne_out(fall, batch, trials) }
