@@ -42,7 +42,7 @@
 - Days are Perth's. Nothing is collected or sown in the future, or sown before it was collected.
 - Results are compared as the whole percentages that are shown, in the order that they were sown, whenever they were entered.
 - Tests that are sown on one day with one pretreatment are replicates, and are added together into one result.
-- A result is too small if its counted replicates together have fewer than 10 seeds, or fewer than the batch's usual test size if that's less than 10. That's the size as it is today. Its tests use their seeds, but it has no part in the chart, declines, warnings about sprouting, the last result or the suggested pretreatment.
+- A result is too small if its counted replicates together have fewer than 10 seeds, or fewer than the batch's usual test size if that's less than 10. That's the size as it is today. Its tests use their seeds, and the batch's screen marks them as too few to judge. It has no part in the chart, declines, warnings about sprouting, the last result or the suggested pretreatment.
 - A decline is a result that's 10 points or more below the best since that pretreatment's last decline, counting that decline itself. So a slow slide is caught, and one fall isn't counted twice.
 - Halving rounds down to whole months, and stops at one month. Declines that were sown on the same day halve the interval once.
 - The interval is worked out from the curator's interval and the results as they stand. So correcting a result can undo a halving, and halvings still apply after the curator changes the interval.

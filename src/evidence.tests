@@ -1,7 +1,7 @@
 // Which tests are trusted, as a volunteer sees it on a batch's screen.
 import test_tabs { css }
 import server/scenarios
-import ./garden { enter, sowing_of, tested_by_25 }
+import ./garden { enter, rows, sowing_of, tested_by_25 }
 import ./main { play }
 import ./people { invited }
 import ./trials
@@ -27,5 +27,29 @@ test "one seed is no evidence, until its replicates bring it to ten" {
     expect tab.texts(css(".warnings p")) == [] and tab.count(css(".chart .dot")) == 2
     expect tab.is_visible("It's tested every 6 months, down from 12 because it has declined.")
     expect tab.is_visible("1 Sept 2026")
+  })
+}
+
+test "a test is listed as too few to judge only if its whole result is" {
+  play(() => {
+    (paw, (ann, _)) = (enter(tested_by_25, 1_000), invited("ann"))
+    _ = ann.send(Server.trials.sow(paw, sowing_of(9, "Heat", "2025-03-01"), 9))
+    _ = ann.send(Server.trials.sow(paw, sowing_of(4, "Smoke", "2025-03-01"), 1))
+    _ = ann.send(Server.trials.sow(paw, sowing_of(6, "Smoke", "2025-03-01"), 3))
+    _ = ann.send(Server.trials.sow(paw, sowing_of(2, "Smoke", "2026-03-01"), 0))
+    tab = ann.open_tab("/batches/{paw}")
+    expect rows(tab) == [
+      "1 Mar 2026 ann | Smoke | 2 | 0% 0 sprouted Too few to judge | Change",
+      "1 Mar 2025 ann | Smoke | 6 | 50% 3 sprouted | Change",
+      "1 Mar 2025 ann | Smoke | 4 | 25% 1 sprouted | Change",
+      "1 Mar 2025 ann | Heat | 9 | 100% 9 sprouted Too few to judge | Change",
+    ]
+
+    tab.click("Record a test")
+    expect tab.value(css("dialog select")) == "Smoke"
+    expect tab.has_text(css(".comparison"), "Its last result was 40% in March 2025.")
+    tab.click("Cancel")
+    tab.visit("/batches")
+    expect rows(tab)[0].contains("No decline | 40% Smoke | 979")
   })
 }

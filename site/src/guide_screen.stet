@@ -1,6 +1,7 @@
 // How the store works, for someone who is new to it, and the list of pretreatments.
 import ../../share/thresholds {
-  comfortable_test_count, decline_points, fading_percent_of_best, poor_percent, weeks_to_sprout,
+  comfortable_test_count, decline_points, fading_percent_of_best, poor_percent, seeds_to_judge,
+  weeks_to_sprout,
 }
 import ../../src/account
 import ../../src/pretreatments
@@ -56,6 +57,10 @@ view Judging() {
     <p>
       <strong>"Like is only compared with like."</strong>
       " Seed that sprouts well after smoke may do nothing without it, so each pretreatment has its own line on the chart. Dishes that are sown on one day with one pretreatment are added together."
+    </p>
+    <p>
+      <strong>"A result needs {seeds_to_judge} seeds,"</strong>
+      " or the batch's usual test if that's smaller. One with fewer is listed, but isn't charted or judged."
     </p>
     <p>
       <strong>"A decline halves the interval,"</strong>

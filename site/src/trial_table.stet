@@ -3,7 +3,7 @@ import fields
 import locale
 import time
 import extra/data_table
-import ../../share/viability { Reading }
+import ../../share/viability { Reading, Series }
 import ../../src/batch_record { BatchRecord, ListedTrial }
 import ./result_dialog { ResultDialog }
 
@@ -42,6 +42,14 @@ fn percent_of(trial: ListedTrial) -> Int? {
   }.percent()
 }
 
+// The server leaves a result out of the series only if it has too few seeds.
+fn is_judged(trial: ListedTrial, all: [Series]) -> Bool {
+  all.any(series => {
+    series.pretreatment == trial.sowing.pretreatment
+      and series.readings.any(it => it.sown_on == trial.sowing.sown_on)
+  })
+}
+
 fn has_notes(trial: ListedTrial) -> Bool {
   not trial.sowing.note.is_blank() or trial.progress.outcome is :spoiled(_) | :struck_out(_)
 }
@@ -68,7 +76,7 @@ pub view TrialTable(batch: BatchRecord) {
   <data_table.Table table={@table} label="Tests">
     view cell(row, field) {
       if batch.trials.first_where(it => it.progress.id == row.id) is some(trial) {
-        <Cell trial={trial} field={field} on.open={@opened = trial}/>
+        <Cell trial={trial} all={batch.outlook.series} field={field} on.open={@opened = trial}/>
       }
     }
   </data_table.Table>
@@ -78,7 +86,7 @@ pub view TrialTable(batch: BatchRecord) {
   if @table.page_count > 1 { <data_table.Footer table={@table}/> }
 }
 
-view Cell(trial: ListedTrial, field: Str, on.open) {
+view Cell(trial: ListedTrial, all: List<Series>, field: Str, on.open) {
   match field {
     "sown_on" => <span class="two-lines">
       <span>{locale.date(trial.sowing.sown_on)}</span>
@@ -90,7 +98,7 @@ view Cell(trial: ListedTrial, field: Str, on.open) {
     } else {
       "{trial.sowing.seeds.with_commas()}"
     }
-    "percent" => <Result trial={trial}/>
+    "percent" => <Result trial={trial} is_too_small={not is_judged(trial, all)}/>
     "actions" => if trial.may_set_result {
       verb = if trial.progress.outcome is :growing { "Enter result" } else { "Change" }
       <button
@@ -111,12 +119,13 @@ view Cell(trial: ListedTrial, field: Str, on.open) {
   }
 }
 
-view Result(trial: ListedTrial) {
+view Result(trial: ListedTrial, is_too_small: Bool) {
   match trial.progress.outcome {
     :growing => <span class="badge primary">"Growing"</span>
     :counted(sprouted) => <span class="two-lines">
       <strong>"{percent_of(trial) else 0}%"</strong>
       <small class="muted">"{sprouted.with_commas()} sprouted"</small>
+      if is_too_small { <small class="warning">"Too few to judge"</small> }
     </span>
     :spoiled(_) => <span class="badge">"Spoiled"</span>
     :struck_out(_) => <span class="badge">"Struck out"</span>
