@@ -5,7 +5,7 @@ import server/scenarios { anonymous, becomes_true, wait }
 import ../share/stock { Stock }
 import ./account { signed_in }
 import ./batches
-import ./garden { counts, enter, plant_garden, rows, sowing_of }
+import ./garden { counts, enter, plant_garden, rows, sowing_of, tested_by_25 }
 import ./main { play }
 import ./people { invited }
 
@@ -107,6 +107,27 @@ test "no more seeds sprout than were sown" {
     expect ann.send(Server.trials.count(seen_as(dish, :growing), 21)) fails e
       and e.message == "That's more than the 20 sown."
     ann.send(Server.trials.count(seen_as(dish, :growing), 20))
+  })
+}
+
+test "a test can be spoiled at once, but isn't counted until it has had seven days" {
+  play(() => {
+    (paw, (ann, _)) = (enter(tested_by_25, 1_000), invited("ann"))
+    six_days_ago = sowing_of(25, on: "2027-02-23")
+    too_soon = "It's too soon. A count can be entered from 2 March 2027."
+    expect ann.send(Server.trials.sow(paw, six_days_ago, 0)) fails e and e.message == too_soon
+    expect counts(ann, paw) == (1_000, 1_000, 0)
+
+    dish = ann.send(Server.trials.sow(paw, six_days_ago))
+    expect ann.send(Server.trials.count(seen_as(dish, :growing), 0)) fails e
+      and e.message == too_soon
+    ann.send(Server.trials.spoil(seen_as(dish, :growing), "Mould"))
+    count = Server.trials.count(seen_as(dish, :spoiled("Mould")), 0)
+    expect signed_in("admin").send(count) fails e and e.message == too_soon
+    _ = ann.send(Server.trials.sow(paw, sowing_of(25, on: "2027-02-22"), 0))
+
+    wait(7h)  // It's past midnight in Perth, and still Monday in UTC.
+    ann.send(count)
   })
 }
 
