@@ -16,6 +16,9 @@ pub const poor_percent = 10
 // A batch is running out once it can't spare the seed for this many more tests.
 pub const comfortable_test_count = 3
 
+// A count can't be saved until this many days after the sowing.
+pub const days_before_count = 7
+
 // Most dishes have done sprouting after this many weeks.
 pub const weeks_to_sprout = 4
 

@@ -98,6 +98,12 @@ pub State is saved_state.Stored {
     )
     proved require kept_retired
 
+    kept_wait = tx.keeps_rule(
+      "no count is saved before the seeds have had time to sprout",
+      store_rules.waits_for_counts(before, after, tx.now),
+    )
+    proved require kept_wait
+
     kept_batches =
       tx.keeps_rule("no batch is ever deleted", store_rules.keeps_batches(before, after))
     proved require kept_batches

@@ -3,6 +3,9 @@
 import ../share/stock { SeedCount, SomeSeeds, Stock }
 import ./garden { day, kangaroo_paw, sowing_of }
 
+// It's the first moment of 8 March in Perth, seven days after these tests are sown.
+const now = day("2027-03-07").start_of_day() + 16h
+
 // One batch of 200 seeds has a reserve of 100, and Ann has sown 20 of them.
 fn sample_state() -> State {
   var sample = State {}
@@ -13,9 +16,7 @@ fn sample_state() -> State {
   sample
 }
 
-fn entry_by(by: Str) -> Entry {
-  Entry { at: Moment.epoch(), by, event: :received, stored: 200 }
-}
+fn entry_by(by: Str) -> Entry { Entry { at: now, by, event: :received, stored: 200 } }
 
 fn new_batch(number: records.BatchNumber) -> Batch {
   details = records.Details { ..kangaroo_paw, number }
@@ -75,7 +76,7 @@ fn broken_by(user_id: Str, make_edit: fn(edit State)) -> Text {
 
 fn broken_from(before: State, user_id: Str, make_edit: fn(edit State)) -> Text {
   role = if user_id == "cleo" { Role.curator } else { Role.volunteer }
-  var after = copy before, tx = saved_state.fake_tx(user_id, Moment.epoch(), role.rank())
+  var after = copy before, tx = saved_state.fake_tx(user_id, now, role.rank())
   after.history.insert(("paw", "2"), entry_by(user_id))
   make_edit(edit after)
   saved_state.run_rules(before, after, edit tx)
@@ -118,6 +119,22 @@ test "striking out one test doesn't let another dip into the reserve" {
 
 test "a batch's seeds tested are the sum of its tests" {
   expect broken_by("cleo", db => move_to_tested(edit db, each(-1, 1))).contains("sum of its tests")
+}
+
+test "no count is saved before the seeds have had time to sprout, but one that's saved stays" {
+  var before = sample_state()
+  _ = before.trials.update("first", trial => { trial.sowing.sown_on = day("2027-03-02") })
+  expect broken_from(before, "cleo", db => force_outcome(edit db, :counted(3), "cleo"))
+    .contains("time to sprout")
+  expect broken_from(before, "ann", db => force_outcome(edit db, :spoiled("Mould"), "ann")) == ""
+  expect broken_from(before, "ann", db => force_sowing(edit db, "next", "ann", 5)) == ""
+
+  sowing = broken_by("ann", db => {
+    force_sowing(edit db, "next", "ann", 5)
+    _ = db.trials.update("next", trial => { trial.sowing.sown_on = day("2027-03-02") })
+  })
+
+  expect sowing.contains("time to sprout")
 }
 
 test "no batch is ever deleted" {
@@ -170,7 +187,7 @@ test "a test that's struck out gives its seeds back, and stays so" {
   striking_out = broken_by("ann", db => force_outcome(edit db, :struck_out("Oops"), "ann"))
   expect striking_out.contains("sum of its tests")
 
-  var before = sample_state(), tx = saved_state.fake_tx("ann", Moment.epoch())
+  var before = sample_state(), tx = saved_state.fake_tx("ann", now)
   force_strike_out(edit before, "ann")
   saved_state.run_rules(before, sample_state(), edit tx)
   expect tx.broken_rule is some(rule) and "{rule.text()}".contains("stays so")
@@ -253,6 +270,6 @@ test "a volunteer adds only so much in a day, and can't date it to another" {
     .contains("only so much")
   expect broken_from(busy, "bo", db => db.history.put(("paw", "3"), entry_by("bo"))) == ""
 
-  postdated = Entry { ..entry_by("ann"), at: Moment.epoch() + 24h }
+  postdated = Entry { ..entry_by("ann"), at: now + 24h }
   expect broken_by("ann", db => db.history.put(("paw", "3"), postdated)).contains("only so much")
 }

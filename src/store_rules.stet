@@ -1,6 +1,7 @@
 // What each of the store's rules means. Every function here says whether a change, from `before` to
 // `after`, follows one rule. state.stet names them, and applies them to every change.
-import ../share/thresholds { daily_entries }
+import time
+import ../share/thresholds { daily_entries, days_before_count }
 import ./lookalikes
 import ./perth
 import ./records { Batch }
@@ -51,6 +52,15 @@ fn all_draws(before: State, after: State, rule: fn(Batch?, Batch) -> Bool) -> Bo
   })
 
   of_counts and of_new_tests
+}
+
+// ## Results
+
+// This leaves alone a count that's already saved.
+pub fn waits_for_counts(before: State, after: State, now: Moment) -> Bool {
+  after.trials.all_new_values(before.trials, it => (it.outcome, it.sowing.sown_on), ((outcome, sown_on)) => {
+    outcome is not :counted(_) or time.days_between(sown_on, perth.date(now)) >= days_before_count
+  })
 }
 
 // ## The record
