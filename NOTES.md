@@ -17,6 +17,7 @@
 - A batch's seeds tested are the sum of what its tests sowed, leaving out tests that were struck out.
 - No test dips into the reserve, even when two volunteers draw from a batch at once.
 - No more seeds sprout than were sown.
+- No count is saved until 7 days after the sowing. Counts that were saved sooner, before that rule, stay.
 - A strike-out never adds seeds that a recount has already counted.
 
 ### Declines
@@ -48,7 +49,7 @@
 - The interval is worked out from the curator's interval and the results as they stand. So correcting a result can undo a halving, and halvings still apply after the curator changes the interval.
 - A test is due one interval after the latest sowing that's growing or counted. A batch with no such sowing is due from the day that it was entered.
 - A batch with nothing above its reserve isn't listed as due, since it can't be tested. It's listed to be collected again.
-- A test is ready to count four weeks after it's sown, though its result can be entered at any time.
+- A test is ready to count four weeks after it's sown, though a count is accepted after 7 days. A test can be spoiled at any time.
 - A batch is fading if, for any pretreatment, the latest result is under three quarters of the best, and 10 points or more below it.
 - A batch barely sprouts if it has results, and the latest for every pretreatment is under 10%. That isn't a decline, since the seed may only be dormant.
 - A batch is running out if it has seed above its reserve for fewer than three tests of its usual size.

@@ -15,6 +15,7 @@ Open http://127.0.0.1:8081 and sign in with those, as the first curator. Invite 
 Of every change that the server can make, including any that's added later:
 - A batch's seeds received equal those stored plus those that its tests sowed, leaving out tests that were struck out.
 - No test dips into the reserve, or draws on a retired batch, even if the same change strikes out another. The store makes changes one at a time, so that holds when two volunteers draw at once.
+- No count is saved until 7 days after its sowing.
 - No batch or test is deleted, what a test sowed is never rewritten, and one that's struck out stays so.
 - Every change to a batch or a test adds to its history, which is only ever added to. What the new line says is only tested.
 - Nobody records a test or a result under someone else's account, or is given a name that someone else has. Which names count as the same is only tested. A near miss, such as a Cyrillic a for a Latin one, is a different name, and two people who already shared a name keep it.
@@ -23,7 +24,7 @@ Of every change that the server can make, including any that's added later:
 - Only a curator enters, edits, recounts or retires a batch, sets its collection site, adds a pretreatment, or sets someone else's name.
 
 Of recording a test:
-- It's accepted just when its batch is in use and can spare the seeds, its pretreatment is listed, it's sown between the collection and today, no more sprouted than were sown, and a volunteer is within the day's limit.
+- It's accepted just when its batch is in use and can spare the seeds, its pretreatment is listed, it's sown between the collection and today, no more sprouted than were sown, any count has waited its 7 days, and a volunteer is within the day's limit.
 - It's saved with the seeds, pretreatment, day and result that were entered. So is a count that's accepted later.
 
 Of what's worked out from a batch's saved tests:

@@ -51,7 +51,9 @@ test "a volunteer learns that the notes were changed, but not what a curator too
 test "a test's note isn't copied into the history, however often its result is corrected" {
   play(() => {
     (paw, (ann, _)) = (enter(), invited("ann"))
-    id = ann.send(Server.trials.sow(paw, Sowing { ..sowing_of(20), note: "A long story" }, 8))
+    id = ann.send(
+      Server.trials.sow(paw, Sowing { ..sowing_of(20, on: "2027-02-01"), note: "A long story" }, 8)
+    )
     ann.send(Server.trials.count(Seen.of(Progress { id, outcome: :counted(8) }), 9))
     expect not ann.post_call(Server.history.of_batch(paw)).contains("A long story")
   })
@@ -61,7 +63,7 @@ test "a volunteer can type in a thousand old tests in a day, and then has to wai
   set_time_limit(5m)
   play(() => {
     (paw, (ann, _), (bo, _)) = (enter(received: 50_000), invited("ann"), invited("bo"))
-    with_result = Server.trials.sow(paw, sowing_of(20), 18)
+    with_result = Server.trials.sow(paw, sowing_of(20, on: "2027-02-01"), 18)
     for _ in 1..1_000 { _ = ann.send(with_result) }
     seen = Seen.of(Progress { id: ann.send(with_result), outcome: :counted(18) })
 

@@ -41,10 +41,13 @@ const today = day("2027-03-01")
 const treatments: List<records.Pretreatment> = ["Smoke", "Heat"]
 
 // These are few, so that tests are often replicates, and they're in order.
-const days: List<time.Date> =
-  ["2024-02-29", "2025-08-31", "2026-03-01", "2026-05-30", "2026-11-30"].map(it => day(it))
+const days: List<time.Date> = [
+  "2024-02-29", "2025-08-31", "2026-03-01", "2026-05-30", "2026-11-30", "2027-02-22", "2027-02-23",
+].map(it => day(it))
 
 // ## The plain ledger
+
+fn may_be_counted(sowing: Sowing) -> Bool { sowing.sown_on <= day("2027-02-22") }
 
 fn Packet.tested(self) -> Int {
   @dishes.filter(it => it.outcome is not :struck_out(_)).sum(it => it.sowing.seeds)
@@ -134,7 +137,8 @@ fn Packet.sow(edit self, client: TestClient, person: Person, edit dice: random.R
 
   sprouted = if dice.below(4) > 0 { some(dice.below(sowing.seeds + 1)) } else { none }
   call = Server.trials.sow(@id, sowing, sprouted)
-  if @is_retired or sowing.seeds > @spare() {
+  is_too_soon = sprouted is not none and not may_be_counted(sowing)
+  if @is_retired or sowing.seeds > @spare() or is_too_soon {
     expect not accepts(client, call)
     return
   }
@@ -159,8 +163,11 @@ fn Dish.change(edit self, client: TestClient, person: Person, edit dice: random.
       Server.trials.strike_out(seen, "Oops"),
       person is :curator or (person == @sown_by and not @is_recounted),
     )
-    else =>
-      (Outcome.counted(sprouted), Server.trials.count(seen, sprouted), sprouted <= @sowing.seeds)
+    else => (
+      Outcome.counted(sprouted),
+      Server.trials.count(seen, sprouted),
+      sprouted <= @sowing.seeds and may_be_counted(@sowing),
+    )
   }
 
   is_allowed = is_valid and @is_open_to(person)

@@ -58,9 +58,13 @@ fn all_draws(before: State, after: State, rule: fn(Batch?, Batch) -> Bool) -> Bo
 
 // This leaves alone a count that's already saved.
 pub fn waits_for_counts(before: State, after: State, now: Moment) -> Bool {
-  after.trials.all_new_values(before.trials, it => (it.outcome, it.sowing.sown_on), ((outcome, sown_on)) => {
-    outcome is not :counted(_) or time.days_between(sown_on, perth.date(now)) >= days_before_count
-  })
+  after.trials.all_new_values(
+    before.trials,
+    it => (it.outcome, it.sowing.sown_on),
+    ((outcome, sown_on)) => {
+      outcome is not :counted(_) or time.days_between(sown_on, perth.date(now)) >= days_before_count
+    },
+  )
 }
 
 // ## The record

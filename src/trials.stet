@@ -1,9 +1,10 @@
 // Recording sprouting tests.
 import calls { Seen }
 import time
+import zone
 import server/backend { Now, Tx, User }
 import ../share/stock { SeedCount }
-import ../share/thresholds { daily_entries }
+import ../share/thresholds { daily_entries, days_before_count }
 import ../share/viability { Reading }
 import ./access
 import ./history
@@ -71,11 +72,11 @@ export mutation sow(
       }
   }
 
-  batch = access.batch(db, user, batch_id)
-  check_sowing(db, batch, sowing, perth.date(tx.now))
+  (batch, today) = (access.batch(db, user, batch_id), perth.date(tx.now))
+  check_sowing(db, batch, sowing, today)
   stock = batch.stock.after_sowing(sowing.seeds, batch.details.reserve)
     else fail calls.invalid(why_too_many(batch), field: "seeds")
-  outcome = if sprouted is some(seeds) { counted(sowing, seeds) } else { Outcome.growing }
+  outcome = if sprouted is some(seeds) { counted(sowing, seeds, today) } else { Outcome.growing }
 
   id = tx.new_id()
   db.batches.put(batch_id, Batch { ..batch, stock })
@@ -106,7 +107,8 @@ export mutation count(
   claim if succeeds { db.trials.row(seen.value.id)?.outcome == :counted(sprouted) }
 
   trial = unchanged_trial(db, user, seen, :set_result)
-  set_outcome(edit db, edit tx, seen.value.id, trial, counted(trial.sowing, sprouted))
+  outcome = counted(trial.sowing, sprouted, perth.date(tx.now))
+  set_outcome(edit db, edit tx, seen.value.id, trial, outcome)
 }
 
 export mutation spoil(
@@ -158,9 +160,16 @@ fn set_outcome(edit db: State, edit tx: Tx, id: Str, trial: Trial, outcome: Outc
   history.record(edit db, edit tx, trial.batch_id, :ended(trial.sowing, outcome))
 }
 
-fn counted(sowing: Sowing, sprouted: SeedCount) -> Outcome {
+fn counted(sowing: Sowing, sprouted: SeedCount, today: time.Date) -> Outcome {
   if sprouted > sowing.seeds {
     fail calls.invalid("That's more than the {sowing.seeds} sown.", field: "sprouted")
+  }
+
+  first_day =
+    sowing.sown_on.plus_days(days_before_count) else panic("nothing is sown in the future")
+  if today < first_day {
+    from = zone.format("%-d %B %Y", first_day.start_of_day())
+    fail calls.invalid("It's too soon. A count can be entered from {from}.", field: "sprouted")
   }
 
   :counted(sprouted)
@@ -205,6 +214,7 @@ spec fn may_sow(
     and batch.stock.stored - sowing.seeds >= batch.details.reserve
     and batch.details.collected_on <= sowing.sown_on <= today
     and (sprouted else 0) <= sowing.seeds
+    and (sprouted is none or time.days_between(sowing.sown_on, today) >= days_before_count)
     and pretreatments.is_listed(db, sowing.pretreatment)
 }
 

@@ -99,11 +99,11 @@ fn seen_as(id: Str, outcome: Outcome) -> Seen<Progress> { Seen.of(Progress { id,
 test "no more seeds sprout than were sown" {
   play(() => {
     (paw, (ann, _)) = (enter(), invited("ann"))
-    expect ann.send(Server.trials.sow(paw, sowing_of(20), 21)) fails e
+    expect ann.send(Server.trials.sow(paw, sowing_of(20, on: "2027-02-01"), 21)) fails e
       and e.message == "That's more than the 20 sown."
     expect counts(ann, paw) == (200, 200, 0)
 
-    dish = ann.send(Server.trials.sow(paw, sowing_of(20)))
+    dish = ann.send(Server.trials.sow(paw, sowing_of(20, on: "2027-02-01")))
     expect ann.send(Server.trials.count(seen_as(dish, :growing), 21)) fails e
       and e.message == "That's more than the 20 sown."
     ann.send(Server.trials.count(seen_as(dish, :growing), 20))
@@ -134,7 +134,7 @@ test "a test can be spoiled at once, but isn't counted until it has had seven da
 test "anyone counts a growing test, and then only they or a curator can change it" {
   play(() => {
     (paw, (ann, _), (bo, _)) = (enter(), invited("ann"), invited("bo"))
-    dish = ann.send(Server.trials.sow(paw, sowing_of(20)))
+    dish = ann.send(Server.trials.sow(paw, sowing_of(20, on: "2027-02-01")))
     expect bo.send(Server.trials.strike_out(seen_as(dish, :growing), "Mine now")) fails e
       and e.message.starts_with("Only a curator or the person who sowed")
     bo.send(Server.trials.count(seen_as(dish, :growing), 15))
@@ -156,7 +156,7 @@ test "anyone counts a growing test, and then only they or a curator can change i
 test "a curator whose screen is behind doesn't overwrite a result unseen" {
   play(() => {
     (paw, (ann, _)) = (enter(), invited("ann"))
-    dish = ann.send(Server.trials.sow(paw, sowing_of(20)))
+    dish = ann.send(Server.trials.sow(paw, sowing_of(20, on: "2027-02-01")))
     ann.send(Server.trials.count(seen_as(dish, :growing), 15))
     expect signed_in("admin").send(Server.trials.count(seen_as(dish, :growing), 2)) fails e
       and e.code == "changed_elsewhere"
@@ -230,13 +230,14 @@ test "a volunteer sows a test, another counts it, and a decline halves the inter
     (anns, bos) = (ann.open_tab("/batches/{paw}"), bo.open_tab("/batches/{paw}"))
     anns.click("Record a test")
     expect (anns.value("Seeds sown"), anns.value("Sown on")) == ("20", "2027-03-01")
+    anns.type("Sown on", "2027-02-01")
     anns.click("Save test")
     expect anns.is_visible("160 stored") and anns.is_visible("Growing")
-    expect anns.is_visible("The last test was sown on 1 Mar 2027, and is still growing.")
+    expect anns.is_visible("The last test was sown on 1 Feb 2027, and is still growing.")
 
     expect becomes_true(10s, () => bos.is_visible("Growing"))
     expect not bos.is_visible("Change: Smoke, 1 Mar 2026")
-    bos.click("Enter result: Smoke, 1 Mar 2027")
+    bos.click("Enter result: Smoke, 1 Feb 2027")
     expect not bos.is_visible("Entered by mistake")
     bos.type("Sprouted", "21")
     bos.click("Save result")
@@ -244,7 +245,7 @@ test "a volunteer sows a test, another counts it, and a decline halves the inter
     bos.type("Sprouted", "15")
     bos.click("Save result")
     expect bos.is_visible("It's tested every 6 months, down from 12 because it has declined.")
-    expect bos.is_visible("1 Sept 2027")
+    expect bos.is_visible("1 Aug 2027")
 
     correct_latest(bos)
     expect bos.value("Sprouted") == "15"
@@ -266,8 +267,12 @@ test "the form offers the pretreatment that worked best, and warns of a new one"
     tab.type("Sprouted", "9")
     tab.type("Note", "Nicked with a scalpel")
     tab.click("Save test")
+    expect tab.texts(css(".field-error"))
+      == ["It's too soon. A count can be entered from 8 March 2027."]
+    tab.type("Sown on", "2027-02-01")
+    tab.click("Save test")
     expect rows(tab)[0]
-      == "1 Mar 2027 bo | Scarified | 20 | 45% 9 sprouted | Nicked with a scalpel | Change"
+      == "1 Feb 2027 bo | Scarified | 20 | 45% 9 sprouted | Nicked with a scalpel | Change"
   })
 }
 
@@ -291,9 +296,9 @@ test "of two volunteers who both see the last spare seeds, the second is told" w
 test "of two volunteers who count the same dish, the second is told" with test_tabs {
   play(() => {
     (paw, (ann, _)) = (enter(), invited("ann"))
-    dish = ann.send(Server.trials.sow(paw, sowing_of(20)))
+    dish = ann.send(Server.trials.sow(paw, sowing_of(20, on: "2027-02-01")))
     tab = invited("bo").0.open_tab("/batches/{paw}")
-    tab.click("Enter result: Smoke, 1 Mar 2027")
+    tab.click("Enter result: Smoke, 1 Feb 2027")
     tab.type("Sprouted", "11")
     ann.send(Server.trials.count(seen_as(dish, :growing), 12))
     tab.click("Save result")

@@ -1,7 +1,7 @@
 // How the store works, for someone who is new to it, and the list of pretreatments.
 import ../../share/thresholds {
-  comfortable_test_count, decline_points, fading_percent_of_best, poor_percent, seeds_to_judge,
-  weeks_to_sprout,
+  comfortable_test_count, days_before_count, decline_points, fading_percent_of_best, poor_percent,
+  seeds_to_judge, weeks_to_sprout,
 }
 import ../../src/account
 import ../../src/pretreatments
@@ -45,7 +45,7 @@ view Steps() {
       </li>
       <li>"Repeat the pretreatment that's suggested, unless the curator has asked for another."</li>
       <li>
-        "After about {weeks_to_sprout} weeks, count what has sprouted and enter the result. Anyone can."
+        "After about {weeks_to_sprout} weeks, count what has sprouted and enter the result. Anyone can, though not in the first {days_before_count} days."
       </li>
     </ol>
   </div>
