@@ -1,10 +1,13 @@
 // Which tests are trusted, as a volunteer sees it on a batch's screen.
+import calls { Seen }
 import test_tabs { css }
-import server/scenarios
+import server/scenarios { TestClient }
+import ./agenda
+import ./batch_record
 import ./garden { enter, rows, sowing_of, tested_by_25 }
 import ./main { play }
 import ./people { invited }
-import ./trials
+import ./trials { Progress }
 
 with scenarios, test_tabs
 
@@ -51,5 +54,37 @@ test "a test is listed as too few to judge only if its whole result is" {
     tab.click("Cancel")
     tab.visit("/batches")
     expect rows(tab)[0].contains("No decline | 40% Smoke | 979")
+  })
+}
+
+fn due_on(client: TestClient, batch_id: Str) -> Text {
+  "{client.send(Server.batch_record.get(batch_id)).outlook.due_on else panic("it can be tested")}"
+}
+
+test "another pretreatment leaves a batch overdue, until it matches the best" {
+  play(() => {
+    (paw, (ann, _)) = (enter(tested_by_25, 1_000), invited("ann"))
+    _ = ann.send(Server.trials.sow(paw, sowing_of(25, "Smoke", "2021-03-01"), 23))
+    id = ann.send(Server.trials.sow(paw, sowing_of(25, "Heat", "2026-12-01")))
+    expect due_on(ann, paw) == "2022-03-01"
+
+    ann.send(Server.trials.count(Seen.of(Progress { id, outcome: :growing }), 0))
+    expect ann.send(Server.agenda.get()).due.map(it => "{it.due_on}") == ["2022-03-01"]
+    ann.send(Server.trials.count(Seen.of(Progress { id, outcome: :counted(0) }), 22))
+    expect due_on(ann, paw) == "2022-03-01"
+
+    ann.send(Server.trials.count(Seen.of(Progress { id, outcome: :counted(22) }), 23))
+    expect due_on(ann, paw) == "2027-12-01"
+  })
+}
+
+test "while nothing has worked, any pretreatment puts off the next test, given ten seeds" {
+  play(() => {
+    (paw, (ann, _)) = (enter(tested_by_25, 1_000), invited("ann"))
+    _ = ann.send(Server.trials.sow(paw, sowing_of(25, "Untreated", "2024-03-01"), 1))
+    _ = ann.send(Server.trials.sow(paw, sowing_of(5, "Smoke", "2026-12-01")))
+    expect due_on(ann, paw) == "2025-03-01"
+    _ = ann.send(Server.trials.sow(paw, sowing_of(5, "Smoke", "2026-12-01")))
+    expect due_on(ann, paw) == "2027-12-01"
   })
 }
