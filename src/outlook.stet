@@ -56,7 +56,7 @@ pub fn of(batch: Batch, trials: [Trial]) -> Outlook {
 
   claim result.spare == max(0, batch.stock.stored - batch.details.reserve)
   claim result.tests_left == result.spare / batch.details.test_size
-  claim is_last_sowing(result.last_sown_on, trials)
+  claim is_last_sowing(result.last_sown_on, batch, result.series, trials)
   claim is_scheduled(batch, result)
 
   series = series_of(batch, trials)
@@ -260,15 +260,34 @@ spec fn is_warranted(warning: Warning, batch: Batch, series: [Series]) -> Bool {
   }
 }
 
-spec fn is_last_sowing(day: time.Date?, trials: [Trial]) -> Bool {
-  last = day else return every trial in trials { is_lost(trial) }
-  trials.any(it => not is_lost(it) and it.sowing.sown_on == last)
-    and trials.all(it => is_lost(it) or it.sowing.sown_on <= last)
+spec fn is_last_sowing(day: time.Date?, batch: Batch, series: [Series], trials: [Trial]) -> Bool {
+  last = day else return every trial in trials { not puts_off(trial, batch, series, trials) }
+  trials.any(it => puts_off(it, batch, series, trials) and it.sowing.sown_on == last)
+    and trials.all(it => not puts_off(it, batch, series, trials) or it.sowing.sown_on <= last)
+}
+
+spec fn puts_off(trial: Trial, batch: Batch, series: [Series], trials: [Trial]) -> Bool {
+  (pretreatment, day) = (trial.sowing.pretreatment, trial.sowing.sown_on)
+  not is_lost(trial)
+    and is_enough(seeds_in(trials.filter(it => not is_lost(it)), pretreatment, day), batch)
+    and has_matched_the_best(pretreatment, series)
+}
+
+// It has done as well as every result that shows some life.
+spec fn has_matched_the_best(pretreatment: Str, series: [Series]) -> Bool {
+  every found in series {
+    every day in found.readings {
+      day.percent() < poor_percent or any own in series {
+        own.pretreatment == pretreatment and own.readings.any(it => it.percent() >= day.percent())
+      }
+    }
+  }
 }
 
 spec fn is_lost(trial: Trial) -> Bool { trial.outcome is :spoiled(_) | :struck_out(_) }
 
-// Every batch that can be tested has a day for it, which is one interval after its last sowing.
+// Every batch that can be tested has a day for it, which is one interval after the last sowing
+// that puts it off.
 spec fn is_scheduled(batch: Batch, forecast: Outlook) -> Bool {
   can_be_tested = batch.standing is :in_use and batch.stock.stored > batch.details.reserve
   due_on = forecast.due_on else return not can_be_tested

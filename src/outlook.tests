@@ -131,3 +131,19 @@ test "a result that's too small changes no chart, decline, warning, last result 
   expect (after.latest(), after.best_pretreatment())
     == (before.latest(), before.best_pretreatment())
 }
+
+test "a sowing that can't show a decline in the best pretreatment never makes a batch due later" (
+  earlier: List<Drawn>,
+  tried: Treatment,
+  few: FewSeeds,
+) {
+  others = earlier.filter(it => it.0 != tried).map(it => drawn_dish(it, 20))
+  pretreatment = Pretreatment.of(tried.name) else never
+  small = dish("2027-01-10", each(:growing, :counted(few)), pretreatment, of: few)
+  expect outlook_after(others + [small]).due_on == outlook_after(others).due_on
+
+  best = others.map(it => it.outcome.sprouted()).max() else 0
+  if best == 0 { return }
+  worse = dish("2027-01-10", each(:growing, :counted(best - 1)), pretreatment)
+  expect outlook_after(others + [worse]).due_on == outlook_after(others).due_on
+}
