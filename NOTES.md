@@ -7,8 +7,6 @@
 4. **May volunteers know where seed was collected?** We assumed not, since some of these plants are rare enough to be poached.
 5. **How should a wrongly entered sowing be corrected?** Today it's struck out and recorded again. In between, the ledger counts seeds that are really in a dish, and another volunteer may draw them. The real packet then dips into the reserve, and the first test can't be recorded again. Nor can it on a retired batch. The alternative is one step that does both.
 6. **What does a recount mean?** Today any difference changes the seeds received, so 600 seeds lost to weevils read as 600 that never came, and only the history says otherwise. The alternative is a count of seeds lost, which the brief's sum has no place for. Also, a test that was sown before a recount and is recorded after it takes its seeds twice, until the next recount.
-7. **Should every result count as evidence?** Today it does. One seed that sprouts is a best of 100%, so a later 70 of 100 has the batch collected again. A 0 that's typed on the day of sowing halves the interval. The alternative is a least number of seeds and days.
-8. **Should a new pretreatment put off the next test?** Today it does, though it can't show a decline. A batch that was last smoked six years ago, and gives 0% with heat today, reads "No decline" and isn't due for a year. The alternative is to count only a test that can be compared.
 9. **Is 2,000 lines of history a day enough for a volunteer?** The brief has no limit. A misused account can still add 16 MB of notes a day until it's disabled, and those are never deleted.
 
 ## Rules that always hold
@@ -24,6 +22,7 @@
 - Tests with different pretreatments are never compared as evidence of decline.
 - A decline halves the batch's interval.
 - A result that's too small makes no difference to any decline.
+- Once a batch has a result of 10% or more, a pretreatment that has never matched its best doesn't put off its retest.
 
 ### The record
 - No batch or test is ever deleted, and what a test sowed is never rewritten.
@@ -47,7 +46,8 @@
 - A decline is a result that's 10 points or more below the best since that pretreatment's last decline, counting that decline itself. So a slow slide is caught, and one fall isn't counted twice.
 - Halving rounds down to whole months, and stops at one month. Declines that were sown on the same day halve the interval once.
 - The interval is worked out from the curator's interval and the results as they stand. So correcting a result can undo a halving, and halvings still apply after the curator changes the interval.
-- A test is due one interval after the latest sowing that's growing or counted. A batch with no such sowing is due from the day that it was entered.
+- A test is due one interval after the latest sowing that puts it off. A batch with no such sowing is due from the day that it was entered.
+- A sowing puts off the next test if it's growing or counted, it isn't too small when its growing and counted replicates are added together, and its pretreatment has the batch's best result or shares it. Until the batch has a result of 10% or more, any pretreatment will do. A result that's too small is never the best, and doesn't count as reaching 10%.
 - A batch with nothing above its reserve isn't listed as due, since it can't be tested. It's listed to be collected again.
 - A test is ready to count four weeks after it's sown, though a count is accepted after 7 days. A test can be spoiled at any time.
 - A batch is fading if, for any pretreatment, the latest result is under three quarters of the best, and 10 points or more below it.

@@ -32,7 +32,8 @@ Of what's worked out from a batch's saved tests:
 - A result is a decline just when it's 10 points or more below an earlier one with the same pretreatment, with no decline between them. Nothing else shortens an interval, so different pretreatments are never compared.
 - The interval is halved once for each day that has a decline, down to a month.
 - A batch in use is called fading, barely sprouting or running out just when NOTES.md says. Fading goes by one pretreatment's results. A retired batch gets no warning.
-- A batch that can be tested is due one interval after its last growing or counted test, or else from the day that it was entered. No other batch is due.
+- A batch that can be tested is due one interval after the last sowing that puts it off, or else from the day that it was entered. No other batch is due.
+- A sowing puts it off just when it's growing or counted, it has enough seeds with its replicates, and its pretreatment has done as well as every judged result of 10% or more.
 - The server sends all of that to the batch's screen. What it sends to the first screen has every test that's due or coming up, and every batch's warnings.
 
 Of collection sites:

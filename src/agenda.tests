@@ -15,12 +15,13 @@ test "the first screen lists what's due, growing, coming up and to be collected"
     _ = plant_garden()
     tab = invited("bo").0.open_tab("/")
     expect tab.texts(css(".stats > div")) == [
-      "Tests due 2 1 more coming up",
+      "Tests due 3 1 more coming up",
       "Ready to count 1 of 1 growing",
       "To collect again 2 of 5 batches",
       "Seeds stored 7,480 in batches in use",
     ]
     expect listed(tab, "due") == [
+      "Acacia pulchella AP-7 · Fridge A · Repeat: Hot water 8 months overdue Record a test",
       "Anigozanthos manglesii KP-1 · Fridge A · Repeat: Smoke 6 weeks overdue Record a test",
       "Rhodanthe chlorocephala RC-3 · Fridge A · No result yet Due today Record a test",
     ]
@@ -42,7 +43,7 @@ test "a volunteer sows and counts from the first screen, and the others see it" 
     (bos, cys) = (invited("bo").0.open_tab("/"), invited("cy").0.open_tab("/"))
     bos.click("Record a test of RC-3")
     bos.click("Save test")
-    expect becomes_true(10s, () => listed(cys, "due").size == 1)
+    expect becomes_true(10s, () => listed(cys, "due").size == 2)
     expect listed(cys, "growing")[1].contains("bo sowed 20 seeds on 1 Mar 2027 Ready in 4 weeks")
     expect cys.texts(css(".stats > div"))[1] == "Ready to count 1 of 2 growing"
 

@@ -66,7 +66,13 @@ test "another pretreatment leaves a batch overdue, until it matches the best" {
     (paw, (ann, _)) = (enter(tested_by_25, 1_000), invited("ann"))
     _ = ann.send(Server.trials.sow(paw, sowing_of(25, "Smoke", "2021-03-01"), 23))
     id = ann.send(Server.trials.sow(paw, sowing_of(25, "Heat", "2026-12-01")))
-    expect due_on(ann, paw) == "2022-03-01"
+    tab = ann.open_tab("/batches/{paw}")
+    expect tab.texts(css(".schedule p")) == [
+      "1 Mar 2022 5 years overdue",
+      "It's tested every 12 months.",
+      "The last test was sown on 1 Dec 2026, and is still growing.",
+      "It doesn't put off the next, since it had too few seeds or its pretreatment hasn't matched the batch's best.",
+    ]
 
     ann.send(Server.trials.count(Seen.of(Progress { id, outcome: :growing }), 0))
     expect ann.send(Server.agenda.get()).due.map(it => "{it.due_on}") == ["2022-03-01"]

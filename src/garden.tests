@@ -79,7 +79,8 @@ pub fn plant_garden() -> Garden {
     // The grevillea is running out, and has a dish that's ready to count.
     (garden.grevillea, "2026-01-20", "Heat and smoke", 14),
     (garden.grevillea, "2027-01-25", "Heat and smoke", none),
-    // The wattle is steady, though it did worse untreated. The everlasting has never been tested.
+    // The wattle did worse untreated, which is no decline and leaves it overdue. The everlasting
+    // has never been tested.
     (garden.wattle, "2023-06-01", "Hot water", 19),
     (garden.wattle, "2026-06-01", "Untreated", 2),
   ]

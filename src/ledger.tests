@@ -88,10 +88,20 @@ fn Packet.interval(self) -> Int {
   max(1, @details.interval_months >> bad_days.size)
 }
 
+fn Packet.best(self, treatment: Str) -> Int { @results(treatment).map(it => it.1).max() else 0 }
+
 fn Packet.due_on(self) -> time.Date? {
   if @is_retired or @spare() == 0 { return none }
   live = @dishes.filter(it => it.outcome is :growing | :counted(_))
-  last = live.map(it => it.sowing.sown_on).max() else return today
+  best = treatments.map(it => @best(it)).max() else never
+  telling = live.filter(dish => {
+    (treatment, on) = (dish.sowing.pretreatment, dish.sowing.sown_on)
+    replicates = live.filter(it => it.sowing.pretreatment == treatment and it.sowing.sown_on == on)
+    replicates.sum(it => it.sowing.seeds) >= min(10, @details.test_size)
+      and (best < 10 or @best(treatment) == best)
+  })
+
+  last = telling.map(it => it.sowing.sown_on).max() else return today
   last.plus_months(@interval())
 }
 

@@ -12,9 +12,9 @@ pub type Warning = fading(Fall) | barely_sprouts | running_out(tests_left: Int)
 
 pub data Outlook {
   series: List<Series>,
-  interval_months: Months,  // This is after any halving.
-  last_sown_on: time.Date?,
-  due_on: time.Date?,  // It's none if the batch can't be tested.
+  interval_months: Months,   // This is after any halving.
+  last_sown_on: time.Date?,  // Of the sowings that put off the next test.
+  due_on: time.Date?,        // It's none if the batch can't be tested.
   spare: Int,
   tests_left: Int,
   warnings: List<Warning>,
@@ -68,7 +68,7 @@ pub fn of(batch: Batch, trials: [Trial]) -> Outlook {
   prove if days.size > 0 { days.has(days.items()[0].key) }
   prove days.size == 0 or any found in series { not found.declines.is_empty() }
   interval_months = halved(batch.details.interval_months, days.size)
-  last_sown_on = trials.filter(resets_the_clock).map(it => it.sowing.sown_on).max()
+  last_sown_on = last_sowing(batch, series, trials)
   spare = batch.stock.spare(batch.details.reserve)
   tests_left = spare / batch.details.test_size
   is_in_use = batch.standing is :in_use
@@ -140,8 +140,51 @@ fn reading(trial: Trial) -> Reading? {
   Reading { pretreatment, sown_on, sown: seeds, sprouted }
 }
 
+// A sowing puts off the next test only if it could show that the batch's best result has fallen.
+fn last_sowing(batch: Batch, series: [Series], trials: [Trial]) -> time.Date? {
+  claim is_last_sowing(result, batch, series, trials)
+
+  leaders = best_pretreatments(series)
+  telling = with_enough_seeds(batch, trials.filter(is_growing_or_counted))
+    .filter(it => leaders.is_empty() or leaders.has(it.sowing.pretreatment))
+  prove trials.filter(is_growing_or_counted) == trials.filter(it => not is_lost(it))
+  prove every trial in telling { trials.has(trial) and puts_off(trial, batch, series, trials) }
+  prove every trial in trials {
+    if puts_off(trial, batch, series, trials) { telling.has(trial) }
+  }
+
+  telling.map(it => it.sowing.sown_on).max()
+}
+
+// Those that share the batch's best result. There are none until a result shows some life.
+fn best_pretreatments(series: [Series]) -> List<Text> {
+  claim every name: Text {
+    has_matched_the_best(name, series) == (result.is_empty() or result.has(name))
+  }
+
+  best = series.flat_map(it => it.readings).map(it => it.percent()).max() else 0
+  if best < poor_percent { return [] }
+  prove every found in series {
+    every day in found.readings { day.percent() <= best }
+  }
+
+  prove any found in series {
+    any day in found.readings { day.percent() == best }
+  }
+
+  prove every name: Text {
+    if has_matched_the_best(name, series) {
+      any own in series {
+        own.pretreatment == name and own.readings.any(it => it.percent() == best)
+      }
+    }
+  }
+
+  series.filter(found => found.readings.any(it => it.percent() == best)).map(it => it.pretreatment)
+}
+
 // A growing test counts, so that a second volunteer isn't sent to sow the same batch.
-fn resets_the_clock(trial: Trial) -> Bool { trial.outcome is :growing | :counted(_) }
+fn is_growing_or_counted(trial: Trial) -> Bool { trial.outcome is :growing | :counted(_) }
 
 // Two pretreatments that fall on the same day show one loss of life, so they count once.
 fn decline_days(series: [Series]) -> Set<time.Date> {

@@ -54,11 +54,28 @@ test "each decline halves the interval, down to a month" {
   expect outlook_after(trials[..2]).due_on == day("2022-02-28")
 }
 
-test "a lower result with another pretreatment changes nothing but the date" {
+test "a lower result with another pretreatment changes nothing" {
   outlook =
     outlook_after([dish("2025-03-10", :counted(18)), dish("2026-03-10", :counted(0), "Heat")])
   expect outlook.interval_months == 12 and outlook.warnings.is_empty()
-  expect outlook.due_on == day("2027-03-10")
+  expect outlook.due_on == day("2026-03-10")
+}
+
+test "any pretreatment puts off the next test until a result, with enough seeds, reaches 10%" {
+  heat = dish("2026-03-10", :growing, "Heat")
+  expect outlook_after([dish("2025-03-10", :counted(9), of: 100), heat]).due_on == day("2027-03-10")
+  expect outlook_after([dish("2025-03-10", :counted(9), of: 9), heat]).due_on == day("2027-03-10")
+  expect outlook_after([dish("2025-03-10", :counted(10), of: 100), heat]).due_on
+    == day("2026-03-10")
+}
+
+test "a pretreatment that holds the best result puts off the next test, however it does now" {
+  trials = [
+    dish("2023-03-10", :counted(18)),
+    dish("2025-03-10", :counted(17), "Heat"),
+    dish("2024-03-10", :counted(4)),
+  ]
+  expect outlook_after(trials).due_on == day("2024-09-10")
 }
 
 test "two pretreatments that decline on one day halve the interval once" {
@@ -142,8 +159,9 @@ test "a sowing that can't show a decline in the best pretreatment never makes a 
   small = dish("2027-01-10", each(:growing, :counted(few)), pretreatment, of: few)
   expect outlook_after(others + [small]).due_on == outlook_after(others).due_on
 
-  best = others.map(it => it.outcome.sprouted()).max() else 0
-  if best == 0 { return }
-  worse = dish("2027-01-10", each(:growing, :counted(best - 1)), pretreatment)
+  best =
+    outlook_after(others).series.flat_map(it => it.readings).map(it => it.percent()).max() else 0
+  if best < 10 { return }
+  worse = dish("2027-01-10", each(:growing, :counted(best - 1)), pretreatment, of: 100)
   expect outlook_after(others + [worse]).due_on == outlook_after(others).due_on
 }

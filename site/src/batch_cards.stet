@@ -51,7 +51,14 @@ pub view ScheduleCard(batch: BatchRecord) {
     if batch.standing is :in_use {
       <p>{interval_sentence(batch.details.interval_months, outlook.interval_months)}</p>
     }
-    if outlook.last_sown_on is some(day) { <p class="muted">{last_test_sentence(batch, day)}</p> }
+    if last_test(batch) is some(day) {
+      <p class="muted">{last_test_sentence(batch, day)}</p>
+      if outlook.due_on is not none and outlook.last_sown_on != day {
+        <p class="muted">
+          "It doesn't put off the next, since it had too few seeds or its pretreatment hasn't matched the batch's best."
+        </p>
+      }
+    }
     if not declines.is_empty() {
       <ul class="declines">
         for i, decline in declines key i {
@@ -60,6 +67,10 @@ pub view ScheduleCard(batch: BatchRecord) {
       </ul>
     }
   </div>
+}
+
+fn last_test(batch: BatchRecord) -> time.Date? {
+  batch.trials.first_where(it => it.progress.outcome is :growing | :counted(_))?.sowing.sown_on
 }
 
 fn last_test_sentence(batch: BatchRecord, sown_on: time.Date) -> Text {

@@ -66,6 +66,10 @@ view Judging() {
       <strong>"A decline halves the interval,"</strong>
       " down to one month. It's a result that's {decline_points} points or more below the best since the last decline."
     </p>
+    <p>
+      <strong>"Only the best pretreatment puts off the next test,"</strong>
+      " and only with enough seeds to judge. Until something has reached {poor_percent}%, any pretreatment will do."
+    </p>
     <p><strong>"A batch has to be collected again"</strong>" when any of these is true."</p>
     <ul>
       <li>
