@@ -1,13 +1,7 @@
 # Notes
 
 ## Open questions
-1. **How large a fall is a decline?** The brief doesn't say. In a test of 25 seeds each seed is 4 points, so counting every dip would halve intervals on luck, and use seed up. We took 10 percentage points. So a poor batch that falls from 19% to 10% has lost half its life, and shows no decline and no warning.
-2. **When must a batch be collected again?** We took: it sprouts at under three quarters of its best, or it has seed for fewer than three more tests. These figures and the one above are in share/thresholds.stet.
-3. **How is regrowing recorded?** Seeds received have to equal those stored plus those tested, which leaves no place for seed that's taken out to regrow. So there's no such withdrawal. The curator retires the batch, whose counts stay as they were, and enters the harvest as a new one.
-4. **May volunteers know where seed was collected?** We assumed not, since some of these plants are rare enough to be poached.
 5. **How should a wrongly entered sowing be corrected?** Today it's struck out and recorded again. In between, the ledger counts seeds that are really in a dish, and another volunteer may draw them. The real packet then dips into the reserve, and the first test can't be recorded again. Nor can it on a retired batch. The alternative is one step that does both.
-6. **What does a recount mean?** Today any difference changes the seeds received, so 600 seeds lost to weevils read as 600 that never came, and only the history says otherwise. The alternative is a count of seeds lost, which the brief's sum has no place for. Also, a test that was sown before a recount and is recorded after it takes its seeds twice, until the next recount.
-9. **Is 2,000 lines of history a day enough for a volunteer?** The brief has no limit. A misused account can still add 16 MB of notes a day until it's disabled, and those are never deleted.
 
 ## Rules that always hold
 ### Seeds
@@ -55,7 +49,8 @@
 - A batch is running out if it has seed above its reserve for fewer than three tests of its usual size.
 - A spoiled test used its seeds, but is no evidence. A test that's struck out never happened, so its seeds go back, and that's final. But if the batch has been recounted since the test was recorded, the count already has those seeds. The seeds stored then stay as they are, and the seeds received fall.
 - The reserve may be more than what's stored, as after a recount. The batch then can't be tested.
-- A recount changes the seeds stored and the seeds received by the same amount.
+- A recount changes the seeds stored and the seeds received by the same amount, so only the history shows seed that was lost. A test that was sown before a recount and is recorded after it takes its seeds twice, until the next recount.
+- No seed is withdrawn for regrowing. The curator retires the batch, whose counts stay as they were, and enters the harvest as a new one.
 - The pretreatment that's suggested for a test is the one with the batch's best result, or else Untreated.
 - A retired batch takes no new tests and gives no warnings, and its seeds are left out of the total stored. But its growing tests can still be counted. Entering a fresh collection for a batch retires it, and a curator can bring it back.
 - No two batches have the same number, and no two pretreatments or people the same name, whatever their capitals, extra spaces or invisible characters. A pretreatment is never renamed or removed, and someone who has left keeps their name.

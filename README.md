@@ -1,6 +1,6 @@
 # Seed Store
 
-A ledger for a native plant garden's seed store in Perth. The curator enters batches of seed, and volunteers record sprouting tests. The app charts each batch, halves its testing interval after a decline, and lists the tests that are due and the batches that have to be collected again. NOTES.md has its rules, and the questions that the brief left open.
+A ledger for a native plant garden's seed store in Perth. The curator enters batches of seed, and volunteers record sprouting tests. The app charts each batch, halves its testing interval after a decline, and lists the tests that are due and the batches that have to be collected again. NOTES.md has its rules, and any open questions.
 
 ## Starting it
     ADMIN_EMAIL=you@example.com ADMIN_PASSWORD=choose-a-password stet run --watch
@@ -42,7 +42,7 @@ Of collection sites:
 
 ### Where the proofs stop
 - They take Stet's store on trust, and its sign-in for who is calling and whether they're a curator. They say nothing of a call that panics.
-- They're about the ledger's figures, and not the seeds in the packet. A recount changes the seeds received, and a strike-out is taken at its word. NOTES.md's questions 5 and 6 say what that allows.
+- They're about the ledger's figures, and not the seeds in the packet. A recount changes the seeds received, and a strike-out is taken at its word.
 - They end at the server's reply. Nothing about the page is proved.
 - They share the code's figures in share/thresholds.stet, and its idea of today in Perth. Tests check those against figures that are written out.
 - The rules about changes don't cover rows that another release saved. A new release checks only that the seeds in those add up.

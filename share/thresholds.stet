@@ -1,4 +1,4 @@
-// The judgements that the brief leaves to us. NOTES.md gives the reasons, and the guide screen
+// The judgements that the brief leaves to us. NOTES.md gives the rules, and the guide screen
 // quotes these figures to volunteers.
 
 // A result needs this many seeds to be judged, or else its batch's usual test size.
