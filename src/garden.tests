@@ -1,14 +1,15 @@
 // What the scenes share. A scene starts on Monday 1 March 2027, just after 5 pm in Perth.
+import calls { Seen }
 import test_tabs { BrowserTab, css }
 import time
-import server/scenarios { TestClient }
+import server/scenarios { Reply, TestClient }
 import ../share/stock { SeedCount, SomeSeeds }
 import ./account { signed_in }
 import ./batch_record
 import ./batches
 import ./people { invited }
 import ./records { BatchNumber, Details, Label, Months, Pretreatment, Sowing, Species }
-import ./trials
+import ./trials { Progress }
 
 pub fn day(text: Str) -> time.Date { time.Date.parse(text) else panic("that isn't a date") }
 
@@ -42,6 +43,12 @@ pub fn enter(details: Details = kangaroo_paw, received: SomeSeeds = 200) -> Text
 pub fn counts(client: TestClient, batch_id: Str) -> (Int, Int, Int) {
   stock = client.send(Server.batch_record.get(batch_id)).stock
   (stock.received, stock.stored, stock.tested)
+}
+
+// Corrects a growing test as the form advises, by striking it out and recording it again.
+pub fn try_to_correct(client: TestClient, batch_id: Str, id: Str, sowing: Sowing) -> Reply {
+  client.send(Server.trials.strike_out(Seen.of(Progress { id, outcome: :growing }), "A slip"))
+  client.post_call(Server.trials.sow(batch_id, sowing))
 }
 
 // The cells of each row of the screen's table.
