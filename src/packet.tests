@@ -2,12 +2,14 @@
 // seed, through tests, slips of the pen, losses and stocktakes in any order.
 import calls { Seen }
 import random
+import tasks
 import server/scenarios
 import ./account { signed_in }
 import ./batch_record
 import ./batches
-import ./garden { counts, enter, kangaroo_paw, sowing_of }
+import ./garden { counts, enter, kangaroo_paw, sowing_of, try_to_correct }
 import ./main { play }
+import ./records { Sowing }
 import ./trials { Progress }
 
 type Step = sow | record_by_mistake | strike_out_a_mistake | recount | spill_and_recount
@@ -53,5 +55,87 @@ test "the ledger never has more seeds than the packet, and agrees once its mista
     }
 
     expect counts(curator, paw) == (in_packet + in_dishes, in_packet, in_dishes)
+  })
+}
+
+// A test as it's recorded, and how many seeds are really in its dish.
+data Slip { id: Text, sowing: Sowing, in_dish: Int }
+
+type Mishap =
+  | wrong_pretreatment
+  | too_many
+  | too_few_and_recount
+  | never_sown
+  | recount
+  | correction
+
+// What should have been recorded. Its note always differs, so a test can be corrected again.
+fn Slip.mended(self) -> Sowing {
+  seeds = if @in_dish > 0 { @in_dish } else { @sowing.seeds }
+  Sowing { ..sowing_of(seeds), note: "Was {@id}" }
+}
+
+test "a correction never lets anyone sow the packet's reserve, and brings the ledger into line" (
+  seed: u64,
+) with scenarios {
+  set_time_limit(2m)
+  play(() => {
+    (paw, curator) = (enter(received: 250), signed_in("admin"))
+    var in_packet = 250, slips = List<Slip>(), dice = random.new(seed)
+    for _ in 0..25 {
+      mishap = if dice.below(3) == 0 {
+        Mishap.correction
+      } else {
+        Mishap.all[dice.below(Mishap.all.size)]
+      }
+
+      spare = max(0, counts(curator, paw).1 - kangaroo_paw.reserve)
+      seeds = 6 + dice.below(20)
+      if mishap is :correction and not slips.is_empty() {
+        // Meanwhile someone wants one seed more than can be spared.
+        (at, greedy) = (dice.below(slips.size), sowing_of(spare + 1))
+        slip = copy slips[at]
+        replies = tasks.map_index(2, i => match i {
+          0 => try_to_correct(curator, paw, slip.id, slip.mended())
+          else => curator.post_call(Server.trials.sow(paw, greedy))
+        })
+
+        if replies[1].status() == 200 {
+          in_packet -= greedy.seeds
+          slips.push(Slip { id: replies[1].text_at(""), sowing: greedy, in_dish: greedy.seeds })
+        }
+
+        expect in_packet >= kangaroo_paw.reserve and replies[0].status() == 200
+        slips[at] = Slip { ..slip, id: replies[0].text_at(""), sowing: slip.mended() }
+      } else if mishap is not :correction | :recount and seeds + 5 <= spare {
+        (sowing, in_dish) = match mishap {
+          :too_many => (sowing_of(seeds + 5), seeds)
+          :too_few_and_recount => (sowing_of(seeds - 5), seeds)
+          :never_sown => (sowing_of(seeds), 0)
+          else => (sowing_of(seeds, "Heat"), seeds)
+        }
+
+        slips.push(Slip { id: curator.send(Server.trials.sow(paw, sowing)), sowing, in_dish })
+        in_packet -= in_dish
+      }
+
+      if mishap is :recount | :too_few_and_recount {
+        stock = curator.send(Server.batch_record.get(paw)).stock
+        curator.send(Server.batches.recount(paw, Seen.of(stock), in_packet, "Stocktake"))
+      }
+
+      expect counts(curator, paw).1 <= in_packet
+    }
+
+    for slip in slips {
+      if slip.in_dish > 0 {
+        expect try_to_correct(curator, paw, slip.id, slip.mended()).status() == 200
+      } else {
+        seen = Seen.of(Progress { id: slip.id, outcome: :growing })
+        curator.send(Server.trials.strike_out(seen, "Wrong batch"))
+      }
+    }
+
+    expect counts(curator, paw) == (250, in_packet, 250 - in_packet)
   })
 }
