@@ -95,7 +95,7 @@ pub fn trial_refusal(user: User, saved: Trial, action: TrialAction, is_recounted
 // Returns the test if `user` may do `action` to it. Otherwise the page shows why they may not.
 pub fn trial(db: State, user: User, id: Str, action: TrialAction) -> Trial {
   saved = db.trials.get(id) else fail calls.not_found("There's no such test.")
-  is_recounted = db.has_recounted_since(saved.batch_id, id)
+  is_recounted = db.has_recounted_since(id, saved)
   if trial_refusal(user, saved, action, is_recounted) is some(reason) {
     fail calls.forbidden(reason)
   }

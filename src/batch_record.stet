@@ -16,7 +16,7 @@ pub data ListedTrial {
   sowing: Sowing,
   sown_by: Text,
   outcome_by: Text,
-  is_recounted: Bool,  // Its batch has been recounted since it was recorded.
+  is_recounted: Bool,  // Its batch has been recounted since it was first recorded.
   may_set_result: Bool,
   may_strike_out: Bool,
 }
@@ -55,7 +55,7 @@ export query get(user: User, db: State, now: Now, id: Text) -> BatchRecord {
 }
 
 pub fn listed_trial(db: State, user: User, id: Str, trial: Trial) -> ListedTrial {
-  is_recounted = db.has_recounted_since(trial.batch_id, id)
+  is_recounted = db.has_recounted_since(id, trial)
   ListedTrial {
     progress: Progress { id, outcome: trial.outcome },
     sowing: trial.sowing,

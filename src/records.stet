@@ -62,9 +62,15 @@ pub fn Outcome.sprouted(self) -> SeedCount {
   if self is :counted(seeds) { seeds } else { 0 }
 }
 
+// The test that another has taken the place of, and the one that began their chain of corrections.
+pub data Corrected { id: Text, first_id: Text }
+
 // A sprouting test. The code calls it a trial, to tell it from the program's own tests.
-pub data Trial { batch_id: Text, sowing: Sowing, sown_by: Text, outcome: Outcome, outcome_by: Text }
+pub data Trial { batch_id: Text, sowing: Sowing, sown_by: Text, outcome: Outcome, outcome_by: Text, corrects: Corrected? = none }
   where outcome.sprouted() <= sowing.seeds
+
+// The id that this test was first recorded under, given the one that it has now.
+pub fn Trial.first_id(self, id: Str) -> Text { @corrects?.first_id else id }
 
 // How many of its batch's seeds this accounts for.
 pub fn Trial.seeds_used(self) -> SeedCount {

@@ -54,9 +54,10 @@ pub HistoryIndexes is store.Indexes<(Text, Text), Entry> {
   }
 }
 
-// Whether the batch has been recounted since this test was recorded. Ids sort by age.
-pub fn State.has_recounted_since(self, batch_id: Str, trial_id: Str) -> Bool {
-  @history.all_with_key(it => it.recounted_batch, batch_id).keys().any(it => it.1 > trial_id)
+// Whether the batch has been recounted since this test was first recorded. Ids sort by age.
+pub fn State.has_recounted_since(self, id: Str, trial: Trial) -> Bool {
+  first_id = trial.first_id(id)
+  @history.all_with_key(it => it.recounted_batch, trial.batch_id).keys().any(it => it.1 > first_id)
 }
 
 // How many lines of history this user added on that day.
@@ -113,6 +114,12 @@ pub State is saved_state.Stored {
       store_rules.keeps_sowings(before, after),
     )
     proved require kept_sowings
+
+    kept_corrections = tx.keeps_rule(
+      "a correction takes the place of one test, and keeps its outcome",
+      store_rules.corrections_replace_tests(before, after),
+    )
+    proved require kept_corrections
 
     kept_struck_out = tx.keeps_rule(
       "a test that's struck out stays so",

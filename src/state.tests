@@ -68,6 +68,19 @@ fn swap_test(edit current: State, by: Str, seeds: SomeSeeds) {
   force_sowing(edit current, "next", by, seeds)
 }
 
+// Sows a test that says that it corrects Ann's.
+fn force_successor(edit current: State, id: Str, by: Str, seeds: SomeSeeds) {
+  force_sowing(edit current, id, by, seeds)
+  _ = current.trials.update(id, trial => {
+    trial.corrects = records.Corrected { id: "first", first_id: "first" }
+  })
+}
+
+fn force_correction(edit current: State, by: Str, seeds: SomeSeeds) {
+  force_strike_out(edit current, by)
+  force_successor(edit current, "next", by, seeds)
+}
+
 // The rule that this edit breaks, or "". Cleo is a curator, and anyone else is a volunteer. The
 // edit comes with a line of history.
 fn broken_by(user_id: Str, make_edit: fn(edit State)) -> Text {
@@ -115,6 +128,63 @@ test "striking out one test doesn't let another dip into the reserve" {
   set_reserve(edit low, 190)  // It stores 180, and would store 200 without Ann's test.
   expect broken_from(low, "ann", db => swap_test(edit db, "ann", 10)) == ""
   expect broken_from(low, "ann", db => swap_test(edit db, "ann", each(11, 20))).contains("reserve")
+}
+
+test "only a correction's extra seeds have to be spare, and from a batch in use" {
+  expect broken_by("ann", db => force_correction(edit db, "ann", 100)) == ""
+  expect broken_by("ann", db => force_correction(edit db, "ann", 101)).contains("reserve")
+
+  var closed = sample_state()
+  rule = each("reserve", "retired")
+  if rule == "reserve" {
+    set_reserve(edit closed, 190)
+  } else {
+    set_standing(edit closed, :retired)
+  }
+
+  expect broken_from(closed, "ann", db => force_correction(edit db, "ann", each(19, 20))) == ""
+  expect broken_from(closed, "ann", db => force_correction(edit db, "ann", 21)).contains(rule)
+}
+
+fn add_five_received(edit db: State) {
+  force_correction(edit db, "cleo", 25)
+  _ = db.batches.update("paw", batch => {
+    batch.stock = Stock { received: 205, stored: 180, tested: 25 }
+  })
+}
+
+test "after a recount, a correction may add to the seeds received, but not take from the reserve" {
+  var low = sample_state()
+  set_reserve(edit low, 190)
+  expect broken_from(low, "cleo", add_five_received).contains("reserve")
+  low.history.insert(("paw", "later"), Entry {
+    ..entry_by("cleo"),
+    event: :recounted(180, "Stocktake"),
+  })
+
+  expect broken_from(low, "cleo", add_five_received) == ""
+  expect broken_from(low, "cleo", db => force_correction(edit db, "cleo", 25)).contains("reserve")
+}
+
+type FalseCorrection = keeps_the_old | twice | too_late | new_outcome | new_origin
+
+test "a correction takes the place of one test, and keeps its outcome" {
+  var before = sample_state()
+  flaw = each(FalseCorrection.all)
+  if flaw is :too_late { force_strike_out(edit before, "ann") }
+  broken = broken_from(before, "ann", db => {
+    if flaw is not :keeps_the_old | :too_late { force_strike_out(edit db, "ann") }
+    if flaw is :twice { force_successor(edit db, "other", "ann", 5) }
+    force_successor(edit db, "next", "ann", 5)
+    _ = db.trials.update("next", trial => {
+      if flaw is :new_outcome { trial.outcome = :counted(1) }
+      if flaw is :new_origin {
+        trial.corrects = records.Corrected { id: "first", first_id: "next" }
+      }
+    })
+  })
+
+  expect broken.contains("takes the place of one test")
 }
 
 test "a batch's seeds tested are the sum of its tests" {

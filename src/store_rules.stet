@@ -4,7 +4,7 @@ import time
 import ../share/thresholds { daily_entries, days_before_count }
 import ./lookalikes
 import ./perth
-import ./records { Batch }
+import ./records { Batch, Trial }
 import ./state { State }
 
 // ## Seeds
@@ -42,16 +42,26 @@ pub fn spares_retired_batches(before: State, after: State) -> Bool {
 fn all_draws(before: State, after: State, rule: fn(Batch?, Batch) -> Bool) -> Bool {
   of_counts = after.batches.all_changes(before.batches, (_, was, new_batch) => {
     now = new_batch else return true
-    now.stock.tested <= (was?.stock.tested else 0) or rule(was, now)
+    now.stock.tested <= (was?.stock.tested else 0)
+      or was?.stock.stored == now.stock.stored
+      or rule(was, now)
   })
 
   of_new_tests = after.trials.all_changes(before.trials, (_, old_trial, new_trial) => {
     if old_trial is not none { return true }
-    batch_id = new_trial?.batch_id else return true
-    after.batches.get(batch_id) is some(now) and rule(before.batches.get(batch_id), now)
+    trial = new_trial else return true
+    now = after.batches.get(trial.batch_id) else return false
+    not is_a_draw(before, trial) or rule(before.batches.get(trial.batch_id), now)
   })
 
   of_counts and of_new_tests
+}
+
+// A correction draws only its extra seeds, and not even those if a recount has found them gone.
+fn is_a_draw(before: State, trial: Trial) -> Bool {
+  earlier_id = trial.corrects?.id else return true
+  earlier = before.trials.get(earlier_id) else return true
+  trial.sowing.seeds > earlier.seeds_used() and not before.has_recounted_since(earlier_id, earlier)
 }
 
 // ## Results
@@ -80,6 +90,27 @@ pub fn keeps_sowings(before: State, after: State) -> Bool {
       and now.batch_id == was.batch_id
       and now.sowing == was.sowing
       and now.sown_by == was.sown_by
+      and now.corrects == was.corrects
+  })
+}
+
+// Without this, a new test could get out of being a draw by calling itself a correction.
+pub fn corrections_replace_tests(before: State, after: State) -> Bool {
+  after.trials.all_changes(before.trials, (id, old_trial, new_trial) => {
+    if old_trial is not none { return true }
+    now = new_trial else return true
+    earlier = now.corrects else return true
+    was = before.trials.get(earlier.id) else return false
+    is_the_only_one = after.trials.all_changes(before.trials, (other_id, _, other) => {
+      other_id == id or other?.corrects != now.corrects
+    })
+
+    is_the_only_one
+      and was.outcome is not :struck_out(_)
+      and after.trials.get(earlier.id)?.outcome is some(:struck_out(_))
+      and now.batch_id == was.batch_id
+      and now.outcome == was.outcome
+      and earlier.first_id == was.first_id(earlier.id)
   })
 }
 

@@ -131,7 +131,7 @@ export mutation strike_out(
 ) {
   trial = unchanged_trial(db, user, seen, :strike_out)
   batch = access.batch(db, user, trial.batch_id)
-  stock = if db.has_recounted_since(trial.batch_id, seen.value.id) {
+  stock = if db.has_recounted_since(seen.value.id, trial) {
     batch.stock.after_reducing_received(trial.seeds_used())
   } else {
     batch.stock.after_returning(trial.seeds_used())
