@@ -1,7 +1,7 @@
 # Notes
 
 ## Open questions
-5. **How should a wrongly entered sowing be corrected?** Today it's struck out and recorded again. In between, the ledger counts seeds that are really in a dish, and another volunteer may draw them. The real packet then dips into the reserve, and the first test can't be recorded again. Nor can it on a retired batch. The alternative is one step that does both.
+None.
 
 ## Rules that always hold
 ### Seeds
@@ -10,7 +10,8 @@
 - No test dips into the reserve, even when two volunteers draw from a batch at once.
 - No more seeds sprout than were sown.
 - No count is saved until 7 days after the sowing. Counts that were saved sooner, before that rule, stay.
-- A strike-out never adds seeds that a recount has already counted.
+- No correction lets anyone take a seed from the reserve.
+- A strike-out or a correction never moves seeds that a recount has already counted.
 
 ### Declines
 - Tests with different pretreatments are never compared as evidence of decline.
@@ -19,15 +20,15 @@
 - Once a batch has a result of 10% or more, a pretreatment that has never matched its best doesn't put off its retest.
 
 ### The record
-- No batch or test is ever deleted, and what a test sowed is never rewritten.
+- No batch or test is ever deleted, and what a test sowed is never rewritten. Correcting it strikes it out and adds another, in one change.
 - Nobody records a test or a result in someone else's name, and nobody is given a name that someone else has.
 - A batch's history is only ever added to.
 
 ### People
 - A visitor sees nothing but the sign-in form. Nobody joins without a curator's invitation.
 - A volunteer sees every batch, test and history, can download the batches and tests, and sees the names of those who made them. They record tests, and enter the result of any test that's still growing.
-- A volunteer can correct only a result that they entered. They can strike out only a test that they sowed, and not once someone else has entered its result or the batch has been recounted.
-- A volunteer adds at most 2,000 lines of history in a day, so that one account can't quickly fill the store. A test with its result takes two. A curator has no limit.
+- A volunteer can correct only a result that they entered. They can strike out or correct only a test that they sowed, and not once someone else has entered its result or the batch has been recounted.
+- A volunteer adds at most 2,000 lines of history in a day, so that one account can't quickly fill the store. A test with its result takes two, and a correction one. A curator has no limit.
 - Only a curator enters, edits, recounts or retires a batch, adds a pretreatment, or invites and disables people. A curator can also correct or strike out any test.
 - Only a curator sees where a batch was collected, or anyone's email address.
 - Nobody is sent what a curator has taken out of a batch's notes. The history shows the old values of its other details.
@@ -47,7 +48,10 @@
 - A batch is fading if, for any pretreatment, the latest result is under three quarters of the best, and 10 points or more below it.
 - A batch barely sprouts if it has results, and the latest for every pretreatment is under 10%. That isn't a decline, since the seed may only be dormant.
 - A batch is running out if it has seed above its reserve for fewer than three tests of its usual size.
-- A spoiled test used its seeds, but is no evidence. A test that's struck out never happened, so its seeds go back, and that's final. But if the batch has been recounted since the test was recorded, the count already has those seeds. The seeds stored then stay as they are, and the seeds received fall.
+- A spoiled test used its seeds, but is no evidence. A strike-out is for a test that never happened, so its seeds go back, and that's final.
+- A test's seeds, pretreatment, day and note can be corrected, on a retired batch too. The corrected test keeps its outcome, and both it and the outcome are in the name of whoever corrected it. The history shows what changed and why, though of the note it says only that it changed.
+- A correction is checked like a new test, so one with a count has to be sown at least 7 days ago. Only its extra seeds are a draw, which have to be spare and from a batch in use. With fewer seeds, the difference goes back. It's refused if nothing differs, or if the test has changed since the form was opened.
+- If the batch has been recounted since a test was first recorded, however often it has been corrected since, the count already allows for its seeds. A strike-out or a correction then leaves the seeds stored as they are, and changes the seeds received.
 - The reserve may be more than what's stored, as after a recount. The batch then can't be tested.
 - A recount changes the seeds stored and the seeds received by the same amount, so only the history shows seed that was lost. A test that was sown before a recount and is recorded after it takes its seeds twice, until the next recount.
 - No seed is withdrawn for regrowing. The curator retires the batch, whose counts stay as they were, and enters the harvest as a new one.

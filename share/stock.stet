@@ -41,6 +41,12 @@ pub fn Stock.after_reducing_received(self, seeds: SeedCount) -> Stock {
   Stock { received: @received - seeds, stored: @stored, tested: @tested - seeds }
 }
 
+// The stock after a test turns out to have sown more seeds, which a recount has already found gone.
+// It's none if that's beyond the limit.
+pub fn Stock.after_raising_received(self, seeds: SeedCount) -> Stock? {
+  Stock { received: try SeedCount.of(@received + seeds), stored: @stored, tested: @tested + seeds }
+}
+
 // The stock after the packet has been counted again. The tests are known, so a different number in
 // the packet means that a different number was received. It's none if that's beyond the limit.
 pub fn Stock.after_recount(self, stored: SeedCount) -> Stock? {

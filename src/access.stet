@@ -53,6 +53,7 @@ pub fn site_of(db: State, curator: Staff, batch_id: Str) -> Note {
   copy (stored.read(private_rows.read_as(curators)) else panic("the curators own every site"))
 }
 
+// Whoever may strike a test out may also correct it.
 pub type TrialAction = set_result | strike_out
 
 // Returns why `user` may not do `action` to this test, or none if they may. A batch's screen asks
@@ -81,12 +82,12 @@ pub fn trial_refusal(user: User, saved: Trial, action: TrialAction, is_recounted
   }
 
   if action is :strike_out and saved.sown_by != user.id {
-    return "Only a curator or the person who sowed a test can strike it out."
+    return "Only a curator or the person who sowed a test can correct it or strike it out."
   }
 
   // This would change the seeds received, which are the curator's to correct.
   if action is :strike_out and is_recounted {
-    return "This batch has been recounted since, so only a curator can strike the test out."
+    return "This batch has been recounted since, so only a curator can correct the test or strike it out."
   }
 
   none

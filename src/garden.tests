@@ -2,13 +2,13 @@
 import calls { Seen }
 import test_tabs { BrowserTab, css }
 import time
-import server/scenarios { Reply, TestClient }
+import server/scenarios { TestClient }
 import ../share/stock { SeedCount, SomeSeeds }
 import ./account { signed_in }
 import ./batch_record
 import ./batches
 import ./people { invited }
-import ./records { BatchNumber, Details, Label, Months, Pretreatment, Sowing, Species }
+import ./records { BatchNumber, Details, Label, Months, Outcome, Pretreatment, Sowing, Species }
 import ./trials { Progress }
 
 pub fn day(text: Str) -> time.Date { time.Date.parse(text) else panic("that isn't a date") }
@@ -45,10 +45,8 @@ pub fn counts(client: TestClient, batch_id: Str) -> (Int, Int, Int) {
   (stock.received, stock.stored, stock.tested)
 }
 
-// Corrects a growing test as the form advises, by striking it out and recording it again.
-pub fn try_to_correct(client: TestClient, batch_id: Str, id: Str, sowing: Sowing) -> Reply {
-  client.send(Server.trials.strike_out(Seen.of(Progress { id, outcome: :growing }), "A slip"))
-  client.post_call(Server.trials.sow(batch_id, sowing))
+pub fn correction(id: Str, sowing: Sowing, outcome: Outcome = :growing) -> calls.ExportCall<Text> {
+  Server.trials.correct(Seen.of(Progress { id, outcome }), sowing, "A slip")
 }
 
 // The cells of each row of the screen's table.

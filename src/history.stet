@@ -26,6 +26,8 @@ fn without_test_note(event: Event) -> Event {
   match event {
     :sown(sowing) => :sown(Sowing { ..sowing, note: "" })
     :ended(sowing, outcome) => :ended(Sowing { ..sowing, note: "" }, outcome)
+    :corrected(was, now, has_changed_note, reason) =>
+      :corrected(Sowing { ..was, note: "" }, Sowing { ..now, note: "" }, has_changed_note, reason)
     else => event
   }
 }

@@ -3,7 +3,7 @@ import test_tabs { BrowserTab, css }
 import server/scenarios { wait }
 import ./account { signed_in }
 import ./batches
-import ./garden { enter, kangaroo_paw, sowing_of }
+import ./garden { correction, enter, kangaroo_paw, sowing_of }
 import ./main { play }
 import ./people { invited }
 import ./records { Details, Sowing }
@@ -34,6 +34,24 @@ test "the history keeps each result that a test has had, and the seeds left afte
       "ann drew 20 seeds for the test of 1 Feb 2027 (Smoke). 1 Mar 2027 180 stored",
       "Curator entered the batch. 1 Mar 2027 200 stored",
     ]
+  })
+}
+
+test "the history says what a correction changed and why, but doesn't copy the note" {
+  play(() => {
+    (paw, (ann, _)) = (enter(), invited("ann"))
+    first =
+      ann.send(Server.trials.sow(paw, Sowing { ..sowing_of(20, "Heat"), note: "A long story" }))
+    second = ann.send(correction(first, Sowing { ..sowing_of(20), note: "A long story" }))
+    rewritten = Sowing { ..sowing_of(25, on: "2027-02-01"), note: "Another long story" }
+    _ = signed_in("admin").send(correction(second, rewritten))
+
+    expect history_on(ann.open_tab("/batches/{paw}"))[..3] == [
+      "Curator corrected the test of 1 Mar 2027 (Smoke), changing the seeds from 20 to 25, the day from 1 Mar 2027 to 1 Feb 2027 and the note: A slip 1 Mar 2027 175 stored",
+      "ann corrected the test of 1 Mar 2027 (Heat), changing the pretreatment from Heat to Smoke: A slip 1 Mar 2027 180 stored",
+      "ann drew 20 seeds for the test of 1 Mar 2027 (Heat). 1 Mar 2027 180 stored",
+    ]
+    expect not ann.post_call(Server.history.of_batch(paw)).contains("long story")
   })
 }
 

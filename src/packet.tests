@@ -7,7 +7,7 @@ import server/scenarios
 import ./account { signed_in }
 import ./batch_record
 import ./batches
-import ./garden { counts, enter, kangaroo_paw, sowing_of, try_to_correct }
+import ./garden { correction, counts, enter, kangaroo_paw, sowing_of }
 import ./main { play }
 import ./records { Sowing }
 import ./trials { Progress }
@@ -96,7 +96,7 @@ test "a correction never lets anyone sow the packet's reserve, and brings the le
         (at, greedy) = (dice.below(slips.size), sowing_of(spare + 1))
         slip = copy slips[at]
         replies = tasks.map_index(2, i => match i {
-          0 => try_to_correct(curator, paw, slip.id, slip.mended())
+          0 => curator.post_call(correction(slip.id, slip.mended()))
           else => curator.post_call(Server.trials.sow(paw, greedy))
         })
 
@@ -129,7 +129,7 @@ test "a correction never lets anyone sow the packet's reserve, and brings the le
 
     for slip in slips {
       if slip.in_dish > 0 {
-        expect try_to_correct(curator, paw, slip.id, slip.mended()).status() == 200
+        _ = curator.send(correction(slip.id, slip.mended()))
       } else {
         seen = Seen.of(Progress { id: slip.id, outcome: :growing })
         curator.send(Server.trials.strike_out(seen, "Wrong batch"))

@@ -34,6 +34,7 @@ pub type Mutation =
   | count(seen: Seen<Progress>, sprouted: SeedCount)
   | spoil(seen: Seen<Progress>, reason: Reason)
   | strike_out(seen: Seen<Progress>, reason: Reason)
+  | correct(seen: Seen<Progress>, sowing: Sowing, reason: Reason)
 
 pub type Sites = store.Table<Text, Private<Note>>
 
@@ -95,6 +96,12 @@ pub fn sites_change_no_write(
       sites,
       tx,
       (it, own_tx) => trials.strike_out(user, edit it, edit own_tx, seen, reason),
+    )
+    :correct(seen, sowing, reason) => writes_alike(
+      db,
+      sites,
+      tx,
+      (it, own_tx) => trials.correct(user, edit it, edit own_tx, seen, sowing, reason),
     )
   }
 }

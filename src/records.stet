@@ -56,7 +56,7 @@ pub type Outcome =
   | growing
   | counted(sprouted: SeedCount)
   | spoiled(reason: Reason)     // The seeds are gone, as to mould, and show nothing.
-  | struck_out(reason: Reason)  // It was entered by mistake, so the seeds are still in the packet.
+  | struck_out(reason: Reason)  // It never happened, or a corrected test has taken its place.
 
 pub fn Outcome.sprouted(self) -> SeedCount {
   if self is :counted(seeds) { seeds } else { 0 }
@@ -66,8 +66,14 @@ pub fn Outcome.sprouted(self) -> SeedCount {
 pub data Corrected { id: Text, first_id: Text }
 
 // A sprouting test. The code calls it a trial, to tell it from the program's own tests.
-pub data Trial { batch_id: Text, sowing: Sowing, sown_by: Text, outcome: Outcome, outcome_by: Text, corrects: Corrected? = none }
-  where outcome.sprouted() <= sowing.seeds
+pub data Trial {
+  batch_id: Text,
+  sowing: Sowing,
+  sown_by: Text,
+  outcome: Outcome,
+  outcome_by: Text,
+  corrects: Corrected? = none,
+} where outcome.sprouted() <= sowing.seeds
 
 // The id that this test was first recorded under, given the one that it has now.
 pub fn Trial.first_id(self, id: Str) -> Text { @corrects?.first_id else id }
@@ -81,6 +87,7 @@ pub type Event =
   | received
   | sown(sowing: Sowing)
   | ended(sowing: Sowing, outcome: Outcome)
+  | corrected(was: Sowing, now: Sowing, has_changed_note: Bool, reason: Reason)
   | edited(was: Details, now: Details)
   | recounted(was: SeedCount, reason: Reason)
   | retired

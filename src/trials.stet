@@ -3,7 +3,7 @@ import calls { Seen }
 import time
 import zone
 import server/backend { Now, Tx, User }
-import ../share/stock { SeedCount }
+import ../share/stock { SeedCount, SomeSeeds, Stock }
 import ../share/thresholds { daily_entries, days_before_count }
 import ../share/viability { Reading }
 import ./access
@@ -11,7 +11,7 @@ import ./history
 import ./outlook
 import ./perth
 import ./pretreatments
-import ./records { Batch, Outcome, Reason, Sowing, Trial }
+import ./records { Batch, Corrected, Event, Outcome, Reason, Sowing, Trial }
 import ./roles
 import ./state { State }
 
@@ -73,6 +73,10 @@ export mutation sow(
   }
 
   (batch, today) = (access.batch(db, user, batch_id), perth.date(tx.now))
+  if batch.standing is not :in_use {
+    fail calls.invalid("This batch has been retired, so it takes no more tests.")
+  }
+
   check_sowing(db, batch, sowing, today)
   stock = batch.stock.after_sowing(sowing.seeds, batch.details.reserve)
     else fail calls.invalid(why_too_many(batch), field: "seeds")
@@ -131,14 +135,76 @@ export mutation strike_out(
 ) {
   trial = unchanged_trial(db, user, seen, :strike_out)
   batch = access.batch(db, user, trial.batch_id)
-  stock = if db.has_recounted_since(seen.value.id, trial) {
-    batch.stock.after_reducing_received(trial.seeds_used())
-  } else {
-    batch.stock.after_returning(trial.seeds_used())
-  }
-
+  is_recounted = db.has_recounted_since(seen.value.id, trial)
+  stock = with_fewer_tested(batch, trial.seeds_used(), is_recounted)
   db.batches.put(trial.batch_id, Batch { ..batch, stock })
   set_outcome(edit db, edit tx, seen.value.id, trial, :struck_out(reason))
+}
+
+// Strikes out a test and records it as it should have been, and returns the new one's id. It's one
+// change, so the seeds that are in the dish are never back in the ledger for someone else to draw.
+export mutation correct(
+  user: User,
+  edit db: State,
+  edit tx: Tx,
+  seen: Seen<Progress>,
+  sowing: Sowing,
+  reason: Reason,
+) -> Text {
+  (old_id, today) = (seen.value.id, perth.date(tx.now))
+  trial = unchanged_trial(db, user, seen, :strike_out)
+  if sowing == trial.sowing { fail calls.invalid("Nothing has been changed.") }
+  batch = access.batch(db, user, trial.batch_id)
+  check_sowing(db, batch, sowing, today)
+  if trial.outcome is :counted(sprouted) { check_count_still_fits(sowing, sprouted, today) }
+
+  (extra, is_recounted) = (sowing.seeds - trial.sowing.seeds, db.has_recounted_since(old_id, trial))
+  stock = if extra > 0 {
+    with_more_tested(batch, extra, is_recounted)
+  } else {
+    with_fewer_tested(batch, -extra, is_recounted)
+  }
+
+  id = tx.new_id()
+  db.batches.put(trial.batch_id, Batch { ..batch, stock })
+  db.trials.put(old_id, Trial { ..trial, outcome: :struck_out(reason), outcome_by: tx.user_id })
+  db.trials.insert(id, Trial {
+    ..trial,
+    sowing,
+    sown_by: tx.user_id,
+    outcome_by: tx.user_id,
+    corrects: Corrected { id: old_id, first_id: trial.first_id(old_id) },
+  })
+
+  event = Event.corrected(trial.sowing, sowing, sowing.note != trial.sowing.note, reason)
+  history.record(edit db, edit tx, trial.batch_id, event)
+  id
+}
+
+// After a recount the seeds stored are already right, so in these two the seeds received change.
+fn with_fewer_tested(batch: Batch, seeds: SeedCount, is_recounted: Bool) -> Stock {
+  if is_recounted {
+    batch.stock.after_reducing_received(seeds)
+  } else {
+    batch.stock.after_returning(seeds)
+  }
+}
+
+fn with_more_tested(batch: Batch, extra: SomeSeeds, is_recounted: Bool) -> Stock {
+  if is_recounted {
+    return batch.stock.after_raising_received(extra)
+      else fail calls.invalid("That's more seeds than a batch can have.", field: "seeds")
+  }
+
+  if batch.standing is not :in_use {
+    fail calls.invalid(
+      "This batch has been retired, so no more seeds can be drawn.",
+      field: "seeds",
+    )
+  }
+
+  batch.stock.after_sowing(extra, batch.details.reserve)
+    else fail calls.invalid("That's {extra} more. {why_too_many(batch)}", field: "seeds")
 }
 
 fn unchanged_trial(
@@ -165,21 +231,36 @@ fn counted(sowing: Sowing, sprouted: SeedCount, today: time.Date) -> Outcome {
     fail calls.invalid("That's more than the {sowing.seeds} sown.", field: "sprouted")
   }
 
-  first_day =
-    sowing.sown_on.plus_days(days_before_count) else panic("nothing is sown in the future")
-  if today < first_day {
-    from = zone.format("%-d %B %Y", first_day.start_of_day())
-    fail calls.invalid("It's too soon. A count can be entered from {from}.", field: "sprouted")
+  if wait_for_count(sowing, today) is some(day) {
+    fail calls.invalid("It's too soon. A count can be entered from {day}.", field: "sprouted")
   }
 
   :counted(sprouted)
 }
 
-fn check_sowing(db: State, batch: Batch, sowing: Sowing, today: time.Date) {
-  if batch.standing is not :in_use {
-    fail calls.invalid("This batch has been retired, so it takes no more tests.")
+// The same checks, where it's the sowing that has been typed, and not the count.
+fn check_count_still_fits(sowing: Sowing, sprouted: SeedCount, today: time.Date) {
+  if sprouted > sowing.seeds {
+    fail calls.invalid("That's fewer than the {sprouted} that sprouted.", field: "seeds")
   }
 
+  if wait_for_count(sowing, today) is some(day) {
+    fail calls.invalid(
+      "This test has a count, which couldn't then be entered until {day}.",
+      field: "sown_on",
+    )
+  }
+}
+
+// The day from which a count can be entered, in words, or none if it has come.
+fn wait_for_count(sowing: Sowing, today: time.Date) -> Text? {
+  first_day =
+    sowing.sown_on.plus_days(days_before_count) else panic("nothing is sown in the future")
+  if today >= first_day { return none }
+  zone.format("%-d %B %Y", first_day.start_of_day())
+}
+
+fn check_sowing(db: State, batch: Batch, sowing: Sowing, today: time.Date) {
   if not pretreatments.names(db).any(it => it == sowing.pretreatment) {
     fail calls.invalid("Choose a pretreatment from the list.", field: "pretreatment")
   }

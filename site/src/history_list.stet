@@ -20,7 +20,16 @@ fn describe(line: Line) -> Text {
     :received => "entered the batch."
     :sown(sowing) => "drew {wording.seeds(sowing.seeds)} for {test_name(sowing)}."
     :ended(sowing, outcome) => ending(sowing, outcome)
-    :edited(was, now) => "changed {locale.list(changes(was, now, line.has_changed_notes))}."
+    :corrected(was, now, has_changed_note, reason) => {
+      var changed = changes(labelled_sowing(was), labelled_sowing(now))
+      if has_changed_note { changed.push("the note") }
+      "corrected {test_name(was)}, changing {locale.list(changed)}: {reason}"
+    }
+    :edited(was, now) => {
+      var changed = changes(labelled_details(was), labelled_details(now))
+      if line.has_changed_notes { changed.push("the notes") }
+      "changed {locale.list(changed)}."
+    }
     :retired => "retired the batch."
     :replaced(number) => "replaced the batch with a fresh collection, {number}."
     :restored => "brought the batch back into use."
@@ -43,18 +52,24 @@ fn test_name(sowing: Sowing) -> Text {
   "the test of {locale.date(sowing.sown_on)} ({sowing.pretreatment})"
 }
 
-fn changes(was: Details, now: Details, has_changed_notes: Bool) -> List<Text> {
-  (before, after) = (labelled(was), labelled(now))
+fn changes(before: [(Text, Text)], after: [(Text, Text)]) -> List<Text> {
   var found = List<Text>()
   for i, (label, value) in after {
     if value != before[i].1 { found.push("the {label} from {before[i].1} to {value}") }
   }
 
-  if has_changed_notes { found.push("the notes") }
   found
 }
 
-fn labelled(details: Details) -> List<(Text, Text)> {
+fn labelled_sowing(sowing: Sowing) -> List<(Text, Text)> {
+  [
+    ("seeds", sowing.seeds.with_commas()),
+    ("pretreatment", sowing.pretreatment),
+    ("day", locale.date(sowing.sown_on)),
+  ]
+}
+
+fn labelled_details(details: Details) -> List<(Text, Text)> {
   [
     ("number", "“{details.number}”"),
     ("species", "“{details.species}”"),
