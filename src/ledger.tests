@@ -128,6 +128,10 @@ fn Dish.is_open_to(self, person: Person) -> Bool {
   person is :curator or @outcome is :growing or @outcome_by == person
 }
 
+fn Dish.may_be_struck_out_by(self, person: Person) -> Bool {
+  person is :curator or (person == @sown_by and not @is_recounted)
+}
+
 // ## Steps, which each expect the server to accept just what the ledger allows
 
 fn accepts<T: Owned>(client: TestClient, call: calls.ExportCall<T>) -> Bool {
@@ -138,13 +142,16 @@ fn accepts<T: Owned>(client: TestClient, call: calls.ExportCall<T>) -> Bool {
 
 fn pick<T: Copy>(edit dice: random.Rng, choices: [T]) -> T { choices[dice.below(choices.size)] }
 
-fn Packet.sow(edit self, client: TestClient, person: Person, edit dice: random.Rng) {
-  sowing = Sowing {
+fn any_sowing(edit dice: random.Rng) -> Sowing {
+  Sowing {
     seeds: pick(edit dice, [4, 6, 9, 10, 20]),
     pretreatment: pick(edit dice, treatments),
     sown_on: pick(edit dice, days),
   }
+}
 
+fn Packet.sow(edit self, client: TestClient, person: Person, edit dice: random.Rng) {
+  sowing = any_sowing(edit dice)
   sprouted = if dice.below(4) > 0 { some(dice.below(sowing.seeds + 1)) } else { none }
   call = Server.trials.sow(@id, sowing, sprouted)
   is_too_soon = sprouted is not none and not may_be_counted(sowing)
@@ -171,7 +178,7 @@ fn Dish.change(edit self, client: TestClient, person: Person, edit dice: random.
     1 => (
       Outcome.struck_out("Oops"),
       Server.trials.strike_out(seen, "Oops"),
-      person is :curator or (person == @sown_by and not @is_recounted),
+      @may_be_struck_out_by(person),
     )
     else => (
       Outcome.counted(sprouted),
@@ -186,6 +193,40 @@ fn Dish.change(edit self, client: TestClient, person: Person, edit dice: random.
     @outcome = outcome
     @outcome_by = person
   }
+}
+
+fn Packet.correct_dish(edit self, client: TestClient, person: Person, edit dice: random.Rng) {
+  at = dice.below(@dishes.size)
+  was = copy @dishes[at]
+  other = any_sowing(edit dice)
+  sowing = pick(edit dice, [
+    other,
+    Sowing { ..was.sowing, seeds: other.seeds },
+    Sowing { ..was.sowing, seeds: was.sowing.seeds + max(1, @spare() + dice.below(2)) },
+    Sowing { ..was.sowing, pretreatment: other.pretreatment },
+  ])
+
+  extra = sowing.seeds - was.sowing.seeds
+  is_allowed = was.is_open_to(person)
+    and was.may_be_struck_out_by(person)
+    and sowing != was.sowing
+    and (extra <= 0 or was.is_recounted or (not @is_retired and extra <= @spare()))
+    and if was.outcome is :counted(seeds) {
+      seeds <= sowing.seeds and may_be_counted(sowing)
+    } else {
+      true
+    }
+
+  call =
+    Server.trials.correct(Seen.of(Progress { id: was.id, outcome: was.outcome }), sowing, "Oops")
+  if not is_allowed {
+    expect not accepts(client, call)
+    return
+  }
+
+  @dishes[at].outcome = :struck_out("Oops")
+  @dishes.push(Dish { ..was, id: client.send(call), sowing, sown_by: person, outcome_by: person })
+  if was.is_recounted { @received += extra }
 }
 
 fn Packet.manage(edit self, curator: TestClient, edit dice: random.Rng) {
@@ -259,10 +300,10 @@ test "the server agrees with a plain ledger" (seed: u64) with scenarios {
     })
 
     var dice = random.new(seed)
-    for _ in 0..60 {
+    for _ in 0..75 {
       person = pick(edit dice, Person.all)
       edit packet = packets[dice.below(2)]
-      match dice.below(20) {
+      match dice.below(25) {
         0 => {
           kill()
           start([])
@@ -270,6 +311,8 @@ test "the server agrees with a plain ledger" (seed: u64) with scenarios {
         1..=3 => packet.manage(clients[Int(Person.curator)], edit dice)
         4..=9 if not packet.dishes.is_empty() =>
           packet.change_dish(clients[Int(person)], person, edit dice)
+        10..=14 if not packet.dishes.is_empty() =>
+          packet.correct_dish(clients[Int(person)], person, edit dice)
         else => packet.sow(clients[Int(person)], person, edit dice)
       }
 
