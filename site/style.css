@@ -18,6 +18,9 @@
 .sign-in-again > .row { order: -1 }
 .sign-in-again::backdrop { background: var(--background) }
 
+/* On a phone, the last of a test's four tabs would be cut off. */
+dialog [role="tablist"] { flex-wrap: wrap; row-gap: 0 }
+
 .species { font-style: italic }
 .two-lines { display: inline-grid; line-height: 1.35 }
 

@@ -1,12 +1,13 @@
 // Correcting what a test sowed. Each batch has a reserve of 100.
 import calls { Edit, Seen }
 import tasks
-import server/scenarios { TestClient }
+import test_tabs { css }
+import server/scenarios { TestClient, wait }
 import ../share/stock { Stock, max_seeds }
 import ./account { signed_in }
 import ./batch_record
 import ./batches
-import ./garden { correction, counts, enter, sowing_of, tested_by_25 }
+import ./garden { correction, counts, enter, rows, sowing_of, tested_by_25 }
 import ./main { play }
 import ./people { invited }
 import ./records { Details, Outcome, Sowing, Standing }
@@ -144,5 +145,96 @@ test "of two people who correct a test at once, only one does" {
     )
     expect replies.map(it => it.status()).sorted() == [200, 403]
     expect counts(pair[0], paw) == (200, 170, 30)
+  })
+}
+
+// ## Through the page
+
+test "a volunteer who goes to strike out a test is pointed to correcting it, and does"
+    with test_tabs {
+  play(() => {
+    (paw, (ann, _)) = (enter(tested_by_25, 150), invited("ann"))
+    sowing = Sowing { ..sowing_of(25, "Heat", "2026-03-01"), note: "Top shelf" }
+    _ = ann.send(Server.trials.sow(paw, sowing, 20))
+    tab = ann.open_tab("/batches/{paw}")
+    tab.click("Change: Heat, 1 Mar 2026")
+    tab.click("Entered by mistake")
+    expect tab.is_visible(
+      "This is for a test that never happened. If it was sown, but a detail is wrong, choose Correct instead."
+    )
+
+    tab.click("Correct")
+    expect (tab.value("Seeds sown"), tab.value("Sown on")) == ("25", "2026-03-01")
+    expect (tab.value(css("dialog select")), tab.value("Note")) == ("Heat", "Top shelf")
+    tab.type("Why is it being corrected?", "Misread the label")
+    tab.click("Save correction")
+    expect tab.has_text(css("dialog"), "Nothing has been changed.")
+    tab.type("Seeds sown", "19")
+    tab.click("Save correction")
+    expect tab.texts(css(".field-error")) == ["That's fewer than the 20 that sprouted."]
+
+    tab.type("Seeds sown", "40")
+    tab.type("Sown on", "2026-03-02")
+    tab.type(css("dialog select"), "Smoke")
+    tab.type("Note", "Low shelf")
+    tab.click("Save correction")
+    expect rows(tab) == [
+      "2 Mar 2026 ann | Smoke | 40 | 50% 20 sprouted | Low shelf | Change",
+      "1 Mar 2026 ann | Heat | 25 | Struck out | ann: Misread the label Top shelf | ",
+    ]
+    expect tab.is_visible("110 stored + 40 tested = 150 received")
+  })
+}
+
+test "a test is corrected once from the first screen, whatever the network does" with test_tabs {
+  play(() => {
+    (paw, (ann, _)) = (enter(), invited("ann"))
+    _ = ann.send(Server.trials.sow(paw, sowing_of(20)))
+    (anns, bos) = (ann.open_tab("/"), invited("bo").0.open_tab("/"))
+    bos.click("Enter result for KP-1, Smoke")
+    expect bos.texts(css("dialog [role=tab]")) == ["Counted", "Spoiled"]
+
+    anns.click("Enter result for KP-1, Smoke")
+    anns.click("Correct")
+    anns.type("Seeds sown", "30")
+    anns.type("Why is it being corrected?", "Miscounted")
+    anns.set_network(each(:lost_request(1), :lost_reply(1), :repeat(5s)))
+    anns.click("Save correction")
+    wait(45s)
+    expect tests_of(ann, paw) == ["ann: 30 Smoke, growing", "ann: 20 Smoke, struck_out"]
+    expect counts(ann, paw) == (200, 170, 30) and not anns.is_visible("Save correction")
+  })
+}
+
+test "a curator's open form doesn't correct a test that has been counted meanwhile" with test_tabs {
+  play(() => {
+    (paw, (ann, _)) = (enter(), invited("ann"))
+    id = ann.send(Server.trials.sow(paw, sowing_of(20, on: "2027-02-01")))
+    tab = signed_in("admin").open_tab("/batches/{paw}")
+    tab.click("Enter result: Smoke, 1 Feb 2027")
+    tab.click("Correct")
+    tab.type("Seeds sown", "30")
+    tab.type("Why is it being corrected?", "Miscounted")
+    ann.send(Server.trials.count(Seen.of(Progress { id, outcome: :growing }), 12))
+    wait(10s)
+    tab.click("Save correction")
+    expect tab.has_text(css("dialog"), "Someone has just changed this test.")
+    expect tests_of(ann, paw) == ["ann: 20 Smoke, counted"]
+  })
+}
+
+test "the form for one test doesn't start with what was typed for another" with test_tabs {
+  play(() => {
+    (paw, (ann, _)) = (enter(), invited("ann"))
+    _ = ann.send(Server.trials.sow(paw, sowing_of(20, "Smoke")))
+    _ = ann.send(Server.trials.sow(paw, sowing_of(15, "Heat")))
+    tab = ann.open_tab("/batches/{paw}")
+    tab.click("Enter result: Smoke, 1 Mar 2027")
+    tab.click("Correct")
+    tab.type("Seeds sown", "5")
+    if each(true, false) { tab.click("Cancel") } else { tab.reload() }
+    tab.click("Enter result: Heat, 1 Mar 2027")
+    tab.click("Correct")
+    expect (tab.value("Seeds sown"), tab.value(css("dialog select"))) == ("15", "Heat")
   })
 }

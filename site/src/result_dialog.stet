@@ -6,6 +6,7 @@ import widgets/tabs
 import widgets/toasts
 import ../../src/batch_record { ListedTrial }
 import ../../src/trials
+import ./correction_form { CorrectionForm }
 import ./layout { Field }
 import ./wording
 
@@ -15,10 +16,16 @@ table Ending | label: Str           | button: Str       | done: Str {
   mistaken   | "Entered by mistake" | "Strike out"      | "The test has been struck out."
 }
 
+type Choice = end(Ending) | correct
+
+fn choices(trial: ListedTrial) -> List<Choice> {
+  results: List<Choice> = [:end(:counted), :end(:spoiled)]
+  if trial.may_strike_out { results + [:correct, :end(:mistaken)] } else { results }
+}
+
 // `trial` is as it was when the dialog opened, so the server refuses if it has changed since.
 pub view ResultDialog(species: Str, trial: ListedTrial, on.close) {
-  var ending = Ending.counted
-  live endings = Ending.all.filter(it => it is not :mistaken or trial.may_strike_out)
+  var choice = Choice.end(:counted)
   sowing = trial.sowing
 
   <dialog.AlertDialog aria-label="How did it go?" on.close={on.close()}>
@@ -33,14 +40,24 @@ pub view ResultDialog(species: Str, trial: ListedTrial, on.close) {
       <tabs.Tabs
         id="endings"
         aria-label="Outcome"
-        items={@endings}
-        selected={@ending}
-        on.select={@ending = value}
+        items={choices(trial)}
+        selected={@choice}
+        on.select={@choice = value}
       >
-        view label(tab) { {tab.label} }
+        view label(tab) {
+          if tab is :end(ending) { {ending.label} } else { "Correct" }
+        }
       </tabs.Tabs>
       <tabs.Panel id="endings">
-        <EndingForm key={@ending} trial={trial} ending={@ending} on.close={on.close()}/>
+        match @choice {
+          :end(ending) => <EndingForm
+            key={ending}
+            trial={trial}
+            ending={ending}
+            on.close={on.close()}
+          />
+          :correct => <CorrectionForm trial={trial} on.close={on.close()}/>
+        }
       </tabs.Panel>
     </div>
   </dialog.AlertDialog>
@@ -77,12 +94,12 @@ view EndingForm(trial: ListedTrial, ending: Ending, on.close) {
         name="reason"
         required
       />
-      :mistaken => <Field
-        label="What was the mistake?"
-        hint={striking_hint(trial)}
-        name="reason"
-        required
-      />
+      :mistaken => {
+        <p>
+          "This is for a test that never happened. If it was sown, but a detail is wrong, choose Correct instead."
+        </p>
+        <Field label="What was the mistake?" hint={striking_hint(trial)} name="reason" required/>
+      }
     }
     <footer>
       <button class={if ending is :mistaken { "danger" } else { "primary" }}>
@@ -95,8 +112,8 @@ view EndingForm(trial: ListedTrial, ending: Ending, on.close) {
 
 fn striking_hint(trial: ListedTrial) -> Str {
   if trial.is_recounted {
-    "The packet has been recounted since, so no seeds go back, and this can't be undone. If you record the test again, recount the packet afterwards."
+    "The packet has been recounted since, so no seeds go back, and this can't be undone."
   } else {
-    "Its seeds go back to the batch, and this can't be undone. To correct what was sown, record the test again."
+    "Its seeds go back to the batch, and this can't be undone."
   }
 }
