@@ -16,7 +16,7 @@ import ./spreadsheets
 import ./state { State }
 import ./trials { Progress }
 
-// Every export that takes the State and is open to a volunteer. Add a case for each new one.
+// Every query that takes the State and is open to a volunteer. Add a case for each new one.
 pub type Query =
   | me
   | agenda
@@ -27,14 +27,6 @@ pub type Query =
   | batches_sheet
   | tests_sheet
   | sowing_form(batch_id: Text)
-
-pub type Mutation =
-  | rename(name: Edit<UserName>)
-  | sow(batch_id: Text, sowing: Sowing, sprouted: SeedCount?)
-  | count(seen: Seen<Progress>, sprouted: SeedCount)
-  | spoil(seen: Seen<Progress>, reason: Reason)
-  | strike_out(seen: Seen<Progress>, reason: Reason)
-  | correct(seen: Seen<Progress>, sowing: Sowing, reason: Reason)
 
 pub type Sites = store.Table<Text, Private<Note>>
 
@@ -61,49 +53,110 @@ pub fn sites_change_no_reply(
   }
 }
 
-// A write gets the same reply or refusal, and saves the same rows in every other table.
-pub fn sites_change_no_write(
+// A write gets the same reply or refusal, and saves the same rows in every other table. Each
+// mutation that's open to a volunteer needs one of these, since together they're too long a search.
+pub fn sites_change_no_rename(
   db: State,
   sites: Sites,
   user: User,
   tx: Tx,
-  asked: Mutation,
+  name: Edit<UserName>,
 ) -> ProofOnly<Bool> fails nothing {
   claim result
 
-  match asked {
-    :rename(name) => writes_alike(db, sites, tx, (it, _) => account.rename(user, edit it, name))
-    :sow(id, sowing, sprouted) => writes_alike(
-      db,
-      sites,
-      tx,
-      (it, own_tx) => trials.sow(user, edit it, edit own_tx, id, sowing, sprouted),
-    )
-    :count(seen, sprouted) => writes_alike(
-      db,
-      sites,
-      tx,
-      (it, own_tx) => trials.count(user, edit it, edit own_tx, seen, sprouted),
-    )
-    :spoil(seen, reason) => writes_alike(
-      db,
-      sites,
-      tx,
-      (it, own_tx) => trials.spoil(user, edit it, edit own_tx, seen, reason),
-    )
-    :strike_out(seen, reason) => writes_alike(
-      db,
-      sites,
-      tx,
-      (it, own_tx) => trials.strike_out(user, edit it, edit own_tx, seen, reason),
-    )
-    :correct(seen, sowing, reason) => writes_alike(
-      db,
-      sites,
-      tx,
-      (it, own_tx) => trials.correct(user, edit it, edit own_tx, seen, sowing, reason),
-    )
-  }
+  writes_alike(db, sites, tx, (it, _) => account.rename(user, edit it, name))
+}
+
+pub fn sites_change_no_sowing(
+  db: State,
+  sites: Sites,
+  user: User,
+  tx: Tx,
+  id: Text,
+  sowing: Sowing,
+  sprouted: SeedCount?,
+) -> ProofOnly<Bool> fails nothing {
+  claim result
+
+  writes_alike(
+    db,
+    sites,
+    tx,
+    (it, own_tx) => trials.sow(user, edit it, edit own_tx, id, sowing, sprouted),
+  )
+}
+
+pub fn sites_change_no_count(
+  db: State,
+  sites: Sites,
+  user: User,
+  tx: Tx,
+  seen: Seen<Progress>,
+  sprouted: SeedCount,
+) -> ProofOnly<Bool> fails nothing {
+  claim result
+
+  writes_alike(
+    db,
+    sites,
+    tx,
+    (it, own_tx) => trials.count(user, edit it, edit own_tx, seen, sprouted),
+  )
+}
+
+pub fn sites_change_no_spoiling(
+  db: State,
+  sites: Sites,
+  user: User,
+  tx: Tx,
+  seen: Seen<Progress>,
+  reason: Reason,
+) -> ProofOnly<Bool> fails nothing {
+  claim result
+
+  writes_alike(
+    db,
+    sites,
+    tx,
+    (it, own_tx) => trials.spoil(user, edit it, edit own_tx, seen, reason),
+  )
+}
+
+pub fn sites_change_no_strike_out(
+  db: State,
+  sites: Sites,
+  user: User,
+  tx: Tx,
+  seen: Seen<Progress>,
+  reason: Reason,
+) -> ProofOnly<Bool> fails nothing {
+  claim result
+
+  writes_alike(
+    db,
+    sites,
+    tx,
+    (it, own_tx) => trials.strike_out(user, edit it, edit own_tx, seen, reason),
+  )
+}
+
+pub fn sites_change_no_correction(
+  db: State,
+  sites: Sites,
+  user: User,
+  tx: Tx,
+  seen: Seen<Progress>,
+  sowing: Sowing,
+  reason: Reason,
+) -> ProofOnly<Bool> fails nothing {
+  claim result
+
+  writes_alike(
+    db,
+    sites,
+    tx,
+    (it, own_tx) => trials.correct(user, edit it, edit own_tx, seen, sowing, reason),
+  )
 }
 
 fn reads_alike<T: Owned, E>(
