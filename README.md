@@ -14,7 +14,8 @@ Open http://127.0.0.1:8081 and sign in with those, as the first curator. Invite 
 ## What's proved
 Of every change that the server can make, including any that's added later:
 - A batch's seeds received equal those stored plus those that its tests sowed, leaving out tests that were struck out.
-- No test dips into the reserve, or draws on a retired batch, even if the same change strikes out another. The store makes changes one at a time, so that holds when two volunteers draw at once.
+- No test dips into the reserve, or draws on a retired batch, even if the same change strikes out another. The store makes changes one at a time, so that holds when two volunteers draw at once. Of a correction, only the extra seeds are a draw, and not even those after a recount.
+- A correction strikes out the one test that it takes the place of, and keeps its batch and its outcome.
 - No count is saved until 7 days after its sowing.
 - No batch or test is deleted, what a test sowed is never rewritten, and one that's struck out stays so.
 - Every change to a batch or a test adds to its history, which is only ever added to. What the new line says is only tested.
@@ -27,6 +28,12 @@ Of recording a test:
 - It's accepted just when its batch is in use and can spare the seeds, its pretreatment is listed, it's sown between the collection and today, no more sprouted than were sown, any count has waited its 7 days, and a volunteer is within the day's limit.
 - It's saved with the seeds, pretreatment, day and result that were entered. So is a count that's accepted later.
 
+Of correcting a test:
+- It's accepted just when its author may strike the test out, the outcome is the one that they saw, something differs, and it passes a new test's checks, with only its extra seeds counted as a draw. After a recount, the seeds received have to stay within their limit instead.
+- It's saved with the seeds, pretreatment, day and note that were entered.
+- The seeds stored change by just the difference, or not at all if the batch has been recounted since the test was first recorded. Finding that recount is only tested.
+- It takes no seed from the reserve, and gives back no more than the seeds that it's lower by.
+
 Of what's worked out from a batch's saved tests:
 - Each result adds up all the counted tests with one pretreatment on one day, and no others. A result is judged just when it has 10 seeds, or the batch's usual test size if that's less. The declines and the warnings about sprouting go by those results alone.
 - A result is a decline just when it's 10 points or more below an earlier one with the same pretreatment, with no decline between them. Nothing else shortens an interval, so different pretreatments are never compared.
@@ -37,12 +44,12 @@ Of what's worked out from a batch's saved tests:
 - The server sends all of that to the batch's screen. What it sends to the first screen has every test that's due or coming up, and every batch's warnings.
 
 Of collection sites:
-- Each query and mutation that a volunteer can call on the ledger gives the same reply or refusal, and saves the same rows, whatever the sites are and whichever batches have one. That covers the fourteen that src/privacy.stet lists, and says nothing of timing.
+- Each query and mutation that a volunteer can call on the ledger gives the same reply or refusal, and saves the same rows, whatever the sites are and whichever batches have one. That covers the fifteen that src/privacy.stet lists, and says nothing of timing.
 - Saving a site changes no other table. The compiler checks that a site can be read only through the two calls in src/sites.stet, which take a curator. That covers code that's added later.
 
 ### Where the proofs stop
 - They take Stet's store on trust, and its sign-in for who is calling and whether they're a curator. They say nothing of a call that panics.
-- They're about the ledger's figures, and not the seeds in the packet. A recount changes the seeds received, and a strike-out is taken at its word.
+- They're about the ledger's figures, and not the seeds in the packet. A recount changes the seeds received, and a strike-out or a correction is taken at its word.
 - They end at the server's reply. Nothing about the page is proved.
 - They share the code's figures in share/thresholds.stet, and its idea of today in Perth. Tests check those against figures that are written out.
 - The rules about changes don't cover rows that another release saved. A new release checks only that the seeds in those add up.
@@ -52,10 +59,10 @@ No more seeds sprout than were sown, and no two batches have the same number. Th
 
 ## What's only tested
 - That the first screen lists nothing that it shouldn't, its dishes, its totals and its order.
-- The table of batches, the suggested pretreatment, the spreadsheets, and all that the page shows, including the chart.
-- That an allowed correction, strike-out or curator's change is accepted and saved as it was asked for, and the checks on a batch's day of collection, a number that only looks like another, and a new pretreatment's name.
-- That the ledger never has more seeds than the real packet, through mistaken entries, recounts and strike-outs. The proofs only compare its figures with each other.
-- That a test is saved once through races, lost replies and crashes. The simulated races try only about ten orders each, and one real race runs on the built server.
+- The table of batches, the suggested pretreatment, the mark on a result with too few seeds, the spreadsheets, and all that the page shows, including the chart.
+- That an allowed change of result, strike-out or curator's change is accepted and saved as it was asked for, and the checks on a batch's day of collection, a number that only looks like another, and a new pretreatment's name.
+- That the ledger never has more seeds than the real packet, through mistaken entries, recounts, corrections and strike-outs, unless a test took more than was recorded. The proofs only compare its figures with each other.
+- That a test is saved once through races, lost replies and crashes, and a correction through races and lost replies. The simulated races try only about ten orders each, and one real race runs on the built server.
 - That visitors see nothing, that only a curator invites or disables people, and that volunteers can't learn email addresses, read what was taken out of a batch's notes, or use the curators' calls.
 - A store of 1,000 batches and 8,000 tests, on the built server.
 

@@ -33,18 +33,13 @@ pub fn Stock.after_returning(self, seeds: SeedCount) -> Stock {
   Stock { received: @received, stored: @stored + seeds, tested: @tested - seeds }
 }
 
-// The same, for a test whose seeds a recount has already found in the packet. That took them for
-// extra seeds received, so they come off that figure instead.
-pub fn Stock.after_reducing_received(self, seeds: SeedCount) -> Stock {
-  require seeds <= @tested
+// The stock after a test turns out to have sown `extra` more seeds, or fewer if that's negative,
+// when a recount has already put the seeds stored right. That took the difference for seeds
+// received, so that's the figure to change. It's none if that's beyond the limit.
+pub fn Stock.after_correcting_received(self, extra: Int) -> Stock? {
+  require -extra <= @tested
 
-  Stock { received: @received - seeds, stored: @stored, tested: @tested - seeds }
-}
-
-// The stock after a test turns out to have sown more seeds, which a recount has already found gone.
-// It's none if that's beyond the limit.
-pub fn Stock.after_raising_received(self, seeds: SeedCount) -> Stock? {
-  Stock { received: try SeedCount.of(@received + seeds), stored: @stored, tested: @tested + seeds }
+  Stock { received: try SeedCount.of(@received + extra), stored: @stored, tested: @tested + extra }
 }
 
 // The stock after the packet has been counted again. The tests are known, so a different number in

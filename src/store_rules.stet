@@ -101,8 +101,8 @@ pub fn corrections_replace_tests(before: State, after: State) -> Bool {
     now = new_trial else return true
     earlier = now.corrects else return true
     was = before.trials.get(earlier.id) else return false
-    is_the_only_one = after.trials.all_changes(before.trials, (other_id, _, other) => {
-      other_id == id or other?.corrects != now.corrects
+    is_the_only_one = after.trials.all_changes(before.trials, (other_id, old_other, other) => {
+      other_id == id or old_other is not none or other?.corrects != now.corrects
     })
 
     is_the_only_one

@@ -3,7 +3,7 @@ import calls { Seen }
 import time
 import zone
 import server/backend { Now, Tx, User }
-import ../share/stock { SeedCount, SomeSeeds, Stock }
+import ../share/stock { SeedCount, Stock, max_seeds }
 import ../share/thresholds { daily_entries, days_before_count }
 import ../share/viability { Reading }
 import ./access
@@ -136,7 +136,7 @@ export mutation strike_out(
   trial = unchanged_trial(db, user, seen, :strike_out)
   batch = access.batch(db, user, trial.batch_id)
   is_recounted = db.has_recounted_since(seen.value.id, trial)
-  stock = with_fewer_tested(batch, trial.seeds_used(), is_recounted)
+  stock = corrected_stock(batch, -trial.seeds_used(), is_recounted)
   db.batches.put(trial.batch_id, Batch { ..batch, stock })
   set_outcome(edit db, edit tx, seen.value.id, trial, :struck_out(reason))
 }
@@ -151,19 +151,44 @@ export mutation correct(
   sowing: Sowing,
   reason: Reason,
 ) -> Text {
+  spec earlier = (old db).trials.row(seen.value.id)
+
+  claim succeeds
+    == (may_correct(old db, user, seen.value, sowing, perth.date(old tx.now))
+      and has_allowance(old db, old tx, 1))
+
+  claim if succeeds and earlier is some(was) {
+    db.trials.row(seen.value.id)?.outcome == :struck_out(reason)
+      and db.trials.row(result) is some(saved)
+      and saved.batch_id == was.batch_id
+      and saved.sowing == sowing
+      and saved.outcome == was.outcome
+      and saved.first_id(result) == was.first_id(seen.value.id)
+  }
+
+  // Only the difference in seeds leaves the packet or goes back, and after a recount none does.
+  claim if succeeds and earlier is some(was) {
+    is_recounted = (old db).has_recounted_since(seen.value.id, was)
+    drawn = if is_recounted { 0 } else { sowing.seeds - was.sowing.seeds }
+    stored(db, was.batch_id) == stored(old db, was.batch_id) - drawn
+  }
+
+  // It never takes from the reserve, or leaves anyone more to draw than the seeds that it gave up.
+  claim if succeeds
+      and earlier is some(was)
+      and (old db).batches.row(was.batch_id) is some(before) {
+    min(before.stock.stored, before.details.reserve)
+      <= stored(db, was.batch_id)
+      <= before.stock.stored + max(0, was.sowing.seeds - sowing.seeds)
+  }
+
   (old_id, today) = (seen.value.id, perth.date(tx.now))
   trial = unchanged_trial(db, user, seen, :strike_out)
-  if sowing == trial.sowing { fail calls.invalid("Nothing has been changed.") }
   batch = access.batch(db, user, trial.batch_id)
   check_sowing(db, batch, sowing, today)
-  if trial.outcome is :counted(sprouted) { check_count_still_fits(sowing, sprouted, today) }
-
-  (extra, is_recounted) = (sowing.seeds - trial.sowing.seeds, db.has_recounted_since(old_id, trial))
-  stock = if extra > 0 {
-    with_more_tested(batch, extra, is_recounted)
-  } else {
-    with_fewer_tested(batch, -extra, is_recounted)
-  }
+  check_correction(trial, sowing, today)
+  extra = sowing.seeds - trial.sowing.seeds
+  stock = corrected_stock(batch, extra, db.has_recounted_since(old_id, trial))
 
   id = tx.new_id()
   db.batches.put(trial.batch_id, Batch { ..batch, stock })
@@ -181,21 +206,19 @@ export mutation correct(
   id
 }
 
-// After a recount the seeds stored are already right, so in these two the seeds received change.
-fn with_fewer_tested(batch: Batch, seeds: SeedCount, is_recounted: Bool) -> Stock {
-  if is_recounted {
-    batch.stock.after_reducing_received(seeds)
-  } else {
-    batch.stock.after_returning(seeds)
+// The stock once a test turns out to have sown `extra` more seeds, or fewer if that's negative.
+fn corrected_stock(batch: Batch, extra: Int, is_recounted: Bool) -> Stock {
+  claim if succeeds {
+    result.tested == batch.stock.tested + extra
+      and result.stored == batch.stock.stored - if is_recounted { 0 } else { extra }
   }
-}
 
-fn with_more_tested(batch: Batch, extra: SomeSeeds, is_recounted: Bool) -> Stock {
   if is_recounted {
-    return batch.stock.after_raising_received(extra)
+    return batch.stock.after_correcting_received(extra)
       else fail calls.invalid("That's more seeds than a batch can have.", field: "seeds")
   }
 
+  if extra <= 0 { return batch.stock.after_returning(-extra) }
   if batch.standing is not :in_use {
     fail calls.invalid(
       "This batch has been retired, so no more seeds can be drawn.",
@@ -238,8 +261,9 @@ fn counted(sowing: Sowing, sprouted: SeedCount, today: time.Date) -> Outcome {
   :counted(sprouted)
 }
 
-// The same checks, where it's the sowing that has been typed, and not the count.
-fn check_count_still_fits(sowing: Sowing, sprouted: SeedCount, today: time.Date) {
+fn check_correction(trial: Trial, sowing: Sowing, today: time.Date) {
+  if sowing == trial.sowing { fail calls.invalid("Nothing has been changed.") }
+  :counted(sprouted) = trial.outcome else return
   if sprouted > sowing.seeds {
     fail calls.invalid("That's fewer than the {sprouted} that sprouted.", field: "seeds")
   }
@@ -298,6 +322,37 @@ spec fn may_sow(
     and (sprouted is none or time.days_between(sowing.sown_on, today) >= days_before_count)
     and pretreatments.is_listed(db, sowing.pretreatment)
 }
+
+// The same for a correction.
+spec fn may_correct(
+  db: State,
+  user: User,
+  shown: Progress,
+  sowing: Sowing,
+  today: time.Date,
+) -> Bool {
+  was = db.trials.row(shown.id) else return false
+  batch = db.batches.row(was.batch_id) else return false
+  (extra, is_recounted) = (sowing.seeds - was.sowing.seeds, db.has_recounted_since(shown.id, was))
+  has_the_seeds = if is_recounted {
+    batch.stock.received + extra <= max_seeds
+  } else {
+    extra <= 0
+      or (batch.standing is :in_use and batch.stock.stored - extra >= batch.details.reserve)
+  }
+
+  access.trial_refusal(user, was, :strike_out, is_recounted) is none
+    and was.outcome == shown.outcome
+    and sowing != was.sowing
+    and has_the_seeds
+    and batch.details.collected_on <= sowing.sown_on <= today
+    and pretreatments.is_listed(db, sowing.pretreatment)
+    and if was.outcome is :counted(sprouted) {
+      sprouted <= sowing.seeds and time.days_between(sowing.sown_on, today) >= days_before_count
+    }
+}
+
+spec fn stored(db: State, batch_id: Text) -> Int { db.batches.row(batch_id)?.stock.stored else 0 }
 
 spec fn has_allowance(db: State, tx: Tx, entries: Int) -> Bool {
   roles.is_curator(tx.role)
