@@ -62,7 +62,7 @@ No more seeds sprout than were sown, and no two batches have the same number. Th
 - The table of batches, the suggested pretreatment, the mark on a result with too few seeds, the spreadsheets, and all that the page shows, including the chart.
 - That an allowed change of result, strike-out or curator's change is accepted and saved as it was asked for, and the checks on a batch's day of collection, a number that only looks like another, and a new pretreatment's name.
 - That the ledger never has more seeds than the real packet, through mistaken entries, recounts, corrections and strike-outs, unless a test took more than was recorded. The proofs only compare its figures with each other.
-- That a test is saved once through races, lost replies and crashes, and a correction through races and lost replies. The simulated races try only about ten orders each, and one real race runs on the built server.
+- That a test is saved once through races, lost replies and crashes, and a correction through races and lost replies. The simulated races try only about ten orders each, and two real races run on the built server.
 - That visitors see nothing, that only a curator invites or disables people, and that volunteers can't learn email addresses, read what was taken out of a batch's notes, or use the curators' calls.
 - A store of 1,000 batches and 8,000 tests, on the built server.
 

@@ -1,6 +1,7 @@
 #!/usr/bin/env python3
 """Fills the built server with a large garden's store, races volunteers for the last spare seeds of
-a batch on real threads, and checks that the ledger is the same after the server is killed."""
+a batch on real threads while its tests are being corrected, and checks that the ledger is the same
+after the server is killed."""
 import contextlib
 import json
 import os
@@ -74,6 +75,12 @@ def gets_seeds(batch_id):
         return False
 
 
+def correct_each_test(batch_id):
+    for trial in call("batch_record/get", id=batch_id)["trials"]:
+        sowing = {**trial["sowing"], "pretreatment": "Heat", "note": "🌱" * 2000}
+        call("trials/correct", seen=trial["progress"], sowing=sowing, reason="🌱" * 300)
+
+
 def check_ledger(contested):
     started = time.monotonic()
     agenda = call("agenda/get")
@@ -81,7 +88,7 @@ def check_ledger(contested):
     assert agenda["seeds_stored"] == BATCHES * 840 + 110
     assert len(agenda["due"]) == len(agenda["to_collect"]) == BATCHES + 1
     assert len(call("catalogue/all")["batches"]) == BATCHES + 1
-    assert len(call("spreadsheets/tests").splitlines()) == 1 + BATCHES * 8 + 7
+    assert len(call("spreadsheets/tests").splitlines()) == 1 + BATCHES * 8 + 2 * 7
     stock = call("batch_record/get", id=contested)["stock"]
     assert stock == {"received": 250, "stored": 110, "tested": 140}, stock
 
@@ -92,6 +99,9 @@ with tempfile.TemporaryDirectory() as data:
         list(pool.map(enter_with_tests, range(BATCHES)))
         contested = enter("Contested", 250)
         assert sum(pool.map(gets_seeds, [contested] * 32)) == 7
+        corrections = pool.submit(correct_each_test, contested)
+        assert not any(pool.map(gets_seeds, [contested] * 64))
+        corrections.result()
         check_ledger(contested)
 
     with server(data):
