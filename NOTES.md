@@ -1,7 +1,8 @@
 # Notes
 
 ## Open questions
-None.
+1. **What if a test really took more seeds than are spare?** Ann sows 30 but records 20, and 5 are spare. Her correction is refused, as the rule says, so the ledger has 10 seeds more than the packet, and someone may still draw the 5. Today the remedy is for the curator to recount, and then correct the test.
+2. **Should the spreadsheet mark a result that's too small?** Today only the batch's screen does, and the spreadsheet's columns are as they were.
 
 ## Rules that always hold
 ### Seeds
