@@ -1,8 +1,7 @@
 # Notes
 
 ## Open questions
-1. **What if a test really took more seeds than are spare?** Ann sows 30 but records 20, and 5 are spare. Her correction is refused, as the rule says, so the ledger has 10 seeds more than the packet, and someone may still draw the 5. Today the remedy is for the curator to recount, and then correct the test.
-2. **Should the spreadsheet mark a result that's too small?** Today only the batch's screen does, and the spreadsheet's columns are as they were.
+1. **Should a weaker pretreatment's recovery be able to make a batch due later?** Smoke is the best, and a decline in Untreated has halved the interval. Two good Untreated results lift that decline, so the interval is whole again. Today that's allowed, since it only undoes Untreated's own halving, and the interval still runs from the last sowing with Smoke.
 
 ## Rules that always hold
 ### Seeds
@@ -16,7 +15,10 @@
 
 ### Declines
 - Tests with different pretreatments are never compared as evidence of decline.
-- A decline halves the batch's interval.
+- A decline halves the batch's interval, until it's lifted.
+- Only a clear fall within one pretreatment halves an interval or has a batch called fading.
+- No fall goes unmarked. A result that's 10 points or more below an earlier one, with no decline between them, is a dip or a decline.
+- A check never makes a test due later.
 - A result that's too small makes no difference to any decline.
 - Once a batch has a result of 10% or more, a pretreatment that has never matched its best doesn't put off its retest.
 
@@ -38,26 +40,35 @@
 - Days are Perth's. Nothing is collected or sown in the future, or sown before it was collected.
 - Results are compared as the whole percentages that are shown, in the order that they were sown, whenever they were entered.
 - Tests that are sown on one day with one pretreatment are replicates, and are added together into one result.
-- A result is too small if its counted replicates together have fewer than 10 seeds, or fewer than the batch's usual test size if that's less than 10. That's the size as it is today. Its tests use their seeds, and the batch's screen marks them as too few to judge. It has no part in the chart, declines, warnings about sprouting, the last result or the suggested pretreatment.
-- A decline is a result that's 10 points or more below the best since that pretreatment's last decline, counting that decline itself. So a slow slide is caught, and one fall isn't counted twice.
-- Halving rounds down to whole months, and stops at one month. Declines that were sown on the same day halve the interval once.
+- A result is too small if its counted replicates together have fewer than 10 seeds, or fewer than the batch's usual test size if that's less than 10. That's the size as it is today. Its tests use their seeds, and the batch's screen marks them as too few to judge. It has no part in the chart, dips, declines, recoveries, warnings about sprouting, the last result or the suggested pretreatment.
+- A result has clearly fallen from an earlier one if it's 10 points or more below it, and passes README.md's formula. If the result just before is also 10 points or more below that earlier one, the two low results may be added together to pass the formula.
+- A decline is a result that has clearly fallen from any earlier one, with no decline between them. It's shown as falling from the highest such, and the latest of equals.
+- A dip is any other result that's 10 points or more below an earlier one, with no decline between them. It halves nothing. It too is shown as falling from the highest such, and the latest of equals.
+- A decline is lifted once two later results in a row are each above the one that it fell from, or less than 10 points below it. It then no longer halves the interval or marks the batch as declined, and the Next test card stops listing it. For judging other results it's still a decline, and a fresh fall doesn't bring it back.
+- Halving rounds down to whole months, and stops at one month. Declines that were sown on the same day halve the interval once, until all of them are lifted.
 - The interval is worked out from the curator's interval and the results as they stand. So correcting a result can undo a halving, and halvings still apply after the curator changes the interval.
-- A test is due one interval after the latest sowing that puts it off. A batch with no such sowing is due from the day that it was entered.
+- A test is usually due one interval after the latest sowing that puts it off. A batch with no such sowing is due from the day that it was entered.
 - A sowing puts off the next test if it's growing or counted, it isn't too small when its growing and counted replicates are added together, and its pretreatment has the batch's best result or shares it. Until the batch has a result of 10% or more, any pretreatment will do. A result that's too small is never the best, and doesn't count as reaching 10%.
+- A check is wanted when a pretreatment's latest result is a dip, the one before wasn't, and that pretreatment has the batch's best result or shares it. The batch is then due 3 months after the dip's sowing, or on its usual date if that's sooner. Of several checks the earliest goes first, and of those on one day, the pretreatment that was tried first.
+- Only a later sowing with that pretreatment meets a check. It has to be growing or counted, and not too small when its growing and counted replicates are added together.
+- A batch that's retired or has nothing spare is asked for no check, though its dips stay marked.
+- A batch's condition is the first that applies of Retired, Collect again, Needs a check, Has declined, and No decline or No result yet.
 - A batch with nothing above its reserve isn't listed as due, since it can't be tested. It's listed to be collected again.
 - A test is ready to count four weeks after it's sown, though a count is accepted after 7 days. A test can be spoiled at any time.
-- A batch is fading if, for any pretreatment, the latest result is under three quarters of the best, and 10 points or more below it.
+- A batch is fading if, for any pretreatment, the latest result is under three quarters of an earlier one, and has clearly fallen from it. It's shown as falling from the highest such, and the earliest of equals.
 - A batch barely sprouts if it has results, and the latest for every pretreatment is under 10%. That isn't a decline, since the seed may only be dormant.
 - A batch is running out if it has seed above its reserve for fewer than three tests of its usual size.
 - A spoiled test used its seeds, but is no evidence. A strike-out is for a test that never happened, so its seeds go back, and that's final.
 - A test's seeds, pretreatment, day and note can be corrected, on a retired batch too. The corrected test keeps its outcome, and both it and the outcome are in the name of whoever corrected it. The history shows what changed and why, though of the note it says only that it changed.
 - A correction is checked like a new test, so one with a count has to be sown at least 7 days ago. Only its extra seeds are a draw, which have to be spare and from a batch in use. With fewer seeds, the difference goes back. It's refused if nothing differs, or if the test has changed since the form was opened.
+- If a test really took more seeds than are spare, its correction is refused, and says to ask a curator for a recount. The ledger is too high until then.
 - If the batch has been recounted since a test was first recorded, however often it has been corrected since, the count already allows for its seeds. A strike-out or a correction then leaves the seeds stored as they are, and changes the seeds received.
 - The reserve may be more than what's stored, as after a recount. The batch then can't be tested.
 - A recount changes the seeds stored and the seeds received by the same amount, so only the history shows seed that was lost. A test that was sown before a recount and is recorded after it takes its seeds twice, until the next recount.
 - No seed is withdrawn for regrowing. The curator retires the batch, whose counts stay as they were, and enters the harvest as a new one.
-- The pretreatment that's suggested for a test is the one with the batch's best result, or else Untreated.
+- The pretreatment that's suggested for a test is the one that needs a check, or else the one with the batch's best result, or else Untreated.
 - A retired batch takes no new tests and gives no warnings, and its seeds are left out of the total stored. But its growing tests can still be counted. Entering a fresh collection for a batch retires it, and a curator can bring it back.
 - No two batches have the same number, and no two pretreatments or people the same name, whatever their capitals, extra spaces or invisible characters. A pretreatment is never renamed or removed, and someone who has left keeps their name.
 - Tests and history are shown under the names that people have now.
+- The tests spreadsheet's last column, "Judged as", has too few, dip, decline, lifted decline, or nothing. Only counted tests fill it. There and in the table of tests, each replicate has the mark of its whole result.
 - In a spreadsheet, a ' goes before a batch number that has a digit, and before other text that would be read as a number or a formula.
