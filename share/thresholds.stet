@@ -4,10 +4,13 @@
 // A result needs this many seeds to be judged, or else its batch's usual test size.
 pub const seeds_to_judge = 10
 
-// A fall of this many percentage points is a decline.
+// A fall of this many percentage points is a dip, or a decline if it's clear.
 pub const decline_points = 10
 
-// A batch is fading once it sprouts at under this share of its best.
+// A fall is clear if it's at least this many standard errors.
+pub const clear_standard_errors = 2
+
+// A batch is fading once it sprouts at under this share of an earlier result, and clearly so.
 pub const fading_percent_of_best = 75
 
 // A result under this shows next to no life.

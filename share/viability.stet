@@ -4,7 +4,7 @@
 // pretreatment. The results are therefore split into a series for each, before any are compared.
 import time
 import ./stock { SeedCount, SomeSeeds }
-import ./thresholds { decline_points, fading_percent_of_best, poor_percent }
+import ./thresholds { clear_standard_errors, decline_points, fading_percent_of_best, poor_percent }
 
 pub type Percent = Int where 0 <= it <= 100
 
@@ -17,11 +17,19 @@ pub fn Reading.percent(self) -> Percent {
   // It's the nearest, and a half rounds up.
   claim -@sown < 2 * (result * @sown - 100 * @sprouted) <= @sown
 
-  (200 * @sprouted + @sown) / (2 * @sown)
+  whole_percent(@sprouted, @sown)
 }
 
-// The evidence of a decline. There's no other kind, and one that crosses pretreatments can't be
-// made.
+fn whole_percent(sprouted: Int, sown: Int) -> Percent {
+  proved require 0 <= sprouted <= sown and sown > 0
+
+  claim result == percent_of(sprouted, sown)
+
+  (200 * sprouted + sown) / (2 * sown)
+}
+
+// The evidence of a dip or a decline. There's no other kind, and one that crosses pretreatments
+// can't be made.
 pub data Fall { from: Reading, to: Reading }
   where from.pretreatment == to.pretreatment and from.sown_on < to.sown_on
 
@@ -39,12 +47,19 @@ fn fall(from: Reading, to: Reading) -> Fall? {
   }
 }
 
+// What one result shows. A dip is a fall that may only be bad luck.
+pub type Finding = steady | dip(Fall) | decline(Fall)
+
 // One pretreatment's results, oldest first, and what they show.
 pub data Series {
   key pretreatment: Text,
   readings: List<Reading>,
-  declines: List<Fall>,
+  findings: List<Finding>,  // There's one for each reading.
   fading: Fall?,
+}
+
+pub fn Series.declines(self) -> List<Fall> {
+  @findings.filter_map(it => if it is :decline(evidence) { some(copy evidence) } else { none })
 }
 
 // A series for each pretreatment, in the order that they were first tried.
@@ -87,7 +102,7 @@ pub fn all_series(results: [Reading]) -> List<Series> {
 fn series(pretreatment: Str, results: [Reading]) -> Series {
   proved require results.all(it => it.pretreatment == pretreatment)
 
-  claim every decline in result.declines { is_evidence(decline) }
+  claim every decline in result.declines() { is_evidence(decline) }
   claim if result.fading is some(evidence) { is_evidence(evidence) }
   claim result.pretreatment == pretreatment
   claim if not results.is_empty() { is_judged(result) }
@@ -95,7 +110,7 @@ fn series(pretreatment: Str, results: [Reading]) -> Series {
   claim every dish in results { has_day(result, pretreatment, dish.sown_on) }
 
   readings = by_day(results)
-  Series { pretreatment, readings, declines: declines(readings), fading: fading(readings) }
+  Series { pretreatment, readings, findings: findings(readings), fading: fading(readings) }
 }
 
 fn distinct(names: [Text]) -> List<Text> {
@@ -160,70 +175,82 @@ fn by_day(results: [Reading]) -> List<Reading> {
   days
 }
 
-// Each result is held against the best since the last decline. Going by just the one before would
-// miss a slow slide, and going by the best of all would count the same fall at every later test.
-fn declines(readings: [Reading]) -> List<Fall> {
+// Each result is held against all of those since the last decline. Going by just the one before
+// would miss a slow slide, and going further back would count the same fall at every later test.
+fn findings(readings: [Reading]) -> List<Finding> {
   proved require is_one_series(readings)
 
-  claim every decline in result { is_evidence(decline) }
-  claim are_the_declines(result, readings)
+  claim are_the_findings(result, readings)
 
-  // No large fall goes unnoticed, however slowly it came.
-  claim if result.is_empty() {
-    every j in 0..readings.size {
-      every i in 0..j {
-        readings[i].percent() - readings[j].percent() < decline_points
+  // No large fall goes unmarked, however slowly it came.
+  claim every j in 0..readings.size {
+    every i in 0..j {
+      if readings[i].percent() - readings[j].percent() >= decline_points {
+        result[j] is not :steady or any k in i + 1..j { is_decline(result[k]) }
       }
     }
   }
 
-  var found = List<Fall>(), benchmark = readings.first() else return []
-  for done, reading in readings {
-    invariant every decline in found { is_evidence(decline) }
-    invariant any i in 0..max(done, 1) { benchmark == readings[i] }
-    invariant if found.is_empty() {
-      every j in 0..done {
-        readings[j].percent() <= benchmark.percent() and every i in 0..j {
-          readings[i].percent() - readings[j].percent() < decline_points
-        }
+  var found = List<Finding>(), since = 0, best = 0
+  for at, reading in readings {
+    if fall(readings[best], reading) is some(dip) {
+      if clear_fall(readings[since..=at]) is some(decline) {
+        found.push(:decline(decline))
+        (since, best) = (at, at)
+      } else {
+        found.push(:dip(dip))
       }
-    }
-
-    invariant every decline in found {
-      readings[..done].has(decline.from) and readings[..done].has(decline.to)
-    }
-
-    invariant every j in 0..done {
-      ends_a_fall(found, readings[j]) == has_fallen(readings[j], readings, found)
-    }
-
-    invariant every decline in found { decline.to.sown_on <= benchmark.sown_on }
-    invariant every i in 0..done {
-      if every decline in found { decline.to.sown_on <= readings[i].sown_on } {
-        readings[i].percent() <= benchmark.percent()
-      }
-    }
-
-    if fall(benchmark, reading) is some(decline) {
-      found.push(decline)
-      benchmark = reading
-    } else if reading.percent() >= benchmark.percent() {
-      benchmark = reading
+    } else {
+      found.push(:steady)
+      if reading.percent() >= readings[best].percent() { best = at }
     }
   }
 
   found
 }
 
-// The fall from the best result to the latest, if that's far enough to collect the batch again.
+// The last result's fall from the highest that it has clearly fallen from, and the latest of
+// equals. That needn't be the highest of all, which may have had too few seeds to be sure of.
+fn clear_fall(readings: [Reading]) -> Fall? {
+  from = try readings.max_by(it => (ends_clearly_below(readings, it), it.percent(), it.sown_on))
+  if not ends_clearly_below(readings, from) { return none }
+  fall(from, try readings.last())
+}
+
+// The latest result's fall, if that's far enough and clear enough to collect the batch again.
 fn fading(readings: [Reading]) -> Fall? {
   proved require is_one_series(readings)
 
   claim is_the_fading(result, readings)
 
-  (best, latest) = (try readings.max_by(it => it.percent()), try readings.last())
-  if 100 * latest.percent() >= fading_percent_of_best * best.percent() { return none }
-  fall(best, latest)
+  from = try readings.max_by(it => (ends_clearly_below(readings, it), it.percent()))
+  latest = try readings.last()
+  if 100 * latest.percent() >= fading_percent_of_best * from.percent() { return none }
+  if ends_clearly_below(readings, from) { fall(from, latest) } else { none }
+}
+
+// Whether the last result has clearly fallen from `from`, alone or with the one just before it.
+fn ends_clearly_below(readings: [Reading], from: Reading) -> Bool {
+  to = readings.last() else return false
+  if from.percent() - to.percent() < decline_points { return false }
+  if is_beyond_luck(from, to.sprouted, to.sown) { return true }
+  before = readings.get(readings.size - 2) else return false
+  from.sown_on < before.sown_on
+    and from.percent() - before.percent() >= decline_points
+    and is_beyond_luck(from, before.sprouted + to.sprouted, before.sown + to.sown)
+}
+
+// This is the usual test of two proportions, squared so that it stays in whole numbers. With
+// millions of seeds, those are too large for an Int.
+fn is_beyond_luck(from: Reading, sprouted: Int, sown: Int) -> Bool {
+  proved require 0 <= sprouted <= sown and sown > 0
+
+  claim result == passes_the_formula(from, sprouted, sown)
+
+  gap = from.percent() - whole_percent(sprouted, sown)
+  both = whole_percent(from.sprouted + sprouted, from.sown + sown)
+  i128(gap * gap) * from.sown * sown
+    >= clear_standard_errors * clear_standard_errors * both * (100 - both) * (from.sown + sown)
 }
 
 // Seed that never sprouted has nothing to fall from, and would otherwise look sound for ever.
@@ -240,7 +267,7 @@ pub spec fn is_judged(found: Series) -> Bool {
   not found.readings.is_empty()
     and found.readings.all(it => it.pretreatment == found.pretreatment)
     and is_one_series(found.readings)
-    and are_the_declines(found.declines, found.readings)
+    and are_the_findings(found.findings, found.readings)
     and is_the_fading(found.fading, found.readings)
 }
 
@@ -258,39 +285,91 @@ spec fn is_evidence(found: Fall) -> Bool {
     and found.from.percent() - found.to.percent() >= decline_points
 }
 
-// A result is a decline just when it's far enough below an earlier one, with no decline between.
-spec fn are_the_declines(found: [Fall], readings: [Reading]) -> Bool {
-  found.all(it => is_evidence(it) and readings.has(it.from) and readings.has(it.to))
-    and every reading in readings {
-      ends_a_fall(found, reading) == has_fallen(reading, readings, found)
-    }
+spec fn are_the_findings(found: [Finding], readings: [Reading]) -> Bool {
+  found.size == readings.size and every j in 0..found.size { is_the_finding(found, readings, j) }
 }
 
-spec fn ends_a_fall(found: [Fall], reading: Reading) -> Bool {
-  any decline in found { decline.to == reading }
-}
-
-spec fn has_fallen(to: Reading, readings: [Reading], found: [Fall]) -> Bool {
-  any from in readings {
-    from.sown_on < to.sown_on
-      and from.percent() - to.percent() >= decline_points
-      and every decline in found { not (from.sown_on < decline.to.sown_on < to.sown_on) }
+// Result j is a decline just when it has clearly fallen from one that it's held against, and
+// otherwise a dip just when it's far enough below one. Either is from the highest such.
+spec fn is_the_finding(found: [Finding], readings: [Reading], j: Int) -> Bool {
+  match found[j] {
+    :steady => every i in 0..j { not may_dip(found, readings, i, j) }
+    :dip(evidence) => (every i in 0..j { not may_decline(found, readings, i, j) })
+      and (any i in 0..j {
+        may_dip(found, readings, i, j) and joins(evidence, readings, i, j)
+      })
+      and every i in 0..j {
+        if may_dip(found, readings, i, j) { is_shown_before(evidence.from, readings[i]) }
+      }
+    :decline(evidence) => (any i in 0..j {
+      may_decline(found, readings, i, j) and joins(evidence, readings, i, j)
+    })
+      and every i in 0..j {
+        if may_decline(found, readings, i, j) { is_shown_before(evidence.from, readings[i]) }
+      }
   }
 }
 
-// There's a fall just when the latest result has faded from an earlier one, and it's from the best.
-spec fn is_the_fading(found: Fall?, readings: [Reading]) -> Bool {
-  latest = readings.last() else return found is none
-  evidence = found else return every earlier in readings { not has_faded(earlier, latest) }
-  evidence.to == latest
-    and readings.has(evidence.from)
-    and has_faded(evidence.from, latest)
-    and every other in readings { other.percent() <= evidence.from.percent() }
+spec fn may_dip(found: [Finding], readings: [Reading], i: Int, j: Int) -> Bool {
+  is_far_below(readings[j], readings[i]) and every k in i + 1..j { not is_decline(found[k]) }
 }
 
-spec fn has_faded(from: Reading, to: Reading) -> Bool {
-  100 * to.percent() < fading_percent_of_best * from.percent()
-    and from.percent() - to.percent() >= decline_points
+spec fn may_decline(found: [Finding], readings: [Reading], i: Int, j: Int) -> Bool {
+  may_dip(found, readings, i, j) and has_clearly_fallen(readings, i, j)
+}
+
+spec fn is_decline(finding: Finding) -> Bool { finding is :decline(_) }
+
+spec fn joins(evidence: Fall, readings: [Reading], i: Int, j: Int) -> Bool {
+  evidence.from == readings[i] and evidence.to == readings[j]
+}
+
+// It's higher than the other, or as high and no earlier.
+spec fn is_shown_before(shown: Reading, other: Reading) -> Bool {
+  shown.percent() > other.percent()
+    or (shown.percent() == other.percent() and shown.sown_on >= other.sown_on)
+}
+
+spec fn is_far_below(low: Reading, high: Reading) -> Bool {
+  high.percent() - low.percent() >= decline_points
+}
+
+// Result j has clearly fallen from result i.
+spec fn has_clearly_fallen(readings: [Reading], i: Int, j: Int) -> Bool {
+  if not (0 <= i < j < readings.size) { return false }
+  (from, before, to) = (readings[i], readings[j - 1], readings[j])
+  is_far_below(to, from)
+    and (passes_the_formula(from, to.sprouted, to.sown)
+      or (is_far_below(before, from)
+        and passes_the_formula(from, before.sprouted + to.sprouted, before.sown + to.sown)))
+}
+
+// This has README.md's letters, and its 4.
+spec fn passes_the_formula(from: Reading, sprouted: Int, sown: Int) -> Bool {
+  (a, b) = (from.sown, sown)
+  f = percent_of(from.sprouted, a) - percent_of(sprouted, b)
+  p = percent_of(from.sprouted + sprouted, a + b)
+  f * f * a * b >= 4 * p * (100 - p) * (a + b)
+}
+
+spec fn percent_of(sprouted: Int, sown: Int) -> Int { (200 * sprouted + sown) / (2 * sown) }
+
+// There's a fall just when the latest result has faded from an earlier one, and it's from the
+// highest such.
+spec fn is_the_fading(found: Fall?, readings: [Reading]) -> Bool {
+  last = readings.size - 1
+  evidence = found else return every i in 0..last { not has_faded(readings, i, last) }
+  (any i in 0..last {
+    has_faded(readings, i, last) and joins(evidence, readings, i, last)
+  })
+    and every i in 0..last {
+      if has_faded(readings, i, last) { readings[i].percent() <= evidence.from.percent() }
+    }
+}
+
+spec fn has_faded(readings: [Reading], i: Int, j: Int) -> Bool {
+  has_clearly_fallen(readings, i, j)
+    and 100 * readings[j].percent() < fading_percent_of_best * readings[i].percent()
 }
 
 pub spec fn has_day(found: Series, pretreatment: Str, day: time.Date) -> Bool {

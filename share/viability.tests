@@ -14,8 +14,23 @@ pub fn yearly(percents: [Percent]) -> List<Reading> {
 
 fn falls_in(results: [Reading]) -> List<(Int, Int)> {
   all_series(results)
-    .flat_map(it => it.declines)
+    .flat_map(it => it.declines())
     .map(it => (Int(it.from.percent()), Int(it.to.percent())))
+}
+
+// One smoke test a year from 2020, each given as the seeds that sprouted and those sown.
+fn sized(counts: [(SeedCount, SomeSeeds)]) -> List<Reading> {
+  List.filled_by(counts.size, i => result_in(2020 + i, "Smoke", counts[i].0, of: counts[i].1))
+}
+
+fn out_of_25(counts: [SeedCount]) -> List<Reading> { sized(counts.map(it => (it, 25))) }
+
+// What each result shows, and the year that it fell from.
+fn marks(results: [Reading]) -> List<Text> {
+  all_series(results).flat_map(it => it.findings).map(finding => match finding {
+    :steady => ""
+    :dip(fall) | :decline(fall) => "{finding.name} {fall.from.sown_on.year}"
+  })
 }
 
 fn is_fading(results: [Reading]) -> Bool { all_series(results).any(it => it.fading is not none) }
@@ -26,14 +41,50 @@ test "a percentage is rounded to the nearest" {
   expect result_in(2020, "Smoke", 1, of: 8).percent() == 13
 }
 
-test "ten points is a decline, and nine isn't" {
-  expect falls_in(yearly([90, 80])) == [(90, 80)]
-  expect falls_in(yearly([90, 81])).is_empty()
+test "ten points is a decline if there are seeds enough to be sure, and nine never is" {
+  expect falls_in(sized([(900, 1_000), (800, 1_000)])) == [(90, 80)]
+  expect marks(sized([(900_000, 1_000_000), (810_000, 1_000_000)])) == ["", ""]
   expect falls_in(yearly([90])).is_empty() and falls_in([]).is_empty()
 }
 
+test "a fall that doesn't pass the formula is a dip, and one that just does is a decline" {
+  expect marks(yearly([90, 81])) == ["", ""]
+  expect marks(yearly([90, 80])) == ["", "dip 2020"]  // 1,000,000 is less than 1,020,000.
+  expect marks(yearly([90, 79])) == ["", "decline 2020"]
+  expect marks(sized([(30, 50), (20, 50)])) == ["", "decline 2020"]  // Both sides are 1,000,000.
+}
+
+test "the formula holds for the largest batches" {
+  expect falls_in(sized([(360_000_000, 400_000_000), (320_000_000, 400_000_000)])) == [(90, 80)]
+  expect falls_in(sized([(500_000_000, 500_000_000), (0, 500_000_000)])) == [(100, 0)]
+}
+
+test "two low results in a row may be added together, but no others" {
+  expect marks(out_of_25([20, 14, 14])) == ["", "dip 2020", "decline 2020"]
+  expect marks(out_of_25([20, 14, 18, 14])) == ["", "dip 2020", "", "dip 2020"]
+  expect marks(out_of_25([22, 19, 19, 19, 19, 19, 19])).all(it => not it.starts_with("decline"))
+
+  // Each of the two has to be low by itself, however many seeds the other has.
+  expect marks(sized([(900, 1_000), (810, 1_000), (8, 10)])) == ["", "", "dip 2020"]
+  expect marks(sized([(90, 100), (80, 100), (81, 100)])) == ["", "dip 2020", ""]
+
+  // A low result from before the high one is no part of the fall.
+  expect marks(out_of_25([14, 20, 14])) == ["", "", "dip 2021"]
+}
+
+test "a decline is from the highest result that it has clearly fallen from" {
+  expect falls_in(sized([(10, 10), (190, 200), (168, 200)])) == [(95, 84)]
+  expect marks(yearly([90, 95, 92, 50])) == ["", "", "", "decline 2021"]
+}
+
+test "of equal results, a dip or a decline is from the latest, and fading from the earliest" {
+  expect marks(yearly([90, 90, 80])) == ["", "", "dip 2021"]
+  expect marks(yearly([90, 90, 50])) == ["", "", "decline 2021"]
+  expect all_series(yearly([90, 90, 50]))[0].fading?.from.sown_on.year == 2020
+}
+
 test "a slow slide is caught, and one fall is counted once" {
-  expect falls_in(yearly([90, 84, 78, 76, 72, 68])) == [(90, 78), (78, 68)]
+  expect falls_in(yearly([90, 84, 78, 76, 72, 68, 64])) == [(90, 78), (78, 64)]
   expect falls_in(yearly([90, 60, 60, 60])) == [(90, 60)]
 }
 
@@ -63,6 +114,17 @@ test "a batch is fading under three quarters of its best, until it recovers" {
   expect is_fading(yearly([70, 80, 72, 59]))
   expect not is_fading(yearly([80, 50, 75]))
   expect not is_fading(yearly([8, 4]))  // That's a single seed in 25.
+}
+
+test "a batch is fading only from a result that it has clearly fallen from" {
+  expect not is_fading(out_of_25([20, 14]))
+  expect is_fading(out_of_25([20, 14, 14]))
+  expect not is_fading(sized([(10, 10), (900, 1_000), (74, 100)]))
+  expect all_series(sized([(8, 10), (750, 1_000), (550, 1_000)]))[0].fading?.from.percent() == 75
+
+  // A decline between the two doesn't hide it, and may be the low result that's added.
+  expect marks(out_of_25([20, 10, 14])) == ["", "decline 2020", ""]
+  expect is_fading(out_of_25([20, 10, 14]))
 }
 
 test "a batch barely sprouts only if nothing that was tried works" {

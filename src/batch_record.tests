@@ -22,14 +22,14 @@ test "a fading batch's screen gives its warning, its declines, its seeds and its
       "Smoke: 75% in April 2024, down to 60% in October 2026.",
     ]
     expect tab.texts(css(".seeds p"))
-      == ["280 stored + 120 tested = 400 received", "There's enough for 9 more tests of 20 seeds."]
-    expect tab.texts(css(".seeds li")) == ["In reserve 100", "Spare 180", "Tested 120"]
-    for (part, seeds) in [("reserve", 100), ("spare", 180), ("tested", 120)] {
+      == ["280 stored + 440 tested = 720 received", "There's enough for 9 more tests of 20 seeds."]
+    expect tab.texts(css(".seeds li")) == ["In reserve 100", "Spare 180", "Tested 440"]
+    for (part, seeds) in [("reserve", 100), ("spare", 180), ("tested", 440)] {
       expect place_of(tab, ".seed-bar .{part}", ["style"]).contains("{seeds}")
     }
 
     expect tab.count(css("tbody tr")) == 6
-    expect rows(tab)[0].starts_with("15 Oct 2026 ann | Smoke | 20 | 60% 12 sprouted")
+    expect rows(tab)[0].starts_with("15 Oct 2026 ann | Smoke | 100 | 60% 60 sprouted")
     expect rows(tab)[1].starts_with("20 May 2025 ann | Untreated | 20 | 15% 3 sprouted")
   })
 }
@@ -68,10 +68,10 @@ fn place_of(tab: BrowserTab, shape: Str, attributes: [Str]) -> Text {
 // The chart runs from 4% to 96% across, and here covers the 400 days from 25 January 2026 to today.
 test "the chart joins only results with the same pretreatment, and rings a decline" {
   play(() => {
-    (paw, (ann, _)) = (enter(), invited("ann"))
-    _ = ann.send(Server.trials.sow(paw, sowing_of(20, "Smoke", "2026-01-25"), 18))
+    (paw, (ann, _)) = (enter(kangaroo_paw, 500), invited("ann"))
+    _ = ann.send(Server.trials.sow(paw, sowing_of(100, "Smoke", "2026-01-25"), 90))
     _ = ann.send(Server.trials.sow(paw, sowing_of(20, "Heat", "2026-05-05"), 5))
-    _ = ann.send(Server.trials.sow(paw, sowing_of(20, "Smoke", "2026-08-13"), 14))
+    _ = ann.send(Server.trials.sow(paw, sowing_of(100, "Smoke", "2026-08-13"), 70))
     tab = ann.open_tab("/batches/{paw}")
 
     expect place_of(tab, ".series line", ["x1", "y1", "x2", "y2"]) == "4.0% 10% 50.0% 30%"

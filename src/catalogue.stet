@@ -58,6 +58,6 @@ fn listing(id: Str, batch: Batch, forecast: Outlook) -> Listing {
 pub fn condition(batch: Batch, forecast: Outlook) -> Condition {
   if batch.standing is not :in_use { return :retired }
   if not forecast.warnings.is_empty() { return :collect_again }
-  if forecast.series.any(it => not it.declines.is_empty()) { return :declined }
+  if forecast.series.any(it => not it.declines().is_empty()) { return :declined }
   if forecast.series.is_empty() { :untested } else { :steady }
 }

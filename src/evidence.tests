@@ -23,11 +23,13 @@ test "one seed is no evidence, until its replicates bring it to ten" {
       == ["1 Mar 2027 Due today", "It's tested every 12 months."]
     expect tab.is_visible("899 stored")
 
-    _ = ann.send(Server.trials.sow(paw, sowing_of(9, on: "2024-03-01"), 8))
+    _ = ann.send(Server.trials.sow(paw, sowing_of(9, on: "2024-03-01"), 9))
     tab.reload()
     expect tab.texts(css(".declines li"))
-      == ["Smoke: 90% in March 2024, down to 70% in March 2026."]
-    expect tab.texts(css(".warnings p")) == [] and tab.count(css(".chart .dot")) == 2
+      == ["Smoke: 100% in March 2024, down to 70% in March 2026."]
+    expect tab.texts(css(".warnings p"))
+      == ["It's fading. Smoke: 100% in March 2024, down to 70% in March 2026."]
+    expect tab.count(css(".chart .dot")) == 2
     expect tab.is_visible("It's tested every 6 months, down from 12 because it has declined.")
     expect tab.is_visible("1 Sept 2026")
   })

@@ -62,35 +62,35 @@ pub data Garden { paw: Text, banksia: Text, grevillea: Text, wattle: Text, everl
 
 pub fn plant_garden() -> Garden {
   garden = Garden {
-    paw: enter(kangaroo_paw, 400),
-    banksia: enter(named("BM-4", "Banksia menziesii", "Firewood banksia", 24), 1_250),
+    paw: enter(kangaroo_paw, 720),
+    banksia: enter(named("BM-4", "Banksia menziesii", "Firewood banksia", 24), 1_410),
     grevillea: enter(named("GT-2", "Grevillea thelemanniana", "Spider net grevillea", 12), 170),
     wattle: enter(named("AP-7", "Acacia pulchella", "Prickly Moses", 36), 900),
     everlasting: enter(named("RC-3", "Rhodanthe chlorocephala", "Pink everlasting", 12), 5_000),
   }
 
   (ann, _) = invited("ann")
-  tests: List<(Text, Text, Pretreatment, SeedCount?)> = [
+  tests: List<(Text, Text, Pretreatment, SomeSeeds, SeedCount?)> = [
     // The kangaroo paw has declined twice, and is fading and overdue.
-    (garden.paw, "2022-03-10", "Smoke", 18),
-    (garden.paw, "2022-03-10", "Untreated", 4),
-    (garden.paw, "2023-03-12", "Smoke", 17),
-    (garden.paw, "2024-04-02", "Smoke", 15),
-    (garden.paw, "2025-05-20", "Untreated", 3),
-    (garden.paw, "2026-10-15", "Smoke", 12),
+    (garden.paw, "2022-03-10", "Smoke", 100, 90),
+    (garden.paw, "2022-03-10", "Untreated", 20, 4),
+    (garden.paw, "2023-03-12", "Smoke", 100, 85),
+    (garden.paw, "2024-04-02", "Smoke", 100, 75),
+    (garden.paw, "2025-05-20", "Untreated", 20, 3),
+    (garden.paw, "2026-10-15", "Smoke", 100, 60),
     // The banksia has declined once, and is due next month.
-    (garden.banksia, "2024-04-01", "Untreated", 19),
-    (garden.banksia, "2026-04-01", "Untreated", 17),
+    (garden.banksia, "2024-04-01", "Untreated", 100, 95),
+    (garden.banksia, "2026-04-01", "Untreated", 100, 85),
     // The grevillea is running out, and has a dish that's ready to count.
-    (garden.grevillea, "2026-01-20", "Heat and smoke", 14),
-    (garden.grevillea, "2027-01-25", "Heat and smoke", none),
+    (garden.grevillea, "2026-01-20", "Heat and smoke", 20, 14),
+    (garden.grevillea, "2027-01-25", "Heat and smoke", 20, none),
     // The wattle did worse untreated, which is no decline and leaves it overdue. The everlasting
     // has never been tested.
-    (garden.wattle, "2023-06-01", "Hot water", 19),
-    (garden.wattle, "2026-06-01", "Untreated", 2),
+    (garden.wattle, "2023-06-01", "Hot water", 20, 19),
+    (garden.wattle, "2026-06-01", "Untreated", 20, 2),
   ]
-  for (batch_id, on, pretreatment, sprouted) in tests {
-    _ = ann.send(Server.trials.sow(batch_id, sowing_of(20, pretreatment, on), sprouted))
+  for (batch_id, on, pretreatment, seeds, sprouted) in tests {
+    _ = ann.send(Server.trials.sow(batch_id, sowing_of(seeds, pretreatment, on), sprouted))
   }
 
   garden

@@ -55,8 +55,18 @@ fn Packet.tested(self) -> Int {
 
 fn Packet.spare(self) -> Int { max(0, @received - @tested() - @details.reserve) }
 
-// One pretreatment's percentage for each day that it has a result with enough seeds.
-fn Packet.results(self, treatment: Str) -> List<(time.Date, Int)> {
+data Tally { on: time.Date, sown: Int, sprouted: Int }
+
+fn Tally.percent(self) -> Int {
+  (F64(100 * @sprouted) / F64(@sown)).round().to_int() else never
+}
+
+fn Tally.plus(self, other: Tally) -> Tally {
+  Tally { on: other.on, sown: @sown + other.sown, sprouted: @sprouted + other.sprouted }
+}
+
+// One pretreatment's result for each day that it has one with enough seeds.
+fn Packet.results(self, treatment: Str) -> List<Tally> {
   days.filter_map(on => {
     var sown = 0, sprouted = 0
     for dish in @dishes {
@@ -67,28 +77,55 @@ fn Packet.results(self, treatment: Str) -> List<(time.Date, Int)> {
     }
 
     if sown < min(10, @details.test_size) { return none }
-    (copy on, (F64(100 * sprouted) / F64(sown)).round().to_int() else never)
+    Tally { on, sown, sprouted }
   })
+}
+
+fn passes(high: Tally, low: Tally) -> Bool {
+  (a, b, f, p) = (high.sown, low.sown, high.percent() - low.percent(), high.plus(low).percent())
+  f * f * a * b >= 4 * p * (100 - p) * (a + b)
+}
+
+fn is_low(results: [Tally], i: Int, j: Int) -> Bool {
+  results[i].percent() - results[j].percent() >= 10
+}
+
+fn is_clear(results: [Tally], i: Int, j: Int) -> Bool {
+  is_low(results, i, j)
+    and (passes(results[i], results[j])
+      or (is_low(results, i, j - 1) and passes(results[i], results[j - 1].plus(results[j]))))
+}
+
+// What each of one pretreatment's results is judged as.
+fn verdicts(results: [Tally]) -> List<Text> {
+  var found = List<Text>()
+  for j in 0..results.size {
+    earlier = List.filled_by(j, i => i).filter(i => not found[i + 1..].any(it => it == "decline"))
+    if earlier.any(i => is_clear(results, i, j)) {
+      found.push("decline")
+    } else {
+      found.push(if earlier.any(i => is_low(results, i, j)) { "dip" } else { "" })
+    }
+  }
+
+  found
 }
 
 fn Packet.interval(self) -> Int {
   var bad_days = Set<time.Date>()
   for treatment in treatments {
-    var since_decline = List<Int>()
-    for (on, percent) in @results(treatment) {
-      if since_decline.any(it => it - percent >= 10) {
-        bad_days.add(on)
-        since_decline.clear()
-      }
-
-      since_decline.push(percent)
+    results = @results(treatment)
+    for i, verdict in verdicts(results) {
+      if verdict == "decline" { bad_days.add(results[i].on) }
     }
   }
 
   max(1, @details.interval_months >> bad_days.size)
 }
 
-fn Packet.best(self, treatment: Str) -> Int { @results(treatment).map(it => it.1).max() else 0 }
+fn Packet.best(self, treatment: Str) -> Int {
+  @results(treatment).map(it => it.percent()).max() else 0
+}
 
 fn Packet.due_on(self) -> time.Date? {
   if @is_retired or @spare() == 0 { return none }
@@ -109,11 +146,14 @@ fn Packet.warnings(self) -> List<Text> {
   if @is_retired { return [] }
   var found = List<Text>(), latests = List<Int>()
   for treatment in treatments {
-    percents = @results(treatment).map(it => it.1)
-    (some(best), some(latest)) = (percents.max(), percents.last()) else continue
+    results = @results(treatment)
+    (last, latest) = (results.size - 1, results.last()?.percent() else continue)
     latests.push(latest)
-    if 4 * latest < 3 * best and best - latest >= 10 {
-      found.push("{treatment} {best} to {latest}")
+    highs = List
+      .filled_by(last, i => i)
+      .filter(i => is_clear(results, i, last) and 4 * latest < 3 * results[i].percent())
+    if highs.map(i => results[i].percent()).max() is some(high) {
+      found.push("{treatment} {high} to {latest}")
     }
   }
 

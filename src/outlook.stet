@@ -41,7 +41,7 @@ pub fn of(batch: Batch, trials: [Trial]) -> Outlook {
   // It takes two results with one pretreatment, and enough seeds in each, to shorten the interval
   // or have a batch called fading.
   claim result.interval_months == planned or any found in result.series {
-    any decline in found.declines { is_borne_out(decline, batch, trials) }
+    any decline in found.declines() { is_borne_out(decline, batch, trials) }
   }
 
   claim every warning in result.warnings {
@@ -66,7 +66,7 @@ pub fn of(batch: Batch, trials: [Trial]) -> Outlook {
 
   days = decline_days(series)
   prove if days.size > 0 { days.has(days.items()[0].key) }
-  prove days.size == 0 or any found in series { not found.declines.is_empty() }
+  prove days.size == 0 or any found in series { not found.declines().is_empty() }
   interval_months = halved(batch.details.interval_months, days.size)
   last_sown_on = last_sowing(batch, series, trials)
   spare = batch.stock.spare(batch.details.reserve)
@@ -189,10 +189,10 @@ fn is_growing_or_counted(trial: Trial) -> Bool { trial.outcome is :growing | :co
 // Two pretreatments that fall on the same day show one loss of life, so they count once.
 fn decline_days(series: [Series]) -> Set<time.Date> {
   claim every day: time.Date {
-    result.has(day) == series.any(found => found.declines.any(it => it.to.sown_on == day))
+    result.has(day) == series.any(found => found.declines().any(it => it.to.sown_on == day))
   }
 
-  Set.of(series.flat_map(it => it.declines).map(it => it.to.sown_on))
+  Set.of(series.flat_map(it => it.declines()).map(it => it.to.sown_on))
 }
 
 fn halved(planned: Months, declines: Size) -> Months {

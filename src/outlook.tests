@@ -45,13 +45,18 @@ test "a growing test puts off the next, and one that's spoiled or struck out doe
 
 test "each decline halves the interval, down to a month" {
   var trials = List<Trial>(), intervals = List<Int>()
-  for i, sprouted in [20, 18, 18, 16, 14, 12] {
-    trials.push(dish("{2020 + i}-08-31", :counted(sprouted)))
+  for i, sprouted in [200, 180, 180, 160, 140, 120] {
+    trials.push(dish("{2020 + i}-08-31", :counted(sprouted), of: 200))
     intervals.push(outlook_after(trials).interval_months)
   }
 
   expect intervals == [12, 6, 6, 3, 1, 1]
   expect outlook_after(trials[..2]).due_on == day("2022-02-28")
+}
+
+test "a dip halves nothing, and isn't fading however far it is" {
+  outlook = outlook_after([dish("2024-03-10", :counted(16)), dish("2025-03-10", :counted(11))])
+  expect outlook.interval_months == 12 and outlook.warnings.is_empty()
 }
 
 test "a lower result with another pretreatment changes nothing" {
@@ -80,10 +85,10 @@ test "a pretreatment that holds the best result puts off the next test, however 
 
 test "two pretreatments that decline on one day halve the interval once" {
   firsts = [dish("2025-03-10", :counted(18)), dish("2025-03-10", :counted(18), "Heat")]
-  smoke = dish("2026-03-10", :counted(15))
-  expect outlook_after(firsts + [smoke, dish("2026-03-10", :counted(15), "Heat")]).interval_months
+  smoke = dish("2026-03-10", :counted(10))
+  expect outlook_after(firsts + [smoke, dish("2026-03-10", :counted(10), "Heat")]).interval_months
     == 6
-  expect outlook_after(firsts + [smoke, dish("2026-09-10", :counted(15), "Heat")]).interval_months
+  expect outlook_after(firsts + [smoke, dish("2026-09-10", :counted(10), "Heat")]).interval_months
     == 3
 }
 

@@ -242,13 +242,13 @@ test "a volunteer sows a test, another counts it, and a decline halves the inter
     bos.type("Sprouted", "21")
     bos.click("Save result")
     expect bos.texts(css(".field-error")) == ["That's more than the 20 sown."]
-    bos.type("Sprouted", "15")
+    bos.type("Sprouted", "12")
     bos.click("Save result")
     expect bos.is_visible("It's tested every 6 months, down from 12 because it has declined.")
     expect bos.is_visible("1 Aug 2027")
 
     correct_latest(bos)
-    expect bos.value("Sprouted") == "15"
+    expect bos.value("Sprouted") == "12"
     bos.type("Sprouted", "17")
     bos.click("Save result")
     expect bos.is_visible("It's tested every 12 months.")

@@ -34,7 +34,7 @@ pub view Warnings(batch: BatchRecord, may_replace: Bool) {
 
 pub view ScheduleCard(batch: BatchRecord) {
   outlook = batch.outlook
-  declines: List<Fall> = outlook.series.flat_map(it => it.declines).sorted_by(it => it.to.sown_on)
+  declines: List<Fall> = outlook.series.flat_map(it => it.declines()).sorted_by(it => it.to.sown_on)
 
   <div class="card stack schedule">
     <h2>"Next test"</h2>

@@ -26,7 +26,7 @@ pub view Chart(all: List<Series>, today: time.Date, due_on: time.Date?) {
         for i, series in all {
           <li class="series-{i % colors}"><span class="swatch"></span>{series.pretreatment}</li>
         }
-        if all.any(it => not it.declines.is_empty()) {
+        if all.any(it => not it.declines().is_empty()) {
           <li><span class="swatch ring"></span>"Decline"</li>
         }
       </ul>
@@ -72,7 +72,7 @@ view SeriesLine(axis: Axis, series: Series, color: Int) {
       />
     }
     for i, reading in readings key i {
-      is_decline = series.declines.any(it => it.to == reading)
+      is_decline = series.declines().any(it => it.to == reading)
       <Dot
         axis={axis}
         reading={reading}

@@ -36,7 +36,7 @@ proof fn keeps_replicates_together(
 }
 
 spec fn has_real_falls(found: Series, batch: Batch, trials: [Trial]) -> Bool {
-  found.declines.all(it => is_borne_out(it, batch, trials))
+  found.declines().all(it => is_borne_out(it, batch, trials))
     and if found.fading is some(fall) { is_borne_out(fall, batch, trials) }
 }
 
