@@ -47,8 +47,9 @@ fn fall(from: Reading, to: Reading) -> Fall? {
   }
 }
 
-// What one result shows. A dip is a fall that may only be bad luck.
-pub type Finding = steady | dip(Fall) | decline(Fall)
+// What one result shows. A dip is a fall that may only be bad luck, and a decline is lifted
+// once the seed has recovered from it.
+pub type Finding = steady | dip(Fall) | decline(Fall) | lifted_decline(Fall)
 
 // One pretreatment's results, oldest first, and what they show.
 pub data Series {
@@ -58,6 +59,7 @@ pub data Series {
   fading: Fall?,
 }
 
+// Those that haven't been lifted.
 pub fn Series.declines(self) -> List<Fall> {
   @findings.filter_map(it => if it is :decline(evidence) { some(copy evidence) } else { none })
 }
@@ -195,7 +197,8 @@ fn findings(readings: [Reading]) -> List<Finding> {
   for at, reading in readings {
     if fall(readings[best], reading) is some(dip) {
       if clear_fall(readings[since..=at]) is some(decline) {
-        found.push(:decline(decline))
+        is_lifted = has_recovered(decline.from, readings[at + 1..])
+        found.push(if is_lifted { :lifted_decline(decline) } else { :decline(decline) })
         (since, best) = (at, at)
       } else {
         found.push(:dip(dip))
@@ -215,6 +218,16 @@ fn clear_fall(readings: [Reading]) -> Fall? {
   from = try readings.max_by(it => (ends_clearly_below(readings, it), it.percent(), it.sown_on))
   if not ends_clearly_below(readings, from) { return none }
   fall(from, try readings.last())
+}
+
+// Whether two of the later results in a row are back within reach of `from`.
+fn has_recovered(from: Reading, later: [Reading]) -> Bool {
+  too_low = from.percent() - decline_points
+  for i in 1..later.size {
+    if later[i - 1].percent() > too_low and later[i].percent() > too_low { return true }
+  }
+
+  false
 }
 
 // The latest result's fall, if that's far enough and clear enough to collect the batch again.
@@ -301,12 +314,13 @@ spec fn is_the_finding(found: [Finding], readings: [Reading], j: Int) -> Bool {
       and every i in 0..j {
         if may_dip(found, readings, i, j) { is_shown_before(evidence.from, readings[i]) }
       }
-    :decline(evidence) => (any i in 0..j {
+    :decline(evidence) | :lifted_decline(evidence) => (any i in 0..j {
       may_decline(found, readings, i, j) and joins(evidence, readings, i, j)
     })
       and every i in 0..j {
         if may_decline(found, readings, i, j) { is_shown_before(evidence.from, readings[i]) }
       }
+      and (found[j] is :lifted_decline(_)) == recovers_after(readings, j, evidence.from)
   }
 }
 
@@ -318,7 +332,14 @@ spec fn may_decline(found: [Finding], readings: [Reading], i: Int, j: Int) -> Bo
   may_dip(found, readings, i, j) and has_clearly_fallen(readings, i, j)
 }
 
-spec fn is_decline(finding: Finding) -> Bool { finding is :decline(_) }
+// For judging other results, one that's lifted is still a decline.
+spec fn is_decline(finding: Finding) -> Bool { finding is :decline(_) | :lifted_decline(_) }
+
+spec fn recovers_after(readings: [Reading], j: Int, from: Reading) -> Bool {
+  any k in j + 2..readings.size {
+    not is_far_below(readings[k - 1], from) and not is_far_below(readings[k], from)
+  }
+}
 
 spec fn joins(evidence: Fall, readings: [Reading], i: Int, j: Int) -> Bool {
   evidence.from == readings[i] and evidence.to == readings[j]

@@ -29,7 +29,7 @@ fn out_of_25(counts: [SeedCount]) -> List<Reading> { sized(counts.map(it => (it,
 fn marks(results: [Reading]) -> List<Text> {
   all_series(results).flat_map(it => it.findings).map(finding => match finding {
     :steady => ""
-    :dip(fall) | :decline(fall) => "{finding.name} {fall.from.sown_on.year}"
+    :dip(fall) | :decline(fall) | :lifted_decline(fall) => "{finding.name} {fall.from.sown_on.year}"
   })
 }
 
@@ -86,6 +86,23 @@ test "of equal results, a dip or a decline is from the latest, and fading from t
 test "a slow slide is caught, and one fall is counted once" {
   expect falls_in(yearly([90, 84, 78, 76, 72, 68, 64])) == [(90, 78), (78, 64)]
   expect falls_in(yearly([90, 60, 60, 60])) == [(90, 60)]
+}
+
+test "a decline is lifted by two later results in a row that are under ten points below" {
+  expect marks(yearly([90, 60, 81, 81]))[1] == "lifted_decline 2020"
+  expect marks(yearly([90, 60, 60, 100, 95]))[1] == "lifted_decline 2020"
+  expect marks(yearly([90, 60] + each([90], [81, 80], [80, 81], [85, 80, 85])))[1] == "decline 2020"
+}
+
+test "recovery goes by the result that the decline fell from, and not by the highest" {
+  expect marks(sized([(10, 10), (190, 200), (168, 200), (86, 100), (86, 100)]))[2]
+    == "lifted_decline 2021"
+}
+
+test "a lifted decline still parts the results, and a fresh fall doesn't bring it back" {
+  expect marks(yearly([90, 60, 81, 81, 75])) == ["", "lifted_decline 2020", "", "", ""]
+  expect marks(yearly([90, 60, 85, 85, 50])) == ["", "lifted_decline 2020", "", "", "decline 2023"]
+  expect falls_in(yearly([90, 70, 50, 65, 65])) == [(90, 70)]
 }
 
 test "seed that wakes from dormancy is held against its new best" {

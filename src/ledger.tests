@@ -100,9 +100,13 @@ fn is_clear(results: [Tally], i: Int, j: Int) -> Bool {
 fn verdicts(results: [Tally]) -> List<Text> {
   var found = List<Text>()
   for j in 0..results.size {
-    earlier = List.filled_by(j, i => i).filter(i => not found[i + 1..].any(it => it == "decline"))
-    if earlier.any(i => is_clear(results, i, j)) {
-      found.push("decline")
+    earlier =
+      List.filled_by(j, i => i).filter(i => not found[i + 1..].any(it => it.ends_with("decline")))
+    sources = earlier.filter(i => is_clear(results, i, j))
+    if sources.max_by(i => (results[i].percent(), i)) is some(from) {
+      is_back = List.filled_by(results.size, k => k > j and not is_low(results, from, k))
+      is_lifted = List.filled_by(results.size - 1, k => is_back[k] and is_back[k + 1]).has(true)
+      found.push(if is_lifted { "lifted decline" } else { "decline" })
     } else {
       found.push(if earlier.any(i => is_low(results, i, j)) { "dip" } else { "" })
     }

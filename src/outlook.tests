@@ -92,6 +92,27 @@ test "two pretreatments that decline on one day halve the interval once" {
     == 3
 }
 
+test "a day's halving stands until each of its declines is lifted" {
+  var trials = List<Trial>()
+  for i, sprouted in [18, 10, 18, 18] {
+    trials.push(dish("{2020 + i}-03-10", :counted(sprouted)))
+    trials.push(dish("{2020 + i}-03-10", :counted(sprouted), "Heat"))
+  }
+
+  expect outlook_after(trials[..7]).interval_months == 6
+  expect outlook_after(trials).interval_months == 12
+}
+
+test "a weaker pretreatment's recovery undoes its own halving, and no more" {
+  var trials: List<Trial> = [dish("2020-01-20", :counted(20))]
+  for i, sprouted in [15, 5, 15, 15] {
+    trials.push(dish("{2020 + i}-03-10", :counted(sprouted), "Heat"))
+  }
+
+  expect outlook_after(trials[..4]).due_on == day("2020-07-20")
+  expect outlook_after(trials).due_on == day("2021-01-20")
+}
+
 test "a batch is running out with seed for under three tests, and isn't due with none" {
   expect of(batch_storing(160), []).warnings.is_empty()
   expect of(batch_storing(159), []).warnings == [:running_out(2)]
