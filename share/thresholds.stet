@@ -10,6 +10,9 @@ pub const decline_points = 10
 // A fall is clear if it's at least this many standard errors.
 pub const clear_standard_errors = 2
 
+// A dip is tested again this many months after its sowing, at the latest.
+pub const months_to_check = 3
+
 // A batch is fading once it sprouts at under this share of an earlier result, and clearly so.
 pub const fading_percent_of_best = 75
 

@@ -64,6 +64,12 @@ pub fn Series.declines(self) -> List<Fall> {
   @findings.filter_map(it => if it is :decline(evidence) { some(copy evidence) } else { none })
 }
 
+// The latest result, if it's a dip and the one before wasn't.
+pub fn Series.fresh_dip(self) -> Fall? {
+  [.., before, :dip(evidence)] = @findings[..] else return none
+  if before is :dip(_) { none } else { evidence }
+}
+
 // A series for each pretreatment, in the order that they were first tried.
 pub fn all_series(results: [Reading]) -> List<Series> {
   // Whatever happens to the tests with other pretreatments, this one's declines are the same.

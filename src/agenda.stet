@@ -12,7 +12,7 @@ import ./state { State }
 // Enough to find a batch on its shelf.
 pub data Packet { id: Text, number: Text, species: Text, shelf: Text }
 
-pub data DueTest { packet: Packet, due_on: time.Date, pretreatment: Text? }
+pub data DueTest { packet: Packet, due_on: time.Date, pretreatment: Text?, is_check: Bool }
 pub data Dish { packet: Packet, trial: ListedTrial, ready_on: time.Date }
 pub data ToCollect { packet: Packet, spare: Int, warnings: List<Warning> }
 
@@ -83,7 +83,8 @@ fn Agenda.add_batch(edit self, packet: Packet, batch: Batch, trials: [Trial]) {
   }
 
   due_on = forecast.due_on else return
-  next_test = DueTest { packet, due_on, pretreatment: forecast.best_pretreatment() }
+  pretreatment = forecast.suggested_pretreatment()
+  next_test = DueTest { packet, due_on, pretreatment, is_check: forecast.check is not none }
   if due_on <= @today {
     @due.push(next_test)
   } else if time.days_between(@today, due_on) <= days_of_notice {
@@ -115,10 +116,17 @@ spec fn lists(agenda: Agenda, id: Str, forecast: Outlook) -> Bool {
   due_on = forecast.due_on else return is_warned_of
   is_warned_of
     and if due_on <= agenda.today {
-      agenda.due.any(it => it.packet.id == id and it.due_on == due_on)
+      agenda.due.any(it => is_next_test(it, id, forecast))
     } else if time.days_between(agenda.today, due_on) <= days_of_notice {
-      agenda.coming_up.any(it => it.packet.id == id and it.due_on == due_on)
+      agenda.coming_up.any(it => is_next_test(it, id, forecast))
     }
+}
+
+spec fn is_next_test(listed: DueTest, id: Str, forecast: Outlook) -> Bool {
+  listed.packet.id == id
+    and forecast.due_on == some(listed.due_on)
+    and listed.is_check == (forecast.check is not none)
+    and if forecast.check is some(dip) { listed.pretreatment == some(dip.to.pretreatment) }
 }
 
 spec fn keeps_work(before: Agenda, after: Agenda) -> Bool {

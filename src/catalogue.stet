@@ -8,7 +8,7 @@ import ./perth
 import ./records { Batch }
 import ./state { State }
 
-pub type Condition = collect_again | declined | steady | untested | retired
+pub type Condition = collect_again | needs_check | declined | steady | untested | retired
 
 pub data Listing {
   key id: Text,
@@ -58,6 +58,7 @@ fn listing(id: Str, batch: Batch, forecast: Outlook) -> Listing {
 pub fn condition(batch: Batch, forecast: Outlook) -> Condition {
   if batch.standing is not :in_use { return :retired }
   if not forecast.warnings.is_empty() { return :collect_again }
+  if forecast.check is not none { return :needs_check }
   if forecast.series.any(it => not it.declines().is_empty()) { return :declined }
   if forecast.series.is_empty() { :untested } else { :steady }
 }

@@ -1,8 +1,9 @@
 import test_tabs { css }
 import server/scenarios
-import ./garden { plant_garden, rows }
+import ./garden { plant_garden, rows, sowing_of }
 import ./main { play }
 import ./people { invited }
+import ./trials
 
 with scenarios, test_tabs
 
@@ -28,6 +29,26 @@ test "a volunteer finds a batch by its common name, or by its condition" {
     expect tab.texts(css("tbody .species")) == ["Anigozanthos manglesii"]
     tab.visit("/batches?filter=condition:collect_again")
     expect tab.texts(css("tbody .species")) == ["Anigozanthos manglesii", "Grevillea thelemanniana"]
+  })
+}
+
+test "needing a check comes after collecting again, and before a decline" {
+  play(() => {
+    (garden, (bo, _)) = (plant_garden(), invited("bo"))
+    _ = bo.send(Server.trials.sow(garden.banksia, sowing_of(20, "Untreated", "2027-01-04"), 15))
+    _ = bo.send(Server.trials.sow(garden.paw, sowing_of(20, "Smoke", "2027-01-04"), 10))
+    _ = bo.send(Server.trials.sow(garden.wattle, sowing_of(100, "Hot water", "2026-01-05"), 95))
+    _ = bo.send(Server.trials.sow(garden.wattle, sowing_of(100, "Hot water", "2027-01-06"), 80))
+    tab = bo.open_tab("/batches?sort=condition")
+    expect tab.texts(css("tbody .badge"))
+      == ["Collect again", "Collect again", "Needs a check", "Has declined", "No result yet"]
+    tab.visit("/batches?filter=condition:needs_check")
+    expect tab.texts(css("tbody .species")) == ["Banksia menziesii"]
+
+    // A batch that's to be collected again still has its check.
+    tab.visit("/")
+    expect tab.texts(css("#coming-up li small"))
+      == ["KP-1 · Fridge A · Check: Smoke", "BM-4 · Fridge A · Check: Untreated"]
   })
 }
 

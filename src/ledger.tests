@@ -131,19 +131,37 @@ fn Packet.best(self, treatment: Str) -> Int {
   @results(treatment).map(it => it.percent()).max() else 0
 }
 
+// The sowings that are growing or counted, and large enough with their replicates.
+fn Packet.large_sowings(self) -> List<Sowing> {
+  live = @dishes.filter(it => it.outcome is :growing | :counted(_)).map(it => it.sowing)
+  live.filter(own => {
+    replicates = live.filter(it => (it.pretreatment, it.sown_on) == (own.pretreatment, own.sown_on))
+    replicates.sum(it => it.seeds) >= min(10, @details.test_size)
+  })
+}
+
+fn Packet.best_of_all(self) -> Int { treatments.map(it => @best(it)).max() else never }
+
+// The day and the pretreatment of each dip that wants a check.
+fn Packet.checks(self) -> List<(time.Date, Text)> {
+  if @is_retired or @spare() == 0 { return [] }
+  treatments.filter_map(treatment => {
+    results = @results(treatment)
+    [.., before, "dip"] = verdicts(results)[..] else return none
+    on = results[results.size - 1].on
+    is_met = @large_sowings().any(it => it.pretreatment == treatment and it.sown_on > on)
+    if before == "dip" or @best(treatment) < @best_of_all() or is_met { return none }
+    (on, Text(treatment))
+  })
+}
+
 fn Packet.due_on(self) -> time.Date? {
   if @is_retired or @spare() == 0 { return none }
-  live = @dishes.filter(it => it.outcome is :growing | :counted(_))
-  best = treatments.map(it => @best(it)).max() else never
-  telling = live.filter(dish => {
-    (treatment, on) = (dish.sowing.pretreatment, dish.sowing.sown_on)
-    replicates = live.filter(it => it.sowing.pretreatment == treatment and it.sowing.sown_on == on)
-    replicates.sum(it => it.sowing.seeds) >= min(10, @details.test_size)
-      and (best < 10 or @best(treatment) == best)
-  })
-
-  last = telling.map(it => it.sowing.sown_on).max() else return today
-  last.plus_months(@interval())
+  best = @best_of_all()
+  telling = @large_sowings().filter(it => best < 10 or @best(it.pretreatment) == best)
+  last = telling.map(it => it.sown_on).max() else return today
+  usual = last.plus_months(@interval()) else never
+  (@checks().filter_map(it => it.0.plus_months(3)) + [usual]).min()
 }
 
 fn Packet.warnings(self) -> List<Text> {
@@ -315,6 +333,13 @@ fn expect_agreement(client: TestClient, packets: [Packet]) {
     expect (listing.stored, listing.spare) == (packet.received - packet.tested(), packet.spare())
     expect (listing.interval_months, listing.due_on) == (packet.interval(), due_on)
     expect (listing.condition is :collect_again) == not packet.warnings().is_empty()
+    checks = packet.checks()
+    expect (listing.condition is :needs_check)
+      == (packet.warnings().is_empty() and not checks.is_empty())
+    for due in (work.due + work.coming_up).filter(it => it.packet.id == id) {
+      expect due.is_check == not checks.is_empty()
+      if checks.min() is some((on, _)) { expect checks.has((on, due.pretreatment else "")) }
+    }
 
     // 30 May is the ninetieth day from today.
     dates: List<time.Date> = if due_on is some(on) { [on] } else { [] }

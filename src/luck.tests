@@ -4,6 +4,7 @@ import calls { Seen }
 import test_tabs { css }
 import server/scenarios { TestClient }
 import ../share/stock { SeedCount, SomeSeeds }
+import ./agenda
 import ./batch_record
 import ./garden { enter, sowing_of, tested_by_25 }
 import ./main { play }
@@ -49,6 +50,114 @@ fn Bench.falls(self) -> List<Text> {
       :fading(fall) = warning else return none
       "fading {fall.from.percent()} to {fall.to.percent()}"
     })
+}
+
+// The tests that the first screen has as due.
+fn Bench.due(self) -> List<Text> { @ann.open_tab("/").texts(css("#due li small")) }
+
+// 88% and then 76%.
+fn Bench.dip(self) {
+  _ = @sow("2025-03-01", 22)
+  _ = @sow("2026-03-01", 19)
+}
+
+test "a dip is checked in three months, and only once" with test_tabs {
+  play(() => {
+    bench = Bench()
+    bench.dip()
+    expect bench.falls() == ["dip 88 to 76"]
+    expect bench.schedule() == "needs_check, 12 months, due 2026-06-01"
+    expect bench.due() == ["KP-1 · Fridge A · Check: Smoke"]
+    tab = bench.ann.open_tab("/batches/{bench.id}")
+    expect tab.is_visible("Needs a check")
+    expect tab.texts(css(".schedule p")) == [
+      "1 June 2026 8 months overdue",
+      "This test is a check. Smoke gave 88% in March 2025, but 76% in March 2026. That may only be bad luck, so test it again with Smoke.",
+      "It's tested every 12 months.",
+      "The last test was sown on 1 Mar 2026.",
+    ]
+
+    check = bench.sow("2026-06-01", 22)
+    expect bench.falls() == ["dip 88 to 76"]
+    expect bench.schedule() == "steady, 12 months, due 2027-06-01"
+
+    bench.ann.send(Server.trials.count(Seen.of(check), 19))
+    expect bench.falls() == ["dip 88 to 76", "dip 88 to 76"]
+    expect bench.schedule() == "steady, 12 months, due 2027-06-01"
+  })
+}
+
+test "a check that's as low as its dip makes a decline" {
+  play(() => {
+    bench = Bench()
+    _ = bench.sow("2025-03-01", 20)
+    _ = bench.sow("2026-03-01", 14)
+    expect bench.falls() == ["dip 80 to 56"]
+    _ = bench.sow("2026-06-01", 14)
+    expect bench.falls() == ["dip 80 to 56", "decline 80 to 56", "fading 80 to 56"]
+    expect bench.schedule() == "collect_again, 6 months, due 2026-12-01"
+  })
+}
+
+test "one seed fewer turns a dip into a decline" {
+  play(() => {
+    bench = Bench()
+    _ = bench.sow("2025-03-01", 90, of: 100)
+    second = bench.sow("2026-03-01", 80, of: 100)
+    expect bench.falls() == ["dip 90 to 80"]
+    bench.ann.send(Server.trials.count(Seen.of(second), 79))
+    expect bench.falls() == ["decline 90 to 79"]
+    expect bench.schedule() == "declined, 6 months, due 2026-09-01"
+  })
+}
+
+test "only a large enough sowing with the dip's pretreatment meets its check" with test_tabs {
+  play(() => {
+    bench = Bench()
+    bench.dip()
+    _ = bench.sow("2026-07-01", 22, pretreatment: "Heat")
+    expect bench.schedule() == "needs_check, 12 months, due 2026-06-01"
+    expect bench.ann.send(Server.trials.sowing_form(bench.id)).suggested == "Smoke"
+
+    first = bench.sow("2026-08-01", none, of: 5)
+    expect bench.schedule() == "needs_check, 12 months, due 2026-06-01"
+    expect bench.due() == ["KP-1 · Fridge A · Check: Smoke"]
+
+    _ = bench.sow("2026-08-01", none, of: 5)
+    expect bench.schedule() == "steady, 12 months, due 2027-08-01"
+    bench.ann.send(Server.trials.spoil(Seen.of(first), "Mould"))
+    expect bench.schedule() == "needs_check, 12 months, due 2026-06-01"
+  })
+}
+
+test "a dip in a weaker pretreatment wants no check" {
+  play(() => {
+    bench = Bench()
+    _ = bench.sow("2021-03-01", 5, pretreatment: "Untreated")
+    _ = bench.sow("2022-03-01", 2, pretreatment: "Untreated")
+    _ = bench.sow("2026-03-01", 23)
+    expect bench.falls() == ["dip 20 to 8"]
+    expect bench.schedule() == "steady, 12 months, due 2027-03-01"
+  })
+}
+
+test "a check is due on the usual date if that's sooner" {
+  play(() => {
+    bench = Bench(Details { ..tested_by_25, interval_months: 2 })
+    bench.dip()
+    expect bench.schedule() == "needs_check, 2 months, due 2026-05-01"
+  })
+}
+
+test "a batch with nothing spare for its check is only listed to be collected again" {
+  play(() => {
+    bench = Bench(received: 150)
+    bench.dip()
+    expect bench.schedule() == "collect_again, 12 months, not due"
+    work = bench.ann.send(Server.agenda.get())
+    expect work.due.is_empty() and work.coming_up.is_empty()
+    expect work.to_collect.flat_map(it => it.warnings) == [:running_out(0)]
+  })
 }
 
 test "a fall of ten points is a decline in the largest of batches" {

@@ -3,7 +3,9 @@
 part proofs/outlook
 
 import time
-import ../share/thresholds { comfortable_test_count, decline_points, poor_percent, seeds_to_judge }
+import ../share/thresholds {
+  comfortable_test_count, decline_points, months_to_check, poor_percent, seeds_to_judge,
+}
 import ../share/viability { Fall, Reading, Series }
 import ./records { Batch, Months, Trial }
 
@@ -15,6 +17,7 @@ pub data Outlook {
   interval_months: Months,   // This is after any halving.
   last_sown_on: time.Date?,  // Of the sowings that put off the next test.
   due_on: time.Date?,        // It's none if the batch can't be tested.
+  check: Fall?,              // The dip that the next test is to check.
   spare: Int,
   tests_left: Int,
   warnings: List<Warning>,
@@ -25,8 +28,10 @@ pub fn Outlook.latest(self) -> Reading? {
   @series.filter_map(it => it.readings.last()).max_by(it => (it.sown_on, it.percent()))
 }
 
-// The one to repeat, since the pretreatment that has worked best shows a decline soonest.
-pub fn Outlook.best_pretreatment(self) -> Text? {
+// The one to repeat. Unless a dip needs checking, that's the pretreatment that has worked best,
+// since it shows a decline soonest.
+pub fn Outlook.suggested_pretreatment(self) -> Text? {
+  if @check is some(dip) { return dip.to.pretreatment }
   @series.flat_map(it => it.readings).max_by(it => (it.percent(), it.sown_on))?.pretreatment
 }
 
@@ -57,7 +62,18 @@ pub fn of(batch: Batch, trials: [Trial]) -> Outlook {
   claim result.spare == max(0, batch.stock.stored - batch.details.reserve)
   claim result.tests_left == result.spare / batch.details.test_size
   claim is_last_sowing(result.last_sown_on, batch, result.series, trials)
+  claim if can_be_tested(batch) {
+    is_first_check(result.check, batch, result.series, trials)
+  } else {
+    result.check is none
+  }
+
   claim is_scheduled(batch, result)
+
+  // A check never makes a test due later.
+  claim if result.due_on is some(due_on) and usual_day(batch, result) is some(usual) {
+    due_on <= usual
+  }
 
   series = series_of(batch, trials)
   prove every found in series { has_real_falls(found, batch, trials) } by {
@@ -72,16 +88,15 @@ pub fn of(batch: Batch, trials: [Trial]) -> Outlook {
   spare = batch.stock.spare(batch.details.reserve)
   tests_left = spare / batch.details.test_size
   is_in_use = batch.standing is :in_use
+  is_testable = is_in_use and spare > 0
+  check = if is_testable { first_check(batch, series, trials) } else { none }
 
   Outlook {
     series,
     interval_months,
     last_sown_on,
-    due_on: if is_in_use and spare > 0 {
-      next_test(batch, last_sown_on, interval_months)
-    } else {
-      none
-    },
+    due_on: if is_testable { next_test(batch, last_sown_on, interval_months, check) } else { none },
+    check,
     spare,
     tests_left,
     warnings: if is_in_use { warnings(series, tests_left) } else { [] },
@@ -156,6 +171,26 @@ fn last_sowing(batch: Batch, series: [Series], trials: [Trial]) -> time.Date? {
   telling.map(it => it.sowing.sown_on).max()
 }
 
+// The earliest dip in a best pretreatment that nobody has yet sown again.
+fn first_check(batch: Batch, series: [Series], trials: [Trial]) -> Fall? {
+  claim is_first_check(result, batch, series, trials)
+
+  dips = series.filter_map(it => it.fresh_dip())
+  if dips.is_empty() { return none }
+  leaders = best_pretreatments(series)
+  sowings = with_enough_seeds(batch, trials.filter(is_growing_or_counted))
+  wanted = dips.filter(dip => {
+    (leaders.is_empty() or leaders.has(dip.to.pretreatment))
+      and not sowings.any(it => repeats(it, dip.to))
+  })
+
+  wanted.min_by(it => it.to.sown_on)
+}
+
+fn repeats(trial: Trial, earlier: Reading) -> Bool {
+  trial.sowing.pretreatment == earlier.pretreatment and trial.sowing.sown_on > earlier.sown_on
+}
+
 // Those that share the batch's best result. There are none until a result shows some life.
 fn best_pretreatments(series: [Series]) -> List<Text> {
   claim every name: Text {
@@ -213,9 +248,24 @@ fn halved(planned: Months, declines: Size) -> Months {
   months
 }
 
-fn next_test(batch: Batch, last_sown_on: time.Date?, interval_months: Months) -> time.Date {
-  last = last_sown_on else return batch.entered_on
-  last.plus_months(interval_months) else panic("nothing is sown in the future")
+fn next_test(
+  batch: Batch,
+  last_sown_on: time.Date?,
+  interval_months: Months,
+  check: Fall?,
+) -> time.Date {
+  usual = if last_sown_on is some(last) {
+    months_after(last, interval_months)
+  } else {
+    batch.entered_on
+  }
+
+  dip = check else return usual
+  min(usual, months_after(dip.to.sown_on, months_to_check))
+}
+
+fn months_after(sown_on: time.Date, months: Months) -> time.Date {
+  sown_on.plus_months(months) else panic("nothing is sown in the future")
 }
 
 fn warnings(series: [Series], tests_left: Int) -> List<Warning> {
@@ -329,11 +379,49 @@ spec fn has_matched_the_best(pretreatment: Str, series: [Series]) -> Bool {
 
 spec fn is_lost(trial: Trial) -> Bool { trial.outcome is :spoiled(_) | :struck_out(_) }
 
-// Every batch that can be tested has a day for it, which is one interval after the last sowing
-// that puts it off.
+spec fn is_first_check(check: Fall?, batch: Batch, series: [Series], trials: [Trial]) -> Bool {
+  first = check
+    else return every found in series { wanted_check(found, batch, series, trials) is none }
+
+  series.any(found => wanted_check(found, batch, series, trials) == some(first))
+    and every found in series {
+      if wanted_check(found, batch, series, trials) is some(other) {
+        first.to.sown_on <= other.to.sown_on
+      }
+    }
+}
+
+spec fn wanted_check(found: Series, batch: Batch, series: [Series], trials: [Trial]) -> Fall? {
+  last = found.findings.size - 1
+  if last < 1 or found.findings[last - 1] is :dip(_) { return none }
+  :dip(dip) = found.findings[last] else return none
+  is_met = any trial in trials { meets_check(trial, dip, batch, trials) }
+  if has_matched_the_best(dip.to.pretreatment, series) and not is_met { dip } else { none }
+}
+
+spec fn meets_check(trial: Trial, dip: Fall, batch: Batch, trials: [Trial]) -> Bool {
+  (pretreatment, day) = (trial.sowing.pretreatment, trial.sowing.sown_on)
+  pretreatment == dip.to.pretreatment
+    and day > dip.to.sown_on
+    and not is_lost(trial)
+    and is_enough(seeds_in(trials.filter(it => not is_lost(it)), pretreatment, day), batch)
+}
+
+spec fn can_be_tested(batch: Batch) -> Bool {
+  batch.standing is :in_use and batch.stock.stored > batch.details.reserve
+}
+
+// One interval after the last sowing that puts off the next test.
+spec fn usual_day(batch: Batch, forecast: Outlook) -> time.Date? {
+  last = forecast.last_sown_on else return batch.entered_on
+  last.plus_months(forecast.interval_months)
+}
+
+// Every batch that can be tested has a day for it, which is the usual one or a sooner check.
 spec fn is_scheduled(batch: Batch, forecast: Outlook) -> Bool {
-  can_be_tested = batch.standing is :in_use and batch.stock.stored > batch.details.reserve
-  due_on = forecast.due_on else return not can_be_tested
-  last = forecast.last_sown_on else return can_be_tested and due_on == batch.entered_on
-  can_be_tested and last.plus_months(forecast.interval_months) == some(due_on)
+  due_on = forecast.due_on else return not can_be_tested(batch)
+  usual = usual_day(batch, forecast) else return false
+  dip = forecast.check else return can_be_tested(batch) and due_on == usual
+  soon = dip.to.sown_on.plus_months(months_to_check) else return false
+  can_be_tested(batch) and due_on == if usual < soon { usual } else { soon }
 }

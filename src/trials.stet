@@ -40,7 +40,7 @@ export query sowing_form(user: User, db: State, now: Now, batch_id: Text) -> Sow
     spare: forecast.spare,
     test_size: batch.details.test_size,
     pretreatments: pretreatments.names(db),
-    suggested: forecast.best_pretreatment() else pretreatments.untreated,
+    suggested: forecast.suggested_pretreatment() else pretreatments.untreated,
     latest: forecast.series.filter_map(it => it.readings.last()),
   }
 }

@@ -6,7 +6,8 @@ import ./wording
 
 pub view DueRow(due: DueTest, today: time.Date, on.sow) {
   is_due = due.due_on <= today
-  advice = if due.pretreatment is some(name) { "Repeat: {name}" } else { "No result yet" }
+  verb = if due.is_check { "Check" } else { "Repeat" }
+  advice = if due.pretreatment is some(name) { "{verb}: {name}" } else { "No result yet" }
 
   <li>
     <div><PacketName packet={due.packet} detail={advice}/></div>

@@ -48,6 +48,7 @@ pub view ScheduleCard(batch: BatchRecord) {
     } else {
       <p class="figure">"None can be sown"</p>
     }
+    if outlook.check is some(dip) { <p class="check">{check_sentence(dip)}</p> }
     if batch.standing is :in_use {
       <p>{interval_sentence(batch.details.interval_months, outlook.interval_months)}</p>
     }
@@ -67,6 +68,11 @@ pub view ScheduleCard(batch: BatchRecord) {
       </ul>
     }
   </div>
+}
+
+fn check_sentence(dip: Fall) -> Text {
+  (name, from, to) = (dip.to.pretreatment, wording.result(dip.from), wording.result(dip.to))
+  "This test is a check. {name} gave {from}, but {to}. That may only be bad luck, so test it again with {name}."
 }
 
 fn last_test(batch: BatchRecord) -> time.Date? {

@@ -53,6 +53,7 @@ pub fn warning(reason: Warning) -> Text {
 
 pub table condition_label(condition: Condition) -> Str {
   :collect_again => "Collect again"
+  :needs_check   => "Needs a check"
   :declined      => "Has declined"
   :steady        => "No decline"
   :untested      => "No result yet"
@@ -63,7 +64,7 @@ pub view ConditionBadge(condition: Condition) {
   <span
     class="badge"
     class.danger={condition is :collect_again}
-    class.warning={condition is :declined}
+    class.warning={condition is :needs_check | :declined}
     class.success={condition is :steady}
   >
     {condition_label(condition)}
