@@ -51,6 +51,11 @@ fn fall(from: Reading, to: Reading) -> Fall? {
 // once the seed has recovered from it.
 pub type Finding = steady | dip(Fall) | decline(Fall) | lifted_decline(Fall)
 
+pub fn Finding.fall(self) -> Fall? {
+  :dip(evidence) | :decline(evidence) | :lifted_decline(evidence) = self else return none
+  evidence
+}
+
 // One pretreatment's results, oldest first, and what they show.
 pub data Series {
   key pretreatment: Text,
@@ -68,6 +73,13 @@ pub fn Series.declines(self) -> List<Fall> {
 pub fn Series.fresh_dip(self) -> Fall? {
   [.., before, :dip(evidence)] = @findings[..] else return none
   if before is :dip(_) { none } else { evidence }
+}
+
+// What one day's result shows. A counted test has none only if its result has too few seeds.
+pub fn finding_on(all: [Series], pretreatment: Str, day: time.Date) -> Finding? {
+  own = try all.first_where(it => it.pretreatment == pretreatment)
+  at = own.readings.partition_point(it => it.sown_on < day)
+  if own.readings.get(at)?.sown_on == day { own.findings[at] } else { none }
 }
 
 // A series for each pretreatment, in the order that they were first tried.

@@ -27,9 +27,8 @@ fn out_of_25(counts: [SeedCount]) -> List<Reading> { sized(counts.map(it => (it,
 
 // What each result shows, and the year that it fell from.
 fn marks(results: [Reading]) -> List<Text> {
-  all_series(results).flat_map(it => it.findings).map(finding => match finding {
-    :steady => ""
-    :dip(fall) | :decline(fall) | :lifted_decline(fall) => "{finding.name} {fall.from.sown_on.year}"
+  all_series(results).flat_map(it => it.findings).map(finding => {
+    if finding.fall() is some(fall) { "{finding.name} {fall.from.sown_on.year}" } else { "" }
   })
 }
 

@@ -29,7 +29,8 @@ test "a fading batch's screen gives its warning, its declines, its seeds and its
     }
 
     expect tab.count(css("tbody tr")) == 6
-    expect rows(tab)[0].starts_with("15 Oct 2026 ann | Smoke | 100 | 60% 60 sprouted")
+    expect rows(tab)[0]
+      .starts_with("15 Oct 2026 ann | Smoke | 100 | 60% 60 sprouted Decline: 75% to 60%")
     expect rows(tab)[1].starts_with("20 May 2025 ann | Untreated | 20 | 15% 3 sprouted")
   })
 }
@@ -77,7 +78,7 @@ test "the chart joins only results with the same pretreatment, and rings a decli
     expect place_of(tab, ".series line", ["x1", "y1", "x2", "y2"]) == "4.0% 10% 50.0% 30%"
     expect place_of(tab, ".series-1 .dot", ["cx", "cy"]) == "27.0% 75%"
     expect place_of(tab, ".series-1 .dot", ["data-tip"]) == "Heat, 5 May 2026: 5 of 20 sprouted"
-    expect place_of(tab, "circle.ring", ["cx", "cy"]) == "50.0% 30%"
+    expect place_of(tab, ".series circle.decline", ["cx", "cy"]) == "50.0% 30%"
     expect place_of(tab, "line.due", ["x1"]) == "92.3%"  // 13 February is day 384.
     expect tab.texts(css(".series text")) == ["90%", "70%", "25%"]
     expect tab.texts(css(".x-label")) == ["Apr", "Jul", "Oct", "2027"]

@@ -43,7 +43,7 @@ fn Bench.schedule(self) -> Text {
 fn Bench.falls(self) -> List<Text> {
   outlook = @ann.send(Server.batch_record.get(@id)).outlook
   outlook.series.flat_map(it => it.findings).filter_map(finding => {
-    :dip(fall) | :decline(fall) | :lifted_decline(fall) = finding else return none
+    fall = try finding.fall()
     "{finding.name} {fall.from.percent()} to {fall.to.percent()}"
   })
     + outlook.warnings.filter_map(warning => {
@@ -200,5 +200,38 @@ test "a decline is lifted by two good results, and a fresh fall halves the inter
     _ = bench.sow("2026-03-01", 15)
     expect bench.falls() == ["lifted_decline 92 to 68", "decline 88 to 60", "fading 92 to 60"]
     expect bench.schedule() == "collect_again, 6 months, due 2026-09-01"
+  })
+}
+
+test "the chart and the table tell dips, declines and lifted declines apart" with test_tabs {
+  play(() => {
+    bench = Bench()
+    for i, sprouted in [23, 17, 21, 22, 19] { _ = bench.sow("{2021 + i}-03-01", sprouted) }
+    _ = bench.sow("2026-03-01", 5, of: 5)
+    _ = bench.sow("2026-03-01", 10, of: 20)
+    _ = bench.sow("2026-03-01", none)
+    _ = bench.sow("2026-03-01", 5, pretreatment: "Heat")
+    tab = bench.ann.open_tab("/batches/{bench.id}")
+    expect tab.texts(css("tbody td:nth-child(4)")) == [
+      "20% 5 sprouted",
+      "Growing",
+      "50% 10 sprouted Decline: 88% to 60%",
+      "100% 5 sprouted Decline: 88% to 60%",
+      "76% 19 sprouted Dip: 88% to 76%",
+      "88% 22 sprouted",
+      "84% 21 sprouted",
+      "68% 17 sprouted Lifted decline: 92% to 68%",
+      "92% 23 sprouted",
+    ]
+    expect tab.texts(css(".declines li"))
+      == ["Smoke: 88% in March 2024, down to 60% in March 2026."]
+
+    // A dip has a dashed ring, a decline a solid one, and a lifted decline a square.
+    expect tab.texts(css(".chart li")) == ["Smoke", "Heat", "Dip", "Decline", "Lifted decline"]
+    expect tab.attribute(css(".series circle.mark[stroke-dasharray]"), "cy") == "24%"
+    expect tab.attribute(css(".series circle.mark:not([stroke-dasharray])"), "cy") == "40%"
+    expect tab.attribute(css(".series rect.mark"), "y") == "32%"
+    expect tab.attribute(css(".lifted + .dot"), "data-tip")
+      == "Smoke, 1 Mar 2022: 17 of 25 sprouted. Lifted decline: 92% to 68%"
   })
 }

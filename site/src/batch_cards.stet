@@ -48,7 +48,7 @@ pub view ScheduleCard(batch: BatchRecord) {
     } else {
       <p class="figure">"None can be sown"</p>
     }
-    if outlook.check is some(dip) { <p class="check">{check_sentence(dip)}</p> }
+    if outlook.check is some(dip) { <p>{check_sentence(dip)}</p> }
     if batch.standing is :in_use {
       <p>{interval_sentence(batch.details.interval_months, outlook.interval_months)}</p>
     }

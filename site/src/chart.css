@@ -9,10 +9,13 @@ text { fill: var(--muted-foreground); font-size: 0.8rem; text-anchor: middle }
 .series text { fill: var(--series); font-weight: 600; stroke: var(--card); stroke-width: 4; paint-order: stroke }
 /* The clear stroke gives the pointer more to rest on. */
 .dot { fill: var(--series); stroke: transparent; stroke-width: 14 }
-circle.ring { fill: var(--card); stroke: var(--destructive); stroke-width: 2 }
+.mark { fill: var(--card); stroke-width: 2 }
+.dip { stroke: light-dark(#8a5a00, #efb057) }
+.decline { stroke: var(--destructive) }
+.lifted { stroke: var(--muted-foreground) }
 
 .swatch { background: var(--series); border-radius: 50% }
-.swatch.ring { background: none; box-shadow: 0 0 0 2px var(--destructive) }
+.key { display: inline-block; width: 1em; height: 1em; margin-inline-end: 0.45em; vertical-align: -0.15em; scale: 0.7 }
 
 .series-0 { --series: light-dark(#35703f, #86c48f) }
 .series-1 { --series: light-dark(#2f66b0, #85b4f2) }

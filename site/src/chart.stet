@@ -3,8 +3,9 @@
 // any screen.
 import locale
 import time
-import ../../share/viability { Reading, Series }
+import ../../share/viability { Finding, Reading, Series }
 import ./time_axis { Axis }
+import ./wording
 
 pub view Chart(all: List<Series>, today: time.Date, due_on: time.Date?) {
   first = all.flat_map(it => it.readings).map(it => it.sown_on).min() else return
@@ -26,8 +27,11 @@ pub view Chart(all: List<Series>, today: time.Date, due_on: time.Date?) {
         for i, series in all {
           <li class="series-{i % colors}"><span class="swatch"></span>{series.pretreatment}</li>
         }
-        if all.any(it => not it.declines().is_empty()) {
-          <li><span class="swatch ring"></span>"Decline"</li>
+        for finding in one_of_each_mark(all) key finding.name {
+          <li>
+            <svg class="key" aria-hidden="true"><Mark finding={finding} x="50%" y="50%"/></svg>
+            {wording.finding_label(finding)}
+          </li>
         }
       </ul>
     </figcaption>
@@ -35,6 +39,13 @@ pub view Chart(all: List<Series>, today: time.Date, due_on: time.Date?) {
 }
 
 const colors = 7
+
+fn one_of_each_mark(all: [Series]) -> List<Finding> {
+  findings = all.flat_map(it => it.findings)
+  ["dip", "decline", "lifted_decline"].filter_map(
+    name => findings.first_where(it => it.name == name)
+  )
+}
 
 fn x_of(axis: Axis, day: time.Date) -> Text { "{axis.position(day).to_fixed(1)}%" }
 fn y_of(percent: Int) -> Text { "{100 - percent}%" }
@@ -72,27 +83,45 @@ view SeriesLine(axis: Axis, series: Series, color: Int) {
       />
     }
     for i, reading in readings key i {
-      is_decline = series.declines().any(it => it.to == reading)
+      finding = series.findings[i]
       <Dot
         axis={axis}
         reading={reading}
-        is_decline={is_decline}
-        has_label={is_decline or i == 0 or i == readings.size - 1}
+        finding={finding}
+        has_label={finding is :decline(_) | :lifted_decline(_) or i == 0 or i == readings.size - 1}
       />
     }
   </g>
 }
 
-view Dot(axis: Axis, reading: Reading, is_decline: Bool, has_label: Bool) {
+view Dot(axis: Axis, reading: Reading, finding: Finding, has_label: Bool) {
   (x, y) = (x_of(axis, reading.sown_on), y_of(reading.percent()))
+  verdict = if wording.mark(finding) is some(words) { ". {words}" } else { "" }
 
-  if is_decline { <circle class="ring" cx={x} cy={y} r="10"/> }
+  <Mark finding={finding} x={x} y={y}/>
   <circle
     class="dot"
     cx={x}
     cy={y}
     r="5"
-    data-tip="{reading.pretreatment}, {locale.date(reading.sown_on)}: {reading.sprouted} of {reading.sown} sprouted"
+    data-tip="{reading.pretreatment}, {locale.date(reading.sown_on)}: {reading.sprouted} of {reading.sown} sprouted{verdict}"
   />
   if has_label { <text x={x} y={y} dy="-15">"{reading.percent()}%"</text> }
+}
+
+// Each kind has its own outline, so that they don't differ by colour alone.
+view Mark(finding: Finding, x: Text, y: Text) {
+  match finding {
+    :steady => {}
+    :dip(_) => <circle class="mark dip" cx={x} cy={y} r="10" stroke-dasharray="4 3.85"/>
+    :decline(_) => <circle class="mark decline" cx={x} cy={y} r="10"/>
+    :lifted_decline(_) => <rect
+      class="mark lifted"
+      x={x}
+      y={y}
+      width="18"
+      height="18"
+      transform="translate(-9 -9)"
+    />
+  }
 }

@@ -3,9 +3,10 @@ import fields
 import locale
 import time
 import extra/data_table
-import ../../share/viability { Reading, Series }
+import ../../share/viability { Finding, Reading, Series }
 import ../../src/batch_record { BatchRecord, ListedTrial }
 import ./result_dialog { ResultDialog }
+import ./wording
 
 // The fields that the table sorts by.
 data TrialRow {
@@ -40,14 +41,6 @@ fn percent_of(trial: ListedTrial) -> Int? {
     sown: sowing.seeds,
     sprouted,
   }.percent()
-}
-
-// The server leaves a result out of the series only if it has too few seeds.
-fn is_judged(trial: ListedTrial, all: [Series]) -> Bool {
-  all.any(series => {
-    series.pretreatment == trial.sowing.pretreatment
-      and series.readings.any(it => it.sown_on == trial.sowing.sown_on)
-  })
 }
 
 fn has_notes(trial: ListedTrial) -> Bool {
@@ -98,7 +91,7 @@ view Cell(trial: ListedTrial, all: List<Series>, field: Str, on.open) {
     } else {
       "{trial.sowing.seeds.with_commas()}"
     }
-    "percent" => <Result trial={trial} is_too_small={not is_judged(trial, all)}/>
+    "percent" => <Result trial={trial} all={all}/>
     "actions" => if trial.may_set_result {
       verb = if trial.progress.outcome is :growing { "Enter result" } else { "Change" }
       <button
@@ -119,15 +112,24 @@ view Cell(trial: ListedTrial, all: List<Series>, field: Str, on.open) {
   }
 }
 
-view Result(trial: ListedTrial, is_too_small: Bool) {
+view Result(trial: ListedTrial, all: List<Series>) {
   match trial.progress.outcome {
     :growing => <span class="badge primary">"Growing"</span>
     :counted(sprouted) => <span class="two-lines">
       <strong>"{percent_of(trial) else 0}%"</strong>
       <small class="muted">"{sprouted.with_commas()} sprouted"</small>
-      if is_too_small { <small class="warning">"Too few to judge"</small> }
+      <Mark finding={viability.finding_on(all, trial.sowing.pretreatment, trial.sowing.sown_on)}/>
     </span>
     :spoiled(_) => <span class="badge">"Spoiled"</span>
     :struck_out(_) => <span class="badge">"Struck out"</span>
+  }
+}
+
+view Mark(finding: Finding?) {
+  match finding {
+    none => <small class="warning">"Too few to judge"</small>
+    some(found) => if wording.mark(found) is some(words) {
+      <small class.warning={found is :dip(_)} class.danger={found is :decline(_)}>{words}</small>
+    }
   }
 }

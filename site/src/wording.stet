@@ -2,7 +2,7 @@
 import locale
 import time
 import ../../share/thresholds { poor_percent }
-import ../../share/viability { Fall, Reading }
+import ../../share/viability { Fall, Finding, Reading }
 import ../../src/catalogue { Condition }
 import ../../src/outlook { Warning }
 
@@ -39,6 +39,19 @@ pub fn fall(evidence: Fall) -> Text {
 
 pub fn result(reading: Reading) -> Text {
   "{reading.percent()}% in {locale.date(reading.sown_on, :month_and_year)}"
+}
+
+pub table finding_label(finding: Finding) -> Str {
+  :steady            => ""
+  :dip(_)            => "Dip"
+  :decline(_)        => "Decline"
+  :lifted_decline(_) => "Lifted decline"
+}
+
+// This has both figures, since a replicate's own may not be its whole result's.
+pub fn mark(finding: Finding) -> Text? {
+  evidence = try finding.fall()
+  "{finding_label(finding)}: {evidence.from.percent()}% to {evidence.to.percent()}%"
 }
 
 pub fn warning(reason: Warning) -> Text {
