@@ -9,6 +9,7 @@ import ./batch_record
 import ./batches
 import ./people { invited }
 import ./records { BatchNumber, Details, Label, Months, Outcome, Pretreatment, Sowing, Species }
+import ./spreadsheets
 import ./trials { Progress }
 
 pub fn day(text: Str) -> time.Date { time.Date.parse(text) else panic("that isn't a date") }
@@ -47,6 +48,12 @@ pub fn counts(client: TestClient, batch_id: Str) -> (Int, Int, Int) {
 
 pub fn correction(id: Str, sowing: Sowing, outcome: Outcome = :growing) -> calls.ExportCall<Text> {
   Server.trials.correct(Seen.of(Progress { id, outcome }), sowing, "A slip")
+}
+
+// The last column of the tests spreadsheet.
+pub fn judged_as(client: TestClient) -> List<Text> {
+  lines = client.send(Server.spreadsheets.tests()).replace("\"", "").lines()
+  lines[1..].map(line => Text((line.cut_last(',').1 else panic("it has columns")).trim()))
 }
 
 // The cells of each row of the screen's table.

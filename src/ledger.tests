@@ -7,11 +7,12 @@ import random
 import time
 import server/scenarios { TestClient, kill, start }
 import ../share/stock { Stock }
+import ../share/viability { Reading }
 import ./account { signed_in }
 import ./agenda
 import ./batches
 import ./catalogue
-import ./garden { day, enter, kangaroo_paw }
+import ./garden { day, enter, judged_as, kangaroo_paw }
 import ./main { play }
 import ./outlook { Warning }
 import ./people { invited }
@@ -113,6 +114,12 @@ fn verdicts(results: [Tally]) -> List<Text> {
   }
 
   found
+}
+
+fn Packet.verdict(self, dish: Dish) -> Text {
+  if dish.outcome is not :counted(_) { return "" }
+  results = @results(dish.sowing.pretreatment)
+  verdicts(results)[results.find_where(it => it.on == dish.sowing.sown_on) else return "too few"]
 }
 
 fn Packet.interval(self) -> Int {
@@ -354,6 +361,10 @@ fn expect_agreement(client: TestClient, packets: [Packet]) {
       == packet.dishes.filter(it => it.outcome is :growing).map(it => it.id)
   }
 
+  expect judged_as(client) == packets.flat_map(packet => {
+    packet.dishes.sorted_by(it => it.sowing.sown_on).map(it => packet.verdict(it))
+  })
+
   expect work.seeds_stored
     == packets.filter(it => not it.is_retired).sum(it => it.received - it.tested())
 }
@@ -388,4 +399,19 @@ test "the server agrees with a plain ledger" (seed: u64) with scenarios {
       expect_agreement(clients[Int(person)], packets)
     }
   })
+}
+
+// The runs above have too few days for many recoveries, so these are long series of one seed lot.
+test "long series of results are judged as the plain ledger judges them" (seed: u64) {
+  var dice = random.new(seed), results = List<Tally>(), readings = List<Reading>()
+  level = pick(edit dice, [20, 50, 80, 95])
+  for year in 2000..2030 {
+    (sown_on, sown) = (day("{year}-06-01"), pick(edit dice, [10, 25, 25, 100, 400]))
+    sprouted = sown * (level - 15 + dice.below(31)).clamp(0, 100) / 100
+    results.push(Tally { on: sown_on, sown, sprouted })
+    readings.push(Reading { pretreatment: "Smoke", sown_on, sown, sprouted })
+  }
+
+  found = viability.all_series(readings)[0].findings
+  expect found.map(it => it.name.replace("_", " ").replace("steady", "")) == verdicts(results)
 }

@@ -6,7 +6,7 @@ import server/scenarios { TestClient }
 import ../share/stock { SeedCount, SomeSeeds }
 import ./agenda
 import ./batch_record
-import ./garden { enter, sowing_of, tested_by_25 }
+import ./garden { enter, judged_as, sowing_of, tested_by_25 }
 import ./main { play }
 import ./people { invited }
 import ./records { Details, Pretreatment }
@@ -96,6 +96,7 @@ test "a check that's as low as its dip makes a decline" {
     _ = bench.sow("2026-06-01", 14)
     expect bench.falls() == ["dip 80 to 56", "decline 80 to 56", "fading 80 to 56"]
     expect bench.schedule() == "collect_again, 6 months, due 2026-12-01"
+    expect judged_as(bench.ann) == ["", "dip", "decline"]
   })
 }
 

@@ -103,7 +103,7 @@ pub fn of(batch: Batch, trials: [Trial]) -> Outlook {
   }
 }
 
-fn series_of(batch: Batch, trials: [Trial]) -> List<Series> {
+pub fn series_of(batch: Batch, trials: [Trial]) -> List<Series> {
   claim are_series_of(result, batch, trials)
 
   judged = with_enough_seeds(batch, trials.filter(is_counted))

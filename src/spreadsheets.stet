@@ -1,8 +1,10 @@
 // The ledger as CSV, for reports and for sharing with other seed banks. Sites are left out.
 import csv
 import server/backend { User }
+import ../share/viability { Series }
 import ./access
 import ./account
+import ./outlook
 import ./records { Batch, Trial }
 import ./state { State }
 
@@ -37,21 +39,22 @@ fn batch_row(batch: Batch) -> List<Text> {
 
 export query tests(user: User, db: State) -> Text {
   var sheet = csv.Writer.for_people(',', [
-    :codes, :words, :general, :words, :general, :general, :words, :words, :words,
+    :codes, :words, :general, :words, :general, :general, :words, :words, :words, :words,
   ])
   sheet.write_row([
     "Batch", "Species", "Sown on", "Pretreatment", "Seeds used", "Sprouted", "Outcome", "Sown by",
-    "Note",
+    "Note", "Judged as",
   ])
   for (id, batch) in access.batches(db, user) {
     trials = access.trials_of(db, user, id).map(it => it.1).sorted_by(it => it.sowing.sown_on)
-    for trial in trials { sheet.write_row(trial_row(db, batch, trial)) }
+    series = outlook.series_of(batch, trials)
+    for trial in trials { sheet.write_row(trial_row(db, batch, trial, series)) }
   }
 
   "{byte_order_mark}{sheet.take_text()}"
 }
 
-fn trial_row(db: State, batch: Batch, trial: Trial) -> List<Text> {
+fn trial_row(db: State, batch: Batch, trial: Trial, series: [Series]) -> List<Text> {
   [
     batch.details.number,
     batch.details.species,
@@ -62,5 +65,15 @@ fn trial_row(db: State, batch: Batch, trial: Trial) -> List<Text> {
     trial.outcome.name.replace("_", " "),
     account.name_of(db, trial.sown_by),
     trial.sowing.note,
+    verdict(trial, series),
   ]
+}
+
+fn verdict(trial: Trial, series: [Series]) -> Text {
+  if trial.outcome is not :counted(_) { return "" }
+  match viability.finding_on(series, trial.sowing.pretreatment, trial.sowing.sown_on) {
+    none => "too few"
+    some(:steady) => ""
+    some(finding) => finding.name.replace("_", " ")
+  }
 }

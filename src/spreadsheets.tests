@@ -1,7 +1,7 @@
 import calls { Seen }
 import test_tabs { BrowserTab }
 import server/scenarios
-import ./garden { enter, kangaroo_paw, sowing_of }
+import ./garden { enter, judged_as, kangaroo_paw, sowing_of }
 import ./main { play }
 import ./people { invited }
 import ./trials { Progress }
@@ -28,9 +28,9 @@ test "the spreadsheets agree with the ledger, and a note can't run as a formula"
       "'KP-1,Anigozanthos manglesii,Red and green kangaroo paw,Fridge A,2020-01-15,200,155,45,100,in use",
     ]
     expect downloaded(tab, "All tests, as CSV") == [
-      "'KP-1,Anigozanthos manglesii,2025-02-01,Heat,20,0,counted,ann,",
-      "'KP-1,Anigozanthos manglesii,2026-02-01,Smoke,0,,struck out,ann,",
-      "'KP-1,Anigozanthos manglesii,2027-03-01,Smoke,25,,growing,ann,'=SUM(A1)",
+      "'KP-1,Anigozanthos manglesii,2025-02-01,Heat,20,0,counted,ann,,",
+      "'KP-1,Anigozanthos manglesii,2026-02-01,Smoke,0,,struck out,ann,,",
+      "'KP-1,Anigozanthos manglesii,2027-03-01,Smoke,25,,growing,ann,'=SUM(A1),",
     ]
   })
 }
@@ -47,6 +47,29 @@ test "a batch's number, its shelf and a note are marked as text" with scenarios,
       "'JUN-2,Anigozanthos manglesii,Red and green kangaroo paw,'3-4,2020-01-15,200,175,25,100,in use",
     ]
     expect downloaded(tab, "All tests, as CSV")
-      == ["'JUN-2,Anigozanthos manglesii,2027-03-01,Smoke,25,,growing,ann,'007"]
+      == ["'JUN-2,Anigozanthos manglesii,2027-03-01,Smoke,25,,growing,ann,'007,"]
+  })
+}
+
+test "the last column says how each counted test was judged" with scenarios {
+  play(() => {
+    (paw, (ann, _)) = (enter(kangaroo_paw, 1_000), invited("ann"))
+    for i, sprouted in [23, 17, 21, 22] {
+      _ = ann.send(Server.trials.sow(paw, sowing_of(25, on: "{2021 + i}-03-01"), sprouted))
+    }
+
+    _ = ann.send(Server.trials.sow(paw, sowing_of(25, on: "2025-03-01"), 19))
+    _ = ann.send(Server.trials.sow(paw, sowing_of(25, on: "2025-03-01")))
+    _ = ann.send(Server.trials.sow(paw, sowing_of(9, "Heat", "2025-03-01"), 9))
+    _ = ann.send(Server.trials.sow(paw, sowing_of(5, on: "2026-03-01"), 5))
+    _ = ann.send(Server.trials.sow(paw, sowing_of(20, on: "2026-03-01"), 10))
+    _ = ann.send(Server.trials.sow(paw, sowing_of(5, on: "2026-06-01")))
+    expect judged_as(ann)
+      == ["", "lifted decline", "", "", "dip", "", "too few", "decline", "decline", ""]
+    expect ann.send(Server.spreadsheets.tests())
+      .replace("\"", "")
+      .lines()[0]
+      .trim()
+      .ends_with(",Note,Judged as")
   })
 }
