@@ -56,7 +56,10 @@ test "a correction is checked like a new test, and keeps its count" {
     id = ann.send(Server.trials.sow(paw, sowing_of(25, on: "2026-03-01"), 20))
     refusals: List<(Sowing, Text)> = [
       (sowing_of(19, on: "2026-03-01"), "That's fewer than the 20 that sprouted."),
-      (sowing_of(51, on: "2026-03-01"), "That's 26 more. Only 25 seeds can be spared."),
+      (
+        sowing_of(51, on: "2026-03-01"),
+        "That's 26 more. Only 25 seeds can be spared. The rest are kept for regrowing. If they really were sown, ask a curator for a recount.",
+      ),
       (
         sowing_of(25, on: "2027-02-28"),
         "This test has a count, which couldn't then be entered until 7 March 2027.",
