@@ -18,8 +18,13 @@
 .sign-in-again > .row { order: -1 }
 .sign-in-again::backdrop { background: var(--background) }
 
-/* On a phone, the last of a test's four tabs would be cut off. */
+/* A test's four tabs shrink to fit one line on a phone. With enlarged text, they wrap. */
 dialog [role="tablist"] { flex-wrap: wrap; row-gap: 0 }
+@media (width < 30rem) {
+  dialog:has([role="tablist"]) { padding-inline: 1rem }
+  dialog [role="tablist"] { justify-content: space-between; column-gap: 0.25rem }
+  dialog [role="tab"] { font-size: clamp(0.7rem, 3.5vw, 1em) }
+}
 
 .species { font-style: italic }
 .two-lines { display: inline-grid; line-height: 1.35 }

@@ -163,10 +163,10 @@ test "a volunteer who goes to strike out a test is pointed to correcting it, and
     tab.click("Change: Heat, 1 Mar 2026")
     tab.click("Entered by mistake")
     expect tab.is_visible(
-      "This is for a test that never happened. If it was sown, but a detail is wrong, choose Correct instead."
+      "This is for a test that never happened. If it was sown, but a detail is wrong, choose Fix details instead."
     )
 
-    tab.click("Correct")
+    tab.click("Fix details")
     expect (tab.value("Seeds sown"), tab.value("Sown on")) == ("25", "2026-03-01")
     expect (tab.value(css("dialog select")), tab.value("Note")) == ("Heat", "Top shelf")
     tab.type("Why is it being corrected?", "Misread the label")
@@ -198,7 +198,7 @@ test "a test is corrected once from the first screen, whatever the network does"
     expect bos.texts(css("dialog [role=tab]")) == ["Counted", "Spoiled"]
 
     anns.click("Enter result for KP-1, Smoke")
-    anns.click("Correct")
+    anns.click("Fix details")
     anns.type("Seeds sown", "30")
     anns.type("Why is it being corrected?", "Miscounted")
     anns.set_network(each(:lost_request(1), :lost_reply(1), :repeat(5s)))
@@ -215,7 +215,7 @@ test "a curator's open form doesn't correct a test that has been counted meanwhi
     id = ann.send(Server.trials.sow(paw, sowing_of(20, on: "2027-02-01")))
     tab = signed_in("admin").open_tab("/batches/{paw}")
     tab.click("Enter result: Smoke, 1 Feb 2027")
-    tab.click("Correct")
+    tab.click("Fix details")
     tab.type("Seeds sown", "30")
     tab.type("Why is it being corrected?", "Miscounted")
     ann.send(Server.trials.count(Seen.of(Progress { id, outcome: :growing }), 12))
@@ -233,11 +233,29 @@ test "the form for one test doesn't start with what was typed for another" with 
     _ = ann.send(Server.trials.sow(paw, sowing_of(15, "Heat")))
     tab = ann.open_tab("/batches/{paw}")
     tab.click("Enter result: Smoke, 1 Mar 2027")
-    tab.click("Correct")
+    tab.click("Fix details")
     tab.type("Seeds sown", "5")
     if each(true, false) { tab.click("Cancel") } else { tab.reload() }
     tab.click("Enter result: Heat, 1 Mar 2027")
-    tab.click("Correct")
+    tab.click("Fix details")
     expect (tab.value("Seeds sown"), tab.value(css("dialog select"))) == ("15", "Heat")
+  })
+}
+
+test "a test's four tabs fit one line on a phone" with test_tabs {
+  set_time_limit(2m)
+  play(() => {
+    (paw, (ann, _)) = (enter(), invited("ann"))
+    _ = ann.send(Server.trials.sow(paw, sowing_of(20)))
+    tab = ann.open_tab("/")
+    tab.click("Enter result for KP-1, Smoke")
+    tabs = css("dialog [role=tab]")
+    expect tab.texts(tabs) == ["Counted", "Spoiled", "Fix details", "Entered by mistake"]
+    for width in [320, 360, 390, 430, 480] {
+      tab.resize(width, 800)
+      (row, boxes) = (tab.bounding_box(css("dialog [role=tablist]")), tab.bounding_boxes(tabs))
+      expect boxes.all(it => it.y == boxes[0].y and it.x + it.width <= row.x + row.width)
+      expect not tab.overflows_horizontally(css("dialog"))
+    }
   })
 }

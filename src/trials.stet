@@ -226,11 +226,10 @@ fn corrected_stock(batch: Batch, extra: Int, is_recounted: Bool) -> Stock {
     )
   }
 
-  batch.stock.after_sowing(extra, batch.details.reserve)
-    else fail calls.invalid(
-      "That's {extra} more. {why_too_many(batch)} If they really were sown, ask a curator for a recount.",
-      field: "seeds",
-    )
+  batch.stock.after_sowing(extra, batch.details.reserve) else fail calls.invalid(
+    "That's {extra} more. {why_too_many(batch)} If they really were sown, ask a curator for a recount.",
+    field: "seeds",
+  )
 }
 
 fn unchanged_trial(

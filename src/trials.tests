@@ -351,10 +351,10 @@ test "after a recount, only a curator is offered a strike-out, and is told that 
     (bench, office) = (ann.open_tab("/batches/{paw}"), curator.open_tab("/batches/{paw}"))
     correct_latest(bench)
     expect bench.is_visible("Spoiled") and not bench.is_visible("Entered by mistake")
-    expect not bench.is_visible("Correct")
+    expect not bench.is_visible("Fix details")
 
     correct_latest(office)
-    office.click("Correct")
+    office.click("Fix details")
     expect office.has_text(css("dialog"), "so this changes the seeds received")
     office.click("Entered by mistake")
     expect office.has_text(css("dialog"), "so no seeds go back")

@@ -48,7 +48,7 @@ view Steps() {
         "After about {weeks_to_sprout} weeks, count what has sprouted and enter the result. Anyone can, though not in the first {days_before_count} days."
       </li>
       <li>
-        "If you recorded something wrongly, open the test and choose Correct. Strike it out only if it never happened."
+        "If you recorded something wrongly, open the test and choose Fix details. Strike it out only if it never happened."
       </li>
     </ol>
   </div>

@@ -45,7 +45,7 @@ pub view ResultDialog(species: Str, trial: ListedTrial, on.close) {
         on.select={@choice = value}
       >
         view label(tab) {
-          if tab is :end(ending) { {ending.label} } else { "Correct" }
+          if tab is :end(ending) { {ending.label} } else { "Fix details" }
         }
       </tabs.Tabs>
       <tabs.Panel id="endings">
@@ -96,7 +96,7 @@ view EndingForm(trial: ListedTrial, ending: Ending, on.close) {
       />
       :mistaken => {
         <p>
-          "This is for a test that never happened. If it was sown, but a detail is wrong, choose Correct instead."
+          "This is for a test that never happened. If it was sown, but a detail is wrong, choose Fix details instead."
         </p>
         <Field label="What was the mistake?" hint={striking_hint(trial)} name="reason" required/>
       }
