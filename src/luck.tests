@@ -236,3 +236,17 @@ test "the chart and the table tell dips, declines and lifted declines apart" wit
       == "Smoke, 1 Mar 2022: 17 of 25 sprouted. Lifted decline: 92% to 68%"
   })
 }
+
+test "the guide explains dips, checks, declines and lifting" with test_tabs {
+  play(() => {
+    tab = invited("ann").0.open_tab("/guide")
+    expect tab.texts(css(".falls strong")) == [
+      "A dip may only be bad luck.",
+      "A check repeats a doubtful test.",
+      "A decline halves the interval,",
+      "A decline is lifted",
+    ]
+    expect tab.has_text(css(".falls"), "a fall of 10 points or more is only a dip")
+    expect tab.has_text(css(".falls"), "it's due again within 3 months")
+  })
+}

@@ -1,7 +1,7 @@
 // How the store works, for someone who is new to it, and the list of pretreatments.
 import ../../share/thresholds {
-  comfortable_test_count, days_before_count, decline_points, fading_percent_of_best, poor_percent,
-  seeds_to_judge, weeks_to_sprout,
+  comfortable_test_count, days_before_count, decline_points, fading_percent_of_best,
+  months_to_check, poor_percent, seeds_to_judge, weeks_to_sprout,
 }
 import ../../src/account
 import ../../src/pretreatments
@@ -19,6 +19,7 @@ view GuideScreen() at "/guide" in Shell {
     <div class="stack wide">
       <Steps/>
       <Judging/>
+      <Falls/>
     </div>
     <div class="card stack">
       <h2>"Pretreatments"</h2>
@@ -66,23 +67,41 @@ view Judging() {
       " or the batch's usual test if that's smaller. One with fewer is listed, but isn't charted or judged."
     </p>
     <p>
-      <strong>"A decline halves the interval,"</strong>
-      " down to one month. It's a result that's {decline_points} points or more below the best since the last decline."
-    </p>
-    <p>
       <strong>"Only the best pretreatment puts off the next test,"</strong>
       " and only with enough seeds to judge. Until something has reached {poor_percent}%, any pretreatment will do."
     </p>
     <p><strong>"A batch has to be collected again"</strong>" when any of these is true."</p>
     <ul>
       <li>
-        "It's fading. It has declined, and sprouts at under {fading_percent_of_best}% of its best."
+        "It's fading. Its latest result is under {fading_percent_of_best}% of an earlier one, and the fall is clear."
       </li>
       <li>
         "It barely sprouts. With every pretreatment that's been tried, its last result is under {poor_percent}%."
       </li>
       <li>"It's running out. It can't spare the seed for {comfortable_test_count} more tests."</li>
     </ul>
+  </div>
+}
+
+view Falls() {
+  <div class="card stack falls">
+    <h2>"When a result falls"</h2>
+    <p>
+      <strong>"A dip may only be bad luck."</strong>
+      " Two pinches from one packet seldom sprout alike. So a fall of {decline_points} points or more is only a dip, unless it's clear. A dip halves nothing."
+    </p>
+    <p>
+      <strong>"A check repeats a doubtful test."</strong>
+      " After a dip in the batch's best pretreatment, it's due again within {months_to_check} months. Sow enough seeds to judge, with that same pretreatment. A second dip in a row needs no further check."
+    </p>
+    <p>
+      <strong>"A decline halves the interval,"</strong>
+      " down to one month. It's a fall that's clear, which means too large to put down to luck. The fewer the seeds, the larger it has to be, and two low results in a row can be added together to show it. Later results are held against the decline and what follows it."
+    </p>
+    <p>
+      <strong>"A decline is lifted"</strong>
+      " once two later results in a row are less than {decline_points} points below the one that it fell from, or better. It then no longer halves the interval."
+    </p>
   </div>
 }
 
