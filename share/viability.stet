@@ -66,6 +66,8 @@ pub data Series {
 
 // Those that haven't been lifted.
 pub fn Series.declines(self) -> List<Fall> {
+  claim every evidence: Fall { result.has(evidence) == @findings.has(:decline(evidence)) }
+
   @findings.filter_map(it => if it is :decline(evidence) { some(copy evidence) } else { none })
 }
 
@@ -200,7 +202,7 @@ fn by_day(results: [Reading]) -> List<Reading> {
 fn findings(readings: [Reading]) -> List<Finding> {
   proved require is_one_series(readings)
 
-  claim are_the_findings(result, readings)
+  claim are_the_findings(result, readings, readings.size)
 
   // No large fall goes unmarked, however slowly it came.
   claim every j in 0..readings.size {
@@ -213,36 +215,67 @@ fn findings(readings: [Reading]) -> List<Finding> {
 
   var found = List<Finding>(), since = 0, best = 0
   for at, reading in readings {
-    if fall(readings[best], reading) is some(dip) {
-      if clear_fall(readings[since..=at]) is some(decline) {
-        is_lifted = has_recovered(decline.from, readings[at + 1..])
-        found.push(if is_lifted { :lifted_decline(decline) } else { :decline(decline) })
-        (since, best) = (at, at)
-      } else {
-        found.push(:dip(dip))
+    invariant are_the_findings(found, readings, at)
+    invariant is_last_decline(found, since, at)
+    invariant since <= best < max(at, 1)
+    invariant every i in since..at { is_shown_before(readings[best], readings[i]) }
+
+    finding = judge(readings, since, best, at)
+    spec earlier = found
+    found.push(finding)
+    prove every j in 0..=at {
+      every k in 0..max(j, 1) {
+        if is_last_decline(earlier, k, j) { is_last_decline(found, k, j) }
       }
-    } else {
-      found.push(:steady)
-      if reading.percent() >= readings[best].percent() { best = at }
     }
+
+    if finding is :decline(_) | :lifted_decline(_) { since = at }
+    if since == at or reading.percent() >= readings[best].percent() { best = at }
   }
 
   found
 }
 
-// The last result's fall from the highest that it has clearly fallen from, and the latest of
-// equals. That needn't be the highest of all, which may have had too few seeds to be sure of.
-fn clear_fall(readings: [Reading]) -> Fall? {
-  from = try readings.max_by(it => (ends_clearly_below(readings, it), it.percent(), it.sown_on))
-  if not ends_clearly_below(readings, from) { return none }
-  fall(from, try readings.last())
+// What the result at `at` shows against those from `since` on, of which `best` is the highest.
+fn judge(readings: [Reading], since: Size, best: Size, at: Size) -> Finding {
+  proved require is_one_series(readings) and since <= best <= at < readings.size
+  proved require every i in since..at { is_shown_before(readings[best], readings[i]) }
+
+  claim is_the_finding(result, readings, since, at)
+
+  dip = fall(readings[best], readings[at]) else return :steady
+  decline = clear_fall(readings, since, at) else return :dip(dip)
+  if has_recovered(readings, at, decline.from) {
+    :lifted_decline(decline)
+  } else {
+    :decline(decline)
+  }
 }
 
-// Whether two of the later results in a row are back within reach of `from`.
-fn has_recovered(from: Reading, later: [Reading]) -> Bool {
+// A result's fall from the highest that it has clearly fallen from, and the latest of equals. That
+// needn't be the highest of all, which may have had too few seeds to be sure of.
+fn clear_fall(readings: [Reading], since: Size, at: Size) -> Fall? {
+  proved require is_one_series(readings) and since <= at < readings.size
+
+  claim if result is some(evidence) {
+    is_the_decline(evidence, readings, since, at)
+  } else {
+    every i in since..at { not has_clearly_fallen(readings, i, at) }
+  }
+
+  earlier = readings[since..at]
+  from = try earlier.max_by(it => (is_clearly_below(readings, at, it), it.percent(), it.sown_on))
+  prove every i in since..at { earlier[i - since] == readings[i] }
+  if is_clearly_below(readings, at, from) { fall(from, readings[at]) } else { none }
+}
+
+// Whether two results in a row, after the one at `at`, are back within reach of `from`.
+fn has_recovered(readings: [Reading], at: Size, from: Reading) -> Bool {
+  claim result == recovers_after(readings, at, from)
+
   too_low = from.percent() - decline_points
-  for i in 1..later.size {
-    if later[i - 1].percent() > too_low and later[i].percent() > too_low { return true }
+  for next in at + 2..readings.size {
+    if readings[next - 1].percent() > too_low and readings[next].percent() > too_low { return true }
   }
 
   false
@@ -254,20 +287,20 @@ fn fading(readings: [Reading]) -> Fall? {
 
   claim is_the_fading(result, readings)
 
-  from = try readings.max_by(it => (ends_clearly_below(readings, it), it.percent()))
-  latest = try readings.last()
+  (latest, at) = (try readings.last(), readings.size - 1)
+  from = try readings[..at].max_by(it => (is_clearly_below(readings, at, it), it.percent()))
   if 100 * latest.percent() >= fading_percent_of_best * from.percent() { return none }
-  if ends_clearly_below(readings, from) { fall(from, latest) } else { none }
+  if is_clearly_below(readings, at, from) { fall(from, latest) } else { none }
 }
 
-// Whether the last result has clearly fallen from `from`, alone or with the one just before it.
-fn ends_clearly_below(readings: [Reading], from: Reading) -> Bool {
-  to = readings.last() else return false
+// Whether a result has clearly fallen from an earlier one, alone or with the one just before it.
+fn is_clearly_below(readings: [Reading], at: Size, from: Reading) -> Bool {
+  proved require 0 < at < readings.size
+
+  (before, to) = (readings[at - 1], readings[at])
   if from.percent() - to.percent() < decline_points { return false }
   if is_beyond_luck(from, to.sprouted, to.sown) { return true }
-  before = readings.get(readings.size - 2) else return false
-  from.sown_on < before.sown_on
-    and from.percent() - before.percent() >= decline_points
+  from.percent() - before.percent() >= decline_points
     and is_beyond_luck(from, before.sprouted + to.sprouted, before.sown + to.sown)
 }
 
@@ -298,8 +331,17 @@ pub spec fn is_judged(found: Series) -> Bool {
   not found.readings.is_empty()
     and found.readings.all(it => it.pretreatment == found.pretreatment)
     and is_one_series(found.readings)
-    and are_the_findings(found.findings, found.readings)
+    and are_the_findings(found.findings, found.readings, found.readings.size)
     and is_the_fading(found.fading, found.readings)
+}
+
+// It joins two of these results, and the later has clearly fallen from the earlier.
+pub spec fn is_clear(evidence: Fall, readings: [Reading]) -> Bool {
+  any j in 0..readings.size {
+    any i in 0..j {
+      has_clearly_fallen(readings, i, j) and joins(evidence, readings, i, j)
+    }
+  }
 }
 
 spec fn is_one_series(readings: [Reading]) -> Bool {
@@ -316,38 +358,53 @@ spec fn is_evidence(found: Fall) -> Bool {
     and found.from.percent() - found.to.percent() >= decline_points
 }
 
-spec fn are_the_findings(found: [Finding], readings: [Reading]) -> Bool {
-  found.size == readings.size and every j in 0..found.size { is_the_finding(found, readings, j) }
+// Each of the first `count` results is held against those with no decline between them.
+spec fn are_the_findings(found: [Finding], readings: [Reading], count: Int) -> Bool {
+  found.size == count and every j in 0..count {
+    any since in 0..max(j, 1) {
+      is_last_decline(found, since, j) and is_the_finding(found[j], readings, since, j)
+    }
+  }
+}
+
+// It's the last before result j, or else it's the first result.
+spec fn is_last_decline(found: [Finding], since: Int, j: Int) -> Bool {
+  0 <= since < max(j, 1)
+    and j <= found.size
+    and (since == 0 or is_decline(found[since]))
+    and every k in since + 1..j { not is_decline(found[k]) }
 }
 
 // Result j is a decline just when it has clearly fallen from one that it's held against, and
 // otherwise a dip just when it's far enough below one. Either is from the highest such.
-spec fn is_the_finding(found: [Finding], readings: [Reading], j: Int) -> Bool {
-  match found[j] {
-    :steady => every i in 0..j { not may_dip(found, readings, i, j) }
-    :dip(evidence) => (every i in 0..j { not may_decline(found, readings, i, j) })
-      and (any i in 0..j {
-        may_dip(found, readings, i, j) and joins(evidence, readings, i, j)
-      })
-      and every i in 0..j {
-        if may_dip(found, readings, i, j) { is_shown_before(evidence.from, readings[i]) }
-      }
-    :decline(evidence) | :lifted_decline(evidence) => (any i in 0..j {
-      may_decline(found, readings, i, j) and joins(evidence, readings, i, j)
-    })
-      and every i in 0..j {
-        if may_decline(found, readings, i, j) { is_shown_before(evidence.from, readings[i]) }
-      }
-      and (found[j] is :lifted_decline(_)) == recovers_after(readings, j, evidence.from)
+spec fn is_the_finding(finding: Finding, readings: [Reading], since: Int, j: Int) -> Bool {
+  opaque
+
+  match finding {
+    :steady => every i in since..j { not is_far_below(readings[j], readings[i]) }
+    :dip(evidence) => is_the_dip(evidence, readings, since, j)
+    :decline(evidence) => is_the_decline(evidence, readings, since, j)
+      and not recovers_after(readings, j, evidence.from)
+    :lifted_decline(evidence) =>
+      is_the_decline(evidence, readings, since, j) and recovers_after(readings, j, evidence.from)
   }
 }
 
-spec fn may_dip(found: [Finding], readings: [Reading], i: Int, j: Int) -> Bool {
-  is_far_below(readings[j], readings[i]) and every k in i + 1..j { not is_decline(found[k]) }
+spec fn is_the_dip(evidence: Fall, readings: [Reading], since: Int, j: Int) -> Bool {
+  is_evidence(evidence)
+    and (any i in since..j { joins(evidence, readings, i, j) })
+    and every i in since..j {
+      not has_clearly_fallen(readings, i, j) and is_shown_before(evidence.from, readings[i])
+    }
 }
 
-spec fn may_decline(found: [Finding], readings: [Reading], i: Int, j: Int) -> Bool {
-  may_dip(found, readings, i, j) and has_clearly_fallen(readings, i, j)
+spec fn is_the_decline(evidence: Fall, readings: [Reading], since: Int, j: Int) -> Bool {
+  (any i in since..j {
+    has_clearly_fallen(readings, i, j) and joins(evidence, readings, i, j)
+  })
+    and every i in since..j {
+      if has_clearly_fallen(readings, i, j) { is_shown_before(evidence.from, readings[i]) }
+    }
 }
 
 // For judging other results, one that's lifted is still a decline.
@@ -385,6 +442,8 @@ spec fn has_clearly_fallen(readings: [Reading], i: Int, j: Int) -> Bool {
 
 // This has README.md's letters, and its 4.
 spec fn passes_the_formula(from: Reading, sprouted: Int, sown: Int) -> Bool {
+  opaque
+
   (a, b) = (from.sown, sown)
   f = percent_of(from.sprouted, a) - percent_of(sprouted, b)
   p = percent_of(from.sprouted + sprouted, a + b)

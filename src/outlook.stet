@@ -43,14 +43,16 @@ pub fn of(batch: Batch, trials: [Trial]) -> Outlook {
   claim are_series_of(result.series, batch, trials)
   claim result.interval_months == max(1, planned / pow2(decline_days(result.series).size))
 
-  // It takes two results with one pretreatment, and enough seeds in each, to shorten the interval
-  // or have a batch called fading.
+  // It takes a clear fall between two results with one pretreatment, and enough seeds in each, to
+  // shorten the interval or have a batch called fading.
   claim result.interval_months == planned or any found in result.series {
-    any decline in found.declines() { is_borne_out(decline, batch, trials) }
+    any decline in found.declines() { is_borne_out(decline, found, batch, trials) }
   }
 
   claim every warning in result.warnings {
-    if warning is :fading(fall) { is_borne_out(fall, batch, trials) }
+    if warning is :fading(fall) {
+      any found in result.series { is_borne_out(fall, found, batch, trials) }
+    }
   }
 
   // A batch in use gets every warning that it should, and no other.
@@ -184,6 +186,35 @@ fn first_check(batch: Batch, series: [Series], trials: [Trial]) -> Fall? {
       and not sowings.any(it => repeats(it, dip.to))
   })
 
+  prove trials.filter(is_growing_or_counted) == trials.filter(it => not is_lost(it))
+  prove every dip in dips {
+    every trial in sowings {
+      if repeats(trial, dip.to) { trials.has(trial) and meets_check(trial, dip, batch, trials) }
+    }
+  }
+
+  prove every dip in dips {
+    every trial in trials {
+      if meets_check(trial, dip, batch, trials) { sowings.has(trial) }
+    }
+  }
+
+  prove every found in series {
+    if found.fresh_dip() is some(dip) {
+      dips.has(dip) and wanted.has(dip) == (wanted_check(found, batch, series, trials) == some(dip))
+    }
+  }
+
+  prove every found in series {
+    if wanted_check(found, batch, series, trials) is some(dip) {
+      found.fresh_dip() == some(dip) and wanted.has(dip)
+    }
+  }
+
+  prove every dip in wanted {
+    any found in series { found.fresh_dip() == some(dip) }
+  }
+
   wanted.min_by(it => it.to.sown_on)
 }
 
@@ -301,8 +332,9 @@ spec fn are_series_of(series: [Series], batch: Batch, trials: [Trial]) -> Bool {
     }
 }
 
-// Both ends of the fall are what the tests with one pretreatment gave, and the later is far lower.
-spec fn is_borne_out(fall: Fall, batch: Batch, trials: [Trial]) -> Bool {
+// Both ends of the fall are what the tests with one pretreatment gave, and the later is clearly
+// lower.
+spec fn is_borne_out(fall: Fall, found: Series, batch: Batch, trials: [Trial]) -> Bool {
   is_result_of(fall.from, trials)
     and is_result_of(fall.to, trials)
     and is_enough(fall.from.sown, batch)
@@ -310,6 +342,7 @@ spec fn is_borne_out(fall: Fall, batch: Batch, trials: [Trial]) -> Bool {
     and fall.from.pretreatment == fall.to.pretreatment
     and fall.from.sown_on < fall.to.sown_on
     and fall.from.percent() - fall.to.percent() >= decline_points
+    and viability.is_clear(fall, found.readings)
 }
 
 spec fn is_result_of(day: Reading, trials: [Trial]) -> Bool {

@@ -36,8 +36,8 @@ proof fn keeps_replicates_together(
 }
 
 spec fn has_real_falls(found: Series, batch: Batch, trials: [Trial]) -> Bool {
-  found.declines().all(it => is_borne_out(it, batch, trials))
-    and if found.fading is some(fall) { is_borne_out(fall, batch, trials) }
+  found.declines().all(it => is_borne_out(it, found, batch, trials))
+    and if found.fading is some(fall) { is_borne_out(fall, found, batch, trials) }
 }
 
 proof fn falls_are_real(found: Series, batch: Batch, trials: [Trial]) {
