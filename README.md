@@ -1,6 +1,6 @@
 # Seed Store
 
-A ledger for a native plant garden's seed store in Perth. The curator enters batches of seed, and volunteers record sprouting tests. The app charts each batch, halves its testing interval after a decline, and lists the tests that are due and the batches that have to be collected again. NOTES.md has its rules, and any open questions.
+A ledger for a native plant garden's seed store in Perth. The curator enters batches of seed, and volunteers record sprouting tests. The app charts each batch, asks for a check after a doubtful result, halves the testing interval after a clear decline, and lists the tests that are due and the batches that have to be collected again. NOTES.md has its rules, and any open questions.
 
 ## Starting it
     ADMIN_EMAIL=you@example.com ADMIN_PASSWORD=choose-a-password stet run --watch
@@ -10,6 +10,15 @@ Open http://127.0.0.1:8081 and sign in with those, as the first curator. Invite 
     stet test --scripts    # runs the tests, which need Node 22.15 or later, Python 3 and Chromium
     stet prove             # proves the claims
     stet accept            # records the saved types, after they change
+
+## Telling a decline from bad luck
+A result has clearly fallen from an earlier one with the same pretreatment if it's 10 points or more below it, and
+
+    f × f × a × b ≥ 4 × p × (100 − p) × (a + b)
+
+Here a and b are the seeds sown for each, f is the gap between their whole percentages, and p is the whole percentage of both added together. If the result just before is also 10 points or more below that earlier one, the two low results may be added together to pass. A fall that doesn't pass is only a dip.
+
+Luck can still pass it. The formula asks for a gap of two standard errors, and each result is held against several earlier ones, so sound seed will sometimes be said to decline or fade. Two good results in a row lift such a decline.
 
 ## What's proved
 Of every change that the server can make, including any that's added later:
@@ -35,13 +44,16 @@ Of correcting a test:
 - It takes no seed from the reserve, and gives back no more than the seeds that it's lower by.
 
 Of what's worked out from a batch's saved tests:
-- Each result adds up all the counted tests with one pretreatment on one day, and no others. A result is judged just when it has 10 seeds, or the batch's usual test size if that's less. The declines and the warnings about sprouting go by those results alone.
-- A result is a decline just when it's 10 points or more below an earlier one with the same pretreatment, with no decline between them. Nothing else shortens an interval, so different pretreatments are never compared.
-- The interval is halved once for each day that has a decline, down to a month.
+- Each result adds up all the counted tests with one pretreatment on one day, and no others. A result is judged just when it has 10 seeds, or the batch's usual test size if that's less. The dips, the declines and the warnings about sprouting go by those results alone.
+- A result is a decline just when it has clearly fallen from an earlier one with the same pretreatment, with no decline between them. Any other that's 10 points or more below such an earlier one is a dip, so no fall goes unmarked. Each is from the highest result that qualifies, and the latest of equals.
+- A decline is lifted just when two later results in a row are above the one that it fell from, or less than 10 points below it.
+- The interval is halved once for each day that has a decline that isn't lifted, down to a month.
+- Only a clear fall within one pretreatment shortens an interval or has a batch called fading.
 - A batch in use is called fading, barely sprouting or running out just when NOTES.md says. Fading goes by one pretreatment's results. A retired batch gets no warning.
-- A batch that can be tested is due one interval after the last sowing that puts it off, or else from the day that it was entered. No other batch is due.
+- A batch that can be tested is usually due one interval after the last sowing that puts it off, or else from the day that it was entered. No other batch is due.
+- Such a batch needs a check just when NOTES.md says, and gets the earliest. It's then due 3 months after the dip's sowing, or on its usual date if that's sooner. So a check never makes a test due later.
 - A sowing puts it off just when it's growing or counted, it has enough seeds with its replicates, and its pretreatment has done as well as every judged result of 10% or more.
-- The server sends all of that to the batch's screen. What it sends to the first screen has every test that's due or coming up, and every batch's warnings.
+- The server sends all of that to the batch's screen. What it sends to the first screen has every test that's due or coming up, with whether it's a check and a check's pretreatment, and every batch's warnings.
 
 Of collection sites:
 - Each query and mutation that a volunteer can call on the ledger gives the same reply or refusal, and saves the same rows, whatever the sites are and whichever batches have one. That covers the fifteen that src/privacy.stet lists, and says nothing of timing.
@@ -59,7 +71,8 @@ No more seeds sprout than were sown, and no two batches have the same number. Th
 
 ## What's only tested
 - That the first screen lists nothing that it shouldn't, its dishes, its totals and its order.
-- The table of batches, the suggested pretreatment, the mark on a result with too few seeds, the spreadsheets, and all that the page shows, including the chart.
+- The table of batches and each one's condition, the pretreatment that the form suggests, the spreadsheets, and all that the page shows, including the chart. So finding the mark for a test's row, as a dip, a decline or too few to judge, is only tested.
+- Which of several equal results a fading batch is shown as falling from, and which of two checks on one day goes first.
 - That an allowed change of result, strike-out or curator's change is accepted and saved as it was asked for, and the checks on a batch's day of collection, a number that only looks like another, and a new pretreatment's name.
 - That the ledger never has more seeds than the real packet, through mistaken entries, recounts, corrections and strike-outs, unless a test took more than was recorded. The proofs only compare its figures with each other.
 - That a test is saved once through races, lost replies and crashes, and a correction through races and lost replies. The simulated races try only about ten orders each, and two real races run on the built server.
@@ -70,7 +83,7 @@ src/ledger.tests also compares the server with a plain ledger, after each step o
 
 ## Finding your way
 - src/ is the server. Start with records.stet for the data, state.stet and store_rules.stet for its rules, and access.stet for who may do what. outlook.stet has the schedule and the warnings, and privacy.stet the proofs about sites.
-- share/ is used by both sides. viability.stet finds declines, and thresholds.stet has the figures that a curator might want changed.
+- share/ is used by both sides. viability.stet finds dips and declines, and thresholds.stet has the figures that a curator might want changed.
 - site/ is the page. It uses Stet's look, data table, dialogs, menus, tabs, toasts and tooltips. Stet has no chart, so that's drawn here. Pretreatments are in a plain select and not a combobox, since the list is short and nothing else may be typed.
 
 proofs/found/ has the proofs that took a long search. `stet prove` writes it, and it's committed.

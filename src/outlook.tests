@@ -147,6 +147,16 @@ test "of several checks the earliest goes first, and the next is wanted once tha
   expect one.due_on == day("2026-07-10") and one.suggested_pretreatment() == "Smoke"
 }
 
+test "of two checks on one day, the pretreatment that was tried first goes first" {
+  dips = [
+    dish("2025-03-11", :counted(18), "Heat"),
+    dish("2025-03-10", :counted(18)),
+    dish("2026-03-10", :counted(15), "Heat"),
+    dish("2026-03-10", :counted(16)),
+  ]
+  expect outlook_after(dips).suggested_pretreatment() == "Smoke"
+}
+
 test "no check is met by a replicate of the dip, an earlier sowing or a lost one" {
   dipped = [dish("2025-03-10", :counted(18)), dish("2026-03-10", :counted(16))]
   other = each(
