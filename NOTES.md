@@ -1,7 +1,7 @@
 # Notes
 
 ## Open questions
-1. **Should a weaker pretreatment's recovery be able to make a batch due later?** Smoke is the best, and a decline in Untreated has halved the interval. Two good Untreated results lift that decline, so the interval is whole again. Today that's allowed, since it only undoes Untreated's own halving, and the interval still runs from the last sowing with Smoke.
+1. **Is a change within one pretreatment what's wanted?** The ticket asks for "the last result less the result before it". After 95% with Hot water and then 10% Untreated, that would read "Down 85 points", and put sound seed first among those that are losing ground. But tests with different pretreatments are never compared as evidence of decline. So today the earlier result is the one before with the same pretreatment, and that batch has a dash. The cost is that trying another pretreatment takes an earlier fall out of this column, though not out of the batch's condition or warnings.
 
 ## Rules that always hold
 ### Seeds
@@ -14,13 +14,15 @@
 - A strike-out or a correction never moves seeds that a recount has already counted.
 
 ### Declines
-- Tests with different pretreatments are never compared as evidence of decline.
+- Tests with different pretreatments are never compared as evidence of decline. That goes for a batch's change too.
 - A decline halves the batch's interval, until it's lifted.
 - Only a clear fall within one pretreatment halves an interval or has a batch called fading.
 - No fall goes unmarked. A result that's 10 points or more below an earlier one, with no decline between them, is a dip or a decline.
 - A check never makes a test due later.
 - A result that's too small makes no difference to any decline.
 - Once a batch has a result of 10% or more, a pretreatment that has never matched its best doesn't put off its retest.
+- A change is always the gap between two results on that batch's chart, and the list and the spreadsheet agree on it.
+- A change alters no last result, condition, warning, interval or due date.
 
 ### The record
 - No batch or test is ever deleted, and what a test sowed is never rewritten. Correcting it strikes it out and adds another, in one change.
@@ -40,11 +42,12 @@
 - Days are Perth's. Nothing is collected or sown in the future, or sown before it was collected.
 - Results are compared as the whole percentages that are shown, in the order that they were sown, whenever they were entered.
 - Tests that are sown on one day with one pretreatment are replicates, and are added together into one result.
-- A result is too small if its counted replicates together have fewer than 10 seeds, or fewer than the batch's usual test size if that's less than 10. That's the size as it is today. Its tests use their seeds, and the batch's screen marks them as too few to judge. It has no part in the chart, dips, declines, recoveries, warnings about sprouting, the last result or the suggested pretreatment.
+- A result is too small if its counted replicates together have fewer than 10 seeds, or fewer than the batch's usual test size if that's less than 10. That's the size as it is today. Its tests use their seeds, and the batch's screen marks them as too few to judge. It has no part in the chart, dips, declines, recoveries, warnings about sprouting, the last result, the change or the suggested pretreatment.
 - A result has clearly fallen from an earlier one if it's 10 points or more below it, and passes README.md's formula. If the result just before is also 10 points or more below that earlier one, the two low results may be added together to pass the formula.
 - A decline is a result that has clearly fallen from any earlier one, with no decline between them. It's shown as falling from the highest such, and the latest of equals.
 - A dip is any other result that's 10 points or more below an earlier one, with no decline between them. It halves nothing. It too is shown as falling from the highest such, and the latest of equals.
 - A decline is lifted once two later results in a row are each above the one that it fell from, or less than 10 points below it. It then no longer halves the interval or marks the batch as declined, and the Next test card stops listing it. For judging other results it's still a decline, and a fresh fall doesn't bring it back.
+- Lifting a decline undoes its halving, whichever pretreatment it was in. So a weaker pretreatment's recovery can make a batch due later.
 - Halving rounds down to whole months, and stops at one month. Declines that were sown on the same day halve the interval once, until all of them are lifted.
 - The interval is worked out from the curator's interval and the results as they stand. So correcting a result can undo a halving, and halvings still apply after the curator changes the interval.
 - A test is usually due one interval after the latest sowing that puts it off. A batch with no such sowing is due from the day that it was entered.
@@ -53,6 +56,8 @@
 - Only a later sowing with that pretreatment meets a check. It has to be growing or counted, and not too small when its growing and counted replicates are added together.
 - A batch that's retired or has nothing spare is asked for no check, though its dips stay marked.
 - A batch's condition is the first that applies of Retired, Collect again, Needs a check, Has declined, and No decline or No result yet.
+- A batch's last result is the latest to be sown. Of several pretreatments on that day, it's the one that did best.
+- A batch's change is its last result less the one before it with the same pretreatment, in points, and is shown with the month in which that earlier one was sown. A retired batch has one too. If there's no such pair, the list has a dash, which sorts last in either direction.
 - A batch with nothing above its reserve isn't listed as due, since it can't be tested. It's listed to be collected again.
 - A test is ready to count four weeks after it's sown, though a count is accepted after 7 days. A test can be spoiled at any time.
 - A batch is fading if, for any pretreatment, the latest result is under three quarters of an earlier one, and has clearly fallen from it. It's shown as falling from the highest such, and the earliest of equals.
@@ -70,5 +75,6 @@
 - A retired batch takes no new tests and gives no warnings, and its seeds are left out of the total stored. But its growing tests can still be counted. Entering a fresh collection for a batch retires it, and a curator can bring it back.
 - No two batches have the same number, and no two pretreatments or people the same name, whatever their capitals, extra spaces or invisible characters. A pretreatment is never renamed or removed, and someone who has left keeps their name.
 - Tests and history are shown under the names that people have now.
+- The batches spreadsheet's last column, "Change", is a plain number such as -12, 0 or 8, and is empty where the list has a dash.
 - The tests spreadsheet's last column, "Judged as", has too few, dip, decline, lifted decline, or nothing. Only counted tests fill it. There and in the table of tests, each replicate has the mark of its whole result.
 - In a spreadsheet, a ' goes before a batch number that has a digit, and before other text that would be read as a number or a formula.
