@@ -19,6 +19,8 @@ pub data Listing {
   condition: Condition,
   latest_percent: Int?,
   latest_pretreatment: Text,
+  change_points: Int?,
+  change_since: time.Date?,
   stored: Int,
   spare: Int,
   interval_months: Int,
@@ -38,7 +40,7 @@ export query all(user: User, db: State, now: Now) -> Catalogue {
 }
 
 fn listing(id: Str, batch: Batch, forecast: Outlook) -> Listing {
-  latest = forecast.latest()
+  (latest, change) = (forecast.latest(), forecast.change())
   Listing {
     id,
     number: batch.details.number,
@@ -48,6 +50,8 @@ fn listing(id: Str, batch: Batch, forecast: Outlook) -> Listing {
     condition: condition(batch, forecast),
     latest_percent: latest.map(it => Int(it.percent())),
     latest_pretreatment: latest?.pretreatment else "",
+    change_points: change?.points(),
+    change_since: change?.from.sown_on,
     stored: batch.stock.stored,
     spare: forecast.spare,
     interval_months: forecast.interval_months,

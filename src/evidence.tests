@@ -55,7 +55,7 @@ test "a test is listed as too few to judge only if its whole result is" {
     expect tab.has_text(css(".comparison"), "Its last result was 40% in March 2025.")
     tab.click("Cancel")
     tab.visit("/batches")
-    expect rows(tab)[0].contains("No decline | 40% Smoke | 979")
+    expect rows(tab)[0].contains("No decline | 40% Smoke | – | 979")
   })
 }
 

@@ -28,6 +28,21 @@ pub fn Outlook.latest(self) -> Reading? {
   @series.filter_map(it => it.readings.last()).max_by(it => (it.sown_on, it.percent()))
 }
 
+// Which way a batch is heading. One that crosses pretreatments can't be made, since sound seed
+// would seem to be losing ground whenever a weaker one was tried.
+pub data Change { from: Reading, to: Reading }
+  where from.pretreatment == to.pretreatment and from.sown_on < to.sown_on
+
+pub fn Change.points(self) -> Int { @to.percent() - @from.percent() }
+
+// The last step of the line on the chart that ends in the newest result.
+pub fn Outlook.change(self) -> Change? {
+  to = try @latest()
+  line = try @series.first_where(it => it.pretreatment == to.pretreatment)
+  [.., from, _] = line.readings[..] else return none
+  Change { from, to }
+}
+
 // The one to repeat. Unless a dip needs checking, that's the pretreatment that has worked best,
 // since it shows a decline soonest.
 pub fn Outlook.suggested_pretreatment(self) -> Text? {

@@ -228,8 +228,8 @@ test "a result that's too small changes no chart, decline, warning, last result 
   (before, after) = (outlook_after(others), outlook_after([drawn_dish(small, seeds)] + others))
   expect after.series == before.series and after.warnings == before.warnings
   expect after.interval_months == before.interval_months
-  expect (after.latest(), after.suggested_pretreatment())
-    == (before.latest(), before.suggested_pretreatment())
+  expect (after.latest(), after.change(), after.suggested_pretreatment())
+    == (before.latest(), before.change(), before.suggested_pretreatment())
 }
 
 test "a sowing that can't show a decline in the best pretreatment never makes a batch due later" (

@@ -1,6 +1,7 @@
 // Every batch in the store, to search, sort and filter.
 import browser
 import icons { Icon }
+import locale
 import time
 import extra/data_table { DataTable, FilterOption, Query }
 import widgets/menus
@@ -18,6 +19,7 @@ fn columns() -> List<data_table.Column> {
     data_table.column("number", "Batch", also_shows: ["shelf"]),
     data_table.column("condition", "Condition", options: conditions),
     data_table.column("latest_percent", "Last result", searchable: false),
+    data_table.column("change_points", "Change", searchable: false),
     data_table.column("stored", "Stored", searchable: false),
     data_table.column("spare", "Spare", searchable: false),
     data_table.column("interval_months", "Interval", cell_class: "wide-only", searchable: false),
@@ -99,6 +101,14 @@ view Cell(batch: Listing, field: Str, today: time.Date) {
     "latest_percent" => if batch.latest_percent is some(percent) {
       <span class="two-lines">
         <span>"{percent}%"</span><small class="muted">{batch.latest_pretreatment}</small>
+      </span>
+    } else {
+      "–"
+    }
+    "change_points" => if (batch.change_points, batch.change_since) is (some(points), some(since)) {
+      <span class="two-lines">
+        <span>{wording.change(points)}</span>
+        <small class="muted">"since {locale.date(since, :month_and_year)}"</small>
       </span>
     } else {
       "–"

@@ -41,6 +41,15 @@ pub fn result(reading: Reading) -> Text {
   "{reading.percent()}% in {locale.date(reading.sown_on, :month_and_year)}"
 }
 
+pub fn change(points: Int) -> Text {
+  if points == 0 { return "No change" }
+  direction = if points < 0 { "Down" } else { "Up" }
+  "{direction} {points.abs().with_noun("point", "points")}"
+}
+
+expect [-100, -1, 0, 1, 2].map(change)
+  == ["Down 100 points", "Down 1 point", "No change", "Up 1 point", "Up 2 points"]
+
 pub table finding_label(finding: Finding) -> Str {
   :steady            => ""
   :dip(_)            => "Dip"
