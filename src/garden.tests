@@ -52,7 +52,16 @@ pub fn correction(id: Str, sowing: Sowing, outcome: Outcome = :growing) -> calls
 
 // The last column of the tests spreadsheet.
 pub fn judged_as(client: TestClient) -> List<Text> {
-  lines = client.send(Server.spreadsheets.tests()).replace("\"", "").lines()
+  last_column(client.send(Server.spreadsheets.tests()))
+}
+
+// The last column of the batches spreadsheet.
+pub fn changes(client: TestClient) -> List<Text> {
+  last_column(client.send(Server.spreadsheets.batches()))
+}
+
+fn last_column(sheet: Str) -> List<Text> {
+  lines = sheet.replace("\"", "").lines()
   lines[1..].map(line => Text((line.cut_last(',').1 else panic("it has columns")).trim()))
 }
 

@@ -6,7 +6,7 @@ import server/scenarios { TestClient }
 import ../share/stock { SeedCount, SomeSeeds }
 import ./account { signed_in }
 import ./batches
-import ./garden { correction, enter, rows, sowing_of, tested_by_25 }
+import ./garden { changes, correction, enter, rows, sowing_of, tested_by_25 }
 import ./main { play }
 import ./records { BatchNumber, Details, Pretreatment, Standing }
 import ./trials { Progress }
@@ -32,10 +32,10 @@ fn Desk.sow(
   Progress { id, outcome: if sprouted is some(seeds) { :counted(seeds) } else { :growing } }
 }
 
-// Its last result and its change, as the list has them.
-fn Desk.shown(self) -> Text {
+// Its last result and its change, as the list has them, and then its change in the spreadsheet.
+fn Desk.shown(self) -> (Text, Text) {
   @tab.reload()
-  @tab.texts(css("tbody td"))[3..5].join(" | ")
+  (@tab.texts(css("tbody td"))[3..5].join(" | "), changes(@curator)[0])
 }
 
 test "the change follows a dip, its check and a corrected count" {
@@ -43,29 +43,29 @@ test "the change follows a dip, its check and a corrected count" {
     desk = Desk()
     _ = desk.sow("2025-03-01", 22)
     _ = desk.sow("2026-03-01", 19)
-    expect desk.shown() == "76% Smoke | Down 12 points since March 2025"
+    expect desk.shown() == ("76% Smoke | Down 12 points since March 2025", "-12")
     expect desk.tab.texts(css("thead th"))[3..5] == ["Last result", "Change"]
     expect rows(desk.tab)[0].contains("| Needs a check |")
     expect rows(desk.tab)[0].ends_with("| 12 months | 1 June 2026 8 months overdue")
 
     check = desk.sow("2026-06-01", 21)
-    expect desk.shown() == "84% Smoke | Up 8 points since March 2026"
+    expect desk.shown() == ("84% Smoke | Up 8 points since March 2026", "8")
 
     desk.curator.send(Server.trials.count(Seen.of(check), 19))
-    expect desk.shown() == "76% Smoke | No change since March 2026"
+    expect desk.shown() == ("76% Smoke | No change since March 2026", "0")
   })
 }
 
 test "replicates are one result, and one that's entered late goes by its sowing" {
   play(() => {
     desk = Desk()
-    expect desk.shown() == "– | –"
+    expect desk.shown() == ("– | –", "")
     _ = desk.sow("2026-03-01", 22)
-    expect desk.shown() == "88% Smoke | –"
+    expect desk.shown() == ("88% Smoke | –", "")
     _ = desk.sow("2026-03-01", 13)
-    expect desk.shown() == "70% Smoke | –"
+    expect desk.shown() == ("70% Smoke | –", "")
     _ = desk.sow("2025-03-01", 20)
-    expect desk.shown() == "70% Smoke | Down 10 points since March 2025"
+    expect desk.shown() == ("70% Smoke | Down 10 points since March 2025", "-10")
   })
 }
 
@@ -74,7 +74,7 @@ test "the change is between the whole percentages that are shown" {
     desk = Desk()
     _ = desk.sow("2025-03-01", 20, of: 30)
     _ = desk.sow("2026-03-01", 53, of: 80)
-    expect desk.shown() == "66% Smoke | Down 1 point since March 2025"
+    expect desk.shown() == ("66% Smoke | Down 1 point since March 2025", "-1")
   })
 }
 
@@ -86,10 +86,10 @@ test "small, spoiled and growing tests are passed over, and a retired batch keep
     desk.curator.send(Server.trials.spoil(Seen.of(desk.sow("2025-06-01", none)), "Mould"))
     _ = desk.sow("2026-03-01", 21)
     _ = desk.sow("2026-09-01", none)
-    expect desk.shown() == "84% Smoke | Down 8 points since March 2024"
+    expect desk.shown() == ("84% Smoke | Down 8 points since March 2024", "-8")
 
     desk.curator.send(Server.batches.set_retired(desk.id, Seen.of(Standing.in_use), true))
-    expect desk.shown() == "84% Smoke | Down 8 points since March 2024"
+    expect desk.shown() == ("84% Smoke | Down 8 points since March 2024", "-8")
     expect rows(desk.tab)[0].contains("| Retired |")
   })
 }
@@ -100,10 +100,10 @@ test "striking out the result before goes back to the one before that" {
     _ = desk.sow("2024-03-01", 23)
     mistake = desk.sow("2025-03-01", 20)
     _ = desk.sow("2026-03-01", 21)
-    expect desk.shown() == "84% Smoke | Up 4 points since March 2025"
+    expect desk.shown() == ("84% Smoke | Up 4 points since March 2025", "4")
 
     desk.curator.send(Server.trials.strike_out(Seen.of(mistake), "Oops"))
-    expect desk.shown() == "84% Smoke | Down 8 points since March 2024"
+    expect desk.shown() == ("84% Smoke | Down 8 points since March 2024", "-8")
   })
 }
 
@@ -113,13 +113,13 @@ test "a change is never from another pretreatment's result" {
     _ = desk.sow("2023-03-01", 24)
     _ = desk.sow("2024-03-01", 23)
     _ = desk.sow("2025-03-01", 2, pretreatment: "Untreated")
-    expect desk.shown() == "8% Untreated | –"
+    expect desk.shown() == ("8% Untreated | –", "")
     latest = desk.sow("2026-03-01", 21)
-    expect desk.shown() == "84% Smoke | Down 8 points since March 2024"
+    expect desk.shown() == ("84% Smoke | Down 8 points since March 2024", "-8")
 
     untreated = sowing_of(25, "Untreated", "2026-03-01")
     _ = desk.curator.send(correction(latest.id, untreated, latest.outcome))
-    expect desk.shown() == "84% Untreated | Up 76 points since March 2025"
+    expect desk.shown() == ("84% Untreated | Up 76 points since March 2025", "76")
   })
 }
 
@@ -130,11 +130,11 @@ test "of two pretreatments on the last day, the change is that of the last resul
     _ = desk.sow("2025-03-01", 10, pretreatment: "Heat")
     _ = desk.sow("2026-03-01", 20)
     heat = desk.sow("2026-03-01", 19, pretreatment: "Heat")
-    expect desk.shown() == "80% Smoke | Down 12 points since March 2024"
+    expect desk.shown() == ("80% Smoke | Down 12 points since March 2024", "-12")
     desk.curator.send(Server.trials.count(Seen.of(heat), 20))
-    expect desk.shown() == "80% Smoke | Down 12 points since March 2024"
+    expect desk.shown() == ("80% Smoke | Down 12 points since March 2024", "-12")
     desk.curator.send(Server.trials.count(Seen.of(Progress { ..heat, outcome: :counted(20) }), 21))
-    expect desk.shown() == "84% Heat | Up 44 points since March 2025"
+    expect desk.shown() == ("84% Heat | Up 44 points since March 2025", "44")
   })
 }
 
@@ -149,6 +149,7 @@ test "sorting puts the biggest fall first, and a dash last" {
       _ = curator.send(Server.trials.sow(id, sowing_of(25, on: "2026-03-01"), sprouted))
     }
 
+    expect changes(curator) == ["", "8", "-4", "20", "-12", "0"]
     (tab, numbers) = (curator.open_tab("/batches"), css("tbody td:nth-child(2) .two-lines > span"))
     tab.click(css("th button", text: "Change"))
     expect tab.texts(numbers) == ["D", "B", "E", "A", "C", "F"]

@@ -4,7 +4,7 @@ import server/backend { User }
 import ../share/viability { Series }
 import ./access
 import ./account
-import ./outlook
+import ./outlook { Outlook }
 import ./records { Batch, Trial }
 import ./state { State }
 
@@ -15,13 +15,17 @@ export query batches(user: User, db: State) -> Text {
   var sheet = csv.Writer.for_people(',', [:codes, :words, :words, :words])
   sheet.write_row([
     "Batch", "Species", "Common name", "Shelf", "Collected", "Received", "Stored", "Tested",
-    "Reserve", "Standing",
+    "Reserve", "Standing", "Change",
   ])
-  for (_, batch) in access.batches(db, user) { sheet.write_row(batch_row(batch)) }
+  for (id, batch) in access.batches(db, user) {
+    forecast = outlook.of(batch, access.trials_of(db, user, id).map(it => it.1))
+    sheet.write_row(batch_row(batch, forecast))
+  }
+
   "{byte_order_mark}{sheet.take_text()}"
 }
 
-fn batch_row(batch: Batch) -> List<Text> {
+fn batch_row(batch: Batch, forecast: Outlook) -> List<Text> {
   (details, stock) = (batch.details, batch.stock)
   [
     details.number,
@@ -34,6 +38,7 @@ fn batch_row(batch: Batch) -> List<Text> {
     "{stock.tested}",
     "{details.reserve}",
     batch.standing.name.replace("_", " "),
+    if forecast.change() is some(change) { "{change.points()}" } else { "" },
   ]
 }
 

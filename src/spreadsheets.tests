@@ -25,7 +25,7 @@ test "the spreadsheets agree with the ledger, and a note can't run as a formula"
 
     tab = ann.open_tab("/batches")
     expect downloaded(tab, "All batches, as CSV") == [
-      "'KP-1,Anigozanthos manglesii,Red and green kangaroo paw,Fridge A,2020-01-15,200,155,45,100,in use",
+      "'KP-1,Anigozanthos manglesii,Red and green kangaroo paw,Fridge A,2020-01-15,200,155,45,100,in use,",
     ]
     expect downloaded(tab, "All tests, as CSV") == [
       "'KP-1,Anigozanthos manglesii,2025-02-01,Heat,20,0,counted,ann,,",
@@ -44,10 +44,22 @@ test "a batch's number, its shelf and a note are marked as text" with scenarios,
 
     tab = ann.open_tab("/batches")
     expect downloaded(tab, "All batches, as CSV") == [
-      "'JUN-2,Anigozanthos manglesii,Red and green kangaroo paw,'3-4,2020-01-15,200,175,25,100,in use",
+      "'JUN-2,Anigozanthos manglesii,Red and green kangaroo paw,'3-4,2020-01-15,200,175,25,100,in use,",
     ]
     expect downloaded(tab, "All tests, as CSV")
       == ["'JUN-2,Anigozanthos manglesii,2027-03-01,Smoke,25,,growing,ann,'007,"]
+  })
+}
+
+test "the batches end with their change, which is a plain number" with scenarios {
+  play(() => {
+    (paw, (ann, _)) = (enter(), invited("ann"))
+    _ = ann.send(Server.trials.sow(paw, sowing_of(25, on: "2025-03-01"), 22))
+    _ = ann.send(Server.trials.sow(paw, sowing_of(25, on: "2026-03-01"), 19))
+    [heading, row] = ann.send(Server.spreadsheets.batches()).replace("\"", "").lines()[..]
+      else panic("there's one batch")
+    expect heading.trim().ends_with(",Reserve,Standing,Change")
+    expect row.trim().ends_with(",100,in use,-12")
   })
 }
 
