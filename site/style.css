@@ -29,6 +29,13 @@ dialog [role="tablist"] { flex-wrap: wrap; row-gap: 0 }
 .species { font-style: italic }
 .two-lines { display: inline-grid; line-height: 1.35 }
 
+/* Names and small print wrap if they must, so that every column of the list fits a laptop. */
+.batch-list :is(.species, small) { white-space: normal }
+@media (width >= 75rem) { .batch-list .dated small { white-space: nowrap } }
+
+/* The table leaves a wide gap after its numbers, which this list can't spare. */
+@media (width > 48rem) { .batch-list .numeric + :not(.numeric) { padding-inline-start: 0.75rem } }
+
 .batch-form { max-width: 46rem }
 .fields { display: grid; gap: 1rem }
 @media (width >= 40rem) {

@@ -6,7 +6,7 @@ import server/scenarios { TestClient }
 import ../share/stock { SeedCount, SomeSeeds }
 import ./account { signed_in }
 import ./batches
-import ./garden { changes, correction, enter, rows, sowing_of, tested_by_25 }
+import ./garden { changes, correction, enter, plant_garden, rows, sowing_of, tested_by_25 }
 import ./main { play }
 import ./records { BatchNumber, Details, Pretreatment, Standing }
 import ./trials { Progress }
@@ -155,5 +155,23 @@ test "sorting puts the biggest fall first, and a dash last" {
     expect tab.texts(numbers) == ["D", "B", "E", "A", "C", "F"]
     tab.click(css("th button", text: "Change"))
     expect tab.texts(numbers) == ["C", "A", "E", "B", "D", "F"]
+  })
+}
+
+test "the list fits a laptop and a phone, with a long name and the widest change" {
+  set_time_limit(2m)
+  play(() => {
+    _ = plant_garden()
+    species = "Eucalyptus macrocarpa subsp. elachantha"
+    id = enter(Details { ..tested_by_25, number: "2020-0147", species }, 1_250_000)
+    curator = signed_in("admin")
+    _ = curator.send(Server.trials.sow(id, sowing_of(25, "Heat and smoke", "2024-09-01"), 25))
+    _ = curator.send(Server.trials.sow(id, sowing_of(25, "Heat and smoke", "2025-09-01"), 0))
+    tab = curator.open_tab("/batches")
+    for width in [1440, 1280, 1200, 1024, 390, 320] {
+      tab.resize(width, 800)
+      expect tab.is_visible("Down 100 points") and tab.is_visible("since September 2024")
+      expect not tab.overflows_horizontally(css("html, .batch-list"))
+    }
   })
 }

@@ -19,11 +19,11 @@ fn columns() -> List<data_table.Column> {
     data_table.column("number", "Batch", also_shows: ["shelf"]),
     data_table.column("condition", "Condition", options: conditions),
     data_table.column("latest_percent", "Last result", searchable: false),
-    data_table.column("change_points", "Change", searchable: false),
+    data_table.column("change_points", "Change", cell_class: "dated", searchable: false),
     data_table.column("stored", "Stored", searchable: false),
     data_table.column("spare", "Spare", searchable: false),
     data_table.column("interval_months", "Interval", cell_class: "wide-only", searchable: false),
-    data_table.column("due_on", "Next test", searchable: false),
+    data_table.column("due_on", "Next test", cell_class: "dated", searchable: false),
   ]
 }
 
@@ -63,7 +63,7 @@ view BatchesScreen(
       <a class="button primary" href="/new-batch"><Icon name={icons.plus}/>"Enter a batch"</a>
     }
   </header>
-  <DataTable table={@table} label="Batches" empty="No batches have been entered yet.">
+  <DataTable table={@table} label="Batches" class="batch-list" empty="No batches have been entered yet.">
     view cell(batch, field) { <Cell batch={batch} field={field} today={@all.today}/> }
   </DataTable>
 }
