@@ -12,7 +12,7 @@ import ./account { signed_in }
 import ./agenda
 import ./batches
 import ./catalogue
-import ./garden { day, enter, judged_as, kangaroo_paw }
+import ./garden { changes, day, enter, judged_as, kangaroo_paw }
 import ./main { play }
 import ./outlook { Warning }
 import ./people { invited }
@@ -192,6 +192,21 @@ fn Packet.warnings(self) -> List<Text> {
   found.sorted()
 }
 
+// The pretreatments that have the last result. There are two only if they tie on its day.
+fn Packet.last_tried(self) -> List<Text> {
+  last = treatments.flat_map(it => @results(it)).map(it => (it.on, it.percent())).max()
+  treatments
+    .filter(treatment => @results(treatment).any(it => last == some((it.on, it.percent()))))
+    .map(it => Text(it))
+}
+
+// The points by which a pretreatment's last result has changed, and since when.
+fn Packet.change(self, treatment: Str) -> (Int, time.Date)? {
+  results = @results(treatment).reversed()
+  (last, before) = (try results.get(0), try results.get(1))
+  (last.percent() - before.percent(), before.on)
+}
+
 fn Dish.is_open_to(self, person: Person) -> Bool {
   if @outcome is :struck_out(_) { return false }
   person is :curator or @outcome is :growing or @outcome_by == person
@@ -335,6 +350,7 @@ fn described(warning: Warning) -> Text {
 fn expect_agreement(client: TestClient, packets: [Packet]) {
   (listings, work) = (client.send(Server.catalogue.all()).batches, client.send(Server.agenda.get()))
   expect listings.map(it => it.id) == packets.map(it => it.id)
+  sheet = changes(client)
   for i, packet in packets {
     (listing, id, due_on) = (listings[i], packet.id, packet.due_on())
     expect (listing.stored, listing.spare) == (packet.received - packet.tested(), packet.spare())
@@ -347,6 +363,12 @@ fn expect_agreement(client: TestClient, packets: [Packet]) {
       expect due.is_check == not checks.is_empty()
       if checks.min() is some((on, _)) { expect checks.has((on, due.pretreatment else "")) }
     }
+
+    expect packet.last_tried().is_empty() or packet.last_tried().has(listing.latest_pretreatment)
+    change = packet.change(listing.latest_pretreatment)
+    expect (listing.change_points, listing.change_since)
+      == (change.map(it => it.0), change.map(it => it.1))
+    expect sheet[i] == (change.map(it => "{it.0}") else "")
 
     // 30 May is the ninetieth day from today.
     dates: List<time.Date> = if due_on is some(on) { [on] } else { [] }

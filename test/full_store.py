@@ -3,6 +3,7 @@
 a batch on real threads while its tests are being corrected, and checks that the ledger is the same
 after the server is killed."""
 import contextlib
+import csv
 import json
 import os
 import subprocess
@@ -87,7 +88,10 @@ def check_ledger(contested):
     print(f"the first screen's query took {time.monotonic() - started:.2f} s")
     assert agenda["seeds_stored"] == BATCHES * 840 + 110
     assert len(agenda["due"]) == len(agenda["to_collect"]) == BATCHES + 1
-    assert len(call("catalogue/all")["batches"]) == BATCHES + 1
+    changes = [batch.get("change_points") for batch in call("catalogue/all")["batches"]]
+    assert changes == [-5] * BATCHES + [None]
+    rows = csv.DictReader(call("spreadsheets/batches").splitlines())
+    assert [row["Change"] for row in rows] == ["-5"] * BATCHES + [""]
     assert len(call("spreadsheets/tests").splitlines()) == 1 + BATCHES * 8 + 2 * 7
     stock = call("batch_record/get", id=contested)["stock"]
     assert stock == {"received": 250, "stored": 110, "tested": 140}, stock

@@ -63,7 +63,12 @@ view BatchesScreen(
       <a class="button primary" href="/new-batch"><Icon name={icons.plus}/>"Enter a batch"</a>
     }
   </header>
-  <DataTable table={@table} label="Batches" class="batch-list" empty="No batches have been entered yet.">
+  <DataTable
+    table={@table}
+    label="Batches"
+    class="batch-list"
+    empty="No batches have been entered yet."
+  >
     view cell(batch, field) { <Cell batch={batch} field={field} today={@all.today}/> }
   </DataTable>
 }
