@@ -32,6 +32,16 @@ pub Listing is fields.Fields
 pub data Catalogue { today: time.Date, batches: List<Listing> }
 
 export query all(user: User, db: State, now: Now) -> Catalogue {
+  // Every batch is listed with its own change, even if it's retired.
+  spec saved = access.batches(db, user)
+  claim succeeds and result.batches.size == saved.size and every i, (id, batch) in saved {
+    if outlook.of(batch, access.trials_of(db, user, id).map(it => it.1)) returns forecast {
+      result.batches[i].id == id
+        and result.batches[i].change_points == forecast.change()?.points()
+        and result.batches[i].change_since == forecast.change()?.from.sown_on
+    }
+  }
+
   batches = access.batches(db, user).map(((id, batch)) => {
     listing(id, batch, outlook.of(batch, access.trials_of(db, user, id).map(it => it.1)))
   })

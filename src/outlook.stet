@@ -25,6 +25,8 @@ pub data Outlook {
 
 // The newest result. Of several pretreatments on that day, it's the one that did best.
 pub fn Outlook.latest(self) -> Reading? {
+  claim if is_charted(@series) { is_the_latest(result, @series) }
+
   @series.filter_map(it => it.readings.last()).max_by(it => (it.sown_on, it.percent()))
 }
 
@@ -33,10 +35,25 @@ pub fn Outlook.latest(self) -> Reading? {
 pub data Change { from: Reading, to: Reading }
   where from.pretreatment == to.pretreatment and from.sown_on < to.sown_on
 
-pub fn Change.points(self) -> Int { @to.percent() - @from.percent() }
+pub fn Change.points(self) -> Int {
+  claim @from.percent() + result == @to.percent()
+
+  @to.percent() - @from.percent()
+}
 
 // The last step of the line on the chart that ends in the newest result.
 pub fn Outlook.change(self) -> Change? {
+  claim if is_charted(@series) { is_the_change(result, @latest(), @series) }
+
+  // Seed that has never done worse with any pretreatment is never said to be going down.
+  claim if is_charted(@series) and result is some(change) and change.points() < 0 {
+    any found in @series {
+      any i in 1..found.readings.size {
+        found.readings[i].percent() < found.readings[i - 1].percent()
+      }
+    }
+  }
+
   to = try @latest()
   line = try @series.first_where(it => it.pretreatment == to.pretreatment)
   [.., from, _] = line.readings[..] else return none
@@ -56,6 +73,7 @@ pub fn of(batch: Batch, trials: [Trial]) -> Outlook {
   // The series hold the results that have enough seeds and nothing else, each under its own
   // pretreatment.
   claim are_series_of(result.series, batch, trials)
+  claim is_charted(result.series)
   claim result.interval_months == max(1, planned / pow2(decline_days(result.series).size))
 
   // It takes a clear fall between two results with one pretreatment, and enough seeds in each, to
@@ -345,6 +363,41 @@ spec fn are_series_of(series: [Series], batch: Batch, trials: [Trial]) -> Bool {
         }
       }
     }
+}
+
+// There's one line for each pretreatment, with its results in the order that they were sown.
+spec fn is_charted(series: [Series]) -> Bool {
+  series.all_distinct(it => it.pretreatment) and series.all(found => viability.is_judged(found))
+}
+
+// It's on the chart, where nothing was sown later, or did better on the same day.
+spec fn is_the_latest(latest: Reading?, series: [Series]) -> Bool {
+  last = latest else return series.is_empty()
+  series.any(found => found.readings.has(last)) and every found in series {
+    every day in found.readings {
+      day.sown_on < last.sown_on
+        or (day.sown_on == last.sown_on and day.percent() <= last.percent())
+    }
+  }
+}
+
+// It joins the last result to the latest on the chart that can be compared with it, if there's one.
+spec fn is_the_change(change: Change?, latest: Reading?, series: [Series]) -> Bool {
+  last = latest else return change is none
+  step = change else return every found in series {
+    every day in found.readings { not leads_to(day, last) }
+  }
+
+  step.to == last
+    and leads_to(step.from, last)
+    and series.any(found => found.readings.has(step.from))
+    and every found in series {
+      every day in found.readings { not leads_to(day, last) or day.sown_on <= step.from.sown_on }
+    }
+}
+
+spec fn leads_to(earlier: Reading, later: Reading) -> Bool {
+  earlier.pretreatment == later.pretreatment and earlier.sown_on < later.sown_on
 }
 
 // Both ends of the fall are what the tests with one pretreatment gave, and the later is clearly
