@@ -1,6 +1,6 @@
 # Seed Store
 
-A ledger for a native plant garden's seed store in Perth. The curator enters batches of seed, and volunteers record sprouting tests. The app charts each batch, asks for a check after a doubtful result, halves the testing interval after a clear decline, and lists the tests that are due and the batches that have to be collected again. NOTES.md has its rules, and any open questions.
+A ledger for a native plant garden's seed store in Perth. The curator enters batches of seed, and volunteers record sprouting tests. The app charts each batch, shows which way it's heading, asks for a check after a doubtful result, halves the testing interval after a clear decline, and lists the tests that are due and the batches that have to be collected again. NOTES.md has its rules, and any open questions.
 
 ## Starting it
     ADMIN_EMAIL=you@example.com ADMIN_PASSWORD=choose-a-password stet run --watch
@@ -54,6 +54,8 @@ Of what's worked out from a batch's saved tests:
 - Such a batch needs a check just when NOTES.md says, and gets the earliest. It's then due 3 months after the dip's sowing, or on its usual date if that's sooner. So a check never makes a test due later.
 - A sowing puts it off just when it's growing or counted, it has enough seeds with its replicates, and its pretreatment has done as well as every judged result of 10% or more.
 - The server sends all of that to the batch's screen. What it sends to the first screen has every test that's due or coming up, with whether it's a check and a check's pretreatment, and every batch's warnings.
+- A batch's last result is the latest that's judged, and the best of that day. Its change is that less the judged result before it with the same pretreatment, and it has none just when there's no such pair. So seed that has never done worse with any one pretreatment is never said to be going down.
+- The server sends the list every batch's change and the day of its earlier result, retired or not. That the spreadsheet has the same figure is only tested.
 
 Of collection sites:
 - Each query and mutation that a volunteer can call on the ledger gives the same reply or refusal, and saves the same rows, whatever the sites are and whichever batches have one. That covers the fifteen that src/privacy.stet lists, and says nothing of timing.
@@ -71,8 +73,9 @@ No more seeds sprout than were sown, and no two batches have the same number. Th
 
 ## What's only tested
 - That the first screen lists nothing that it shouldn't, its dishes, its totals and its order.
-- The table of batches and each one's condition, the pretreatment that the form suggests, the spreadsheets, and all that the page shows, including the chart. So finding the mark for a test's row, as a dip, a decline or too few to judge, is only tested.
-- Which of several equal results a fading batch is shown as falling from, and which of two checks on one day goes first.
+- The rest of the table of batches, its sorting and each batch's condition, the pretreatment that the form suggests, the spreadsheets, and all that the page shows, including the chart. So finding the mark for a test's row, as a dip, a decline or too few to judge, is only tested.
+- Which of several equal results a fading batch is shown as falling from, which of two checks on one day goes first, and which of two equal results on one day is the last.
+- That the list of batches needs no sideways scrolling on a phone, or in a window that's 1,024 pixels wide or more. That's tried with one long name and counts in the millions, and a very long batch number can still widen it.
 - That an allowed change of result, strike-out or curator's change is accepted and saved as it was asked for, and the checks on a batch's day of collection, a number that only looks like another, and a new pretreatment's name.
 - That the ledger never has more seeds than the real packet, through mistaken entries, recounts, corrections and strike-outs, unless a test took more than was recorded. The proofs only compare its figures with each other.
 - That a test is saved once through races, lost replies and crashes, and a correction through races and lost replies. The simulated races try only about ten orders each, and two real races run on the built server.
@@ -82,7 +85,7 @@ No more seeds sprout than were sown, and no two batches have the same number. Th
 src/ledger.tests also compares the server with a plain ledger, after each step of long random runs.
 
 ## Finding your way
-- src/ is the server. Start with records.stet for the data, state.stet and store_rules.stet for its rules, and access.stet for who may do what. outlook.stet has the schedule and the warnings, and privacy.stet the proofs about sites.
+- src/ is the server. Start with records.stet for the data, state.stet and store_rules.stet for its rules, and access.stet for who may do what. outlook.stet has the schedule, the warnings and the change, and privacy.stet the proofs about sites.
 - share/ is used by both sides. viability.stet finds dips and declines, and thresholds.stet has the figures that a curator might want changed.
 - site/ is the page. It uses Stet's look, data table, dialogs, menus, tabs, toasts and tooltips. Stet has no chart, so that's drawn here. Pretreatments are in a plain select and not a combobox, since the list is short and nothing else may be typed.
 

@@ -158,6 +158,13 @@ test "sorting puts the biggest fall first, and a dash last" {
   })
 }
 
+test "the guide says what a change is between" {
+  play(() => {
+    tab = signed_in("admin").open_tab("/guide")
+    expect tab.screen().contains("its last result less the one before with the same pretreatment")
+  })
+}
+
 test "the list fits a laptop and a phone, with a long name and the widest change" {
   set_time_limit(2m)
   play(() => {

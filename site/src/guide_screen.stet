@@ -63,6 +63,10 @@ view Judging() {
       " Seed that sprouts well after smoke may do nothing without it, so each pretreatment has its own line on the chart. Dishes that are sown on one day with one pretreatment are added together."
     </p>
     <p>
+      <strong>"A batch's change"</strong>
+      " is its last result less the one before with the same pretreatment. The list has a dash if there's none to compare. A small change may only be luck."
+    </p>
+    <p>
       <strong>"A result needs {seeds_to_judge} seeds,"</strong>
       " or the batch's usual test if that's smaller. One with fewer is listed, but isn't charted or judged."
     </p>
