@@ -1,6 +1,6 @@
 # Seed Store
 
-A ledger for a native plant garden's seed store in Perth. The curator enters batches of seed, and volunteers record sprouting tests. The app charts each batch, shows which way it's heading, asks for a check after a doubtful result, halves the testing interval after a clear decline, and lists the tests that are due and the batches that have to be collected again. NOTES.md has its rules, and any open questions.
+A ledger for a native plant garden's seed store in Perth. The curator enters batches of seed, and volunteers record sprouting tests. The app charts each batch, shows which way it's heading, asks for a check after a doubtful result, halves the testing interval after a clear decline, and lists the tests that are due and the batches that have to be collected again. NOTES.md has its rules and any open questions, and REVIEWS.md has what reviews have found.
 
 ## Starting it
     ADMIN_EMAIL=you@example.com ADMIN_PASSWORD=choose-a-password stet run --watch
@@ -21,16 +21,19 @@ Here a and b are the seeds sown for each, f is the gap between their whole perce
 Luck can still pass it. The formula asks for a gap of two standard errors, and each result is held against several earlier ones, so sound seed will sometimes be said to decline or fade. Two good results in a row lift such a decline.
 
 ## What's proved
+These are about the ledger's figures, and not the seeds in the packet. "Where the proofs stop", below, has the gaps that they share.
+
 Of every change that the server can make, including any that's added later:
 - A batch's seeds received equal those stored plus those that its tests sowed, leaving out tests that were struck out.
-- No test dips into the reserve, or draws on a retired batch, even if the same change strikes out another. The store makes changes one at a time, so that holds when two volunteers draw at once. Of a correction, only the extra seeds are a draw, and not even those after a recount.
+- No test dips into the reserve, or draws on a retired batch, even if the same change strikes out another. The store makes changes one at a time, so that holds when two volunteers draw at once. A correction draws only its extra seeds, and none if the batch has been recounted since.
 - A correction strikes out the one test that it takes the place of, and keeps its batch and its outcome.
-- No count is saved until 7 days after its sowing.
+- No count is saved until 7 days after the day of sowing that was entered.
 - No batch or test is deleted, what a test sowed is never rewritten, and one that's struck out stays so.
-- Every change to a batch or a test adds to its history, which is only ever added to. What the new line says is only tested.
-- Nobody records a test or a result under someone else's account, or is given a name that someone else has. Which names count as the same is only tested. A near miss, such as a Cyrillic a for a Latin one, is a different name, and two people who already shared a name keep it.
+- Every change to a batch or a test adds to its history, which is only ever added to. What the new line says is only tested. A change of collection site adds no line.
+- Nobody records a test or a result under someone else's account.
+- Nobody is given a name that someone else has, though two people who already shared one keep it. Which names count as the same is only tested, and two can still look alike on the screen, through a Cyrillic a or some invisible characters.
 - A volunteer never changes a result that someone else entered, or strikes out a test that someone else sowed.
-- A volunteer adds at most 2,000 lines of history in a day.
+- A volunteer adds at most 2,000 lines of history in a day. Counting their lines is only tested.
 - Only a curator enters, edits, recounts or retires a batch, sets its collection site, adds a pretreatment, or sets someone else's name.
 
 Of recording a test:
@@ -38,32 +41,33 @@ Of recording a test:
 - It's saved with the seeds, pretreatment, day and result that were entered. So is a count that's accepted later.
 
 Of correcting a test:
-- It's accepted just when its author may strike the test out, the outcome is the one that they saw, something differs, and it passes a new test's checks, with only its extra seeds counted as a draw. After a recount, the seeds received have to stay within their limit instead.
+- It's accepted just when the person may strike the test out, its outcome is still the one that they saw, something differs, and it passes a new test's checks. Only the seeds that it draws have to be spare, and from a batch in use. After a recount it draws none, but can't take the seeds received over a billion.
 - It's saved with the seeds, pretreatment, day and note that were entered.
-- The seeds stored change by just the difference, or not at all if the batch has been recounted since the test was first recorded. Finding that recount is only tested.
-- It takes no seed from the reserve, and gives back no more than the seeds that it's lower by.
+- The seeds stored change by just the difference, or not at all if the batch has been recounted since the test was first recorded.
+- It takes no seed from the reserve, and never gives back more than the difference.
 
 Of what's worked out from a batch's saved tests:
-- Each result adds up all the counted tests with one pretreatment on one day, and no others. A result is judged just when it has 10 seeds, or the batch's usual test size if that's less. The dips, the declines and the warnings about sprouting go by those results alone.
+- Each result adds up all the counted tests with one pretreatment on one day, and no others. A result is judged just when it has at least 10 seeds, or the batch's usual test size if that's less. The dips, the declines and the warnings about sprouting go by those results alone.
 - A result is a decline just when it has clearly fallen from an earlier one with the same pretreatment, with no decline between them. Any other that's 10 points or more below such an earlier one is a dip, so no fall goes unmarked. Each is from the highest result that qualifies, and the latest of equals.
 - A decline is lifted just when two later results in a row are above the one that it fell from, or less than 10 points below it.
 - The interval is halved once for each day that has a decline that isn't lifted, down to a month.
 - Only a clear fall within one pretreatment shortens an interval or has a batch called fading.
 - A batch in use is called fading, barely sprouting or running out just when NOTES.md says. Fading goes by one pretreatment's results. A retired batch gets no warning.
 - A batch that can be tested is usually due one interval after the last sowing that puts it off, or else from the day that it was entered. No other batch is due.
-- Such a batch needs a check just when NOTES.md says, and gets the earliest. It's then due 3 months after the dip's sowing, or on its usual date if that's sooner. So a check never makes a test due later.
-- A sowing puts it off just when it's growing or counted, it has enough seeds with its replicates, and its pretreatment has done as well as every judged result of 10% or more.
-- The server sends all of that to the batch's screen. What it sends to the first screen has every test that's due or coming up, with whether it's a check and a check's pretreatment, and every batch's warnings.
-- A batch's last result is the latest that's judged, and the best of that day. Its change is that less the judged result before it with the same pretreatment, and it has none just when there's no such pair. So seed that has never done worse with any one pretreatment is never said to be going down.
-- The server sends the list every batch's change and the day of its earlier result, retired or not. That the spreadsheet has the same figure is only tested.
+- A sowing puts off the next test just when it's growing or counted, it has enough seeds with its replicates, and its pretreatment has the batch's best result or shares it. Until a judged result reaches 10%, any pretreatment will do.
+- A batch that can be tested needs a check just when NOTES.md says, and gets the earliest. It's then due 3 months after the dip's sowing, or on its usual date if that's sooner. So a check never makes a test due later.
+- The server sends all of that to the batch's screen. It sends the first screen every batch's warnings, and every test that's due or coming up. For a check, it says so and gives the pretreatment.
+- A batch's last result is the latest that's judged, and the best of that day. Its change is the last result less the judged one before it with the same pretreatment. It has no change to show just when there's no such pair. So seed that has never done worse with any one pretreatment is never said to be going down.
+- The server sends the list every batch's change and the day of its earlier result, retired or not. The list's other columns, such as the last result and the next test, are only tested, and so is the spreadsheet's change.
 
 Of collection sites:
-- Each query and mutation that a volunteer can call on the ledger gives the same reply or refusal, and saves the same rows, whatever the sites are and whichever batches have one. That covers the fifteen that src/privacy.stet lists, and says nothing of timing.
+- Each query and mutation that a volunteer can call on the ledger gives the same reply or refusal, and saves the same rows, whatever the sites are and whichever batches have one. That covers the fifteen calls that src/privacy.stet lists. It says nothing of timing, or of a site that a curator types somewhere else, such as in a batch's notes.
 - Saving a site changes no other table. The compiler checks that a site can be read only through the two calls in src/sites.stet, which take a curator. That covers code that's added later.
 
 ### Where the proofs stop
 - They take Stet's store on trust, and its sign-in for who is calling and whether they're a curator. They say nothing of a call that panics.
-- They're about the ledger's figures, and not the seeds in the packet. A recount changes the seeds received, and a strike-out or a correction is taken at its word.
+- They take each test, recount, strike-out and correction at its word, and a recount changes the seeds received. So the real packet can go below its reserve while the ledger says that it hasn't. That can happen if a test took more than was recorded, or if the packet is recounted after a test is recorded and before its seeds are taken out.
+- Finding whether a batch has been recounted since a test is only tested. That decides whether a correction is a draw, and whether a correction or a strike-out moves any seeds.
 - They end at the server's reply. Nothing about the page is proved.
 - They share the code's figures in share/thresholds.stet, and its idea of today in Perth. Tests check those against figures that are written out.
 - The rules about changes don't cover rows that another release saved. A new release checks only that the seeds in those add up.
@@ -74,10 +78,10 @@ No more seeds sprout than were sown, and no two batches have the same number. Th
 ## What's only tested
 - That the first screen lists nothing that it shouldn't, its dishes, its totals and its order.
 - The rest of the table of batches, its sorting and each batch's condition, the pretreatment that the form suggests, the spreadsheets, and all that the page shows, including the chart. So finding the mark for a test's row, as a dip, a decline or too few to judge, is only tested.
-- Which of several equal results a fading batch is shown as falling from, which of two checks on one day goes first, and which of two equal results on one day is the last.
-- That the list of batches needs no sideways scrolling on a phone, or in a window that's 1,024 pixels wide or more. That's tried with one long name and counts in the millions, and a very long batch number can still widen it.
+- Which of several equal results a fading batch is shown as falling from, which of two checks on one day goes first, and which of two equal results on one day is the last, and so gives the change.
+- That the list of batches needs no sideways scrolling on a phone, or in a window that's 1,024 pixels wide or more. That's tried with one long name and counts in the millions, and a batch number of 18 characters can still widen it.
 - That an allowed change of result, strike-out or curator's change is accepted and saved as it was asked for, and the checks on a batch's day of collection, a number that only looks like another, and a new pretreatment's name.
-- That the ledger never has more seeds than the real packet, through mistaken entries, recounts, corrections and strike-outs, unless a test took more than was recorded. The proofs only compare its figures with each other.
+- That the ledger never has more seeds than the real packet, through mistaken entries, recounts, corrections and strike-outs. That leaves out the two cases under "Where the proofs stop".
 - That a test is saved once through races, lost replies and crashes, and a correction through races and lost replies. The simulated races try only about ten orders each, and two real races run on the built server.
 - That visitors see nothing, that only a curator invites or disables people, and that volunteers can't learn email addresses, read what was taken out of a batch's notes, or use the curators' calls.
 - A store of 1,000 batches and 8,000 tests, on the built server.
