@@ -1,0 +1,52 @@
+// Recounting a packet that may still hold the seeds for a test. Each batch keeps 100.
+import calls { Seen }
+import server/scenarios { TestClient }
+import ../share/stock { SeedCount }
+import ./account { signed_in }
+import ./batch_record
+import ./batches
+import ./garden { counts, enter, sowing_of, tested_by_25 }
+import ./main { play }
+import ./people { invited }
+import ./trials { Progress }
+
+with scenarios
+
+fn recount(curator: TestClient, id: Str, stored: SeedCount) {
+  seen = Seen.of(curator.send(Server.batch_record.get(id)).stock)
+  curator.send(Server.batches.recount(id, seen, stored, "Stocktake"))
+}
+
+test "a recount doesn't free the seeds that a test has set aside" {
+  play(() => {
+    (paw, curator) = (enter(tested_by_25, 125), signed_in("admin"))
+    _ = invited("ann").0.send(Server.trials.sow(paw, sowing_of(25)))
+    expect counts(curator, paw) == (125, 100, 25)
+    for stored in [125, 101] {
+      expect recount(curator, paw, stored) fails e
+        and e.kind is :invalid
+        and e.message.ends_with("can be saved from 8 March 2027.")
+    }
+
+    expect invited("bo").0.send(Server.trials.sow(paw, sowing_of(25))) fails e
+      and e.message.starts_with("No seeds can be spared.")
+    recount(curator, paw, 95)
+    expect counts(curator, paw) == (120, 95, 25)
+  })
+}
+
+test "only a growing test that's under 7 days old holds up a higher count" {
+  play(() => {
+    (paw, curator) = (enter(tested_by_25, 200), signed_in("admin"))
+    _ = curator.send(Server.trials.sow(paw, sowing_of(25, on: "2027-02-22")))
+    recount(curator, paw, 180)
+    expect counts(curator, paw) == (205, 180, 25)
+
+    id = curator.send(Server.trials.sow(paw, sowing_of(25, on: "2027-02-23")))
+    expect counts(curator, paw) == (205, 155, 50)
+    expect recount(curator, paw, 160) fails e and e.message.ends_with("from 2 March 2027.")
+    curator.send(Server.trials.spoil(Seen.of(Progress { id, outcome: :growing }), "Mould"))
+    recount(curator, paw, 160)
+    expect counts(curator, paw) == (210, 160, 50)
+  })
+}
