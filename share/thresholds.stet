@@ -25,6 +25,9 @@ pub const comfortable_test_count = 3
 // A count can't be saved until this many days after the sowing.
 pub const days_before_count = 7
 
+// A growing test's seeds may still be in the packet until this many days after its sowing.
+pub const days_set_aside = 7
+
 // Most dishes have done sprouting after this many weeks.
 pub const weeks_to_sprout = 4
 

@@ -3,7 +3,7 @@
 import calls { Seen }
 import random
 import tasks
-import server/scenarios
+import server/scenarios { move_clock }
 import ./account { signed_in }
 import ./batch_record
 import ./batches
@@ -55,6 +55,45 @@ test "the ledger never has more seeds than the packet, and agrees once its mista
     }
 
     expect counts(curator, paw) == (in_packet + in_dishes, in_packet, in_dishes)
+  })
+}
+
+// The seeds of a test that was recorded on that day of the run, and hasn't yet been sown.
+data Pinch { day: Int, seeds: Int }
+
+test "the reserve stays in the packet, if each test's seeds are taken out within a week" (seed: u64)
+    with scenarios {
+  set_time_limit(2m)
+  play(() => {
+    (paw, curator) = (enter(received: 220), signed_in("admin"))
+    var in_packet = 220, waiting = List<Pinch>(), day = 0, dice = random.new(seed)
+    for _ in 0..25 {
+      batch = curator.send(Server.batch_record.get(paw))
+      match dice.below(3) {
+        0 => {
+          seeds = 1 + dice.below(60)
+          reply = curator.post_call(Server.trials.sow(paw, sowing_of(seeds, on: "{batch.today}")))
+          expect reply.status() == if seeds <= batch.outlook.spare { 200 } else { 400 }
+          if reply.status() == 200 { waiting.push(Pinch { day, seeds }) }
+        }
+        1 => {
+          // The curator counts all that's in the packet.
+          counting = Server.batches.recount(paw, Seen.of(batch.stock), in_packet, "Stocktake")
+          expect curator.post_call(counting).status() == if waiting.is_empty() { 200 } else { 400 }
+        }
+        else => {
+          days = 1 + dice.below(3)
+          move_clock(24h * days)
+          day += days
+          left = waiting.filter(it => day - it.day < 7 and dice.below(4) > 0)
+          in_packet -= waiting.sum(it => it.seeds) - left.sum(it => it.seeds)
+          waiting = left
+        }
+      }
+
+      expect counts(curator, paw).1 == in_packet - waiting.sum(it => it.seeds)
+      expect in_packet >= kangaroo_paw.reserve
+    }
   })
 }
 

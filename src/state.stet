@@ -99,6 +99,12 @@ pub State is saved_state.Stored {
     )
     proved require kept_retired
 
+    kept_set_aside = tx.keeps_rule(
+      "no recount frees the seeds that a test has set aside",
+      store_rules.keeps_seeds_set_aside(before, after, tx.now),
+    )
+    proved require kept_set_aside
+
     kept_wait = tx.keeps_rule(
       "no count is saved before the seeds have had time to sprout",
       store_rules.waits_for_counts(before, after, tx.now),

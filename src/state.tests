@@ -166,6 +166,29 @@ test "after a recount, a correction may add to the seeds received, but not take 
   expect broken_from(low, "cleo", db => force_correction(edit db, "cleo", 25)).contains("reserve")
 }
 
+fn force_recount(edit current: State, stored: SeedCount) {
+  _ = current.batches.update("paw", batch => {
+    batch.stock = batch.stock.after_recount(stored) else never
+  })
+}
+
+test "no recount frees the seeds that a test has set aside, even as it ends that test" {
+  var before = sample_state()
+  force_outcome(edit before, :growing, "ann")
+  expect broken_from(before, "cleo", db => force_recount(edit db, 200)) == ""
+
+  _ = before.trials.update("first", trial => { trial.sowing.sown_on = day("2027-03-02") })
+  expect broken_from(before, "cleo", db => force_recount(edit db, 181)).contains("set aside")
+  expect broken_from(before, "cleo", db => force_recount(edit db, 179)) == ""
+  expect broken_from(before, "cleo", db => force_strike_out(edit db, "cleo")) == ""
+  spoiling = broken_from(before, "cleo", db => {
+    force_outcome(edit db, :spoiled("Mould"), "cleo")
+    force_recount(edit db, 200)
+  })
+
+  expect spoiling.contains("set aside")
+}
+
 type FalseCorrection = keeps_the_old | twice | too_late | new_outcome | new_origin
 
 test "a correction takes the place of one test, and keeps its outcome" {

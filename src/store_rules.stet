@@ -1,7 +1,7 @@
 // What each of the store's rules means. Every function here says whether a change, from `before` to
 // `after`, follows one rule. state.stet names them, and applies them to every change.
 import time
-import ../share/thresholds { daily_entries, days_before_count }
+import ../share/thresholds { daily_entries, days_before_count, days_set_aside }
 import ./lookalikes
 import ./perth
 import ./records { Batch, Trial }
@@ -62,6 +62,19 @@ fn is_a_draw(before: State, trial: Trial) -> Bool {
   earlier_id = trial.corrects?.id else return true
   earlier = before.trials.get(earlier_id) else return true
   trial.sowing.seeds > earlier.seeds_used() and not before.has_recounted_since(earlier_id, earlier)
+}
+
+// A test is recorded before its seeds are taken out, so a count of the packet may include them.
+// While it might, the only seeds that a batch can gain are those that a test gives back.
+pub fn keeps_seeds_set_aside(before: State, after: State, at: Moment) -> Bool {
+  after.batches.all_changes(before.batches, (id, old_batch, new_batch) => {
+    (some(was), some(now)) = (old_batch, new_batch) else return true
+    now.stock.stored - was.stock.stored <= max(0, was.stock.tested - now.stock.tested)
+      or before.trials.all_with_key(it => it.batch, id).values().all(trial => {
+        trial.outcome is not :growing
+          or time.days_between(trial.sowing.sown_on, perth.date(at)) >= days_set_aside
+      })
+  })
 }
 
 // ## Results
