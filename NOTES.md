@@ -11,6 +11,7 @@
 - No more seeds sprout than were sown.
 - No count is saved until 7 days after the sowing. Counts that were saved sooner, before that rule, stay.
 - No correction lets anyone take a seed from the reserve.
+- No recount adds to the seeds stored while a growing test is under 7 days old.
 - A strike-out or a correction never moves seeds that a recount has already counted.
 
 ### Declines
@@ -70,6 +71,7 @@
 - If the batch has been recounted since a test was first recorded, however often it has been corrected since, the count already allows for its seeds. A strike-out or a correction then leaves the seeds stored as they are, and changes the seeds received.
 - The reserve may be more than what's stored, as after a recount. The batch then can't be tested.
 - A recount changes the seeds stored and the seeds received by the same amount, so only the history shows seed that was lost. A test that was sown before a recount and is recorded after it takes its seeds twice, until the next recount.
+- A recount that's refused for a growing test names the day that's 7 days after the latest such sowing. One that keeps or lowers the seeds stored is never held up.
 - No seed is withdrawn for regrowing. The curator retires the batch, whose counts stay as they were, and enters the harvest as a new one.
 - The pretreatment that's suggested for a test is the one that needs a check, or else the one with the batch's best result, or else Untreated.
 - A retired batch takes no new tests and gives no warnings, and its seeds are left out of the total stored. But its growing tests can still be counted. Entering a fresh collection for a batch retires it, and a curator can bring it back.

@@ -3,6 +3,7 @@ import calls { Edit, Seen }
 import time
 import server/backend { Now, Staff, Tx }
 import ../share/stock { SeedCount, SomeSeeds, Stock }
+import ../share/thresholds { days_set_aside }
 import ./access
 import ./history
 import ./lookalikes
@@ -98,9 +99,21 @@ export mutation recount(
   )
   stock = batch.stock.after_recount(stored)
     else fail calls.invalid("That's more seeds than a batch can have.", field: "stored")
+  if stored > batch.stock.stored { check_nothing_set_aside(db, id, perth.date(tx.now)) }
 
   db.batches.put(id, Batch { ..batch, stock })
   history.record(edit db, edit tx, id, :recounted(batch.stock.stored, reason))
+}
+
+// A higher count may include seeds that are waiting to be sown, and would offer them again.
+fn check_nothing_set_aside(db: State, id: Str, today: time.Date) {
+  waiting = db.trials.all_with_key(it => it.batch, id).values().filter(it => it.is_set_aside(today))
+  latest = waiting.map(it => it.sowing.sown_on).max() else return
+  first_day = latest.plus_days(days_set_aside) else panic("nothing is sown in the future")
+  fail calls.invalid(
+    "That's more than the ledger has, and a recent test's seeds may still be in the packet. A higher count can be saved from {perth.in_words(first_day)}.",
+    field: "stored",
+  )
 }
 
 export mutation set_retired(

@@ -321,7 +321,11 @@ fn Packet.manage(edit self, curator: TestClient, edit dice: random.Rng) {
   } else if dice.below(2) == 0 {
     seen = Seen.of(Stock { received: @received, stored: @received - @tested(), tested: @tested() })
     stored = pick(edit dice, [90, 159, 160, 300])
-    curator.send(Server.batches.recount(@id, seen, stored, "Counted again"))
+    is_waiting = @dishes.any(it => it.outcome is :growing and it.sowing.sown_on > day("2027-02-22"))
+    is_allowed = stored <= @received - @tested() or not is_waiting
+    expect accepts(curator, Server.batches.recount(@id, seen, stored, "Counted again"))
+      == is_allowed
+    if not is_allowed { return }
     @received = stored + @tested()
     for edit dish in @dishes { dish.is_recounted = true }
   } else {

@@ -4,13 +4,19 @@ import calls { Seen }
 import random
 import tasks
 import server/scenarios { move_clock }
+import ../share/stock { SomeSeeds }
 import ./account { signed_in }
 import ./batch_record
 import ./batches
 import ./garden { correction, counts, enter, kangaroo_paw, sowing_of }
 import ./main { play }
-import ./records { Sowing }
+import ./records { Pretreatment, Sowing }
 import ./trials { Progress }
+
+// A test that's old enough for a recount to find more seeds than the ledger has.
+fn week_old(seeds: SomeSeeds, pretreatment: Pretreatment = "Smoke") -> Sowing {
+  sowing_of(seeds, pretreatment, "2027-02-22")
+}
 
 type Step = sow | record_by_mistake | strike_out_a_mistake | recount | spill_and_recount
 
@@ -24,7 +30,7 @@ test "the ledger never has more seeds than the packet, and agrees once its mista
     for _ in 0..25 {
       seeds = 1 + dice.below(40)
       stock = curator.send(Server.batch_record.get(paw)).stock
-      sowing = Server.trials.sow(paw, sowing_of(seeds))
+      sowing = Server.trials.sow(paw, week_old(seeds))
       is_spare = stock.stored - seeds >= kangaroo_paw.reserve
       step = Step.all[dice.below(Step.all.size)]
       match step {
@@ -111,7 +117,7 @@ type Mishap =
 // What should have been recorded. Its note always differs, so a test can be corrected again.
 fn Slip.mended(self) -> Sowing {
   seeds = if @in_dish > 0 { @in_dish } else { @sowing.seeds }
-  Sowing { ..sowing_of(seeds), note: "Was {@id}" }
+  Sowing { ..week_old(seeds), note: "Was {@id}" }
 }
 
 test "a correction never lets anyone sow the packet's reserve, and brings the ledger into line" (
@@ -132,7 +138,7 @@ test "a correction never lets anyone sow the packet's reserve, and brings the le
       seeds = 6 + dice.below(20)
       if mishap is :correction and not slips.is_empty() {
         // Meanwhile someone wants one seed more than can be spared.
-        (at, greedy) = (dice.below(slips.size), sowing_of(spare + 1))
+        (at, greedy) = (dice.below(slips.size), week_old(spare + 1))
         slip = copy slips[at]
         replies = tasks.map_index(2, i => match i {
           0 => curator.post_call(correction(slip.id, slip.mended()))
@@ -148,10 +154,10 @@ test "a correction never lets anyone sow the packet's reserve, and brings the le
         slips[at] = Slip { ..slip, id: replies[0].text_at(""), sowing: slip.mended() }
       } else if mishap is not :correction | :recount and seeds + 5 <= spare {
         (sowing, in_dish) = match mishap {
-          :too_many => (sowing_of(seeds + 5), seeds)
-          :too_few_and_recount => (sowing_of(seeds - 5), seeds)
-          :never_sown => (sowing_of(seeds), 0)
-          else => (sowing_of(seeds, "Heat"), seeds)
+          :too_many => (week_old(seeds + 5), seeds)
+          :too_few_and_recount => (week_old(seeds - 5), seeds)
+          :never_sown => (week_old(seeds), 0)
+          else => (week_old(seeds, "Heat"), seeds)
         }
 
         slips.push(Slip { id: curator.send(Server.trials.sow(paw, sowing)), sowing, in_dish })

@@ -1,6 +1,7 @@
 // The rows that the server saves. A form shows the message that follows each `where`.
 import time
 import ../share/stock { SeedCount, SomeSeeds, Stock }
+import ../share/thresholds { days_set_aside }
 
 pub type UserName = Text
   where not it.is_blank() and it.char_count() <= 100, "Enter a name of up to 100 characters."
@@ -81,6 +82,11 @@ pub fn Trial.first_id(self, id: Str) -> Text { @corrects?.first_id else id }
 // How many of its batch's seeds this accounts for.
 pub fn Trial.seeds_used(self) -> SeedCount {
   if @outcome is :struck_out(_) { 0 } else { @sowing.seeds }
+}
+
+// A test is recorded before the packet is opened, so for a while its seeds may still be in there.
+pub fn Trial.is_set_aside(self, today: time.Date) -> Bool {
+  @outcome is :growing and time.days_between(@sowing.sown_on, today) < days_set_aside
 }
 
 pub type Event =

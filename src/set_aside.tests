@@ -1,13 +1,15 @@
 // Recounting a packet that may still hold the seeds for a test. Each batch keeps 100.
 import calls { Seen }
-import server/scenarios { TestClient }
-import ../share/stock { SeedCount }
+import tasks
+import server/scenarios { TestClient, move_clock }
+import ../share/stock { SeedCount, Stock }
 import ./account { signed_in }
 import ./batch_record
 import ./batches
 import ./garden { counts, enter, sowing_of, tested_by_25 }
 import ./main { play }
 import ./people { invited }
+import ./records { Details }
 import ./trials { Progress }
 
 with scenarios
@@ -48,5 +50,40 @@ test "only a growing test that's under 7 days old holds up a higher count" {
     curator.send(Server.trials.spoil(Seen.of(Progress { id, outcome: :growing }), "Mould"))
     recount(curator, paw, 160)
     expect counts(curator, paw) == (210, 160, 50)
+  })
+}
+
+test "a higher count waits for the latest test of its own batch, until that day begins in Perth" {
+  play(() => {
+    (paw, curator) = (enter(tested_by_25, 200), signed_in("admin"))
+    other = enter(Details { ..tested_by_25, number: "KP-2" }, 200)
+    for on in ["2027-02-23", "2027-02-24", "2027-02-23"] {
+      _ = curator.send(Server.trials.sow(paw, sowing_of(25, on: on)))
+    }
+
+    recount(curator, other, 210)
+    recount(curator, paw, 125)
+    move_clock(30h + 50m)
+    expect recount(curator, paw, 126) fails e and e.message.ends_with("from 3 March 2027.")
+    move_clock(10m)
+    recount(curator, paw, 126)
+    expect counts(curator, paw) == (201, 126, 75)
+  })
+}
+
+test "a test that's recorded as a recount is saved keeps its seeds" {
+  play(() => {
+    (paw, (ann, _), curator) = (enter(tested_by_25, 125), invited("ann"), signed_in("admin"))
+    counting = Server.batches.recount(paw, Seen.of(Stock(125)), 130, "Stocktake")
+    simulate(only: [], () => {
+      replies = tasks.map_index(2, i => match i {
+        0 => curator.post_call(counting)
+        else => ann.post_call(Server.trials.sow(paw, sowing_of(25)))
+      })
+
+      expect replies[1].status() == 200
+      expect counts(ann, paw)
+        == if replies[0].status() == 200 { (130, 105, 25) } else { (125, 100, 25) }
+    })
   })
 }

@@ -1,7 +1,6 @@
 // Recording sprouting tests.
 import calls { Seen }
 import time
-import zone
 import server/backend { Now, Tx, User }
 import ../share/stock { SeedCount, Stock, max_seeds }
 import ../share/thresholds { daily_entries, days_before_count }
@@ -283,7 +282,7 @@ fn wait_for_count(sowing: Sowing, today: time.Date) -> Text? {
   first_day =
     sowing.sown_on.plus_days(days_before_count) else panic("nothing is sown in the future")
   if today >= first_day { return none }
-  zone.format("%-d %B %Y", first_day.start_of_day())
+  perth.in_words(first_day)
 }
 
 fn check_sowing(db: State, batch: Batch, sowing: Sowing, today: time.Date) {

@@ -184,7 +184,7 @@ test "a spoiled test has used its seeds, and one that's struck out gives them ba
 test "seeds that a recount has found don't come back again when their test is struck out" {
   play(() => {
     (paw, (ann, _), curator) = (enter(received: 120), invited("ann"), signed_in("admin"))
-    seen = seen_as(ann.send(Server.trials.sow(paw, sowing_of(20))), :growing)
+    seen = seen_as(ann.send(Server.trials.sow(paw, sowing_of(20, on: "2027-02-22"))), :growing)
     ledger = Seen.of(Stock { received: 120, stored: 100, tested: 20 })
     curator.send(Server.batches.recount(paw, ledger, 120, "Stocktake"))
 
@@ -345,7 +345,7 @@ test "after a recount, only a curator is offered a strike-out, and is told that 
     with test_tabs {
   play(() => {
     (paw, (ann, _), curator) = (enter(), invited("ann"), signed_in("admin"))
-    _ = ann.send(Server.trials.sow(paw, sowing_of(20)))
+    _ = ann.send(Server.trials.sow(paw, sowing_of(20, on: "2027-02-22")))
     ledger = Seen.of(Stock { received: 200, stored: 180, tested: 20 })
     curator.send(Server.batches.recount(paw, ledger, 200, "Stocktake"))
     (bench, office) = (ann.open_tab("/batches/{paw}"), curator.open_tab("/batches/{paw}"))
