@@ -20,12 +20,20 @@ Here a and b are the seeds sown for each, f is the gap between their whole perce
 
 Luck can still pass it. The formula asks for a gap of two standard errors, and each result is held against several earlier ones, so sound seed will sometimes be said to decline or fade. Two good results in a row lift such a decline.
 
+## Recounting a packet
+A test is recorded before the packet is opened, so its seeds may still be in there when the curator counts. A recount that raises the seeds stored is therefore refused while the batch has a growing test that was sown less than 7 days ago. The form lists those tests, and says to leave their seeds out. The rule has limits:
+- It goes by the day of sowing that was entered. It doesn't protect seeds that are still in the packet 7 days after that, or those of a test that's marked as spoiled.
+- A count that's no higher than the ledger's is accepted, even if it includes a test's seeds. That can happen when as many others have been lost, and the ledger is then too high.
+- After any recount, correcting or striking out an earlier test moves no seeds, even if that test hasn't taken them yet. Recount again once it has.
+- Seeds that really were found have to wait too, and each new test starts another 7 days.
+
 ## What's proved
 These are about the ledger's figures, and not the seeds in the packet. "Where the proofs stop", below, has the gaps that they share.
 
 Of every change that the server can make, including any that's added later:
 - A batch's seeds received equal those stored plus those that its tests sowed, leaving out tests that were struck out.
 - No test dips into the reserve, or draws on a retired batch, even if the same change strikes out another. The store makes changes one at a time, so that holds when two volunteers draw at once. A correction draws only its extra seeds, and none if the batch has been recounted since.
+- No recount adds to the seeds stored while the batch has a growing test that was sown less than 7 days ago. That any other recount is accepted is only tested.
 - A correction strikes out the one test that it takes the place of, and keeps its batch and its outcome.
 - No count is saved until 7 days after the day of sowing that was entered.
 - No batch or test is deleted, what a test sowed is never rewritten, and one that's struck out stays so.
@@ -66,7 +74,7 @@ Of collection sites:
 
 ### Where the proofs stop
 - They take Stet's store on trust, and its sign-in for who is calling and whether they're a curator. They say nothing of a call that panics.
-- They take each test, recount, strike-out and correction at its word, and a recount changes the seeds received. So the real packet can go below its reserve while the ledger says that it hasn't. That can happen if a test took more than was recorded, or if the packet is recounted after a test is recorded and before its seeds are taken out.
+- They take each test, recount, strike-out and correction at its word, and a recount changes the seeds received. So the real packet can go below its reserve while the ledger says that it hasn't. That can happen if a test took more than was recorded, or if a recount includes seeds that a test has yet to take, within the limits under "Recounting a packet".
 - Finding whether a batch has been recounted since a test is only tested. That decides whether a correction is a draw, and whether a correction or a strike-out moves any seeds.
 - They end at the server's reply. Nothing about the page is proved.
 - They share the code's figures in share/thresholds.stet, and its idea of today in Perth. Tests check those against figures that are written out.

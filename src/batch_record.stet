@@ -30,6 +30,7 @@ pub data BatchRecord {
   condition: Condition,
   outlook: Outlook,
   trials: List<ListedTrial>,  // The last to be sown comes first.
+  set_aside: List<ListedTrial>,  // Those whose seeds may still be in the packet.
 }
 
 export query get(user: User, db: State, now: Now, id: Text) -> BatchRecord {
@@ -42,15 +43,19 @@ export query get(user: User, db: State, now: Now, id: Text) -> BatchRecord {
   (batch, saved_trials) = (access.batch(db, user, id), access.trials_of(db, user, id))
   forecast = outlook.of(batch, saved_trials.map(it => it.1))
   listed = saved_trials.map(((trial_id, trial)) => listed_trial(db, user, trial_id, trial))
+  today = perth.date(now)
   BatchRecord {
     id,
-    today: perth.date(now),
+    today,
     details: batch.details,
     stock: batch.stock,
     standing: batch.standing,
     condition: catalogue.condition(batch, forecast),
     outlook: forecast,
     trials: listed.sorted_by(it => it.sowing.sown_on).reversed(),
+    set_aside: saved_trials
+      .filter(it => it.1.is_set_aside(today))
+      .map(((trial_id, trial)) => listed_trial(db, user, trial_id, trial)),
   }
 }
 

@@ -1,6 +1,7 @@
 // Recounting a packet that may still hold the seeds for a test. Each batch keeps 100.
 import calls { Seen }
 import tasks
+import test_tabs { css }
 import server/scenarios { TestClient, move_clock }
 import ../share/stock { SeedCount, Stock }
 import ./account { signed_in }
@@ -85,5 +86,34 @@ test "a test that's recorded as a recount is saved keeps its seeds" {
       expect counts(ann, paw)
         == if replies[0].status() == 200 { (130, 105, 25) } else { (125, 100, 25) }
     })
+  })
+}
+
+test "the recount form lists the tests whose seeds are to be left out, and says when to come back"
+    with test_tabs {
+  play(() => {
+    (paw, (ann, _), (bo, _)) = (enter(tested_by_25, 200), invited("ann"), invited("bo"))
+    _ = bo.send(Server.trials.sow(paw, sowing_of(30, on: "2027-02-22")))
+    id = bo.send(Server.trials.sow(paw, sowing_of(20)))
+    bo.send(Server.trials.spoil(Seen.of(Progress { id, outcome: :growing }), "Dropped"))
+    tab = signed_in("admin").open_tab("/batches/{paw}")
+    tab.click("Manage")
+    tab.click("Recount seeds")
+    expect not tab.has_text(css("dialog"), "Leave their seeds out")
+    tab.click("Cancel")
+
+    _ = bo.send(Server.trials.sow(paw, sowing_of(1, on: "2027-02-23")))
+    _ = ann.send(Server.trials.sow(paw, sowing_of(25)))
+    tab.reload()
+    tab.click("Manage")
+    tab.click("Recount seeds")
+    expect tab.texts(css("dialog li"))
+      == ["bo sowed 1 seed on 23 Feb 2027.", "ann sowed 25 seeds on 1 Mar 2027."]
+    expect tab.has_text(css("dialog"), "Leave their seeds out of your count.")
+    tab.type("Seeds in the packet", "150")
+    tab.type("Why does it differ?", "Stocktake")
+    tab.click("Save count")
+    expect tab.has_text(css(".field-error"), "A higher count can be saved from 8 March 2027.")
+    expect counts(ann, paw) == (200, 124, 76)
   })
 }

@@ -2,10 +2,11 @@
 import calls
 import calls { Seen }
 import icons { Icon }
+import locale
 import widgets/dialog
 import widgets/menus
 import ../../share/stock { Stock }
-import ../../src/batch_record { BatchRecord }
+import ../../src/batch_record { BatchRecord, ListedTrial }
 import ../../src/batches
 import ./layout { Field }
 import ./wording
@@ -49,13 +50,13 @@ pub view CuratorMenu(batch: BatchRecord) {
     }
   </menus.Menu>
   if @recounting is some(stock) {
-    <RecountDialog id={batch.id} stock={stock} on.close={@recounting = none}/>
+    <RecountDialog id={batch.id} stock={stock} set_aside={batch.set_aside} on.close={@recounting = none}/>
   }
 }
 
 // `stock` is as it was when the dialog opened, so the server refuses if a test has drawn on it
 // since.
-view RecountDialog(id: Text, stock: Stock, on.close) {
+view RecountDialog(id: Text, stock: Stock, set_aside: List<ListedTrial>, on.close) {
   <dialog.AlertDialog aria-label="Recount seeds" on.close={on.close()}>
     <form
       on.submit={
@@ -70,6 +71,7 @@ view RecountDialog(id: Text, stock: Stock, on.close) {
           "The ledger has {wording.seeds(stock.stored)} stored. Any difference corrects the number received too."
         </p>
       </hgroup>
+      if not set_aside.is_empty() { <SetAside trials={set_aside}/> }
       <Field
         label="Seeds in the packet"
         hint="Include the reserve."
@@ -85,4 +87,20 @@ view RecountDialog(id: Text, stock: Stock, on.close) {
       </footer>
     </form>
   </dialog.AlertDialog>
+}
+
+view SetAside(trials: List<ListedTrial>) {
+  <div class="alert warning">
+    <Icon name={icons.sprout}/>
+    <div>
+      <p>"These tests may not have taken their seeds yet. Leave their seeds out of your count."</p>
+      <ul>
+        for trial in trials key trial.progress.id {
+          <li>
+            "{trial.sown_by} sowed {wording.seeds(trial.sowing.seeds)} on {locale.date(trial.sowing.sown_on)}."
+          </li>
+        }
+      </ul>
+    </div>
+  </div>
 }
