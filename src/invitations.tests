@@ -1,4 +1,5 @@
 // What becomes of a curator's invitations when they leave.
+import random
 import server/scenarios { TestClient, anonymous, checkpoint, kill, start, wait }
 import ./account { mailed_code, signed_in }
 import ./main { play }
@@ -68,5 +69,99 @@ test "a curator who is disabled or demoted leaves no invitation to come back by"
     afresh = invite(first, "di")
     expect not joins_by(di) and joins_by(afresh)
     expect signed_in("di").send(Server.account.me()).role is :volunteer
+  })
+}
+
+// ## Any order of comings and goings
+
+// `sender` is the last to have invited them, until they join.
+data Account { name: UserName, role: Role, sender: Text? = none, is_disabled: Bool = false }
+
+data Link { name: Text, code: Text, is_open: Bool = true }
+
+// Who ought to have an account, and every link that has been mailed.
+data Roll { accounts: List<Account>, links: List<Link> = [] }
+
+fn Account.can_invite(self) -> Bool { @role is :curator and @sender is none and not @is_disabled }
+
+fn Roll.end_links(edit self, name: Str) {
+  for edit link in @links {
+    if link.name == name { link.is_open = false }
+  }
+}
+
+fn Roll.invite(edit self, sender: Str, name: UserName, role: Role) {
+  account = Account { name, role, sender: Text(sender) }
+  match @accounts.find_where(it => it.name == name) {
+    none => @accounts.push(account)
+    some(at) if @accounts[at].sender is none or @accounts[at].is_disabled => return
+    some(at) => @accounts[at] = account
+  }
+
+  @end_links(name)
+  @links.push(Link { name, code: invite(signed_in(sender), name, role) })
+}
+
+fn Roll.follow(edit self, at: Size) {
+  link = copy @links[at]
+  expect joins_by(link.code) == link.is_open
+  if not link.is_open { return }
+  @end_links(link.name)
+  for edit account in @accounts {
+    if account.name == link.name { account.sender = none }
+  }
+}
+
+fn Roll.change(edit self, curator: TestClient, at: Size, edit dice: random.Rng) {
+  id = copy curator.send(Server.people.list())[at].id
+  if dice.below(2) == 0 {
+    @accounts[at].role = Role.all[dice.below(2)]
+    curator.send(Server.people.set_role(id, @accounts[at].role))
+  } else {
+    @accounts[at].is_disabled = dice.below(2) == 0
+    curator.send(Server.people.set_disabled(id, @accounts[at].is_disabled))
+  }
+
+  changed = copy @accounts[at]
+  if changed.is_disabled { @end_links(changed.name) }
+  if changed.can_invite() { return }
+  for guest in copy @accounts {
+    if guest.sender == changed.name { @end_links(guest.name) }
+  }
+
+  @accounts.retain(it => it.sender != changed.name)
+}
+
+test "an invitation lasts just as long as whoever last sent it has stayed a curator" (seed: u64) {
+  set_time_limit(2m)
+  play(() => {
+    var roll = Roll { accounts: [Account { name: "admin", role: :curator }] }
+    var dice = random.new(seed)
+    for name in [UserName.of("bo") else never, UserName.of("cy") else never] {
+      roll.invite("admin", name, :curator)
+      roll.follow(roll.links.size - 1)
+    }
+
+    guests: List<UserName> = ["di", "ed", "flo", "gus"]
+    for _ in 0..30 {
+      curators = roll.accounts.filter(it => it.can_invite())
+      actor = copy curators[dice.below(curators.size)].name
+      others =
+        List.filled_by(roll.accounts.size, i => i).filter(i => roll.accounts[i].name != actor)
+      match dice.below(12) {
+        0 => {
+          kill()
+          start([])
+        }
+        1..=2 => roll.follow(dice.below(roll.links.size))
+        3..=7 => roll.invite(actor, guests[dice.below(4)], Role.all[dice.below(2)])
+        else => roll.change(signed_in(actor), others[dice.below(others.size)], edit dice)
+      }
+
+      expect signed_in(actor).send(Server.people.list()).map(it => it.email)
+        == roll.accounts.map(it => "{it.name}@example.com")
+    }
+
+    for at in 0..roll.links.size { roll.follow(at) }
   })
 }
