@@ -32,6 +32,7 @@
 
 ### People
 - A visitor sees nothing but the sign-in form. Nobody joins without a curator's invitation.
+- Nobody joins on an invitation whose known sender has since been disabled or demoted.
 - A volunteer sees every batch, test and history, can download the batches and tests, and sees the names of those who made them. They record tests, and enter the result of any test that's still growing.
 - A volunteer can correct only a result that they entered. They can strike out or correct only a test that they sowed, and not once someone else has entered its result or the batch has been recounted.
 - A volunteer adds at most 2,000 lines of history in a day, so that one account can't quickly fill the store. A test with its result takes two, and a correction one. A curator has no limit.
@@ -76,6 +77,7 @@
 - The pretreatment that's suggested for a test is the one that needs a check, or else the one with the batch's best result, or else Untreated.
 - A retired batch takes no new tests and gives no warnings, and its seeds are left out of the total stored. But its growing tests can still be counted. Entering a fresh collection for a batch retires it, and a curator can bring it back.
 - No two batches have the same number, and no two pretreatments or people the same name, whatever their capitals, extra spaces or invisible characters. A pretreatment is never renamed or removed, and someone who has left keeps their name.
+- Disabling or demoting a curator withdraws, for good, every unaccepted invitation that they were the last to send, which frees its name and address. Changing an invitee's role, or their asking for a new link, doesn't change who sent it.
 - Tests and history are shown under the names that people have now.
 - The batches spreadsheet's last column, "Change", is a plain number such as -12, 0 or 8, and is empty where the list has a dash.
 - The tests spreadsheet's last column, "Judged as", has too few, dip, decline, lifted decline, or nothing. Only counted tests fill it. There and in the table of tests, each replicate has the mark of its whole result.

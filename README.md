@@ -7,6 +7,8 @@ A ledger for a native plant garden's seed store in Perth. The curator enters bat
 
 Open http://127.0.0.1:8081 and sign in with those, as the first curator. Invite volunteers on the People screen. Until mail is set up, their links are printed in the terminal. With no settings the server starts, but nobody can sign in. Any curator can demote or disable another.
 
+That withdraws the unaccepted invitations that they were the last to send. Anyone who has already joined stays, so look over the People screen too. Invitations from before senders were saved have no known sender, and stay until someone withdraws them. Sending one again gives it a sender.
+
     stet test --scripts    # runs the tests, which need Node 22.15 or later, Python 3 and Chromium
     stet prove             # proves the claims
     stet accept            # records the saved types, after they change
@@ -81,7 +83,7 @@ Of collection sites:
 - The rules about changes don't cover rows that another release saved. A new release checks only that the seeds in those add up.
 
 ## What's checked on every change
-No more seeds sprout than were sown, and no two batches have the same number. The server refuses to save anything else.
+No more seeds sprout than were sown, and no two batches have the same number. The known sender of every open invitation is a curator who isn't disabled. The server refuses to save anything else.
 
 ## What's only tested
 - That the first screen lists nothing that it shouldn't, its dishes, its totals and its order.
@@ -91,6 +93,7 @@ No more seeds sprout than were sown, and no two batches have the same number. Th
 - That an allowed change of result, strike-out or curator's change is accepted and saved as it was asked for, and the checks on a batch's day of collection, a number that only looks like another, and a new pretreatment's name.
 - That the ledger never has more seeds than the real packet, through mistaken entries, recounts, corrections and strike-outs. That leaves out the two cases under "Where the proofs stop".
 - That a test is saved once through races, lost replies and crashes, and a correction through races and lost replies. The simulated races try only about ten orders each, and two real races run on the built server.
+- That each invitation's sender is saved, and that its link stops working once it's withdrawn.
 - That visitors see nothing, that only a curator invites or disables people, and that volunteers can't learn email addresses, read what was taken out of a batch's notes, or use the curators' calls.
 - A store of 1,000 batches and 8,000 tests, on the built server.
 

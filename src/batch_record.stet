@@ -29,7 +29,7 @@ pub data BatchRecord {
   standing: Standing,
   condition: Condition,
   outlook: Outlook,
-  trials: List<ListedTrial>,  // The last to be sown comes first.
+  trials: List<ListedTrial>,     // The last to be sown comes first.
   set_aside: List<ListedTrial>,  // Those whose seeds may still be in the packet.
 }
 

@@ -1,5 +1,6 @@
 // What becomes of a curator's invitations when they leave.
 import random
+import tasks
 import server/scenarios { TestClient, anonymous, checkpoint, kill, start, wait }
 import ./account { mailed_code, signed_in }
 import ./main { play }
@@ -69,6 +70,23 @@ test "a curator who is disabled or demoted leaves no invitation to come back by"
     afresh = invite(first, "di")
     expect not joins_by(di) and joins_by(afresh)
     expect signed_in("di").send(Server.account.me()).role is :volunteer
+  })
+}
+
+test "an invitation that's sent or accepted as its sender is disabled isn't left open" {
+  set_time_limit(2m)
+  play(() => {
+    ((cy, cy_id), first) = (invited("cy", :curator), signed_in("admin"))
+    di = invite(cy, "di", :curator)
+    replies = simulate(only: [], () => tasks.map_index(3, i => match i {
+      0 => anonymous().post_call(Server.reset.set_password(di, "a-password"))
+      1 => cy.post_call(Server.people.invite("ed", "ed@example.com", :curator))
+      else => first.post_call(Server.people.set_disabled(cy_id, true))
+    }))
+
+    expect replies[2].status() == 200 and replies.all(it => it.status() < 500)
+    expect not first.send(Server.people.list()).any(it => it.is_invited)
+    expect everyone(first).has("di") == (replies[0].status() == 200)
   })
 }
 

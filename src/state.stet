@@ -16,6 +16,9 @@ import ./store_rules
 pub type State {
   // By user id. Show these to others, and not email addresses.
   pub names: store.Table<Text, UserName> = store.Table(),
+  // The id of whoever last sent each invitation that's yet to be accepted, by the invitee's id.
+  // One that an older release sent has no row.
+  pub inviters: store.Table<Text, Text> = store.Table(),
   pub batches: store.Table<Text, Batch, store.InMemory, BatchIndexes> = store.Table(),
   pub trials: store.Table<Text, Trial, store.InMemory, TrialIndexes> = store.Table(),
   // By batch, and then oldest first.
@@ -86,7 +89,8 @@ pub State is saved_state.Stored {
   // also has the prover show that no mutation can break that rule.
   fn rules(before: State, after: State, edit tx: saved_state.Tx) {
     // A new table won't compile until it's listed here, as a reminder to give it rules.
-    State { names: _, batches: _, trials: _, history: _, sites: _, pretreatments: _ } = after
+    State { names: _, inviters: _, batches: _, trials: _, history: _, sites: _, pretreatments: _ } =
+      after
     is_curator = roles.is_curator(tx.role)
 
     kept_reserve =
@@ -198,6 +202,16 @@ pub State is saved_state.Stored {
       is_curator or store_rules.is_within_allowance(before, after, tx.now),
     )
     proved require kept_allowance
+
+    // These two read the library's accounts, which proofs can't see into.
+    tx.guard_rule(
+      "an invitation is under its sender's name until it's accepted or withdrawn",
+      store_rules.keeps_inviters(before, after, tx.members, tx.user_id),
+    )
+    tx.guard_rule(
+      "no invitation outlasts its sender's time as a curator",
+      store_rules.inviters_are_curators(after, tx.members),
+    )
   }
 
   // This runs after every change too, and a new release tests it on the rows that it starts with.

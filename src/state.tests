@@ -1,5 +1,6 @@
 // These tests break each rule on purpose. The mutations never do, so nothing else would notice if a
 // rule were weakened or removed.
+import server/members
 import ../share/stock { SeedCount, SomeSeeds, Stock }
 import ./garden { day, kangaroo_paw, sowing_of }
 
@@ -110,6 +111,35 @@ test "nobody is given a name that someone else has, though two who share one can
 
   before.names.put("ann", "Bo Lee")
   expect broken_from(before, "ann", db => force_sowing(edit db, "next", "ann", 5)) == ""
+}
+
+// Adds an account that has yet to choose a password, and returns its id.
+fn add_invitee(edit tx: saved_state.Tx, name: Str) -> Text {
+  members.add_account(edit tx, "{name}@example.com", members.no_password(), database).id
+}
+
+type BadInviter = forged | dropped | demoted | disabled
+
+test "an open invitation stays under the name of its sender, who stays a curator" {
+  flaw: BadInviter? = each(none, :forged, :dropped, :demoted, :disabled)
+  var tx = saved_state.fake_tx("cleo", now, Role.curator.rank())
+  (cy, di) = (add_invitee(edit tx, "cy"), add_invitee(edit tx, "di"))
+  role = if flaw == :demoted { Role.volunteer } else { Role.curator }
+  members.set_role(edit tx, cy, role.rank(), members.allowed_by_app(), database)
+  if flaw == :disabled {
+    members.disable(edit tx, cy, members.allowed_by_app(), database)
+  }
+
+  var before = State {}, after = State {}
+  if flaw != :forged { before.inviters.put(di, cy) }
+  if flaw != :dropped { after.inviters.put(di, cy) }
+  saved_state.run_rules(before, after, edit tx)
+  broken = if tx.broken_rule is some(rule) { "{rule.text()}" } else { "" }
+  expect match flaw {
+    none => broken == ""
+    some(:forged | :dropped) => broken.contains("under its sender's name")
+    some(:demoted | :disabled) => broken.contains("time as a curator")
+  }
 }
 
 test "no test dips into the reserve, even a curator's that lowers it" {

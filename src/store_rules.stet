@@ -1,10 +1,12 @@
 // What each of the store's rules means. Every function here says whether a change, from `before` to
 // `after`, follows one rule. state.stet names them, and applies them to every change.
 import time
+import server/members { Members }
 import ../share/thresholds { daily_entries, days_before_count, days_set_aside }
 import ./lookalikes
 import ./perth
 import ./records { Batch, Trial }
+import ./roles
 import ./state { State }
 
 // ## Seeds
@@ -169,6 +171,23 @@ pub fn keeps_names_apart(before: State, after: State) -> Bool {
     after.names.all().to_list().all(((other_id, other)) => {
       other_id == id or lookalikes.key_of(other) != lookalikes.key_of(name)
     })
+  })
+}
+
+pub fn keeps_inviters(before: State, after: State, accounts: Members, user_id: Str) -> Bool {
+  after.inviters.all_changes(before.inviters, (id, _, inviter) => {
+    if inviter is some(sender_id) {
+      sender_id == user_id
+    } else {
+      accounts.get(id)?.invited != true
+    }
+  })
+}
+
+// A change to an account changes no row here, so this has to look at every open invitation.
+pub fn inviters_are_curators(after: State, accounts: Members) -> Bool {
+  after.inviters.all().values().all(id => {
+    accounts.get(id) is some(sender) and roles.is_curator(sender.role) and not sender.disabled
   })
 }
 

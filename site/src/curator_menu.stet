@@ -50,7 +50,12 @@ pub view CuratorMenu(batch: BatchRecord) {
     }
   </menus.Menu>
   if @recounting is some(stock) {
-    <RecountDialog id={batch.id} stock={stock} set_aside={batch.set_aside} on.close={@recounting = none}/>
+    <RecountDialog
+      id={batch.id}
+      stock={stock}
+      set_aside={batch.set_aside}
+      on.close={@recounting = none}
+    />
   }
 }
 
