@@ -1,6 +1,7 @@
 // What becomes of a curator's invitations when they leave.
 import random
 import tasks
+import test_tabs { css }
 import server/scenarios { TestClient, anonymous, checkpoint, kill, start, wait }
 import ./account { mailed_code, signed_in }
 import ./main { play }
@@ -70,6 +71,23 @@ test "a curator who is disabled or demoted leaves no invitation to come back by"
     afresh = invite(first, "di")
     expect not joins_by(di) and joins_by(afresh)
     expect signed_in("di").send(Server.account.me()).role is :volunteer
+  })
+}
+
+test "the People screen shows who last sent each invitation, until it's accepted or withdrawn"
+    with test_tabs {
+  play(() => {
+    ((cy, _), first) = (invited("cy", :curator), signed_in("admin"))
+    _ = (invite(cy, "di"), invite(cy, "gus"))
+    expect joins_by(invite(cy, "flo"))
+    _ = invite(first, "gus")
+    tab = first.open_tab("/people")
+    expect tab.texts(css(".people .sender")) == ["Invited by cy", "Invited by Curator"]
+    tab.click("Disable cy@example.com")
+    expect tab.texts(css(".people .sender")) == ["Invited by Curator"]
+    expect not tab.screen().contains("di@example.com")
+    tab.click("Withdraw the invitation to gus@example.com")
+    expect tab.texts(css(".people .sender")) == []
   })
 }
 

@@ -46,17 +46,20 @@ pub data Person {
   email: Text,
   role: Role,
   is_invited: Bool,
+  invited_by: Text?,  // It's none once they've accepted, or if the sender isn't known.
   is_disabled: Bool,
   may_change: Bool,
 }
 
 export query list(staff: Staff) -> List<Person> {
+  db = database.state()
   database.members().list().items.map(member => Person {
     id: member.id,
-    name: account.name_of(database.state(), member.id),
+    name: account.name_of(db, member.id),
     email: member.name,
     role: roles.with_rank(member.role),
     is_invited: member.invited,
+    invited_by: db.inviters.get(member.id).map(id => account.name_of(db, id)),
     is_disabled: member.disabled,
     may_change: member.id != staff.id,
   })

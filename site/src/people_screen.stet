@@ -45,7 +45,7 @@ view InviteForm() {
         for role in Role.all { <option value={role}>{role.name}</option> }
       </select>
     </label>
-    <p class="muted">"A curator can demote or disable any other curator, including you."</p>
+    <p class="muted">"A curator can demote or disable any other curator, including you. That withdraws their unaccepted invitations."</p>
     <footer><button class="primary">"Invite"</button></footer>
   </form>
 }
@@ -53,7 +53,15 @@ view InviteForm() {
 view PersonRow(person: Person) {
   <li tabindex="-1">
     <Avatar name={person.name}/>
-    <div>{person.name} <small>"{person.email} · {person.role.name}"</small></div>
+    <div>
+      {person.name}
+      <small>"{person.email} · {person.role.name}"</small>
+      if person.is_invited {
+        <small class="sender">
+          if person.invited_by is some(name) { "Invited by {name}" } else { "Sender not known" }
+        </small>
+      }
+    </div>
     if person.is_invited { <span class="badge">"Invited"</span> }
     if person.is_disabled { <span class="badge warning">"Disabled"</span> }
     if person.may_change {
