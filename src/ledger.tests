@@ -27,6 +27,7 @@ data Dish {
   sown_by: Person,
   outcome: Outcome,
   outcome_by: Person,
+  usual_size: Int,
   is_recounted: Bool = false,
 }
 
@@ -66,18 +67,24 @@ fn Tally.plus(self, other: Tally) -> Tally {
   Tally { on: other.on, sown: @sown + other.sown, sprouted: @sprouted + other.sprouted }
 }
 
+fn Packet.is_enough(self, replicates: [Dish]) -> Bool {
+  sizes = replicates.map(it => it.usual_size) + [10, Int(@details.test_size)]
+  sizes.any(size => replicates.sum(it => it.sowing.seeds) >= size)
+}
+
 // One pretreatment's result for each day that it has one with enough seeds.
 fn Packet.results(self, treatment: Str) -> List<Tally> {
   days.filter_map(on => {
-    var sown = 0, sprouted = 0
+    var sown = 0, sprouted = 0, replicates = List<Dish>()
     for dish in @dishes {
       :counted(seeds) = dish.outcome else continue
       if dish.sowing.pretreatment != treatment or dish.sowing.sown_on != on { continue }
       sown += dish.sowing.seeds
       sprouted += seeds
+      replicates.push(dish)
     }
 
-    if sown < min(10, @details.test_size) { return none }
+    if not @is_enough(replicates) { return none }
     Tally { on, sown, sprouted }
   })
 }
@@ -140,10 +147,10 @@ fn Packet.best(self, treatment: Str) -> Int {
 
 // The sowings that are growing or counted, and large enough with their replicates.
 fn Packet.large_sowings(self) -> List<Sowing> {
-  live = @dishes.filter(it => it.outcome is :growing | :counted(_)).map(it => it.sowing)
-  live.filter(own => {
-    replicates = live.filter(it => (it.pretreatment, it.sown_on) == (own.pretreatment, own.sown_on))
-    replicates.sum(it => it.seeds) >= min(10, @details.test_size)
+  live = @dishes.filter(it => it.outcome is :growing | :counted(_))
+  live.map(it => it.sowing).filter(own => {
+    that_day = live.filter(it => it.sowing.sown_on == own.sown_on)
+    @is_enough(that_day.filter(it => it.sowing.pretreatment == own.pretreatment))
   })
 }
 
@@ -245,7 +252,14 @@ fn Packet.sow(edit self, client: TestClient, person: Person, edit dice: random.R
   }
 
   outcome = if sprouted is some(seeds) { Outcome.counted(seeds) } else { Outcome.growing }
-  @dishes.push(Dish { id: client.send(call), sowing, sown_by: person, outcome, outcome_by: person })
+  @dishes.push(Dish {
+    id: client.send(call),
+    sowing,
+    sown_by: person,
+    outcome,
+    outcome_by: person,
+    usual_size: @details.test_size,
+  })
 }
 
 fn Packet.change_dish(edit self, client: TestClient, person: Person, edit dice: random.Rng) {
@@ -399,7 +413,8 @@ test "the server agrees with a plain ledger" (seed: u64) with scenarios {
   set_time_limit(2m)
   play(() => {
     clients = [invited("ann").0, invited("bo").0, signed_in("admin")]
-    var packets = [kangaroo_paw, Details { ..kangaroo_paw, number: "KP-2" }].map(details => Packet {
+    scarce = Details { ..kangaroo_paw, number: "KP-2", test_size: 4 }
+    var packets = [kangaroo_paw, scarce].map(details => Packet {
       id: enter(details, 300),
       details,
       received: 300,

@@ -74,6 +74,16 @@ pub fn of(batch: Batch, trials: [Trial]) -> Outlook {
   // pretreatment.
   claim are_series_of(result.series, batch, trials)
   claim is_charted(result.series)
+
+  // A test that had the usual number of seeds is judged, whatever that number has become.
+  claim every trial in trials {
+    if trial.outcome is :counted(_) and trial.sowing.seeds >= trial.kept_size(batch) {
+      any found in result.series {
+        viability.has_day(found, trial.sowing.pretreatment, trial.sowing.sown_on)
+      }
+    }
+  }
+
   claim result.interval_months == max(1, planned / pow2(decline_days(result.series).size))
 
   // It takes a clear fall between two results with one pretreatment, and enough seeds in each, to

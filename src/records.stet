@@ -37,7 +37,11 @@ pub data Batch {
   stock: Stock,
   entered_on: time.Date,
   standing: Standing = :in_use,
+  size_before_edits: SomeSeeds? = none,  // Editing its details sets this, to hold `older_size`.
 }
+
+// The usual test size that's kept for tests from an older release, which saved none of their own.
+pub fn Batch.older_size(self) -> SomeSeeds { @size_before_edits else @details.test_size }
 
 pub type Pretreatment = Text
   where not it.is_blank() and it.char_count() <= 40, "Enter a name of up to 40 characters."
@@ -74,7 +78,11 @@ pub data Trial {
   outcome: Outcome,
   outcome_by: Text,
   corrects: Corrected? = none,
+  usual_size: SomeSeeds? = none,  // Read this by `kept_size`.
 } where outcome.sprouted() <= sowing.seeds
+
+// The usual test size that its batch had when this was first recorded.
+pub fn Trial.kept_size(self, batch: Batch) -> SomeSeeds { @usual_size else batch.older_size() }
 
 // The id that this test was first recorded under, given the one that it has now.
 pub fn Trial.first_id(self, id: Str) -> Text { @corrects?.first_id else id }

@@ -131,6 +131,12 @@ pub State is saved_state.Stored {
     )
     proved require kept_corrections
 
+    kept_sizes = tx.keeps_rule(
+      "a test keeps the usual size that it was first recorded under",
+      store_rules.keeps_usual_sizes(before, after),
+    )
+    proved require kept_sizes
+
     kept_struck_out = tx.keeps_rule(
       "a test that's struck out stays so",
       store_rules.leaves_struck_out(before, after),

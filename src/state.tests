@@ -32,6 +32,7 @@ fn force_sowing(edit current: State, id: Str, sown_by: Str, seeds: SomeSeeds) {
     sown_by,
     outcome: :counted(0),
     outcome_by: sown_by,
+    usual_size: kangaroo_paw.test_size,
   })
 
   move_to_tested(edit current, seeds)
@@ -238,6 +239,38 @@ test "a correction takes the place of one test, and keeps its outcome" {
   })
 
   expect broken.contains("takes the place of one test")
+}
+
+fn set_usual_size(edit current: State, id: Str, size: SomeSeeds?) {
+  _ = current.trials.update(id, trial => { trial.usual_size = size })
+}
+
+test "a test keeps the usual size that it was first recorded under" {
+  (id, size) = (each("first", "next"), each(none, some(8)))
+  is_correction = each(true, false)
+  resizing = broken_by("cleo", db => {
+    if is_correction {
+      force_correction(edit db, "cleo", 5)
+    } else {
+      force_sowing(edit db, "next", "cleo", 5)
+    }
+
+    set_usual_size(edit db, id, size)
+  })
+
+  expect resizing.contains("keeps the usual size")
+}
+
+test "an edit keeps the usual size for tests that have none of their own" {
+  held: SomeSeeds? = each(none, 8, 20)
+  editing = broken_by("cleo", db => {
+    _ = db.batches.update("paw", batch => {
+      batch.details.test_size = 8
+      batch.size_before_edits = held
+    })
+  })
+
+  expect if held == 20 { editing == "" } else { editing.contains("keeps the usual size") }
 }
 
 test "a batch's seeds tested are the sum of its tests" {

@@ -92,6 +92,22 @@ pub fn waits_for_counts(before: State, after: State, now: Moment) -> Bool {
   )
 }
 
+// A test is given its batch's usual size, and no correction or edit changes that afterwards.
+pub fn keeps_usual_sizes(before: State, after: State) -> Bool {
+  of_tests = after.trials.all_changes(before.trials, (id, _, new_trial) => {
+    now = new_trial else return true
+    earlier = before.trials.get(id) else before.trials.get(now.corrects?.id else id)
+    if earlier is some(was) { return now.usual_size == was.usual_size }
+    now.usual_size == after.batches.get(now.batch_id)?.details.test_size
+  })
+
+  of_older_tests = after.batches.all_changes(before.batches, (_, old_batch, new_batch) => {
+    old_batch is none or new_batch?.older_size() == old_batch?.older_size()
+  })
+
+  of_tests and of_older_tests
+}
+
 // ## The record
 
 pub fn keeps_batches(before: State, after: State) -> Bool {

@@ -89,6 +89,7 @@ export mutation sow(
     sown_by: tx.user_id,
     outcome,
     outcome_by: tx.user_id,
+    usual_size: batch.details.test_size,
   })
 
   history.record(edit db, edit tx, batch_id, :sown(sowing))

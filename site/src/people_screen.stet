@@ -45,7 +45,9 @@ view InviteForm() {
         for role in Role.all { <option value={role}>{role.name}</option> }
       </select>
     </label>
-    <p class="muted">"A curator can demote or disable any other curator, including you. That withdraws their unaccepted invitations."</p>
+    <p class="muted">
+      "A curator can demote or disable any other curator, including you. That withdraws their unaccepted invitations."
+    </p>
     <footer><button class="primary">"Invite"</button></footer>
   </form>
 }
