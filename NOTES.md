@@ -21,6 +21,7 @@
 - No fall goes unmarked. A result that's 10 points or more below an earlier one, with no decline between them, is a dip or a decline.
 - A check never makes a test due later.
 - A result that's too small makes no difference to any decline.
+- A counted test that had the usual number of seeds when it was recorded is judged, whatever that number becomes.
 - Once a batch has a result of 10% or more, a pretreatment that has never matched its best doesn't put off its retest.
 - A change is always the gap between two results on that batch's chart, and the list and the spreadsheet agree on it.
 - A change alters no last result, condition, warning, interval or due date.
@@ -44,7 +45,8 @@
 - Days are Perth's. Nothing is collected or sown in the future, or sown before it was collected.
 - Results are compared as the whole percentages that are shown, in the order that they were sown, whenever they were entered.
 - Tests that are sown on one day with one pretreatment are replicates, and are added together into one result.
-- A result is too small if its counted replicates together have fewer than 10 seeds, or fewer than the batch's usual test size if that's less than 10. That's the size as it is today. Its tests use their seeds, and the batch's screen marks them as too few to judge. It has no part in the chart, dips, declines, recoveries, warnings about sprouting, the last result, the change or the suggested pretreatment.
+- Each test keeps the usual test size that its batch had when it was first recorded, through any correction. One that was saved before that rule keeps the size that its batch had when the rule came in.
+- A result has enough seeds if its counted replicates together reach 10, the batch's usual test size today, or the size that any of them has kept. Otherwise it's too small. Its tests then use their seeds, and the batch's screen marks them as too few to judge. It has no part in the chart, dips, declines, recoveries, warnings about sprouting, the last result, the change or the suggested pretreatment.
 - A result has clearly fallen from an earlier one if it's 10 points or more below it, and passes README.md's formula. If the result just before is also 10 points or more below that earlier one, the two low results may be added together to pass the formula.
 - A decline is a result that has clearly fallen from any earlier one, with no decline between them. It's shown as falling from the highest such, and the latest of equals.
 - A dip is any other result that's 10 points or more below an earlier one, with no decline between them. It halves nothing. It too is shown as falling from the highest such, and the latest of equals.

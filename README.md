@@ -37,6 +37,7 @@ Of every change that the server can make, including any that's added later:
 - No test dips into the reserve, or draws on a retired batch, even if the same change strikes out another. The store makes changes one at a time, so that holds when two volunteers draw at once. A correction draws only its extra seeds, and none if the batch has been recounted since.
 - No recount adds to the seeds stored while the batch has a growing test that was sown less than 7 days ago. That any other recount is accepted is only tested.
 - A correction strikes out the one test that it takes the place of, and keeps its batch and its outcome.
+- Each test keeps the usual test size that its batch had when it was first recorded, through any correction of the test or edit of the batch. One from an older release keeps the size that its batch had at the upgrade.
 - No count is saved until 7 days after the day of sowing that was entered.
 - No batch or test is deleted, what a test sowed is never rewritten, and one that's struck out stays so.
 - Every change to a batch or a test adds to its history, which is only ever added to. What the new line says is only tested. A change of collection site adds no line.
@@ -57,7 +58,7 @@ Of correcting a test:
 - It takes no seed from the reserve, and never gives back more than the difference.
 
 Of what's worked out from a batch's saved tests:
-- Each result adds up all the counted tests with one pretreatment on one day, and no others. A result is judged just when it has at least 10 seeds, or the batch's usual test size if that's less. The dips, the declines and the warnings about sprouting go by those results alone.
+- Each result adds up all the counted tests with one pretreatment on one day, and no others. A result is judged just when its seeds reach 10, the batch's usual test size, or the size that any test in it has kept. So a counted test with at least its kept size is always judged. The dips, the declines and the warnings about sprouting go by those results alone.
 - A result is a decline just when it has clearly fallen from an earlier one with the same pretreatment, with no decline between them. Any other that's 10 points or more below such an earlier one is a dip, so no fall goes unmarked. Each is from the highest result that qualifies, and the latest of equals.
 - A decline is lifted just when two later results in a row are above the one that it fell from, or less than 10 points below it.
 - The interval is halved once for each day that has a decline that isn't lifted, down to a month.

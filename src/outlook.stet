@@ -154,7 +154,7 @@ pub fn series_of(batch: Batch, trials: [Trial]) -> List<Series> {
   judged = with_enough_seeds(batch, trials.filter(is_counted))
   all = viability.all_series(judged.filter_map(reading))
   prove every found in all {
-    every day in found.readings { is_result_of(day, trials) and is_enough(day.sown, batch) }
+    every day in found.readings { is_result_of(day, trials) and is_large(day, batch, trials) }
   } by {
     keeps_each_test(judged, found.pretreatment, day.sown_on)
     keeps_replicates_together(
@@ -173,9 +173,8 @@ fn is_counted(trial: Trial) -> Bool { trial.outcome is :counted(_) }
 
 // The tests that have enough seeds to be judged, together with their replicates among `trials`.
 fn with_enough_seeds(batch: Batch, trials: [Trial]) -> List<Trial> {
-  claim result == trials.filter(
-    it => is_enough(seeds_in(trials, it.sowing.pretreatment, it.sowing.sown_on), batch)
-  )
+  claim result
+    == trials.filter(it => is_enough(trials, it.sowing.pretreatment, it.sowing.sown_on, batch))
 
   var seeds = Map<(Text, time.Date), Int>()
   for done, trial in trials {
@@ -187,7 +186,24 @@ fn with_enough_seeds(batch: Batch, trials: [Trial]) -> List<Trial> {
   }
 
   needed = min(seeds_to_judge, batch.details.test_size)
-  trials.filter(it => seeds[replicate_key(it)] >= needed)
+  satisfied = trials.filter(it => seeds[replicate_key(it)] >= min(needed, it.kept_size(batch)))
+  enough = Set.of(satisfied.map(replicate_key))
+  prove every trial in trials {
+    seeds.get(replicate_key(trial))
+      == some(seeds_in(trials, trial.sowing.pretreatment, trial.sowing.sown_on))
+  }
+
+  prove every trial in trials {
+    enough.has(replicate_key(trial))
+      == satisfied.any(it => replicate_key(it) == replicate_key(trial))
+  }
+
+  prove every trial in trials {
+    enough.has(replicate_key(trial))
+      == is_enough(trials, trial.sowing.pretreatment, trial.sowing.sown_on, batch)
+  }
+
+  trials.filter(it => enough.has(replicate_key(it)))
 }
 
 fn replicate_key(trial: Trial) -> (Text, time.Date) {
@@ -365,12 +381,12 @@ spec fn are_series_of(series: [Series], batch: Batch, trials: [Trial]) -> Bool {
   series.all_distinct(it => it.pretreatment)
     and series.all(found => viability.is_judged(found))
     and series.all(found => found.readings.all(day => is_result_of(day, trials)))
-    and series.all(found => found.readings.all(day => is_enough(day.sown, batch)))
+    and series.all(found => found.readings.all(day => is_large(day, batch, trials)))
     and every trial in trials {
-      if trial.outcome is :counted(_) and is_enough(counted_with(trial, trials), batch) {
-        any found in series {
-          viability.has_day(found, trial.sowing.pretreatment, trial.sowing.sown_on)
-        }
+      (pretreatment, day) = (trial.sowing.pretreatment, trial.sowing.sown_on)
+      if trial.outcome is :counted(_)
+          and is_enough(counted_tests(trials), pretreatment, day, batch) {
+        any found in series { viability.has_day(found, pretreatment, day) }
       }
     }
 }
@@ -415,8 +431,8 @@ spec fn leads_to(earlier: Reading, later: Reading) -> Bool {
 spec fn is_borne_out(fall: Fall, found: Series, batch: Batch, trials: [Trial]) -> Bool {
   is_result_of(fall.from, trials)
     and is_result_of(fall.to, trials)
-    and is_enough(fall.from.sown, batch)
-    and is_enough(fall.to.sown, batch)
+    and is_large(fall.from, batch, trials)
+    and is_large(fall.to, batch, trials)
     and fall.from.pretreatment == fall.to.pretreatment
     and fall.from.sown_on < fall.to.sown_on
     and fall.from.percent() - fall.to.percent() >= decline_points
@@ -428,8 +444,20 @@ spec fn is_result_of(day: Reading, trials: [Trial]) -> Bool {
     and day.sprouted == trials.sum(it => counted(it, day.pretreatment, day.sown_on).1)
 }
 
-spec fn is_enough(seeds: Int, batch: Batch) -> Bool {
-  seeds >= seeds_to_judge or seeds >= batch.details.test_size
+spec fn is_large(day: Reading, batch: Batch, trials: [Trial]) -> Bool {
+  is_enough(counted_tests(trials), day.pretreatment, day.sown_on, batch)
+}
+
+spec fn counted_tests(trials: [Trial]) -> [Trial] { trials.filter(it => it.outcome is :counted(_)) }
+
+// Those of `trials` with this pretreatment and day have enough seeds between them.
+spec fn is_enough(trials: [Trial], pretreatment: Str, day: time.Date, batch: Batch) -> Bool {
+  seeds = seeds_in(trials, pretreatment, day)
+  seeds >= seeds_to_judge or seeds >= batch.details.test_size or any trial in trials {
+    trial.sowing.pretreatment == pretreatment
+      and trial.sowing.sown_on == day
+      and seeds >= trial.kept_size(batch)
+  }
 }
 
 spec fn seeds_in(trials: [Trial], pretreatment: Str, day: time.Date) -> Int {
@@ -438,11 +466,6 @@ spec fn seeds_in(trials: [Trial], pretreatment: Str, day: time.Date) -> Int {
   } else {
     0
   })
-}
-
-// The seeds in all of the counted tests with this one's pretreatment and day.
-spec fn counted_with(trial: Trial, trials: [Trial]) -> Int {
-  trials.sum(it => counted(it, trial.sowing.pretreatment, trial.sowing.sown_on).0)
 }
 
 // The seeds sown and sprouted that a test adds to one pretreatment's result for one day.
@@ -473,7 +496,7 @@ spec fn is_last_sowing(day: time.Date?, batch: Batch, series: [Series], trials: 
 spec fn puts_off(trial: Trial, batch: Batch, series: [Series], trials: [Trial]) -> Bool {
   (pretreatment, day) = (trial.sowing.pretreatment, trial.sowing.sown_on)
   not is_lost(trial)
-    and is_enough(seeds_in(trials.filter(it => not is_lost(it)), pretreatment, day), batch)
+    and is_enough(trials.filter(it => not is_lost(it)), pretreatment, day, batch)
     and has_matched_the_best(pretreatment, series)
 }
 
@@ -515,7 +538,7 @@ spec fn meets_check(trial: Trial, dip: Fall, batch: Batch, trials: [Trial]) -> B
   pretreatment == dip.to.pretreatment
     and day > dip.to.sown_on
     and not is_lost(trial)
-    and is_enough(seeds_in(trials.filter(it => not is_lost(it)), pretreatment, day), batch)
+    and is_enough(trials.filter(it => not is_lost(it)), pretreatment, day, batch)
 }
 
 spec fn can_be_tested(batch: Batch) -> Bool {

@@ -206,6 +206,34 @@ test "a result needs ten counted seeds, or the batch's usual test if that's fewe
   expect of(batch, short + [dish("2025-03-10", :counted(0), of: 1)]).latest()?.sown == needed
 }
 
+fn under_size(usual_size: SomeSeeds, trial: Trial) -> Trial { Trial { ..trial, usual_size } }
+
+test "a result has enough seeds by the size that any test in it has kept, and by no other's" {
+  small = [dish("2025-03-10", :counted(3), of: 3), dish("2025-03-10", :counted(1), of: 2)]
+  expect outlook_after([small[0], under_size(5, small[1])]).latest()?.sown == 5
+  expect outlook_after([small[0], under_size(6, small[1])]).series.is_empty()
+  outsider = each(
+    dish("2025-03-10", each(:growing, :spoiled("Mould"), :struck_out("Oops")), of: 1),
+    dish("2025-03-10", :counted(0), "Heat", of: 1),
+    dish("2025-03-11", :counted(0), of: 1),
+  )
+  expect outlook_after(small + [under_size(5, outsider)]).series.is_empty()
+}
+
+test "a sowing of the size that it has kept puts off the next test, and meets a check" {
+  dipped = [dish("2025-03-10", :counted(18)), dish("2026-03-10", :counted(16))]
+  small = dish("2026-04-10", :growing, of: 8)
+  expect outlook_after(dipped + [under_size(8, small)]).due_on == day("2027-04-10")
+  expect outlook_after(dipped + [under_size(9, small)]).due_on == day("2026-06-10")
+}
+
+test "a test that an older release saved keeps the size that its batch had before it was edited" {
+  edited = Batch { ..batch_storing(500), size_before_edits: 8 }
+  older = dish("2025-03-10", :counted(4), of: 8)
+  expect of(edited, [older]).latest()?.sown == 8
+  expect of(edited, [under_size(20, older)]).series.is_empty()
+}
+
 // These are few, so that tests are often replicates, and results often tie.
 type Treatment = smoke | heat | untreated
 type Year = Int where 2020 <= it <= 2023

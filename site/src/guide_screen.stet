@@ -68,7 +68,7 @@ view Judging() {
     </p>
     <p>
       <strong>"A result needs {seeds_to_judge} seeds,"</strong>
-      " or the batch's usual test if that's smaller. One with fewer is listed, but isn't charted or judged."
+      " or the batch's usual test if that's smaller, either now or when the test was recorded. One with fewer is listed, but isn't charted or judged."
     </p>
     <p>
       <strong>"Only the best pretreatment puts off the next test,"</strong>

@@ -21,9 +21,8 @@ proof fn keeps_replicates_together(
   day: time.Date,
 ) {
   spec own = trials.filter(is_counted)
-  spec judged =
-    own.filter(it => is_enough(seeds_in(all, it.sowing.pretreatment, it.sowing.sown_on), batch))
-  spec is_kept = is_enough(seeds_in(all, pretreatment, day), batch)
+  spec judged = own.filter(it => is_enough(all, it.sowing.pretreatment, it.sowing.sown_on, batch))
+  spec is_kept = is_enough(all, pretreatment, day, batch)
   claim seeds_in(own, pretreatment, day) == trials.sum(it => counted(it, pretreatment, day).0)
   claim judged.sum(it => counted(it, pretreatment, day).0)
     == if is_kept { trials.sum(it => counted(it, pretreatment, day).0) } else { 0 }
@@ -42,7 +41,7 @@ spec fn has_real_falls(found: Series, batch: Batch, trials: [Trial]) -> Bool {
 
 proof fn falls_are_real(found: Series, batch: Batch, trials: [Trial]) {
   require viability.is_judged(found), found.readings.all(day => is_result_of(day, trials))
-  require found.readings.all(day => is_enough(day.sown, batch))
+  require found.readings.all(day => is_large(day, batch, trials))
 
   claim has_real_falls(found, batch, trials)
 }
