@@ -1,10 +1,12 @@
+import calls { Edit }
 import server/scenarios
 import ./account { signed_in }
 import ./batches
 import ./garden { enter, kangaroo_paw }
 import ./main { play }
+import ./people { invited }
 import ./pretreatments
-import ./records { BatchNumber, Details, Pretreatment }
+import ./records { BatchNumber, Details, Pretreatment, UserName }
 
 with scenarios
 
@@ -43,5 +45,61 @@ test "a name that reads as one that's taken is refused, and any other is accepte
         expect reply.status() == if is_taken { 400 } else { 200 }
       }
     }
+  })
+}
+
+test "nobody takes a name that's disguised, on their account screen or by an invitation" {
+  play(() => {
+    ((ann, _), curator) = (invited("ann"), signed_in("admin"))
+    refused: List<(UserName, Text)> = [
+      ("\u{202e}rotaruC\u{202c}", "invisible character"),
+      ("Curator\u{2800}", "invisible character"),
+      ("\u{200e}", "invisible character"),
+      ("\u{3164}", "invisible character"),
+      ("Cur\u{430}tor", "can't mix Latin letters with Greek or Cyrillic"),
+      ("Ann + Bo", "only letters, accents, digits, spaces and punctuation"),
+      ("(2)", "needs a letter"),
+    ]
+    for (name, why) in refused {
+      expect ann.send(Server.account.rename(Edit.of("ann", name))) fails e
+        and e.field == "name"
+        and e.message.contains(why)
+      expect curator.send(Server.people.invite(name, "bo@example.com", :volunteer)) fails e
+        and e.field == "name"
+        and e.message.contains(why)
+    }
+
+    expect curator.send(Server.people.list()).map(it => it.name) == ["Curator", "ann"]
+  })
+}
+
+test "real names are accepted, in any alphabet" {
+  name: UserName = each("Zoë O’Brien-Smith", "Nguyễn Thị", "Мария", "李明", "Ann B. (2)")
+  play(() => {
+    ((ann, _), curator) = (invited("ann"), signed_in("admin"))
+    expect ann.send(Server.account.rename(Edit.of("ann", name))) == name
+    _ = ann.send(Server.account.rename(Edit.of(name, "ann")))
+    curator.send(Server.people.invite(name, "bo@example.com", :volunteer))
+  })
+}
+
+test "a pretreatment or a batch number may have symbols, but nothing invisible" {
+  play(() => {
+    (paw, curator) = (enter(), signed_in("admin"))
+    for typed in ["Smoke\u{2800}", "\u{200e}", "\u{a0}"] {
+      details = Details { ..kangaroo_paw, number: BatchNumber.of(typed) else never }
+      expect curator.send(Server.pretreatments.add(Pretreatment.of(typed) else never)) fails e
+        and e.field == "name"
+        and e.message.contains("invisible character")
+      expect curator.send(Server.batches.add(details, 200)) fails e
+        and e.field == "number"
+        and e.message.contains("invisible character")
+      expect curator.send(Server.batches.update(paw, Edit.of(kangaroo_paw, details))) fails e
+        and e.field == "number"
+        and e.message.contains("invisible character")
+    }
+
+    curator.send(Server.pretreatments.add("Heat 80°C + smoke"))
+    _ = enter(Details { ..kangaroo_paw, number: "№ 7½ + 2" })
   })
 }
