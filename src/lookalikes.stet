@@ -11,3 +11,57 @@ pub fn key_of(name: Str) -> Text {
 
   unicode.name_key(unicode.words(drawn).join(" "))
 }
+
+// Why something may not be given a name. The types of names can't say this, since they have to go
+// on reading those that are already saved.
+pub table Flaw    | message: Str {
+  invisible       | "That has an invisible character. Clear it and type it afresh, without pasting."
+  symbol          | "A name can have only letters, accents, digits, spaces and punctuation."
+  no_letter       | "A name needs a letter."
+  mixed_alphabets | "A name can't mix Latin letters with Greek or Cyrillic ones."
+}
+
+// For a new pretreatment or batch number.
+pub fn flaw_in_label(label: Str) -> Flaw? {
+  if unicode.trim(label).is_empty() or has_any(label, is_invisible) { :invisible } else { none }
+}
+
+// For a person's new name.
+pub fn flaw_in_name(name: Str) -> Flaw? {
+  if flaw_in_label(name) is some(flaw) { return flaw }
+  if has_any(name, it => not suits_a_name(it)) { return :symbol }
+  if not has_any(name, unicode.is_letter) { return :no_letter }
+  has_latin = has_any(name, it => unicode.script(it) is :latin)
+  has_its_twins =
+    has_any(name, it => unicode.is_letter(it) and unicode.script(it) is :greek | :cyrillic)
+  if has_latin and has_its_twins { :mixed_alphabets } else { none }
+}
+
+// Unicode counts these as letters, marks or symbols, but they're meant to leave no ink.
+const blanks = [
+  '\u{2800}',                // a blank braille cell
+  '\u{2d7f}', '\u{1107f}',   // the joiners of Tifinagh and Brahmi
+  '\u{303f}', '\u{16fe4}',   // the fillers of Chinese and Khitan
+  '\u{fffc}',                // where a picture was, in pasted text
+  '\u{13441}', '\u{13442}',  // blank hieroglyphs
+  '\u{1d159}',               // a musical note with no head
+]
+
+// A font may draw nothing for a character that's private or unassigned, so those count too.
+fn is_invisible(char: Char) -> Bool {
+  if unicode.category(char) is :space_separator { return false }
+  not unicode.is_printable(char) or unicode.is_default_ignorable(char) or blanks.has(char)
+}
+
+fn suits_a_name(char: Char) -> Bool {
+  label = unicode.category(char).label
+  label.starts_with("L") or label.starts_with("P") or label is "Mn" | "Mc" | "Nd" | "Zs"
+}
+
+fn has_any(text: Str, is_wanted: fn(Char) -> Bool) -> Bool {
+  for char in text.chars {
+    if is_wanted(char) { return true }
+  }
+
+  false
+}

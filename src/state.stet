@@ -197,6 +197,10 @@ pub State is saved_state.Stored {
     )
     proved require kept_names_apart
 
+    kept_names_plain =
+      tx.keeps_rule("no new name is disguised", store_rules.new_names_are_plain(before, after))
+    proved require kept_names_plain
+
     kept_recorded = tx.keeps_rule(
       "each change to a batch or a test goes in its history",
       store_rules.is_in_history(before, after),

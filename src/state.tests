@@ -114,6 +114,22 @@ test "nobody is given a name that someone else has, though two who share one can
   expect broken_from(before, "ann", db => force_sowing(edit db, "next", "ann", 5)) == ""
 }
 
+fn set_number(edit current: State, number: records.BatchNumber) {
+  _ = current.batches.update("paw", batch => { batch.details.number = number })
+}
+
+test "no new name is disguised, but one that's saved stays" {
+  expect broken_by("ann", db => db.names.put("ann", "\u{410}nn")).contains("disguised")
+  expect broken_by("cleo", db => db.pretreatments.put("2", "Cold\u{2800}")).contains("disguised")
+  expect broken_by("cleo", db => set_number(edit db, "KP-1\u{200e}")).contains("disguised")
+
+  var before = sample_state()
+  before.names.put("ann", "\u{410}nn")
+  set_number(edit before, "KP-1\u{200e}")
+  expect broken_from(before, "ann", db => force_sowing(edit db, "next", "ann", 5)) == ""
+  expect broken_from(before, "cleo", db => set_reserve(edit db, 5)) == ""
+}
+
 // Adds an account that has yet to choose a password, and returns its id.
 fn add_invitee(edit tx: saved_state.Tx, name: Str) -> Text {
   members.add_account(edit tx, "{name}@example.com", members.no_password(), database).id

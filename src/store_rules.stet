@@ -190,6 +190,21 @@ pub fn keeps_names_apart(before: State, after: State) -> Bool {
   })
 }
 
+// This leaves alone what's already saved.
+pub fn new_names_are_plain(before: State, after: State) -> Bool {
+  after.names.all_new_values(before.names, it => it, name => lookalikes.flaw_in_name(name) is none)
+    and after.pretreatments.all_new_values(
+      before.pretreatments,
+      it => it,
+      name => lookalikes.flaw_in_label(name) is none,
+    )
+    and after.batches.all_new_values(
+      before.batches,
+      it => it.details.number,
+      number => lookalikes.flaw_in_label(number) is none,
+    )
+}
+
 pub fn keeps_inviters(before: State, after: State, accounts: Members, user_id: Str) -> Bool {
   after.inviters.all_changes(before.inviters, (id, _, inviter) => {
     if inviter is some(sender_id) {
