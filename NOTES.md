@@ -78,8 +78,11 @@
 - No seed is withdrawn for regrowing. The curator retires the batch, whose counts stay as they were, and enters the harvest as a new one.
 - The pretreatment that's suggested for a test is the one that needs a check, or else the one with the batch's best result, or else Untreated.
 - A retired batch takes no new tests and gives no warnings, and its seeds are left out of the total stored. But its growing tests can still be counted. Entering a fresh collection for a batch retires it, and a curator can bring it back.
-- No two batches have the same number, and no two pretreatments or people the same name, whatever their capitals, extra spaces or invisible characters. A pretreatment is never renamed or removed, and someone who has left keeps their name.
+- No two batches have the same number, and no two pretreatments or people the same name, whatever their capitals or extra spaces. A pretreatment is never renamed or removed, and someone who has left keeps their name.
 - Disabling or demoting a curator withdraws, for good, every unaccepted invitation that they were the last to send, which frees its name and address. Changing an invitee's role, or their asking for a new link, doesn't change who sent it.
+- A person's new name needs a letter, and may have only letters, accents, digits, spaces and punctuation, none of them invisible. It can't mix Latin letters with Greek or Cyrillic ones. A new pretreatment or batch number may have symbols, but nothing invisible. Each refusal says why.
+- Tabs, line breaks, joiners, variation selectors, blanks such as the empty braille cell, and private or unassigned characters all count as invisible.
+- A name or a number that's already saved stays, and can be saved again unchanged, as when its batch is edited.
 - Tests and history are shown under the names that people have now.
 - The batches spreadsheet's last column, "Change", is a plain number such as -12, 0 or 8, and is empty where the list has a dash.
 - The tests spreadsheet's last column, "Judged as", has too few, dip, decline, lifted decline, or nothing. Only counted tests fill it. There and in the table of tests, each replicate has the mark of its whole result.

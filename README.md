@@ -42,7 +42,8 @@ Of every change that the server can make, including any that's added later:
 - No batch or test is deleted, what a test sowed is never rewritten, and one that's struck out stays so.
 - Every change to a batch or a test adds to its history, which is only ever added to. What the new line says is only tested. A change of collection site adds no line.
 - Nobody records a test or a result under someone else's account.
-- Nobody is given a name that someone else has, though two people who already shared one keep it. Which names count as the same is only tested, and two can still look alike on the screen, through a Cyrillic a or some invisible characters.
+- Nobody is given a name that someone else has, though two people who already shared one keep it. Which names count as the same is only tested.
+- Every new name, pretreatment and batch number passes the check for disguises. What that check refuses, such as invisible characters, is only tested. Other lookalikes can still pass, such as a 0 for an O, a name that's wholly in Cyrillic, or a Latin name with a letter from another alphabet. Names that were saved before the check stay as they are.
 - A volunteer never changes a result that someone else entered, or strikes out a test that someone else sowed.
 - A volunteer adds at most 2,000 lines of history in a day. Counting their lines is only tested.
 - Only a curator enters, edits, recounts or retires a batch, sets its collection site, adds a pretreatment, or sets someone else's name.

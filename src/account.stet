@@ -22,6 +22,11 @@ pub fn is_name_free(db: State, user_id: Str, name: Str) -> Bool {
 }
 
 pub fn set_name(edit db: State, user_id: Str, name: UserName) {
+  is_new = db.names.get(user_id) != name
+  if is_new and lookalikes.flaw_in_name(name) is some(flaw) {
+    fail calls.invalid(flaw.message, field: "name")
+  }
+
   if not is_name_free(db, user_id, name) {
     fail calls.invalid("Someone else has that name. Add a surname or an initial.", field: "name")
   }

@@ -75,3 +75,10 @@ test "nobody can join by themselves" with scenarios, test_tabs {
     expect anonymous().send(Server.account.sign_in("mal@example.com", "a-password")) fails _
   })
 }
+
+test "a name that's already saved can be saved again, though nobody could now be given it" {
+  var db = State {}
+  db.names.put("ann", "Ann + Bo")
+  set_name(edit db, "ann", "Ann + Bo")
+  expect set_name(edit db, "ann", "Ann + Cy") fails e and e.message.contains("only letters")
+}

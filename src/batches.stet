@@ -133,6 +133,11 @@ export mutation set_retired(
 }
 
 fn check_details(db: State, id: Str, wanted: Details, today: time.Date) {
+  is_new = db.batches.get(id)?.details.number != wanted.number
+  if is_new and lookalikes.flaw_in_label(wanted.number) is some(flaw) {
+    fail calls.invalid(flaw.message, field: "number")
+  }
+
   if holders_of(db, wanted.number).first_where(it => it.0 != id) is some((_, holder)) {
     fail calls.invalid(
       "A batch of {holder.details.species} already has that number.",

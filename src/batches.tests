@@ -216,3 +216,12 @@ test "a test that's struck out doesn't hold back the day of collection" {
     expect curator.send(Server.batches.details(paw)).collected_on == day("2024-01-15")
   })
 }
+
+test "a batch whose number was saved with an invisible character can still be edited" {
+  (details, today) = (Details { ..kangaroo_paw, number: "KP-1\u{2800}" }, day("2027-03-01"))
+  var db = State {}
+  db.batches.put("paw", Batch { details, stock: Stock(200), entered_on: today })
+  check_details(db, "paw", Details { ..details, shelf: "Freezer" }, today)
+  expect check_details(db, "paw", Details { ..details, number: "KP-2\u{2800}" }, today) fails e
+    and e.message.contains("invisible")
+}

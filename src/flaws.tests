@@ -1,6 +1,7 @@
 // What a new name may be made of, tried on whole classes of characters.
 import unicode
 import ./lookalikes { flaw_in_label, flaw_in_name }
+import ./records { BatchNumber, Pretreatment, UserName }
 
 // Every character that has this Unicode property.
 fn all_with(property: Str) -> List<Char> {
@@ -26,7 +27,8 @@ test "nor does a blank, or a character that has no agreed shape" {
 test "any space may part two words, but spaces alone are no name" {
   for char in all_with("Zs") {
     expect flaw_in_name("Ann{char}Lee") is none and flaw_in_label("Hot{char}water") is none
-    expect flaw_in_name("{char}") is not none and flaw_in_label("{char}") is not none
+    expect UserName.of("{char}") is none
+    expect Pretreatment.of("{char}") is none and BatchNumber.of("{char}") is none
   }
 }
 

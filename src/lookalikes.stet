@@ -23,7 +23,7 @@ pub table Flaw    | message: Str {
 
 // For a new pretreatment or batch number.
 pub fn flaw_in_label(label: Str) -> Flaw? {
-  if unicode.trim(label).is_empty() or has_any(label, is_invisible) { :invisible } else { none }
+  if has_any(label, is_invisible) { :invisible } else { none }
 }
 
 // For a person's new name.

@@ -1,4 +1,5 @@
 import calls { Edit }
+import test_tabs { css }
 import server/scenarios
 import ./account { signed_in }
 import ./batches
@@ -11,15 +12,16 @@ import ./records { BatchNumber, Details, Pretreatment, UserName }
 with scenarios
 
 // What can stand for a space with no sign of it on a screen.
-table Gap          | text: Str {
-  plain            | " "
-  doubled          | "  "
-  no_break         | "\u{a0}"
-  tab              | "\t"
-  new_line         | "\n"
-  zero_width_space | " \u{200b}"
-  soft_hyphen      | "\u{ad} "
-  direction_mark   | " \u{200e} "
+table Gap          | text: Str    | is_only_spaces: Bool {
+  plain            | " "          | true
+  doubled          | "  "         | true
+  no_break         | "\u{a0}"     | true
+  thin             | "\u{2009}"   | true
+  tab              | "\t"         | false
+  new_line         | "\n"         | false
+  zero_width_space | " \u{200b}"  | false
+  soft_hyphen      | "\u{ad} "    | false
+  direction_mark   | " \u{200e} " | false
 }
 
 data Disguise { before: Gap?, between: Gap, after: Gap?, is_in_capitals: Bool }
@@ -29,7 +31,18 @@ fn Disguise.of(self, name: Str) -> Text {
   if @is_in_capitals { spaced.upper_ascii() } else { spaced }
 }
 
-test "a name that reads as one that's taken is refused, and any other is accepted" (
+fn Disguise.is_only_spaces(self) -> Bool {
+  [@before else :plain, @between, @after else :plain].all(it => it.is_only_spaces)
+}
+
+// A name that was saved with an invisible character still holds its place.
+test "a name reads the same in any disguise, and like no other" (disguise: Disguise) {
+  for name in ["Hot water", "Hot waters", "Hotwater"] {
+    expect (key_of(disguise.of(name)) == key_of("Hot water")) == (name == "Hot water")
+  }
+}
+
+test "a name that reads as one that's taken is refused, and any other that's visible is accepted" (
   disguise: Disguise,
 ) {
   play(() => {
@@ -42,7 +55,7 @@ test "a name that reads as one that's taken is refused, and any other is accepte
         curator.post_call(Server.batches.add(details, 200)),
       ]
       for reply in replies {
-        expect reply.status() == if is_taken { 400 } else { 200 }
+        expect reply.status() == if is_taken or not disguise.is_only_spaces() { 400 } else { 200 }
       }
     }
   })
@@ -86,7 +99,7 @@ test "real names are accepted, in any alphabet" {
 test "a pretreatment or a batch number may have symbols, but nothing invisible" {
   play(() => {
     (paw, curator) = (enter(), signed_in("admin"))
-    for typed in ["Smoke\u{2800}", "\u{200e}", "\u{a0}"] {
+    for typed in ["Smoke\u{2800}", "\u{200e}"] {
       details = Details { ..kangaroo_paw, number: BatchNumber.of(typed) else never }
       expect curator.send(Server.pretreatments.add(Pretreatment.of(typed) else never)) fails e
         and e.field == "name"
@@ -101,5 +114,20 @@ test "a pretreatment or a batch number may have symbols, but nothing invisible" 
 
     curator.send(Server.pretreatments.add("Heat 80°C + smoke"))
     _ = enter(Details { ..kangaroo_paw, number: "№ 7½ + 2" })
+  })
+}
+
+test "a disguised name is explained in the form" with test_tabs {
+  play(() => {
+    tab = signed_in("admin").open_tab("/account")
+    tab.type("Your name", "Cleo\u{2800}")
+    tab.click("Save name")
+    expect tab.has_text(css("form:first-child"), "That has an invisible character.")
+    tab.visit("/people")
+    tab.type("Their name", "Cur\u{430}tor")
+    tab.type("Their email", "bo@example.com")
+    tab.click("Invite")
+    expect tab.texts(css(".field-error"))
+      == ["A name can't mix Latin letters with Greek or Cyrillic ones."]
   })
 }

@@ -9,6 +9,7 @@ import server/password_reset
 import ./account
 import ./account { UserName }
 import ./account_mail
+import ./lookalikes
 import ./roles
 import ./roles { Role }
 import ./state { database, State }
@@ -37,6 +38,7 @@ fn starting_name(db: State, user_id: Str) -> UserName {
     name = UserName.of("Curator {serial}") else panic("that's short enough")
   }
 
+  if lookalikes.flaw_in_name(name) is not none { panic("that's a plain name") }
   name
 }
 

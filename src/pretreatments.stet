@@ -32,6 +32,10 @@ pub fn names(db: State) -> List<Text> {
 export query list(_: User, db: State) -> List<Text> { names(db) }
 
 export mutation add(_: Staff, edit db: State, edit tx: Tx, name: Pretreatment) {
+  if lookalikes.flaw_in_label(name) is some(flaw) {
+    fail calls.invalid(flaw.message, field: "name")
+  }
+
   wanted = lookalikes.key_of(name)
   if names(db).first_where(it => lookalikes.key_of(it) == wanted) is some(twin) {
     fail calls.invalid("{twin} is already on the list.", field: "name")
