@@ -138,6 +138,79 @@ test "of two pretreatments on the last day, the change is that of the last resul
   })
 }
 
+// A test of 25 seeds on 1 March: its pretreatment, its year and how many sprouted.
+type Yearly = (Pretreatment, Int, SeedCount)
+
+fn every_order(tests: [Yearly]) -> List<List<Yearly>> {
+  if tests.is_empty() { return [[]] }
+  tests.flat_map(first => every_order(tests.filter(it => it != first)).map(rest => [first] + rest))
+}
+
+// Enters a batch for each order of these tests. Returns their change in the list and in the
+// spreadsheet, which has to be the same for all.
+fn change_after(tests: [Yearly]) -> (Text, Text) {
+  (curator, orders) = (signed_in("admin"), every_order(tests))
+  for i, order in orders {
+    id = enter(Details { ..tested_by_25, number: BatchNumber.of("B-{i}") else never }, 1_000)
+    for (pretreatment, year, sprouted) in order {
+      _ = curator.send(Server.trials.sow(id, sowing_of(25, pretreatment, "{year}-03-01"), sprouted))
+    }
+  }
+
+  (listed, sheet) =
+    (curator.open_tab("/batches").texts(css("tbody td:nth-child(5)")), changes(curator))
+  expect listed == List.filled(orders.size, listed[0])
+    and sheet == List.filled(orders.size, sheet[0])
+  (listed[0], sheet[0])
+}
+
+test "a control that's sown on the same days doesn't hide a fall" {
+  play(() => {
+    expect change_after([
+      ("Smoke", 2025, 23), ("Untreated", 2025, 3), ("Smoke", 2026, 3), ("Untreated", 2026, 4),
+    ]) == ("Down 80 points since March 2025", "-80")
+    expect signed_in("admin").open_tab("/batches").texts(css("tbody td:nth-child(4)"))
+      == List.filled(24, Text("16% Untreated"))
+  })
+}
+
+test "a later try of another pretreatment doesn't hide a fall" {
+  play(() => {
+    expect change_after([("Smoke", 2024, 24), ("Smoke", 2025, 17), ("Untreated", 2026, 3)])
+      == ("Down 28 points since March 2024", "-28")
+  })
+}
+
+test "of two pretreatments that share the last result, the lower step is the change" {
+  play(() => {
+    expect change_after([
+      ("Smoke", 2025, 24), ("Heat", 2025, 13), ("Smoke", 2026, 19), ("Heat", 2026, 19),
+    ]) == ("Down 20 points since March 2025", "-20")
+  })
+}
+
+test "an old best result doesn't hide a fall in the last" {
+  play(() => {
+    expect change_after([
+      ("Heat", 2023, 24), ("Heat", 2024, 24), ("Smoke", 2025, 22), ("Smoke", 2026, 10),
+    ]) == ("Down 48 points since March 2025", "-48")
+  })
+}
+
+test "a fall in a pretreatment that has neither the best result nor the last isn't the change" {
+  play(() => {
+    expect change_after([
+      ("Smoke", 2025, 23), ("Untreated", 2025, 5), ("Smoke", 2026, 23), ("Untreated", 2026, 3),
+    ]) == ("No change since March 2025", "0")
+  })
+}
+
+test "one result for each pretreatment is no change at all" {
+  play(() => {
+    expect change_after([("Smoke", 2025, 24), ("Untreated", 2026, 3)]) == ("–", "")
+  })
+}
+
 test "sorting puts the biggest fall first, and a dash last" {
   play(() => {
     curator = signed_in("admin")
