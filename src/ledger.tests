@@ -207,11 +207,22 @@ fn Packet.last_tried(self) -> List<Text> {
     .map(it => Text(it))
 }
 
-// The points by which a pretreatment's last result has changed, and since when.
-fn Packet.change(self, treatment: Str) -> (Int, time.Date)? {
-  results = @results(treatment).reversed()
-  (last, before) = (try results.get(0), try results.get(1))
-  (last.percent() - before.percent(), before.on)
+// The points by which it has changed, since when, and with which pretreatment.
+fn Packet.change(self) -> (Int, time.Date, Text)? {
+  var lowest: (Int, time.Date, Text)? = none
+  for treatment in treatments.sorted() {
+    if @best(treatment) < @best_of_all() and not @last_tried().has(treatment) { continue }
+    [.., before, last] = @results(treatment)[..] else continue
+    points = last.percent() - before.percent()
+    if lowest is some((low, since, _))
+        and (low < points or (low == points and since >= before.on)) {
+      continue
+    }
+
+    lowest = (points, before.on, Text(treatment))
+  }
+
+  lowest
 }
 
 fn Dish.is_open_to(self, person: Person) -> Bool {
@@ -383,7 +394,7 @@ fn expect_agreement(client: TestClient, packets: [Packet]) {
     }
 
     expect packet.last_tried().is_empty() or packet.last_tried().has(listing.latest_pretreatment)
-    change = packet.change(listing.latest_pretreatment)
+    change = packet.change()
     expect (listing.change_points, listing.change_since)
       == (change.map(it => it.0), change.map(it => it.1))
     expect sheet[i] == (change.map(it => "{it.0}") else "")

@@ -3,6 +3,7 @@
 part proofs/outlook
 
 import time
+import unicode
 import ../share/thresholds {
   comfortable_test_count, decline_points, months_to_check, poor_percent, seeds_to_judge,
 }
@@ -43,7 +44,16 @@ pub fn Change.points(self) -> Int {
 
 // The last step of the line on the chart that ends in the newest result.
 pub fn Outlook.change(self) -> Change? {
-  claim if is_charted(@series) { is_the_change(result, @latest(), @series) }
+  claim if is_charted(@series) { is_the_change(result, @series) }
+
+  // Whatever else is sown, the list shows a fall in the pretreatment that has worked best.
+  claim if is_charted(@series) {
+    every found in @series {
+      if has_the_best(found, @series) and found.readings[..] is [.., before, after] {
+        result is some(change) and change.points() <= after.percent() - before.percent()
+      }
+    }
+  }
 
   // Seed that has never done worse with any pretreatment is never said to be going down.
   claim if is_charted(@series) and result is some(change) and change.points() < 0 {
@@ -407,23 +417,43 @@ spec fn is_the_latest(latest: Reading?, series: [Series]) -> Bool {
   }
 }
 
-// It joins the last result to the latest on the chart that can be compared with it, if there's one.
-spec fn is_the_change(change: Change?, latest: Reading?, series: [Series]) -> Bool {
-  last = latest else return change is none
-  step = change else return every found in series {
-    every day in found.readings { not leads_to(day, last) }
-  }
+// It's the last step of a line that has the best result or the last, and no other such line's goes
+// before it. There's none just when each of those lines has only one result.
+spec fn is_the_change(change: Change?, series: [Series]) -> Bool {
+  step = change
+    else return every found in series { not is_followed(found, series) or found.readings.size < 2 }
 
-  step.to == last
-    and leads_to(step.from, last)
-    and series.any(found => found.readings.has(step.from))
+  series.any(found => {
+    is_followed(found, series)
+      and found.readings[..] is [.., from, to]
+      and step.from == from
+      and step.to == to
+  })
     and every found in series {
-      every day in found.readings { not leads_to(day, last) or day.sown_on <= step.from.sown_on }
+      if is_followed(found, series) and found.readings[..] is [.., from, to] {
+        goes_first(step, from, to)
+      }
     }
 }
 
-spec fn leads_to(earlier: Reading, later: Reading) -> Bool {
-  earlier.pretreatment == later.pretreatment and earlier.sown_on < later.sown_on
+spec fn is_followed(found: Series, series: [Series]) -> Bool {
+  has_the_best(found, series) or any day in found.readings { is_the_latest(day, series) }
+}
+
+spec fn has_the_best(found: Series, series: [Series]) -> Bool {
+  any own in found.readings {
+    every other in series {
+      every day in other.readings { day.percent() <= own.percent() }
+    }
+  }
+}
+
+// It's the lower step, or else the one that began later, or else it's no later by name.
+spec fn goes_first(step: Change, from: Reading, to: Reading) -> Bool {
+  (own, other) = (step.to.percent() - step.from.percent(), to.percent() - from.percent())
+  if own != other { return own < other }
+  if step.from.sown_on != from.sown_on { return step.from.sown_on > from.sown_on }
+  unicode.name_key(step.to.pretreatment) <= unicode.name_key(to.pretreatment)
 }
 
 // Both ends of the fall are what the tests with one pretreatment gave, and the later is clearly
