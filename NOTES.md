@@ -1,7 +1,7 @@
 # Notes
 
 ## Open questions
-1. **Is a change within one pretreatment what's wanted?** The ticket asks for "the last result less the result before it". After 95% with Hot water and then 10% Untreated, that would read "Down 85 points", and put sound seed first among those that are losing ground. But tests with different pretreatments are never compared as evidence of decline. So today the earlier result is the one before with the same pretreatment, and that batch has a dash. The cost is that trying another pretreatment takes an earlier fall out of this column, though not out of the batch's condition or warnings.
+None.
 
 ## Rules that always hold
 ### Seeds
@@ -61,7 +61,8 @@
 - A batch that's retired or has nothing spare is asked for no check, though its dips stay marked.
 - A batch's condition is the first that applies of Retired, Collect again, Needs a check, Has declined, and No decline or No result yet.
 - A batch's last result is the latest to be sown. Of several pretreatments on that day, it's the one that did best.
-- A batch's change is its last result less the one before it with the same pretreatment, in points, and is shown with the month in which that earlier one was sown. A retired batch has one too. If there's no such pair, the list has a dash, which sorts last in either direction.
+- A pretreatment's step is its own latest result less its own one before, in points. A batch's change is the lowest step of the pretreatments that have or share its best result, however low that is, or its last result (the same day and percentage). Of equal steps it's the one whose earlier result is latest, and then the first by name, whatever its capitals.
+- The list shows a change with its pretreatment, and the month in which the earlier result was sown. A retired batch has one too. If none of those pretreatments has a step, the list has a dash, which sorts last in either direction.
 - A batch with nothing above its reserve isn't listed as due, since it can't be tested. It's listed to be collected again.
 - A test is ready to count four weeks after it's sown, though a count is accepted after 7 days. A test can be spoiled at any time.
 - A batch is fading if, for any pretreatment, the latest result is under three quarters of an earlier one, and has clearly fallen from it. It's shown as falling from the highest such, and the earliest of equals.

@@ -113,17 +113,19 @@ test "a change is never from another pretreatment's result" {
     _ = desk.sow("2023-03-01", 24)
     _ = desk.sow("2024-03-01", 23)
     _ = desk.sow("2025-03-01", 2, pretreatment: "Untreated")
-    expect desk.shown() == ("8% Untreated | –", "")
+    expect desk.shown() == ("8% Untreated | Down 4 points since March 2023", "-4")
     latest = desk.sow("2026-03-01", 21)
     expect desk.shown() == ("84% Smoke | Down 8 points since March 2024", "-8")
 
     untreated = sowing_of(25, "Untreated", "2026-03-01")
-    _ = desk.curator.send(correction(latest.id, untreated, latest.outcome))
-    expect desk.shown() == ("84% Untreated | Up 76 points since March 2025", "76")
+    id = desk.curator.send(correction(latest.id, untreated, latest.outcome))
+    expect desk.shown() == ("84% Untreated | Down 4 points since March 2023", "-4")
+    desk.curator.send(Server.trials.count(Seen.of(Progress { ..latest, id }), 25))
+    expect desk.shown() == ("100% Untreated | Up 92 points since March 2025", "92")
   })
 }
 
-test "of two pretreatments on the last day, the change is that of the last result" {
+test "a rise in the last result hides no fall in another pretreatment, until it beats the best" {
   play(() => {
     desk = Desk()
     _ = desk.sow("2024-03-01", 23)
@@ -134,7 +136,9 @@ test "of two pretreatments on the last day, the change is that of the last resul
     desk.curator.send(Server.trials.count(Seen.of(heat), 20))
     expect desk.shown() == ("80% Smoke | Down 12 points since March 2024", "-12")
     desk.curator.send(Server.trials.count(Seen.of(Progress { ..heat, outcome: :counted(20) }), 21))
-    expect desk.shown() == ("84% Heat | Up 44 points since March 2025", "44")
+    expect desk.shown() == ("84% Heat | Down 12 points since March 2024", "-12")
+    desk.curator.send(Server.trials.count(Seen.of(Progress { ..heat, outcome: :counted(21) }), 24))
+    expect desk.shown() == ("96% Heat | Up 56 points since March 2025", "56")
   })
 }
 

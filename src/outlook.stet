@@ -42,7 +42,8 @@ pub fn Change.points(self) -> Int {
   @to.percent() - @from.percent()
 }
 
-// The last step of the line on the chart that ends in the newest result.
+// The lowest last step of the chart's lines that have the best result or the newest. The newest
+// alone may be a control's, which says nothing of a fall in the others.
 pub fn Outlook.change(self) -> Change? {
   claim if is_charted(@series) { is_the_change(result, @series) }
 
@@ -64,10 +65,69 @@ pub fn Outlook.change(self) -> Change? {
     }
   }
 
-  to = try @latest()
-  line = try @series.first_where(it => it.pretreatment == to.pretreatment)
-  [.., from, _] = line.readings[..] else return none
+  last = try @latest()
+  steps = followed_lines(@series, last).filter_map(last_step)
+  prove if is_charted(@series) {
+    every step in steps {
+      any found in @series { is_followed(found, @series) and is_last_step(step, found) }
+    }
+  }
+
+  prove if is_charted(@series) {
+    every found in @series {
+      if is_followed(found, @series) and found.readings.size >= 2 {
+        any step in steps { is_last_step(step, found) }
+      }
+    }
+  }
+
+  lowest(steps, last.sown_on)
+}
+
+fn followed_lines(series: [Series], last: Reading) -> List<Series> {
+  claim if is_the_latest(last, series) {
+    every found: Series {
+      result.has(found) == (series.has(found) and is_followed(found, series))
+    }
+  }
+
+  best = best_percent(series)
+  series.filter(line => line.readings.any(it => {
+    it.percent() == best or (it.sown_on == last.sown_on and it.percent() == last.percent())
+  }))
+}
+
+fn lowest(steps: [Change], last_day: time.Date) -> Change? {
+  claim if result is some(step) {
+    steps.has(step) and every other in steps { goes_first(step, other.from, other.to) }
+  } else {
+    steps.is_empty()
+  }
+
+  steps.min_by(it => {
+    (
+      it.points(),
+      time.days_between(it.from.sown_on, last_day),
+      unicode.name_key(it.to.pretreatment),
+    )
+  })
+}
+
+fn last_step(line: Series) -> Change? {
+  [.., from, to] = line.readings[..] else return none
   Change { from, to }
+}
+
+fn best_percent(series: [Series]) -> Int {
+  claim every found in series {
+    every day in found.readings { day.percent() <= result }
+  }
+
+  claim result == 0 or any found in series {
+    any day in found.readings { day.percent() == result }
+  }
+
+  series.flat_map(it => it.readings).map(it => it.percent()).max() else 0
 }
 
 // The one to repeat. Unless a dip needs checking, that's the pretreatment that has worked best,
@@ -297,16 +357,8 @@ fn best_pretreatments(series: [Series]) -> List<Text> {
     has_matched_the_best(name, series) == (result.is_empty() or result.has(name))
   }
 
-  best = series.flat_map(it => it.readings).map(it => it.percent()).max() else 0
+  best = best_percent(series)
   if best < poor_percent { return [] }
-  prove every found in series {
-    every day in found.readings { day.percent() <= best }
-  }
-
-  prove any found in series {
-    any day in found.readings { day.percent() == best }
-  }
-
   prove every name: Text {
     if has_matched_the_best(name, series) {
       any own in series {
@@ -423,17 +475,16 @@ spec fn is_the_change(change: Change?, series: [Series]) -> Bool {
   step = change
     else return every found in series { not is_followed(found, series) or found.readings.size < 2 }
 
-  series.any(found => {
-    is_followed(found, series)
-      and found.readings[..] is [.., from, to]
-      and step.from == from
-      and step.to == to
-  })
+  series.any(found => is_followed(found, series) and is_last_step(step, found))
     and every found in series {
       if is_followed(found, series) and found.readings[..] is [.., from, to] {
         goes_first(step, from, to)
       }
     }
+}
+
+spec fn is_last_step(step: Change, found: Series) -> Bool {
+  found.readings[..] is [.., from, to] and step.from == from and step.to == to
 }
 
 spec fn is_followed(found: Series, series: [Series]) -> Bool {
