@@ -70,7 +70,7 @@ Of what's worked out from a batch's saved tests:
 - A batch that can be tested needs a check just when NOTES.md says, and gets the earliest. It's then due 3 months after the dip's sowing, or on its usual date if that's sooner. So a check never makes a test due later.
 - The server sends all of that to the batch's screen. It sends the first screen every batch's warnings, and every test that's due or coming up. For a check, it says so and gives the pretreatment.
 - A batch's last result is the latest that's judged, and the best of that day. Its change is the lowest last step of the pretreatments that have or share its best result or its last, with ties settled as NOTES.md says. It has no change to show just when none of those has two judged results. So nothing hides a fall in the last step of a pretreatment with the best result, and seed that has never done worse with any one pretreatment is never said to be going down.
-- The server sends the list every batch's change and the day of its earlier result, retired or not. The list's other columns, such as the last result and the next test, are only tested, and so is the spreadsheet's change.
+- The server sends the list every batch's change, its pretreatment and the day of its earlier result, retired or not. The list's other columns, such as the last result and the next test, are only tested, and so is the spreadsheet's change.
 
 Of collection sites:
 - Each query and mutation that a volunteer can call on the ledger gives the same reply or refusal, and saves the same rows, whatever the sites are and whichever batches have one. That covers the fifteen calls that src/privacy.stet lists. It says nothing of timing, or of a site that a curator types somewhere else, such as in a batch's notes.
@@ -91,7 +91,7 @@ No more seeds sprout than were sown, and no two batches have the same number. Th
 - That the first screen lists nothing that it shouldn't, its dishes, its totals and its order.
 - The rest of the table of batches, its sorting and each batch's condition, the pretreatment that the form suggests, the spreadsheets, and all that the page shows, including the chart. So finding the mark for a test's row, as a dip, a decline or too few to judge, is only tested.
 - Which of several equal results a fading batch is shown as falling from, which of two checks on one day goes first, and which of two equal results on one day is the last.
-- That the list of batches needs no sideways scrolling on a phone, or in a window that's 1,024 pixels wide or more. That's tried with one long name and counts in the millions, and a batch number of 18 characters can still widen it.
+- That the list of batches needs no sideways scrolling on a phone, or in a window that's 1,024 pixels wide or more. That's tried with a long species, a long pretreatment and counts in the millions, and a batch number of 18 characters can still widen it.
 - That an allowed change of result, strike-out or curator's change is accepted and saved as it was asked for, and the checks on a batch's day of collection, a number that only looks like another, and a new pretreatment's name.
 - That the ledger never has more seeds than the real packet, through mistaken entries, recounts, corrections and strike-outs. That leaves out the two cases under "Where the proofs stop".
 - That a test is saved once through races, lost replies and crashes, and a correction through races and lost replies. The simulated races try only about ten orders each, and two real races run on the built server.

@@ -31,7 +31,8 @@ dialog [role="tablist"] { flex-wrap: wrap; row-gap: 0 }
 
 /* Names and small print wrap if they must, so that every column of the list fits a laptop. */
 .batch-list :is(.species, small) { white-space: normal }
-@media (width >= 75rem) { .batch-list .dated small { white-space: nowrap } }
+.batch-list .pretreatment { overflow-wrap: anywhere }
+@media (width >= 75rem) { .batch-list .dated small:not(.pretreatment) { white-space: nowrap } }
 
 /* The table leaves a wide gap after its numbers, which this list can't spare. */
 @media (width > 48rem) { .batch-list .numeric + :not(.numeric) { padding-inline-start: 0.75rem } }

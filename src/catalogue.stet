@@ -20,6 +20,7 @@ pub data Listing {
   latest_percent: Int?,
   latest_pretreatment: Text,
   change_points: Int?,
+  change_pretreatment: Text,
   change_since: time.Date?,
   stored: Int,
   spare: Int,
@@ -38,6 +39,7 @@ export query all(user: User, db: State, now: Now) -> Catalogue {
     if outlook.of(batch, access.trials_of(db, user, id).map(it => it.1)) returns forecast {
       result.batches[i].id == id
         and result.batches[i].change_points == forecast.change()?.points()
+        and result.batches[i].change_pretreatment == (forecast.change()?.to.pretreatment else "")
         and result.batches[i].change_since == forecast.change()?.from.sown_on
     }
   }
@@ -61,6 +63,7 @@ fn listing(id: Str, batch: Batch, forecast: Outlook) -> Listing {
     latest_percent: latest.map(it => Int(it.percent())),
     latest_pretreatment: latest?.pretreatment else "",
     change_points: change?.points(),
+    change_pretreatment: change?.to.pretreatment else "",
     change_since: change?.from.sown_on,
     stored: batch.stock.stored,
     spare: forecast.spare,

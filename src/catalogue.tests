@@ -13,8 +13,8 @@ test "the list shows each batch's condition, last result, change, seeds and next
     tab = invited("bo").0.open_tab("/batches")
     expect rows(tab) == [
       "Acacia pulchella Prickly Moses | AP-7 Fridge A | No decline | 10% Untreated | – | 860 | 760 | 36 months | 1 June 2026 8 months overdue",
-      "Anigozanthos manglesii Red and green kangaroo paw | KP-1 Fridge A | Collect again | 60% Smoke | Down 15 points since April 2024 | 280 | 180 | 3 months | 15 Jan 2027 6 weeks overdue",
-      "Banksia menziesii Firewood banksia | BM-4 Fridge A | Has declined | 85% Untreated | Down 10 points since April 2024 | 1,210 | 1,110 | 12 months | 1 Apr 2027 In 4 weeks",
+      "Anigozanthos manglesii Red and green kangaroo paw | KP-1 Fridge A | Collect again | 60% Smoke | Down 15 points Smoke since April 2024 | 280 | 180 | 3 months | 15 Jan 2027 6 weeks overdue",
+      "Banksia menziesii Firewood banksia | BM-4 Fridge A | Has declined | 85% Untreated | Down 10 points Untreated since April 2024 | 1,210 | 1,110 | 12 months | 1 Apr 2027 In 4 weeks",
       "Grevillea thelemanniana Spider net grevillea | GT-2 Fridge A | Collect again | 70% Heat and smoke | – | 130 | 30 | 12 months | 25 Jan 2028 In 10 months",
       "Rhodanthe chlorocephala Pink everlasting | RC-3 Fridge A | No result yet | – | – | 5,000 | 4,900 | 12 months | 1 Mar 2027 Due today",
     ]

@@ -10,6 +10,7 @@ import ./garden { changes, correction, enter, plant_garden, rows, sowing_of, tes
 import ./main { play }
 import ./records { BatchNumber, Details, Pretreatment, Standing }
 import ./trials { Progress }
+import ./pretreatments
 
 with scenarios, test_tabs
 
@@ -43,16 +44,16 @@ test "the change follows a dip, its check and a corrected count" {
     desk = Desk()
     _ = desk.sow("2025-03-01", 22)
     _ = desk.sow("2026-03-01", 19)
-    expect desk.shown() == ("76% Smoke | Down 12 points since March 2025", "-12")
+    expect desk.shown() == ("76% Smoke | Down 12 points Smoke since March 2025", "-12")
     expect desk.tab.texts(css("thead th"))[3..5] == ["Last result", "Change"]
     expect rows(desk.tab)[0].contains("| Needs a check |")
     expect rows(desk.tab)[0].ends_with("| 12 months | 1 June 2026 8 months overdue")
 
     check = desk.sow("2026-06-01", 21)
-    expect desk.shown() == ("84% Smoke | Up 8 points since March 2026", "8")
+    expect desk.shown() == ("84% Smoke | Up 8 points Smoke since March 2026", "8")
 
     desk.curator.send(Server.trials.count(Seen.of(check), 19))
-    expect desk.shown() == ("76% Smoke | No change since March 2026", "0")
+    expect desk.shown() == ("76% Smoke | No change Smoke since March 2026", "0")
   })
 }
 
@@ -65,7 +66,7 @@ test "replicates are one result, and one that's entered late goes by its sowing"
     _ = desk.sow("2026-03-01", 13)
     expect desk.shown() == ("70% Smoke | –", "")
     _ = desk.sow("2025-03-01", 20)
-    expect desk.shown() == ("70% Smoke | Down 10 points since March 2025", "-10")
+    expect desk.shown() == ("70% Smoke | Down 10 points Smoke since March 2025", "-10")
   })
 }
 
@@ -74,7 +75,7 @@ test "the change is between the whole percentages that are shown" {
     desk = Desk()
     _ = desk.sow("2025-03-01", 20, of: 30)
     _ = desk.sow("2026-03-01", 53, of: 80)
-    expect desk.shown() == ("66% Smoke | Down 1 point since March 2025", "-1")
+    expect desk.shown() == ("66% Smoke | Down 1 point Smoke since March 2025", "-1")
   })
 }
 
@@ -86,10 +87,10 @@ test "small, spoiled and growing tests are passed over, and a retired batch keep
     desk.curator.send(Server.trials.spoil(Seen.of(desk.sow("2025-06-01", none)), "Mould"))
     _ = desk.sow("2026-03-01", 21)
     _ = desk.sow("2026-09-01", none)
-    expect desk.shown() == ("84% Smoke | Down 8 points since March 2024", "-8")
+    expect desk.shown() == ("84% Smoke | Down 8 points Smoke since March 2024", "-8")
 
     desk.curator.send(Server.batches.set_retired(desk.id, Seen.of(Standing.in_use), true))
-    expect desk.shown() == ("84% Smoke | Down 8 points since March 2024", "-8")
+    expect desk.shown() == ("84% Smoke | Down 8 points Smoke since March 2024", "-8")
     expect rows(desk.tab)[0].contains("| Retired |")
   })
 }
@@ -100,10 +101,10 @@ test "striking out the result before goes back to the one before that" {
     _ = desk.sow("2024-03-01", 23)
     mistake = desk.sow("2025-03-01", 20)
     _ = desk.sow("2026-03-01", 21)
-    expect desk.shown() == ("84% Smoke | Up 4 points since March 2025", "4")
+    expect desk.shown() == ("84% Smoke | Up 4 points Smoke since March 2025", "4")
 
     desk.curator.send(Server.trials.strike_out(Seen.of(mistake), "Oops"))
-    expect desk.shown() == ("84% Smoke | Down 8 points since March 2024", "-8")
+    expect desk.shown() == ("84% Smoke | Down 8 points Smoke since March 2024", "-8")
   })
 }
 
@@ -113,15 +114,15 @@ test "a change is never from another pretreatment's result" {
     _ = desk.sow("2023-03-01", 24)
     _ = desk.sow("2024-03-01", 23)
     _ = desk.sow("2025-03-01", 2, pretreatment: "Untreated")
-    expect desk.shown() == ("8% Untreated | Down 4 points since March 2023", "-4")
+    expect desk.shown() == ("8% Untreated | Down 4 points Smoke since March 2023", "-4")
     latest = desk.sow("2026-03-01", 21)
-    expect desk.shown() == ("84% Smoke | Down 8 points since March 2024", "-8")
+    expect desk.shown() == ("84% Smoke | Down 8 points Smoke since March 2024", "-8")
 
     untreated = sowing_of(25, "Untreated", "2026-03-01")
     id = desk.curator.send(correction(latest.id, untreated, latest.outcome))
-    expect desk.shown() == ("84% Untreated | Down 4 points since March 2023", "-4")
+    expect desk.shown() == ("84% Untreated | Down 4 points Smoke since March 2023", "-4")
     desk.curator.send(Server.trials.count(Seen.of(Progress { ..latest, id }), 25))
-    expect desk.shown() == ("100% Untreated | Up 92 points since March 2025", "92")
+    expect desk.shown() == ("100% Untreated | Up 92 points Untreated since March 2025", "92")
   })
 }
 
@@ -132,13 +133,13 @@ test "a rise in the last result hides no fall in another pretreatment, until it 
     _ = desk.sow("2025-03-01", 10, pretreatment: "Heat")
     _ = desk.sow("2026-03-01", 20)
     heat = desk.sow("2026-03-01", 19, pretreatment: "Heat")
-    expect desk.shown() == ("80% Smoke | Down 12 points since March 2024", "-12")
+    expect desk.shown() == ("80% Smoke | Down 12 points Smoke since March 2024", "-12")
     desk.curator.send(Server.trials.count(Seen.of(heat), 20))
-    expect desk.shown() == ("80% Smoke | Down 12 points since March 2024", "-12")
+    expect desk.shown() == ("80% Smoke | Down 12 points Smoke since March 2024", "-12")
     desk.curator.send(Server.trials.count(Seen.of(Progress { ..heat, outcome: :counted(20) }), 21))
-    expect desk.shown() == ("84% Heat | Down 12 points since March 2024", "-12")
+    expect desk.shown() == ("84% Heat | Down 12 points Smoke since March 2024", "-12")
     desk.curator.send(Server.trials.count(Seen.of(Progress { ..heat, outcome: :counted(21) }), 24))
-    expect desk.shown() == ("96% Heat | Up 56 points since March 2025", "56")
+    expect desk.shown() == ("96% Heat | Up 56 points Heat since March 2025", "56")
   })
 }
 
@@ -172,7 +173,7 @@ test "a control that's sown on the same days doesn't hide a fall" {
   play(() => {
     expect change_after([
       ("Smoke", 2025, 23), ("Untreated", 2025, 3), ("Smoke", 2026, 3), ("Untreated", 2026, 4),
-    ]) == ("Down 80 points since March 2025", "-80")
+    ]) == ("Down 80 points Smoke since March 2025", "-80")
     expect signed_in("admin").open_tab("/batches").texts(css("tbody td:nth-child(4)"))
       == List.filled(24, Text("16% Untreated"))
   })
@@ -181,7 +182,7 @@ test "a control that's sown on the same days doesn't hide a fall" {
 test "a later try of another pretreatment doesn't hide a fall" {
   play(() => {
     expect change_after([("Smoke", 2024, 24), ("Smoke", 2025, 17), ("Untreated", 2026, 3)])
-      == ("Down 28 points since March 2024", "-28")
+      == ("Down 28 points Smoke since March 2024", "-28")
   })
 }
 
@@ -189,7 +190,7 @@ test "of two pretreatments that share the last result, the lower step is the cha
   play(() => {
     expect change_after([
       ("Smoke", 2025, 24), ("Heat", 2025, 13), ("Smoke", 2026, 19), ("Heat", 2026, 19),
-    ]) == ("Down 20 points since March 2025", "-20")
+    ]) == ("Down 20 points Smoke since March 2025", "-20")
   })
 }
 
@@ -197,7 +198,7 @@ test "an old best result doesn't hide a fall in the last" {
   play(() => {
     expect change_after([
       ("Heat", 2023, 24), ("Heat", 2024, 24), ("Smoke", 2025, 22), ("Smoke", 2026, 10),
-    ]) == ("Down 48 points since March 2025", "-48")
+    ]) == ("Down 48 points Smoke since March 2025", "-48")
   })
 }
 
@@ -205,7 +206,7 @@ test "a fall in a pretreatment that has neither the best result nor the last isn
   play(() => {
     expect change_after([
       ("Smoke", 2025, 23), ("Untreated", 2025, 5), ("Smoke", 2026, 23), ("Untreated", 2026, 3),
-    ]) == ("No change since March 2025", "0")
+    ]) == ("No change Smoke since March 2025", "0")
   })
 }
 
@@ -238,11 +239,11 @@ test "sorting puts the biggest fall first, and a dash last" {
 test "the guide says what a change is between" {
   play(() => {
     tab = signed_in("admin").open_tab("/guide")
-    expect tab.screen().contains("its last result less the one before with the same pretreatment")
+    expect tab.screen().contains("one pretreatment's latest result less its own one before")
   })
 }
 
-test "the list fits a laptop and a phone, with a long name and the widest change" {
+test "the list fits a laptop and a phone, with long names and the widest change" {
   set_time_limit(2m)
   play(() => {
     _ = plant_garden()
@@ -251,10 +252,16 @@ test "the list fits a laptop and a phone, with a long name and the widest change
     curator = signed_in("admin")
     _ = curator.send(Server.trials.sow(id, sowing_of(25, "Heat and smoke", "2024-09-01"), 25))
     _ = curator.send(Server.trials.sow(id, sowing_of(25, "Heat and smoke", "2025-09-01"), 0))
+    longest: Pretreatment = "Gibberellic acid, 500 ppm for 24 hours 2"
+    other = enter(Details { ..tested_by_25, number: "2020-0148" }, 1_000)
+    curator.send(Server.pretreatments.add(longest))
+    _ = curator.send(Server.trials.sow(other, sowing_of(25, longest, "2024-03-01"), 25))
+    _ = curator.send(Server.trials.sow(other, sowing_of(25, longest, "2025-03-01"), 20))
     tab = curator.open_tab("/batches")
     for width in [1440, 1280, 1200, 1024, 390, 320] {
       tab.resize(width, 800)
       expect tab.is_visible("Down 100 points") and tab.is_visible("since September 2024")
+      expect tab.is_visible(css(".pretreatment", text: longest))
       expect not tab.overflows_horizontally(css("html, .batch-list"))
     }
   })

@@ -397,6 +397,7 @@ fn expect_agreement(client: TestClient, packets: [Packet]) {
     change = packet.change()
     expect (listing.change_points, listing.change_since)
       == (change.map(it => it.0), change.map(it => it.1))
+    expect listing.change_pretreatment == (change.map(it => it.2) else "")
     expect sheet[i] == (change.map(it => "{it.0}") else "")
 
     // 30 May is the ninetieth day from today.

@@ -113,6 +113,7 @@ view Cell(batch: Listing, field: Str, today: time.Date) {
     "change_points" => if (batch.change_points, batch.change_since) is (some(points), some(since)) {
       <span class="two-lines">
         <span>{wording.change(points)}</span>
+        <small class="muted pretreatment">{batch.change_pretreatment}</small>
         <small class="muted">"since {locale.date(since, :month_and_year)}"</small>
       </span>
     } else {

@@ -64,7 +64,7 @@ view Judging() {
     </p>
     <p>
       <strong>"A batch's change"</strong>
-      " is its last result less the one before with the same pretreatment. The list has a dash if there's none to compare. A small change may only be luck."
+      " is one pretreatment's latest result less its own one before. Of the pretreatments with the batch's best result or its last, the list shows the one whose change is lowest. It has a dash if there's none to compare. A small change may only be luck."
     </p>
     <p>
       <strong>"A result needs {seeds_to_judge} seeds,"</strong>
