@@ -1,7 +1,7 @@
 # Notes
 
 ## Open questions
-None.
+1. **Should a test that was set aside during a recount still move seeds when it's corrected?** The recount form says to leave its seeds out, so the count may allow only for the number that was recorded. Today any recount settles every earlier test. If Ann records 25, the curator recounts, and she then sows 40, correcting her test leaves the ledger 15 too high until the next recount. Striking it out leaves the ledger 25 too low.
 
 ## Rules that always hold
 ### Seeds

@@ -1,7 +1,8 @@
 // The judgements that the brief leaves to us. NOTES.md gives the rules, and the guide screen
 // quotes these figures to volunteers.
 
-// A result needs this many seeds to be judged, or else its batch's usual test size.
+// A result needs this many seeds to be judged, or else its batch's usual test size, now or as it
+// was when one of its tests was recorded.
 pub const seeds_to_judge = 10
 
 // A fall of this many percentage points is a dip, or a decline if it's clear.
