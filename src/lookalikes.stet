@@ -23,18 +23,21 @@ pub table Flaw    | message: Str {
 
 // For a new pretreatment or batch number.
 pub fn flaw_in_label(label: Str) -> Flaw? {
-  if has_any(label, is_invisible) { :invisible } else { none }
+  if label.chars.list().any(is_invisible) { :invisible } else { none }
 }
 
 // For a person's new name.
 pub fn flaw_in_name(name: Str) -> Flaw? {
   if flaw_in_label(name) is some(flaw) { return flaw }
-  if has_any(name, it => not suits_a_name(it)) { return :symbol }
-  if not has_any(name, unicode.is_letter) { return :no_letter }
-  has_latin = has_any(name, it => unicode.script(it) is :latin)
-  has_its_twins =
-    has_any(name, it => unicode.is_letter(it) and unicode.script(it) is :greek | :cyrillic)
-  if has_latin and has_its_twins { :mixed_alphabets } else { none }
+  chars = name.chars.list()
+  if not chars.all(suits_a_name) { return :symbol }
+  alphabets = chars.filter(unicode.is_letter).map(it => unicode.script(it))
+  if alphabets.is_empty() { return :no_letter }
+  if alphabets.has(:latin) and alphabets.any(it => it is :greek | :cyrillic) {
+    :mixed_alphabets
+  } else {
+    none
+  }
 }
 
 // Unicode counts these as letters, marks or symbols, but they're meant to leave no ink.
@@ -56,12 +59,4 @@ fn is_invisible(char: Char) -> Bool {
 fn suits_a_name(char: Char) -> Bool {
   label = unicode.category(char).label
   label.starts_with("L") or label.starts_with("P") or label is "Mn" | "Mc" | "Nd" | "Zs"
-}
-
-fn has_any(text: Str, is_wanted: fn(Char) -> Bool) -> Bool {
-  for char in text.chars {
-    if is_wanted(char) { return true }
-  }
-
-  false
 }
