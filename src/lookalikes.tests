@@ -31,8 +31,8 @@ fn Disguise.of(self, name: Str) -> Text {
   if @is_in_capitals { spaced.upper_ascii() } else { spaced }
 }
 
-fn Disguise.is_only_spaces(self) -> Bool {
-  [@before else :plain, @between, @after else :plain].all(it => it.is_only_spaces)
+fn has_invisible_gap(typed: Str) -> Bool {
+  Gap.all.any(it => not it.is_only_spaces and typed.contains(it.text))
 }
 
 // A name that was saved with an invisible character still holds its place.
@@ -55,7 +55,7 @@ test "a name that reads as one that's taken is refused, and any other that's vis
         curator.post_call(Server.batches.add(details, 200)),
       ]
       for reply in replies {
-        expect reply.status() == if is_taken or not disguise.is_only_spaces() { 400 } else { 200 }
+        expect reply.status() == if is_taken or has_invisible_gap(typed) { 400 } else { 200 }
       }
     }
   })

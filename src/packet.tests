@@ -71,7 +71,8 @@ test "the reserve stays in the packet, if each test's seeds are taken out within
     with scenarios {
   set_time_limit(2m)
   play(() => {
-    (paw, curator) = (enter(received: 220), signed_in("admin"))
+    paw = enter(received: 220)
+    var curator = signed_in("admin")
     var in_packet = 220, waiting = List<Pinch>(), day = 0, dice = random.new(seed)
     for _ in 0..25 {
       batch = curator.send(Server.batch_record.get(paw))
@@ -91,6 +92,7 @@ test "the reserve stays in the packet, if each test's seeds are taken out within
           days = 1 + dice.below(3)
           move_clock(24h * days)
           day += days
+          curator = signed_in("admin")  // A run can outlast a session.
           left = waiting.filter(it => day - it.day < 7 and dice.below(4) > 0)
           in_packet -= waiting.sum(it => it.seeds) - left.sum(it => it.seeds)
           waiting = left
