@@ -526,6 +526,8 @@ spec fn is_result_of(day: Reading, trials: [Trial]) -> Bool {
 }
 
 spec fn is_large(day: Reading, batch: Batch, trials: [Trial]) -> Bool {
+  opaque
+
   is_enough(counted_tests(trials), day.pretreatment, day.sown_on, batch)
 }
 
