@@ -440,7 +440,7 @@ spec fn has_clearly_fallen(readings: [Reading], i: Int, j: Int) -> Bool {
         and passes_the_formula(from, before.sprouted + to.sprouted, before.sown + to.sown)))
 }
 
-// This has README.md's letters, and its 4.
+// This has NOTES.md's letters, and its 4.
 spec fn passes_the_formula(from: Reading, sprouted: Int, sown: Int) -> Bool {
   opaque
 
