@@ -2,7 +2,7 @@ import test_tabs { css }
 import server/scenarios { anonymous, kill, start }
 import ./account { signed_in }
 import ./catalogue
-import ./garden { counts, day, enter, kangaroo_paw, plant_garden, sowing_of }
+import ./garden { counts, day, enter, kangaroo_paw, plant_garden, seen_as, sowing_of }
 import ./history { history_on }
 import ./main { play }
 import ./people { invited }
@@ -209,9 +209,7 @@ test "a test that's struck out doesn't hold back the day of collection" {
   play(() => {
     (paw, curator) = (enter(), signed_in("admin"))
     id = curator.send(Server.trials.sow(paw, sowing_of(20, on: "2021-05-01")))
-    curator.send(
-      Server.trials.strike_out(Seen.of(trials.Progress { id, outcome: :growing }), "Wrong year")
-    )
+    curator.send(Server.trials.strike_out(seen_as(id, :growing), "Wrong year"))
     _ = curator.send(edit_to(paw, Details { ..kangaroo_paw, collected_on: day("2024-01-15") }))
     expect curator.send(Server.batches.details(paw)).collected_on == day("2024-01-15")
   })

@@ -7,11 +7,11 @@ import ../share/stock { Stock, max_seeds }
 import ./account { signed_in }
 import ./batch_record
 import ./batches
-import ./garden { correction, counts, enter, rows, sowing_of, tested_by_25 }
+import ./garden { correction, counts, enter, rows, seen_as, sowing_of, tested_by_25 }
 import ./main { play }
 import ./people { invited }
-import ./records { Details, Outcome, Sowing, Standing }
-import ./trials { Progress }
+import ./records { Details, Sowing, Standing }
+import ./trials
 
 with scenarios
 
@@ -122,7 +122,7 @@ test "after a recount, a curator's corrections change the seeds received, down t
       expect counts(ann, paw) == (175, 170, 5)
     }
 
-    curator.send(Server.trials.strike_out(Seen.of(Progress { id, outcome: :growing }), "Oops"))
+    curator.send(Server.trials.strike_out(seen_as(id, :growing), "Oops"))
     expect counts(ann, paw) == (170, 170, 0)
   })
 }
@@ -131,7 +131,7 @@ test "a test that has changed since the form was opened isn't corrected" {
   play(() => {
     (paw, (ann, _)) = (enter(), invited("ann"))
     id = ann.send(Server.trials.sow(paw, sowing_of(20)))
-    ann.send(Server.trials.spoil(Seen.of(Progress { id, outcome: :growing }), "Mould"))
+    ann.send(Server.trials.spoil(seen_as(id, :growing), "Mould"))
     expect ann.send(correction(id, sowing_of(30))) fails e and e.code == "changed_elsewhere"
     _ = ann.send(correction(id, sowing_of(30), :spoiled("Mould")))
     expect tests_of(ann, paw) == ["ann: 30 Smoke, spoiled", "ann: 20 Smoke, struck_out"]
@@ -218,7 +218,7 @@ test "a curator's open form doesn't correct a test that has been counted meanwhi
     tab.click("Fix details")
     tab.type("Seeds sown", "30")
     tab.type("Why is it being corrected?", "Miscounted")
-    ann.send(Server.trials.count(Seen.of(Progress { id, outcome: :growing }), 12))
+    ann.send(Server.trials.count(seen_as(id, :growing), 12))
     wait(10s)
     tab.click("Save correction")
     expect tab.has_text(css("dialog"), "Someone has just changed this test.")

@@ -1,13 +1,13 @@
 // Which tests are trusted, as a volunteer sees it on a batch's screen.
-import calls { Seen }
+import calls
 import test_tabs { css }
 import server/scenarios { TestClient }
 import ./agenda
 import ./batch_record
-import ./garden { enter, rows, sowing_of, tested_by_25 }
+import ./garden { enter, rows, seen_as, sowing_of, tested_by_25 }
 import ./main { play }
 import ./people { invited }
-import ./trials { Progress }
+import ./trials
 
 with scenarios, test_tabs
 
@@ -76,12 +76,12 @@ test "another pretreatment leaves a batch overdue, until it matches the best" {
       "It doesn't put off the next, since it had too few seeds or its pretreatment hasn't matched the batch's best.",
     ]
 
-    ann.send(Server.trials.count(Seen.of(Progress { id, outcome: :growing }), 0))
+    ann.send(Server.trials.count(seen_as(id, :growing), 0))
     expect ann.send(Server.agenda.get()).due.map(it => "{it.due_on}") == ["2022-03-01"]
-    ann.send(Server.trials.count(Seen.of(Progress { id, outcome: :counted(0) }), 22))
+    ann.send(Server.trials.count(seen_as(id, :counted(0)), 22))
     expect due_on(ann, paw) == "2022-03-01"
 
-    ann.send(Server.trials.count(Seen.of(Progress { id, outcome: :counted(22) }), 23))
+    ann.send(Server.trials.count(seen_as(id, :counted(22)), 23))
     expect due_on(ann, paw) == "2027-12-01"
   })
 }

@@ -46,8 +46,24 @@ pub fn counts(client: TestClient, batch_id: Str) -> (Int, Int, Int) {
   (stock.received, stock.stored, stock.tested)
 }
 
+// Whether the server accepts this call. A refusal mustn't be an error of the server's own.
+pub fn accepts<T: Owned>(client: TestClient, call: calls.ExportCall<T>) -> Bool {
+  status = client.post_call(call).status()
+  expect status < 500
+  status < 300
+}
+
+// A test as someone saw it when they chose to change it.
+pub fn seen_as(id: Str, outcome: Outcome) -> Seen<Progress> { Seen.of(Progress { id, outcome }) }
+
 pub fn correction(id: Str, sowing: Sowing, outcome: Outcome = :growing) -> calls.ExportCall<Text> {
-  Server.trials.correct(Seen.of(Progress { id, outcome }), sowing, "A slip")
+  Server.trials.correct(seen_as(id, outcome), sowing, "A slip")
+}
+
+// Saves a count of the packet, from a form that has just been opened.
+pub fn recount(curator: TestClient, id: Str, stored: SeedCount) {
+  seen = Seen.of(curator.send(Server.batch_record.get(id)).stock)
+  curator.send(Server.batches.recount(id, seen, stored, "Stocktake"))
 }
 
 // The last column of the tests spreadsheet.
@@ -61,8 +77,12 @@ pub fn changes(client: TestClient) -> List<Text> {
 }
 
 fn last_column(sheet: Str) -> List<Text> {
-  lines = sheet.replace("\"", "").lines()
-  lines[1..].map(line => Text((line.cut_last(',').1 else panic("it has columns")).trim()))
+  lines_of(sheet)[1..].map(line => Text(line.cut_last(',').1 else panic("it has columns")))
+}
+
+// A spreadsheet's heading and rows, without their quotes.
+pub fn lines_of(sheet: Str) -> List<Text> {
+  sheet.replace("\"", "").lines().map(line => Text(line.trim()))
 }
 
 // The cells of each row of the screen's table.

@@ -1,13 +1,13 @@
-import calls { Edit, Seen }
+import calls { Edit }
 import test_tabs { BrowserTab, css }
 import server/scenarios { wait }
 import ./account { signed_in }
 import ./batches
-import ./garden { correction, enter, kangaroo_paw, sowing_of }
+import ./garden { correction, enter, kangaroo_paw, seen_as, sowing_of }
 import ./main { play }
 import ./people { invited }
 import ./records { Details, Sowing }
-import ./trials { Progress }
+import ./trials
 
 with scenarios, test_tabs
 
@@ -22,10 +22,8 @@ test "the history keeps each result that a test has had, and the seeds left afte
     (paw, (ann, _)) = (enter(), invited("ann"))
     _ = enter(Details { ..kangaroo_paw, number: "KP-2" })
     id = ann.send(Server.trials.sow(paw, sowing_of(20, on: "2027-02-01"), 8))
-    ann.send(Server.trials.count(Seen.of(Progress { id, outcome: :counted(8) }), 18))
-    ann.send(
-      Server.trials.strike_out(Seen.of(Progress { id, outcome: :counted(18) }), "Wrong packet")
-    )
+    ann.send(Server.trials.count(seen_as(id, :counted(8)), 18))
+    ann.send(Server.trials.strike_out(seen_as(id, :counted(18)), "Wrong packet"))
 
     expect history_on(invited("bo").0.open_tab("/batches/{paw}")) == [
       "ann struck out the test of 1 Feb 2027 (Smoke): Wrong packet 1 Mar 2027 200 stored",
@@ -72,7 +70,7 @@ test "a test's note isn't copied into the history, however often its result is c
     id = ann.send(
       Server.trials.sow(paw, Sowing { ..sowing_of(20, on: "2027-02-01"), note: "A long story" }, 8)
     )
-    ann.send(Server.trials.count(Seen.of(Progress { id, outcome: :counted(8) }), 9))
+    ann.send(Server.trials.count(seen_as(id, :counted(8)), 9))
     expect not ann.post_call(Server.history.of_batch(paw)).contains("A long story")
   })
 }
@@ -83,7 +81,7 @@ test "a volunteer can type in a thousand old tests in a day, and then has to wai
     (paw, (ann, _), (bo, _)) = (enter(received: 50_000), invited("ann"), invited("bo"))
     with_result = Server.trials.sow(paw, sowing_of(20, on: "2027-02-01"), 18)
     for _ in 1..1_000 { _ = ann.send(with_result) }
-    seen = Seen.of(Progress { id: ann.send(with_result), outcome: :counted(18) })
+    seen = seen_as(ann.send(with_result), :counted(18))
 
     expect ann.send(Server.trials.count(seen, 18)) fails e
       and e.message == "You've made as many entries as a volunteer can in one day."

@@ -3,26 +3,18 @@ import random
 import tasks
 import test_tabs { css }
 import server/scenarios { TestClient, anonymous, checkpoint, kill, start, wait }
-import ./account { mailed_code, signed_in }
+import ./account { signed_in }
+import ./garden { accepts }
 import ./main { play }
-import ./people { invited }
+import ./people { invited, mailed_invitation }
 import ./records { UserName }
 import ./reset
 import ./roles { Role }
 
 with scenarios
 
-// Returns the code in the link that they're mailed.
-fn invite(sender: TestClient, name: UserName, role: Role = :volunteer) -> Text {
-  since = checkpoint()
-  sender.send(Server.people.invite(name, "{name}@example.com", role))
-  mailed_code(name, since)
-}
-
 fn joins_by(code: Str) -> Bool {
-  status = anonymous().post_call(Server.reset.set_password(code, "a-password")).status()
-  expect status < 500
-  status < 300
+  accepts(anonymous(), Server.reset.set_password(code, "a-password"))
 }
 
 fn everyone(curator: TestClient) -> List<Text> {
@@ -35,10 +27,14 @@ test "a curator who is disabled or demoted leaves no invitation to come back by"
   leaving = each(Leaving.all)
   play(() => {
     ((cy, cy_id), first) = (invited("cy", :curator), signed_in("admin"))
-    (di, ed, flo) = (invite(cy, "di", :curator), invite(cy, "ed"), invite(cy, "flo"))
-    old_gus = invite(cy, "gus")
+    (di, ed, flo) = (
+      mailed_invitation(cy, "di", :curator),
+      mailed_invitation(cy, "ed"),
+      mailed_invitation(cy, "flo"),
+    )
+    old_gus = mailed_invitation(cy, "gus")
     expect joins_by(flo)
-    gus = invite(first, "gus")
+    gus = mailed_invitation(first, "gus")
     if leaving is :disabled_after_restart {
       kill()
       start([])
@@ -68,7 +64,7 @@ test "a curator who is disabled or demoted leaves no invitation to come back by"
 
     expect signed_in("flo").send(Server.account.me()).name == "flo"
     expect not joins_by(old_gus) and joins_by(gus)
-    afresh = invite(first, "di")
+    afresh = mailed_invitation(first, "di")
     expect not joins_by(di) and joins_by(afresh)
     expect signed_in("di").send(Server.account.me()).role is :volunteer
   })
@@ -78,9 +74,9 @@ test "the People screen shows who last sent each invitation, until it's accepted
     with test_tabs {
   play(() => {
     ((cy, _), first) = (invited("cy", :curator), signed_in("admin"))
-    _ = (invite(cy, "di"), invite(cy, "gus"))
-    expect joins_by(invite(cy, "flo"))
-    _ = invite(first, "gus")
+    _ = (mailed_invitation(cy, "di"), mailed_invitation(cy, "gus"))
+    expect joins_by(mailed_invitation(cy, "flo"))
+    _ = mailed_invitation(first, "gus")
     tab = first.open_tab("/people")
     expect tab.texts(css(".people .sender")) == ["Invited by cy", "Invited by Curator"]
     tab.click("Disable cy@example.com")
@@ -95,7 +91,7 @@ test "an invitation that's sent or accepted as its sender is disabled isn't left
   set_time_limit(2m)
   play(() => {
     ((cy, cy_id), first) = (invited("cy", :curator), signed_in("admin"))
-    di = invite(cy, "di", :curator)
+    di = mailed_invitation(cy, "di", :curator)
     replies = simulate(only: [], () => tasks.map_index(3, i => match i {
       0 => anonymous().post_call(Server.reset.set_password(di, "a-password"))
       1 => cy.post_call(Server.people.invite("ed", "ed@example.com", :curator))
@@ -135,7 +131,7 @@ fn Roll.invite(edit self, sender: Str, name: UserName, role: Role) {
   }
 
   @end_links(name)
-  @links.push(Link { name, code: invite(signed_in(sender), name, role) })
+  @links.push(Link { name, code: mailed_invitation(signed_in(sender), name, role) })
 }
 
 fn Roll.follow(edit self, at: Size) {

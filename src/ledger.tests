@@ -12,12 +12,12 @@ import ./account { signed_in }
 import ./agenda
 import ./batches
 import ./catalogue
-import ./garden { changes, day, enter, judged_as, kangaroo_paw }
+import ./garden { accepts, changes, day, enter, judged_as, kangaroo_paw, seen_as }
 import ./main { play }
 import ./outlook { Warning }
 import ./people { invited }
 import ./records { Details, Outcome, Sowing, Standing }
-import ./trials { Progress }
+import ./trials
 
 type Person = ann | bo | curator
 
@@ -236,12 +236,6 @@ fn Dish.may_be_struck_out_by(self, person: Person) -> Bool {
 
 // ## Steps, which each expect the server to accept just what the ledger allows
 
-fn accepts<T: Owned>(client: TestClient, call: calls.ExportCall<T>) -> Bool {
-  status = client.post_call(call).status()
-  expect status < 500
-  status < 300
-}
-
 fn pick<T: Copy>(edit dice: random.Rng, choices: [T]) -> T { choices[dice.below(choices.size)] }
 
 fn any_sowing(edit dice: random.Rng) -> Sowing {
@@ -280,7 +274,7 @@ fn Packet.change_dish(edit self, client: TestClient, person: Person, edit dice: 
 }
 
 fn Dish.change(edit self, client: TestClient, person: Person, edit dice: random.Rng) {
-  seen = Seen.of(Progress { id: @id, outcome: @outcome })
+  seen = seen_as(@id, @outcome)
   sprouted = dice.below(@sowing.seeds + 2)
   (outcome, call, is_valid) = match dice.below(4) {
     0 => (Outcome.spoiled("Mould"), Server.trials.spoil(seen, "Mould"), true)
@@ -326,8 +320,7 @@ fn Packet.correct_dish(edit self, client: TestClient, person: Person, edit dice:
       true
     }
 
-  call =
-    Server.trials.correct(Seen.of(Progress { id: was.id, outcome: was.outcome }), sowing, "Oops")
+  call = Server.trials.correct(seen_as(was.id, was.outcome), sowing, "Oops")
   if not is_allowed {
     expect not accepts(client, call)
     return

@@ -8,7 +8,7 @@ import ../share/stock { SomeSeeds }
 import ./account { signed_in }
 import ./batch_record
 import ./batches
-import ./garden { correction, counts, enter, kangaroo_paw, sowing_of }
+import ./garden { correction, counts, enter, kangaroo_paw, recount, seen_as, sowing_of }
 import ./main { play }
 import ./records { Pretreatment, Sowing }
 import ./trials { Progress }
@@ -29,9 +29,8 @@ test "the ledger never has more seeds than the packet, and agrees once its mista
     var in_packet = 300, in_dishes = 0, mistakes = List<Seen<Progress>>(), dice = random.new(seed)
     for _ in 0..25 {
       seeds = 1 + dice.below(40)
-      stock = curator.send(Server.batch_record.get(paw)).stock
       sowing = Server.trials.sow(paw, week_old(seeds))
-      is_spare = stock.stored - seeds >= kangaroo_paw.reserve
+      is_spare = counts(curator, paw).1 - seeds >= kangaroo_paw.reserve
       step = Step.all[dice.below(Step.all.size)]
       match step {
         :sow if is_spare => {
@@ -40,8 +39,7 @@ test "the ledger never has more seeds than the packet, and agrees once its mista
           in_dishes += seeds
           expect in_packet >= kangaroo_paw.reserve
         }
-        :record_by_mistake if is_spare =>
-          mistakes.push(Seen.of(Progress { id: curator.send(sowing), outcome: :growing }))
+        :record_by_mistake if is_spare => mistakes.push(seen_as(curator.send(sowing), :growing))
         :sow | :record_by_mistake => expect curator.send(sowing) fails e and e.kind is :invalid
         :strike_out_a_mistake => if not mistakes.is_empty() {
           mistake = mistakes.remove(dice.below(mistakes.size))
@@ -49,7 +47,7 @@ test "the ledger never has more seeds than the packet, and agrees once its mista
         }
         :recount | :spill_and_recount => {
           if step is :spill_and_recount { in_packet -= min(seeds, in_packet) }
-          curator.send(Server.batches.recount(paw, Seen.of(stock), in_packet, "Stocktake"))
+          recount(curator, paw, in_packet)
         }
       }
 
@@ -166,10 +164,7 @@ test "a correction never lets anyone sow the packet's reserve, and brings the le
         in_packet -= in_dish
       }
 
-      if mishap is :recount | :too_few_and_recount {
-        stock = curator.send(Server.batch_record.get(paw)).stock
-        curator.send(Server.batches.recount(paw, Seen.of(stock), in_packet, "Stocktake"))
-      }
+      if mishap is :recount | :too_few_and_recount { recount(curator, paw, in_packet) }
 
       expect counts(curator, paw).1 <= in_packet
     }
@@ -178,7 +173,7 @@ test "a correction never lets anyone sow the packet's reserve, and brings the le
       if slip.in_dish > 0 {
         _ = curator.send(correction(slip.id, slip.mended()))
       } else {
-        seen = Seen.of(Progress { id: slip.id, outcome: :growing })
+        seen = seen_as(slip.id, :growing)
         curator.send(Server.trials.strike_out(seen, "Wrong batch"))
       }
     }

@@ -6,11 +6,17 @@ import ./people
 import ./reset
 import ./roles { Role }
 
-// Returns someone whom the first curator has invited, and their account's id.
+// Sends an invitation, and returns the code in the link that they're mailed.
+pub fn mailed_invitation(sender: TestClient, name: Str, role: Role = :volunteer) -> Text {
+  since = checkpoint()
+  sender.send(Server.people.invite(name, "{name}@example.com", role))
+  mailed_code(name, since)
+}
+
+// Returns someone who has joined at the first curator's invitation, and their account's id.
 pub fn invited(name: Str, role: Role = :volunteer) -> (TestClient, Text) {
-  (admin, since) = (signed_in("admin"), checkpoint())
-  admin.send(Server.people.invite(name, "{name}@example.com", role))
-  anonymous().send(Server.reset.set_password(mailed_code(name, since), "a-password"))
+  admin = signed_in("admin")
+  anonymous().send(Server.reset.set_password(mailed_invitation(admin, name, role), "a-password"))
   (signed_in(name), id_of(admin, name))
 }
 

@@ -2,23 +2,17 @@
 import calls { Seen }
 import tasks
 import test_tabs { css }
-import server/scenarios { TestClient, move_clock }
-import ../share/stock { SeedCount, Stock }
+import server/scenarios { move_clock }
+import ../share/stock { Stock }
 import ./account { signed_in }
-import ./batch_record
 import ./batches
-import ./garden { counts, enter, sowing_of, tested_by_25 }
+import ./garden { counts, enter, recount, seen_as, sowing_of, tested_by_25 }
 import ./main { play }
 import ./people { invited }
 import ./records { Details }
-import ./trials { Progress }
+import ./trials
 
 with scenarios
-
-fn recount(curator: TestClient, id: Str, stored: SeedCount) {
-  seen = Seen.of(curator.send(Server.batch_record.get(id)).stock)
-  curator.send(Server.batches.recount(id, seen, stored, "Stocktake"))
-}
 
 test "a recount doesn't free the seeds that a test has set aside" {
   play(() => {
@@ -48,7 +42,7 @@ test "only a growing test that's under 7 days old holds up a higher count" {
     id = curator.send(Server.trials.sow(paw, sowing_of(25, on: "2027-02-23")))
     expect counts(curator, paw) == (205, 155, 50)
     expect recount(curator, paw, 160) fails e and e.message.ends_with("from 2 March 2027.")
-    curator.send(Server.trials.spoil(Seen.of(Progress { id, outcome: :growing }), "Mould"))
+    curator.send(Server.trials.spoil(seen_as(id, :growing), "Mould"))
     recount(curator, paw, 160)
     expect counts(curator, paw) == (210, 160, 50)
   })
@@ -95,7 +89,7 @@ test "the recount form lists the tests whose seeds are to be left out, and says 
     (paw, (ann, _), (bo, _)) = (enter(tested_by_25, 200), invited("ann"), invited("bo"))
     _ = bo.send(Server.trials.sow(paw, sowing_of(30, on: "2027-02-22")))
     id = bo.send(Server.trials.sow(paw, sowing_of(20)))
-    bo.send(Server.trials.spoil(Seen.of(Progress { id, outcome: :growing }), "Dropped"))
+    bo.send(Server.trials.spoil(seen_as(id, :growing), "Dropped"))
     tab = signed_in("admin").open_tab("/batches/{paw}")
     tab.click("Manage")
     tab.click("Recount seeds")

@@ -1,17 +1,17 @@
-import calls { Seen }
+import calls
 import test_tabs { BrowserTab }
 import server/scenarios
-import ./garden { enter, judged_as, kangaroo_paw, sowing_of }
+import ./garden { enter, judged_as, kangaroo_paw, lines_of, seen_as, sowing_of }
 import ./main { play }
 import ./people { invited }
-import ./trials { Progress }
+import ./trials
 
 // The rows of the file that this item of the menu gives, without their heading.
 fn downloaded(tab: BrowserTab, item: Str) -> List<Text> {
   tab.click("Download")
   tab.click(item)
   file = tab.downloads().last() else panic("nothing was downloaded")
-  file.text().replace("\"", "").lines()[1..].map(line => Text(line.trim()))
+  lines_of(file.text())[1..]
 }
 
 test "the spreadsheets agree with the ledger, and a note can't run as a formula"
@@ -21,7 +21,7 @@ test "the spreadsheets agree with the ledger, and a note can't run as a formula"
     _ = ann.send(Server.trials.sow(paw, records.Sowing { ..sowing_of(25), note: "=SUM(A1)" }))
     _ = ann.send(Server.trials.sow(paw, sowing_of(20, "Heat", "2025-02-01"), 0))
     id = ann.send(Server.trials.sow(paw, sowing_of(30, on: "2026-02-01")))
-    ann.send(Server.trials.strike_out(Seen.of(Progress { id, outcome: :growing }), "Oops"))
+    ann.send(Server.trials.strike_out(seen_as(id, :growing), "Oops"))
 
     tab = ann.open_tab("/batches")
     expect downloaded(tab, "All batches, as CSV") == [
@@ -56,10 +56,10 @@ test "the batches end with their change, which is a plain number" with scenarios
     (paw, (ann, _)) = (enter(), invited("ann"))
     _ = ann.send(Server.trials.sow(paw, sowing_of(25, on: "2025-03-01"), 22))
     _ = ann.send(Server.trials.sow(paw, sowing_of(25, on: "2026-03-01"), 19))
-    [heading, row] = ann.send(Server.spreadsheets.batches()).replace("\"", "").lines()[..]
-      else panic("there's one batch")
-    expect heading.trim().ends_with(",Reserve,Standing,Change")
-    expect row.trim().ends_with(",100,in use,-12")
+    [heading, row] =
+      lines_of(ann.send(Server.spreadsheets.batches()))[..] else panic("there's one batch")
+    expect heading.ends_with(",Reserve,Standing,Change")
+    expect row.ends_with(",100,in use,-12")
   })
 }
 
@@ -78,10 +78,6 @@ test "the last column says how each counted test was judged" with scenarios {
     _ = ann.send(Server.trials.sow(paw, sowing_of(5, on: "2026-06-01")))
     expect judged_as(ann)
       == ["", "lifted decline", "", "", "dip", "", "too few", "decline", "decline", ""]
-    expect ann.send(Server.spreadsheets.tests())
-      .replace("\"", "")
-      .lines()[0]
-      .trim()
-      .ends_with(",Note,Judged as")
+    expect lines_of(ann.send(Server.spreadsheets.tests()))[0].ends_with(",Note,Judged as")
   })
 }

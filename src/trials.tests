@@ -5,7 +5,7 @@ import server/scenarios { anonymous, becomes_true, wait }
 import ../share/stock { Stock }
 import ./account { signed_in }
 import ./batches
-import ./garden { counts, enter, plant_garden, rows, sowing_of, tested_by_25 }
+import ./garden { counts, enter, plant_garden, rows, seen_as, sowing_of, tested_by_25 }
 import ./main { play }
 import ./people { invited }
 
@@ -93,8 +93,6 @@ test "a test needs a volunteer, a batch, some seeds and a listed pretreatment" {
 }
 
 // ## Results
-
-fn seen_as(id: Str, outcome: Outcome) -> Seen<Progress> { Seen.of(Progress { id, outcome }) }
 
 test "no more seeds sprout than were sown" {
   play(() => {
