@@ -1,29 +1,26 @@
 // Which tests are trusted, as a volunteer sees it on a batch's screen.
-import calls
 import test_tabs { css }
-import server/scenarios { TestClient }
+import server/scenarios
 import ./agenda
-import ./batch_record
-import ./garden { enter, rows, seen_as, sowing_of, tested_by_25 }
+import ./garden { Bench, rows, seen_as }
 import ./main { play }
-import ./people { invited }
 import ./trials
 
 with scenarios, test_tabs
 
 test "one seed is no evidence, until its replicates bring it to ten" {
   play(() => {
-    (paw, (ann, _)) = (enter(tested_by_25, 1_000), invited("ann"))
-    _ = ann.send(Server.trials.sow(paw, sowing_of(1, on: "2024-03-01"), 1))
-    _ = ann.send(Server.trials.sow(paw, sowing_of(100, on: "2026-03-01"), 70))
-    tab = ann.open_tab("/batches/{paw}")
+    bench = Bench()
+    _ = bench.sow("2024-03-01", 1, of: 1)
+    _ = bench.sow("2026-03-01", 70, of: 100)
+    tab = bench.ann.open_tab("/batches/{bench.id}")
     expect tab.texts(css(".warnings p")) == [] and tab.texts(css(".declines li")) == []
     expect tab.count(css(".chart .dot")) == 1
     expect tab.texts(css(".schedule p"))[..2]
       == ["1 Mar 2027 Due today", "It's tested every 12 months."]
     expect tab.is_visible("899 stored")
 
-    _ = ann.send(Server.trials.sow(paw, sowing_of(9, on: "2024-03-01"), 9))
+    _ = bench.sow("2024-03-01", 9, of: 9)
     tab.reload()
     expect tab.texts(css(".declines li"))
       == ["Smoke: 100% in March 2024, down to 70% in March 2026."]
@@ -37,12 +34,12 @@ test "one seed is no evidence, until its replicates bring it to ten" {
 
 test "a test is listed as too few to judge only if its whole result is" {
   play(() => {
-    (paw, (ann, _)) = (enter(tested_by_25, 1_000), invited("ann"))
-    _ = ann.send(Server.trials.sow(paw, sowing_of(9, "Heat", "2025-03-01"), 9))
-    _ = ann.send(Server.trials.sow(paw, sowing_of(4, "Smoke", "2025-03-01"), 1))
-    _ = ann.send(Server.trials.sow(paw, sowing_of(6, "Smoke", "2025-03-01"), 3))
-    _ = ann.send(Server.trials.sow(paw, sowing_of(2, "Smoke", "2026-03-01"), 0))
-    tab = ann.open_tab("/batches/{paw}")
+    bench = Bench()
+    _ = bench.sow("2025-03-01", 9, of: 9, pretreatment: "Heat")
+    _ = bench.sow("2025-03-01", 1, of: 4)
+    _ = bench.sow("2025-03-01", 3, of: 6)
+    _ = bench.sow("2026-03-01", 0, of: 2)
+    tab = bench.ann.open_tab("/batches/{bench.id}")
     expect rows(tab) == [
       "1 Mar 2026 ann | Smoke | 2 | 0% 0 sprouted Too few to judge | Change",
       "1 Mar 2025 ann | Smoke | 6 | 50% 3 sprouted | Change",
@@ -59,16 +56,12 @@ test "a test is listed as too few to judge only if its whole result is" {
   })
 }
 
-fn due_on(client: TestClient, batch_id: Str) -> Text {
-  "{client.send(Server.batch_record.get(batch_id)).outlook.due_on else panic("it can be tested")}"
-}
-
 test "another pretreatment leaves a batch overdue, until it matches the best" {
   play(() => {
-    (paw, (ann, _)) = (enter(tested_by_25, 1_000), invited("ann"))
-    _ = ann.send(Server.trials.sow(paw, sowing_of(25, "Smoke", "2021-03-01"), 23))
-    id = ann.send(Server.trials.sow(paw, sowing_of(25, "Heat", "2026-12-01")))
-    tab = ann.open_tab("/batches/{paw}")
+    bench = Bench()
+    _ = bench.sow("2021-03-01", 23)
+    id = bench.sow("2026-12-01", none, pretreatment: "Heat")
+    tab = bench.ann.open_tab("/batches/{bench.id}")
     expect tab.texts(css(".schedule p")) == [
       "1 Mar 2022 5 years overdue",
       "It's tested every 12 months.",
@@ -76,23 +69,23 @@ test "another pretreatment leaves a batch overdue, until it matches the best" {
       "It doesn't put off the next, since it had too few seeds or its pretreatment hasn't matched the batch's best.",
     ]
 
-    ann.send(Server.trials.count(seen_as(id, :growing), 0))
-    expect ann.send(Server.agenda.get()).due.map(it => "{it.due_on}") == ["2022-03-01"]
-    ann.send(Server.trials.count(seen_as(id, :counted(0)), 22))
-    expect due_on(ann, paw) == "2022-03-01"
+    bench.ann.send(Server.trials.count(seen_as(id, :growing), 0))
+    expect bench.ann.send(Server.agenda.get()).due.map(it => "{it.due_on}") == ["2022-03-01"]
+    bench.ann.send(Server.trials.count(seen_as(id, :counted(0)), 22))
+    expect bench.summary() == "steady, 12 months, due 2022-03-01"
 
-    ann.send(Server.trials.count(seen_as(id, :counted(22)), 23))
-    expect due_on(ann, paw) == "2027-12-01"
+    bench.ann.send(Server.trials.count(seen_as(id, :counted(22)), 23))
+    expect bench.summary() == "steady, 12 months, due 2027-12-01"
   })
 }
 
 test "while nothing has worked, any pretreatment puts off the next test, given ten seeds" {
   play(() => {
-    (paw, (ann, _)) = (enter(tested_by_25, 1_000), invited("ann"))
-    _ = ann.send(Server.trials.sow(paw, sowing_of(25, "Untreated", "2024-03-01"), 1))
-    _ = ann.send(Server.trials.sow(paw, sowing_of(5, "Smoke", "2026-12-01")))
-    expect due_on(ann, paw) == "2025-03-01"
-    _ = ann.send(Server.trials.sow(paw, sowing_of(5, "Smoke", "2026-12-01")))
-    expect due_on(ann, paw) == "2027-12-01"
+    bench = Bench()
+    _ = bench.sow("2024-03-01", 1, pretreatment: "Untreated")
+    _ = bench.sow("2026-12-01", none, of: 5)
+    expect bench.summary() == "collect_again barely_sprouts, 12 months, due 2025-03-01"
+    _ = bench.sow("2026-12-01", none, of: 5)
+    expect bench.summary() == "collect_again barely_sprouts, 12 months, due 2027-12-01"
   })
 }

@@ -1,5 +1,5 @@
 // What the scenes share. A scene starts on Monday 1 March 2027, just after 5 pm in Perth.
-import calls { Seen }
+import calls { Edit, Seen }
 import test_tabs { BrowserTab, css }
 import time
 import server/scenarios { TestClient }
@@ -92,6 +92,46 @@ pub fn rows(tab: BrowserTab) -> List<Text> {
     i => tab.texts(css("tbody tr:nth-child({i + 1}) td")).join(" | "),
   )
 }
+
+// ## One batch
+
+// A batch, and the volunteer who tests it. Unless it's given other details, it's tested every 12
+// months, 25 seeds at a time, and keeps 100.
+pub data Bench { id: Text, ann: TestClient }
+
+pub fn Bench.new(details: Details = tested_by_25, received: SomeSeeds = 1_000) -> Bench {
+  Bench { id: enter(details, received), ann: invited("ann").0 }
+}
+
+// Has Ann record a test, and returns its id.
+pub fn Bench.sow(
+  self,
+  on: Str,
+  sprouted: SeedCount?,
+  of: SomeSeeds = 25,
+  pretreatment: Pretreatment = "Smoke",
+) -> Text {
+  @ann.send(Server.trials.sow(@id, sowing_of(of, pretreatment, on), sprouted))
+}
+
+// Has the curator edit its details.
+pub fn Bench.amend(self, make_edit: fn(edit Details)) {
+  curator = signed_in("admin")
+  was = curator.send(Server.batches.details(@id))
+  var wanted = copy was
+  make_edit(edit wanted)
+  _ = curator.send(Server.batches.update(@id, Edit.of(was, wanted)))
+}
+
+// Its condition and warnings, its interval and the day that it's due.
+pub fn Bench.summary(self) -> Text {
+  batch = @ann.send(Server.batch_record.get(@id))
+  words = [Text(batch.condition.name)] + batch.outlook.warnings.map(it => Text(it.name))
+  due = if batch.outlook.due_on is some(due_on) { "due {due_on}" } else { "not due" }
+  "{words.join(" ")}, {batch.outlook.interval_months} months, {due}"
+}
+
+// ## A whole garden
 
 // The ids of a garden's batches, each of which is in a different state.
 pub data Garden { paw: Text, banksia: Text, grevillea: Text, wattle: Text, everlasting: Text }

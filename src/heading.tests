@@ -1,145 +1,127 @@
-// Which way each batch is heading. Each is usually tested every 12 months, 25 seeds at a time, and
-// keeps 100.
+// Which way each batch is heading.
 import calls { Seen }
-import test_tabs { BrowserTab, css }
-import server/scenarios { TestClient }
-import ../share/stock { SeedCount, SomeSeeds }
+import test_tabs { css }
+import server/scenarios
+import ../share/stock { SeedCount }
 import ./account { signed_in }
 import ./batches
-import ./garden { changes, correction, enter, plant_garden, rows, sowing_of, tested_by_25 }
+import ./garden {
+  Bench, changes, correction, enter, plant_garden, rows, seen_as, sowing_of, tested_by_25,
+}
 import ./main { play }
 import ./records { BatchNumber, Details, Pretreatment, Standing }
-import ./trials { Progress }
+import ./trials
 import ./pretreatments
 
 with scenarios, test_tabs
 
-// A batch, and the curator who has the list open.
-data Desk { id: Text, curator: TestClient, tab: BrowserTab }
-
-fn Desk.new() -> Desk {
-  (id, curator) = (enter(tested_by_25, 1_000), signed_in("admin"))
-  Desk { id, curator, tab: curator.open_tab("/batches") }
-}
-
-fn Desk.sow(
-  self,
-  on: Str,
-  sprouted: SeedCount?,
-  of: SomeSeeds = 25,
-  pretreatment: Pretreatment = "Smoke",
-) -> Progress {
-  id = @curator.send(Server.trials.sow(@id, sowing_of(of, pretreatment, on), sprouted))
-  Progress { id, outcome: if sprouted is some(seeds) { :counted(seeds) } else { :growing } }
-}
-
 // Its last result and its change, as the list has them, and then its change in the spreadsheet.
-fn Desk.shown(self) -> (Text, Text) {
-  @tab.reload()
-  (@tab.texts(css("tbody td"))[3..5].join(" | "), changes(@curator)[0])
+fn Bench.shown(self) -> (Text, Text) {
+  (@ann.open_tab("/batches").texts(css("tbody td"))[3..5].join(" | "), changes(@ann)[0])
 }
 
 test "the change follows a dip, its check and a corrected count" {
   play(() => {
-    desk = Desk()
-    _ = desk.sow("2025-03-01", 22)
-    _ = desk.sow("2026-03-01", 19)
-    expect desk.shown() == ("76% Smoke | Down 12 points Smoke since March 2025", "-12")
-    expect desk.tab.texts(css("thead th"))[3..5] == ["Last result", "Change"]
-    expect rows(desk.tab)[0].contains("| Needs a check |")
-    expect rows(desk.tab)[0].ends_with("| 12 months | 1 June 2026 8 months overdue")
+    bench = Bench()
+    _ = bench.sow("2025-03-01", 22)
+    _ = bench.sow("2026-03-01", 19)
+    expect bench.shown() == ("76% Smoke | Down 12 points Smoke since March 2025", "-12")
+    tab = bench.ann.open_tab("/batches")
+    expect tab.texts(css("thead th"))[3..5] == ["Last result", "Change"]
+    expect rows(tab)[0].contains("| Needs a check |")
+    expect rows(tab)[0].ends_with("| 12 months | 1 June 2026 8 months overdue")
 
-    check = desk.sow("2026-06-01", 21)
-    expect desk.shown() == ("84% Smoke | Up 8 points Smoke since March 2026", "8")
+    check = bench.sow("2026-06-01", 21)
+    expect bench.shown() == ("84% Smoke | Up 8 points Smoke since March 2026", "8")
 
-    desk.curator.send(Server.trials.count(Seen.of(check), 19))
-    expect desk.shown() == ("76% Smoke | No change Smoke since March 2026", "0")
+    bench.ann.send(Server.trials.count(seen_as(check, :counted(21)), 19))
+    expect bench.shown() == ("76% Smoke | No change Smoke since March 2026", "0")
   })
 }
 
 test "replicates are one result, and one that's entered late goes by its sowing" {
   play(() => {
-    desk = Desk()
-    expect desk.shown() == ("– | –", "")
-    _ = desk.sow("2026-03-01", 22)
-    expect desk.shown() == ("88% Smoke | –", "")
-    _ = desk.sow("2026-03-01", 13)
-    expect desk.shown() == ("70% Smoke | –", "")
-    _ = desk.sow("2025-03-01", 20)
-    expect desk.shown() == ("70% Smoke | Down 10 points Smoke since March 2025", "-10")
+    bench = Bench()
+    expect bench.shown() == ("– | –", "")
+    _ = bench.sow("2026-03-01", 22)
+    expect bench.shown() == ("88% Smoke | –", "")
+    _ = bench.sow("2026-03-01", 13)
+    expect bench.shown() == ("70% Smoke | –", "")
+    _ = bench.sow("2025-03-01", 20)
+    expect bench.shown() == ("70% Smoke | Down 10 points Smoke since March 2025", "-10")
   })
 }
 
 test "the change is between the whole percentages that are shown" {
   play(() => {
-    desk = Desk()
-    _ = desk.sow("2025-03-01", 20, of: 30)
-    _ = desk.sow("2026-03-01", 53, of: 80)
-    expect desk.shown() == ("66% Smoke | Down 1 point Smoke since March 2025", "-1")
+    bench = Bench()
+    _ = bench.sow("2025-03-01", 20, of: 30)
+    _ = bench.sow("2026-03-01", 53, of: 80)
+    expect bench.shown() == ("66% Smoke | Down 1 point Smoke since March 2025", "-1")
   })
 }
 
 test "small, spoiled and growing tests are passed over, and a retired batch keeps its change" {
   play(() => {
-    desk = Desk()
-    _ = desk.sow("2024-03-01", 23)
-    _ = desk.sow("2025-03-01", 1, of: 5)
-    desk.curator.send(Server.trials.spoil(Seen.of(desk.sow("2025-06-01", none)), "Mould"))
-    _ = desk.sow("2026-03-01", 21)
-    _ = desk.sow("2026-09-01", none)
-    expect desk.shown() == ("84% Smoke | Down 8 points Smoke since March 2024", "-8")
+    bench = Bench()
+    _ = bench.sow("2024-03-01", 23)
+    _ = bench.sow("2025-03-01", 1, of: 5)
+    bench.ann.send(Server.trials.spoil(seen_as(bench.sow("2025-06-01", none), :growing), "Mould"))
+    _ = bench.sow("2026-03-01", 21)
+    _ = bench.sow("2026-09-01", none)
+    expect bench.shown() == ("84% Smoke | Down 8 points Smoke since March 2024", "-8")
 
-    desk.curator.send(Server.batches.set_retired(desk.id, Seen.of(Standing.in_use), true))
-    expect desk.shown() == ("84% Smoke | Down 8 points Smoke since March 2024", "-8")
-    expect rows(desk.tab)[0].contains("| Retired |")
+    signed_in("admin").send(Server.batches.set_retired(bench.id, Seen.of(Standing.in_use), true))
+    expect bench.shown() == ("84% Smoke | Down 8 points Smoke since March 2024", "-8")
+    expect rows(bench.ann.open_tab("/batches"))[0].contains("| Retired |")
   })
 }
 
 test "striking out the result before goes back to the one before that" {
   play(() => {
-    desk = Desk()
-    _ = desk.sow("2024-03-01", 23)
-    mistake = desk.sow("2025-03-01", 20)
-    _ = desk.sow("2026-03-01", 21)
-    expect desk.shown() == ("84% Smoke | Up 4 points Smoke since March 2025", "4")
+    bench = Bench()
+    _ = bench.sow("2024-03-01", 23)
+    mistake = bench.sow("2025-03-01", 20)
+    _ = bench.sow("2026-03-01", 21)
+    expect bench.shown() == ("84% Smoke | Up 4 points Smoke since March 2025", "4")
 
-    desk.curator.send(Server.trials.strike_out(Seen.of(mistake), "Oops"))
-    expect desk.shown() == ("84% Smoke | Down 8 points Smoke since March 2024", "-8")
+    bench.ann.send(Server.trials.strike_out(seen_as(mistake, :counted(20)), "Oops"))
+    expect bench.shown() == ("84% Smoke | Down 8 points Smoke since March 2024", "-8")
   })
 }
 
 test "a change is never from another pretreatment's result" {
   play(() => {
-    desk = Desk()
-    _ = desk.sow("2023-03-01", 24)
-    _ = desk.sow("2024-03-01", 23)
-    _ = desk.sow("2025-03-01", 2, pretreatment: "Untreated")
-    expect desk.shown() == ("8% Untreated | Down 4 points Smoke since March 2023", "-4")
-    latest = desk.sow("2026-03-01", 21)
-    expect desk.shown() == ("84% Smoke | Down 8 points Smoke since March 2024", "-8")
+    bench = Bench()
+    _ = bench.sow("2023-03-01", 24)
+    _ = bench.sow("2024-03-01", 23)
+    _ = bench.sow("2025-03-01", 2, pretreatment: "Untreated")
+    expect bench.shown() == ("8% Untreated | Down 4 points Smoke since March 2023", "-4")
+    latest = bench.sow("2026-03-01", 21)
+    expect bench.shown() == ("84% Smoke | Down 8 points Smoke since March 2024", "-8")
 
     untreated = sowing_of(25, "Untreated", "2026-03-01")
-    id = desk.curator.send(correction(latest.id, untreated, latest.outcome))
-    expect desk.shown() == ("84% Untreated | Down 4 points Smoke since March 2023", "-4")
-    desk.curator.send(Server.trials.count(Seen.of(Progress { ..latest, id }), 25))
-    expect desk.shown() == ("100% Untreated | Up 92 points Untreated since March 2025", "92")
+    id = bench.ann.send(correction(latest, untreated, :counted(21)))
+    expect bench.shown() == ("84% Untreated | Down 4 points Smoke since March 2023", "-4")
+    bench.ann.send(Server.trials.count(seen_as(id, :counted(21)), 25))
+    expect bench.shown() == ("100% Untreated | Up 92 points Untreated since March 2025", "92")
   })
 }
 
 test "a rise in the last result hides no fall in another pretreatment, until it beats the best" {
   play(() => {
-    desk = Desk()
-    _ = desk.sow("2024-03-01", 23)
-    _ = desk.sow("2025-03-01", 10, pretreatment: "Heat")
-    _ = desk.sow("2026-03-01", 20)
-    heat = desk.sow("2026-03-01", 19, pretreatment: "Heat")
-    expect desk.shown() == ("80% Smoke | Down 12 points Smoke since March 2024", "-12")
-    desk.curator.send(Server.trials.count(Seen.of(heat), 20))
-    expect desk.shown() == ("80% Smoke | Down 12 points Smoke since March 2024", "-12")
-    desk.curator.send(Server.trials.count(Seen.of(Progress { ..heat, outcome: :counted(20) }), 21))
-    expect desk.shown() == ("84% Heat | Down 12 points Smoke since March 2024", "-12")
-    desk.curator.send(Server.trials.count(Seen.of(Progress { ..heat, outcome: :counted(21) }), 24))
-    expect desk.shown() == ("96% Heat | Up 56 points Heat since March 2025", "56")
+    bench = Bench()
+    _ = bench.sow("2024-03-01", 23)
+    _ = bench.sow("2025-03-01", 10, pretreatment: "Heat")
+    _ = bench.sow("2026-03-01", 20)
+    heat = bench.sow("2026-03-01", 19, pretreatment: "Heat")
+    expect bench.shown() == ("80% Smoke | Down 12 points Smoke since March 2024", "-12")
+    bench.ann.send(Server.trials.count(seen_as(heat, :counted(19)), 20))
+    expect bench.shown() == ("80% Smoke | Down 12 points Smoke since March 2024", "-12")
+    bench.ann.send(Server.trials.count(seen_as(heat, :counted(20)), 21))
+    expect bench.shown() == ("84% Heat | Down 12 points Smoke since March 2024", "-12")
+    bench.ann.send(Server.trials.count(seen_as(heat, :counted(21)), 24))
+    expect bench.shown() == ("96% Heat | Up 56 points Heat since March 2025", "56")
   })
 }
 

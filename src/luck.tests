@@ -1,43 +1,15 @@
-// Telling a real decline from bad luck. Each batch is usually tested every 12 months, 25 seeds at a
-// time, and keeps 100.
-import calls { Seen }
+// Telling a real decline from bad luck.
 import test_tabs { css }
-import server/scenarios { TestClient }
-import ../share/stock { SeedCount, SomeSeeds }
+import server/scenarios
 import ./agenda
 import ./batch_record
-import ./garden { enter, judged_as, sowing_of, tested_by_25 }
+import ./garden { Bench, judged_as, seen_as, tested_by_25 }
 import ./main { play }
 import ./people { invited }
-import ./records { Details, Pretreatment }
-import ./trials { Progress }
+import ./records { Details }
+import ./trials
 
 with scenarios
-
-// A batch, and the volunteer who tests it.
-data Bench { id: Text, ann: TestClient }
-
-fn Bench.new(details: Details = tested_by_25, received: SomeSeeds = 1_000) -> Bench {
-  Bench { id: enter(details, received), ann: invited("ann").0 }
-}
-
-fn Bench.sow(
-  self,
-  on: Str,
-  sprouted: SeedCount?,
-  of: SomeSeeds = 25,
-  pretreatment: Pretreatment = "Smoke",
-) -> Progress {
-  id = @ann.send(Server.trials.sow(@id, sowing_of(of, pretreatment, on), sprouted))
-  Progress { id, outcome: if sprouted is some(seeds) { :counted(seeds) } else { :growing } }
-}
-
-// Its condition, its interval and the day that it's due.
-fn Bench.schedule(self) -> Text {
-  batch = @ann.send(Server.batch_record.get(@id))
-  due = if batch.outlook.due_on is some(day) { "due {day}" } else { "not due" }
-  "{batch.condition.name}, {batch.outlook.interval_months} months, {due}"
-}
 
 // The falls in its results, and then those that have it called fading.
 fn Bench.falls(self) -> List<Text> {
@@ -66,7 +38,7 @@ test "a dip is checked in three months, and only once" with test_tabs {
     bench = Bench()
     bench.dip()
     expect bench.falls() == ["dip 88 to 76"]
-    expect bench.schedule() == "needs_check, 12 months, due 2026-06-01"
+    expect bench.summary() == "needs_check, 12 months, due 2026-06-01"
     expect bench.due() == ["KP-1 · Fridge A · Check: Smoke"]
     tab = bench.ann.open_tab("/batches/{bench.id}")
     expect tab.is_visible("Needs a check")
@@ -79,11 +51,11 @@ test "a dip is checked in three months, and only once" with test_tabs {
 
     check = bench.sow("2026-06-01", 22)
     expect bench.falls() == ["dip 88 to 76"]
-    expect bench.schedule() == "steady, 12 months, due 2027-06-01"
+    expect bench.summary() == "steady, 12 months, due 2027-06-01"
 
-    bench.ann.send(Server.trials.count(Seen.of(check), 19))
+    bench.ann.send(Server.trials.count(seen_as(check, :counted(22)), 19))
     expect bench.falls() == ["dip 88 to 76", "dip 88 to 76"]
-    expect bench.schedule() == "steady, 12 months, due 2027-06-01"
+    expect bench.summary() == "steady, 12 months, due 2027-06-01"
   })
 }
 
@@ -95,7 +67,7 @@ test "a check that's as low as its dip makes a decline" {
     expect bench.falls() == ["dip 80 to 56"]
     _ = bench.sow("2026-06-01", 14)
     expect bench.falls() == ["dip 80 to 56", "decline 80 to 56", "fading 80 to 56"]
-    expect bench.schedule() == "collect_again, 6 months, due 2026-12-01"
+    expect bench.summary() == "collect_again fading, 6 months, due 2026-12-01"
     expect judged_as(bench.ann) == ["", "dip", "decline"]
   })
 }
@@ -106,9 +78,9 @@ test "one seed fewer turns a dip into a decline" {
     _ = bench.sow("2025-03-01", 90, of: 100)
     second = bench.sow("2026-03-01", 80, of: 100)
     expect bench.falls() == ["dip 90 to 80"]
-    bench.ann.send(Server.trials.count(Seen.of(second), 79))
+    bench.ann.send(Server.trials.count(seen_as(second, :counted(80)), 79))
     expect bench.falls() == ["decline 90 to 79"]
-    expect bench.schedule() == "declined, 6 months, due 2026-09-01"
+    expect bench.summary() == "declined, 6 months, due 2026-09-01"
   })
 }
 
@@ -117,17 +89,17 @@ test "only a large enough sowing with the dip's pretreatment meets its check" wi
     bench = Bench()
     bench.dip()
     _ = bench.sow("2026-07-01", 22, pretreatment: "Heat")
-    expect bench.schedule() == "needs_check, 12 months, due 2026-06-01"
+    expect bench.summary() == "needs_check, 12 months, due 2026-06-01"
     expect bench.ann.send(Server.trials.sowing_form(bench.id)).suggested == "Smoke"
 
     first = bench.sow("2026-08-01", none, of: 5)
-    expect bench.schedule() == "needs_check, 12 months, due 2026-06-01"
+    expect bench.summary() == "needs_check, 12 months, due 2026-06-01"
     expect bench.due() == ["KP-1 · Fridge A · Check: Smoke"]
 
     _ = bench.sow("2026-08-01", none, of: 5)
-    expect bench.schedule() == "steady, 12 months, due 2027-08-01"
-    bench.ann.send(Server.trials.spoil(Seen.of(first), "Mould"))
-    expect bench.schedule() == "needs_check, 12 months, due 2026-06-01"
+    expect bench.summary() == "steady, 12 months, due 2027-08-01"
+    bench.ann.send(Server.trials.spoil(seen_as(first, :growing), "Mould"))
+    expect bench.summary() == "needs_check, 12 months, due 2026-06-01"
   })
 }
 
@@ -138,7 +110,7 @@ test "a dip in a weaker pretreatment wants no check" {
     _ = bench.sow("2022-03-01", 2, pretreatment: "Untreated")
     _ = bench.sow("2026-03-01", 23)
     expect bench.falls() == ["dip 20 to 8"]
-    expect bench.schedule() == "steady, 12 months, due 2027-03-01"
+    expect bench.summary() == "steady, 12 months, due 2027-03-01"
   })
 }
 
@@ -146,7 +118,7 @@ test "a check is due on the usual date if that's sooner" {
   play(() => {
     bench = Bench(Details { ..tested_by_25, interval_months: 2 })
     bench.dip()
-    expect bench.schedule() == "needs_check, 2 months, due 2026-05-01"
+    expect bench.summary() == "needs_check, 2 months, due 2026-05-01"
   })
 }
 
@@ -154,7 +126,7 @@ test "a batch with nothing spare for its check is only listed to be collected ag
   play(() => {
     bench = Bench(received: 150)
     bench.dip()
-    expect bench.schedule() == "collect_again, 12 months, not due"
+    expect bench.summary() == "collect_again running_out, 12 months, not due"
     work = bench.ann.send(Server.agenda.get())
     expect work.due.is_empty() and work.coming_up.is_empty()
     expect work.to_collect.flat_map(it => it.warnings) == [:running_out(0)]
@@ -167,7 +139,7 @@ test "a fall of ten points is a decline in the largest of batches" {
     _ = bench.sow("2025-03-01", 360_000_000, of: 400_000_000)
     _ = bench.sow("2026-03-01", 320_000_000, of: 400_000_000)
     expect bench.falls() == ["decline 90 to 80"]
-    expect bench.schedule() == "declined, 6 months, due 2026-09-01"
+    expect bench.summary() == "declined, 6 months, due 2026-09-01"
   })
 }
 
@@ -177,7 +149,7 @@ test "a lucky ten of ten doesn't hide a clear fall from a lower result" with tes
     _ = bench.sow("2024-03-01", 10, of: 10)
     _ = bench.sow("2025-03-01", 190, of: 200)
     _ = bench.sow("2026-03-01", 168, of: 200)
-    expect bench.schedule() == "declined, 6 months, due 2026-09-01"
+    expect bench.summary() == "declined, 6 months, due 2026-09-01"
     expect bench.ann.open_tab("/batches/{bench.id}").texts(css(".declines li"))
       == ["Smoke: 95% in March 2025, down to 84% in March 2026."]
   })
@@ -192,15 +164,15 @@ test "a decline is lifted by two good results, and a fresh fall halves the inter
 
     _ = bench.sow("2024-03-01", 21)
     expect bench.falls() == ["decline 92 to 68"]
-    expect bench.schedule() == "declined, 6 months, due 2024-09-01"
+    expect bench.summary() == "declined, 6 months, due 2024-09-01"
 
     _ = bench.sow("2025-03-01", 22)
     expect bench.falls() == ["lifted_decline 92 to 68"]
-    expect bench.schedule() == "steady, 12 months, due 2026-03-01"
+    expect bench.summary() == "steady, 12 months, due 2026-03-01"
 
     _ = bench.sow("2026-03-01", 15)
     expect bench.falls() == ["lifted_decline 92 to 68", "decline 88 to 60", "fading 92 to 60"]
-    expect bench.schedule() == "collect_again, 6 months, due 2026-09-01"
+    expect bench.summary() == "collect_again fading, 6 months, due 2026-09-01"
   })
 }
 

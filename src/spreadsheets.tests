@@ -1,4 +1,3 @@
-import calls
 import test_tabs { BrowserTab }
 import server/scenarios
 import ./garden { enter, judged_as, kangaroo_paw, lines_of, seen_as, sowing_of }
