@@ -1,8 +1,11 @@
 // Scenes get their users from `signed_in` here, and from `invited` in people.tests.
 import test_tabs { BrowserTab, css, open_tab }
 import server/scenarios { Checkpoint, TestClient, anonymous, as_user, becomes_true, last_as_reply }
+import ./garden { Bench, lines_of, rows }
+import ./history { history_on }
 import ./main { play }
 import ./people { invited }
+import ./spreadsheets
 
 // Returns the code in the newest mail to them, which starts with that or with a link that ends in
 // it.
@@ -46,6 +49,24 @@ test "a curator changes the name that others see" with scenarios, test_tabs {
     tab.type("Your name", "Cleo Marsh")
     tab.click("Save name")
     expect curator.send(Server.account.me()).name == "Cleo Marsh"
+  })
+}
+
+test "what someone recorded follows their new name, even once another has taken the old one"
+    with scenarios, test_tabs {
+  play(() => {
+    (bench, (bo, _)) = (Bench(), invited("bo"))
+    _ = bench.sow("2026-03-01", 20)
+    _ = bench.ann.send(Server.account.rename(Edit.of("ann", "Ann Lee")))
+    expect bo.send(Server.account.rename(Edit.of("bo", "Ann"))) == "Ann"
+
+    tab = bo.open_tab("/batches/{bench.id}")
+    expect rows(tab)[0].starts_with("1 Mar 2026 Ann Lee |")
+    expect history_on(tab)[..2] == [
+      "Ann Lee counted 20 of 25 in the test of 1 Mar 2026 (Smoke). 1 Mar 2027 975 stored",
+      "Ann Lee drew 25 seeds for the test of 1 Mar 2026 (Smoke). 1 Mar 2027 975 stored",
+    ]
+    expect lines_of(bo.send(Server.spreadsheets.tests()))[1].ends_with(",counted,Ann Lee,,")
   })
 }
 

@@ -1,11 +1,12 @@
 import test_tabs { css }
-import server/scenarios { anonymous, kill, start }
+import server/scenarios { TestClient, anonymous, kill, start }
 import ./account { signed_in }
 import ./catalogue
-import ./garden { counts, day, enter, kangaroo_paw, plant_garden, seen_as, sowing_of }
+import ./garden { counts, day, enter, kangaroo_paw, lines_of, plant_garden, seen_as, sowing_of }
 import ./history { history_on }
 import ./main { play }
 import ./people { invited }
+import ./spreadsheets
 import ./trials
 
 with scenarios
@@ -202,6 +203,31 @@ test "a retired batch takes no tests until it's brought back, but its dish is co
     office.click("Bring back into use")
     expect office.is_visible("Collect this seed again")
     _ = bo.send(Server.trials.sow(grevillea, sowing_of(5)))
+  })
+}
+
+// The Standing column of the batches spreadsheet.
+fn standings(client: TestClient) -> List<Text> {
+  lines_of(client.send(Server.spreadsheets.batches()))[1..].map(it => Text(it.split(',').list()[9]))
+}
+
+test "a batch that was replaced can be brought back beside its replacement, and then retired"
+    with test_tabs {
+  play(() => {
+    (id, curator) = (enter(Details { ..kangaroo_paw, number: "OLD" }), signed_in("admin"))
+    fresh = curator.send(Server.batches.add(Details { ..kangaroo_paw, number: "NEW" }, 200, id))
+    expect standings(curator) == ["replaced", "in use"]
+    curator.send(Server.batches.set_retired(id, Seen.of(Standing.replaced(fresh)), false))
+    expect standings(curator) == ["in use", "in use"]
+    curator.send(Server.batches.set_retired(id, Seen.of(Standing.in_use), true))
+    expect standings(curator) == ["retired", "in use"]
+
+    expect history_on(curator.open_tab("/batches/{id}")) == [
+      "Curator retired the batch. 1 Mar 2027 200 stored",
+      "Curator brought the batch back into use. 1 Mar 2027 200 stored",
+      "Curator replaced the batch with a fresh collection, NEW. 1 Mar 2027 200 stored",
+      "Curator entered the batch. 1 Mar 2027 200 stored",
+    ]
   })
 }
 

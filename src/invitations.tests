@@ -3,10 +3,10 @@ import random
 import tasks
 import test_tabs { css }
 import server/scenarios { TestClient, anonymous, checkpoint, kill, start, wait }
-import ./account { signed_in }
+import ./account { mailed_code, signed_in }
 import ./garden { accepts }
 import ./main { play }
-import ./people { invited, mailed_invitation }
+import ./people { id_of, invited, mailed_invitation }
 import ./records { UserName }
 import ./reset
 import ./roles { Role }
@@ -84,6 +84,24 @@ test "the People screen shows who last sent each invitation, until it's accepted
     expect not tab.screen().contains("di@example.com")
     tab.click("Withdraw the invitation to gus@example.com")
     expect tab.texts(css(".people .sender")) == []
+  })
+}
+
+test "an invitation keeps its sender through a new role and a new link" with test_tabs {
+  play(() => {
+    ((cy, cy_id), first) = (invited("cy", :curator), signed_in("admin"))
+    _ = mailed_invitation(cy, "di")
+    first.send(Server.people.set_role(id_of(first, "di"), :curator))
+    wait(11m)
+    since = checkpoint()
+    anonymous().send(Server.reset.send_link("di@example.com"))
+    code = mailed_code("di", since)
+    expect first.open_tab("/people").texts(css(".people .sender")) == ["Invited by cy"]
+
+    first.send(Server.people.set_disabled(cy_id, true))
+    expect not joins_by(code)
+    first.send(Server.people.invite("Di", "other@example.com", :volunteer))
+    expect everyone(first) == ["Curator", "cy", "Di"]
   })
 }
 

@@ -6,10 +6,10 @@ import server/scenarios { move_clock }
 import ../share/stock { Stock }
 import ./account { signed_in }
 import ./batches
-import ./garden { counts, enter, recount, seen_as, sowing_of, tested_by_25 }
+import ./garden { Bench, correction, counts, enter, recount, seen_as, sowing_of, tested_by_25 }
 import ./main { play }
 import ./people { invited }
-import ./records { Details }
+import ./records { Details, Standing }
 import ./trials
 
 with scenarios
@@ -80,6 +80,36 @@ test "a test that's recorded as a recount is saved keeps its seeds" {
       expect counts(ann, paw)
         == if replies[0].status() == 200 { (130, 105, 25) } else { (125, 100, 25) }
     })
+  })
+}
+
+test "any recount settles every earlier test, even one whose seeds were still set aside" {
+  play(() => {
+    (bench, curator) = (Bench(received: 150), signed_in("admin"))
+    fixing = correction(bench.sow("2027-03-01", none), sowing_of(40))
+    recount(curator, bench.id, 125)
+    expect counts(curator, bench.id) == (150, 125, 25)
+    expect bench.ann.send(fixing) fails e and e.message.starts_with("This batch has been recounted")
+
+    _ = curator.send(fixing)
+    expect counts(curator, bench.id) == (165, 125, 40)
+    recount(curator, bench.id, 110)
+    expect counts(curator, bench.id) == (150, 110, 40)
+  })
+}
+
+test "a higher count goes by a test's corrected day, on a retired batch too" {
+  play(() => {
+    (bench, curator) = (Bench(received: 200), signed_in("admin"))
+    first = bench.sow("2027-02-22", none)
+    second = bench.ann.send(correction(first, sowing_of(25, on: "2027-02-23")))
+    expect recount(curator, bench.id, 180) fails e and e.message.ends_with("from 2 March 2027.")
+    curator.send(Server.batches.set_retired(bench.id, Seen.of(Standing.in_use), true))
+    expect recount(curator, bench.id, 180) fails e and e.message.ends_with("from 2 March 2027.")
+
+    _ = bench.ann.send(correction(second, sowing_of(25, on: "2027-02-22")))
+    recount(curator, bench.id, 180)
+    expect counts(curator, bench.id) == (205, 180, 25)
   })
 }
 

@@ -1,8 +1,10 @@
 import test_tabs { BrowserTab }
 import server/scenarios
+import ./account { signed_in }
 import ./garden { enter, judged_as, kangaroo_paw, lines_of, seen_as, sowing_of }
 import ./main { play }
 import ./people { invited }
+import ./records { BatchNumber, Details, Sowing }
 import ./trials
 
 // The rows of the file that this item of the menu gives, without their heading.
@@ -17,7 +19,7 @@ test "the spreadsheets agree with the ledger, and a note can't run as a formula"
     with scenarios, test_tabs {
   play(() => {
     (paw, (ann, _)) = (enter(), invited("ann"))
-    _ = ann.send(Server.trials.sow(paw, records.Sowing { ..sowing_of(25), note: "=SUM(A1)" }))
+    _ = ann.send(Server.trials.sow(paw, Sowing { ..sowing_of(25), note: "=SUM(A1)" }))
     _ = ann.send(Server.trials.sow(paw, sowing_of(20, "Heat", "2025-02-01"), 0))
     id = ann.send(Server.trials.sow(paw, sowing_of(30, on: "2026-02-01")))
     ann.send(Server.trials.strike_out(seen_as(id, :growing), "Oops"))
@@ -37,9 +39,9 @@ test "the spreadsheets agree with the ledger, and a note can't run as a formula"
 // A spreadsheet would take the first two for dates, and drop the zeros of the third.
 test "a batch's number, its shelf and a note are marked as text" with scenarios, test_tabs {
   play(() => {
-    rush = enter(records.Details { ..kangaroo_paw, number: "JUN-2", shelf: "3-4" })
+    rush = enter(Details { ..kangaroo_paw, number: "JUN-2", shelf: "3-4" })
     (ann, _) = invited("ann")
-    _ = ann.send(Server.trials.sow(rush, records.Sowing { ..sowing_of(25), note: "007" }))
+    _ = ann.send(Server.trials.sow(rush, Sowing { ..sowing_of(25), note: "007" }))
 
     tab = ann.open_tab("/batches")
     expect downloaded(tab, "All batches, as CSV") == [
@@ -47,6 +49,17 @@ test "a batch's number, its shelf and a note are marked as text" with scenarios,
     ]
     expect downloaded(tab, "All tests, as CSV")
       == ["'JUN-2,Anigozanthos manglesii,2027-03-01,Smoke,25,,growing,ann,'007,"]
+  })
+}
+
+test "a batch's number has a ' only if it has a digit and isn't a plain whole number"
+    with scenarios {
+  play(() => {
+    numbers: List<BatchNumber> = ["1234", "007", "1e5", "2027-001", "KP"]
+    for number in numbers { _ = enter(Details { ..kangaroo_paw, number }) }
+    sheet = lines_of(signed_in("admin").send(Server.spreadsheets.batches()))
+    expect sheet[1..].map(line => Text(line.cut(',').0))
+      == ["1234", "'007", "'1e5", "'2027-001", "KP"]
   })
 }
 
