@@ -4,10 +4,9 @@ part proofs/outlook
 
 import time
 import unicode
-import ../share/thresholds {
-  comfortable_test_count, decline_points, months_to_check, poor_percent, seeds_to_judge,
-}
+import ../share/thresholds { comfortable_test_count, decline_points, months_to_check, poor_percent }
 import ../share/viability { Fall, Reading, Series }
+import ./judging { are_series_of, is_charted, is_large, is_live, is_result_of }
 import ./records { Batch, Months, Trial }
 
 // A reason to collect a batch again.
@@ -190,7 +189,7 @@ pub fn of(batch: Batch, trials: [Trial]) -> Outlook {
     due_on <= usual
   }
 
-  series = series_of(batch, trials)
+  series = judging.series_of(batch, trials)
   prove every found in series { has_real_falls(found, batch, trials) } by {
     falls_are_real(found, batch, trials)
   }
@@ -218,82 +217,14 @@ pub fn of(batch: Batch, trials: [Trial]) -> Outlook {
   }
 }
 
-pub fn series_of(batch: Batch, trials: [Trial]) -> List<Series> {
-  claim are_series_of(result, batch, trials)
-
-  judged = with_enough_seeds(batch, trials.filter(is_counted))
-  all = viability.all_series(judged.filter_map(reading))
-  prove every found in all {
-    every day in found.readings { is_result_of(day, trials) and is_large(day, batch, trials) }
-  } by {
-    keeps_each_test(judged, found.pretreatment, day.sown_on)
-    keeps_replicates_together(
-      batch,
-      trials.filter(is_counted),
-      trials,
-      found.pretreatment,
-      day.sown_on,
-    )
-  }
-
-  all
-}
-
-fn is_counted(trial: Trial) -> Bool { trial.outcome is :counted(_) }
-
-// The tests that have enough seeds to be judged, together with their replicates among `trials`.
-fn with_enough_seeds(batch: Batch, trials: [Trial]) -> List<Trial> {
-  claim result
-    == trials.filter(it => is_enough(trials, it.sowing.pretreatment, it.sowing.sown_on, batch))
-
-  var seeds = Map<(Text, time.Date), Int>()
-  for done, trial in trials {
-    invariant every pretreatment: Text, day: time.Date {
-      (seeds.get((pretreatment, day)) else 0) == seeds_in(trials[..done], pretreatment, day)
-    }
-
-    seeds.get_or_insert(replicate_key(trial), 0) += trial.sowing.seeds
-  }
-
-  needed = min(seeds_to_judge, batch.details.test_size)
-  satisfied = trials.filter(it => seeds[replicate_key(it)] >= min(needed, it.kept_size(batch)))
-  enough = Set.of(satisfied.map(replicate_key))
-  prove every trial in trials {
-    seeds.get(replicate_key(trial))
-      == some(seeds_in(trials, trial.sowing.pretreatment, trial.sowing.sown_on))
-  }
-
-  prove every trial in trials {
-    enough.has(replicate_key(trial))
-      == satisfied.any(it => replicate_key(it) == replicate_key(trial))
-  }
-
-  prove every trial in trials {
-    enough.has(replicate_key(trial))
-      == is_enough(trials, trial.sowing.pretreatment, trial.sowing.sown_on, batch)
-  }
-
-  trials.filter(it => enough.has(replicate_key(it)))
-}
-
-fn replicate_key(trial: Trial) -> (Text, time.Date) {
-  (trial.sowing.pretreatment, trial.sowing.sown_on)
-}
-
-fn reading(trial: Trial) -> Reading? {
-  :counted(sprouted) = trial.outcome else return none
-  records.Sowing { seeds, pretreatment, sown_on, .. } = trial.sowing
-  Reading { pretreatment, sown_on, sown: seeds, sprouted }
-}
-
 // A sowing puts off the next test only if it could show that the batch's best result has fallen.
+// A growing test counts, so that a second volunteer isn't sent to sow the same batch.
 fn last_sowing(batch: Batch, series: [Series], trials: [Trial]) -> time.Date? {
   claim is_last_sowing(result, batch, series, trials)
 
   leaders = best_pretreatments(series)
-  telling = with_enough_seeds(batch, trials.filter(is_growing_or_counted))
+  telling = judging.live_tests(batch, trials)
     .filter(it => leaders.is_empty() or leaders.has(it.sowing.pretreatment))
-  prove trials.filter(is_growing_or_counted) == trials.filter(it => not is_lost(it))
   prove every trial in telling { trials.has(trial) and puts_off(trial, batch, series, trials) }
   prove every trial in trials {
     if puts_off(trial, batch, series, trials) { telling.has(trial) }
@@ -309,13 +240,12 @@ fn first_check(batch: Batch, series: [Series], trials: [Trial]) -> Fall? {
   dips = series.filter_map(it => it.fresh_dip())
   if dips.is_empty() { return none }
   leaders = best_pretreatments(series)
-  sowings = with_enough_seeds(batch, trials.filter(is_growing_or_counted))
+  sowings = judging.live_tests(batch, trials)
   wanted = dips.filter(dip => {
     (leaders.is_empty() or leaders.has(dip.to.pretreatment))
       and not sowings.any(it => repeats(it, dip.to))
   })
 
-  prove trials.filter(is_growing_or_counted) == trials.filter(it => not is_lost(it))
   prove every dip in dips {
     every trial in sowings {
       if repeats(trial, dip.to) { trials.has(trial) and meets_check(trial, dip, batch, trials) }
@@ -369,9 +299,6 @@ fn best_pretreatments(series: [Series]) -> List<Text> {
 
   series.filter(found => found.readings.any(it => it.percent() == best)).map(it => it.pretreatment)
 }
-
-// A growing test counts, so that a second volunteer isn't sent to sow the same batch.
-fn is_growing_or_counted(trial: Trial) -> Bool { trial.outcome is :growing | :counted(_) }
 
 // Two pretreatments that fall on the same day show one loss of life, so they count once.
 fn decline_days(series: [Series]) -> Set<time.Date> {
@@ -439,25 +366,6 @@ fn warnings(series: [Series], tests_left: Int) -> List<Warning> {
 // ## What the claims mean
 // These start from the saved tests, and share nothing with the code above.
 
-spec fn are_series_of(series: [Series], batch: Batch, trials: [Trial]) -> Bool {
-  series.all_distinct(it => it.pretreatment)
-    and series.all(found => viability.is_judged(found))
-    and series.all(found => found.readings.all(day => is_result_of(day, trials)))
-    and series.all(found => found.readings.all(day => is_large(day, batch, trials)))
-    and every trial in trials {
-      (pretreatment, day) = (trial.sowing.pretreatment, trial.sowing.sown_on)
-      if trial.outcome is :counted(_)
-          and is_enough(counted_tests(trials), pretreatment, day, batch) {
-        any found in series { viability.has_day(found, pretreatment, day) }
-      }
-    }
-}
-
-// There's one line for each pretreatment, with its results in the order that they were sown.
-spec fn is_charted(series: [Series]) -> Bool {
-  series.all_distinct(it => it.pretreatment) and series.all(found => viability.is_judged(found))
-}
-
 // It's on the chart, where nothing was sown later, or did better on the same day.
 spec fn is_the_latest(latest: Reading?, series: [Series]) -> Bool {
   last = latest else return series.is_empty()
@@ -520,44 +428,6 @@ spec fn is_borne_out(fall: Fall, found: Series, batch: Batch, trials: [Trial]) -
     and viability.is_clear(fall, found.readings)
 }
 
-spec fn is_result_of(day: Reading, trials: [Trial]) -> Bool {
-  day.sown == trials.sum(it => counted(it, day.pretreatment, day.sown_on).0)
-    and day.sprouted == trials.sum(it => counted(it, day.pretreatment, day.sown_on).1)
-}
-
-spec fn is_large(day: Reading, batch: Batch, trials: [Trial]) -> Bool {
-  opaque
-
-  is_enough(counted_tests(trials), day.pretreatment, day.sown_on, batch)
-}
-
-spec fn counted_tests(trials: [Trial]) -> [Trial] { trials.filter(it => it.outcome is :counted(_)) }
-
-// Those of `trials` with this pretreatment and day have enough seeds between them.
-spec fn is_enough(trials: [Trial], pretreatment: Str, day: time.Date, batch: Batch) -> Bool {
-  seeds = seeds_in(trials, pretreatment, day)
-  seeds >= seeds_to_judge or seeds >= batch.details.test_size or any trial in trials {
-    trial.sowing.pretreatment == pretreatment
-      and trial.sowing.sown_on == day
-      and seeds >= trial.kept_size(batch)
-  }
-}
-
-spec fn seeds_in(trials: [Trial], pretreatment: Str, day: time.Date) -> Int {
-  trials.sum(it => if it.sowing.pretreatment == pretreatment and it.sowing.sown_on == day {
-    it.sowing.seeds
-  } else {
-    0
-  })
-}
-
-// The seeds sown and sprouted that a test adds to one pretreatment's result for one day.
-spec fn counted(trial: Trial, pretreatment: Str, day: time.Date) -> (Int, Int) {
-  :counted(sprouted) = trial.outcome else return (0, 0)
-  is_same = trial.sowing.pretreatment == pretreatment and trial.sowing.sown_on == day
-  if is_same { (trial.sowing.seeds, sprouted) } else { (0, 0) }
-}
-
 spec fn is_warranted(warning: Warning, batch: Batch, series: [Series]) -> Bool {
   spare = max(0, batch.stock.stored - batch.details.reserve)
   match warning {
@@ -577,10 +447,7 @@ spec fn is_last_sowing(day: time.Date?, batch: Batch, series: [Series], trials: 
 }
 
 spec fn puts_off(trial: Trial, batch: Batch, series: [Series], trials: [Trial]) -> Bool {
-  (pretreatment, day) = (trial.sowing.pretreatment, trial.sowing.sown_on)
-  not is_lost(trial)
-    and is_enough(trials.filter(it => not is_lost(it)), pretreatment, day, batch)
-    and has_matched_the_best(pretreatment, series)
+  is_live(trial, batch, trials) and has_matched_the_best(trial.sowing.pretreatment, series)
 }
 
 // It has done as well as every result that shows some life.
@@ -593,8 +460,6 @@ spec fn has_matched_the_best(pretreatment: Str, series: [Series]) -> Bool {
     }
   }
 }
-
-spec fn is_lost(trial: Trial) -> Bool { trial.outcome is :spoiled(_) | :struck_out(_) }
 
 spec fn is_first_check(check: Fall?, batch: Batch, series: [Series], trials: [Trial]) -> Bool {
   first = check
@@ -617,11 +482,9 @@ spec fn wanted_check(found: Series, batch: Batch, series: [Series], trials: [Tri
 }
 
 spec fn meets_check(trial: Trial, dip: Fall, batch: Batch, trials: [Trial]) -> Bool {
-  (pretreatment, day) = (trial.sowing.pretreatment, trial.sowing.sown_on)
-  pretreatment == dip.to.pretreatment
-    and day > dip.to.sown_on
-    and not is_lost(trial)
-    and is_enough(trials.filter(it => not is_lost(it)), pretreatment, day, batch)
+  trial.sowing.pretreatment == dip.to.pretreatment
+    and trial.sowing.sown_on > dip.to.sown_on
+    and is_live(trial, batch, trials)
 }
 
 spec fn can_be_tested(batch: Batch) -> Bool {

@@ -3,11 +3,11 @@ import ./garden { day, kangaroo_paw, sowing_of }
 import ./records { Outcome, Pretreatment }
 
 // It's tested every 12 months, 20 seeds at a time, and keeps 100.
-fn batch_storing(stored: SeedCount) -> Batch {
+pub fn batch_storing(stored: SeedCount) -> Batch {
   Batch { details: kangaroo_paw, stock: Stock(stored), entered_on: day("2026-11-05") }
 }
 
-fn dish(
+pub fn dish(
   on: Str,
   outcome: Outcome,
   pretreatment: Pretreatment = "Smoke",
@@ -22,7 +22,7 @@ fn dish(
   }
 }
 
-fn outlook_after(trials: [Trial]) -> Outlook { of(batch_storing(500), trials) }
+pub fn outlook_after(trials: [Trial]) -> Outlook { of(batch_storing(500), trials) }
 
 test "a batch that has never been tested is due from the day that it was entered" {
   expect outlook_after([]).due_on == day("2026-11-05")
@@ -213,75 +213,17 @@ test "a best result under 10% still picks the pretreatment whose step is the cha
   expect outlook_after(trials).change()?.points() == -1
 }
 
-// ## Tests that show nothing
-
-test "a result needs ten counted seeds, or the batch's usual test if that's fewer" {
-  (usual, needed) = each((25, 10), (11, 10), (10, 10), (9, 9), (4, 4))
-  var batch = batch_storing(500)
-  batch.details.test_size = usual
-  short = [
-    dish("2025-03-10", :counted(1), of: 1),
-    dish("2025-03-10", :counted(0), of: needed - 2),
-    dish("2025-03-10", each(:growing, :spoiled("Mould"), :struck_out("Oops"))),
-    dish("2025-03-10", :counted(0), "Heat", of: 1),
-    dish("2025-03-11", :counted(0), of: 1),
-  ]
-  expect of(batch, short).series.is_empty() and of(batch, short).warnings.is_empty()
-  expect of(batch, short + [dish("2025-03-10", :counted(0), of: 1)]).latest()?.sown == needed
-}
-
-fn under_size(usual_size: SomeSeeds, trial: Trial) -> Trial { Trial { ..trial, usual_size } }
-
-test "a result has enough seeds by the size that any test in it has kept, and by no other's" {
-  small = [dish("2025-03-10", :counted(3), of: 3), dish("2025-03-10", :counted(1), of: 2)]
-  expect outlook_after([small[0], under_size(5, small[1])]).latest()?.sown == 5
-  expect outlook_after([small[0], under_size(6, small[1])]).series.is_empty()
-  outsider = each(
-    dish("2025-03-10", each(:growing, :spoiled("Mould"), :struck_out("Oops")), of: 1),
-    dish("2025-03-10", :counted(0), "Heat", of: 1),
-    dish("2025-03-11", :counted(0), of: 1),
-  )
-  expect outlook_after(small + [under_size(5, outsider)]).series.is_empty()
-}
-
-test "a sowing of the size that it has kept puts off the next test, and meets a check" {
-  dipped = [dish("2025-03-10", :counted(18)), dish("2026-03-10", :counted(16))]
-  small = dish("2026-04-10", :growing, of: 8)
-  expect outlook_after(dipped + [under_size(8, small)]).due_on == day("2027-04-10")
-  expect outlook_after(dipped + [under_size(9, small)]).due_on == day("2026-06-10")
-}
-
-test "a test that an older release saved keeps the size that its batch had before it was edited" {
-  edited = Batch { ..batch_storing(500), size_before_edits: 8 }
-  older = dish("2025-03-10", :counted(4), of: 8)
-  expect of(edited, [older]).latest()?.sown == 8
-  expect of(edited, [under_size(20, older)]).series.is_empty()
-}
-
 // These are few, so that tests are often replicates, and results often tie.
-type Treatment = smoke | heat | untreated
-type Year = Int where 2020 <= it <= 2023
-type Share = Int where 0 <= it <= 2  // How many halves of the seeds sprout.
-type FewSeeds = Int where 1 <= it <= 9
-type Drawn = (Treatment, Year, Share)
+pub type Treatment = smoke | heat | untreated
+pub type Year = Int where 2020 <= it <= 2023
+pub type Share = Int where 0 <= it <= 2  // How many halves of the seeds sprout.
+pub type FewSeeds = Int where 1 <= it <= 9
+pub type Drawn = (Treatment, Year, Share)
 
-fn drawn_dish(drawn: Drawn, seeds: SomeSeeds) -> Trial {
+pub fn drawn_dish(drawn: Drawn, seeds: SomeSeeds) -> Trial {
   (treatment, year, halves) = drawn
   pretreatment = Pretreatment.of(treatment.name) else never
   dish("{year}-06-01", :counted(seeds * halves / 2), pretreatment, of: seeds)
-}
-
-test "a result that's too small changes no chart, decline, warning, last result or suggestion" (
-  large: List<Drawn>,
-  small: Drawn,
-  seeds: FewSeeds,
-) {
-  others = large.filter(it => (it.0, it.1) != (small.0, small.1)).map(it => drawn_dish(it, 20))
-  (before, after) = (outlook_after(others), outlook_after([drawn_dish(small, seeds)] + others))
-  expect after.series == before.series and after.warnings == before.warnings
-  expect after.interval_months == before.interval_months
-  expect (after.latest(), after.change(), after.suggested_pretreatment())
-    == (before.latest(), before.change(), before.suggested_pretreatment())
 }
 
 test "a sowing that can't show a decline in the best pretreatment never makes a batch due later" (

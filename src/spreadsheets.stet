@@ -4,6 +4,7 @@ import server/backend { User }
 import ../share/viability { Series }
 import ./access
 import ./account
+import ./judging
 import ./outlook { Outlook }
 import ./records { Batch, Trial }
 import ./state { State }
@@ -52,7 +53,7 @@ export query tests(user: User, db: State) -> Text {
   ])
   for (id, batch) in access.batches(db, user) {
     trials = access.trials_of(db, user, id).map(it => it.1).sorted_by(it => it.sowing.sown_on)
-    series = outlook.series_of(batch, trials)
+    series = judging.series_of(batch, trials)
     for trial in trials { sheet.write_row(trial_row(db, batch, trial, series)) }
   }
 
