@@ -1,8 +1,11 @@
 import test_tabs { css }
 import server/scenarios
-import ./garden { plant_garden, rows, sowing_of }
+import ./account { signed_in }
+import ./garden { enter, plant_garden, rows, sowing_of, tested_by_25 }
 import ./main { play }
 import ./people { invited }
+import ./pretreatments
+import ./records { Details, Pretreatment }
 import ./trials
 
 with scenarios, test_tabs
@@ -55,5 +58,29 @@ test "needing a check comes after collecting again, and before a decline" {
 test "an empty store says so" {
   play(() => {
     expect invited("bo").0.open_tab("/batches").is_visible("No batches have been entered yet.")
+  })
+}
+
+test "the list fits a laptop and a phone, with long names and the widest change" {
+  set_time_limit(2m)
+  play(() => {
+    _ = plant_garden()
+    species = "Eucalyptus macrocarpa subsp. elachantha"
+    id = enter(Details { ..tested_by_25, number: "2020-0147", species }, 1_250_000)
+    curator = signed_in("admin")
+    _ = curator.send(Server.trials.sow(id, sowing_of(25, "Heat and smoke", "2024-09-01"), 25))
+    _ = curator.send(Server.trials.sow(id, sowing_of(25, "Heat and smoke", "2025-09-01"), 0))
+    longest: Pretreatment = "Gibberellic acid, 500 ppm for 24 hours 2"
+    other = enter(Details { ..tested_by_25, number: "2020-0148" }, 1_000)
+    curator.send(Server.pretreatments.add(longest))
+    _ = curator.send(Server.trials.sow(other, sowing_of(25, longest, "2024-03-01"), 25))
+    _ = curator.send(Server.trials.sow(other, sowing_of(25, longest, "2025-03-01"), 20))
+    tab = curator.open_tab("/batches")
+    for width in [1440, 1280, 1200, 1024, 390, 320] {
+      tab.resize(width, 800)
+      expect tab.is_visible("Down 100 points") and tab.is_visible("since September 2024")
+      expect tab.is_visible(css(".pretreatment", text: longest))
+      expect not tab.overflows_horizontally(css("html, .batch-list"))
+    }
   })
 }

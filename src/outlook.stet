@@ -3,9 +3,10 @@
 part proofs/outlook
 
 import time
-import unicode
 import ../share/thresholds { comfortable_test_count, decline_points, months_to_check, poor_percent }
 import ../share/viability { Fall, Reading, Series }
+import ./best_result { has_matched_the_best }
+import ./change { Change }
 import ./judging { are_series_of, is_charted, is_large, is_live, is_result_of }
 import ./records { Batch, Months, Trial }
 
@@ -23,111 +24,9 @@ pub data Outlook {
   warnings: List<Warning>,
 }
 
-// The newest result. Of several pretreatments on that day, it's the one that did best.
-pub fn Outlook.latest(self) -> Reading? {
-  claim if is_charted(@series) { is_the_latest(result, @series) }
+pub fn Outlook.latest(self) -> Reading? { change.last_result(@series) }
 
-  @series.filter_map(it => it.readings.last()).max_by(it => (it.sown_on, it.percent()))
-}
-
-// Which way a batch is heading. One that crosses pretreatments can't be made, since sound seed
-// would seem to be losing ground whenever a weaker one was tried.
-pub data Change { from: Reading, to: Reading }
-  where from.pretreatment == to.pretreatment and from.sown_on < to.sown_on
-
-pub fn Change.points(self) -> Int {
-  claim @from.percent() + result == @to.percent()
-
-  @to.percent() - @from.percent()
-}
-
-// The lowest last step of the chart's lines that have the best result or the newest. The newest
-// alone may be a control's, which says nothing of a fall in the others.
-pub fn Outlook.change(self) -> Change? {
-  claim if is_charted(@series) { is_the_change(result, @series) }
-
-  // Whatever else is sown, the list shows a fall in the pretreatment that has worked best.
-  claim if is_charted(@series) {
-    every found in @series {
-      if has_the_best(found, @series) and found.readings[..] is [.., before, after] {
-        result is some(change) and change.points() <= after.percent() - before.percent()
-      }
-    }
-  }
-
-  // Seed that has never done worse with any pretreatment is never said to be going down.
-  claim if is_charted(@series) and result is some(change) and change.points() < 0 {
-    any found in @series {
-      any i in 1..found.readings.size {
-        found.readings[i].percent() < found.readings[i - 1].percent()
-      }
-    }
-  }
-
-  last = try @latest()
-  steps = followed_lines(@series, last).filter_map(last_step)
-  prove if is_charted(@series) {
-    every step in steps {
-      any found in @series { is_followed(found, @series) and is_last_step(step, found) }
-    }
-  }
-
-  prove if is_charted(@series) {
-    every found in @series {
-      if is_followed(found, @series) and found.readings.size >= 2 {
-        any step in steps { is_last_step(step, found) }
-      }
-    }
-  }
-
-  lowest(steps, last.sown_on)
-}
-
-fn followed_lines(series: [Series], last: Reading) -> List<Series> {
-  claim if is_the_latest(last, series) {
-    every found: Series {
-      result.has(found) == (series.has(found) and is_followed(found, series))
-    }
-  }
-
-  best = best_percent(series)
-  series.filter(line => line.readings.any(it => {
-    it.percent() == best or (it.sown_on == last.sown_on and it.percent() == last.percent())
-  }))
-}
-
-fn lowest(steps: [Change], last_day: time.Date) -> Change? {
-  claim if result is some(step) {
-    steps.has(step) and every other in steps { goes_first(step, other.from, other.to) }
-  } else {
-    steps.is_empty()
-  }
-
-  steps.min_by(it => {
-    (
-      it.points(),
-      time.days_between(it.from.sown_on, last_day),
-      unicode.name_key(it.to.pretreatment),
-    )
-  })
-}
-
-fn last_step(line: Series) -> Change? {
-  [.., from, to] = line.readings[..] else return none
-  Change { from, to }
-}
-
-fn best_percent(series: [Series]) -> Int {
-  claim every found in series {
-    every day in found.readings { day.percent() <= result }
-  }
-
-  claim result == 0 or any found in series {
-    any day in found.readings { day.percent() == result }
-  }
-
-  series.flat_map(it => it.readings).map(it => it.percent()).max() else 0
-}
+pub fn Outlook.change(self) -> Change? { change.of(@series) }
 
 // The one to repeat. Unless a dip needs checking, that's the pretreatment that has worked best,
 // since it shows a decline soonest.
@@ -222,9 +121,9 @@ pub fn of(batch: Batch, trials: [Trial]) -> Outlook {
 fn last_sowing(batch: Batch, series: [Series], trials: [Trial]) -> time.Date? {
   claim is_last_sowing(result, batch, series, trials)
 
-  leaders = best_pretreatments(series)
-  telling = judging.live_tests(batch, trials)
-    .filter(it => leaders.is_empty() or leaders.has(it.sowing.pretreatment))
+  best = best_result.of(series)
+  telling =
+    judging.live_tests(batch, trials).filter(it => best.is_worth_repeating(it.sowing.pretreatment))
   prove every trial in telling { trials.has(trial) and puts_off(trial, batch, series, trials) }
   prove every trial in trials {
     if puts_off(trial, batch, series, trials) { telling.has(trial) }
@@ -239,11 +138,10 @@ fn first_check(batch: Batch, series: [Series], trials: [Trial]) -> Fall? {
 
   dips = series.filter_map(it => it.fresh_dip())
   if dips.is_empty() { return none }
-  leaders = best_pretreatments(series)
+  best = best_result.of(series)
   sowings = judging.live_tests(batch, trials)
   wanted = dips.filter(dip => {
-    (leaders.is_empty() or leaders.has(dip.to.pretreatment))
-      and not sowings.any(it => repeats(it, dip.to))
+    best.is_worth_repeating(dip.to.pretreatment) and not sowings.any(it => repeats(it, dip.to))
   })
 
   prove every dip in dips {
@@ -279,25 +177,6 @@ fn first_check(batch: Batch, series: [Series], trials: [Trial]) -> Fall? {
 
 fn repeats(trial: Trial, earlier: Reading) -> Bool {
   trial.sowing.pretreatment == earlier.pretreatment and trial.sowing.sown_on > earlier.sown_on
-}
-
-// Those that share the batch's best result. There are none until a result shows some life.
-fn best_pretreatments(series: [Series]) -> List<Text> {
-  claim every name: Text {
-    has_matched_the_best(name, series) == (result.is_empty() or result.has(name))
-  }
-
-  best = best_percent(series)
-  if best < poor_percent { return [] }
-  prove every name: Text {
-    if has_matched_the_best(name, series) {
-      any own in series {
-        own.pretreatment == name and own.readings.any(it => it.percent() == best)
-      }
-    }
-  }
-
-  series.filter(found => found.readings.any(it => it.percent() == best)).map(it => it.pretreatment)
 }
 
 // Two pretreatments that fall on the same day show one loss of life, so they count once.
@@ -366,55 +245,6 @@ fn warnings(series: [Series], tests_left: Int) -> List<Warning> {
 // ## What the claims mean
 // These start from the saved tests, and share nothing with the code above.
 
-// It's on the chart, where nothing was sown later, or did better on the same day.
-spec fn is_the_latest(latest: Reading?, series: [Series]) -> Bool {
-  last = latest else return series.is_empty()
-  series.any(found => found.readings.has(last)) and every found in series {
-    every day in found.readings {
-      day.sown_on < last.sown_on
-        or (day.sown_on == last.sown_on and day.percent() <= last.percent())
-    }
-  }
-}
-
-// It's the last step of a line that has the best result or the last, and no other such line's goes
-// before it. There's none just when each of those lines has only one result.
-spec fn is_the_change(change: Change?, series: [Series]) -> Bool {
-  step = change
-    else return every found in series { not is_followed(found, series) or found.readings.size < 2 }
-
-  series.any(found => is_followed(found, series) and is_last_step(step, found))
-    and every found in series {
-      if is_followed(found, series) and found.readings[..] is [.., from, to] {
-        goes_first(step, from, to)
-      }
-    }
-}
-
-spec fn is_last_step(step: Change, found: Series) -> Bool {
-  found.readings[..] is [.., from, to] and step.from == from and step.to == to
-}
-
-spec fn is_followed(found: Series, series: [Series]) -> Bool {
-  has_the_best(found, series) or any day in found.readings { is_the_latest(day, series) }
-}
-
-spec fn has_the_best(found: Series, series: [Series]) -> Bool {
-  any own in found.readings {
-    every other in series {
-      every day in other.readings { day.percent() <= own.percent() }
-    }
-  }
-}
-
-// It's the lower step, or else the one that began later, or else it's no later by name.
-spec fn goes_first(step: Change, from: Reading, to: Reading) -> Bool {
-  (own, other) = (step.to.percent() - step.from.percent(), to.percent() - from.percent())
-  if own != other { return own < other }
-  if step.from.sown_on != from.sown_on { return step.from.sown_on > from.sown_on }
-  unicode.name_key(step.to.pretreatment) <= unicode.name_key(to.pretreatment)
-}
-
 // Both ends of the fall are what the tests with one pretreatment gave, and the later is clearly
 // lower.
 spec fn is_borne_out(fall: Fall, found: Series, batch: Batch, trials: [Trial]) -> Bool {
@@ -448,17 +278,6 @@ spec fn is_last_sowing(day: time.Date?, batch: Batch, series: [Series], trials: 
 
 spec fn puts_off(trial: Trial, batch: Batch, series: [Series], trials: [Trial]) -> Bool {
   is_live(trial, batch, trials) and has_matched_the_best(trial.sowing.pretreatment, series)
-}
-
-// It has done as well as every result that shows some life.
-spec fn has_matched_the_best(pretreatment: Str, series: [Series]) -> Bool {
-  every found in series {
-    every day in found.readings {
-      day.percent() < poor_percent or any own in series {
-        own.pretreatment == pretreatment and own.readings.any(it => it.percent() >= day.percent())
-      }
-    }
-  }
 }
 
 spec fn is_first_check(check: Fall?, batch: Batch, series: [Series], trials: [Trial]) -> Bool {

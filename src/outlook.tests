@@ -189,30 +189,6 @@ test "a dip just after a decline wants a check, which a short interval comes bef
   expect of(batch, trials).due_on == day("2027-01-30") and of(batch, trials).check is not none
 }
 
-// ## Changes
-
-test "of equal steps the change is the one that began latest, and then the first by name" {
-  (smoke_on, named) = each(("2025-03-11", "Smoke"), ("2025-03-10", "acid"), ("2025-03-09", "acid"))
-  trials: List<Trial> = [
-    dish(smoke_on, :counted(18)),
-    dish("2025-03-10", :counted(18), "acid"),
-    dish("2026-03-10", :counted(15)),
-    dish("2026-03-10", :counted(15), "acid"),
-  ]
-  expect outlook_after(each(trials, trials.reversed())).change()?.to.pretreatment == named
-}
-
-test "a best result under 10% still picks the pretreatment whose step is the change" {
-  trials = [
-    dish("2023-03-10", :counted(8), of: 100),
-    dish("2024-03-10", :counted(7), of: 100),
-    dish("2023-03-10", :counted(6), "Heat", of: 100),
-    dish("2024-03-10", :counted(0), "Heat", of: 100),
-    dish("2025-03-10", :counted(0), "Untreated", of: 100),
-  ]
-  expect outlook_after(trials).change()?.points() == -1
-}
-
 // These are few, so that tests are often replicates, and results often tie.
 pub type Treatment = smoke | heat | untreated
 pub type Year = Int where 2020 <= it <= 2023
@@ -241,9 +217,4 @@ test "a sowing that can't show a decline in the best pretreatment never makes a 
   if best < 10 { return }
   worse = dish("2027-01-10", each(:growing, :counted(best - 1)), pretreatment, of: 100)
   expect outlook_after(others + [worse]).due_on == outlook_after(others).due_on
-}
-
-test "a change doesn't depend on the order in which its tests were entered" (drawn: List<Drawn>) {
-  trials = drawn.map(it => drawn_dish(it, 20))
-  expect outlook_after(trials).change() == outlook_after(trials.reversed()).change()
 }

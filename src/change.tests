@@ -5,22 +5,47 @@ import server/scenarios
 import ../share/stock { SeedCount }
 import ./account { signed_in }
 import ./batches
-import ./garden {
-  Bench, changes, correction, enter, plant_garden, rows, seen_as, sowing_of, tested_by_25,
-}
+import ./garden { Bench, changes, correction, enter, rows, seen_as, sowing_of, tested_by_25 }
 import ./main { play }
-import ./records { BatchNumber, Details, Pretreatment, Standing }
+import ./outlook { Drawn, dish, drawn_dish, outlook_after }
+import ./records { BatchNumber, Details, Pretreatment, Standing, Trial }
 import ./trials
-import ./pretreatments
 
-with scenarios, test_tabs
+test "of equal steps the change is the one that began latest, and then the first by name" {
+  (smoke_on, named) = each(("2025-03-11", "Smoke"), ("2025-03-10", "acid"), ("2025-03-09", "acid"))
+  trials: List<Trial> = [
+    dish(smoke_on, :counted(18)),
+    dish("2025-03-10", :counted(18), "acid"),
+    dish("2026-03-10", :counted(15)),
+    dish("2026-03-10", :counted(15), "acid"),
+  ]
+  expect outlook_after(each(trials, trials.reversed())).change()?.to.pretreatment == named
+}
+
+test "a best result under 10% still picks the pretreatment whose step is the change" {
+  trials = [
+    dish("2023-03-10", :counted(8), of: 100),
+    dish("2024-03-10", :counted(7), of: 100),
+    dish("2023-03-10", :counted(6), "Heat", of: 100),
+    dish("2024-03-10", :counted(0), "Heat", of: 100),
+    dish("2025-03-10", :counted(0), "Untreated", of: 100),
+  ]
+  expect outlook_after(trials).change()?.points() == -1
+}
+
+test "a change doesn't depend on the order in which its tests were entered" (drawn: List<Drawn>) {
+  trials = drawn.map(it => drawn_dish(it, 20))
+  expect outlook_after(trials).change() == outlook_after(trials.reversed()).change()
+}
+
+// ## In the list and the spreadsheet
 
 // Its last result and its change, as the list has them, and then its change in the spreadsheet.
 fn Bench.shown(self) -> (Text, Text) {
   (@ann.open_tab("/batches").texts(css("tbody td"))[3..5].join(" | "), changes(@ann)[0])
 }
 
-test "the change follows a dip, its check and a corrected count" {
+test "the change follows a dip, its check and a corrected count" with scenarios, test_tabs {
   play(() => {
     bench = Bench()
     _ = bench.sow("2025-03-01", 22)
@@ -39,7 +64,8 @@ test "the change follows a dip, its check and a corrected count" {
   })
 }
 
-test "replicates are one result, and one that's entered late goes by its sowing" {
+test "replicates are one result, and one that's entered late goes by its sowing"
+    with scenarios, test_tabs {
   play(() => {
     bench = Bench()
     expect bench.shown() == ("– | –", "")
@@ -52,7 +78,7 @@ test "replicates are one result, and one that's entered late goes by its sowing"
   })
 }
 
-test "the change is between the whole percentages that are shown" {
+test "the change is between the whole percentages that are shown" with scenarios, test_tabs {
   play(() => {
     bench = Bench()
     _ = bench.sow("2025-03-01", 20, of: 30)
@@ -61,7 +87,8 @@ test "the change is between the whole percentages that are shown" {
   })
 }
 
-test "small, spoiled and growing tests are passed over, and a retired batch keeps its change" {
+test "small, spoiled and growing tests are passed over, and a retired batch keeps its change"
+    with scenarios, test_tabs {
   play(() => {
     bench = Bench()
     _ = bench.sow("2024-03-01", 23)
@@ -77,7 +104,7 @@ test "small, spoiled and growing tests are passed over, and a retired batch keep
   })
 }
 
-test "striking out the result before goes back to the one before that" {
+test "striking out the result before goes back to the one before that" with scenarios, test_tabs {
   play(() => {
     bench = Bench()
     _ = bench.sow("2024-03-01", 23)
@@ -90,7 +117,7 @@ test "striking out the result before goes back to the one before that" {
   })
 }
 
-test "a change is never from another pretreatment's result" {
+test "a change is never from another pretreatment's result" with scenarios, test_tabs {
   play(() => {
     bench = Bench()
     _ = bench.sow("2023-03-01", 24)
@@ -108,7 +135,8 @@ test "a change is never from another pretreatment's result" {
   })
 }
 
-test "a rise in the last result hides no fall in another pretreatment, until it beats the best" {
+test "a rise in the last result hides no fall in another pretreatment, until it beats the best"
+    with scenarios, test_tabs {
   play(() => {
     bench = Bench()
     _ = bench.sow("2024-03-01", 23)
@@ -151,7 +179,7 @@ fn change_after(tests: [Yearly]) -> (Text, Text) {
   (listed[0], sheet[0])
 }
 
-test "a control that's sown on the same days doesn't hide a fall" {
+test "a control that's sown on the same days doesn't hide a fall" with scenarios, test_tabs {
   play(() => {
     expect change_after([
       ("Smoke", 2025, 23), ("Untreated", 2025, 3), ("Smoke", 2026, 3), ("Untreated", 2026, 4),
@@ -161,14 +189,15 @@ test "a control that's sown on the same days doesn't hide a fall" {
   })
 }
 
-test "a later try of another pretreatment doesn't hide a fall" {
+test "a later try of another pretreatment doesn't hide a fall" with scenarios, test_tabs {
   play(() => {
     expect change_after([("Smoke", 2024, 24), ("Smoke", 2025, 17), ("Untreated", 2026, 3)])
       == ("Down 28 points Smoke since March 2024", "-28")
   })
 }
 
-test "of two pretreatments that share the last result, the lower step is the change" {
+test "of two pretreatments that share the last result, the lower step is the change"
+    with scenarios, test_tabs {
   play(() => {
     expect change_after([
       ("Smoke", 2025, 24), ("Heat", 2025, 13), ("Smoke", 2026, 19), ("Heat", 2026, 19),
@@ -176,7 +205,7 @@ test "of two pretreatments that share the last result, the lower step is the cha
   })
 }
 
-test "an old best result doesn't hide a fall in the last" {
+test "an old best result doesn't hide a fall in the last" with scenarios, test_tabs {
   play(() => {
     expect change_after([
       ("Heat", 2023, 24), ("Heat", 2024, 24), ("Smoke", 2025, 22), ("Smoke", 2026, 10),
@@ -184,7 +213,8 @@ test "an old best result doesn't hide a fall in the last" {
   })
 }
 
-test "a fall in a pretreatment that has neither the best result nor the last isn't the change" {
+test "a fall in a pretreatment that has neither the best result nor the last isn't the change"
+    with scenarios, test_tabs {
   play(() => {
     expect change_after([
       ("Smoke", 2025, 23), ("Untreated", 2025, 5), ("Smoke", 2026, 23), ("Untreated", 2026, 3),
@@ -192,13 +222,13 @@ test "a fall in a pretreatment that has neither the best result nor the last isn
   })
 }
 
-test "one result for each pretreatment is no change at all" {
+test "one result for each pretreatment is no change at all" with scenarios, test_tabs {
   play(() => {
     expect change_after([("Smoke", 2025, 24), ("Untreated", 2026, 3)]) == ("–", "")
   })
 }
 
-test "sorting puts the biggest fall first, and a dash last" {
+test "sorting puts the biggest fall first, and a dash last" with scenarios, test_tabs {
   play(() => {
     curator = signed_in("admin")
     _ = enter(Details { ..tested_by_25, number: "F" })
@@ -218,33 +248,9 @@ test "sorting puts the biggest fall first, and a dash last" {
   })
 }
 
-test "the guide says what a change is between" {
+test "the guide says what a change is between" with scenarios, test_tabs {
   play(() => {
     tab = signed_in("admin").open_tab("/guide")
     expect tab.screen().contains("one pretreatment's latest result less its own one before")
-  })
-}
-
-test "the list fits a laptop and a phone, with long names and the widest change" {
-  set_time_limit(2m)
-  play(() => {
-    _ = plant_garden()
-    species = "Eucalyptus macrocarpa subsp. elachantha"
-    id = enter(Details { ..tested_by_25, number: "2020-0147", species }, 1_250_000)
-    curator = signed_in("admin")
-    _ = curator.send(Server.trials.sow(id, sowing_of(25, "Heat and smoke", "2024-09-01"), 25))
-    _ = curator.send(Server.trials.sow(id, sowing_of(25, "Heat and smoke", "2025-09-01"), 0))
-    longest: Pretreatment = "Gibberellic acid, 500 ppm for 24 hours 2"
-    other = enter(Details { ..tested_by_25, number: "2020-0148" }, 1_000)
-    curator.send(Server.pretreatments.add(longest))
-    _ = curator.send(Server.trials.sow(other, sowing_of(25, longest, "2024-03-01"), 25))
-    _ = curator.send(Server.trials.sow(other, sowing_of(25, longest, "2025-03-01"), 20))
-    tab = curator.open_tab("/batches")
-    for width in [1440, 1280, 1200, 1024, 390, 320] {
-      tab.resize(width, 800)
-      expect tab.is_visible("Down 100 points") and tab.is_visible("since September 2024")
-      expect tab.is_visible(css(".pretreatment", text: longest))
-      expect not tab.overflows_horizontally(css("html, .batch-list"))
-    }
   })
 }
