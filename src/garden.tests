@@ -131,6 +131,19 @@ pub fn Bench.summary(self) -> Text {
   "{words.join(" ")}, {batch.outlook.interval_months} months, {due}"
 }
 
+// The falls in its results, and then those that have it called fading.
+pub fn Bench.falls(self) -> List<Text> {
+  outlook = @ann.send(Server.batch_record.get(@id)).outlook
+  outlook.series.flat_map(it => it.findings).filter_map(finding => {
+    fall = try finding.fall()
+    "{finding.name} {fall.from.percent()} to {fall.to.percent()}"
+  })
+    + outlook.warnings.filter_map(warning => {
+      :fading(fall) = warning else return none
+      "fading {fall.from.percent()} to {fall.to.percent()}"
+    })
+}
+
 // ## A whole garden
 
 // The ids of a garden's batches, each of which is in a different state.

@@ -132,63 +132,6 @@ test "a retired batch is never due, and gives no warning" {
   expect retired.due_on is none and retired.warnings.is_empty()
 }
 
-// ## Checks
-
-test "of several checks the earliest goes first, and the next is wanted once that's met" {
-  dips = [
-    dish("2025-03-10", :counted(18)),
-    dish("2025-03-11", :counted(18), "Heat"),
-    dish("2026-04-10", :counted(16)),
-    dish("2026-03-10", :counted(16), "Heat"),
-  ]
-  both = outlook_after(dips)
-  expect both.due_on == day("2026-06-10") and both.suggested_pretreatment() == "Heat"
-  one = outlook_after(dips + [dish("2026-06-10", :growing, "Heat")])
-  expect one.due_on == day("2026-07-10") and one.suggested_pretreatment() == "Smoke"
-}
-
-test "of two checks on one day, the pretreatment that was tried first goes first" {
-  dips = [
-    dish("2025-03-11", :counted(18), "Heat"),
-    dish("2025-03-10", :counted(18)),
-    dish("2026-03-10", :counted(15), "Heat"),
-    dish("2026-03-10", :counted(16)),
-  ]
-  expect outlook_after(dips).suggested_pretreatment() == "Smoke"
-}
-
-test "no check is met by a replicate of the dip, an earlier sowing or a lost one" {
-  dipped = [dish("2025-03-10", :counted(18)), dish("2026-03-10", :counted(16))]
-  other = each(
-    dish("2026-03-10", :growing),
-    dish("2026-03-09", :growing),
-    dish("2026-04-10", :spoiled("Mould")),
-    dish("2026-04-10", :struck_out("Oops")),
-    dish("2026-04-10", :counted(9), of: 9),
-  )
-  expect outlook_after(dipped + [other]).due_on == day("2026-06-10")
-  expect outlook_after(dipped + [other, dish("2026-03-11", :growing)]).due_on == day("2027-03-11")
-}
-
-test "a dip wants no check once another pretreatment does better, or the batch is retired" {
-  dipped = [dish("2025-03-10", :counted(18)), dish("2026-03-10", :counted(16))]
-  expect outlook_after(dipped + [dish("2024-03-10", :counted(19), "Heat")]).check is none
-  retired = of(Batch { ..batch_storing(500), standing: :retired }, dipped)
-  expect retired.check is none and retired.due_on is none
-}
-
-test "a dip just after a decline wants a check, which a short interval comes before" {
-  trials = [
-    dish("2024-03-10", :counted(20)),
-    dish("2025-03-10", :counted(16)),
-    dish("2026-11-30", :counted(14)),
-  ]
-  expect outlook_after(trials).due_on == day("2027-02-28")
-  var batch = batch_storing(500)
-  batch.details.interval_months = 4
-  expect of(batch, trials).due_on == day("2027-01-30") and of(batch, trials).check is not none
-}
-
 // These are few, so that tests are often replicates, and results often tie.
 pub type Treatment = smoke | heat | untreated
 pub type Year = Int where 2020 <= it <= 2023

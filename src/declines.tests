@@ -1,76 +1,13 @@
-// Telling a real decline from bad luck.
+// Dips, declines and recoveries, on the server and the page. share/viability.tests tries the rules
+// themselves.
 import test_tabs { css }
 import server/scenarios
-import ./agenda
-import ./batch_record
-import ./garden { Bench, judged_as, seen_as, tested_by_25 }
+import ./garden { Bench, seen_as }
 import ./main { play }
 import ./people { invited }
-import ./records { Details }
 import ./trials
 
 with scenarios
-
-// The falls in its results, and then those that have it called fading.
-fn Bench.falls(self) -> List<Text> {
-  outlook = @ann.send(Server.batch_record.get(@id)).outlook
-  outlook.series.flat_map(it => it.findings).filter_map(finding => {
-    fall = try finding.fall()
-    "{finding.name} {fall.from.percent()} to {fall.to.percent()}"
-  })
-    + outlook.warnings.filter_map(warning => {
-      :fading(fall) = warning else return none
-      "fading {fall.from.percent()} to {fall.to.percent()}"
-    })
-}
-
-// The tests that the first screen has as due.
-fn Bench.due(self) -> List<Text> { @ann.open_tab("/").texts(css("#due li small")) }
-
-// 88% and then 76%.
-fn Bench.dip(self) {
-  _ = @sow("2025-03-01", 22)
-  _ = @sow("2026-03-01", 19)
-}
-
-test "a dip is checked in three months, and only once" with test_tabs {
-  play(() => {
-    bench = Bench()
-    bench.dip()
-    expect bench.falls() == ["dip 88 to 76"]
-    expect bench.summary() == "needs_check, 12 months, due 2026-06-01"
-    expect bench.due() == ["KP-1 · Fridge A · Check: Smoke"]
-    tab = bench.ann.open_tab("/batches/{bench.id}")
-    expect tab.is_visible("Needs a check")
-    expect tab.texts(css(".schedule p")) == [
-      "1 June 2026 8 months overdue",
-      "This test is a check. Smoke gave 88% in March 2025, but 76% in March 2026. That may only be bad luck, so test it again with Smoke.",
-      "It's tested every 12 months.",
-      "The last test was sown on 1 Mar 2026.",
-    ]
-
-    check = bench.sow("2026-06-01", 22)
-    expect bench.falls() == ["dip 88 to 76"]
-    expect bench.summary() == "steady, 12 months, due 2027-06-01"
-
-    bench.ann.send(Server.trials.count(seen_as(check, :counted(22)), 19))
-    expect bench.falls() == ["dip 88 to 76", "dip 88 to 76"]
-    expect bench.summary() == "steady, 12 months, due 2027-06-01"
-  })
-}
-
-test "a check that's as low as its dip makes a decline" {
-  play(() => {
-    bench = Bench()
-    _ = bench.sow("2025-03-01", 20)
-    _ = bench.sow("2026-03-01", 14)
-    expect bench.falls() == ["dip 80 to 56"]
-    _ = bench.sow("2026-06-01", 14)
-    expect bench.falls() == ["dip 80 to 56", "decline 80 to 56", "fading 80 to 56"]
-    expect bench.summary() == "collect_again fading, 6 months, due 2026-12-01"
-    expect judged_as(bench.ann) == ["", "dip", "decline"]
-  })
-}
 
 test "one seed fewer turns a dip into a decline" {
   play(() => {
@@ -81,55 +18,6 @@ test "one seed fewer turns a dip into a decline" {
     bench.ann.send(Server.trials.count(seen_as(second, :counted(80)), 79))
     expect bench.falls() == ["decline 90 to 79"]
     expect bench.summary() == "declined, 6 months, due 2026-09-01"
-  })
-}
-
-test "only a large enough sowing with the dip's pretreatment meets its check" with test_tabs {
-  play(() => {
-    bench = Bench()
-    bench.dip()
-    _ = bench.sow("2026-07-01", 22, pretreatment: "Heat")
-    expect bench.summary() == "needs_check, 12 months, due 2026-06-01"
-    expect bench.ann.send(Server.trials.sowing_form(bench.id)).suggested == "Smoke"
-
-    first = bench.sow("2026-08-01", none, of: 5)
-    expect bench.summary() == "needs_check, 12 months, due 2026-06-01"
-    expect bench.due() == ["KP-1 · Fridge A · Check: Smoke"]
-
-    _ = bench.sow("2026-08-01", none, of: 5)
-    expect bench.summary() == "steady, 12 months, due 2027-08-01"
-    bench.ann.send(Server.trials.spoil(seen_as(first, :growing), "Mould"))
-    expect bench.summary() == "needs_check, 12 months, due 2026-06-01"
-  })
-}
-
-test "a dip in a weaker pretreatment wants no check" {
-  play(() => {
-    bench = Bench()
-    _ = bench.sow("2021-03-01", 5, pretreatment: "Untreated")
-    _ = bench.sow("2022-03-01", 2, pretreatment: "Untreated")
-    _ = bench.sow("2026-03-01", 23)
-    expect bench.falls() == ["dip 20 to 8"]
-    expect bench.summary() == "steady, 12 months, due 2027-03-01"
-  })
-}
-
-test "a check is due on the usual date if that's sooner" {
-  play(() => {
-    bench = Bench(Details { ..tested_by_25, interval_months: 2 })
-    bench.dip()
-    expect bench.summary() == "needs_check, 2 months, due 2026-05-01"
-  })
-}
-
-test "a batch with nothing spare for its check is only listed to be collected again" {
-  play(() => {
-    bench = Bench(received: 150)
-    bench.dip()
-    expect bench.summary() == "collect_again running_out, 12 months, not due"
-    work = bench.ann.send(Server.agenda.get())
-    expect work.due.is_empty() and work.coming_up.is_empty()
-    expect work.to_collect.flat_map(it => it.warnings) == [:running_out(0)]
   })
 }
 
