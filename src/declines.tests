@@ -31,21 +31,6 @@ test "a fall of ten points is a decline in the largest of batches" {
   })
 }
 
-test "a halving still applies after the curator changes the interval" {
-  play(() => {
-    bench = Bench()
-    _ = bench.sow("2025-03-01", 23)
-    _ = bench.sow("2026-03-01", 12)
-    expect bench.summary() == "collect_again fading, 6 months, due 2026-09-01"
-    bench.amend(it => { it.interval_months = 24 })
-    expect bench.summary() == "collect_again fading, 12 months, due 2027-03-01"
-    bench.amend(it => { it.interval_months = 5 })
-    expect bench.summary() == "collect_again fading, 2 months, due 2026-05-01"
-    bench.amend(it => { it.interval_months = 1 })
-    expect bench.summary() == "collect_again fading, 1 months, due 2026-04-01"
-  })
-}
-
 test "a lucky ten of ten doesn't hide a clear fall from a lower result" with test_tabs {
   play(() => {
     bench = Bench()

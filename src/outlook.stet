@@ -3,13 +3,13 @@
 part proofs/outlook
 
 import time
-import ../share/thresholds { comfortable_test_count, decline_points, months_to_check, poor_percent }
+import ../share/thresholds { comfortable_test_count, decline_points, poor_percent }
 import ../share/viability { Fall, Reading, Series }
-import ./best_result { has_matched_the_best }
 import ./change { Change }
 import ./checks { is_first_check }
-import ./judging { are_series_of, is_charted, is_large, is_live, is_result_of }
+import ./judging { are_series_of, is_charted, is_large, is_result_of }
 import ./records { Batch, Months, Trial }
+import ./schedule { can_be_tested, decline_days, is_last_sowing, is_scheduled, usual_day }
 
 // A reason to collect a batch again.
 pub type Warning = fading(Fall) | barely_sprouts | running_out(tests_left: Int)
@@ -82,23 +82,19 @@ pub fn of(batch: Batch, trials: [Trial]) -> Outlook {
     result.check is none
   }
 
-  claim is_scheduled(batch, result)
+  spec usual_on = usual_day(batch, result.last_sown_on, result.interval_months)
+  claim is_scheduled(result.due_on, batch, usual_on, result.check)
 
   // A check never makes a test due later.
-  claim if result.due_on is some(due_on) and usual_day(batch, result) is some(usual) {
-    due_on <= usual
-  }
+  claim if result.due_on is some(due_on) and usual_on is some(usual) { due_on <= usual }
 
   series = judging.series_of(batch, trials)
   prove every found in series { has_real_falls(found, batch, trials) } by {
     falls_are_real(found, batch, trials)
   }
 
-  days = decline_days(series)
-  prove if days.size > 0 { days.has(days.items()[0].key) }
-  prove days.size == 0 or any found in series { not found.declines().is_empty() }
-  interval_months = halved(batch.details.interval_months, days.size)
-  last_sown_on = last_sowing(batch, series, trials)
+  interval_months = schedule.interval(batch.details.interval_months, series)
+  last_sown_on = schedule.last_sowing(batch, series, trials)
   spare = batch.stock.spare(batch.details.reserve)
   tests_left = spare / batch.details.test_size
   is_in_use = batch.standing is :in_use
@@ -109,75 +105,16 @@ pub fn of(batch: Batch, trials: [Trial]) -> Outlook {
     series,
     interval_months,
     last_sown_on,
-    due_on: if is_testable { next_test(batch, last_sown_on, interval_months, check) } else { none },
+    due_on: if is_testable {
+      schedule.next_test(batch, last_sown_on, interval_months, check)
+    } else {
+      none
+    },
     check,
     spare,
     tests_left,
     warnings: if is_in_use { warnings(series, tests_left) } else { [] },
   }
-}
-
-// A sowing puts off the next test only if it could show that the batch's best result has fallen.
-// A growing test counts, so that a second volunteer isn't sent to sow the same batch.
-fn last_sowing(batch: Batch, series: [Series], trials: [Trial]) -> time.Date? {
-  claim is_last_sowing(result, batch, series, trials)
-
-  best = best_result.of(series)
-  telling =
-    judging.live_tests(batch, trials).filter(it => best.is_worth_repeating(it.sowing.pretreatment))
-  prove every trial in telling { trials.has(trial) and puts_off(trial, batch, series, trials) }
-  prove every trial in trials {
-    if puts_off(trial, batch, series, trials) { telling.has(trial) }
-  }
-
-  telling.map(it => it.sowing.sown_on).max()
-}
-
-// Two pretreatments that fall on the same day show one loss of life, so they count once.
-fn decline_days(series: [Series]) -> Set<time.Date> {
-  claim every day: time.Date {
-    result.has(day) == series.any(found => found.declines().any(it => it.to.sown_on == day))
-  }
-
-  Set.of(series.flat_map(it => it.declines()).map(it => it.to.sown_on))
-}
-
-fn halved(planned: Months, declines: Size) -> Months {
-  claim result == max(1, planned / pow2(declines))
-  claim if declines == 0 { result == planned }
-  claim if declines == 1 { result == max(1, planned / 2) }
-
-  // However many declines there are, a declining batch never waits longer than that.
-  claim if declines > 0 { result <= max(1, planned / 2) }
-
-  var months = planned
-  for done in 0..declines {
-    invariant months == max(1, planned / pow2(done))
-
-    months = max(1, months / 2)
-  }
-
-  months
-}
-
-fn next_test(
-  batch: Batch,
-  last_sown_on: time.Date?,
-  interval_months: Months,
-  check: Fall?,
-) -> time.Date {
-  usual = if last_sown_on is some(last) {
-    months_after(last, interval_months)
-  } else {
-    batch.entered_on
-  }
-
-  dip = check else return usual
-  min(usual, months_after(dip.to.sown_on, months_to_check))
-}
-
-fn months_after(sown_on: time.Date, months: Months) -> time.Date {
-  sown_on.plus_months(months) else panic("nothing is sown in the future")
 }
 
 fn warnings(series: [Series], tests_left: Int) -> List<Warning> {
@@ -222,33 +159,4 @@ spec fn is_warranted(warning: Warning, batch: Batch, series: [Series]) -> Bool {
     :running_out(tests_left) => spare < comfortable_test_count * batch.details.test_size
       and tests_left == spare / batch.details.test_size
   }
-}
-
-spec fn is_last_sowing(day: time.Date?, batch: Batch, series: [Series], trials: [Trial]) -> Bool {
-  last = day else return every trial in trials { not puts_off(trial, batch, series, trials) }
-  trials.any(it => puts_off(it, batch, series, trials) and it.sowing.sown_on == last)
-    and trials.all(it => not puts_off(it, batch, series, trials) or it.sowing.sown_on <= last)
-}
-
-spec fn puts_off(trial: Trial, batch: Batch, series: [Series], trials: [Trial]) -> Bool {
-  is_live(trial, batch, trials) and has_matched_the_best(trial.sowing.pretreatment, series)
-}
-
-spec fn can_be_tested(batch: Batch) -> Bool {
-  batch.standing is :in_use and batch.stock.stored > batch.details.reserve
-}
-
-// One interval after the last sowing that puts off the next test.
-spec fn usual_day(batch: Batch, forecast: Outlook) -> time.Date? {
-  last = forecast.last_sown_on else return batch.entered_on
-  last.plus_months(forecast.interval_months)
-}
-
-// Every batch that can be tested has a day for it, which is the usual one or a sooner check.
-spec fn is_scheduled(batch: Batch, forecast: Outlook) -> Bool {
-  due_on = forecast.due_on else return not can_be_tested(batch)
-  usual = usual_day(batch, forecast) else return false
-  dip = forecast.check else return can_be_tested(batch) and due_on == usual
-  soon = dip.to.sown_on.plus_months(months_to_check) else return false
-  can_be_tested(batch) and due_on == if usual < soon { usual } else { soon }
 }
