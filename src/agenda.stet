@@ -4,10 +4,11 @@ import server/backend { Now, User }
 import ../share/thresholds { days_of_notice, weeks_to_sprout }
 import ./access
 import ./batch_record { ListedTrial }
-import ./outlook { Outlook, Warning }
+import ./outlook { Outlook }
 import ./perth
 import ./records { Batch, Trial }
 import ./state { State }
+import ./warnings { Warning }
 
 // Enough to find a batch on its shelf.
 pub data Packet { id: Text, number: Text, species: Text, shelf: Text }

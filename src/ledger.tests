@@ -14,10 +14,10 @@ import ./batches
 import ./catalogue
 import ./garden { accepts, changes, day, enter, judged_as, kangaroo_paw, seen_as }
 import ./main { play }
-import ./outlook { Warning }
 import ./people { invited }
 import ./records { Details, Outcome, Sowing, Standing }
 import ./trials
+import ./warnings { Warning }
 
 type Person = ann | bo | curator
 

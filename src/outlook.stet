@@ -1,18 +1,20 @@
-// When a batch is next due for a test, and whether it has to be collected again. None of this is
-// saved. It's worked out from the tests each time, so a corrected result corrects it too.
+// All that a batch's tests say about it. None of this is saved. It's worked out from the tests each
+// time, so a corrected result corrects it too.
+//
+// This puts the parts together, and claims what the whole has to be. judging.stet picks the results
+// to judge, schedule.stet and checks.stet say when to test next, warnings.stet says when to collect
+// again, and change.stet says which way the batch is heading.
 part proofs/outlook
 
 import time
-import ../share/thresholds { comfortable_test_count, decline_points, poor_percent }
+import ../share/thresholds { decline_points }
 import ../share/viability { Fall, Reading, Series }
 import ./change { Change }
 import ./checks { is_first_check }
 import ./judging { are_series_of, is_charted, is_large, is_result_of }
 import ./records { Batch, Months, Trial }
 import ./schedule { can_be_tested, decline_days, is_last_sowing, is_scheduled, usual_day }
-
-// A reason to collect a batch again.
-pub type Warning = fading(Fall) | barely_sprouts | running_out(tests_left: Int)
+import ./warnings { Warning, is_warranted }
 
 pub data Outlook {
   series: List<Series>,
@@ -113,28 +115,12 @@ pub fn of(batch: Batch, trials: [Trial]) -> Outlook {
     check,
     spare,
     tests_left,
-    warnings: if is_in_use { warnings(series, tests_left) } else { [] },
+    warnings: if is_in_use { warnings.of(series, tests_left) } else { [] },
   }
-}
-
-fn warnings(series: [Series], tests_left: Int) -> List<Warning> {
-  claim every fall: Fall {
-    result.has(:fading(fall)) == series.any(it => it.fading == some(fall))
-  }
-
-  claim result.has(:barely_sprouts) == viability.barely_sprouts(series)
-  claim every left: Int {
-    result.has(:running_out(left)) == (left == tests_left and left < comfortable_test_count)
-  }
-
-  var found = series.filter_map(it => it.fading).map(it => Warning.fading(it))
-  if viability.barely_sprouts(series) { found.push(:barely_sprouts) }
-  if tests_left < comfortable_test_count { found.push(:running_out(tests_left)) }
-  found
 }
 
 // ## What the claims mean
-// These start from the saved tests, and share nothing with the code above.
+// This starts from the saved tests, and is written apart from the code, so keep it apart.
 
 // Both ends of the fall are what the tests with one pretreatment gave, and the later is clearly
 // lower.
@@ -147,16 +133,4 @@ spec fn is_borne_out(fall: Fall, found: Series, batch: Batch, trials: [Trial]) -
     and fall.from.sown_on < fall.to.sown_on
     and fall.from.percent() - fall.to.percent() >= decline_points
     and viability.is_clear(fall, found.readings)
-}
-
-spec fn is_warranted(warning: Warning, batch: Batch, series: [Series]) -> Bool {
-  spare = max(0, batch.stock.stored - batch.details.reserve)
-  match warning {
-    :fading(fall) => any found in series { found.fading == some(fall) }
-    :barely_sprouts => series.size > 0 and every found in series {
-      found.readings.last() is some(latest) and latest.percent() < poor_percent
-    }
-    :running_out(tests_left) => spare < comfortable_test_count * batch.details.test_size
-      and tests_left == spare / batch.details.test_size
-  }
 }

@@ -4,7 +4,7 @@ import time
 import ../../share/thresholds { poor_percent }
 import ../../share/viability { Fall, Finding, Reading }
 import ../../src/catalogue { Condition }
-import ../../src/outlook { Warning }
+import ../../src/warnings { Warning }
 
 pub fn seeds(count: Int) -> Text {
   if count == 1 { "1 seed" } else { "{count.with_commas()} seeds" }
