@@ -3,6 +3,7 @@ import fields
 import time
 import server/backend { Now, User }
 import ./access
+import ./change
 import ./outlook { Outlook }
 import ./perth
 import ./records { Batch }
@@ -37,10 +38,11 @@ export query all(user: User, db: State, now: Now) -> Catalogue {
   spec saved = access.batches(db, user)
   claim succeeds and result.batches.size == saved.size and every i, (id, batch) in saved {
     if outlook.of(batch, access.trials_of(db, user, id).map(it => it.1)) returns forecast {
+      step = change.of(forecast.series)
       result.batches[i].id == id
-        and result.batches[i].change_points == forecast.change()?.points()
-        and result.batches[i].change_pretreatment == (forecast.change()?.to.pretreatment else "")
-        and result.batches[i].change_since == forecast.change()?.from.sown_on
+        and result.batches[i].change_points == step?.points()
+        and result.batches[i].change_pretreatment == (step?.to.pretreatment else "")
+        and result.batches[i].change_since == step?.from.sown_on
     }
   }
 
@@ -52,7 +54,7 @@ export query all(user: User, db: State, now: Now) -> Catalogue {
 }
 
 fn listing(id: Str, batch: Batch, forecast: Outlook) -> Listing {
-  (latest, change) = (forecast.latest(), forecast.change())
+  (latest, step) = (change.last_result(forecast.series), change.of(forecast.series))
   Listing {
     id,
     number: batch.details.number,
@@ -62,9 +64,9 @@ fn listing(id: Str, batch: Batch, forecast: Outlook) -> Listing {
     condition: condition(batch, forecast),
     latest_percent: latest.map(it => Int(it.percent())),
     latest_pretreatment: latest?.pretreatment else "",
-    change_points: change?.points(),
-    change_pretreatment: change?.to.pretreatment else "",
-    change_since: change?.from.sown_on,
+    change_points: step?.points(),
+    change_pretreatment: step?.to.pretreatment else "",
+    change_since: step?.from.sown_on,
     stored: batch.stock.stored,
     spare: forecast.spare,
     interval_months: forecast.interval_months,

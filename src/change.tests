@@ -19,7 +19,7 @@ test "of equal steps the change is the one that began latest, and then the first
     dish("2026-03-10", :counted(15)),
     dish("2026-03-10", :counted(15), "acid"),
   ]
-  expect outlook_after(each(trials, trials.reversed())).change()?.to.pretreatment == named
+  expect of(outlook_after(each(trials, trials.reversed())).series)?.to.pretreatment == named
 }
 
 test "a best result under 10% still picks the pretreatment whose step is the change" {
@@ -30,12 +30,12 @@ test "a best result under 10% still picks the pretreatment whose step is the cha
     dish("2024-03-10", :counted(0), "Heat", of: 100),
     dish("2025-03-10", :counted(0), "Untreated", of: 100),
   ]
-  expect outlook_after(trials).change()?.points() == -1
+  expect of(outlook_after(trials).series)?.points() == -1
 }
 
 test "a change doesn't depend on the order in which its tests were entered" (drawn: List<Drawn>) {
   trials = drawn.map(it => drawn_dish(it, 20))
-  expect outlook_after(trials).change() == outlook_after(trials.reversed()).change()
+  expect of(outlook_after(trials).series) == of(outlook_after(trials.reversed()).series)
 }
 
 // ## In the list and the spreadsheet

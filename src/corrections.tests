@@ -7,6 +7,7 @@ import ../share/stock { Stock, max_seeds }
 import ./account { signed_in }
 import ./batch_record
 import ./batches
+import ./change
 import ./garden { correction, counts, enter, rows, seen_as, sowing_of, tested_by_25 }
 import ./main { play }
 import ./people { invited }
@@ -76,7 +77,8 @@ test "a correction is checked like a new test, and keeps its count" {
 
     _ = ann.send(correction(id, sowing_of(50, on: "2026-03-01"), :counted(20)))
     expect counts(ann, paw) == (150, 100, 50)
-    expect ann.send(Server.batch_record.get(paw)).outlook.latest()?.percent() == 40
+    expect change.last_result(ann.send(Server.batch_record.get(paw)).outlook.series)?.percent()
+      == 40
   })
 }
 

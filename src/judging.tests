@@ -3,6 +3,7 @@ import test_tabs { css }
 import server/scenarios
 import ../share/stock { SomeSeeds }
 import ./account { signed_in }
+import ./change { last_result }
 import ./garden { Bench, correction, day, judged_as, rows, sowing_of, tested_by_25 }
 import ./main { play }
 import ./outlook { Drawn, FewSeeds, batch_storing, dish, drawn_dish, outlook_after }
@@ -20,8 +21,8 @@ test "a result needs ten counted seeds, or the batch's usual test if that's fewe
     dish("2025-03-11", :counted(0), of: 1),
   ]
   expect outlook.of(batch, short).series.is_empty() and outlook.of(batch, short).warnings.is_empty()
-  expect outlook.of(batch, short + [dish("2025-03-10", :counted(0), of: 1)]).latest()?.sown
-    == needed
+  topped_up = short[..] + [dish("2025-03-10", :counted(0), of: 1)]
+  expect last_result(outlook.of(batch, topped_up).series)?.sown == needed
 }
 
 test "a result that's too small changes no chart, decline, warning, last result or suggestion" (
@@ -33,8 +34,9 @@ test "a result that's too small changes no chart, decline, warning, last result 
   (before, after) = (outlook_after(others), outlook_after([drawn_dish(small, seeds)] + others))
   expect after.series == before.series and after.warnings == before.warnings
   expect after.interval_months == before.interval_months
-  expect (after.latest(), after.change(), after.suggested_pretreatment())
-    == (before.latest(), before.change(), before.suggested_pretreatment())
+  expect last_result(after.series) == last_result(before.series)
+  expect change.of(after.series) == change.of(before.series)
+  expect after.suggested_pretreatment() == before.suggested_pretreatment()
 }
 
 test "one seed is no evidence, until its replicates bring it to ten" with scenarios, test_tabs {
@@ -91,7 +93,7 @@ fn under_size(usual_size: SomeSeeds, trial: Trial) -> Trial { Trial { ..trial, u
 
 test "a result has enough seeds by the size that any test in it has kept, and by no other's" {
   small = [dish("2025-03-10", :counted(3), of: 3), dish("2025-03-10", :counted(1), of: 2)]
-  expect outlook_after([small[0], under_size(5, small[1])]).latest()?.sown == 5
+  expect last_result(outlook_after([small[0], under_size(5, small[1])]).series)?.sown == 5
   expect outlook_after([small[0], under_size(6, small[1])]).series.is_empty()
   outsider = each(
     dish("2025-03-10", each(:growing, :spoiled("Mould"), :struck_out("Oops")), of: 1),
@@ -111,7 +113,7 @@ test "a sowing of the size that it has kept puts off the next test, and meets a 
 test "a test that an older release saved keeps the size that its batch had before it was edited" {
   edited = Batch { ..batch_storing(500), size_before_edits: 8 }
   older = dish("2025-03-10", :counted(4), of: 8)
-  expect outlook.of(edited, [older]).latest()?.sown == 8
+  expect last_result(outlook.of(edited, [older]).series)?.sown == 8
   expect outlook.of(edited, [under_size(20, older)]).series.is_empty()
 }
 

@@ -2,14 +2,13 @@
 // time, so a corrected result corrects it too.
 //
 // This puts the parts together, and claims what the whole has to be. judging.stet picks the results
-// to judge, schedule.stet and checks.stet say when to test next, warnings.stet says when to collect
-// again, and change.stet says which way the batch is heading.
+// to judge, schedule.stet and checks.stet say when to test next, and warnings.stet says when to
+// collect again. From an outlook's series, change.stet finds which way the batch is heading.
 part proofs/outlook
 
 import time
 import ../share/thresholds { decline_points }
 import ../share/viability { Fall, Reading, Series }
-import ./change { Change }
 import ./checks { is_first_check }
 import ./judging { are_series_of, is_charted, is_large, is_result_of }
 import ./records { Batch, Months, Trial }
@@ -26,10 +25,6 @@ pub data Outlook {
   tests_left: Int,
   warnings: List<Warning>,
 }
-
-pub fn Outlook.latest(self) -> Reading? { change.last_result(@series) }
-
-pub fn Outlook.change(self) -> Change? { change.of(@series) }
 
 // The one to repeat. Unless a dip needs checking, that's the pretreatment that has worked best,
 // since it shows a decline soonest.

@@ -4,6 +4,7 @@ import server/backend { User }
 import ../share/viability { Series }
 import ./access
 import ./account
+import ./change
 import ./judging
 import ./outlook { Outlook }
 import ./records { Batch, Trial }
@@ -39,7 +40,7 @@ fn batch_row(batch: Batch, forecast: Outlook) -> List<Text> {
     "{stock.tested}",
     "{details.reserve}",
     batch.standing.name.replace("_", " "),
-    if forecast.change() is some(change) { "{change.points()}" } else { "" },
+    if change.of(forecast.series) is some(step) { "{step.points()}" } else { "" },
   ]
 }
 
