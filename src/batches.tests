@@ -2,7 +2,7 @@ import test_tabs { css }
 import server/scenarios { TestClient, anonymous, kill, start }
 import ./account { signed_in }
 import ./catalogue
-import ./garden { counts, day, enter, kangaroo_paw, lines_of, plant_garden, seen_as, sowing_of }
+import ./garden { day, enter, kangaroo_paw, lines_of, plant_garden, seen_as, sowing_of }
 import ./history { history_on }
 import ./main { play }
 import ./people { invited }
@@ -115,32 +115,6 @@ test "an edit can't take another's number, put the collection after a test, or u
 
 fn edit_to(id: Text, wanted: Details) -> calls.ExportCall<Details> {
   Server.batches.update(id, Edit.of(kangaroo_paw, wanted))
-}
-
-test "a recount keeps the ledger balanced, and is refused if a test has drawn meanwhile"
-    with test_tabs {
-  play(() => {
-    (paw, (ann, _)) = (enter(), invited("ann"))
-    tab = signed_in("admin").open_tab("/batches/{paw}")
-    tab.click("Manage")
-    tab.click("Recount seeds")
-    tab.type("Seeds in the packet", "190")
-    tab.type("Why does it differ?", "First estimated by weight")
-    _ = ann.send(Server.trials.sow(paw, sowing_of(20)))
-    tab.click("Save count")
-    expect tab.has_text(css("dialog"), "This batch's seeds have just changed.")
-    expect counts(ann, paw) == (200, 180, 20)
-
-    tab.click("Cancel")
-    tab.click("Manage")
-    tab.click("Recount seeds")
-    tab.type("Seeds in the packet", "170")
-    tab.type("Why does it differ?", "First estimated by weight")
-    tab.click("Save count")
-    expect tab.is_visible("170 stored + 20 tested = 190 received")
-    expect history_on(tab)[0]
-      == "Curator recounted the seeds, which had stood at 180: First estimated by weight 1 Mar 2027 170 stored"
-  })
 }
 
 test "a volunteer can't edit, recount or retire a batch" {

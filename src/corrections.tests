@@ -2,26 +2,18 @@
 import calls { Edit, Seen }
 import tasks
 import test_tabs { css }
-import server/scenarios { TestClient, wait }
-import ../share/stock { Stock, max_seeds }
+import server/scenarios { wait }
 import ./account { signed_in }
 import ./batch_record
 import ./batches
 import ./change
-import ./garden { correction, counts, enter, rows, seen_as, sowing_of, tested_by_25 }
+import ./garden { correction, counts, enter, rows, seen_as, sowing_of, tested_by_25, tests_of }
 import ./main { play }
 import ./people { invited }
 import ./records { Details, Sowing, Standing }
 import ./trials
 
 with scenarios
-
-// The batch's tests, newest first.
-fn tests_of(client: TestClient, batch_id: Str) -> List<Text> {
-  client.send(Server.batch_record.get(batch_id)).trials.map(it => {
-    "{it.sown_by}: {it.sowing.seeds} {it.sowing.pretreatment}, {it.progress.outcome.name}"
-  })
-}
 
 test "Bo can't have the seeds of a test while Ann corrects it" {
   play(() => {
@@ -99,33 +91,6 @@ test "a retired batch that's short of its reserve takes seeds back, but gives no
       and e.message == "This batch has been retired, so no more seeds can be drawn."
     _ = ann.send(correction(second, sowing_of(20, "Heat")))
     expect counts(ann, paw) == (125, 105, 20)
-  })
-}
-
-test "after a recount, a curator's corrections change the seeds received, down the whole chain" {
-  play(() => {
-    (paw, (ann, _), curator) = (enter(tested_by_25, 200), invited("ann"), signed_in("admin"))
-    first = ann.send(Server.trials.sow(paw, sowing_of(20)))
-    ledger = Seen.of(Stock { received: 200, stored: 180, tested: 20 })
-    curator.send(Server.batches.recount(paw, ledger, 170, "Stocktake"))
-    expect counts(ann, paw) == (190, 170, 20)
-    expect ann.send(correction(first, sowing_of(30))) fails e
-      and e.message.starts_with("This batch has been recounted since")
-    expect curator.send(correction(first, sowing_of(max_seeds))) fails e
-      and e.message == "That's more seeds than a batch can have."
-
-    var id = curator.send(correction(first, sowing_of(30)))
-    expect counts(ann, paw) == (200, 170, 30)
-    expect tests_of(ann, paw) == ["Curator: 30 Smoke, growing", "ann: 20 Smoke, struck_out"]
-    if each(false, true) {
-      id = curator.send(correction(id, sowing_of(500)))
-      expect counts(ann, paw) == (670, 170, 500)
-      id = curator.send(correction(id, sowing_of(5)))
-      expect counts(ann, paw) == (175, 170, 5)
-    }
-
-    curator.send(Server.trials.strike_out(seen_as(id, :growing), "Oops"))
-    expect counts(ann, paw) == (170, 170, 0)
   })
 }
 

@@ -53,6 +53,13 @@ pub fn accepts<T: Owned>(client: TestClient, call: calls.ExportCall<T>) -> Bool 
   status < 300
 }
 
+// The batch's tests, newest first.
+pub fn tests_of(client: TestClient, batch_id: Str) -> List<Text> {
+  client.send(Server.batch_record.get(batch_id)).trials.map(it => {
+    "{it.sown_by}: {it.sowing.seeds} {it.sowing.pretreatment}, {it.progress.outcome.name}"
+  })
+}
+
 // A test as someone saw it when they chose to change it.
 pub fn seen_as(id: Str, outcome: Outcome) -> Seen<Progress> { Seen.of(Progress { id, outcome }) }
 

@@ -9,7 +9,60 @@ import ./people { invited }
 import ./pretreatments
 import ./records { BatchNumber, Details, Pretreatment, UserName }
 
-with scenarios
+// ## What a new name may be made of, tried on whole classes of characters
+
+// Every character that has this Unicode property.
+fn all_with(property: Str) -> List<Char> {
+  var found = List<Char>()
+  for range in (unicode.property_ranges(property) else panic("it's a property")).chunks(2) {
+    for code in range[0]..=range[1] { found.push(Char.of(code) else continue) }
+  }
+
+  found
+}
+
+test "nothing invisible gets into a name or a label" {
+  for char in all_with(each("Default_Ignorable_Code_Point", "Cc", "Cf", "Zl", "Zp")) {
+    expect flaw_in_name("A{char}nn") == :invisible and flaw_in_label("KP-1{char}") == :invisible
+  }
+}
+
+test "nor does a blank, or a character that has no agreed shape" {
+  char = each('\u{2800}', '\u{fffc}', '\u{13441}', '\u{1d159}', '\u{e000}', '\u{378}')
+  expect flaw_in_name("{char}") == :invisible and flaw_in_label("{char}KP-1") == :invisible
+}
+
+test "any space may part two words, but spaces alone are no name" {
+  for char in all_with("Zs") {
+    expect flaw_in_name("Ann{char}Lee") is none and flaw_in_label("Hot{char}water") is none
+    expect UserName.of("{char}") is none
+    expect Pretreatment.of("{char}") is none and BatchNumber.of("{char}") is none
+  }
+}
+
+test "digits and punctuation may go with a letter, but not alone" {
+  for char in all_with(each("Nd", "P")) {
+    expect flaw_in_name("Ann{char}") is none and flaw_in_name("{char}") == :no_letter
+  }
+}
+
+test "a symbol may be in a label, but not in a name" {
+  for char in all_with(each("Sm", "Sc", "Sk", "Nl", "No")) {
+    expect flaw_in_name("Ann{char}") == :symbol and flaw_in_label("Heat {char}") is none
+  }
+}
+
+test "a Greek or Cyrillic letter may be in a name, but not beside a Latin one" {
+  for char in all_with(each("Greek", "Cyrillic")).filter(unicode.is_letter) {
+    expect flaw_in_name("{char}") is none and flaw_in_label("KP-{char}") is none
+    expect flaw_in_name("Cur{char}tor") == :mixed_alphabets
+    expect flaw_in_name("{char} É.") == :mixed_alphabets
+  }
+}
+
+expect ["Zoe\u{308}", "प्रिया", "Ann 李", "Kaʻiulani"].all(it => flaw_in_name(it) is none)
+
+// ## Names that read alike
 
 // What can stand for a space with no sign of it on a screen.
 table Gap          | text: Str    | is_only_spaces: Bool {
@@ -44,7 +97,7 @@ test "a name reads the same in any disguise, and like no other" (disguise: Disgu
 
 test "a name that reads as one that's taken is refused, and any other that's visible is accepted" (
   disguise: Disguise,
-) {
+) with scenarios {
   play(() => {
     (_, curator) = (enter(Details { ..kangaroo_paw, number: "Hot water" }), signed_in("admin"))
     for (name, is_taken) in [("Hot water", true), ("Hot waters", false), ("Hotwater", false)] {
@@ -61,7 +114,10 @@ test "a name that reads as one that's taken is refused, and any other that's vis
   })
 }
 
-test "nobody takes a name that's disguised, on their account screen or by an invitation" {
+// ## Refusing a disguise
+
+test "nobody takes a name that's disguised, on their account screen or by an invitation"
+    with scenarios {
   play(() => {
     ((ann, _), curator) = (invited("ann"), signed_in("admin"))
     refused: List<(UserName, Text)> = [
@@ -86,7 +142,7 @@ test "nobody takes a name that's disguised, on their account screen or by an inv
   })
 }
 
-test "real names are accepted, in any alphabet" {
+test "real names are accepted, in any alphabet" with scenarios {
   name: UserName = each("Zoë O’Brien-Smith", "Nguyễn Thị", "Мария", "李明", "Ann B. (2)")
   play(() => {
     ((ann, _), curator) = (invited("ann"), signed_in("admin"))
@@ -96,7 +152,7 @@ test "real names are accepted, in any alphabet" {
   })
 }
 
-test "a pretreatment or a batch number may have symbols, but nothing invisible" {
+test "a pretreatment or a batch number may have symbols, but nothing invisible" with scenarios {
   play(() => {
     (paw, curator) = (enter(), signed_in("admin"))
     for typed in ["Smoke\u{2800}", "\u{200e}"] {
@@ -117,7 +173,7 @@ test "a pretreatment or a batch number may have symbols, but nothing invisible" 
   })
 }
 
-test "a disguised name is explained in the form" with test_tabs {
+test "a disguised name is explained in the form" with scenarios, test_tabs {
   play(() => {
     tab = signed_in("admin").open_tab("/account")
     tab.type("Your name", "Cleo\u{2800}")

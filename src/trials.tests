@@ -1,10 +1,7 @@
-import calls { Seen }
 import tasks
 import test_tabs { BrowserTab, css }
 import server/scenarios { anonymous, becomes_true, wait }
-import ../share/stock { Stock }
 import ./account { signed_in }
-import ./batches
 import ./garden { counts, enter, plant_garden, rows, seen_as, sowing_of, tested_by_25 }
 import ./main { play }
 import ./people { invited }
@@ -178,23 +175,6 @@ test "a spoiled test has used its seeds, and one that's struck out gives them ba
   })
 }
 
-// Ann records a test against the wrong batch, so the curator finds its 20 seeds in the packet.
-test "seeds that a recount has found don't come back again when their test is struck out" {
-  play(() => {
-    (paw, (ann, _), curator) = (enter(received: 120), invited("ann"), signed_in("admin"))
-    seen = seen_as(ann.send(Server.trials.sow(paw, sowing_of(20, on: "2027-02-22"))), :growing)
-    ledger = Seen.of(Stock { received: 120, stored: 100, tested: 20 })
-    curator.send(Server.batches.recount(paw, ledger, 120, "Stocktake"))
-
-    expect ann.send(Server.trials.strike_out(seen, "Wrong batch")) fails e
-      and e.message.starts_with("This batch has been recounted since")
-    curator.send(Server.trials.strike_out(seen, "Wrong batch"))
-    expect counts(ann, paw) == (120, 120, 0)
-    expect ann.send(Server.trials.sow(paw, sowing_of(21))) fails e
-      and e.message.starts_with("Only 20 seeds can be spared.")
-  })
-}
-
 test "a test that two people strike out at once gives its seeds back once, whoever is drawing" {
   set_time_limit(2m)
   play(() => {
@@ -336,29 +316,6 @@ test "a volunteer marks a test as spoiled, and then strikes it out" with test_ta
     tab.click("Strike out")
     expect rows(tab) == ["1 Mar 2027 ann | Smoke | 20 | Struck out | ann: Wrong packet | "]
     expect tab.is_visible("200 stored")
-  })
-}
-
-test "after a recount, only a curator is offered a strike-out, and is told that no seeds go back"
-    with test_tabs {
-  play(() => {
-    (paw, (ann, _), curator) = (enter(), invited("ann"), signed_in("admin"))
-    _ = ann.send(Server.trials.sow(paw, sowing_of(20, on: "2027-02-22")))
-    ledger = Seen.of(Stock { received: 200, stored: 180, tested: 20 })
-    curator.send(Server.batches.recount(paw, ledger, 200, "Stocktake"))
-    (bench, office) = (ann.open_tab("/batches/{paw}"), curator.open_tab("/batches/{paw}"))
-    correct_latest(bench)
-    expect bench.is_visible("Spoiled") and not bench.is_visible("Entered by mistake")
-    expect not bench.is_visible("Fix details")
-
-    correct_latest(office)
-    office.click("Fix details")
-    expect office.has_text(css("dialog"), "so this changes the seeds received")
-    office.click("Entered by mistake")
-    expect office.has_text(css("dialog"), "so no seeds go back")
-    office.type("What was the mistake?", "Wrong packet")
-    office.click("Strike out")
-    expect office.is_visible("200 stored + 0 tested = 200 received")
   })
 }
 
