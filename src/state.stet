@@ -85,133 +85,155 @@ pub State is saved_state.Stored {
   keeps_jobs = true
   staff_role = Role.curator.rank()  // The lowest rank for an export that takes `Staff`.
 
-  // This runs after every change, and if a rule is broken, nothing is saved. Each `proved require`
-  // also has the prover show that no mutation can break that rule.
+  // This runs after every change, and a new release tests it on the rows that it starts with.
+  fn invariants(before: State, after: State, edit checks: saved_state.Checks) {
+    tested_adds_up = checks.keeps_rule(
+      "a batch's seeds tested are the sum of its tests",
+      store_rules.tested_adds_up(before, after),
+    )
+    proved require tested_adds_up
+  }
+
+  // This runs after every change too, and if a rule is broken, nothing is saved and the log names
+  // the first. Each `proved require` also has the prover show that no mutation can break that rule.
+  // store_rules.stet says what each means, under the same headings and names.
   fn rules(before: State, after: State, edit tx: saved_state.Tx) {
     // A new table won't compile until it's listed here, as a reminder to give it rules.
     State { names: _, inviters: _, batches: _, trials: _, history: _, sites: _, pretreatments: _ } =
       after
     is_curator = roles.is_curator(tx.role)
 
-    kept_reserve =
-      tx.keeps_rule("no test dips into the reserve", store_rules.spares_reserves(before, after))
-    proved require kept_reserve
+    // ## Seeds
 
-    kept_retired = tx.keeps_rule(
+    spares_reserves =
+      tx.keeps_rule("no test dips into the reserve", store_rules.spares_reserves(before, after))
+    proved require spares_reserves
+
+    spares_retired_batches = tx.keeps_rule(
       "a retired batch takes no new tests",
       store_rules.spares_retired_batches(before, after),
     )
-    proved require kept_retired
+    proved require spares_retired_batches
 
-    kept_set_aside = tx.keeps_rule(
+    keeps_seeds_set_aside = tx.keeps_rule(
       "no recount frees the seeds that a test has set aside",
       store_rules.keeps_seeds_set_aside(before, after, tx.now),
     )
-    proved require kept_set_aside
+    proved require keeps_seeds_set_aside
 
-    kept_wait = tx.keeps_rule(
-      "no count is saved before the seeds have had time to sprout",
-      store_rules.waits_for_counts(before, after, tx.now),
-    )
-    proved require kept_wait
+    // ## The record
 
-    kept_batches =
+    keeps_batches =
       tx.keeps_rule("no batch is ever deleted", store_rules.keeps_batches(before, after))
-    proved require kept_batches
+    proved require keeps_batches
 
-    kept_sowings = tx.keeps_rule(
+    keeps_sowings = tx.keeps_rule(
       "what a test sowed is never rewritten",
       store_rules.keeps_sowings(before, after),
     )
-    proved require kept_sowings
+    proved require keeps_sowings
 
-    kept_corrections = tx.keeps_rule(
+    corrections_replace_tests = tx.keeps_rule(
       "a correction takes the place of one test, and keeps its outcome",
       store_rules.corrections_replace_tests(before, after),
     )
-    proved require kept_corrections
+    proved require corrections_replace_tests
 
-    kept_sizes = tx.keeps_rule(
-      "a test keeps the usual size that it was first recorded under",
-      store_rules.keeps_usual_sizes(before, after),
-    )
-    proved require kept_sizes
-
-    kept_struck_out = tx.keeps_rule(
+    leaves_struck_out = tx.keeps_rule(
       "a test that's struck out stays so",
       store_rules.leaves_struck_out(before, after),
     )
-    proved require kept_struck_out
+    proved require leaves_struck_out
 
-    kept_history = tx.keeps_rule(
-      "history is only added to, in one's own name",
-      store_rules.only_adds_history(before, after, tx.user_id),
-    )
-    proved require kept_history
-
-    kept_own_name = tx.keeps_rule(
+    tests_are_in_own_name = tx.keeps_rule(
       "nobody records a test or a result in someone else's name",
       store_rules.tests_are_in_own_name(before, after, tx.user_id),
     )
-    proved require kept_own_name
+    proved require tests_are_in_own_name
 
-    kept_results = tx.keeps_rule(
-      "only a curator changes someone else's result",
-      is_curator or store_rules.only_changes_own_results(before, after, tx.user_id),
+    only_adds_history = tx.keeps_rule(
+      "history is only added to, in one's own name",
+      store_rules.only_adds_history(before, after, tx.user_id),
     )
-    proved require kept_results
+    proved require only_adds_history
 
-    kept_own_tests = tx.keeps_rule(
-      "only a curator strikes out someone else's test",
-      is_curator or store_rules.only_strikes_out_own_tests(before, after, tx.user_id),
-    )
-    proved require kept_own_tests
-
-    kept_details = tx.keeps_rule(
-      "only a curator enters or edits a batch",
-      is_curator or store_rules.only_moves_seeds(before, after),
-    )
-    proved require kept_details
-
-    kept_sites = tx.keeps_rule(
-      "only a curator says where seed was collected",
-      is_curator or store_rules.leaves_sites(before, after),
-    )
-    proved require kept_sites
-
-    kept_pretreatments = tx.keeps_rule(
-      "pretreatments are only added, and by a curator",
-      store_rules.only_adds_pretreatments(before, after, is_curator),
-    )
-    proved require kept_pretreatments
-
-    kept_names = tx.keeps_rule(
-      "only a curator can set someone else's name",
-      is_curator or store_rules.only_sets_own_name(before, after, tx.user_id),
-    )
-    proved require kept_names
-
-    kept_names_apart = tx.keeps_rule(
-      "nobody is given a name that someone else has",
-      store_rules.keeps_names_apart(before, after),
-    )
-    proved require kept_names_apart
-
-    kept_names_plain =
-      tx.keeps_rule("no new name is disguised", store_rules.new_names_are_plain(before, after))
-    proved require kept_names_plain
-
-    kept_recorded = tx.keeps_rule(
+    is_in_history = tx.keeps_rule(
       "each change to a batch or a test goes in its history",
       store_rules.is_in_history(before, after),
     )
-    proved require kept_recorded
+    proved require is_in_history
 
-    kept_allowance = tx.keeps_rule(
+    // ## Results
+
+    waits_for_counts = tx.keeps_rule(
+      "no count is saved before the seeds have had time to sprout",
+      store_rules.waits_for_counts(before, after, tx.now),
+    )
+    proved require waits_for_counts
+
+    keeps_usual_sizes = tx.keeps_rule(
+      "a test keeps the usual size that it was first recorded under",
+      store_rules.keeps_usual_sizes(before, after),
+    )
+    proved require keeps_usual_sizes
+
+    // ## What only a curator may do
+
+    only_changes_own_results = tx.keeps_rule(
+      "only a curator changes someone else's result",
+      is_curator or store_rules.only_changes_own_results(before, after, tx.user_id),
+    )
+    proved require only_changes_own_results
+
+    only_strikes_out_own_tests = tx.keeps_rule(
+      "only a curator strikes out someone else's test",
+      is_curator or store_rules.only_strikes_out_own_tests(before, after, tx.user_id),
+    )
+    proved require only_strikes_out_own_tests
+
+    only_moves_seeds = tx.keeps_rule(
+      "only a curator enters or edits a batch",
+      is_curator or store_rules.only_moves_seeds(before, after),
+    )
+    proved require only_moves_seeds
+
+    leaves_sites = tx.keeps_rule(
+      "only a curator says where seed was collected",
+      is_curator or store_rules.leaves_sites(before, after),
+    )
+    proved require leaves_sites
+
+    only_adds_pretreatments = tx.keeps_rule(
+      "pretreatments are only added, and by a curator",
+      store_rules.only_adds_pretreatments(before, after, is_curator),
+    )
+    proved require only_adds_pretreatments
+
+    is_within_allowance = tx.keeps_rule(
       "a volunteer adds only so much in a day",
       is_curator or store_rules.is_within_allowance(before, after, tx.now),
     )
-    proved require kept_allowance
+    proved require is_within_allowance
+
+    // ## Names
+
+    only_sets_own_name = tx.keeps_rule(
+      "only a curator can set someone else's name",
+      is_curator or store_rules.only_sets_own_name(before, after, tx.user_id),
+    )
+    proved require only_sets_own_name
+
+    keeps_names_apart = tx.keeps_rule(
+      "nobody is given a name that someone else has",
+      store_rules.keeps_names_apart(before, after),
+    )
+    proved require keeps_names_apart
+
+    new_names_are_plain =
+      tx.keeps_rule("no new name is disguised", store_rules.new_names_are_plain(before, after))
+    proved require new_names_are_plain
+
+    // ## Invitations
 
     // These two read the library's accounts, which proofs can't see into.
     tx.guard_rule(
@@ -222,14 +244,5 @@ pub State is saved_state.Stored {
       "no invitation outlasts its sender's time as a curator",
       store_rules.inviters_are_curators(after, tx.members),
     )
-  }
-
-  // This runs after every change too, and a new release tests it on the rows that it starts with.
-  fn invariants(before: State, after: State, edit checks: saved_state.Checks) {
-    kept_tested = checks.keeps_rule(
-      "a batch's seeds tested are the sum of its tests",
-      store_rules.tested_adds_up(before, after),
-    )
-    proved require kept_tested
   }
 }

@@ -1,5 +1,5 @@
 // These tests break each rule on purpose. The mutations never do, so nothing else would notice if a
-// rule were weakened or removed.
+// rule were weakened or removed. They follow the order of state.stet and store_rules.stet.
 import server/members
 import ../share/stock { SeedCount, SomeSeeds, Stock }
 import ./garden { day, kangaroo_paw, sowing_of }
@@ -98,65 +98,10 @@ fn broken_from(before: State, user_id: Str, make_edit: fn(edit State)) -> Text {
   if tx.broken_rule is some(rule) { "{rule.text()}" } else { "" }
 }
 
-test "only a curator can set someone else's name" {
-  expect broken_by(each("ann", "cleo"), db => db.names.put("ann", "Ann")) == ""
-  expect broken_by("bo", db => db.names.put("ann", "Ann")).contains("someone else's name")
-}
+// ## Seeds
 
-test "nobody is given a name that someone else has, though two who share one can still work" {
-  var before = sample_state()
-  before.names.put("bo", "Bo Lee")
-  taking = broken_from(before, each("ann", "cleo"), db => db.names.put("ann", "bo  lee"))
-  expect taking.contains("that someone else has")
-  expect broken_from(before, "bo", db => db.names.put("bo", "BO LEE")) == ""
-
-  before.names.put("ann", "Bo Lee")
-  expect broken_from(before, "ann", db => force_sowing(edit db, "next", "ann", 5)) == ""
-}
-
-fn set_number(edit current: State, number: records.BatchNumber) {
-  _ = current.batches.update("paw", batch => { batch.details.number = number })
-}
-
-test "no new name is disguised, but one that's saved stays" {
-  expect broken_by("ann", db => db.names.put("ann", "\u{410}nn")).contains("disguised")
-  expect broken_by("cleo", db => db.pretreatments.put("2", "Cold\u{2800}")).contains("disguised")
-  expect broken_by("cleo", db => set_number(edit db, "KP-1\u{200e}")).contains("disguised")
-
-  var before = sample_state()
-  before.names.put("ann", "\u{410}nn")
-  set_number(edit before, "KP-1\u{200e}")
-  expect broken_from(before, "ann", db => force_sowing(edit db, "next", "ann", 5)) == ""
-  expect broken_from(before, "cleo", db => set_reserve(edit db, 5)) == ""
-}
-
-// Adds an account that has yet to choose a password, and returns its id.
-fn add_invitee(edit tx: saved_state.Tx, name: Str) -> Text {
-  members.add_account(edit tx, "{name}@example.com", members.no_password(), database).id
-}
-
-type BadInviter = forged | dropped | demoted | disabled
-
-test "an open invitation stays under the name of its sender, who stays a curator" {
-  flaw: BadInviter? = each(none, :forged, :dropped, :demoted, :disabled)
-  var tx = saved_state.fake_tx("cleo", now, Role.curator.rank())
-  (cy, di) = (add_invitee(edit tx, "cy"), add_invitee(edit tx, "di"))
-  role = if flaw == :demoted { Role.volunteer } else { Role.curator }
-  members.set_role(edit tx, cy, role.rank(), members.allowed_by_app(), database)
-  if flaw == :disabled {
-    members.disable(edit tx, cy, members.allowed_by_app(), database)
-  }
-
-  var before = State {}, after = State {}
-  if flaw != :forged { before.inviters.put(di, cy) }
-  if flaw != :dropped { after.inviters.put(di, cy) }
-  saved_state.run_rules(before, after, edit tx)
-  broken = if tx.broken_rule is some(rule) { "{rule.text()}" } else { "" }
-  expect match flaw {
-    none => broken == ""
-    some(:forged | :dropped) => broken.contains("under its sender's name")
-    some(:demoted | :disabled) => broken.contains("time as a curator")
-  }
+test "a batch's seeds tested are the sum of its tests" {
+  expect broken_by("cleo", db => move_to_tested(edit db, each(-1, 1))).contains("sum of its tests")
 }
 
 test "no test dips into the reserve, even a curator's that lowers it" {
@@ -213,6 +158,28 @@ test "after a recount, a correction may add to the seeds received, but not take 
   expect broken_from(low, "cleo", db => force_correction(edit db, "cleo", 25)).contains("reserve")
 }
 
+test "a retired batch takes no new tests" {
+  sowing = broken_by("cleo", db => {
+    set_standing(edit db, :retired)
+    force_sowing(edit db, "next", "cleo", 5)
+  })
+
+  expect sowing.contains("retired")
+}
+
+test "a retired batch takes no test in place of another, or as it's brought back" {
+  var retired = sample_state()
+  set_standing(edit retired, each(:retired, :replaced("new")))
+  swapping = broken_from(retired, "ann", db => swap_test(edit db, "ann", 20))
+  restoring = broken_from(retired, "cleo", db => {
+    set_standing(edit db, :in_use)
+    force_sowing(edit db, "next", "cleo", 5)
+  })
+
+  expect swapping.contains("retired") and restoring.contains("retired")
+  expect broken_from(retired, "ann", db => force_outcome(edit db, :counted(3), "ann")) == ""
+}
+
 fn force_recount(edit current: State, stored: SeedCount) {
   _ = current.batches.update("paw", batch => {
     batch.stock = batch.stock.after_recount(stored) else never
@@ -236,6 +203,25 @@ test "no recount frees the seeds that a test has set aside, even as it ends that
   expect spoiling.contains("set aside")
 }
 
+// ## The record
+
+test "no batch is ever deleted" {
+  expect broken_by("cleo", db => db.batches.remove("paw")).contains("deleted")
+}
+
+test "what a test sowed is never rewritten" {
+  rewriting = broken_by("cleo", db => {
+    _ = db.trials.update("first", trial => { trial.sowing.pretreatment = "Heat" })
+  })
+
+  removing = broken_by("cleo", db => {
+    db.trials.remove("first")
+    move_to_tested(edit db, -20)
+  })
+
+  expect rewriting.contains("rewritten") and removing.contains("rewritten")
+}
+
 type FalseCorrection = keeps_the_old | twice | too_late | new_outcome | new_origin
 
 test "a correction takes the place of one test, and keeps its outcome" {
@@ -255,6 +241,58 @@ test "a correction takes the place of one test, and keeps its outcome" {
   })
 
   expect broken.contains("takes the place of one test")
+}
+
+test "a test that's struck out gives its seeds back, and stays so" {
+  striking_out = broken_by("ann", db => force_outcome(edit db, :struck_out("Oops"), "ann"))
+  expect striking_out.contains("sum of its tests")
+
+  var before = sample_state(), tx = saved_state.fake_tx("ann", now)
+  force_strike_out(edit before, "ann")
+  saved_state.run_rules(before, sample_state(), edit tx)
+  expect tx.broken_rule is some(rule) and "{rule.text()}".contains("stays so")
+}
+
+test "nobody records a test or a result in someone else's name" {
+  forging = broken_by(each("bo", "cleo"), db => force_sowing(edit db, "next", "ann", 5))
+  expect forging.contains("someone else's name")
+  expect broken_by("cleo", db => force_outcome(edit db, :counted(3), "ann"))
+    .contains("someone else's name")
+}
+
+test "history is only added to, in one's own name" {
+  expect broken_by("cleo", db => db.history.remove(("paw", "1"))).contains("only added to")
+  expect broken_by("ann", db => db.history.put(("paw", "1"), entry_by("ann")))
+    .contains("only added to")
+  expect broken_by("cleo", db => db.history.put(("paw", "3"), entry_by("ann"))).contains("own name")
+}
+
+test "each change to a batch or a test goes in its history" {
+  is_of_batch = each(true, false)
+  unrecorded = broken_by("cleo", db => {
+    db.history.remove(("paw", "2"))
+    if is_of_batch { set_reserve(edit db, 5) } else { force_outcome(edit db, :counted(3), "cleo") }
+  })
+
+  expect unrecorded.contains("goes in its history")
+}
+
+// ## Results
+
+test "no count is saved before the seeds have had time to sprout, but one that's saved stays" {
+  var before = sample_state()
+  _ = before.trials.update("first", trial => { trial.sowing.sown_on = day("2027-03-02") })
+  expect broken_from(before, "cleo", db => force_outcome(edit db, :counted(3), "cleo"))
+    .contains("time to sprout")
+  expect broken_from(before, "ann", db => force_outcome(edit db, :spoiled("Mould"), "ann")) == ""
+  expect broken_from(before, "ann", db => force_sowing(edit db, "next", "ann", 5)) == ""
+
+  sowing = broken_by("ann", db => {
+    force_sowing(edit db, "next", "ann", 5)
+    _ = db.trials.update("next", trial => { trial.sowing.sown_on = day("2027-03-02") })
+  })
+
+  expect sowing.contains("time to sprout")
 }
 
 fn set_usual_size(edit current: State, id: Str, size: SomeSeeds?) {
@@ -289,49 +327,7 @@ test "an edit keeps the usual size for tests that have none of their own" {
   expect if held == 20 { editing == "" } else { editing.contains("keeps the usual size") }
 }
 
-test "a batch's seeds tested are the sum of its tests" {
-  expect broken_by("cleo", db => move_to_tested(edit db, each(-1, 1))).contains("sum of its tests")
-}
-
-test "no count is saved before the seeds have had time to sprout, but one that's saved stays" {
-  var before = sample_state()
-  _ = before.trials.update("first", trial => { trial.sowing.sown_on = day("2027-03-02") })
-  expect broken_from(before, "cleo", db => force_outcome(edit db, :counted(3), "cleo"))
-    .contains("time to sprout")
-  expect broken_from(before, "ann", db => force_outcome(edit db, :spoiled("Mould"), "ann")) == ""
-  expect broken_from(before, "ann", db => force_sowing(edit db, "next", "ann", 5)) == ""
-
-  sowing = broken_by("ann", db => {
-    force_sowing(edit db, "next", "ann", 5)
-    _ = db.trials.update("next", trial => { trial.sowing.sown_on = day("2027-03-02") })
-  })
-
-  expect sowing.contains("time to sprout")
-}
-
-test "no batch is ever deleted" {
-  expect broken_by("cleo", db => db.batches.remove("paw")).contains("deleted")
-}
-
-test "what a test sowed is never rewritten" {
-  rewriting = broken_by("cleo", db => {
-    _ = db.trials.update("first", trial => { trial.sowing.pretreatment = "Heat" })
-  })
-
-  removing = broken_by("cleo", db => {
-    db.trials.remove("first")
-    move_to_tested(edit db, -20)
-  })
-
-  expect rewriting.contains("rewritten") and removing.contains("rewritten")
-}
-
-test "nobody records a test or a result in someone else's name" {
-  forging = broken_by(each("bo", "cleo"), db => force_sowing(edit db, "next", "ann", 5))
-  expect forging.contains("someone else's name")
-  expect broken_by("cleo", db => force_outcome(edit db, :counted(3), "ann"))
-    .contains("someone else's name")
-}
+// ## What only a curator may do
 
 test "only a curator changes someone else's result" {
   expect broken_by("ann", db => force_outcome(edit db, :counted(3), "ann")) == ""
@@ -355,16 +351,6 @@ test "a volunteer strikes out their own test, until someone else has entered its
     .contains("else's result")
 }
 
-test "a test that's struck out gives its seeds back, and stays so" {
-  striking_out = broken_by("ann", db => force_outcome(edit db, :struck_out("Oops"), "ann"))
-  expect striking_out.contains("sum of its tests")
-
-  var before = sample_state(), tx = saved_state.fake_tx("ann", now)
-  force_strike_out(edit before, "ann")
-  saved_state.run_rules(before, sample_state(), edit tx)
-  expect tx.broken_rule is some(rule) and "{rule.text()}".contains("stays so")
-}
-
 test "only a curator enters or edits a batch" {
   expect broken_by("cleo", db => set_reserve(edit db, 500)) == ""
   expect broken_by("ann", db => set_reserve(edit db, 0)).contains("only a curator")
@@ -381,45 +367,6 @@ test "only a curator enters or edits a batch" {
   })
 
   expect recounting.contains("only a curator")
-}
-
-test "history is only added to, in one's own name" {
-  expect broken_by("cleo", db => db.history.remove(("paw", "1"))).contains("only added to")
-  expect broken_by("ann", db => db.history.put(("paw", "1"), entry_by("ann")))
-    .contains("only added to")
-  expect broken_by("cleo", db => db.history.put(("paw", "3"), entry_by("ann"))).contains("own name")
-}
-
-test "each change to a batch or a test goes in its history" {
-  is_of_batch = each(true, false)
-  unrecorded = broken_by("cleo", db => {
-    db.history.remove(("paw", "2"))
-    if is_of_batch { set_reserve(edit db, 5) } else { force_outcome(edit db, :counted(3), "cleo") }
-  })
-
-  expect unrecorded.contains("goes in its history")
-}
-
-test "a retired batch takes no new tests" {
-  sowing = broken_by("cleo", db => {
-    set_standing(edit db, :retired)
-    force_sowing(edit db, "next", "cleo", 5)
-  })
-
-  expect sowing.contains("retired")
-}
-
-test "a retired batch takes no test in place of another, or as it's brought back" {
-  var retired = sample_state()
-  set_standing(edit retired, each(:retired, :replaced("new")))
-  swapping = broken_from(retired, "ann", db => swap_test(edit db, "ann", 20))
-  restoring = broken_from(retired, "cleo", db => {
-    set_standing(edit db, :in_use)
-    force_sowing(edit db, "next", "cleo", 5)
-  })
-
-  expect swapping.contains("retired") and restoring.contains("retired")
-  expect broken_from(retired, "ann", db => force_outcome(edit db, :counted(3), "ann")) == ""
 }
 
 test "only a curator says where seed was collected" {
@@ -444,4 +391,69 @@ test "a volunteer adds only so much in a day, and can't date it to another" {
 
   postdated = Entry { ..entry_by("ann"), at: now + 24h }
   expect broken_by("ann", db => db.history.put(("paw", "3"), postdated)).contains("only so much")
+}
+
+// ## Names
+
+test "only a curator can set someone else's name" {
+  expect broken_by(each("ann", "cleo"), db => db.names.put("ann", "Ann")) == ""
+  expect broken_by("bo", db => db.names.put("ann", "Ann")).contains("someone else's name")
+}
+
+test "nobody is given a name that someone else has, though two who share one can still work" {
+  var before = sample_state()
+  before.names.put("bo", "Bo Lee")
+  taking = broken_from(before, each("ann", "cleo"), db => db.names.put("ann", "bo  lee"))
+  expect taking.contains("that someone else has")
+  expect broken_from(before, "bo", db => db.names.put("bo", "BO LEE")) == ""
+
+  before.names.put("ann", "Bo Lee")
+  expect broken_from(before, "ann", db => force_sowing(edit db, "next", "ann", 5)) == ""
+}
+
+fn set_number(edit current: State, number: records.BatchNumber) {
+  _ = current.batches.update("paw", batch => { batch.details.number = number })
+}
+
+test "no new name is disguised, but one that's saved stays" {
+  expect broken_by("ann", db => db.names.put("ann", "\u{410}nn")).contains("disguised")
+  expect broken_by("cleo", db => db.pretreatments.put("2", "Cold\u{2800}")).contains("disguised")
+  expect broken_by("cleo", db => set_number(edit db, "KP-1\u{200e}")).contains("disguised")
+
+  var before = sample_state()
+  before.names.put("ann", "\u{410}nn")
+  set_number(edit before, "KP-1\u{200e}")
+  expect broken_from(before, "ann", db => force_sowing(edit db, "next", "ann", 5)) == ""
+  expect broken_from(before, "cleo", db => set_reserve(edit db, 5)) == ""
+}
+
+// ## Invitations
+
+// Adds an account that has yet to choose a password, and returns its id.
+fn add_invitee(edit tx: saved_state.Tx, name: Str) -> Text {
+  members.add_account(edit tx, "{name}@example.com", members.no_password(), database).id
+}
+
+type BadInviter = forged | dropped | demoted | disabled
+
+test "an open invitation stays under the name of its sender, who stays a curator" {
+  flaw: BadInviter? = each(none, :forged, :dropped, :demoted, :disabled)
+  var tx = saved_state.fake_tx("cleo", now, Role.curator.rank())
+  (cy, di) = (add_invitee(edit tx, "cy"), add_invitee(edit tx, "di"))
+  role = if flaw == :demoted { Role.volunteer } else { Role.curator }
+  members.set_role(edit tx, cy, role.rank(), members.allowed_by_app(), database)
+  if flaw == :disabled {
+    members.disable(edit tx, cy, members.allowed_by_app(), database)
+  }
+
+  var before = State {}, after = State {}
+  if flaw != :forged { before.inviters.put(di, cy) }
+  if flaw != :dropped { after.inviters.put(di, cy) }
+  saved_state.run_rules(before, after, edit tx)
+  broken = if tx.broken_rule is some(rule) { "{rule.text()}" } else { "" }
+  expect match flaw {
+    none => broken == ""
+    some(:forged | :dropped) => broken.contains("under its sender's name")
+    some(:demoted | :disabled) => broken.contains("time as a curator")
+  }
 }

@@ -1,5 +1,6 @@
 // What each of the store's rules means. Every function here says whether a change, from `before` to
-// `after`, follows one rule. state.stet names them, and applies them to every change.
+// `after`, follows one rule. state.stet names them and applies them to every change, and
+// state.tests breaks each on purpose. All three have the same headings, in the same order.
 import time
 import server/members { Members }
 import ../share/thresholds { daily_entries, days_before_count, days_set_aside }
@@ -79,35 +80,6 @@ pub fn keeps_seeds_set_aside(before: State, after: State, at: Moment) -> Bool {
   })
 }
 
-// ## Results
-
-// This leaves alone a count that's already saved.
-pub fn waits_for_counts(before: State, after: State, now: Moment) -> Bool {
-  after.trials.all_new_values(
-    before.trials,
-    it => (it.outcome, it.sowing.sown_on),
-    ((outcome, sown_on)) => {
-      outcome is not :counted(_) or time.days_between(sown_on, perth.date(now)) >= days_before_count
-    },
-  )
-}
-
-// A test is given its batch's usual size, and no correction or edit changes that afterwards.
-pub fn keeps_usual_sizes(before: State, after: State) -> Bool {
-  of_tests = after.trials.all_changes(before.trials, (id, _, new_trial) => {
-    now = new_trial else return true
-    earlier = before.trials.get(id) else before.trials.get(now.corrects?.id else id)
-    if earlier is some(was) { return now.usual_size == was.usual_size }
-    now.usual_size == after.batches.get(now.batch_id)?.details.test_size
-  })
-
-  of_older_tests = after.batches.all_changes(before.batches, (_, old_batch, new_batch) => {
-    old_batch is none or new_batch?.older_size() == old_batch?.older_size()
-  })
-
-  of_tests and of_older_tests
-}
-
 // ## The record
 
 pub fn keeps_batches(before: State, after: State) -> Bool {
@@ -149,6 +121,15 @@ pub fn leaves_struck_out(before: State, after: State) -> Bool {
   after.trials.all_old_rows(before.trials, it => it.outcome is not :struck_out(_))
 }
 
+pub fn tests_are_in_own_name(before: State, after: State, user_id: Str) -> Bool {
+  after.trials.all_new_values(before.trials, it => it.sown_by, id => id == user_id)
+    and after.trials.all_new_values(
+      before.trials,
+      it => (it.outcome, it.outcome_by),
+      it => it.1 == user_id,
+    )
+}
+
 pub fn only_adds_history(before: State, after: State, user_id: Str) -> Bool {
   after.history.all_old_rows(before.history, _ => false)
     and after.history.all_new_values(before.history, it => it.by, id => id == user_id)
@@ -165,6 +146,66 @@ fn history_grew(before: State, after: State, batch_id: Text) -> Bool {
   after.history.count_under(batch_id) > before.history.count_under(batch_id)
 }
 
+// ## Results
+
+// This leaves alone a count that's already saved.
+pub fn waits_for_counts(before: State, after: State, now: Moment) -> Bool {
+  after.trials.all_new_values(
+    before.trials,
+    it => (it.outcome, it.sowing.sown_on),
+    ((outcome, sown_on)) => {
+      outcome is not :counted(_) or time.days_between(sown_on, perth.date(now)) >= days_before_count
+    },
+  )
+}
+
+// A test is given its batch's usual size, and no correction or edit changes that afterwards.
+pub fn keeps_usual_sizes(before: State, after: State) -> Bool {
+  of_tests = after.trials.all_changes(before.trials, (id, _, new_trial) => {
+    now = new_trial else return true
+    earlier = before.trials.get(id) else before.trials.get(now.corrects?.id else id)
+    if earlier is some(was) { return now.usual_size == was.usual_size }
+    now.usual_size == after.batches.get(now.batch_id)?.details.test_size
+  })
+
+  of_older_tests = after.batches.all_changes(before.batches, (_, old_batch, new_batch) => {
+    old_batch is none or new_batch?.older_size() == old_batch?.older_size()
+  })
+
+  of_tests and of_older_tests
+}
+
+// ## What only a curator may do
+
+pub fn only_changes_own_results(before: State, after: State, user_id: Str) -> Bool {
+  after.trials.all_old_rows(before.trials, it => it.outcome is :growing or it.outcome_by == user_id)
+}
+
+pub fn only_strikes_out_own_tests(before: State, after: State, user_id: Str) -> Bool {
+  after.trials.all_changes(before.trials, (_, _, new_trial) => {
+    now = new_trial else return true
+    now.outcome is not :struck_out(_) or now.sown_by == user_id
+  })
+}
+
+// All that happened to the batches is that seeds moved between stored and tested.
+pub fn only_moves_seeds(before: State, after: State) -> Bool {
+  after.batches.all_changes(before.batches, (_, old_batch, new_batch) => {
+    old_batch is some(was)
+      and new_batch is some(now)
+      and now.stock.received == was.stock.received
+      and now == Batch { ..was, stock: now.stock }
+  })
+}
+
+pub fn leaves_sites(before: State, after: State) -> Bool {
+  after.sites.all_changes(before.sites, (_, _, _) => false)
+}
+
+pub fn only_adds_pretreatments(before: State, after: State, is_curator: Bool) -> Bool {
+  after.pretreatments.all_changes(before.pretreatments, (_, was, _) => is_curator and was is none)
+}
+
 // Nothing is ever deleted, and every change to the ledger adds to its history. So this bounds all
 // that one account can leave behind in a day.
 pub fn is_within_allowance(before: State, after: State, now: Moment) -> Bool {
@@ -174,7 +215,7 @@ pub fn is_within_allowance(before: State, after: State, now: Moment) -> Bool {
   })
 }
 
-// ## Who may do what
+// ## Names
 
 pub fn only_sets_own_name(before: State, after: State, user_id: Str) -> Bool {
   after.names.all_changes(before.names, (id, _, _) => id == user_id)
@@ -205,6 +246,8 @@ pub fn new_names_are_plain(before: State, after: State) -> Bool {
     )
 }
 
+// ## Invitations
+
 pub fn keeps_inviters(before: State, after: State, accounts: Members, user_id: Str) -> Bool {
   after.inviters.all_changes(before.inviters, (id, _, inviter) => {
     if inviter is some(sender_id) {
@@ -220,42 +263,4 @@ pub fn inviters_are_curators(after: State, accounts: Members) -> Bool {
   after.inviters.all().values().all(id => {
     accounts.get(id) is some(sender) and roles.is_curator(sender.role) and not sender.disabled
   })
-}
-
-pub fn tests_are_in_own_name(before: State, after: State, user_id: Str) -> Bool {
-  after.trials.all_new_values(before.trials, it => it.sown_by, id => id == user_id)
-    and after.trials.all_new_values(
-      before.trials,
-      it => (it.outcome, it.outcome_by),
-      it => it.1 == user_id,
-    )
-}
-
-pub fn only_changes_own_results(before: State, after: State, user_id: Str) -> Bool {
-  after.trials.all_old_rows(before.trials, it => it.outcome is :growing or it.outcome_by == user_id)
-}
-
-pub fn only_strikes_out_own_tests(before: State, after: State, user_id: Str) -> Bool {
-  after.trials.all_changes(before.trials, (_, _, new_trial) => {
-    now = new_trial else return true
-    now.outcome is not :struck_out(_) or now.sown_by == user_id
-  })
-}
-
-// All that happened to the batches is that seeds moved between stored and tested.
-pub fn only_moves_seeds(before: State, after: State) -> Bool {
-  after.batches.all_changes(before.batches, (_, old_batch, new_batch) => {
-    old_batch is some(was)
-      and new_batch is some(now)
-      and now.stock.received == was.stock.received
-      and now == Batch { ..was, stock: now.stock }
-  })
-}
-
-pub fn leaves_sites(before: State, after: State) -> Bool {
-  after.sites.all_changes(before.sites, (_, _, _) => false)
-}
-
-pub fn only_adds_pretreatments(before: State, after: State, is_curator: Bool) -> Bool {
-  after.pretreatments.all_changes(before.pretreatments, (_, was, _) => is_curator and was is none)
 }
