@@ -77,7 +77,7 @@ export mutation update(
   if edited == batch.details { return edited }
   check_details(db, id, edited, perth.date(tx.now))
 
-  db.batches.put(id, Batch { ..batch, details: edited, size_before_edits: batch.older_size() })
+  db.batches.put(id, batch.with_details(edited))
   history.record(edit db, edit tx, id, :edited(batch.details, edited))
   edited
 }

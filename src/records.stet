@@ -37,11 +37,8 @@ pub data Batch {
   stock: Stock,
   entered_on: time.Date,
   standing: Standing = :in_use,
-  size_before_edits: SomeSeeds? = none,  // Editing its details sets this, to hold `older_size`.
+  size_before_edits: SomeSeeds? = none,  // See "The usual test size", below.
 }
-
-// The usual test size that's kept for tests from an older release, which saved none of their own.
-pub fn Batch.older_size(self) -> SomeSeeds { @size_before_edits else @details.test_size }
 
 pub type Pretreatment = Text
   where not it.is_blank() and it.char_count() <= 40, "Enter a name of up to 40 characters."
@@ -78,11 +75,8 @@ pub data Trial {
   outcome: Outcome,
   outcome_by: Text,
   corrects: Corrected? = none,
-  usual_size: SomeSeeds? = none,  // Read this by `kept_size`.
+  usual_size: SomeSeeds? = none,  // See "The usual test size", below.
 } where outcome.sprouted() <= sowing.seeds
-
-// The usual test size that its batch had when this was first recorded.
-pub fn Trial.kept_size(self, batch: Batch) -> SomeSeeds { @usual_size else batch.older_size() }
 
 // The id that this test was first recorded under, given the one that it has now.
 pub fn Trial.first_id(self, id: Str) -> Text { @corrects?.first_id else id }
@@ -110,3 +104,25 @@ pub type Event =
 
 // A line of a batch's history. `stored` is how many seeds it had afterwards.
 pub data Entry { at: Moment, by: Text, event: Event, stored: SeedCount }
+
+// ## The usual test size
+// A batch's `details.test_size` is its usual test size today. Small results are judged by it, so if
+// that were all, raising it would wipe the warnings that they had given. Each test therefore keeps
+// the size that its batch had when it was first recorded.
+//
+// A new test saves that as its `usual_size`, and a correction copies it. A test from an older
+// release saved none, so its batch keeps one for it. That's `test_size` until the batch is first
+// edited, and `size_before_edits` from then on. These three methods hide the difference.
+
+pub fn Trial.kept_size(self, batch: Batch) -> SomeSeeds {
+  @usual_size else batch.size_kept_for_older_tests()
+}
+
+pub fn Batch.size_kept_for_older_tests(self) -> SomeSeeds {
+  @size_before_edits else @details.test_size
+}
+
+// The batch after an edit, which leaves its older tests the size that they had.
+pub fn Batch.with_details(self, take details: Details) -> Batch {
+  Batch { ..self, details, size_before_edits: @size_kept_for_older_tests() }
+}

@@ -169,7 +169,8 @@ pub fn keeps_usual_sizes(before: State, after: State) -> Bool {
   })
 
   of_older_tests = after.batches.all_changes(before.batches, (_, old_batch, new_batch) => {
-    old_batch is none or new_batch?.older_size() == old_batch?.older_size()
+    old_batch is none
+      or new_batch?.size_kept_for_older_tests() == old_batch?.size_kept_for_older_tests()
   })
 
   of_tests and of_older_tests
