@@ -23,7 +23,7 @@ pub fn is_name_free(db: State, user_id: Str, name: Str) -> Bool {
 
 pub fn set_name(edit db: State, user_id: Str, name: UserName) {
   is_new = db.names.get(user_id) != name
-  if is_new and lookalikes.flaw_in_name(name) is some(flaw) {
+  if is_new and lookalikes.flaw_in_persons_name(name) is some(flaw) {
     fail calls.invalid(flaw.message, field: "name")
   }
 

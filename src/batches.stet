@@ -134,7 +134,7 @@ export mutation set_retired(
 
 fn check_details(db: State, id: Str, wanted: Details, today: time.Date) {
   is_new = db.batches.get(id)?.details.number != wanted.number
-  if is_new and lookalikes.flaw_in_label(wanted.number) is some(flaw) {
+  if is_new and lookalikes.flaw_in_number_or_pretreatment(wanted.number) is some(flaw) {
     fail calls.invalid(flaw.message, field: "number")
   }
 

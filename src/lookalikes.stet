@@ -21,15 +21,14 @@ pub table Flaw    | message: Str {
   mixed_alphabets | "A name can't mix Latin letters with Greek or Cyrillic ones."
 }
 
-// For a new pretreatment or batch number.
-pub fn flaw_in_label(label: Str) -> Flaw? {
-  if label.chars.list().any(is_invisible) { :invisible } else { none }
+// A batch number or a pretreatment may need symbols, as in "Heat 80°C + smoke".
+pub fn flaw_in_number_or_pretreatment(text: Str) -> Flaw? {
+  if text.chars.list().any(is_invisible) { :invisible } else { none }
 }
 
-// For a person's new name.
-pub fn flaw_in_name(name: Str) -> Flaw? {
-  if flaw_in_label(name) is some(flaw) { return flaw }
+pub fn flaw_in_persons_name(name: Str) -> Flaw? {
   chars = name.chars.list()
+  if chars.any(is_invisible) { return :invisible }
   if not chars.all(suits_a_name) { return :symbol }
   alphabets = chars.filter(unicode.is_letter).map(it => unicode.script(it))
   if alphabets.is_empty() { return :no_letter }
@@ -57,6 +56,14 @@ fn is_invisible(char: Char) -> Bool {
 }
 
 fn suits_a_name(char: Char) -> Bool {
-  label = unicode.category(char).label
-  label.starts_with("L") or label.starts_with("P") or label is "Mn" | "Mc" | "Nd" | "Zs"
+  match unicode.category(char) {
+    :uppercase_letter | :lowercase_letter | :titlecase_letter | :modifier_letter | :other_letter =>
+      true
+    // These are accents, and the vowel signs of scripts such as Devanagari.
+    :nonspacing_mark | :spacing_mark => true
+    :decimal_number | :space_separator => true
+    :connector_punctuation | :dash_punctuation | :open_punctuation | :close_punctuation => true
+    :initial_punctuation | :final_punctuation | :other_punctuation => true
+    else => false
+  }
 }

@@ -38,7 +38,12 @@ fn starting_name(db: State, user_id: Str) -> UserName {
     name = UserName.of("Curator {serial}") else panic("that's short enough")
   }
 
-  if lookalikes.flaw_in_name(name) is not none { panic("that's a plain name") }
+  // This can't happen. It's here because the store's rule that no new name is disguised is proved
+  // of every change, and the prover can't work out from Unicode's tables that "Curator 2" is plain.
+  if lookalikes.flaw_in_persons_name(name) is not none {
+    panic("a plain word and a number are no disguise")
+  }
+
   name
 }
 

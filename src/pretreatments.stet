@@ -32,7 +32,7 @@ pub fn names(db: State) -> List<Text> {
 export query list(_: User, db: State) -> List<Text> { names(db) }
 
 export mutation add(_: Staff, edit db: State, edit tx: Tx, name: Pretreatment) {
-  if lookalikes.flaw_in_label(name) is some(flaw) {
+  if lookalikes.flaw_in_number_or_pretreatment(name) is some(flaw) {
     fail calls.invalid(flaw.message, field: "name")
   }
 

@@ -12,7 +12,9 @@ pub type BatchNumber = Text
 pub type Species = Text
   where not it.is_blank() and it.char_count() <= 150, "Enter a species of up to 150 characters."
 
+// A batch's shelf or common name.
 pub type Label = Text where it.char_count() <= 100, "Keep this to 100 characters."
+
 pub type Note = Text where it.char_count() <= 2_000, "Keep this to 2,000 characters."
 pub type Months = Int where 1 <= it <= 240, "Enter a whole number of months, from 1 to 240."
 

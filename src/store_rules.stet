@@ -234,16 +234,20 @@ pub fn keeps_names_apart(before: State, after: State) -> Bool {
 
 // This leaves alone what's already saved.
 pub fn new_names_are_plain(before: State, after: State) -> Bool {
-  after.names.all_new_values(before.names, it => it, name => lookalikes.flaw_in_name(name) is none)
+  after.names.all_new_values(
+    before.names,
+    it => it,
+    name => lookalikes.flaw_in_persons_name(name) is none,
+  )
     and after.pretreatments.all_new_values(
       before.pretreatments,
       it => it,
-      name => lookalikes.flaw_in_label(name) is none,
+      name => lookalikes.flaw_in_number_or_pretreatment(name) is none,
     )
     and after.batches.all_new_values(
       before.batches,
       it => it.details.number,
-      number => lookalikes.flaw_in_label(number) is none,
+      number => lookalikes.flaw_in_number_or_pretreatment(number) is none,
     )
 }
 
