@@ -53,8 +53,8 @@ pub fn site_of(db: State, curator: Staff, batch_id: Str) -> Note {
   copy (stored.read(private_rows.read_as(curators)) else panic("the curators own every site"))
 }
 
-// Whoever may strike a test out may also correct it.
-pub type TrialAction = set_result | strike_out
+// A correction strikes out the test that it replaces, so the same people may do either.
+pub type TrialAction = set_result | correct_or_strike_out
 
 // Returns why `user` may not do `action` to this test, or none if they may. A batch's screen asks
 // this too, so it offers only what the server would allow.
@@ -81,12 +81,12 @@ pub fn trial_refusal(user: User, saved: Trial, action: TrialAction, is_recounted
     return "Someone else has entered this test's result, so only they or a curator can change it."
   }
 
-  if action is :strike_out and saved.sown_by != user.id {
+  if action is :correct_or_strike_out and saved.sown_by != user.id {
     return "Only a curator or the person who sowed a test can correct it or strike it out."
   }
 
   // This would change the seeds received, which are the curator's to correct.
-  if action is :strike_out and is_recounted {
+  if action is :correct_or_strike_out and is_recounted {
     return "This batch has been recounted since, so only a curator can correct the test or strike it out."
   }
 

@@ -1,4 +1,5 @@
 // All that's known about one batch.
+import json { Json }
 import time
 import server/backend { Now, User }
 import ../share/stock { Stock }
@@ -18,8 +19,11 @@ pub data ListedTrial {
   outcome_by: Text,
   is_recounted: Bool,  // Its batch has been recounted since it was first recorded.
   may_set_result: Bool,
-  may_strike_out: Bool,
+  may_correct_or_strike_out: Bool,
 }
+
+// A tab that's left open through a deploy still reads that field by its old name.
+pub ListedTrial is Json { may_correct_or_strike_out as "may_strike_out" }
 
 pub data BatchRecord {
   id: Text,
@@ -68,6 +72,8 @@ pub fn listed_trial(db: State, user: User, id: Str, trial: Trial) -> ListedTrial
     outcome_by: account.name_of(db, trial.outcome_by),
     is_recounted,
     may_set_result: access.trial_refusal(user, trial, :set_result, is_recounted) is none,
-    may_strike_out: access.trial_refusal(user, trial, :strike_out, is_recounted) is none,
+    may_correct_or_strike_out: access.trial_refusal(
+      user, trial, :correct_or_strike_out, is_recounted,
+    ) is none,
   }
 }

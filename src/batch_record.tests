@@ -1,6 +1,6 @@
 import test_tabs { BrowserTab, css }
 import server/scenarios
-import ./garden { enter, kangaroo_paw, plant_garden, rows, sowing_of }
+import ./garden { Bench, enter, kangaroo_paw, plant_garden, rows, sowing_of }
 import ./main { play }
 import ./people { invited }
 
@@ -53,6 +53,14 @@ test "a batch that arrives short of its reserve can't be tested, and says why" {
     expect tab.texts(css(".seeds li")) == ["In reserve 60", "Spare 0", "Tested 0"]
     expect tab.is_visible("That's 40 seeds short of the reserve of 100.")
     expect tab.is_visible("This batch hasn't been tested yet.")
+  })
+}
+
+test "the reply keeps the name that an open tab knows for who may correct a test" {
+  play(() => {
+    bench = Bench()
+    _ = bench.sow("2027-03-01", none)
+    expect bench.ann.post_call(Server.batch_record.get(bench.id)).contains(`"may_strike_out":true`)
   })
 }
 

@@ -133,7 +133,7 @@ export mutation strike_out(
   seen: Seen<Progress>,
   reason: Reason,
 ) {
-  trial = unchanged_trial(db, user, seen, :strike_out)
+  trial = unchanged_trial(db, user, seen, :correct_or_strike_out)
   batch = access.batch(db, user, trial.batch_id)
   is_recounted = db.has_recounted_since(seen.value.id, trial)
   stock = corrected_stock(batch, -trial.seeds_used(), is_recounted)
@@ -183,7 +183,7 @@ export mutation correct(
   }
 
   (old_id, today) = (seen.value.id, perth.date(tx.now))
-  trial = unchanged_trial(db, user, seen, :strike_out)
+  trial = unchanged_trial(db, user, seen, :correct_or_strike_out)
   batch = access.batch(db, user, trial.batch_id)
   check_sowing(db, batch, sowing, today)
   check_correction(trial, sowing, today)
@@ -343,7 +343,7 @@ spec fn may_correct(
       or (batch.standing is :in_use and batch.stock.stored - extra >= batch.details.reserve)
   }
 
-  access.trial_refusal(user, was, :strike_out, is_recounted) is none
+  access.trial_refusal(user, was, :correct_or_strike_out, is_recounted) is none
     and was.outcome == shown.outcome
     and sowing != was.sowing
     and has_the_seeds

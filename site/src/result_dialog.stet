@@ -20,7 +20,7 @@ type Choice = end(Ending) | correct
 
 fn choices(trial: ListedTrial) -> List<Choice> {
   results: List<Choice> = [:end(:counted), :end(:spoiled)]
-  if trial.may_strike_out { results + [:correct, :end(:mistaken)] } else { results }
+  if trial.may_correct_or_strike_out { results + [:correct, :end(:mistaken)] } else { results }
 }
 
 // `trial` is as it was when the dialog opened, so the server refuses if it has changed since.
