@@ -31,9 +31,7 @@ pub data Agenda {
 export query get(user: User, db: State, now: Now) -> Agenda {
   claim succeeds and result.today == perth.date(now)
   claim succeeds and every (id, batch) in db.batches.entries() {
-    if outlook.of(batch, access.trials_of(db, user, id).map(it => it.1)) returns forecast {
-      lists(result, id, forecast)
-    }
+    if outlook.of_saved(db, user, id, batch) returns forecast { lists(result, id, forecast) }
   }
 
   var agenda = Agenda { today: perth.date(now) }
@@ -41,7 +39,7 @@ export query get(user: User, db: State, now: Now) -> Agenda {
   for done, (id, batch) in batches {
     invariant agenda.today == perth.date(now)
     invariant every (seen_id, seen) in batches[..done] {
-      if outlook.of(seen, access.trials_of(db, user, seen_id).map(it => it.1)) returns forecast {
+      if outlook.of_saved(db, user, seen_id, seen) returns forecast {
         lists(agenda, seen_id, forecast)
       }
     }

@@ -40,8 +40,7 @@ pub data BatchRecord {
 export query get(user: User, db: State, now: Now, id: Text) -> BatchRecord {
   claim succeeds == (db.batches.row(id) is not none)
   claim if succeeds and db.batches.row(id) is some(saved) {
-    result.stock == saved.stock
-      and result.outlook == outlook.of(saved, access.trials_of(db, user, id).map(it => it.1))
+    result.stock == saved.stock and result.outlook == outlook.of_saved(db, user, id, saved)
   }
 
   (batch, saved_trials) = (access.batch(db, user, id), access.trials_of(db, user, id))

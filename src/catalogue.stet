@@ -37,7 +37,7 @@ export query all(user: User, db: State, now: Now) -> Catalogue {
   // Every batch is listed with its own change, even if it's retired.
   spec saved = access.batches(db, user)
   claim succeeds and result.batches.size == saved.size and every i, (id, batch) in saved {
-    if outlook.of(batch, access.trials_of(db, user, id).map(it => it.1)) returns forecast {
+    if outlook.of_saved(db, user, id, batch) returns forecast {
       step = change.of(forecast.series)
       result.batches[i].id == id
         and result.batches[i].change_points == step?.points()
@@ -46,9 +46,8 @@ export query all(user: User, db: State, now: Now) -> Catalogue {
     }
   }
 
-  batches = access.batches(db, user).map(((id, batch)) => {
-    listing(id, batch, outlook.of(batch, access.trials_of(db, user, id).map(it => it.1)))
-  })
+  batches = access.batches(db, user)
+    .map(((id, batch)) => { listing(id, batch, outlook.of_saved(db, user, id, batch)) })
 
   Catalogue { today: perth.date(now), batches }
 }

@@ -7,12 +7,15 @@
 part proofs/outlook
 
 import time
+import server/backend { User }
 import ../share/thresholds { decline_points }
 import ../share/viability { Fall, Reading, Series }
+import ./access
 import ./checks { is_first_check }
 import ./judging { are_series_of, is_charted, is_large, is_result_of }
 import ./records { Batch, Months, Trial }
 import ./schedule { can_be_tested, decline_days, is_last_sowing, is_scheduled, usual_day }
+import ./state { State }
 import ./warnings { Warning, is_warranted }
 
 pub data Outlook {
@@ -31,6 +34,14 @@ pub data Outlook {
 pub fn Outlook.suggested_pretreatment(self) -> Text? {
   if @check is some(dip) { return dip.to.pretreatment }
   @series.flat_map(it => it.readings).max_by(it => (it.percent(), it.sown_on))?.pretreatment
+}
+
+// The outlook of the batch that's saved under this id. If you've read its tests already, use `of`.
+pub fn of_saved(db: State, user: User, id: Str, batch: Batch) -> Outlook {
+  // Other claims call this, so here is what they take it to mean.
+  claim result == of(batch, access.trials_of(db, user, id).map(it => it.1))
+
+  of(batch, access.trials_of(db, user, id).map(it => it.1))
 }
 
 pub fn of(batch: Batch, trials: [Trial]) -> Outlook {

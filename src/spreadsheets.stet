@@ -20,8 +20,7 @@ export query batches(user: User, db: State) -> Text {
     "Reserve", "Standing", "Change",
   ])
   for (id, batch) in access.batches(db, user) {
-    forecast = outlook.of(batch, access.trials_of(db, user, id).map(it => it.1))
-    sheet.write_row(batch_row(batch, forecast))
+    sheet.write_row(batch_row(batch, outlook.of_saved(db, user, id, batch)))
   }
 
   "{byte_order_mark}{sheet.take_text()}"

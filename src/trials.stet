@@ -31,7 +31,7 @@ pub data SowingForm {
 
 export query sowing_form(user: User, db: State, now: Now, batch_id: Text) -> SowingForm {
   batch = access.batch(db, user, batch_id)
-  forecast = outlook.of(batch, access.trials_of(db, user, batch_id).map(it => it.1))
+  forecast = outlook.of_saved(db, user, batch_id, batch)
   SowingForm {
     species: batch.details.species,
     number: batch.details.number,
