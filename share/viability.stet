@@ -77,11 +77,15 @@ pub fn Series.fresh_dip(self) -> Fall? {
   if before is :dip(_) { none } else { evidence }
 }
 
-// What one day's result shows. A counted test has none only if its result has too few seeds.
-pub fn finding_on(all: [Series], pretreatment: Str, day: time.Date) -> Finding? {
-  own = try all.first_where(it => it.pretreatment == pretreatment)
+// How a counted test was judged, together with its replicates.
+pub type Verdict = too_few | judged(Finding)
+
+// For a counted test with this pretreatment and day. Its result is missing from the series only if
+// it has too few seeds.
+pub fn verdict_on(all: [Series], pretreatment: Str, day: time.Date) -> Verdict {
+  own = all.first_where(it => it.pretreatment == pretreatment) else return :too_few
   at = own.readings.partition_point(it => it.sown_on < day)
-  if own.readings.get(at)?.sown_on == day { own.findings[at] } else { none }
+  if own.readings.get(at)?.sown_on == day { :judged(own.findings[at]) } else { :too_few }
 }
 
 // A series for each pretreatment, in the order that they were first tried.

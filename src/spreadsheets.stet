@@ -71,15 +71,15 @@ fn trial_row(db: State, batch: Batch, trial: Trial, series: [Series]) -> List<Te
     trial.outcome.name.replace("_", " "),
     account.name_of(db, trial.sown_by),
     trial.sowing.note,
-    verdict(trial, series),
+    judged_as_cell(trial, series),
   ]
 }
 
-fn verdict(trial: Trial, series: [Series]) -> Text {
+fn judged_as_cell(trial: Trial, series: [Series]) -> Text {
   if trial.outcome is not :counted(_) { return "" }
-  match viability.finding_on(series, trial.sowing.pretreatment, trial.sowing.sown_on) {
-    none => "too few"
-    some(:steady) => ""
-    some(finding) => finding.name.replace("_", " ")
+  match viability.verdict_on(series, trial.sowing.pretreatment, trial.sowing.sown_on) {
+    :too_few => "too few"
+    :judged(:steady) => ""
+    :judged(finding) => finding.name.replace("_", " ")
   }
 }

@@ -3,7 +3,7 @@ import fields
 import locale
 import time
 import extra/data_table
-import ../../share/viability { Finding, Reading, Series }
+import ../../share/viability { Reading, Series, Verdict }
 import ../../src/batch_record { BatchRecord, ListedTrial }
 import ./result_dialog { ResultDialog }
 import ./wording
@@ -118,17 +118,17 @@ view Result(trial: ListedTrial, all: List<Series>) {
     :counted(sprouted) => <span class="two-lines">
       <strong>"{percent_of(trial) else 0}%"</strong>
       <small class="muted">"{sprouted.with_commas()} sprouted"</small>
-      <Mark finding={viability.finding_on(all, trial.sowing.pretreatment, trial.sowing.sown_on)}/>
+      <Mark verdict={viability.verdict_on(all, trial.sowing.pretreatment, trial.sowing.sown_on)}/>
     </span>
     :spoiled(_) => <span class="badge">"Spoiled"</span>
     :struck_out(_) => <span class="badge">"Struck out"</span>
   }
 }
 
-view Mark(finding: Finding?) {
-  match finding {
-    none => <small class="warning">"Too few to judge"</small>
-    some(found) => if wording.mark(found) is some(words) {
+view Mark(verdict: Verdict) {
+  match verdict {
+    :too_few => <small class="warning">"Too few to judge"</small>
+    :judged(found) => if wording.mark(found) is some(words) {
       <small class.warning={found is :dip(_)} class.danger={found is :decline(_)}>{words}</small>
     }
   }
