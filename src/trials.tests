@@ -2,7 +2,7 @@ import tasks
 import test_tabs { BrowserTab, css }
 import server/scenarios { anonymous, becomes_true, wait }
 import ./account { signed_in }
-import ./garden { counts, enter, plant_garden, rows, seen_as, sowing_of, tested_by_25 }
+import ./garden { Bench, counts, enter, plant_garden, rows, seen_as, sowing_of, tested_by_25 }
 import ./main { play }
 import ./people { invited }
 
@@ -251,6 +251,19 @@ test "the form offers the pretreatment that worked best, and warns of a new one"
     tab.click("Save test")
     expect rows(tab)[0]
       == "1 Feb 2027 bo | Scarified | 20 | 45% 9 sprouted | Nicked with a scalpel | Change"
+  })
+}
+
+test "the form starts on the seeds, and someone else's test doesn't change its fields"
+    with test_tabs {
+  play(() => {
+    bench = Bench(received: 135)
+    tab = invited("bo").0.open_tab("/batches/{bench.id}")
+    tab.click("Record a test")
+    expect tab.is_focused("Seeds sown")
+    _ = bench.sow("2026-03-01", 20)
+    expect becomes_true(10s, () => tab.is_visible("10 seeds can be spared."))
+    expect (tab.value("Seeds sown"), tab.value(css("dialog select"))) == ("25", "Untreated")
   })
 }
 

@@ -3,12 +3,16 @@ import calls { Seen }
 import widgets/toasts
 import ../../src/batch_record { ListedTrial }
 import ../../src/pretreatments
+import ../../src/records { Sowing }
 import ../../src/trials
 import ./layout { Field }
+import ./sowing_fields { SowingFields, Start }
 
 // `trial` is as it was when the dialog opened, so the server refuses if it has changed since.
 pub view CorrectionForm(trial: ListedTrial, on.close) {
   live names = Server.pretreatments.list()
+  Sowing { seeds, sown_on, pretreatment, note } = trial.sowing
+  start = Start { seeds, sown_on, pretreatment, note }
 
   if @names is some(names) {
     <form
@@ -19,7 +23,7 @@ pub view CorrectionForm(trial: ListedTrial, on.close) {
         on.close()
       }
     >
-      <SowingFields trial={trial} names={names}/>
+      <SowingFields start={start} seeds_hint={seeds_hint(trial)} pretreatments={names}/>
       <Field
         label="Why is it being corrected?"
         hint="The old entry stays, struck out. The new one keeps its outcome, and is in your name."
@@ -38,31 +42,6 @@ pub view CorrectionForm(trial: ListedTrial, on.close) {
       <button on.click={on.close()}>"Cancel"</button>
     </div>
   }
-}
-
-view SowingFields(trial: ListedTrial, names: List<Text>) {
-  sowing = trial.sowing
-
-  <div class="fields">
-    <Field
-      label="Seeds sown"
-      hint={seeds_hint(trial)}
-      name="seeds"
-      inputmode="numeric"
-      value="{sowing.seeds}"
-      required
-    />
-    <Field label="Sown on" name="sown_on" type="date" value="{sowing.sown_on}" required/>
-  </div>
-  <div class="field">
-    <label>
-      "Pretreatment"
-      <select name="pretreatment" value={sowing.pretreatment}>
-        for name in names key name { <option value={name}>{name}</option> }
-      </select>
-    </label>
-  </div>
-  <Field label="Note" name="note" value={sowing.note} autocomplete="off"/>
 }
 
 fn seeds_hint(trial: ListedTrial) -> Str {

@@ -3,6 +3,7 @@ import widgets/dialog
 import widgets/toasts
 import ../../src/trials { SowingForm }
 import ./layout { Field }
+import ./sowing_fields { SowingFields, Start }
 import ./wording
 
 pub view SowDialog(batch_id: Text, on.close) {
@@ -23,9 +24,11 @@ pub view SowDialog(batch_id: Text, on.close) {
 }
 
 view SowForm(batch_id: Text, offer: SowingForm, on.close) {
-  // These don't follow `offer`, or someone else's test could change a field just before it's sent.
-  var usual_seeds = min(offer.test_size, offer.spare)
-  var opened_on = offer.today
+  start = Start {
+    seeds: min(offer.test_size, offer.spare),
+    sown_on: offer.today,
+    pretreatment: offer.suggested,
+  }
 
   // allow(unchecked-edit): The fields only start with suggestions, and replace nothing.
   <form
@@ -39,26 +42,20 @@ view SowForm(batch_id: Text, offer: SowingForm, on.close) {
       <h2>"Record a test"</h2>
       <p><span class="species">{offer.species}</span>" · Batch {offer.number}"</p>
     </hgroup>
-    <div class="fields">
+    <SowingFields
+      start={start}
+      seeds_hint="{wording.seeds(offer.spare)} can be spared."
+      pretreatments={offer.pretreatments}
+      takes_focus={true}
+    >
+      view advice(chosen) { <Comparison offer={offer} chosen={chosen}/> }
       <Field
-        label="Seeds sown"
-        hint="{wording.seeds(offer.spare)} can be spared."
-        name="seeds"
+        label="Sprouted"
+        hint="Leave this blank if they're still growing."
+        name="sprouted"
         inputmode="numeric"
-        value="{@usual_seeds}"
-        required
-        autofocus
       />
-      <Field label="Sown on" name="sown_on" type="date" value="{@opened_on}" required/>
-    </div>
-    <PretreatmentField offer={offer}/>
-    <Field
-      label="Sprouted"
-      hint="Leave this blank if they're still growing."
-      name="sprouted"
-      inputmode="numeric"
-    />
-    <Field label="Note" name="note" autocomplete="off"/>
+    </SowingFields>
     <footer>
       <button class="primary">"Save test"</button>
       <button type="button" on.click={on.close()}>"Cancel"</button>
@@ -67,26 +64,16 @@ view SowForm(batch_id: Text, offer: SowingForm, on.close) {
 }
 
 // A test with a new pretreatment can't show a decline, so this says so before the seeds are spent.
-view PretreatmentField(offer: SowingForm) {
-  var chosen = offer.suggested
-
-  <div class="field">
-    <label>
-      "Pretreatment"
-      <select name="pretreatment" value={edit @chosen}>
-        for option in offer.pretreatments key option { <option value={option}>{option}</option> }
-      </select>
-    </label>
-    <small class="muted comparison">
-      if offer.latest.first_where(it => it.pretreatment == @chosen) is some(last) {
-        "Its last result was {wording.result(last)}."
-      } else if offer.latest.is_empty() {
-        "This will be the batch's first result."
-      } else {
-        <span class="warning">
-          "This batch has no result with that pretreatment, so the test can't show a decline."
-        </span>
-      }
-    </small>
-  </div>
+view Comparison(offer: SowingForm, chosen: Text) {
+  <small class="muted comparison">
+    if offer.latest.first_where(it => it.pretreatment == chosen) is some(last) {
+      "Its last result was {wording.result(last)}."
+    } else if offer.latest.is_empty() {
+      "This will be the batch's first result."
+    } else {
+      <span class="warning">
+        "This batch has no result with that pretreatment, so the test can't show a decline."
+      </span>
+    }
+  </small>
 }
