@@ -31,6 +31,7 @@ pub fn add_first_curator() {
 // The first of Curator, Curator 2 and so on that nobody has.
 fn starting_name(db: State, user_id: Str) -> UserName {
   claim account.is_name_free(db, user_id, result)
+  claim lookalikes.flaw_in_persons_name(result) is none
 
   var name: UserName = "Curator", serial = 1
   while not account.is_name_free(db, user_id, name) {
