@@ -36,10 +36,9 @@
 - Days are Perth's. Nothing is collected or sown in the future, or sown before it was collected.
 - A test is listed as ready to count four weeks after it's sown. It can be spoiled at any time, and has then used its seeds but is no evidence.
 - A strike-out is for a test that never happened, so its seeds go back, and that's final.
-- A test's seeds, pretreatment, day and note can be corrected, on a retired batch too. The corrected test keeps its outcome, and both it and the outcome are in the name of whoever corrected it. The history shows what changed and why, though of the note it says only that it changed.
+- A test's seeds, pretreatment, day and note can be corrected, on a retired batch too. The corrected test keeps its outcome. The history shows what changed and why, though of the note it says only that it changed.
 - A correction is checked like a new test, so one with a count has to be sown at least 7 days ago. Only its extra seeds are a draw, which have to be spare and from a batch in use. With fewer seeds, the difference goes back. It's refused if nothing differs, or if the test has changed since the form was opened.
-- If a test really took more seeds than are spare, its correction is refused, and says to ask a curator for a recount. The ledger is too high until then.
-- A recount changes the seeds stored and the seeds received by the same amount, so only the history shows seed that was lost. One that keeps or lowers the seeds stored is never held up, and one that's refused names the day from which it can be saved. It settles every test that was first recorded before it, so striking one out or correcting it, however often, changes the seeds received and not those stored. A test that was sown before a recount and is recorded after it takes its seeds twice, until the next recount.
+- A recount changes the seeds stored and the seeds received by the same amount, so only the history shows seed that was lost. One that keeps or lowers the seeds stored is never held up, and one that's refused names the day that's 7 days after the latest sowing that's in its way. If a test was first recorded before a recount, striking it out or correcting it, however often, changes the seeds received in place of those stored.
 
 ### Judging results
 - Tests that are sown on one day with one pretreatment are replicates, and are added together into one result. Results are compared as the whole percentages that are shown, in the order that they were sown, whenever they were entered.

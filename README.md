@@ -1,6 +1,6 @@
 # Seed Store
 
-A ledger for a native plant garden's seed store in Perth. The curator enters batches of seed, and volunteers record sprouting tests. The app charts each batch, shows which way it's heading, asks for a check after a doubtful result, halves the testing interval after a clear decline, and lists the tests that are due and the batches that have to be collected again. NOTES.md has its rules, and REVIEWS.md has what reviews have found.
+A ledger for a native plant garden's seed store in Perth. The curator enters batches of seed, and volunteers record sprouting tests. The app charts each batch, shows which way it's heading, asks for a check after a doubtful result, halves the testing interval after a clear decline, and lists the tests that are due and the batches that have to be collected again. NOTES.md has its rules.
 
 ## Starting it
     ADMIN_EMAIL=you@example.com ADMIN_PASSWORD=choose-a-password stet run --watch
@@ -13,21 +13,25 @@ That withdraws the unaccepted invitations that they were the last to send. Anyon
     stet prove             # proves the claims
     stet accept            # records the saved types, after they change
 
-## Telling a decline from bad luck
-A result has clearly fallen from an earlier one with the same pretreatment if it's 10 points or more below it, and
+## What a curator should watch for
+The app judges a few seeds at a time, so it can be wrong either way.
+- **False alarms are common.** Of 200 batches that stayed at 70% through ten yearly tests of 25 seeds, 69 ended with a halved interval, and 28 said "Collect again". Two good results in a row lift a decline.
+- **A lasting fall can be missed.** Yearly counts of 18, 14, 13, 12, 12, 12 and 12 out of 25 go from 72% to 48%, and the list still says "No decline". Look at the chart too.
+- **One lucky result can take over the schedule.** If 10 of 10 once sprouted with Heat, a dip in Smoke gets no check, and no Smoke test puts off the next unless it reaches 100%.
+- **A pretreatment that was given up can condemn sound seed.** If it faded, the batch says "Collect again" however well the others do. Only more tests with it can end that, and the app won't suggest one.
+- **A batch's last few spare seeds are still asked for,** even if they're too few to judge.
 
-    f × f × a × b ≥ 4 × p × (100 − p) × (a + b)
+The ledger knows only what people enter, so the real packet can go below its reserve while the ledger says that it hasn't.
+- **Leave a waiting test's seeds out of a recount.** The form lists those tests, and refuses a higher count until they're 7 days old, even if you really did find more seeds. It can't protect seeds that wait longer, those of a spoiled test, or those in a count that's no higher than the ledger's.
+- **Any recount settles every earlier test.** Correcting or striking one out then moves no seeds, even if it hadn't yet taken them. If Ann records 25, you recount, and she then sows 40, the ledger is 15 too high until you recount again.
+- **A test that's sown before a recount and recorded after it takes its seeds twice,** until the next recount.
+- **If a test took more seeds than are spare, its correction is refused,** and says to ask you for a recount. Until then the ledger is too high, and others can still draw on it.
 
-Here a and b are the seeds sown for each, f is the gap between their whole percentages, and p is the whole percentage of both added together. If the result just before is also 10 points or more below that earlier one, the two low results may be added together to pass. A fall that doesn't pass is only a dip.
-
-Luck can still pass it. The formula asks for a gap of two standard errors, and each result is held against several earlier ones, so sound seed will sometimes be said to decline or fade. Two good results in a row lift such a decline.
-
-## Recounting a packet
-A test is recorded before the packet is opened, so its seeds may still be in there when the curator counts. A recount that raises the seeds stored is therefore refused while the batch has a growing test that was sown less than 7 days ago. The form lists those tests, and says to leave their seeds out. The rule has limits:
-- It goes by the day of sowing that was entered. It doesn't protect seeds that are still in the packet 7 days after that, or those of a test that's marked as spoiled.
-- A count that's no higher than the ledger's is accepted, even if it includes a test's seeds. That can happen when as many others have been lost, and the ledger is then too high.
-- After any recount, correcting or striking out an earlier test moves no seeds, even if that test hasn't taken them yet. Recount again once it has.
-- Seeds that really were found have to wait too, and each new test starts another 7 days.
+A few things can't be undone, or aren't what they seem.
+- **A count that's entered on the wrong dish can't go back to growing.** It can only be changed, spoiled or struck out, and two replicates look alike on the first screen.
+- **A corrected test and its result are in the name of whoever corrected it,** so the volunteer who sowed it can no longer change it. The struck-out entry keeps their name.
+- **A collection site has no history.** Once it's changed or cleared, the old one is gone.
+- **Some lookalike names get through,** such as a 0 for an O, a name that's wholly in Cyrillic, or any that was saved before names were checked.
 
 ## What's proved
 These are about the ledger's figures, and not the seeds in the packet. "Where the proofs stop", below, has the gaps that they share.
@@ -78,7 +82,7 @@ Of collection sites:
 
 ### Where the proofs stop
 - They take Stet's store on trust, and its sign-in for who is calling and whether they're a curator. They say nothing of a call that panics.
-- They take each test, recount, strike-out and correction at its word, and a recount changes the seeds received. So the real packet can go below its reserve while the ledger says that it hasn't. That can happen if a test took more than was recorded, or if a recount includes seeds that a test has yet to take, within the limits under "Recounting a packet".
+- They take each test, recount, strike-out and correction at its word, and a recount changes the seeds received. So the real packet can go below its reserve while the ledger says that it hasn't. That can happen if a test took more than was recorded, or if a recount includes seeds that a test has yet to take, within the limits under "What a curator should watch for".
 - Finding whether a batch has been recounted since a test is only tested. That decides whether a correction is a draw, and whether a correction or a strike-out moves any seeds.
 - They end at the server's reply. Nothing about the page is proved.
 - They share the code's figures in share/thresholds.stet, and its idea of today in Perth. Tests check those against figures that are written out.
